@@ -1,0 +1,134 @@
+// Patterns of names, and the notation that states them:
+//
+//     vo/{guard|thief}/{@words}_{00..19}.wav
+//
+// Braces hold choices, and a choice is a text, a range of numbers or a named list. `{{` is a plain
+// brace. A Pattern can only come from its text, so what's printed is what was searched.
+import big
+
+// The different texts that can stand at one place in a name. Many patterns share the long ones.
+pub type Slot = Frozen<Choices>
+type Choices = List<Text> where it.size > 0
+
+pub type Pattern {
+  pub readonly text: Text,
+  pub readonly slots: List<Slot>,
+  // How many ways there are to fill the slots. A pattern with fewer is narrower.
+  pub readonly size: big.Integer,
+}
+
+// Whether the name is one choice from each slot, in order.
+pub spec fn fits(slots: [Slot], name: [u8]) -> Bool {
+  last = slots.last() else return name.size == 0
+  any choice in last.value {
+    choice.size <= name.size
+      and name[name.size - choice.size..] == choice.bytes
+      and fits(slots[..slots.size - 1], name[..name.size - choice.size])
+  }
+}
+
+// Returns the name that has choice number picks[i] in slot i.
+pub fn Pattern.spell(self, picks: [Int]) -> Text {
+  require picks.size == @slots.size
+  claim fits(@slots, result.bytes)
+
+  var name = ""
+  for at, slot in @slots {
+    invariant fits(@slots[..at], name.bytes)
+
+    name.add(slot.value[picks[at]])
+  }
+
+  name
+}
+
+// A range is held as a list, so a longer number has to be written as ranges side by side. That also
+// lets the search meet in the middle of it.
+const max_range_digits = 6
+
+pub type PatternError = unclosed_brace | bad_range(Text) | unknown_list(Text)
+
+pub fn PatternError.message(self) -> Text {
+  match self {
+    :unclosed_brace => "a brace isn't closed"
+    :bad_range(range) => "the range {range} must rise, and have at most {max_range_digits} digits"
+    :unknown_list(name) => "there's no list called @{name}"
+  }
+}
+
+// Reads patterns, and holds the named lists that they can refer to.
+pub type Notation { pub readonly lists: Map<Text, Choices>, slots_by_source: Map<Text, Slot> }
+
+pub fn Notation.new() -> Notation { Notation { lists: Map(), slots_by_source: Map() } }
+
+pub fn Notation.define(edit self, name: Str, take choices: List<Text>) {
+  require choices.size > 0, not @lists.has(name)
+
+  @lists[name] = choices
+}
+
+pub fn Notation.parse(edit self, text: Str) -> Pattern {
+  var slots = List<Slot>(), literal = "", rest = text
+  while rest.cut('{') is (before, some(after)) {
+    literal.add(before)
+    if after.strip_prefix("\{") is some(after_escape) {
+      literal.push('{')
+      rest = after_escape
+      continue
+    }
+
+    (source, some(after_slot)) = after.cut('}') else fail PatternError.unclosed_brace
+    if source.has('{') { fail PatternError.unclosed_brace }
+    if not literal.is_empty() { slots.push(only(replace(edit literal, ""))) }
+    slots.push(@parse_slot(source))
+    rest = after_slot
+  }
+
+  literal.add(rest)
+  if not literal.is_empty() { slots.push(only(literal)) }
+  Pattern { text, size: combinations(slots), slots }
+}
+
+// Returns the pattern that only this text fits.
+pub fn escaped(text: Str) -> Text { text.replace("\{", "\{\{") }
+
+// Reads what's between a pair of braces.
+fn Notation.parse_slot(edit self, source: Str) -> Slot {
+  if @slots_by_source.get(source) is some(slot) { return slot }
+
+  var choices = Set<Text>()
+  for choice in source.split('|') {
+    if choice.strip_prefix("@") is some(name) {
+      choices.extend(@lists.get(name) else fail PatternError.unknown_list(name))
+    } else if choice.cut_text("..") is (low, some(high)) and is_number(low) and is_number(high) {
+      choices.extend(range(low, high) else fail PatternError.bad_range(choice))
+    } else {
+      choices.add(choice)
+    }
+  }
+
+  slot = Frozen.of<Choices>(choices.keys())
+  @slots_by_source[source] = slot
+  slot
+}
+
+fn is_number(text: Str) -> Bool {
+  not text.is_empty() and text.bytes.all(byte => byte.is_digit())
+}
+
+// The numbers are padded with zeros to the width of the first.
+fn range(low: Str, high: Str) -> List<Text>? {
+  if max(low.size, high.size) > max_range_digits { return none }
+  first = try low.to_int()
+  last = try high.to_int()
+  if first > last { return none }
+  List.filled_by(last - first + 1, i => (first + i).zero_pad(low.size))
+}
+
+fn only(take text: Text) -> Slot { Frozen.of<Choices>([text]) }
+
+fn combinations(slots: [Slot]) -> big.Integer {
+  var product = big.Integer.from_int(1)
+  for slot in slots { product = product.mul_int(slot.value.size) }
+  product
+}
