@@ -1,0 +1,28 @@
+import ./model { parsed }
+
+const plenty = 1_000_000_000
+
+fn plan_for(digits: Size, target_count: Size, capacity: Capacity, steps: Steps) -> Plan {
+  choose(parsed(`{0..9}`.repeat(digits)).slots, target_count, capacity, steps)
+}
+
+test "the halves meet near the middle, and the smaller one is stored" {
+  expect plan_for(9, 1, plenty, plenty) == Plan { cut: 5, stored: :suffixes, block_size: 10_000 }
+}
+
+test "more targets move the cut toward the end" {
+  expect plan_for(3, 100_000, plenty, plenty)
+    == Plan { cut: 3, stored: :prefixes, block_size: 1000 }
+}
+
+test "a small table is filled, and used several times" {
+  expect plan_for(9, 1, 500, plenty).block_size == 500
+}
+
+test "a budget that can't finish the pattern isn't all spent on the table" {
+  expect plan_for(9, 1, plenty, 3200).block_size == 100
+}
+
+test "a pattern that's too large to count still gets a full table" {
+  expect plan_for(60, 1, 1_000_000, plenty).block_size == 1_000_000
+}
