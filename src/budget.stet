@@ -21,3 +21,12 @@ pub fn Budget.spend(edit self, steps: Steps) -> Bool {
   @left = if is_affordable { @left - steps } else { 0 }
   is_affordable
 }
+
+// Pays for as many of the steps as it can, and returns how many that is.
+pub fn Budget.spend_up_to(edit self, steps: Steps) -> Steps {
+  claim result == min(steps, old @left) and @left == old @left - result
+
+  paid = min(steps, @left)
+  @left -= paid
+  paid
+}

@@ -15,3 +15,17 @@ pub fn every_name(pattern: Pattern) -> List<Text> {
 
   names
 }
+
+// Pieces for generated patterns. Some spell one name in two ways, and under djb2, "az", "bY" and
+// "c8" have the same hash, so there are plenty of collisions.
+pub table Piece | text: Str {
+  folder        | "sfx/"
+  digit         | `{0..4}`
+  optional      | `{|a|aa}`
+  colliding     | `{az|bY|c8}`
+  accented      | `{é|ü}`
+}
+
+pub type Pieces = List<Piece> where it.size <= 5
+
+pub fn pattern_of(pieces: Pieces) -> Pattern { parsed(pieces.map(piece => piece.text).join("")) }

@@ -1,0 +1,87 @@
+import ./budget { Steps }
+import ./model { Pieces, every_name, parsed, pattern_of }
+
+const plenty = 1_000_000_000
+
+type SmallCapacity = Int where 1 <= it <= 40
+type Joined { matches: List<(u32, Text)>, pairs_tried: Int, steps_spent: Int }
+
+fn joined(
+  algorithm: Algorithm,
+  pattern: Pattern,
+  targets: [u32],
+  capacity: Capacity,
+  steps: Steps,
+) -> Joined {
+  var budget = Budget.new(steps), matches = List<(u32, Text)>()
+  pairs = find_matches(algorithm, pattern, targets, capacity, edit budget, (target, picks) => {
+    matches.push((target, pattern.spell(picks)))
+  })
+
+  Joined {
+    matches: matches.sorted(),
+    pairs_tried: pairs.to_int() else panic("these tests are small"),
+    steps_spent: steps - budget.left,
+  }
+}
+
+fn brute_force(algorithm: Algorithm, names: [Text], targets: [u32]) -> List<(u32, Text)> {
+  names.map(name => (algorithm.hash(name), name)).filter(((hash, _)) => targets.has(hash)).sorted()
+}
+
+test "with a table of any size, it finds what brute force finds" (
+  algorithm: Algorithm,
+  pieces: Pieces,
+  chosen: List<u16>,
+  stranger: u32,
+  capacity: SmallCapacity,
+) {
+  pattern = pattern_of(pieces)
+  names = every_name(pattern)
+  targets = Set.of(chosen.map(n => algorithm.hash(names[Int(n) % names.size])) + [stranger]).keys()
+  result = joined(algorithm, pattern, targets, capacity, plenty)
+  expect result.matches == brute_force(algorithm, names, targets)
+  expect result.pairs_tried == names.size * targets.size
+
+  // Exactly those steps are enough, and with one fewer it doesn't claim to have tried everything.
+  expect joined(algorithm, pattern, targets, capacity, result.steps_spent) == result
+  short = joined(algorithm, pattern, targets, capacity, result.steps_spent - 1)
+  expect short.pairs_tried < result.pairs_tried
+}
+
+test "whatever the budget, a match that's missed is among the pairs that weren't tried" (
+  pieces: Pieces,
+  capacity: SmallCapacity,
+  steps: u16,
+) {
+  pattern = pattern_of(pieces)
+  names = every_name(pattern)
+  targets = [Algorithm.djb2.hash(names[names.size / 2])]
+  expected = brute_force(:djb2, names, targets)
+  result = joined(:djb2, pattern, targets, capacity, steps)
+  expect result.matches.all(found => expected.has(found))
+  expect expected.size - result.matches.size <= names.size - result.pairs_tried
+}
+
+test "ten billion names take about a million steps" {
+  target = Algorithm.fnv1a.hash("id_3141592653.dds")
+  result =
+    joined(:fnv1a, parsed("id_" + `{0..9}`.repeat(10) + ".dds"), [target], 1 << 20, 1_200_000)
+  expect result.pairs_tried == 10_000_000_000
+  expect result.matches.has((target, "id_3141592653.dds"))
+}
+
+test "nothing is lost at the edge of a batch, a job or a round" {
+  // With a table of one entry, the prefixes are the probes, and a name shows its probe's number.
+  number = each(batch_size, job_size, round_size, 4_199_999) - each(0, 1)
+  name = "{number % 2000}_{number / 2000}"
+  target = Algorithm.fnv1a.hash(name)
+  result = joined(:fnv1a, parsed(`{0..1999}_{0..2099}`), [target], 1, plenty)
+  expect result.matches == [(target, name)] and result.pairs_tried == 4_200_000
+}
+
+test "a pattern whose names all collide stops at the budget" {
+  target = Algorithm.djb2.hash("az".repeat(30))
+  result = joined(:djb2, parsed(`{az|bY|c8}`.repeat(30)), [target], 100, 1_000_000)
+  expect result.matches.size == 900 and result.pairs_tried == 900
+}
