@@ -17,6 +17,8 @@ pub type Pattern {
   pub readonly size: big.Integer,
 }
 
+pub fn Pattern.is_narrower_than(self, other: Pattern) -> Bool { @size.compare(other.size) < 0 }
+
 // Whether the name is one choice from each slot, in order.
 pub spec fn fits(slots: [Slot], name: [u8]) -> Bool {
   last = slots.last() else return name.size == 0

@@ -1,0 +1,48 @@
+// The names that are suggested for one hash. Every suggestion passes through here, so the rules
+// below hold whatever the fast search does.
+import ./hash { Algorithm, advanced }
+import ./pattern { Pattern, fits }
+
+pub data Candidate {
+  name: Text,
+  pattern: Frozen<Pattern>,
+  rank: Size,  // The pattern's position in the search.
+}
+
+pub type Shortlist {
+  pub readonly algorithm: Algorithm,
+  pub readonly target: u32,
+  pub readonly candidates: List<Candidate>,
+  names: Set<Text>,
+  limit: Size,
+}
+  claim every candidate in @candidates {
+    advanced(@algorithm, @algorithm.seed, candidate.name.bytes) == @target
+  }
+  claim every candidate in @candidates { fits(candidate.pattern.slots, candidate.name.bytes) }
+  claim every later in 0..@candidates.size {
+    every earlier in 0..later {
+      @candidates[earlier].pattern.size.value() <= @candidates[later].pattern.size.value()
+    }
+  }
+
+pub fn Shortlist.new(algorithm: Algorithm, target: u32, limit: Size) -> Shortlist {
+  Shortlist { algorithm, target, candidates: [], names: Set(), limit }
+}
+
+pub fn Shortlist.is_full(self) -> Bool { @candidates.size >= @limit }
+
+// Adds a match, unless the list is full or already has its name.
+pub fn Shortlist.offer(edit self, pattern: Frozen<Pattern>, rank: Size, picks: [Int]) {
+  if @is_full() { return }
+
+  name = pattern.spell(picks)
+  if @algorithm.hash(name) != @target { panic("the halves met, but the name has another hash") }
+  if @candidates.last() is some(last) and pattern.is_narrower_than(last.pattern.value) {
+    panic("patterns have to be searched from narrow to broad")
+  }
+
+  if @names.has(name) { return }
+  @names.add(name)
+  @candidates.push(Candidate { name, pattern, rank })
+}
