@@ -1,27 +1,98 @@
 // The command line. This is the only module that reads files or prints.
 import cli
+import io
+import system
+import ./budget { Steps }
 import ./hash { Algorithm }
+import ./input
+import ./output
+import ./pattern { Notation, Pattern }
+import ./search { Limits }
+import ./state_table
 
 // Turns the 32-bit hashes of asset names back into likely names.
 type Command =
-  | hash(names: Names, HashOptions)  // print the hash of each name
+  | find(hashes: List<Text>, FindOptions)  // list the likely names for each hash
+  | hash(names: Names, HashOptions)        // print the hash of each name
 
-type Names = List<Text> where it.size > 0
+data FindOptions {
+  patterns: List<Text>,           // search this pattern
+  algorithm: Algorithm = :fnv1a,  // the studio's hash
+  top: Top = 3,                   // how many candidates to list for each hash
+  budget: Steps = 5_000_000_000,  // the most work to do, at about a billion steps a second
+  table_mib: TableMib = 16,       // the most memory for the table where the halves meet
+  verbose: Bool,                  // list every pattern that the search came to
+}
 
 data HashOptions {
   algorithm: Algorithm = :fnv1a,  // the studio's hash
 }
 
+type Names = List<Text> where it.size > 0
+type Top = Int where it >= 1
+type TableMib = Int where 1 <= it <= 65_535  // A position in the table is a u32.
+
 Command is cli.Cli
+
+FindOptions is cli.Cli {
+  patterns as "-p --pattern PATTERN",
+  algorithm as "--hash",
+  budget as "--budget STEPS",
+  verbose as "-v --verbose"
+}
+
 HashOptions is cli.Cli { algorithm as "--hash" }
+
+type BadInput { message: Text }
 
 fn main() -> u8 {
   command = cli.read<Command>("assetfind") catch e { return cli.report(e) }
+  run(command) catch e {
+    match e {
+      BadInput(bad) => io.report(2, "assetfind: {system.unquoted_line(bad.message)}")
+      io.Error(error) => io.report(2, "assetfind: {error}")
+    }
+  }
+}
+
+fn run(command: Command) -> u8 {
   match command {
+    :find(hashes, options) => return find(hashes, options)
     :hash(names, options) => for name in names {
       Console.print("{options.algorithm.hash(name).hex(8)}  {name}")
     }
   }
 
   0
+}
+
+// Returns 1 if a hash was left with no candidate.
+fn find(hashes: [Text], options: FindOptions) -> u8 {
+  targets = read_targets(hashes)
+  var notation = Notation.new()
+  patterns = parse_patterns(options.patterns, edit notation)
+  limits = Limits {
+    steps: options.budget,
+    table_entries: (options.table_mib << 20) / state_table.bytes_per_entry,
+    candidates: options.top,
+  }
+
+  findings = search.search(options.algorithm, patterns, targets, limits)
+  io.with_stdout(add => add(output.findings_text(findings, options.verbose)))
+  if findings.shortlists.any((_, shortlist) => shortlist.candidates.is_empty()) { 1 } else { 0 }
+}
+
+fn read_targets(hashes: [Text]) -> List<u32> {
+  targets = hashes.map(word => {
+    input.parse_hash(word) else fail BadInput { message: "{word} isn't a hash of 8 hex digits" }
+  })
+
+  if targets.is_empty() { fail BadInput { message: "there's no hash to look for" } }
+  targets
+}
+
+fn parse_patterns(texts: [Text], edit notation: Notation) -> List<Pattern> {
+  texts.map(text => notation.parse(text) catch e {
+    fail BadInput { message: "in {text}, {e.message()}" }
+  })
 }

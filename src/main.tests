@@ -11,3 +11,76 @@ test "hash prints each name's hash" with scenarios {
     expect run_command("hash --hash md5 a").exit_code == 2
   })
 }
+
+fn refusal(message: Str) -> CommandResult {
+  CommandResult { exit_code: 2, stderr: "assetfind: {message}\n" }
+}
+
+// "costarring" and "liquid" are a well-known collision in FNV-1a.
+test "find lists the narrower pattern's name first" with scenarios {
+  expected = """
+    5e4daa9d: 2 candidates, with 1.6e-9 expected by accident
+      1. liquid
+         fits \{liqu|sol}id  (2 names)
+         likely: 4.7e-10 accidental matches expected up to this pattern
+      2. costarring
+         fits \{co|re|un|mis|}starring  (5 names)
+         likely: 1.6e-9 accidental matches expected up to this pattern
+
+    patterns: 2 finished, 0 unfinished, in 2,039 steps
+
+    """
+  with_tool(() => {
+    expect run_command(`find 0x5E4DAA9D -p '{co|re|un|mis|}starring' -p '{liqu|sol}id'`)
+      == CommandResult { stdout: expected }
+  })
+}
+
+test "a pattern that's cut short is marked, even beside a name that it found" with scenarios {
+  expected = """
+    e40c292c: 1 candidate, with 1.1e-7 expected by accident
+      1. a
+         fits \{a|1..999}  (UNFINISHED: tried 484 of 1,000 names)
+         likely: 1.1e-7 accidental matches expected up to this pattern
+
+    patterns: 0 finished, 2 unfinished, in 1,500 steps
+      \{a|1..999}  (UNFINISHED: tried 484 of 1,000 names)
+      \{0..9999}  (UNFINISHED: tried 0 of 10,000 names)
+
+    """
+  with_tool(() => {
+    expect run_command(`find e40c292c -p '{a|1..999}' -p '{0..9999}' --budget 1500`)
+      == CommandResult { stdout: expected }
+  })
+}
+
+test "a long list of unfinished patterns is shortened, unless it's asked for" with scenarios {
+  command = "find 00000000 --budget 0" + " -p a".repeat(7)
+  with_tool(() => {
+    short = run_command(command)
+    expect short.exit_code == 1 and short.stdout.count("UNFINISHED") == 5
+    expect short.stdout.ends_with("  and 2 more, which --verbose lists\n")
+    expect run_command("{command} -v").stdout.count("UNFINISHED") == 7
+  })
+}
+
+test "a match from a broad pattern isn't called likely" with scenarios {
+  target = Algorithm.fnv1a.hash("12345678").hex(8)
+  with_tool(() => {
+    expect run_command("find {target} " + `-p '{0..9999}{0000..9999}'`).stdout
+      .contains("possible: 0.023 ")
+    broad = run_command("find {target} --top 1 " + `-p '{0..99999}{00000..99999}'`).stdout
+    expect broad.contains("doubtful: 2.3 ") and broad.contains("a higher --top may list more")
+  })
+}
+
+test "bad arguments are refused" with scenarios {
+  with_tool(() => {
+    expect run_command("find -p a") == refusal("there's no hash to look for")
+    expect run_command("find 123 -p a") == refusal("123 isn't a hash of 8 hex digits")
+    expect run_command(`find 0x1 -p '{a'`) == refusal(`in {a, a brace isn't closed`)
+    for option in ["--top 0", "--budget -1", "--table-mib 0", "--table-mib 65536"] {
+      expect run_command("find 0x1 -p a {option}").exit_code == 2
+    }
+  })
+}

@@ -10,7 +10,7 @@ import ./state_table { Capacity }
 pub data Limits {
   steps: Steps,
   table_entries: Capacity,
-  candidates: Size,  // For each hash.
+  candidates: Int,  // For each hash.
 }
 
 // How far the search of one pattern got.

@@ -14,7 +14,7 @@ pub type Shortlist {
   pub readonly target: u32,
   pub readonly candidates: List<Candidate>,
   names: Set<Text>,
-  limit: Size,
+  limit: Int,
 }
   claim every candidate in @candidates {
     advanced(@algorithm, @algorithm.seed, candidate.name.bytes) == @target
@@ -26,7 +26,7 @@ pub type Shortlist {
     }
   }
 
-pub fn Shortlist.new(algorithm: Algorithm, target: u32, limit: Size) -> Shortlist {
+pub fn Shortlist.new(algorithm: Algorithm, target: u32, limit: Int) -> Shortlist {
   Shortlist { algorithm, target, candidates: [], names: Set(), limit }
 }
 

@@ -1,0 +1,9 @@
+test "a hash reads back as it's printed" (hash: u32) {
+  expect parse_hash(hash.hex(8)) == hash
+  expect parse_hash("0x{hash.hex(1)}".upper_ascii()) == hash
+}
+
+test "other words aren't hashes" {
+  expect parse_hash(each("", "0x", "beef", "3214735720", "0x123456789", "+1234567", "abcdefgh"))
+    is none
+}

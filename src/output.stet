@@ -1,0 +1,97 @@
+// The text that the commands print.
+import big
+import ./search { Attempt, Findings }
+import ./shortlist { Shortlist }
+
+// A small budget can leave thousands of patterns unfinished.
+const unfinished_shown = 5
+
+// A name that has nothing to do with a hash still matches it once in 2^32 tries. This is how many
+// such matches to expect among so many names.
+fn accidents(names: big.Integer) -> F64 {
+  names.divide_to_float(big.Integer.from_int(1 << 32)) else F64.infinity()
+}
+
+fn verdict(expected_accidents: F64) -> Str {
+  if expected_accidents < 0.01 { return "likely" }
+  if expected_accidents < 0.25 { "possible" } else { "doubtful" }
+}
+
+pub fn findings_text(findings: Findings, is_verbose: Bool) -> Text {
+  var text = ""
+  for _, shortlist in findings.shortlists {
+    text.add("{shortlist_text(shortlist, findings.attempts)}\n")
+  }
+
+  unfinished = findings.attempts.filter(attempt => not attempt.is_finished())
+  finished_count = findings.attempts.size - unfinished.size
+  text.add(
+    "patterns: {finished_count.with_commas()} finished, {unfinished.size.with_commas()} unfinished"
+  )
+  text.add(", in {counted(findings.steps_spent, "step")}\n")
+
+  shown = if is_verbose { findings.attempts[..] } else { unfinished.first_items(unfinished_shown) }
+  for attempt in shown { text.add("  {attempt_text(attempt)}\n") }
+  if shown.size < unfinished.size {
+    text.add("  and {(unfinished.size - shown.size).with_commas()} more, which --verbose lists\n")
+  }
+
+  text
+}
+
+fn shortlist_text(shortlist: Shortlist, attempts: [Attempt]) -> Text {
+  var text = "{shortlist.target.hex(8)}: {counted(shortlist.candidates.size, "candidate")}"
+  if shortlist.is_full() {
+    text.add(", and a higher --top may list more")
+  } else if attempts.last() is some(last) {
+    text.add(", with {rounded(accidents(last.running_total))} expected by accident")
+  }
+
+  text.add("\n")
+  for at, candidate in shortlist.candidates {
+    // All the narrower patterns were chances for an accident too, so they count against it.
+    attempt = attempts[candidate.rank]
+    expected = accidents(attempt.running_total)
+    text.add("  {at + 1}. {candidate.name}\n")
+    text.add("     fits {attempt_text(attempt)}\n")
+    text.add(
+      "     {verdict(expected)}: {rounded(expected)} accidental matches expected up to this pattern\n"
+    )
+  }
+
+  text
+}
+
+fn attempt_text(attempt: Attempt) -> Text {
+  size = names_text(attempt.pattern.size)
+  if attempt.is_finished() { return "{attempt.pattern.text}  ({size})" }
+  "{attempt.pattern.text}  (UNFINISHED: tried {count_text(attempt.names_tried)} of {size})"
+}
+
+fn counted(count: Int, noun: Str) -> Text {
+  "{count.with_commas()} {noun}{if count == 1 { "" } else { "s" }}"
+}
+
+fn names_text(count: big.Integer) -> Text {
+  if count.to_int() == 1 { "1 name" } else { "{count_text(count)} names" }
+}
+
+// A count of a trillion or more is cut to its first two digits.
+fn count_text(count: big.Integer) -> Text {
+  digits = count.decimal()
+  if digits.size <= 12 {
+    digits.with_commas()
+  } else {
+    "{digits[..1]}.{digits[1..2]}e{digits.size - 1}"
+  }
+}
+
+// Writes an estimate with two significant digits.
+fn rounded(x: F64) -> Text {
+  if x == 0.0 or not x.is_finite() { return "{x}" }
+
+  // From 9.95 up, the digits round to 10, which belongs with the next exponent.
+  exponent = (x / 0.995).log10().floor().to_int() else panic("an estimate is never negative")
+  if -3 <= exponent <= 1 { return x.to_fixed(1 - exponent) }
+  "{(x / F64(10).powi(exponent)).to_fixed(1)}e{exponent}"
+}

@@ -1,0 +1,34 @@
+import random
+import ./model { parsed }
+import ./search { Limits }
+
+test "estimates have two digits" {
+  estimates = [0.0, 2.33e-10, 9.99e-6, 0.00123, 0.0999, 1.0, 42.4, 99.9, 3.1e20]
+  expect estimates.map(x => rounded(x)).join(" ")
+    == "0 2.3e-10 1.0e-5 0.0012 0.10 1.0 42 1.0e2 3.1e20"
+}
+
+test "counts are exact below a trillion" {
+  counts = [1, 999_999_999_999, 1_290_000_000_000].map(n => names_text(big.Integer.from_int(n)))
+  expect counts.join("; ") == "1 name; 999,999,999,999 names; 1.2e12 names"
+}
+
+test "random hashes get as many matches as the estimate says, even from an unfinished search" {
+  var rng = random.new(1)
+  targets = List.filled_by(2000, _ => u32.wrap(rng.next()))
+  patterns =
+    ["music", "voice"].map(folder => parsed(folder + `/{0..999}_{0..999}_{0..39}_{0..24}.wav`))
+  (steps, finished_count) = each((100_000_000, 2), (20_000_000, 1))
+  findings = search.search(:fnv1a, patterns, targets, Limits {
+    steps,
+    table_entries: 1 << 20,
+    candidates: 100,
+  })
+
+  expect findings.attempts.count(attempt => attempt.is_finished()) == finished_count
+
+  // The count should be within three standard deviations of a Poisson distribution's mean.
+  expected = accidents(findings.attempts[1].running_total) * F64(targets.size)
+  found = findings.shortlists.values().sum(shortlist => shortlist.candidates.size)
+  expect F64(found).is_near(expected, 3.0 * expected.sqrt())
+}
