@@ -1,0 +1,35 @@
+fn marked(name: Str) -> Text {
+  tokenize(name)
+    .map(token => match token.kind {
+      :fixed => "{token.text}"
+      :word(_) => "({token.text})"
+      :number => "#{token.text}"
+      :language => "<{token.text}>"
+    })
+    .join("")
+}
+
+test "a name splits into words, numbers and languages" {
+  expect marked("vo/guard2/alert_03_en.mp3") == "(vo)/(guard)#2/(alert)_#03_<en>.mp3"
+  expect marked(`UI\HUDIconBig café`) == `(UI)\(HUD)(Icon)(Big) (café)`
+  expect marked("line1234567") == "(line)#1#234#567"
+}
+
+test "only a file has an extension, and it isn't a number" {
+  expect marked("v1.beta/readme") == "(v)#1.(beta)/(readme)"
+  expect marked("movie.001") == "(movie).#001"
+}
+
+test "a language ends a file's name or a folder's" {
+  expect marked("text/pt-BR/menu.FR.json") == "(text)/<pt-BR>/(menu).<FR>.json"
+  expect marked("vo_german/bye_en_us") == "(vo)_<german>/(bye)_<en_us>"
+  expect marked("tour_de_force_den_hi.dds") == "(tour)_(de)_(force)_(den)_(hi).dds"
+}
+
+test "the tokens make up the name, and each word is in the case that it's given" (name: Text) {
+  tokens = tokenize(name)
+  expect tokens.map(token => token.text).join("") == name
+  for token in tokens {
+    if token.kind is :word(case) { expect case.apply(token.text.lower_ascii()) == token.text }
+  }
+}
