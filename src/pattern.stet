@@ -59,14 +59,30 @@ pub fn PatternError.message(self) -> Text {
 }
 
 // Reads patterns, and holds the named lists that they can refer to.
-pub type Notation { pub readonly lists: Map<Text, Choices>, slots_by_source: Map<Text, Slot> }
+pub type Notation {
+  pub readonly lists: Map<Text, Choices>,
+  numbered_names: Map<List<Text>, Text>,
+  slots_by_source: Map<Text, Slot>,
+}
 
-pub fn Notation.new() -> Notation { Notation { lists: Map(), slots_by_source: Map() } }
+pub fn Notation.new() -> Notation {
+  Notation { lists: Map(), numbered_names: Map(), slots_by_source: Map() }
+}
 
 pub fn Notation.define(edit self, name: Str, take choices: List<Text>) {
   require choices.size > 0, not @lists.has(name)
 
   @lists[name] = choices
+}
+
+// Defines a list with a name such as "list7", unless these choices already have one.
+pub fn Notation.name_for(edit self, choices: List<Text>) -> Text {
+  if @numbered_names.get(choices) is some(known) { return known }
+
+  name = "list{@numbered_names.size + 1}"
+  @define(name, choices)
+  @numbered_names[choices] = name
+  name
 }
 
 pub fn Notation.parse(edit self, text: Str) -> Pattern {

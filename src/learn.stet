@@ -1,0 +1,131 @@
+// Learns patterns from the known names.
+//
+// Names are put in groups whose tokens line up in columns. Each group gives a pattern that has a
+// slot for each column, with what was seen there and a little more.
+import ./pattern { Notation, Pattern, escaped }
+import ./token { Case, Kind, Token, tokenize }
+
+// A slot with more choices than this refers to a named list, to keep its pattern readable.
+const max_inline_choices = 6
+
+// Which words the names in a group have in common. They always share their separators, their
+// extension and the kind of each token.
+table Grouping | shares_folder_words: Bool | shares_file_words: Bool {
+  series       | true                      | true
+  folder       | true                      | false
+  layout       | false                     | false
+}
+
+type Column { kind: Kind, texts: Set<Text> }
+
+table word_list(case: Case) -> Str {
+  :lower       => "words"
+  :capitalized => "Words"
+  :upper       => "WORDS"
+}
+
+// Returns a notation that has lists of all the known words and languages.
+pub fn vocabulary(names: [Str]) -> Notation {
+  var words = Set<Text>(), languages = Set<Text>()
+  for name in names {
+    for token in tokenize(name) {
+      if token.kind is :word(_) { words.add(token.text) }
+      if token.kind is :language { languages.add(token.text) }
+    }
+  }
+
+  var notation = Notation.new()
+  if not words.is_empty() {
+    for case in Case.all {
+      notation.define(word_list(case), Set.of(words.map(word => case.apply(word))).keys().sorted())
+    }
+  }
+
+  if not languages.is_empty() { notation.define("languages", languages.keys().sorted()) }
+  notation
+}
+
+// The notation has to be the names' own vocabulary.
+pub fn patterns(names: [Str], edit notation: Notation) -> List<Pattern> {
+  var texts = Set<Text>()
+  for grouping in Grouping.all {
+    for _, group in names.group_by(name => group_key(name, grouping)) {
+      texts.add(columns_of(group).map(column => slot_text(column, edit notation)).join(""))
+    }
+  }
+
+  // A pattern of one name would only repeat a known one.
+  var learned = texts.map(text => parse_own(text, edit notation))
+  learned.retain(found => found.size.to_int() != 1)
+  learned
+}
+
+fn parse_own(text: Str, edit notation: Notation) -> Pattern {
+  notation.parse(text) catch _ { panic("a learned pattern is well formed") }
+}
+
+fn Grouping.shares(self, token: Token) -> Bool {
+  match token.kind {
+    :fixed => true
+    :word(_) => if token.is_in_folder { @shares_folder_words } else { @shares_file_words }
+    :number | :language => false
+  }
+}
+
+// The key has a marker for the kind of each token, and the text of those that the group shares.
+fn group_key(name: Str, grouping: Grouping) -> List<u8> {
+  var key = List<u8>()
+  for token in tokenize(name) {
+    key.push(marker(token.kind))
+    if grouping.shares(token) { key.extend(token.text) }
+  }
+
+  key
+}
+
+// UTF-8 never has these bytes.
+table marker(kind: Kind) -> u8 {
+  :fixed              => 0xf8
+  :word(:lower)       => 0xf9
+  :word(:capitalized) => 0xfa
+  :word(:upper)       => 0xfb
+  :number             => 0xfc
+  :language           => 0xfd
+}
+
+fn columns_of(group: [Str]) -> List<Column> {
+  var columns = tokenize(group[0]).map(token => Column { kind: token.kind, texts: Set() })
+  for name in group {
+    for at, token in tokenize(name) { columns[at].texts.add(token.text) }
+  }
+
+  columns
+}
+
+fn slot_text(column: Column, edit notation: Notation) -> Text {
+  texts = column.texts.keys().sorted()
+  match column.kind {
+    :number => braced(number_ranges(texts).join("|"))
+    :language => braced("@languages")
+    :word(_) if texts.size > max_inline_choices => braced("@{notation.name_for(texts)}")
+    :word(_) if texts.size > 1 => braced(texts.join("|"))
+    :word(_) | :fixed => escaped(texts[0])
+  }
+}
+
+fn braced(choices: Str) -> Text { "\{{choices}}" }
+
+// Returns a range for each way that the numbers are padded. A lost asset is often a little past the
+// known ones, so a range goes half as far again as they do, and on to a number that ends in 9.
+fn number_ranges(numbers: [Text]) -> List<Text> {
+  var highest = 0, shortest = token.max_number_digits, widths = Set<Int>()
+  for number in numbers {
+    highest = max(highest, number.to_int() else panic("a number token is a few digits"))
+    shortest = min(shortest, number.size)
+    if number.starts_with("0") { widths.add(number.size) }
+  }
+
+  widths.add(shortest)
+  end = min((highest + highest / 2 + 1).round_up(10), 10.pow(token.max_number_digits))
+  widths.keys().sorted().map(width => "{0.zero_pad(width)}..{(end - 1).zero_pad(width)}")
+}
