@@ -1,5 +1,7 @@
 // Makes sense of what the user supplies.
 
+const byte_order_mark = "\u{feff}"
+
 // A hash is 8 hex digits, or 0x and up to 8. Fewer digits without the 0x are more likely a decimal
 // number or a word.
 pub fn parse_hash(word: [u8]) -> u32? {
@@ -7,4 +9,21 @@ pub fn parse_hash(word: [u8]) -> u32? {
   digits = prefixed else word
   if digits.size > 8 or (prefixed is none and digits.size < 8) { return none }
   u32(try digits.parse_digits(16))
+}
+
+pub data BadLine { number: Int }
+
+// Returns the lines that aren't blank, exactly as they're written. A control character is refused,
+// since a name that has one couldn't be printed as it was hashed.
+pub fn parse_names(file: [u8]) -> List<Text> {
+  var names = List<Text>(), number = 0
+  for line in (file.strip_prefix(byte_order_mark) else file).split('\n') {
+    number += 1
+    name = (line.strip_suffix("\r") else line).utf8() else fail BadLine { number }
+    if name.is_blank() { continue }
+    if name.chars.any(c => c.is_unsafe_to_print()) { fail BadLine { number } }
+    names.push(name)
+  }
+
+  names
 }

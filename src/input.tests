@@ -7,3 +7,12 @@ test "other words aren't hashes" {
   expect parse_hash(each("", "0x", "beef", "3214735720", "0x123456789", "+1234567", "abcdefgh"))
     is none
 }
+
+test "names come without line endings, blank lines or a byte-order mark" {
+  expect parse_names("\u{feff}a\r\n\n \t\nb c ").join("|") == "a|b c "
+}
+
+test "a name that can't be printed is refused" {
+  expect parse_names("a\n\nb\tc") fails BadLine { number: 3 }
+  expect parse_names([0xff]) fails BadLine { number: 1 }
+}

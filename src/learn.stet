@@ -2,6 +2,7 @@
 //
 // Names are put in groups whose tokens line up in columns. Each group gives a pattern that has a
 // slot for each column, with what was seen there and a little more.
+import ./hash { Algorithm }
 import ./pattern { Notation, Pattern, escaped }
 import ./token { Case, Kind, Token, tokenize }
 
@@ -25,7 +26,7 @@ table word_list(case: Case) -> Str {
 }
 
 // Returns a notation that has lists of all the known words and languages.
-pub fn vocabulary(names: [Str]) -> Notation {
+pub fn vocabulary(names: [Text]) -> Notation {
   var words = Set<Text>(), languages = Set<Text>()
   for name in names {
     for token in tokenize(name) {
@@ -46,10 +47,11 @@ pub fn vocabulary(names: [Str]) -> Notation {
 }
 
 // The notation has to be the names' own vocabulary.
-pub fn patterns(names: [Str], edit notation: Notation) -> List<Pattern> {
+pub fn patterns(names: [Text], edit notation: Notation) -> List<Pattern> {
+  borrowed = names.map(name => name[..])  // Grouping would copy the Texts.
   var texts = Set<Text>()
   for grouping in Grouping.all {
-    for _, group in names.group_by(name => group_key(name, grouping)) {
+    for _, group in borrowed.group_by(name => group_key(name, grouping)) {
       texts.add(columns_of(group).map(column => slot_text(column, edit notation)).join(""))
     }
   }
@@ -58,6 +60,16 @@ pub fn patterns(names: [Str], edit notation: Notation) -> List<Pattern> {
   var learned = texts.map(text => parse_own(text, edit notation))
   learned.retain(found => found.size.to_int() != 1)
   learned
+}
+
+// Returns a pattern of one name for each known name that has a target hash. Nothing is narrower, so
+// those names rank first.
+pub fn known_matches(names: [Text], algorithm: Algorithm, targets: [u32]) -> List<Pattern> {
+  wanted = Set.of(targets)
+  var notation = Notation.new()
+  names
+    .filter(name => wanted.has(algorithm.hash(name)))
+    .map(name => parse_own(escaped(name), edit notation))
 }
 
 fn parse_own(text: Str, edit notation: Notation) -> Pattern {

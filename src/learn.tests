@@ -1,9 +1,9 @@
-fn learned(names: [Str]) -> List<Pattern> {
+fn learned(names: [Text]) -> List<Pattern> {
   var notation = vocabulary(names)
   patterns(names, edit notation)
 }
 
-fn learned_texts(names: [Str]) -> List<Text> { learned(names).map(found => found.text) }
+fn learned_texts(names: [Text]) -> List<Text> { learned(names).map(found => found.text) }
 
 test "a series varies its numbers and languages, a folder its files' words, and a layout all" {
   texts = learned_texts(["vo/cat/hello_01_en.wav", "vo/cat/bye_02_fr.wav", "vo/dog/bark_12_en.wav"])
@@ -21,7 +21,7 @@ test "ranges go past the known numbers, and keep their padding" {
 
 test "a long list of words gets one name" {
   names = "a b c d e f g".words().list().flat_map(word => ["x/{word}.dds", "y/{word}.png"])
-  texts = learned_texts(names.map(name => name[..]))
+  texts = learned_texts(names)
   expect texts.has(`x/{@list1}.dds`) and texts.has(`y/{@list1}.png`)
 }
 
@@ -51,6 +51,6 @@ fn can_spell(slots: [pattern.Slot], name: Str) -> Bool {
 test "every known name fits a learned pattern" (sources: List<List<Fragment>>, odd: Text) {
   tails = sources.map(fragments => fragments.map(fragment => fragment.text).join("")) + [odd]
   names = tails.map(tail => "7/{tail}")
-  found = learned(names.map(name => name[..]))
+  found = learned(names)
   for name in names { expect found.any(one => can_spell(one.slots, name)) }
 }

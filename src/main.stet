@@ -5,6 +5,7 @@ import system
 import ./budget { Steps }
 import ./hash { Algorithm }
 import ./input
+import ./learn
 import ./output
 import ./pattern { Notation, Pattern }
 import ./search { Limits }
@@ -13,15 +14,21 @@ import ./state_table
 // Turns the 32-bit hashes of asset names back into likely names.
 type Command =
   | find(hashes: List<Text>, FindOptions)  // list the likely names for each hash
+  | patterns(PatternsOptions)              // list the learned patterns, and the lists that they use
   | hash(names: Names, HashOptions)        // print the hash of each name
 
 data FindOptions {
-  patterns: List<Text>,           // search this pattern
+  names: cli.File?,               // the known names, one on each line
+  patterns: List<Text>,           // search this pattern, and not the learned ones
   algorithm: Algorithm = :fnv1a,  // the studio's hash
   top: Top = 3,                   // how many candidates to list for each hash
   budget: Steps = 5_000_000_000,  // the most work to do, at about a billion steps a second
   table_mib: TableMib = 16,       // the most memory for the table where the halves meet
   verbose: Bool,                  // list every pattern that the search came to
+} where names is not none or patterns.size > 0, "give --names or --pattern"
+
+data PatternsOptions {
+  names: cli.File,  // the known names, one on each line
 }
 
 data HashOptions {
@@ -35,12 +42,14 @@ type TableMib = Int where 1 <= it <= 65_535  // A position in the table is a u32
 Command is cli.Cli
 
 FindOptions is cli.Cli {
+  names as "-n --names",
   patterns as "-p --pattern PATTERN",
   algorithm as "--hash",
   budget as "--budget STEPS",
   verbose as "-v --verbose"
 }
 
+PatternsOptions is cli.Cli { names as "-n --names" }
 HashOptions is cli.Cli { algorithm as "--hash" }
 
 type BadInput { message: Text }
@@ -58,6 +67,7 @@ fn main() -> u8 {
 fn run(command: Command) -> u8 {
   match command {
     :find(hashes, options) => return find(hashes, options)
+    :patterns(options) => list_patterns(options)
     :hash(names, options) => for name in names {
       Console.print("{options.algorithm.hash(name).hex(8)}  {name}")
     }
@@ -69,8 +79,14 @@ fn run(command: Command) -> u8 {
 // Returns 1 if a hash was left with no candidate.
 fn find(hashes: [Text], options: FindOptions) -> u8 {
   targets = read_targets(hashes)
-  var notation = Notation.new()
-  patterns = parse_patterns(options.patterns, edit notation)
+  names = read_names(options.names)
+  var notation = learn.vocabulary(names)
+
+  // This comes first even with --pattern, which may refer to the lists that it defines.
+  var patterns = learn.patterns(names, edit notation)
+  if not options.patterns.is_empty() { patterns = parse_patterns(options.patterns, edit notation) }
+  patterns.append(learn.known_matches(names, options.algorithm, targets))
+
   limits = Limits {
     steps: options.budget,
     table_entries: (options.table_mib << 20) / state_table.bytes_per_entry,
@@ -80,6 +96,20 @@ fn find(hashes: [Text], options: FindOptions) -> u8 {
   findings = search.search(options.algorithm, patterns, targets, limits)
   io.with_stdout(add => add(output.findings_text(findings, options.verbose)))
   if findings.shortlists.any((_, shortlist) => shortlist.candidates.is_empty()) { 1 } else { 0 }
+}
+
+fn list_patterns(options: PatternsOptions) {
+  names = read_names(options.names)
+  var notation = learn.vocabulary(names)
+  patterns = search.ranked(learn.patterns(names, edit notation))
+  io.with_stdout(add => add(output.patterns_text(patterns, notation)))
+}
+
+fn read_names(file: cli.File?) -> List<Text> {
+  named = file else return []
+  input.parse_names(io.read(named.path())) catch input.BadLine(line) {
+    fail BadInput { message: "{named}, line {line.number}: a name must be printable UTF-8" }
+  }
 }
 
 fn read_targets(hashes: [Text]) -> List<u32> {

@@ -1,7 +1,13 @@
 // These tests run the real main on a simulated machine.
-import server/scenarios { CommandResult, run_command }
+import server/scenarios { CommandResult, run_command, write_file }
 
-fn with_tool(scene: fn()) { scenarios.run(main, autostart: false, scene) }
+const known_names = "vo/cat/hello_01_en.wav\nvo/cat/bye_02_fr.wav\nvo/dog/bark_12_en.wav\n"
+
+fn with_tool(scene: fn()) {
+  scenarios.run(main, autostart: false, files: [("known", known_names)], scene)
+}
+
+fn hash_of(name: Str) -> Text { Algorithm.fnv1a.hash(name).hex(8) }
 
 test "hash prints each name's hash" with scenarios {
   with_tool(() => {
@@ -65,7 +71,7 @@ test "a long list of unfinished patterns is shortened, unless it's asked for" wi
 }
 
 test "a match from a broad pattern isn't called likely" with scenarios {
-  target = Algorithm.fnv1a.hash("12345678").hex(8)
+  target = hash_of("12345678")
   with_tool(() => {
     expect run_command("find {target} " + `-p '{0..9999}{0000..9999}'`).stdout
       .contains("possible: 0.023 ")
@@ -82,5 +88,51 @@ test "bad arguments are refused" with scenarios {
     for option in ["--top 0", "--budget -1", "--table-mib 0", "--table-mib 65536"] {
       expect run_command("find 0x1 -p a {option}").exit_code == 2
     }
+  })
+}
+
+// Returns the pattern that a name is found in, if it's the first candidate for its hash.
+fn pattern_that_finds(name: Str, options: Str = "") -> Text? {
+  result = run_command("find --names known {options} {hash_of(name)}")
+  lines = result.stdout.lines()
+  if result.exit_code != 0 or lines[1] != "  1. {name}" { return none }
+  lines[2].trim().trim_prefix("fits ")
+}
+
+test "a lost name is found in the narrowest pattern that was learned" with scenarios {
+  with_tool(() => {
+    expect pattern_that_finds("vo/cat/bye_02_fr.wav") == "vo/cat/bye_02_fr.wav  (1 name)"
+    expect pattern_that_finds("vo/cat/bye_03_en.wav")
+      == `vo/cat/bye_{00..09}_{@languages}.wav  (20 names)`
+    expect pattern_that_finds("vo/dog/bye_19_en.wav")
+      == `vo/{cat|dog}/{bark|bye|hello}_{00..19}_{@languages}.wav  (240 names)`
+    expect pattern_that_finds("something else") is none
+  })
+}
+
+test "a pattern of the user's replaces the learned ones, and can use their lists" with scenarios {
+  with_tool(() => {
+    expect pattern_that_finds("Dog.fbx", `-p '{@Words}.fbx'`) == `{@Words}.fbx  (6 names)`
+    expect pattern_that_finds("vo/cat/bye_03_en.wav", `-p '{@Words}.fbx'`) is none
+  })
+}
+
+test "patterns lists what was learned, narrowest first" with scenarios {
+  with_tool(() => {
+    result = run_command("patterns --names known")
+    lines = result.stdout.lines()
+    expect lines[0] == "          names  by accident  pattern"
+    expect lines[1] == `             20       4.7e-9  vo/cat/hello_{00..09}_{@languages}.wav`
+    expect lines.has("@words = bark|bye|cat|dog|hello|vo") and lines.has("@languages = en|fr")
+  })
+}
+
+test "missing or damaged names are refused" with scenarios {
+  with_tool(() => {
+    write_file("table", "a\n1f\tb\n")
+    expect run_command("find 0x1 -n table")
+      == refusal("table, line 2: a name must be printable UTF-8")
+    expect run_command("patterns -n x") == refusal(`"x": no such file or folder`)
+    expect run_command("find 0x1") == refusal("give --names or --pattern (see --help)")
   })
 }

@@ -1,5 +1,6 @@
 // The text that the commands print.
 import big
+import ./pattern { Notation, Pattern }
 import ./search { Attempt, Findings }
 import ./shortlist { Shortlist }
 
@@ -66,6 +67,21 @@ fn attempt_text(attempt: Attempt) -> Text {
   size = names_text(attempt.pattern.size)
   if attempt.is_finished() { return "{attempt.pattern.text}  ({size})" }
   "{attempt.pattern.text}  (UNFINISHED: tried {count_text(attempt.names_tried)} of {size})"
+}
+
+pub fn patterns_text(patterns: [Frozen<Pattern>], notation: Notation) -> Text {
+  var text = pattern_row("names", "by accident", "pattern")
+  for pattern in patterns {
+    text.add(pattern_row(count_text(pattern.size), rounded(accidents(pattern.size)), pattern.text))
+  }
+
+  text.add("\n")
+  for name, choices in notation.lists { text.add("@{name} = {choices.join("|")}\n") }
+  text
+}
+
+fn pattern_row(names: Str, estimate: Str, pattern: Str) -> Text {
+  "{names.pad_start(15)}  {estimate.pad_start(11)}  {pattern}\n"
 }
 
 fn counted(count: Int, noun: Str) -> Text {
