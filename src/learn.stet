@@ -1,10 +1,11 @@
 // Learns patterns from the known names.
 //
 // Names are put in groups whose tokens line up in columns. Each group gives a pattern that has a
-// slot for each column, with what was seen there and a little more.
+// slot for each column, with what was seen there and a little more. Broader patterns then
+// open some of those slots to words and languages that were never seen there.
 import ./hash { Algorithm }
 import ./pattern { Notation, Pattern, escaped }
-import ./token { Case, Kind, Token, tokenize }
+import ./token { Case, Kind, tokenize }
 
 // A slot with more choices than this refers to a named list, to keep its pattern readable.
 const max_inline_choices = 6
@@ -17,7 +18,7 @@ table Grouping | shares_folder_words: Bool | shares_file_words: Bool {
   layout       | false                     | false
 }
 
-type Column { kind: Kind, texts: Set<Text> }
+type Column { kind: Kind, is_in_folder: Bool, texts: Set<Text> }
 
 table word_list(case: Case) -> Str {
   :lower       => "words"
@@ -26,8 +27,8 @@ table word_list(case: Case) -> Str {
 }
 
 // Returns a notation that has lists of all the known words and languages.
-pub fn vocabulary(names: [Text]) -> Notation {
-  var words = Set<Text>(), languages = Set<Text>()
+pub fn vocabulary(names: [Text], extra_words: [Text] = []) -> Notation {
+  var words = Set.of(extra_words), languages = Set<Text>()
   for name in names {
     for token in tokenize(name) {
       if token.kind is :word(_) { words.add(token.text) }
@@ -43,7 +44,18 @@ pub fn vocabulary(names: [Text]) -> Notation {
   }
 
   if not languages.is_empty() { notation.define("languages", languages.keys().sorted()) }
+  notation.define("all_languages", with_unseen(languages))
   notation
+}
+
+// A whole language may be missing from the known names, so this adds the common codes.
+fn with_unseen(take languages: Set<Text>) -> List<Text> {
+  if languages.any(language => language == language.upper_ascii()) {
+    languages.extend(token.language_codes.map(code => code.upper_ascii()))
+  }
+
+  languages.extend(token.language_codes)
+  languages.keys().sorted()
 }
 
 // The notation has to be the names' own vocabulary.
@@ -52,7 +64,14 @@ pub fn patterns(names: [Text], edit notation: Notation) -> List<Pattern> {
   var texts = Set<Text>()
   for grouping in Grouping.all {
     for _, group in borrowed.group_by(name => group_key(name, grouping)) {
-      texts.add(columns_of(group).map(column => slot_text(column, edit notation)).join(""))
+      columns = columns_of(group)
+      slots = columns.map(column => slot_text(column, edit notation))
+      texts.add(slots.join(""))
+      for opening in openings(columns, grouping) {
+        var broader = copy slots
+        for at in opening { broader[at] = open_slot_text(columns[at].kind) }
+        texts.add(broader.join(""))
+      }
     }
   }
 
@@ -76,10 +95,10 @@ fn parse_own(text: Str, edit notation: Notation) -> Pattern {
   notation.parse(text) catch _ { panic("a learned pattern is well formed") }
 }
 
-fn Grouping.shares(self, token: Token) -> Bool {
-  match token.kind {
+fn Grouping.shares(self, kind: Kind, is_in_folder: Bool) -> Bool {
+  match kind {
     :fixed => true
-    :word(_) => if token.is_in_folder { @shares_folder_words } else { @shares_file_words }
+    :word(_) => if is_in_folder { @shares_folder_words } else { @shares_file_words }
     :number | :language => false
   }
 }
@@ -89,7 +108,7 @@ fn group_key(name: Str, grouping: Grouping) -> List<u8> {
   var key = List<u8>()
   for token in tokenize(name) {
     key.push(marker(token.kind))
-    if grouping.shares(token) { key.extend(token.text) }
+    if grouping.shares(token.kind, token.is_in_folder) { key.extend(token.text) }
   }
 
   key
@@ -106,12 +125,35 @@ table marker(kind: Kind) -> u8 {
 }
 
 fn columns_of(group: [Str]) -> List<Column> {
-  var columns = tokenize(group[0]).map(token => Column { kind: token.kind, texts: Set() })
+  var columns = tokenize(group[0])
+    .map(token => Column { kind: token.kind, is_in_folder: token.is_in_folder, texts: Set() })
   for name in group {
     for at, token in tokenize(name) { columns[at].texts.add(token.text) }
   }
 
   columns
+}
+
+// Returns the columns to open, for each of a group's broader patterns: its languages, each of the
+// words that vary, and all the words of the file's name.
+fn openings(columns: [Column], grouping: Grouping) -> List<List<Int>> {
+  varying = List
+    .filled_by(columns.size, at => at)
+    .filter(at => not grouping.shares(columns[at].kind, columns[at].is_in_folder))
+  words = varying.filter(at => columns[at].kind is :word(_))
+
+  var choices: List<List<Int>> = [varying.filter(at => columns[at].kind is :language)]
+  for at in words { choices.push([at]) }
+  choices.push(words.filter(at => not columns[at].is_in_folder))
+  choices
+}
+
+fn open_slot_text(kind: Kind) -> Text {
+  match kind {
+    :word(case) => braced("@{word_list(case)}")
+    :language => braced("@all_languages")
+    :fixed | :number => panic("only words and languages are opened")
+  }
 }
 
 fn slot_text(column: Column, edit notation: Notation) -> Text {

@@ -54,3 +54,20 @@ test "every known name fits a learned pattern" (sources: List<List<Fragment>>, o
   found = learned(names)
   for name in names { expect found.any(one => can_spell(one.slots, name)) }
 }
+
+test "broader patterns open one word, all of a file's words, or the language" {
+  expect learned_texts(["ui/OkBUTTON_en.png"]).join(" ")
+    == [
+      `ui/OkBUTTON_{@all_languages}.png`,
+      `ui/{@Words}BUTTON_{@languages}.png`,
+      `ui/Ok{@WORDS}_{@languages}.png`,
+      `ui/{@Words}{@WORDS}_{@languages}.png`,
+      `{@words}/OkBUTTON_{@languages}.png`,
+    ].join(" ")
+}
+
+test "unseen languages are tried in capitals only if a known one is written so" {
+  expect with_unseen(Set.of<Text>(["EN"])).has("PL")
+  small = with_unseen(Set.of<Text>(["pt-BR"]))
+  expect small.has("pt-BR") and small.has("pl") and not small.has("PL")
+}

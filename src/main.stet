@@ -19,6 +19,7 @@ type Command =
 
 data FindOptions {
   names: cli.File?,               // the known names, one on each line
+  words: cli.File?,               // more words to try, one on each line
   patterns: List<Text>,           // search this pattern, and not the learned ones
   algorithm: Algorithm = :fnv1a,  // the studio's hash
   top: Top = 3,                   // how many candidates to list for each hash
@@ -28,7 +29,8 @@ data FindOptions {
 } where names is not none or patterns.size > 0, "give --names or --pattern"
 
 data PatternsOptions {
-  names: cli.File,  // the known names, one on each line
+  names: cli.File,   // the known names, one on each line
+  words: cli.File?,  // more words to try, one on each line
 }
 
 data HashOptions {
@@ -80,7 +82,7 @@ fn run(command: Command) -> u8 {
 fn find(hashes: [Text], options: FindOptions) -> u8 {
   targets = read_targets(hashes)
   names = read_names(options.names)
-  var notation = learn.vocabulary(names)
+  var notation = learn.vocabulary(names, read_names(options.words))
 
   // This comes first even with --pattern, which may refer to the lists that it defines.
   var patterns = learn.patterns(names, edit notation)
@@ -100,7 +102,7 @@ fn find(hashes: [Text], options: FindOptions) -> u8 {
 
 fn list_patterns(options: PatternsOptions) {
   names = read_names(options.names)
-  var notation = learn.vocabulary(names)
+  var notation = learn.vocabulary(names, read_names(options.words))
   patterns = search.ranked(learn.patterns(names, edit notation))
   io.with_stdout(add => add(output.patterns_text(patterns, notation)))
 }

@@ -105,6 +105,8 @@ test "a lost name is found in the narrowest pattern that was learned" with scena
     expect pattern_that_finds("vo/cat/bye_03_en.wav")
       == `vo/cat/bye_{00..09}_{@languages}.wav  (20 names)`
     expect pattern_that_finds("vo/dog/bye_19_en.wav")
+      == `vo/dog/{@words}_{00..19}_{@languages}.wav  (240 names)`
+    expect pattern_that_finds("vo/cat/bark_19_en.wav")
       == `vo/{cat|dog}/{bark|bye|hello}_{00..19}_{@languages}.wav  (240 names)`
     expect pattern_that_finds("something else") is none
   })
@@ -134,5 +136,20 @@ test "missing or damaged names are refused" with scenarios {
       == refusal("table, line 2: a name must be printable UTF-8")
     expect run_command("patterns -n x") == refusal(`"x": no such file or folder`)
     expect run_command("find 0x1") == refusal("give --names or --pattern (see --help)")
+  })
+}
+
+test "a lost name may have a new language, a word from elsewhere or one from --words"
+    with scenarios {
+  with_tool(() => {
+    expect pattern_that_finds("vo/cat/bye_02_pl.wav")
+      == `vo/cat/bye_{00..09}_{@all_languages}.wav  (260 names)`
+    expect pattern_that_finds("vo/cat/dog_02_en.wav")
+      == `vo/cat/{@words}_{00..09}_{@languages}.wav  (120 names)`
+
+    write_file("script", "Purr\n")
+    expect pattern_that_finds("vo/cat/purr_02_en.wav") is none
+    expect pattern_that_finds("vo/cat/purr_02_en.wav", "--words script")
+      == `vo/cat/{@words}_{00..09}_{@languages}.wav  (140 names)`
   })
 }
