@@ -1,6 +1,7 @@
 // Makes sense of what the user supplies.
 
 const byte_order_mark = "\u{feff}"
+const letters_and_digits = ascii_set_where(c => c is '0'..='9' | 'a'..='z' | 'A'..='Z')
 
 // A hash is 8 hex digits, or 0x and up to 8. Fewer digits without the 0x are more likely a decimal
 // number or a word.
@@ -9,6 +10,19 @@ pub fn parse_hash(word: [u8]) -> u32? {
   digits = prefixed else word
   if digits.size > 8 or (prefixed is none and digits.size < 8) { return none }
   u32(try digits.parse_digits(16))
+}
+
+// Returns the words of an error report that are written as hashes, apart from short ones such as
+// 0x5, which are nearly always something else.
+pub fn hashes_in(report: [u8]) -> List<u32> {
+  var hashes = List<u32>(), at = 0
+  while at < report.size {
+    end = report.skip(at, letters_and_digits)
+    if end - at >= 8 and parse_hash(report[at..end]) is some(hash) { hashes.push(hash) }
+    at = end + 1
+  }
+
+  hashes
 }
 
 pub data BadLine { number: Int }

@@ -20,6 +20,7 @@ type Command =
 data FindOptions {
   names: cli.File?,               // the known names, one on each line
   words: cli.File?,               // more words to try, one on each line
+  reports: List<cli.FileOrDash>,  // look for the hashes in this error report
   patterns: List<Text>,           // search this pattern, and not the learned ones
   algorithm: Algorithm = :fnv1a,  // the studio's hash
   top: Top = 3,                   // how many candidates to list for each hash
@@ -45,6 +46,7 @@ Command is cli.Cli
 
 FindOptions is cli.Cli {
   names as "-n --names",
+  reports as "-r --report",
   patterns as "-p --pattern PATTERN",
   algorithm as "--hash",
   budget as "--budget STEPS",
@@ -80,7 +82,7 @@ fn run(command: Command) -> u8 {
 
 // Returns 1 if a hash was left with no candidate.
 fn find(hashes: [Text], options: FindOptions) -> u8 {
-  targets = read_targets(hashes)
+  targets = read_targets(hashes, options.reports)
   names = read_names(options.names)
   var notation = learn.vocabulary(names, read_names(options.words))
 
@@ -114,13 +116,18 @@ fn read_names(file: cli.File?) -> List<Text> {
   }
 }
 
-fn read_targets(hashes: [Text]) -> List<u32> {
-  targets = hashes.map(word => {
+fn read_targets(hashes: [Text], reports: [cli.FileOrDash]) -> List<u32> {
+  named = hashes.map(word => {
     input.parse_hash(word) else fail BadInput { message: "{word} isn't a hash of 8 hex digits" }
   })
 
+  var targets = Set.of(named)
+  for report in reports {
+    io.reader_or_stdin(report.path()).each_line(line => targets.extend(input.hashes_in(line)))
+  }
+
   if targets.is_empty() { fail BadInput { message: "there's no hash to look for" } }
-  targets
+  targets.keys()
 }
 
 fn parse_patterns(texts: [Text], edit notation: Notation) -> List<Pattern> {

@@ -153,3 +153,14 @@ test "a lost name may have a new language, a word from elsewhere or one from --w
       == `vo/cat/{@words}_{00..09}_{@languages}.wav  (140 names)`
   })
 }
+
+test "hashes come from arguments and reports, once each and in order" with scenarios {
+  with_tool(() => {
+    write_file("log", "missing 0x00000003\nmissing 0x00000001 again\n")
+    result = run_command("find 0x1 -p a --report log --report -", input: "00000002, 00000003")
+    headings = result.stdout.lines().filter(line => line.contains("0 candidates"))
+    expect headings.map(line => line[..8]) == ["00000001", "00000003", "00000002"]
+    expect run_command("find -p a -r -", input: "all well")
+      == refusal("there's no hash to look for")
+  })
+}
