@@ -76,6 +76,9 @@ pub fn search(
 
 // Puts the narrowest first. Patterns of one size stay in their order.
 pub fn ranked(take patterns: List<Pattern>) -> List<Frozen<Pattern>> {
+  claim result.size == (old patterns).size
+  claim every i in 1..result.size { result[i - 1].size.value() <= result[i].size.value() }
+
   patterns.sort_with((a, b) => a.is_narrower_than(b))
   var frozen = List<Frozen<Pattern>>()
   for pattern in take patterns { frozen.push(Frozen.of(pattern)) }
