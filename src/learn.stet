@@ -99,7 +99,7 @@ fn Grouping.shares(self, kind: Kind, is_in_folder: Bool) -> Bool {
   match kind {
     :fixed => true
     :word(_) => if is_in_folder { @shares_folder_words } else { @shares_file_words }
-    :number | :language => false
+    :number | :digit_group | :language => false
   }
 }
 
@@ -122,6 +122,7 @@ table marker(kind: Kind) -> u8 {
   :word(:upper)       => 0xfb
   :number             => 0xfc
   :language           => 0xfd
+  :digit_group        => 0xfe
 }
 
 fn columns_of(group: [Str]) -> List<Column> {
@@ -152,7 +153,7 @@ fn open_slot_text(kind: Kind) -> Text {
   match kind {
     :word(case) => braced("@{word_list(case)}")
     :language => braced("@all_languages")
-    :fixed | :number => panic("only words and languages are opened")
+    :fixed | :number | :digit_group => panic("only words and languages are opened")
   }
 }
 
@@ -160,6 +161,7 @@ fn slot_text(column: Column, edit notation: Notation) -> Text {
   texts = column.texts.keys().sorted()
   match column.kind {
     :number => braced(number_ranges(texts).join("|"))
+    :digit_group => braced("000..999")
     :language => braced("@languages")
     :word(_) if texts.size > max_inline_choices => braced("@{notation.name_for(texts)}")
     :word(_) if texts.size > 1 => braced(texts.join("|"))

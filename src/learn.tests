@@ -19,6 +19,10 @@ test "ranges go past the known numbers, and keep their padding" {
   expect number_ranges(["007", "5", "998"]).join("|") == "0..999|000..999"
 }
 
+test "a long number's range has no gaps" {
+  expect learned_texts(["tile_004210", "tile_118377"]).has(`tile_{000..179}{000..999}`)
+}
+
 test "a long list of words gets one name" {
   names = "a b c d e f g".words().list().flat_map(word => ["x/{word}.dds", "y/{word}.png"])
   texts = learned_texts(names)

@@ -2,8 +2,9 @@
 
 pub type Case = lower | capitalized | upper
 
-// Separators and the extension are fixed.
-pub type Kind = fixed | word(Case) | number | language
+// Separators and the extension are fixed. A long number's first group of digits is a `number`, and
+// each later one is a `digit_group`.
+pub type Kind = fixed | word(Case) | number | digit_group | language
 
 pub data Token { kind: Kind, text: Str, is_in_folder: Bool }
 
@@ -42,7 +43,13 @@ pub fn tokenize(name: Str) -> List<Token> {
 
   var tokens = List<Token>(), at = 0
   while at < stem.size {
-    (kind, size) = first_token(stem[at..])
+    is_mid_number = at > 0 and stem[at - 1].is_digit() and stem[at].is_digit()
+    (kind, size) = if is_mid_number {
+      (Kind.digit_group, max_number_digits)
+    } else {
+      first_token(stem[at..])
+    }
+
     tokens.push(Token { kind, text: stem[at..at + size], is_in_folder: at < file_start })
     at += size
   }

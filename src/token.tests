@@ -4,6 +4,7 @@ fn marked(name: Str) -> Text {
       :fixed => "{token.text}"
       :word(_) => "({token.text})"
       :number => "#{token.text}"
+      :digit_group => ",{token.text}"
       :language => "<{token.text}>"
     })
     .join("")
@@ -12,7 +13,7 @@ fn marked(name: Str) -> Text {
 test "a name splits into words, numbers and languages" {
   expect marked("vo/guard2/alert_03_en.mp3") == "(vo)/(guard)#2/(alert)_#03_<en>.mp3"
   expect marked(`UI\HUDIconBig café`) == `(UI)\(HUD)(Icon)(Big) (café)`
-  expect marked("line1234567") == "(line)#1#234#567"
+  expect marked("line1234567") == "(line)#1,234,567"
 }
 
 test "only a file has an extension, and it isn't a number" {
