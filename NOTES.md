@@ -16,3 +16,24 @@
 5. The table never outgrows the size that I allow, and the search never spends more than my budget.
 6. The estimate of accidental matches counts everything that was tried, so luck doesn't pass for
    evidence.
+
+## Other rules
+- A pattern's breadth is the number of ways to fill its slots, so a name that can be spelled in two
+  ways, or by two patterns, counts twice in the estimate. It's listed once, under the narrowest.
+- Patterns of equal breadth rank in the order that they were learned or given. Names from one pattern
+  are in no particular order, but the same command always prints the same thing.
+- The budget is shared by all the hashes, and goes to the narrowest patterns first. It doesn't cover
+  reading and learning. A pattern that it never reached is unfinished too.
+- A hash whose list is full is left out of broader patterns. When every list is full the search ends,
+  and the remaining patterns count as neither finished nor unfinished.
+- A known name that has a requested hash is searched as a pattern of one name, even with `--pattern`.
+- Learned patterns keep a known name's separators, extension and number of words. Their slots vary
+  independently, so a word that repeats, as in `elf/elf_run.anim`, isn't tied to its other use.
+- A learned number runs from 0 to about half as far again as the highest that was seen. It doesn't
+  gain a group of three digits, so 998 leads to 999 and not to 1000.
+- A language is a common code or English name at the end of a folder's name or a file's stem, with an
+  optional region, as in `pt-BR`. Any other, including `hi`, `id` and `no`, is learned as a word.
+- A range in a pattern has at most six digits. Longer numbers are written as ranges side by side.
+- Hashes are hexadecimal. In a report, any word of 8 hex digits counts, even a date such as 20270108,
+  and so does `0x` with 6 to 8.
+- Blank lines in a file of names or words are skipped. A line that isn't printable UTF-8 is an error.
