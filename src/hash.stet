@@ -30,11 +30,7 @@ pub fn Algorithm.hash(self, name: [u8]) -> u32 {
   claim result == advanced(self, @seed, name)
 
   var state = @seed
-  for at, byte in name {
-    invariant state == advanced(self, @seed, name[..at])
-
-    state = @step(state, byte)
-  }
+  for byte in name { state = @step(state, byte) }
 
   state
 }
@@ -44,9 +40,7 @@ pub fn Algorithm.hash(self, name: [u8]) -> u32 {
 pub simd fn Algorithm.advance_all(self, edit states: [u32], text: [u8]) {
   claim every i in 0..states.size { states[i] == advanced(self, (old states)[i], text) }
 
-  for at, byte in text {
-    invariant every i in 0..states.size { states[i] == advanced(self, (old states)[i], text[..at]) }
-
+  for byte in text {
     for edit state in states { state = @step(state, byte) }
   }
 }
@@ -55,9 +49,7 @@ pub simd fn Algorithm.advance_all(self, edit states: [u32], text: [u8]) {
 pub simd fn Algorithm.rewind_all(self, edit states: [u32], text: [u8]) {
   claim every i in 0..states.size { states[i] == rewound(self, (old states)[i], text) }
 
-  for at, byte in reverse text {
-    invariant every i in 0..states.size { states[i] == rewound(self, (old states)[i], text[at..]) }
-
+  for byte in reverse text {
     for edit state in states { state = @step_back(state, byte) }
   }
 }
@@ -73,13 +65,13 @@ pub spec fn rewound(algorithm: Algorithm, state: u32, text: [u8]) -> u32 {
 }
 
 proof fn inverse_undoes_factor(algorithm: Algorithm, x: u32) {
-  claim x *% algorithm.factor *% algorithm.inverse == x by { cases algorithm }
-  claim x *% algorithm.inverse *% algorithm.factor == x by { cases algorithm }
+  claim x *% algorithm.factor *% algorithm.inverse == x
+  claim x *% algorithm.inverse *% algorithm.factor == x
 }
 
 proof fn steps_undo_each_other(algorithm: Algorithm, state: u32, byte: u8) {
-  claim algorithm.step_back(algorithm.step(state, byte), byte) == state by { cases algorithm }
-  claim algorithm.step(algorithm.step_back(state, byte), byte) == state by { cases algorithm }
+  claim algorithm.step_back(algorithm.step(state, byte), byte) == state
+  claim algorithm.step(algorithm.step_back(state, byte), byte) == state
 
   prove (state ^ u32(byte)) ^ u32(byte) == state by bits
 
@@ -98,6 +90,5 @@ pub proof fn halves_meet(algorithm: Algorithm, prefix: [u8], suffix: [u8], targe
     steps_undo_each_other(algorithm, advanced(algorithm, algorithm.seed, prefix), byte)
     steps_undo_each_other(algorithm, rewound(algorithm, target, suffix[1..]), byte)
     halves_meet(algorithm, prefix + [byte], suffix[1..], target)
-    prove prefix + [byte] + suffix[1..] == prefix + suffix
   }
 }

@@ -35,11 +35,7 @@ pub fn Pattern.spell(self, picks: [Int]) -> Text {
   claim fits(@slots, result.bytes)
 
   var name = ""
-  for at, slot in @slots {
-    invariant fits(@slots[..at], name.bytes)
-
-    name.add(slot.value[picks[at]])
-  }
+  for at, slot in @slots { name.add(slot.value[picks[at]]) }
 
   name
 }
