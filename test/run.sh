@@ -3,3 +3,16 @@
 set -eu
 
 test "$("$PROGRAM" hash foobar)" = "bf9cf968  foobar"
+
+# A pattern of 10^15 names is finished within the default budget, and about 230,000 accidents don't
+# crowd out the real name.
+group='{000..999}'
+pattern="id_$group$group$group$group$group.bin"
+target=$("$PROGRAM" hash id_314159265358979.bin | cut -c1-8)
+"$PROGRAM" find "$target" --pattern "$pattern" --top 1000000 > out
+grep -qF '. id_314159265358979.bin' out
+grep -q '^patterns: 1 finished, 0 unfinished' out
+
+# The same budget isn't enough with a sixteenth of the table.
+"$PROGRAM" find "$target" --pattern "$pattern" --table-mib 1 > out
+grep -q '^patterns: 0 finished, 1 unfinished' out
