@@ -4,6 +4,7 @@
 // slot for each column, with what was seen there and a little more. Broader patterns then
 // open some of those slots to words and languages that were never seen there.
 import ./hash { Algorithm }
+import ./interner { Interner }
 import ./pattern { Notation, Pattern, escaped }
 import ./token { Case, Kind, tokenize }
 
@@ -28,14 +29,16 @@ table word_list(case: Case) -> Str {
 
 // Returns a notation that has lists of all the known words and languages.
 pub fn vocabulary(names: [Text], extra_words: [Text] = []) -> Notation {
-  var words = Set.of(extra_words), languages = Set<Text>()
+  var seen_words = Interner<2>.new(), seen_languages = Interner<2>.new()
   for name in names {
-    for token in tokenize(name) {
-      if token.kind is :word(_) { words.add(token.text) }
-      if token.kind is :language { languages.add(token.text) }
-    }
+    token.each_in_name(name, (kind, text, _) => {
+      if kind is :word(_) { _ = seen_words.id_of(text) }
+      if kind is :language { _ = seen_languages.id_of(text) }
+    })
   }
 
+  words = Set.of(seen_words.texts.list() + extra_words)
+  languages = Set.of(seen_languages.texts.list())
   var notation = Notation.new()
   if not words.is_empty() {
     for case in Case.all {

@@ -29,3 +29,25 @@ pub table Piece | text: Str {
 pub type Pieces = List<Piece> where it.size <= 5
 
 pub fn pattern_of(pieces: Pieces) -> Pattern { parsed(pieces.map(piece => piece.text).join("")) }
+
+// Parts of generated names. They meet in all the ways that decide where a token ends.
+pub table Fragment | text: Str {
+  slash            | "/"
+  backslash        | `\`
+  dot              | "."
+  underscore       | "_"
+  hyphen           | "-"
+  notation         | `{@|}`
+  accented         | "é"
+  lower            | "ox"
+  long             | "supercalifragilisticexpialidocious"
+  capitalized      | "Cat"
+  upper            | "X"
+  language         | "en"
+  region           | "BR"
+  language_name    | "German"
+  zero             | "0"
+  number           | "95"
+}
+
+pub fn name_of(fragments: [Fragment]) -> Text { fragments.map(fragment => fragment.text).join("") }

@@ -1,12 +1,12 @@
 // Splits an asset's name into the parts that vary from one name to the next.
+import masks
+import ./strings { Padded, padding }
 
 pub type Case = lower | capitalized | upper
 
 // Separators and the extension are fixed. A long number's first group of digits is a `number`, and
 // each later one is a `digit_group`.
 pub type Kind = fixed | word(Case) | number | digit_group | language
-
-pub data Token { kind: Kind, text: Str, is_in_folder: Bool }
 
 // A longer number is split into groups, as thousands are, so that the search can cut between them.
 pub const max_number_digits = 3
@@ -22,9 +22,17 @@ const other_language_names: List<Text> = [
   "polish", "portuguese", "russian", "spanish",
 ]
 
-const slashes = ascii_set("/\\")
-const digits = ascii_set_where(c => c is '0'..='9')
-const capitals = ascii_set_where(c => c is 'A'..='Z')
+const languages = language_codes + other_language_names
+
+// For each size of word, a bit for each letter that a language of that size starts with.
+const language_initials: List<u32> = List.filled_by(16, size => {
+  var initials: u32 = 0
+  for name in languages {
+    initials |= if name.size == size { letter_bit(name[0]) } else { 0 }
+  }
+
+  initials
+})
 
 pub fn Case.apply(self, word: Str) -> Text {
   match self {
@@ -37,76 +45,127 @@ pub fn Case.apply(self, word: Str) -> Text {
   }
 }
 
+pub inline fn is_slash(byte: u8) -> Bool { (byte == '/') | (byte == '\\') }
+
+pub data Token { kind: Kind, text: Str, is_in_folder: Bool }
+
 pub fn tokenize(name: Str) -> List<Token> {
-  file_start = name.bytes.find_last_where(byte => slashes.has(byte)).map(at => at + 1) else 0
-  stem = name[..name.size - extension(name[file_start..]).size]
-
   var tokens = List<Token>(), at = 0
-  while at < stem.size {
-    is_mid_number = at > 0 and stem[at - 1].is_digit() and stem[at].is_digit()
-    (kind, size) = if is_mid_number {
-      (Kind.digit_group, max_number_digits)
-    } else {
-      first_token(stem[at..])
-    }
-
-    tokens.push(Token { kind, text: stem[at..at + size], is_in_folder: at < file_start })
-    at += size
-  }
-
-  if at < name.size {
-    tokens.push(Token { kind: :fixed, text: name[at..], is_in_folder: false })
-  }
+  each_in_name(name, (kind, text, is_in_folder) => {
+    tokens.push(Token { kind, text: name[at..at + text.size], is_in_folder })
+    at += text.size
+  })
 
   tokens
 }
 
-// This includes the dot. In "movie.001", the digits are a number and not an extension.
-fn extension(file_name: Str) -> Str {
-  dot = file_name.find_last('.') else return ""
-  if file_name.skip(dot + 1, digits) == file_name.size { "" } else { file_name[dot..] }
+pub simd fn each_in_name(name: Str, visit: fn(Kind, Padded, Bool)) {
+  bytes = concat([name, [u8(0); padding]])
+  whole = Padded { bytes, size: name.size }
+  file_start = name.bytes.find_last_where(byte => is_slash(byte)).map(at => at + 1) else 0
+  file = whole.part(file_start, name.size)
+  stem = stem_size(file, file.text().find_last('.') else -1)
+  each_token(whole.part(0, file_start), (kind, text) => visit(kind, text, true))
+  each_token(file.part(0, stem), (kind, text) => visit(kind, text, false))
+  if stem < file.size { visit(:fixed, file.part(stem, file.size), false) }
 }
 
-// Returns the kind and the size of the token that the text starts with.
-fn first_token(text: [u8]) -> (Kind, Int) {
-  require text.size > 0
+// Returns where a file's extension starts, or the name's size if it has none. `last_dot` is
+// negative if it has no dot. In "movie.001", the digits are a number and not an extension.
+pub inline fn stem_size(file_name: Padded, last_dot: Int) -> Size {
+  if last_dot < 0 { return file_name.size }
+  is_number = run_end(file_name, last_dot + 1, byte => is_digit(byte)) == file_name.size
+  if is_number { file_name.size } else { last_dot }
+}
 
-  if text[0].is_digit() {
-    return (:number, (text.skip(0, digits) - 1) % max_number_digits + 1)
+// Visits the tokens of a file's stem, or of the folders before it. No token crosses a slash, so the
+// two can be split separately.
+pub inline fn each_token(text: Padded, visit: fn(Kind, Padded)) {
+  var at: Size = 0
+  while at < text.size {
+    first = text.bytes[at]
+    if is_small_letter(first) or is_capital(first) {
+      (case, end) = word_at(text, at)
+      if language_end(text, at, end) is some(suffix_end) {
+        visit(:language, text.part(at, suffix_end))
+        at = suffix_end
+      } else {
+        visit(:word(case), text.part(at, end))
+        at = end
+      }
+    } else if is_digit(first) {
+      end = run_end(text, at, byte => is_digit(byte))
+      groups_start = at + (end - at - 1) % max_number_digits + 1
+      visit(:number, text.part(at, groups_start))
+      for start in groups_start..end by max_number_digits {
+        visit(:digit_group, text.part(start, start + max_number_digits))
+      }
+
+      at = end
+    } else {
+      visit(:fixed, text.part(at, at + 1))
+      at += 1
+    }
+  }
+}
+
+// Returns the case of the word that starts at a letter, and where it ends.
+inline fn word_at(text: Padded, start: Size) -> (Case, Size) {
+  if not is_capital(text.bytes[start]) {
+    return (:lower, run_end(text, start, byte => is_small_letter(byte)))
   }
 
-  (case, size) = first_word(text) else return (:fixed, 1)
-  if language_size(text[..size], text[size..]) is some(total) { return (:language, total) }
-  (:word(case), size)
+  capitals_end = run_end(text, start, byte => is_capital(byte))
+  end = run_end(text, capitals_end, byte => is_small_letter(byte))
+  if end == capitals_end { return (:upper, end) }
+  if capitals_end == start + 1 { return (:capitalized, end) }
+  (:upper, capitals_end - 1)  // In "HUDIcon", the last capital starts the next word.
 }
 
-fn first_word(text: [u8]) -> (Case, Int)? {
-  capital_count = text.skip(0, capitals)
-  var end = capital_count
-  while end < text.size and is_small_letter(text[end]) { end += 1 }
-
-  if end == 0 { return none }
-  if end == capital_count { return (:upper, end) }
-  match capital_count {
-    0 => (:lower, end)
-    1 => (:capitalized, end)
-    else => (:upper, capital_count - 1)  // In "HUDIcon", the last capital starts the next word.
+inline fn run_end(text: Padded, start: Size, belongs: fn(u8) -> Bool) -> Size {
+  var at = start
+  loop {
+    block = text.bytes[at..at + 32]
+    others = masks.bitmask_x32(k => not belongs(block[k]))
+    at += others.trailing_zeros()
+    if (others != 0) | (at >= text.size) { return min(at, text.size) }
   }
 }
 
 // Everything outside ASCII counts as one, so a word never ends inside a character.
-fn is_small_letter(byte: u8) -> Bool { byte is 'a'..='z' or byte >= 0x80 }
+inline fn is_small_letter(byte: u8) -> Bool { (byte -% 'a' < 26) | (byte >= 0x80) }
+
+inline fn is_capital(byte: u8) -> Bool { byte -% 'A' < 26 }
+inline fn is_digit(byte: u8) -> Bool { byte -% '0' < 10 }
+inline fn letter_bit(letter: u8) -> u32 { u32(1) << (letter & 31) }
 
 // A language only counts as a suffix, at the end of a folder's name or a file's. It may have a
 // region, as "pt-BR" does.
-fn language_size(word: [u8], rest: [u8]) -> Int? {
+inline fn language_end(text: Padded, start: Size, word_end: Size) -> Size? {
+  initials = language_initials[min(word_end - start, 15)]
+  if initials & letter_bit(text.bytes[start]) == 0 { return none }
+
+  rest = text.text()[word_end..]
   has_region = rest is ['-' | '_', a, b, ..] and a.is_letter() and b.is_letter()
   region_size = if has_region { 3 } else { 0 }
-  is_suffix = rest.size == region_size or slashes.has(rest[region_size])
-  if is_suffix and is_language(word) { word.size + region_size } else { none }
+  is_suffix = rest.size == region_size or is_slash(rest[region_size])
+  if is_suffix and is_language(text.bytes[start..word_end]) { word_end + region_size } else { none }
 }
 
+// For each letter, a bit for each second letter that makes a language's code with it.
+const code_endings: List<u32> = List.filled_by(32, first => {
+  var endings: u32 = 0
+  for name in languages {
+    if name.size == 2 and name[0] & 31 == first { endings |= letter_bit(name[1]) }
+  }
+
+  endings
+})
+
 fn is_language(word: [u8]) -> Bool {
-  language_codes.any(code => word.equals_no_case_ascii(code))
-    or other_language_names.any(name => word.equals_no_case_ascii(name))
+  if word is [first, second] {
+    return first < 0x80 and code_endings[first & 31] & letter_bit(second) != 0
+  }
+
+  other_language_names.any(name => word.equals_no_case_ascii(name))
 }

@@ -1,3 +1,6 @@
+import ./model { Fragment, name_of }
+import ./plain_token
+
 fn marked(name: Str) -> Text {
   tokenize(name)
     .map(token => match token.kind {
@@ -32,5 +35,22 @@ test "the tokens make up the name, and each word is in the case that it's given"
   expect tokens.map(token => token.text).join("") == name
   for token in tokens {
     if token.kind is :word(case) { expect case.apply(token.text.lower_ascii()) == token.text }
+  }
+}
+
+fn expect_plain_tokens(name: Str) {
+  expect tokenize(name).map(token => (token.kind, token.text, token.is_in_folder))
+    == plain_token.tokenize(name).map(token => (token.kind, token.text, token.is_in_folder))
+}
+
+test "it splits a name as the plain version does" (fragments: List<Fragment>, odd: Text) {
+  for end in 0..=fragments.size { expect_plain_tokens(name_of(fragments[..end])) }
+  expect_plain_tokens(odd)
+}
+
+test "it knows the same languages as the plain version" {
+  letters = "abcdefghijklmnopqrstuvwxyzEN".chars.map(c => "{c}")
+  for word in letters.flat_map(a => letters.map(b => a + b)) + languages + ["é", "ţ", "germane"] {
+    expect_plain_tokens("x_{word}")
   }
 }
