@@ -1,6 +1,6 @@
 // Makes sense of what the user supplies.
 
-const byte_order_mark = "\u{feff}"
+pub const byte_order_mark = "\u{feff}"
 const letters_and_digits = ascii_set_where(c => c is '0'..='9' | 'a'..='z' | 'A'..='Z')
 
 // A hash is 8 hex digits, or 0x and up to 8. Fewer digits without the 0x are more likely a decimal
@@ -27,16 +27,26 @@ pub fn hashes_in(report: [u8]) -> List<u32> {
 
 pub data BadLine { number: Int }
 
-// Returns the lines that aren't blank, exactly as they're written. A control character is refused,
-// since a name that has one couldn't be printed as it was hashed.
+pub type LineKind = name | blank | unprintable
+
+// A control character is refused, since a name that has one couldn't be printed as it was hashed.
+pub fn line_kind(line: [u8]) -> LineKind {
+  text = line.utf8() else return :unprintable
+  if text.is_blank() { return :blank }
+  if text.chars.any(c => c.is_unsafe_to_print()) { :unprintable } else { :name }
+}
+
+// Returns the lines that aren't blank, exactly as they're written.
 pub fn parse_names(file: [u8]) -> List<Text> {
   var names = List<Text>(), number = 0
   for line in (file.strip_prefix(byte_order_mark) else file).split('\n') {
     number += 1
-    name = (line.strip_suffix("\r") else line).utf8() else fail BadLine { number }
-    if name.is_blank() { continue }
-    if name.chars.any(c => c.is_unsafe_to_print()) { fail BadLine { number } }
-    names.push(name)
+    name = line.strip_suffix("\r") else line
+    match line_kind(name) {
+      :name => names.push(name.utf8_lossy())
+      :blank => {}
+      :unprintable => fail BadLine { number }
+    }
   }
 
   names

@@ -32,6 +32,10 @@ pub inline fn Interner.id_of<n>(edit self, key: Padded) -> u32 {
   @add(key, at)
 }
 
+pub fn Interner.ids_of<n>(edit self, texts: Strings) -> List<u32> {
+  List.filled_by(texts.count(), id => @id_of(texts.padded(id)))
+}
+
 fn Interner.add<n>(edit self, key: Padded, at: Int) -> u32 {
   hint.no_inline()
 

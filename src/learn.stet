@@ -3,10 +3,10 @@
 // Names are put in groups whose tokens line up in columns. Each group gives a pattern that has a
 // slot for each column, with what was seen there and a little more. Broader patterns then
 // open some of those slots to words and languages that were never seen there.
-import ./hash { Algorithm }
 import ./interner { Interner }
 import ./pattern { Notation, Pattern, escaped }
-import ./token { Case, Kind, tokenize }
+import ./tally { Tally, folders_of }
+import ./token { Case, Kind, marker, tokenize }
 
 // A slot with more choices than this refers to a named list, to keep its pattern readable.
 const max_inline_choices = 6
@@ -28,13 +28,17 @@ table word_list(case: Case) -> Str {
 }
 
 // Returns a notation that has lists of all the known words and languages.
-pub fn vocabulary(names: [Text], extra_words: [Text] = []) -> Notation {
+pub simd fn vocabulary(tallies: [Tally], extra_words: [Text] = []) -> Notation {
   var seen_words = Interner<2>.new(), seen_languages = Interner<2>.new()
-  for name in names {
-    token.each_in_name(name, (kind, text, _) => {
-      if kind is :word(_) { _ = seen_words.id_of(text) }
-      if kind is :language { _ = seen_languages.id_of(text) }
-    })
+  for tally in tallies {
+    _ = seen_words.ids_of(tally.words.texts)
+    _ = seen_languages.ids_of(tally.languages.texts)
+    for id in 0..tally.forms.texts.count() {
+      token.each_token(folders_of(tally.forms.texts.padded(id)), (kind, text) => {
+        if kind is :word(_) { _ = seen_words.id_of(text) }
+        if kind is :language { _ = seen_languages.id_of(text) }
+      })
+    }
   }
 
   words = Set.of(seen_words.texts.list() + extra_words)
@@ -86,12 +90,9 @@ pub fn patterns(names: [Text], edit notation: Notation) -> List<Pattern> {
 
 // Returns a pattern of one name for each known name that has a target hash. Nothing is narrower, so
 // those names rank first.
-pub fn known_matches(names: [Text], algorithm: Algorithm, targets: [u32]) -> List<Pattern> {
-  wanted = Set.of(targets)
+pub fn known_matches(tallies: [Tally]) -> List<Pattern> {
   var notation = Notation.new()
-  names
-    .filter(name => wanted.has(algorithm.hash(name)))
-    .map(name => parse_own(escaped(name), edit notation))
+  tallies.flat_map(tally => tally.matches.map(name => parse_own(escaped(name), edit notation)))
 }
 
 fn parse_own(text: Str, edit notation: Notation) -> Pattern {
@@ -115,17 +116,6 @@ fn group_key(name: Str, grouping: Grouping) -> List<u8> {
   }
 
   key
-}
-
-// UTF-8 never has these bytes.
-table marker(kind: Kind) -> u8 {
-  :fixed              => 0xf8
-  :word(:lower)       => 0xf9
-  :word(:capitalized) => 0xfa
-  :word(:upper)       => 0xfb
-  :number             => 0xfc
-  :language           => 0xfd
-  :digit_group        => 0xfe
 }
 
 fn columns_of(group: [Str]) -> List<Column> {

@@ -1,5 +1,10 @@
+import ./census
+import ./model { Fragment, name_of, printable }
+import ./tally { Survey }
+
 fn learned(names: [Text]) -> List<Pattern> {
-  var notation = vocabulary(names)
+  survey = Survey { algorithm: :fnv1a, targets: none, finds_words: true }
+  var notation = vocabulary(census.of_bytes(names.join("\n"), survey, 2))
   patterns(names, edit notation)
 }
 
@@ -33,19 +38,6 @@ test "there's no pattern where nothing can vary" {
   expect learned([]).is_empty() and learned(["_.txt"]).is_empty()
 }
 
-table Fragment | text: Str {
-  slash        | "/"
-  dot          | "."
-  underscore   | "_"
-  notation     | `{@|}`
-  lower        | "é"
-  capitalized  | "Cat"
-  upper        | "X"
-  language     | "en"
-  zero         | "0"
-  number       | "95"
-}
-
 fn can_spell(slots: [pattern.Slot], name: Str) -> Bool {
   first = slots.first() else return name.is_empty()
   first.value.any(choice => name.strip_prefix(choice) is some(rest) and can_spell(slots[1..], rest))
@@ -53,7 +45,7 @@ fn can_spell(slots: [pattern.Slot], name: Str) -> Bool {
 
 // Each name starts with a number, so that even one that's alone in its groups has a pattern.
 test "every known name fits a learned pattern" (sources: List<List<Fragment>>, odd: Text) {
-  tails = sources.map(fragments => fragments.map(fragment => fragment.text).join("")) + [odd]
+  tails = sources.map(fragments => name_of(fragments)) + [printable(odd)]
   names = tails.map(tail => "7/{tail}")
   found = learned(names)
   for name in names { expect found.any(one => can_spell(one.slots, name)) }

@@ -3,13 +3,15 @@ import cli
 import io
 import system
 import ./budget { Steps }
+import ./census
 import ./hash { Algorithm }
 import ./input
 import ./learn
 import ./output
 import ./pattern { Notation, Pattern }
 import ./search { Limits }
-import ./state_table
+import ./state_table { StateTable }
+import ./tally { Survey, Tally }
 
 // Turns the 32-bit hashes of asset names back into likely names.
 type Command =
@@ -83,13 +85,23 @@ fn run(command: Command) -> u8 {
 // Returns 1 if a hash was left with no candidate.
 fn find(hashes: [Text], options: FindOptions) -> u8 {
   targets = read_targets(hashes, options.reports)
-  names = read_names(options.names)
-  var notation = learn.vocabulary(names, read_names(options.words))
+  survey = Survey {
+    algorithm: options.algorithm,
+    targets: StateTable.new(targets),
+    finds_words: options.patterns.is_empty() or mentions(options.patterns, "@"),
+  }
 
-  // This comes first even with --pattern, which may refer to the lists that it defines.
-  var patterns = learn.patterns(names, edit notation)
+  tallies = read_known_names(options.names, survey)
+  var notation = learn.vocabulary(tallies, read_names(options.words))
+
+  // A pattern of the user's may refer to the lists that learning defines.
+  var patterns = List<Pattern>()
+  if options.patterns.is_empty() or mentions(options.patterns, "@list") {
+    patterns = learn.patterns(read_names(options.names), edit notation)
+  }
+
   if not options.patterns.is_empty() { patterns = parse_patterns(options.patterns, edit notation) }
-  patterns.append(learn.known_matches(names, options.algorithm, targets))
+  patterns.append(learn.known_matches(tallies))
 
   limits = Limits {
     steps: options.budget,
@@ -103,17 +115,27 @@ fn find(hashes: [Text], options: FindOptions) -> u8 {
 }
 
 fn list_patterns(options: PatternsOptions) {
-  names = read_names(options.names)
-  var notation = learn.vocabulary(names, read_names(options.words))
-  patterns = search.ranked(learn.patterns(names, edit notation))
+  survey = Survey { algorithm: :fnv1a, targets: none, finds_words: true }
+  var notation =
+    learn.vocabulary(read_known_names(options.names, survey), read_names(options.words))
+  patterns = search.ranked(learn.patterns(read_names(options.names), edit notation))
   io.with_stdout(add => add(output.patterns_text(patterns, notation)))
+}
+
+fn mentions(patterns: [Text], part: Str) -> Bool { patterns.any(text => text.contains(part)) }
+
+fn read_known_names(file: cli.File?, survey: Survey) -> List<Tally> {
+  named = file else return []
+  census.of_file(named.path(), survey) catch input.BadLine(line) { fail bad_line(named, line) }
 }
 
 fn read_names(file: cli.File?) -> List<Text> {
   named = file else return []
-  input.parse_names(io.read(named.path())) catch input.BadLine(line) {
-    fail BadInput { message: "{named}, line {line.number}: a name must be printable UTF-8" }
-  }
+  input.parse_names(io.read(named.path())) catch input.BadLine(line) { fail bad_line(named, line) }
+}
+
+fn bad_line(file: cli.File, line: input.BadLine) -> BadInput {
+  BadInput { message: "{file}, line {line.number}: a name must be printable UTF-8" }
 }
 
 fn read_targets(hashes: [Text], reports: [cli.FileOrDash]) -> List<u32> {

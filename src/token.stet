@@ -8,6 +8,17 @@ pub type Case = lower | capitalized | upper
 // each later one is a `digit_group`.
 pub type Kind = fixed | word(Case) | number | digit_group | language
 
+// A byte that stands for a kind of token. UTF-8 never has these.
+pub table marker(kind: Kind) -> u8 {
+  :fixed              => 0xf8
+  :word(:lower)       => 0xf9
+  :word(:capitalized) => 0xfa
+  :word(:upper)       => 0xfb
+  :number             => 0xfc
+  :language           => 0xfd
+  :digit_group        => 0xfe
+}
+
 // A longer number is split into groups, as thousands are, so that the search can cut between them.
 pub const max_number_digits = 3
 

@@ -1,0 +1,64 @@
+import ./hash { Algorithm }
+import ./model { Fragment, name_of }
+import ./state_table { StateTable }
+
+table Ending | text: Str {
+  line_feed  | "\n"
+  both       | "\r\n"
+  blank_line | "\n \u{3000}\t\n"
+  space      | "\n "
+  nothing    | ""
+}
+
+table Flaw | bytes: List<u8> {
+  harmless | []
+  tab      | [9]
+  return_  | [13]
+  delete   | [127]
+  not_utf8 | [0xff]
+  reversal | [0xe2, 0x80, 0xae]
+}
+
+type PartCount = Int where 1 <= it <= 5
+
+fn file_of(lines: [(List<Fragment>, Ending)], has_mark: Bool) -> List<u8> {
+  text = lines.map(((fragments, ending)) => name_of(fragments) + ending.text).join("")
+  concat([if has_mark { byte_order_mark } else { "" }, text])
+}
+
+// Every name is a target, so the matches are all the names that were read.
+fn expect_same_as_plain(file: [u8], count: Int, piece: Int) {
+  names = input.parse_names(file) catch BadLine(bad) {
+    expect of_bytes(
+      file,
+      Survey { algorithm: :djb2, targets: none, finds_words: true },
+      count,
+      piece,
+    ) fails BadLine { number: bad.number }
+    return
+  }
+
+  targets = StateTable.new(names.map(name => Algorithm.djb2.hash(name)) + [0])
+  tallies = of_bytes(file, Survey { algorithm: :djb2, targets, finds_words: true }, count, piece)
+  expect tallies.flat_map(tally => tally.matches) == names
+}
+
+test "however a file is cut up, it has the names that a plain reading finds" (
+  lines: List<(List<Fragment>, Ending)>,
+  has_mark: Bool,
+  count: PartCount,
+  piece: u8,
+) {
+  expect_same_as_plain(file_of(lines, has_mark), count, 1 + Int(piece))
+}
+
+test "a line is refused where a plain reading refuses it" (
+  lines: List<(List<Fragment>, Ending)>,
+  flaw: Flaw,
+  place: u16,
+  count: PartCount,
+) {
+  file = file_of(lines, false)
+  at = Int(place) % (file.size + 1)
+  expect_same_as_plain(concat([file[..at], flaw.bytes, file[at..]]), count, 100)
+}
