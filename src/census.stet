@@ -4,21 +4,22 @@ import io
 import parallel
 import ./input { BadLine, byte_order_mark }
 import ./strings { Padded, padding }
+import ./summary { Summary, summarize }
 import ./tally { Survey, Tally }
 
 // A piece stays in the core's cache, and a smaller part isn't worth a core.
 const piece_size = 1 << 16
 const min_part_size = 1 << 19
 
-// Returns a tally for each part of the file, in order.
-pub fn of_file(path: Path, survey: Survey) -> List<Tally> {
+// Returns a summary of each part of the file, in order.
+pub fn of_file(path: Path, survey: Survey) -> List<Summary> {
   // Whatever is wrong with the path, `io.read` will say.
   before = io.stat(path) catch _ { none }
   if before is some(stat) and stat.kind is :file and stat.size >= 2 * min_part_size {
     file = io.open(path)
     count = part_count(stat.size)
-    tallies = cores.map(List.filled_by(count, number => number), number => {
-      tally_part(
+    summaries = cores.map(List.filled_by(count, number => number), number => {
+      read_part(
         Part { number, count, file_size: stat.size },
         survey,
         piece_size,
@@ -27,7 +28,7 @@ pub fn of_file(path: Path, survey: Survey) -> List<Tally> {
     })
 
     // If the file was changed meanwhile, the parts may not belong together.
-    if file.stat() == stat { return checked(tallies) }
+    if file.stat() == stat { return checked(summaries) }
   }
 
   bytes = io.read(path)
@@ -36,9 +37,9 @@ pub fn of_file(path: Path, survey: Survey) -> List<Tally> {
 
 fn part_count(file_size: Int) -> Int { (file_size / min_part_size).clamp(1, cores.count()) }
 
-pub fn of_bytes(bytes: [u8], survey: Survey, count: Int, piece: Int = piece_size) -> List<Tally> {
+pub fn of_bytes(bytes: [u8], survey: Survey, count: Int, piece: Int = piece_size) -> List<Summary> {
   checked(parallel.filled_by(count, number => {
-    tally_part(Part { number, count, file_size: bytes.size }, survey, piece, (at, edit into) => {
+    read_part(Part { number, count, file_size: bytes.size }, survey, piece, (at, edit into) => {
       size = min(into.size, bytes.size - at)
       into[..size].copy_from(bytes[at..at + size])
       size
@@ -46,24 +47,24 @@ pub fn of_bytes(bytes: [u8], survey: Survey, count: Int, piece: Int = piece_size
   }))
 }
 
-fn checked(take tallies: List<Tally>) -> List<Tally> {
+fn checked(take summaries: List<Summary>) -> List<Summary> {
   var number = 0
-  for tally in tallies {
-    number += tally.line_count
-    if tally.has_bad_line { fail BadLine { number } }
+  for summary in summaries {
+    number += summary.line_count
+    if summary.has_bad_line { fail BadLine { number } }
   }
 
-  tallies
+  summaries
 }
 
 type Part { number: Int, count: Int, file_size: Int }
 
-fn tally_part<E>(
+fn read_part<E>(
   part: Part,
   survey: Survey,
   piece: Int,
   read_at: fn(Int, edit [u8]) -> Int fails E,
-) -> Tally {
+) -> Summary {
   var at = start_of(part, read_at)
   end = start_of(Part { ..part, number: part.number + 1 }, read_at)
 
@@ -88,7 +89,7 @@ fn tally_part<E>(
     held = filled - size
   }
 
-  tally
+  summarize(tally)
 }
 
 // A part starts after the first line feed in its share of the file.

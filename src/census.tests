@@ -31,7 +31,7 @@ fn expect_same_as_plain(file: [u8], count: Int, piece: Int) {
   names = input.parse_names(file) catch BadLine(bad) {
     expect of_bytes(
       file,
-      Survey { algorithm: :djb2, targets: none, finds_words: true },
+      Survey { algorithm: :djb2, targets: none, depth: :groups },
       count,
       piece,
     ) fails BadLine { number: bad.number }
@@ -39,8 +39,8 @@ fn expect_same_as_plain(file: [u8], count: Int, piece: Int) {
   }
 
   targets = StateTable.new(names.map(name => Algorithm.djb2.hash(name)) + [0])
-  tallies = of_bytes(file, Survey { algorithm: :djb2, targets, finds_words: true }, count, piece)
-  expect tallies.flat_map(tally => tally.matches) == names
+  summaries = of_bytes(file, Survey { algorithm: :djb2, targets, depth: :groups }, count, piece)
+  expect summaries.flat_map(summary => summary.matches) == names
 }
 
 test "however a file is cut up, it has the names that a plain reading finds" (

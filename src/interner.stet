@@ -6,8 +6,10 @@ import ./strings { Padded, Strings }
 // cover most texts. It's at most 8.
 pub type Interner<n> {
   pub readonly texts: Strings,
-  slots: List<u32>,  // One more than a text's number, or 0. At most a quarter are in use.
+  slots: List<u32>,  // One more than a text's number, or 0. At most a third are in use.
 }
+
+const batch_size = 64
 
 const factors: [u64; 8] = [
   0xa076_1d64_78bd_642f, 0xe703_7ed1_a0b4_28db, 0x8ebc_6af0_9c88_c6e3, 0x5899_65cc_7537_4cc3,
@@ -21,8 +23,33 @@ pub fn Interner.new<n>() -> Interner<n> {
   Interner { texts: Strings.new(), slots: List.filled(64, u32(0)) }
 }
 
-pub inline fn Interner.id_of<n>(edit self, key: Padded) -> u32 {
-  var at = home_of<n>(key, @slots.size)
+pub inline fn Interner.id_of<n>(edit self, key: Padded) -> u32 { @find(key, hash_of<n>(key)) }
+
+// A lookup reads three places in memory, and each says where the next is. So this takes a batch of
+// texts through those stages together, and their waits overlap.
+pub simd fn Interner.ids_of<n>(edit self, keys: Strings) -> List<u32> {
+  var ids = List.filled(keys.count(), u32(0)), hashes = [u64(0); batch_size]
+  for first in 0..ids.size by batch_size {
+    edit batch = ids[first..min(first + batch_size, ids.size)]
+    for k in 0..batch.size {
+      hashes[k] = hash_of<n>(keys.padded(first + k))
+      @slots.prefetch(@home_of(hashes[k]))
+    }
+
+    for k, edit guess in batch {
+      guess = max(@slots[@home_of(hashes[k])], 1) - 1
+      @texts.prefetch_start(guess)
+    }
+
+    for guess in batch { @texts.prefetch_text(guess) }
+    for k, edit id in batch { id = @find(keys.padded(first + k), hashes[k]) }
+  }
+
+  ids
+}
+
+inline fn Interner.find<n>(edit self, key: Padded, hash: u64) -> u32 {
+  var at = @home_of(hash)
   while @slots[at] != 0 {
     id = @slots[at] - 1
     if are_equal<n>(key, @texts.padded(id)) { return id }
@@ -32,29 +59,30 @@ pub inline fn Interner.id_of<n>(edit self, key: Padded) -> u32 {
   @add(key, at)
 }
 
-pub fn Interner.ids_of<n>(edit self, texts: Strings) -> List<u32> {
-  List.filled_by(texts.count(), id => @id_of(texts.padded(id)))
-}
-
-fn Interner.add<n>(edit self, key: Padded, at: Int) -> u32 {
+simd fn Interner.add<n>(edit self, key: Padded, at: Int) -> u32 {
   hint.no_inline()
 
-  id = @texts.add(key.text())
+  @texts.append(key)
+  id = @texts.end_text()
   @slots[at] = id + 1
-  if 4 * @texts.count() > @slots.size { @grow() }
+  if 3 * @texts.count() > @slots.size { @grow() }
   id
 }
 
 fn Interner.grow<n>(edit self) {
   @slots = List.filled(2 * @slots.size, u32(0))
   for id in 0..@texts.count() {
-    var at = home_of<n>(@texts.padded(id), @slots.size)
+    var at = @home_of(hash_of<n>(@texts.padded(id)))
     while @slots[at] != 0 { at = (at + 1) & (@slots.size - 1) }
     @slots[at] = u32(id + 1)
   }
 }
 
-inline fn home_of<n>(key: Padded, slot_count: Size) -> Int {
+pub fn Interner.into_texts<n>(take self) -> Strings { @texts }
+
+inline fn Interner.home_of<n>(self, hash: u64) -> Int { Int(hash.mul_high(u64(@slots.size))) }
+
+inline fn hash_of<n>(key: Padded) -> u64 {
   mask = ones_then_zeros[64 - min(key.size, 64)..]
   var hash = u64(key.size)
   for k in 0..n {
@@ -62,7 +90,7 @@ inline fn home_of<n>(key: Padded, slot_count: Size) -> Int {
   }
 
   for at in 8 * n..key.size by 8 { hash = mixed(hash ^ key.text()[at..].load_le64_padded(), 0) }
-  Int((hash *% factors[4]).mul_high(u64(slot_count)))
+  hash *% factors[4]
 }
 
 inline fn mixed(word: u64, k: Int) -> u64 { (word *% factors[k]) ^ word.mul_high(factors[k]) }

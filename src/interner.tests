@@ -15,5 +15,7 @@ test "it numbers texts as a Map does, whatever follows them" (keys: List<(u8, u8
 test "numbers last as the table grows" {
   var texts = Strings.new(), interner = Interner<2>.new()
   for n in 0..1000 { _ = texts.add("text {n}") }
-  for n in 0..2000 { expect interner.id_of(texts.padded(n % 1000)) == n % 1000 }
+  for _ in 0..2 {
+    expect interner.ids_of(texts) == List.filled_by(1000, n => u32(n))
+  }
 }

@@ -1,25 +1,16 @@
-// Learns patterns from the known names.
+// Learns patterns from the groups of known names.
 //
-// Names are put in groups whose tokens line up in columns. Each group gives a pattern that has a
-// slot for each column, with what was seen there and a little more. Broader patterns then
-// open some of those slots to words and languages that were never seen there.
-import ./interner { Interner }
+// Each group gives a pattern that has a slot for each column, with what was seen there and a little
+// more. Broader patterns then open some of those slots to words and languages that were never seen
+// there.
+import ./groups { Group, Groups, Words }
+import ./numbers { Numbers }
 import ./pattern { Notation, Pattern, escaped }
-import ./tally { Tally, folders_of }
-import ./token { Case, Kind, marker, tokenize }
+import ./summary { Summary, folders_size }
+import ./token { Case, Kind, kind_of_marker }
 
 // A slot with more choices than this refers to a named list, to keep its pattern readable.
 const max_inline_choices = 6
-
-// Which words the names in a group have in common. They always share their separators, their
-// extension and the kind of each token.
-table Grouping | shares_folder_words: Bool | shares_file_words: Bool {
-  series       | true                      | true
-  folder       | true                      | false
-  layout       | false                     | false
-}
-
-type Column { kind: Kind, is_in_folder: Bool, texts: Set<Text> }
 
 table word_list(case: Case) -> Str {
   :lower       => "words"
@@ -28,21 +19,9 @@ table word_list(case: Case) -> Str {
 }
 
 // Returns a notation that has lists of all the known words and languages.
-pub simd fn vocabulary(tallies: [Tally], extra_words: [Text] = []) -> Notation {
-  var seen_words = Interner<2>.new(), seen_languages = Interner<2>.new()
-  for tally in tallies {
-    _ = seen_words.ids_of(tally.words.texts)
-    _ = seen_languages.ids_of(tally.languages.texts)
-    for id in 0..tally.forms.texts.count() {
-      token.each_token(folders_of(tally.forms.texts.padded(id)), (kind, text) => {
-        if kind is :word(_) { _ = seen_words.id_of(text) }
-        if kind is :language { _ = seen_languages.id_of(text) }
-      })
-    }
-  }
-
-  words = Set.of(seen_words.texts.list() + extra_words)
-  languages = Set.of(seen_languages.texts.list())
+pub fn vocabulary(summaries: [Summary], known: Words, extra_words: [Text]) -> Notation {
+  words = known.texts.list() + extra_words
+  languages = Set.of(summaries.flat_map(summary => summary.languages.list()))
   var notation = Notation.new()
   if not words.is_empty() {
     for case in Case.all {
@@ -66,20 +45,31 @@ fn with_unseen(take languages: Set<Text>) -> List<Text> {
 }
 
 // The notation has to be the names' own vocabulary.
-pub fn patterns(names: [Text], edit notation: Notation) -> List<Pattern> {
-  borrowed = names.map(name => name[..])  // Grouping would copy the Texts.
+pub fn patterns(groups: Groups, words: Words, edit notation: Notation) -> List<Pattern> {
+  var series = List<(Int, Int, Int)>()
+  for id, folder in groups.folders {
+    for at, seen in folder.first_seen { series.push((seen, id, at)) }
+  }
+
   var texts = Set<Text>()
-  for grouping in Grouping.all {
-    for _, group in borrowed.group_by(name => group_key(name, grouping)) {
-      columns = columns_of(group)
-      slots = columns.map(column => slot_text(column, edit notation))
-      texts.add(slots.join(""))
-      for opening in openings(columns, grouping) {
-        var broader = copy slots
-        for at in opening { broader[at] = open_slot_text(columns[at].kind) }
-        texts.add(broader.join(""))
-      }
+  for (_, id, at) in series.sorted() {
+    folder = groups.folders[id]
+    word_count = folder.group.words.size
+    values = folder.series.chunk(at, word_count + folder.group.numbers.size)
+    group = Group {
+      words: values[..word_count].map(word => [word].list()),
+      numbers: values[word_count..].map(bits => Numbers { bits }),
     }
+
+    texts.extend(texts_of(groups.folder_forms.get(id), group, false, words, edit notation))
+  }
+
+  for id, folder in groups.folders {
+    texts.extend(texts_of(groups.folder_forms.get(id), folder.group, true, words, edit notation))
+  }
+
+  for id, layout in groups.layouts {
+    texts.extend(texts_of(groups.layout_forms.get(id), layout.group, true, words, edit notation))
   }
 
   // A pattern of one name would only repeat a known one.
@@ -88,93 +78,72 @@ pub fn patterns(names: [Text], edit notation: Notation) -> List<Pattern> {
   learned
 }
 
+// Returns a group's own pattern, and then those that open its languages, each of its words, and all
+// the words of its file's name.
+fn texts_of(
+  form: [u8],
+  group: Group,
+  opens_words: Bool,
+  words: Words,
+  edit notation: Notation,
+) -> List<Text> {
+  var slots = List<Text>(), open_slots = List<Text>(), word = 0, number = 0, start = 0
+  var languages = List<Int>(), single_words = List<List<Int>>(), file_words = List<Int>()
+  for at, byte in form {
+    kind = kind_of_marker(byte) else continue
+    literal = escaped(form[start..at].utf8_lossy())
+    start = at + 1
+    open_slots.push(literal + open_slot_text(kind))
+    if kind is :language { languages.push(slots.size) }
+    if kind is :word(_) and opens_words {
+      single_words.push([slots.size])
+      if at >= folders_size(form) { file_words.push(slots.size) }
+    }
+
+    slots.push(
+      literal + match kind {
+        :word(_) => {
+          word += 1
+          words_text(group.words[word - 1].map(id => copy words.texts.str(id)), edit notation)
+        }
+        :number => {
+          number += 1
+          braced(group.numbers[number - 1].ranges().source())
+        }
+        :language => braced("@languages")
+        else => braced("000..999")
+      }
+    )
+  }
+
+  openings = [List<Int>(), languages] + single_words + [file_words]
+  openings.map(opening => {
+    var broader = copy slots
+    for at in opening { broader[at] = open_slots[at] }
+    broader.join("") + escaped(form[start..].utf8_lossy())
+  })
+}
+
 // Returns a pattern of one name for each known name that has a target hash. Nothing is narrower, so
 // those names rank first.
-pub fn known_matches(tallies: [Tally]) -> List<Pattern> {
+pub fn known_matches(summaries: [Summary]) -> List<Pattern> {
   var notation = Notation.new()
-  tallies.flat_map(tally => tally.matches.map(name => parse_own(escaped(name), edit notation)))
+  summaries.flat_map(
+    summary => summary.matches.map(name => parse_own(escaped(name), edit notation))
+  )
 }
 
 fn parse_own(text: Str, edit notation: Notation) -> Pattern {
   notation.parse(text) catch _ { panic("a learned pattern is well formed") }
 }
 
-fn Grouping.shares(self, kind: Kind, is_in_folder: Bool) -> Bool {
-  match kind {
-    :fixed => true
-    :word(_) => if is_in_folder { @shares_folder_words } else { @shares_file_words }
-    :number | :digit_group | :language => false
-  }
-}
-
-// The key has a marker for the kind of each token, and the text of those that the group shares.
-fn group_key(name: Str, grouping: Grouping) -> List<u8> {
-  var key = List<u8>()
-  for token in tokenize(name) {
-    key.push(marker(token.kind))
-    if grouping.shares(token.kind, token.is_in_folder) { key.extend(token.text) }
-  }
-
-  key
-}
-
-fn columns_of(group: [Str]) -> List<Column> {
-  var columns = tokenize(group[0])
-    .map(token => Column { kind: token.kind, is_in_folder: token.is_in_folder, texts: Set() })
-  for name in group {
-    for at, token in tokenize(name) { columns[at].texts.add(token.text) }
-  }
-
-  columns
-}
-
-// Returns the columns to open, for each of a group's broader patterns: its languages, each of the
-// words that vary, and all the words of the file's name.
-fn openings(columns: [Column], grouping: Grouping) -> List<List<Int>> {
-  varying = List
-    .filled_by(columns.size, at => at)
-    .filter(at => not grouping.shares(columns[at].kind, columns[at].is_in_folder))
-  words = varying.filter(at => columns[at].kind is :word(_))
-
-  var choices: List<List<Int>> = [varying.filter(at => columns[at].kind is :language)]
-  for at in words { choices.push([at]) }
-  choices.push(words.filter(at => not columns[at].is_in_folder))
-  choices
-}
-
 fn open_slot_text(kind: Kind) -> Text {
-  match kind {
-    :word(case) => braced("@{word_list(case)}")
-    :language => braced("@all_languages")
-    :fixed | :number | :digit_group => panic("only words and languages are opened")
-  }
+  if kind is :word(case) { braced("@{word_list(case)}") } else { braced("@all_languages") }
 }
 
-fn slot_text(column: Column, edit notation: Notation) -> Text {
-  texts = column.texts.keys().sorted()
-  match column.kind {
-    :number => braced(number_ranges(texts).join("|"))
-    :digit_group => braced("000..999")
-    :language => braced("@languages")
-    :word(_) if texts.size > max_inline_choices => braced("@{notation.name_for(texts)}")
-    :word(_) if texts.size > 1 => braced(texts.join("|"))
-    :word(_) | :fixed => escaped(texts[0])
-  }
+fn words_text(texts: List<Text>, edit notation: Notation) -> Text {
+  if texts.size > max_inline_choices { return braced("@{notation.name_for(texts)}") }
+  if texts.size > 1 { braced(texts.join("|")) } else { texts[0] }
 }
 
 fn braced(choices: Str) -> Text { "\{{choices}}" }
-
-// Returns a range for each way that the numbers are padded. A lost asset is often a little past the
-// known ones, so a range goes half as far again as they do, and on to a number that ends in 9.
-fn number_ranges(numbers: [Text]) -> List<Text> {
-  var highest = 0, shortest = token.max_number_digits, widths = Set<Int>()
-  for number in numbers {
-    highest = max(highest, number.to_int() else panic("a number token is a few digits"))
-    shortest = min(shortest, number.size)
-    if number.starts_with("0") { widths.add(number.size) }
-  }
-
-  widths.add(shortest)
-  end = min((highest + highest / 2 + 1).round_up(10), 10.pow(token.max_number_digits))
-  widths.keys().sorted().map(width => "{0.zero_pad(width)}..{(end - 1).zero_pad(width)}")
-}

@@ -1,11 +1,31 @@
+import sim
 import ./census
+import ./input
 import ./model { Fragment, name_of, printable }
+import ./plain_learn
 import ./tally { Survey }
 
-fn learned(names: [Text]) -> List<Pattern> {
-  survey = Survey { algorithm: :fnv1a, targets: none, finds_words: true }
-  var notation = vocabulary(census.of_bytes(names.join("\n"), survey, 2))
-  patterns(names, edit notation)
+const demo: [u8] = embed "../demo/names.txt"
+
+fn learned_with_lists(
+  names: [Text],
+  extra_words: [Text],
+  part_count: Int,
+) -> (List<Pattern>, Notation) {
+  survey = Survey { algorithm: :fnv1a, targets: none, depth: :groups }
+  summaries = census.of_bytes(names.join("\n"), survey, part_count)
+  words = groups.words_of(summaries)
+  var notation = vocabulary(summaries, words, extra_words)
+  (
+    patterns(groups.groups_of(summaries, words, groups.forms_of(summaries)), words, edit notation),
+    notation,
+  )
+}
+
+fn learned(names: [Text]) -> List<Pattern> { learned_with_lists(names, [], 2).0 }
+
+fn number_ranges(numbers: [Str]) -> Text {
+  learned_texts(numbers.map(number => copy number))[0].trim_chars(ascii_set("\{}"))
 }
 
 fn learned_texts(names: [Text]) -> List<Text> { learned(names).map(found => found.text) }
@@ -18,10 +38,10 @@ test "a series varies its numbers and languages, a folder its files' words, and 
 }
 
 test "ranges go past the known numbers, and keep their padding" {
-  expect number_ranges(["1", "6"]).join("|") == "0..9"
-  expect number_ranges(["9"]).join("|") == "0..19"
-  expect number_ranges(["03", "40"]).join("|") == "00..69"
-  expect number_ranges(["007", "5", "998"]).join("|") == "0..999|000..999"
+  expect number_ranges(["1", "6"]) == "0..9"
+  expect number_ranges(["9"]) == "0..19"
+  expect number_ranges(["03", "40"]) == "00..69"
+  expect number_ranges(["007", "5", "998"]) == "0..999|000..999"
 }
 
 test "a long number's range has no gaps" {
@@ -66,4 +86,45 @@ test "unseen languages are tried in capitals only if a known one is written so" 
   expect with_unseen(Set.of<Text>(["EN"])).has("PL")
   small = with_unseen(Set.of<Text>(["pt-BR"]))
   expect small.has("pt-BR") and small.has("pl") and not small.has("PL")
+}
+
+fn expect_same_as_plain(names: [Text], extra_words: [Text], part_count: Int) {
+  (found, notation) = learned_with_lists(names, extra_words, part_count)
+  var plain_notation = plain_learn.vocabulary(names, extra_words)
+  plain = plain_learn.patterns(names, edit plain_notation)
+  expect found.map(one => one.text) == plain.map(one => one.text)
+  expect notation.lists.entry_list() == plain_notation.lists.entry_list()
+}
+
+// Varies a name's tokens and keeps their kinds, so that its variants fall into the same groups.
+fn variant_of(fragments: [Fragment]) -> Text {
+  texts = fragments.map(fragment => match fragment {
+    :lower => "o{Char(u8(97 + Sim.below(9)))}"
+    :capitalized => sim.one_of(["Cat", "Dog"])
+    :language => sim.one_of(["en", "FR"])
+    :number => Sim.below(sim.one_of([10, 100, 10_000])).zero_pad(Sim.below(4))
+    else => fragment.text
+  })
+
+  texts.join("")
+}
+
+type Sources = List<List<Fragment>> where 1 <= it.size <= 4
+
+test "it learns what the plain version does, in the same order" (
+  sources: Sources,
+  odd: Text,
+  parts: u8,
+) {
+  names = List.filled_by(Sim.below(40), _ => {
+    source = sources[Sim.below(sources.size)].first_items(8)
+    "{variant_of(source)}{variant_of(sim.one_of([[Fragment.underscore, :lower].list(), [:slash, :number], []]))}"
+  })
+
+  extra_words = ["Z_{printable(odd)}"].first_items(odd.size % 2)
+  expect_same_as_plain(names.filter(name => not name.is_empty()), extra_words, 1 + parts % 4)
+}
+
+test "it learns what the plain version does from the demo" {
+  expect_same_as_plain(input.parse_names(demo), [], each(1, 3))
 }

@@ -4,6 +4,7 @@ import io
 import system
 import ./budget { Steps }
 import ./census
+import ./groups
 import ./hash { Algorithm }
 import ./input
 import ./learn
@@ -11,7 +12,8 @@ import ./output
 import ./pattern { Notation, Pattern }
 import ./search { Limits }
 import ./state_table { StateTable }
-import ./tally { Survey, Tally }
+import ./summary { Summary }
+import ./tally { Depth, Survey }
 
 // Turns the 32-bit hashes of asset names back into likely names.
 type Command =
@@ -88,20 +90,13 @@ fn find(hashes: [Text], options: FindOptions) -> u8 {
   survey = Survey {
     algorithm: options.algorithm,
     targets: StateTable.new(targets),
-    finds_words: options.patterns.is_empty() or mentions(options.patterns, "@"),
+    depth: depth_for(options.patterns),
   }
 
-  tallies = read_known_names(options.names, survey)
-  var notation = learn.vocabulary(tallies, read_names(options.words))
-
-  // A pattern of the user's may refer to the lists that learning defines.
-  var patterns = List<Pattern>()
-  if options.patterns.is_empty() or mentions(options.patterns, "@list") {
-    patterns = learn.patterns(read_names(options.names), edit notation)
-  }
-
+  summaries = read_known_names(options.names, survey)
+  var (patterns, notation) = learn_from(summaries, survey.depth, read_names(options.words))
   if not options.patterns.is_empty() { patterns = parse_patterns(options.patterns, edit notation) }
-  patterns.append(learn.known_matches(tallies))
+  patterns.append(learn.known_matches(summaries))
 
   limits = Limits {
     steps: options.budget,
@@ -115,16 +110,31 @@ fn find(hashes: [Text], options: FindOptions) -> u8 {
 }
 
 fn list_patterns(options: PatternsOptions) {
-  survey = Survey { algorithm: :fnv1a, targets: none, finds_words: true }
-  var notation =
-    learn.vocabulary(read_known_names(options.names, survey), read_names(options.words))
-  patterns = search.ranked(learn.patterns(read_names(options.names), edit notation))
-  io.with_stdout(add => add(output.patterns_text(patterns, notation)))
+  summaries =
+    read_known_names(options.names, Survey { algorithm: :fnv1a, targets: none, depth: :groups })
+  (patterns, notation) = learn_from(summaries, :groups, read_names(options.words))
+  io.with_stdout(add => add(output.patterns_text(search.ranked(patterns), notation)))
 }
 
-fn mentions(patterns: [Text], part: Str) -> Bool { patterns.any(text => text.contains(part)) }
+fn learn_from(
+  summaries: [Summary],
+  depth: Depth,
+  extra_words: [Text],
+) -> (List<Pattern>, Notation) {
+  words = groups.words_of(summaries)
+  var notation = learn.vocabulary(summaries, words, extra_words)
+  if depth is not :groups { return ([], notation) }
+  grouped = groups.groups_of(summaries, words, groups.forms_of(summaries))
+  (learn.patterns(grouped, words, edit notation), notation)
+}
 
-fn read_known_names(file: cli.File?, survey: Survey) -> List<Tally> {
+// A pattern of the user's replaces the learned ones, but it may refer to their lists.
+fn depth_for(patterns: [Text]) -> Depth {
+  if patterns.is_empty() or patterns.any(text => text.contains("@list")) { return :groups }
+  if patterns.any(text => text.contains("@")) { :words } else { :hashes }
+}
+
+fn read_known_names(file: cli.File?, survey: Survey) -> List<Summary> {
   named = file else return []
   census.of_file(named.path(), survey) catch input.BadLine(line) { fail bad_line(named, line) }
 }

@@ -1,4 +1,5 @@
 // Many short texts, kept in one block of memory and known by their numbers.
+import hint
 
 // This many bytes can be read past the end of a padded text, so it's handled a block at a time.
 pub const padding = 64
@@ -14,9 +15,15 @@ pub inline fn Padded.part(self, start: Size, end: Size) -> Padded {
   Padded { bytes: @bytes[start..], size: end - start }
 }
 
-pub type Strings { bytes: List<u8>, starts: List<Size> }
+pub type Strings {
+  bytes: List<u8>,
+  used: Size,
+  starts: List<Size>,  // The last is where the next text starts.
+}
 
-pub fn Strings.new() -> Strings { Strings { bytes: List.filled(padding, u8(0)), starts: [0] } }
+pub fn Strings.new() -> Strings {
+  Strings { bytes: List.filled(padding, u8(0)), used: 0, starts: [0] }
+}
 
 pub fn Strings.count(self) -> Size { @starts.size - 1 }
 
@@ -30,11 +37,49 @@ pub inline fn Strings.padded(self, id: Int) -> Padded {
 }
 
 pub fn Strings.add(edit self, text: [u8]) -> u32 {
-  start = @bytes.size - padding
-  @bytes.grow_by(text.size, 0)
-  @bytes[start..start + text.size].copy_from(text)
-  @starts.push(start + text.size)
+  @make_room(text.size)
+  @bytes[@used..@used + text.size].copy_from(text)
+  @used += text.size
+  @end_text()
+}
+
+// A text can also be built from parts, and then ended. This copies whole blocks.
+pub inline fn Strings.append(edit self, text: Padded) {
+  @make_room(text.size)
+  edit rest = @bytes[@used..]
+  rest[..32].copy_from(text.bytes[..32])
+  for at in 32..text.size by 32 { rest[at..at + 32].copy_from(text.bytes[at..at + 32]) }
+  @used += text.size
+}
+
+pub inline fn Strings.append_byte(edit self, byte: u8) {
+  @make_room(1)
+  @bytes[@used] = byte
+  @used += 1
+}
+
+pub inline fn Strings.end_text(edit self) -> ignorable u32 {
+  @starts.push(@used)
   u32(@count() - 1)
+}
+
+inline fn Strings.make_room(edit self, size: Size) {
+  if @used + size + padding > @bytes.size {
+    hint.cold_path()
+    @bytes.grow_by(size + 1024, 0)
+  }
+}
+
+pub fn Strings.clear(edit self) {
+  @used = 0
+  @starts.truncate(1)
+}
+
+pub inline fn Strings.prefetch_start(self, id: Int) { @starts.prefetch(id) }
+
+pub inline fn Strings.prefetch_text(self, id: Int) {
+  @bytes.prefetch(@starts[id])
+  @bytes.prefetch(@starts[id] + 31)
 }
 
 pub fn Strings.list(self) -> List<Text> { List.filled_by(@count(), id => @str(id)) }

@@ -1,42 +1,58 @@
 // What one core makes of its part of the known names, in a single pass that keeps no copy of them.
+//
+// A form is a name with markers in place of some of its tokens. The names that differ only in
+// their files' words, numbers and languages have one form, and a row each for what's left.
 import hint
 import masks
 import ./hash { Algorithm }
 import ./input
 import ./interner { Interner }
+import ./numbers { Numbers }
 import ./state_table { StateTable }
-import ./strings { Padded, padding }
-import ./token { each_token, is_slash, stem_size }
+import ./strings { Padded, Strings }
+import ./token { each_token, is_slash, marker, stem_size }
 
 // What's wanted from the names. Every line is checked in any case.
 pub data Survey {
   algorithm: Algorithm,
   targets: StateTable?,  // Find the names that have these hashes.
-  finds_words: Bool,
+  depth: Depth,
 }
 
-// A name's form is its folders as they're written, and then its file's name with a marker in place
-// of each word, number and language. So a game has far fewer forms than names.
+pub type Depth = hashes | words | groups
+
+// A row has the place of its form's previous row, then its words' ids and then its numbers.
+pub data Chain { last_row: u32 = 0, row_count: u32 = 0 }
+
 pub type Tally {
-  pub readonly line_count: Int = 0,
-  pub readonly has_bad_line: Bool = false,  // It's the last line that was counted.
-  pub readonly matches: List<Text> = [],
-  pub readonly words: Interner<2>,  // This and the languages leave out what's only in folders.
-  pub readonly languages: Interner<2>,
-  pub readonly forms: Interner<6>,
+  pub line_count: Int = 0,
+  pub has_bad_line: Bool = false,  // It's the last line that was counted.
+  pub matches: List<Text> = [],
+  pub words: Interner<2>,  // This and the languages leave out what's only in folders.
+  pub languages: Interner<2>,
+  pub forms: Interner<6>,
+  pub chains: List<Chain> = [],  // For each form.
+  pub rows: List<u32> = [],
+  batch: Batch,
 }
+
+// Names that have been split, and whose words and forms are yet to be looked up.
+type Batch { forms: Strings, words: Strings, numbers: List<Numbers>, ends: List<(u32, u32)> }
+
+const batch_size = 256
 
 pub fn Tally.new() -> Tally {
-  Tally { words: Interner.new(), languages: Interner.new(), forms: Interner.new() }
-}
-
-pub inline fn folders_of(form: Padded) -> Padded {
-  form.part(0, form.text().find_last_where(byte => is_slash(byte)).map(at => at + 1) else 0)
+  Tally {
+    words: Interner.new(),
+    languages: Interner.new(),
+    forms: Interner.new(),
+    batch: Batch { forms: Strings.new(), words: Strings.new(), numbers: [], ends: [] },
+  }
 }
 
 // The lines are whole, so the last byte is a line feed.
 pub simd fn Tally.add_lines(edit self, lines: Padded, survey: Survey) {
-  var form = List.filled(lines.size + padding, u8(0)), start: Size = 0
+  var start: Size = 0
   while start < lines.size {
     line = line_at(lines.bytes[start..])
     name = lines.part(start, start + line.name_size)
@@ -54,41 +70,63 @@ pub simd fn Tally.add_lines(edit self, lines: Padded, survey: Survey) {
       }
     }
 
-    if survey.finds_words { @add_name(name, line, edit form) }
+    if survey.depth is not :hashes { @split(name, line) }
+    if @batch.ends.size == batch_size { @look_up_batch(survey.depth) }
     if survey.targets is some(targets) and targets.has(survey.algorithm.hash(name.text())) {
       @matches.push(name.text().utf8() else panic("the line was checked"))
     }
   }
+
+  @look_up_batch(survey.depth)
 }
 
-inline fn Tally.add_name(edit self, name: Padded, line: Line, edit form: [u8]) {
+inline fn Tally.split(edit self, name: Padded, line: Line) {
   file = name.part(line.file_start, name.size)
   stem = stem_size(file, line.last_dot - line.file_start)
 
-  var size: Size = 0
-  append(edit form, edit size, name.part(0, line.file_start))
+  edit batch = @batch
+  batch.forms.append(name.part(0, line.file_start))
   each_token(file.part(0, stem), (kind, text) => {
-    form[size] = if kind is :fixed { text.bytes[0] } else { token.marker(kind) }
-    size += 1
+    batch.forms.append_byte(if kind is :fixed { text.bytes[0] } else { marker(kind) })
     match kind {
-      :word(_) => _ = @words.id_of(text)
+      :word(_) => {
+        batch.words.append(text)
+        batch.words.end_text()
+      }
+      :number => batch.numbers.push(Numbers.of(text))
       :language => _ = @languages.id_of(text)
-      :fixed | :number | :digit_group => {}
+      :fixed | :digit_group => {}
     }
   })
 
-  append(edit form, edit size, file.part(stem, file.size))
-  _ = @forms.id_of(Padded { bytes: form, size })
+  batch.forms.append(file.part(stem, file.size))
+  batch.forms.end_text()
+  batch.ends.push((u32(batch.words.count()), u32(batch.numbers.size)))
 }
 
-// This copies whole blocks, and so writes past the text's end.
-inline fn append(edit bytes: [u8], edit size: Size, text: Padded) {
-  bytes[size..size + 32].copy_from(text.bytes[..32])
-  for at in 32..text.size by 32 {
-    bytes[size + at..size + at + 32].copy_from(text.bytes[at..at + 32])
-  }
+fn Tally.look_up_batch(edit self, depth: Depth) {
+  forms = @forms.ids_of(@batch.forms)
+  words = @words.ids_of(@batch.words)
+  @chains.grow_to(@forms.texts.count(), Chain {})
+  if depth is :groups { @add_rows(forms, words) }
 
-  size += text.size
+  @batch.forms.clear()
+  @batch.words.clear()
+  @batch.numbers.clear()
+  @batch.ends.clear()
+}
+
+fn Tally.add_rows(edit self, forms: [u32], words: [u32]) {
+  var word = 0, number = 0
+  for at, (words_end, numbers_end) in @batch.ends {
+    edit chain = @chains[forms[at]]
+    row = u32(@rows.size)
+    @rows.push(chain.last_row)
+    chain = Chain { last_row: row, row_count: chain.row_count + 1 }
+    for id in words[word..words_end] { @rows.push(id) }
+    for seen in @batch.numbers[number..numbers_end] { @rows.push(seen.bits) }
+    (word, number) = (words_end, numbers_end)
+  }
 }
 
 type Line {

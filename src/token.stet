@@ -1,6 +1,6 @@
 // Splits an asset's name into the parts that vary from one name to the next.
 import masks
-import ./strings { Padded, padding }
+import ./strings { Padded }
 
 pub type Case = lower | capitalized | upper
 
@@ -17,6 +17,16 @@ pub table marker(kind: Kind) -> u8 {
   :number             => 0xfc
   :language           => 0xfd
   :digit_group        => 0xfe
+}
+
+pub table kind_of_marker(byte: u8) -> Kind? {
+  0xf9 => :word(:lower)
+  0xfa => :word(:capitalized)
+  0xfb => :word(:upper)
+  0xfc => :number
+  0xfd => :language
+  0xfe => :digit_group
+  else => none
 }
 
 // A longer number is split into groups, as thousands are, so that the search can cut between them.
@@ -57,29 +67,6 @@ pub fn Case.apply(self, word: Str) -> Text {
 }
 
 pub inline fn is_slash(byte: u8) -> Bool { (byte == '/') | (byte == '\\') }
-
-pub data Token { kind: Kind, text: Str, is_in_folder: Bool }
-
-pub fn tokenize(name: Str) -> List<Token> {
-  var tokens = List<Token>(), at = 0
-  each_in_name(name, (kind, text, is_in_folder) => {
-    tokens.push(Token { kind, text: name[at..at + text.size], is_in_folder })
-    at += text.size
-  })
-
-  tokens
-}
-
-pub simd fn each_in_name(name: Str, visit: fn(Kind, Padded, Bool)) {
-  bytes = concat([name, [u8(0); padding]])
-  whole = Padded { bytes, size: name.size }
-  file_start = name.bytes.find_last_where(byte => is_slash(byte)).map(at => at + 1) else 0
-  file = whole.part(file_start, name.size)
-  stem = stem_size(file, file.text().find_last('.') else -1)
-  each_token(whole.part(0, file_start), (kind, text) => visit(kind, text, true))
-  each_token(file.part(0, stem), (kind, text) => visit(kind, text, false))
-  if stem < file.size { visit(:fixed, file.part(stem, file.size), false) }
-}
 
 // Returns where a file's extension starts, or the name's size if it has none. `last_dot` is
 // negative if it has no dot. In "movie.001", the digits are a number and not an extension.

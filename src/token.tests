@@ -1,5 +1,28 @@
 import ./model { Fragment, name_of }
-import ./plain_token
+import ./plain_token { Token }
+import ./strings { padding }
+
+fn tokenize(name: Str) -> List<Token> {
+  bytes = concat([name, [u8('a'); padding]])
+  whole = Padded { bytes, size: name.size }
+  file_start = name.bytes.find_last_where(byte => is_slash(byte)).map(at => at + 1) else 0
+  file = whole.part(file_start, name.size)
+  stem_end = file_start + stem_size(file, file.text().find_last('.') else -1)
+
+  var tokens = List<Token>(), at = 0
+  for (start, end) in [(0, file_start), (file_start, stem_end)] {
+    each_token(whole.part(start, end), (kind, text) => {
+      tokens.push(Token { kind, text: name[at..at + text.size], is_in_folder: at < file_start })
+      at += text.size
+    })
+  }
+
+  if at < name.size {
+    tokens.push(Token { kind: :fixed, text: name[at..], is_in_folder: false })
+  }
+
+  tokens
+}
 
 fn marked(name: Str) -> Text {
   tokenize(name)
@@ -38,10 +61,7 @@ test "the tokens make up the name, and each word is in the case that it's given"
   }
 }
 
-fn expect_plain_tokens(name: Str) {
-  expect tokenize(name).map(token => (token.kind, token.text, token.is_in_folder))
-    == plain_token.tokenize(name).map(token => (token.kind, token.text, token.is_in_folder))
-}
+fn expect_plain_tokens(name: Str) { expect tokenize(name) == plain_token.tokenize(name) }
 
 test "it splits a name as the plain version does" (fragments: List<Fragment>, odd: Text) {
   for end in 0..=fragments.size { expect_plain_tokens(name_of(fragments[..end])) }

@@ -1,0 +1,108 @@
+// Finishes a tally by splitting its folders, which is done once for each form and not for each
+// name.
+import ./interner { Interner }
+import ./numbers { Numbers }
+import ./strings { Padded, Strings }
+import ./tally { Chain, Tally }
+import ./token { each_token, is_slash, marker }
+
+pub data Summary {
+  line_count: Int,
+  has_bad_line: Bool,
+  matches: List<Text>,
+  words: Strings,
+  languages: Strings,
+  rows: List<u32>,
+  sources: List<Source>,
+  folder_numbers: List<Numbers>,
+
+  // These forms have markers for their folders' numbers and languages too.
+  folder_forms: Strings,
+  folders: List<Folder>,  // For each of those.
+  folder_words: List<u32>,
+
+  // And these have them for every word as well.
+  layout_forms: Strings,
+}
+
+// Some rows of a folder's form, and where the numbers that they share start in `folder_numbers`.
+pub data Source { folder: u32, chain: Chain, first_number: u32 }
+
+pub data Folder { layout: u32, first_word: u32 }
+
+pub simd fn summarize(take tally: Tally) -> Summary {
+  forms = (take tally.forms).into_texts()
+  var folder_forms = Interner<6>.new(), layout_forms = Interner<4>.new()
+  var sources = List<Source>(), folder_numbers = List<Numbers>()
+  var folders = List<Folder>(), folder_words = List<u32>()
+  var keys = Strings.new(), layouts = Strings.new(), words = Strings.new()
+  for first in 0..forms.count() by batch_size {
+    for id in first..min(first + batch_size, forms.count()) {
+      first_number = u32(folder_numbers.size)
+      sources.push(Source { folder: 0, chain: tally.chains[id], first_number })
+      add_marked(edit keys, forms.padded(id), (kind, text) => {
+        if kind is :number { folder_numbers.push(Numbers.of(text)) }
+        if kind is :language { _ = tally.languages.id_of(text) }
+        kind is not :word(_)
+      })
+    }
+
+    first_new = folders.size
+    for at, folder in folder_forms.ids_of(keys) {
+      sources[first + at].folder = folder
+      if folder < folders.size { continue }
+
+      folders.push(Folder { layout: 0, first_word: u32(folder_words.size + words.count()) })
+      add_marked(edit layouts, forms.padded(first + at), (kind, text) => {
+        if kind is :word(_) {
+          words.append(text)
+          words.end_text()
+        }
+
+        true
+      })
+    }
+
+    for at, layout in layout_forms.ids_of(layouts) { folders[first_new + at].layout = layout }
+    folder_words.append(tally.words.ids_of(words))
+    keys.clear()
+    layouts.clear()
+    words.clear()
+  }
+
+  Summary {
+    line_count: tally.line_count,
+    has_bad_line: tally.has_bad_line,
+    matches: take tally.matches,
+    words: (take tally.words).into_texts(),
+    languages: (take tally.languages).into_texts(),
+    rows: take tally.rows,
+    sources,
+    folder_numbers,
+    folder_forms: folder_forms.into_texts(),
+    folders,
+    folder_words,
+    layout_forms: layout_forms.into_texts(),
+  }
+}
+
+const batch_size = 256
+
+// Adds the form, with markers for the tokens in its folders that `is_marked` chooses.
+inline fn add_marked(edit out: Strings, form: Padded, is_marked: fn(token.Kind, Padded) -> Bool) {
+  size = folders_size(form.text())
+  each_token(form.part(0, size), (kind, text) => {
+    if kind is not :fixed and is_marked(kind, text) {
+      out.append_byte(marker(kind))
+    } else {
+      out.append(text)
+    }
+  })
+
+  out.append(form.part(size, form.size))
+  out.end_text()
+}
+
+pub inline fn folders_size(form: [u8]) -> Size {
+  form.find_last_where(byte => is_slash(byte)).map(at => at + 1) else 0
+}
