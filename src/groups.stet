@@ -24,7 +24,6 @@ pub data Group { words: List<List<u32>>, numbers: List<Numbers> }
 
 pub data Folder {
   group: Group,
-  layout: u32,
   series: List<u32>,      // The words and then the numbers of each. It's empty if only words vary.
   first_seen: List<Int>,  // For each series, a number that grows with its first name's line.
 }
@@ -164,11 +163,9 @@ fn folder_of(summaries: [Summary], words: Words, forms: Forms, id: Int) -> Folde
   }
 
   group = table.group()
-  layout = forms.layouts[id]
-  if counts.all == counts.words { return Folder { group, layout, series: [], first_seen: [] } }
+  if counts.all == counts.words { return Folder { group, series: [], first_seen: [] } }
   Folder {
     group,
-    layout,
     series: table.values[..table.first_seen.size * width],
     first_seen: table.first_seen,
   }

@@ -1,5 +1,4 @@
 // Finds the names in one pattern that have a target hash, by meeting in the middle.
-import big
 import parallel
 import ./budget { Budget, steps_per_entry, steps_per_match }
 import ./half { Half }
@@ -23,7 +22,7 @@ pub fn find_matches(
   capacity: Capacity,
   edit budget: Budget,
   found: fn(u32, [Int]),
-) -> big.Integer {
+) -> i128 {
   require targets.size > 0
   claim before StateTable.new(states) { states.size <= capacity }
 
@@ -50,7 +49,7 @@ pub fn find_matches(
     first += count
   }
 
-  big.Integer.from_i128(pairs_tried)
+  pairs_tried
 }
 
 fn report(

@@ -18,11 +18,7 @@ fn joined(
     matches.push((target, pattern.spell(picks)))
   })
 
-  Joined {
-    matches: matches.sorted(),
-    pairs_tried: pairs.to_int() else panic("these tests are small"),
-    steps_spent: steps - budget.left,
-  }
+  Joined { matches: matches.sorted(), pairs_tried: Int(pairs), steps_spent: steps - budget.left }
 }
 
 fn brute_force(algorithm: Algorithm, names: [Text], targets: [u32]) -> List<(u32, Text)> {

@@ -2,27 +2,22 @@ import sim
 import ./census
 import ./input
 import ./model { Fragment, name_of, printable }
+import ./pattern { Pattern }
 import ./plain_learn
 import ./tally { Survey }
 
 const demo: [u8] = embed "../demo/names.txt"
 
-fn learned_with_lists(
-  names: [Text],
-  extra_words: [Text],
-  part_count: Int,
-) -> (List<Pattern>, Notation) {
+fn learned_catalog(names: [Text], extra_words: [Text], part_count: Int) -> Catalog {
   survey = Survey { algorithm: :fnv1a, targets: none, depth: :groups }
-  summaries = census.of_bytes(names.join("\n"), survey, part_count)
-  words = groups.words_of(summaries)
-  var notation = vocabulary(summaries, words, extra_words)
-  (
-    patterns(groups.groups_of(summaries, words, groups.forms_of(summaries)), words, edit notation),
-    notation,
-  )
+  catalog_from(census.of_bytes(names.join("\n"), survey, part_count), :groups, extra_words)
 }
 
-fn learned(names: [Text]) -> List<Pattern> { learned_with_lists(names, [], 2).0 }
+fn learned(names: [Text]) -> List<Pattern> {
+  catalog = learned_catalog(names, [], 2)
+  var notation = copy catalog.notation
+  catalog.entries.map(entry => catalog.pattern_of(entry, edit notation).into_owned())
+}
 
 fn number_ranges(numbers: [Str]) -> Text {
   learned_texts(numbers.map(number => copy number))[0].trim_chars(ascii_set("\{}"))
@@ -89,11 +84,15 @@ test "unseen languages are tried in capitals only if a known one is written so" 
 }
 
 fn expect_same_as_plain(names: [Text], extra_words: [Text], part_count: Int) {
-  (found, notation) = learned_with_lists(names, extra_words, part_count)
-  var plain_notation = plain_learn.vocabulary(names, extra_words)
-  plain = plain_learn.patterns(names, edit plain_notation)
-  expect found.map(one => one.text) == plain.map(one => one.text)
-  expect notation.lists.entry_list() == plain_notation.lists.entry_list()
+  catalog = learned_catalog(names, extra_words, part_count)
+  var notation = plain_learn.vocabulary(names, extra_words)
+  plain = plain_learn.patterns(names, edit notation)
+  expect catalog.entries.map(entry => (catalog.text_of(entry), catalog.size_of(entry)))
+    == plain.map(one => (one.text, one.size))
+
+  var lists = List<(Text, List<Text>)>()
+  catalog.each_list((name, choices) => lists.push((name, choices)))
+  expect lists == notation.lists.map((name, slot) => (copy name, slot.value[..].list()))
 }
 
 // Varies a name's tokens and keeps their kinds, so that its variants fall into the same groups.

@@ -3,13 +3,12 @@ import cli
 import io
 import system
 import ./budget { Steps }
+import ./catalog { Catalog }
 import ./census
-import ./groups
 import ./hash { Algorithm }
 import ./input
 import ./learn
 import ./output
-import ./pattern { Notation, Pattern }
 import ./search { Limits }
 import ./state_table { StateTable }
 import ./summary { Summary }
@@ -94,9 +93,10 @@ fn find(hashes: [Text], options: FindOptions) -> u8 {
   }
 
   summaries = read_known_names(options.names, survey)
-  var (patterns, notation) = learn_from(summaries, survey.depth, read_names(options.words))
-  if not options.patterns.is_empty() { patterns = parse_patterns(options.patterns, edit notation) }
-  patterns.append(learn.known_matches(summaries))
+  known_matches = summaries.flat_map(summary => summary.matches)
+  var catalog = learn.catalog_from(summaries, survey.depth, read_names(options.words))
+  if not options.patterns.is_empty() { replace_patterns(edit catalog, options.patterns) }
+  learn.add_known_matches(edit catalog, known_matches)
 
   limits = Limits {
     steps: options.budget,
@@ -104,7 +104,7 @@ fn find(hashes: [Text], options: FindOptions) -> u8 {
     candidates: options.top,
   }
 
-  findings = search.search(options.algorithm, patterns, targets, limits)
+  findings = search.search(options.algorithm, catalog, targets, limits)
   io.with_stdout(add => add(output.findings_text(findings, options.verbose)))
   if findings.shortlists.any((_, shortlist) => shortlist.candidates.is_empty()) { 1 } else { 0 }
 }
@@ -112,20 +112,9 @@ fn find(hashes: [Text], options: FindOptions) -> u8 {
 fn list_patterns(options: PatternsOptions) {
   summaries =
     read_known_names(options.names, Survey { algorithm: :fnv1a, targets: none, depth: :groups })
-  (patterns, notation) = learn_from(summaries, :groups, read_names(options.words))
-  io.with_stdout(add => add(output.patterns_text(search.ranked(patterns), notation)))
-}
-
-fn learn_from(
-  summaries: [Summary],
-  depth: Depth,
-  extra_words: [Text],
-) -> (List<Pattern>, Notation) {
-  words = groups.words_of(summaries)
-  var notation = learn.vocabulary(summaries, words, extra_words)
-  if depth is not :groups { return ([], notation) }
-  grouped = groups.groups_of(summaries, words, groups.forms_of(summaries))
-  (learn.patterns(grouped, words, edit notation), notation)
+  var catalog = learn.catalog_from(summaries, :groups, read_names(options.words))
+  catalog.rank()
+  io.with_stdout(add => add(output.patterns_text(catalog)))
 }
 
 // A pattern of the user's replaces the learned ones, but it may refer to their lists.
@@ -162,8 +151,14 @@ fn read_targets(hashes: [Text], reports: [cli.FileOrDash]) -> List<u32> {
   targets.keys()
 }
 
-fn parse_patterns(texts: [Text], edit notation: Notation) -> List<Pattern> {
-  texts.map(text => notation.parse(text) catch e {
-    fail BadInput { message: "in {text}, {e.message()}" }
-  })
+fn replace_patterns(edit catalog: Catalog, texts: [Text]) {
+  catalog.clear()
+  var notation = copy catalog.notation
+  for text in texts {
+    pattern = catalog.parse(text, edit notation) catch e {
+      fail BadInput { message: "in {text}, {e.message()}" }
+    }
+
+    catalog.add_pattern(pattern)
+  }
 }

@@ -1,9 +1,16 @@
 // Slow and obvious versions, for the tests of other modules to compare with.
+import ./catalog { Catalog }
 import ./pattern { Notation, Pattern }
 
 pub fn parsed(text: Str) -> Pattern {
   var notation = Notation.new()
   notation.parse(text)
+}
+
+pub fn catalog_of(patterns: [Pattern]) -> Catalog {
+  var catalog = Catalog.new(Notation.new())
+  for pattern in patterns { catalog.add_pattern(pattern) }
+  catalog
 }
 
 // Spells out a whole pattern, with the last slot changing fastest.

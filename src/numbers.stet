@@ -34,6 +34,11 @@ pub fn Numbers.ranges(self) -> Ranges {
   }
 }
 
+// A small number that's different for different ranges.
+pub fn Ranges.id(self) -> Int { (@end / 10 - 1) * 16 + @widths }
+
+pub const range_id_count = 10.pow(max_number_digits - 1) * 16
+
 // The ranges as they're written between a pattern's braces.
 pub fn Ranges.source(self) -> Text {
   List

@@ -1,6 +1,7 @@
 // The text that the commands print.
 import big
-import ./pattern { Notation, Pattern }
+import parallel
+import ./catalog { Catalog }
 import ./search { Attempt, Findings }
 import ./shortlist { Shortlist }
 
@@ -19,39 +20,44 @@ fn verdict(expected_accidents: F64) -> Str {
 }
 
 pub fn findings_text(findings: Findings, is_verbose: Bool) -> Text {
-  var text = ""
-  for _, shortlist in findings.shortlists {
-    text.add("{shortlist_text(shortlist, findings.attempts)}\n")
+  sections = parallel.map(findings.shortlists.keys(), target => {
+    shortlist = findings.shortlists.get(target) else panic("it's one of the keys")
+    "{shortlist_text(shortlist, findings)}\n"
+  })
+
+  var text = sections.join(""), shown = List<Size>(), unfinished_count = 0
+  for rank in 0..findings.running_totals.size {
+    is_finished = findings.is_finished(rank)
+    unfinished_count += Int(not is_finished)
+    if is_verbose or (not is_finished and shown.size < unfinished_shown) { shown.push(rank) }
   }
 
-  unfinished = findings.attempts.filter(attempt => not attempt.is_finished())
-  finished_count = findings.attempts.size - unfinished.size
+  finished_count = findings.running_totals.size - unfinished_count
   text.add(
-    "patterns: {finished_count.with_commas()} finished, {unfinished.size.with_commas()} unfinished"
+    "patterns: {finished_count.with_commas()} finished, {unfinished_count.with_commas()} unfinished"
   )
   text.add(", in {counted(findings.steps_spent, "step")}\n")
 
-  shown = if is_verbose { findings.attempts[..] } else { unfinished.first_items(unfinished_shown) }
-  for attempt in shown { text.add("  {attempt_text(attempt)}\n") }
-  if shown.size < unfinished.size {
-    text.add("  and {(unfinished.size - shown.size).with_commas()} more, which --verbose lists\n")
+  for rank in shown { text.add("  {attempt_text(findings.attempt(rank))}\n") }
+  if shown.size < unfinished_count {
+    text.add("  and {(unfinished_count - shown.size).with_commas()} more, which --verbose lists\n")
   }
 
   text
 }
 
-fn shortlist_text(shortlist: Shortlist, attempts: [Attempt]) -> Text {
+fn shortlist_text(shortlist: Shortlist, findings: Findings) -> Text {
   var text = "{shortlist.target.hex(8)}: {counted(shortlist.candidates.size, "candidate")}"
   if shortlist.is_full() {
     text.add(", and a higher --top may list more")
-  } else if attempts.last() is some(last) {
-    text.add(", with {rounded(accidents(last.running_total))} expected by accident")
+  } else if findings.running_totals.last() is some(total) {
+    text.add(", with {rounded(accidents(big.Integer.from_i128(total)))} expected by accident")
   }
 
   text.add("\n")
   for at, candidate in shortlist.candidates {
     // All the narrower patterns were chances for an accident too, so they count against it.
-    attempt = attempts[candidate.rank]
+    attempt = findings.attempt(candidate.rank)
     expected = accidents(attempt.running_total)
     text.add("  {at + 1}. {candidate.name}\n")
     text.add("     fits {attempt_text(attempt)}\n")
@@ -64,19 +70,19 @@ fn shortlist_text(shortlist: Shortlist, attempts: [Attempt]) -> Text {
 }
 
 fn attempt_text(attempt: Attempt) -> Text {
-  size = names_text(attempt.pattern.size)
-  if attempt.is_finished() { return "{attempt.pattern.text}  ({size})" }
-  "{attempt.pattern.text}  (UNFINISHED: tried {count_text(attempt.names_tried)} of {size})"
+  size = names_text(attempt.size)
+  if attempt.is_finished() { return "{attempt.text}  ({size})" }
+  "{attempt.text}  (UNFINISHED: tried {count_text(attempt.names_tried)} of {size})"
 }
 
-pub fn patterns_text(patterns: [Frozen<Pattern>], notation: Notation) -> Text {
-  var text = pattern_row("names", "by accident", "pattern")
-  for pattern in patterns {
-    text.add(pattern_row(count_text(pattern.size), rounded(accidents(pattern.size)), pattern.text))
-  }
+pub fn patterns_text(catalog: Catalog) -> Text {
+  rows = parallel.map(catalog.entries, entry => {
+    size = catalog.size_of(entry)
+    pattern_row(count_text(size), rounded(accidents(size)), catalog.text_of(entry))
+  })
 
-  text.add("\n")
-  for name, choices in notation.lists { text.add("@{name} = {choices.join("|")}\n") }
+  var text = pattern_row("names", "by accident", "pattern") + rows.join("") + "\n"
+  catalog.each_list((name, choices) => text.add("@{name} = {choices.join("|")}\n"))
   text
 }
 

@@ -1,5 +1,5 @@
 import random
-import ./model { parsed }
+import ./model { catalog_of, parsed }
 import ./search { Limits }
 
 test "estimates have two digits" {
@@ -19,16 +19,16 @@ test "random hashes get as many matches as the estimate says, even from an unfin
   patterns =
     ["music", "voice"].map(folder => parsed(folder + `/{0..999}_{0..999}_{0..39}_{0..24}.wav`))
   (steps, finished_count) = each((100_000_000, 2), (20_000_000, 1))
-  findings = search.search(:fnv1a, patterns, targets, Limits {
+  findings = search.search(:fnv1a, catalog_of(patterns), targets, Limits {
     steps,
     table_entries: 1 << 20,
     candidates: 100,
   })
 
-  expect findings.attempts.count(attempt => attempt.is_finished()) == finished_count
+  expect [0, 1].count(rank => findings.is_finished(rank)) == finished_count
 
   // The count should be within three standard deviations of a Poisson distribution's mean.
-  expected = accidents(findings.attempts[1].running_total) * F64(targets.size)
+  expected = accidents(findings.attempt(1).running_total) * F64(targets.size)
   found = findings.shortlists.values().sum(shortlist => shortlist.candidates.size)
   expect F64(found).is_near(expected, 3.0 * expected.sqrt())
 }

@@ -55,30 +55,15 @@ pub fn PatternError.message(self) -> Text {
 }
 
 // Reads patterns, and holds the named lists that they can refer to.
-pub type Notation {
-  pub readonly lists: Map<Text, Choices>,
-  numbered_names: Map<List<Text>, Text>,
-  slots_by_source: Map<Text, Slot>,
-}
+pub type Notation { pub readonly lists: Map<Text, Slot>, slots_by_source: Map<Text, Slot> }
 
-pub fn Notation.new() -> Notation {
-  Notation { lists: Map(), numbered_names: Map(), slots_by_source: Map() }
-}
+pub fn Notation.new() -> Notation { Notation { lists: Map(), slots_by_source: Map() } }
 
+// The choices are all different.
 pub fn Notation.define(edit self, name: Str, take choices: List<Text>) {
   require choices.size > 0, not @lists.has(name)
 
-  @lists[name] = choices
-}
-
-// Defines a list with a name such as "list7", unless these choices already have one.
-pub fn Notation.name_for(edit self, choices: List<Text>) -> Text {
-  if @numbered_names.get(choices) is some(known) { return known }
-
-  name = "list{@numbered_names.size + 1}"
-  @define(name, choices)
-  @numbered_names[choices] = name
-  name
+  @lists[name] = Frozen.of<Choices>(choices)
 }
 
 pub fn Notation.parse(edit self, text: Str) -> Pattern {
@@ -107,13 +92,15 @@ pub fn Notation.parse(edit self, text: Str) -> Pattern {
 pub fn escaped(text: Str) -> Text { text.replace("\{", "\{\{") }
 
 // Reads what's between a pair of braces.
-fn Notation.parse_slot(edit self, source: Str) -> Slot {
+pub fn Notation.parse_slot(edit self, source: Str) -> Slot {
+  if source.strip_prefix("@") is some(name) and @lists.get(name) is some(slot) { return slot }
   if @slots_by_source.get(source) is some(slot) { return slot }
 
   var choices = Set<Text>()
   for choice in source.split('|') {
     if choice.strip_prefix("@") is some(name) {
-      choices.extend(@lists.get(name) else fail PatternError.unknown_list(name))
+      list = @lists.get(name) else fail PatternError.unknown_list(name)
+      choices.extend(list.value)
     } else if choice.cut_text("..") is (low, some(high)) and is_number(low) and is_number(high) {
       choices.extend(range(low, high) else fail PatternError.bad_range(choice))
     } else {

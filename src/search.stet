@@ -1,9 +1,9 @@
 // Searches the patterns from narrow to broad, for all of the hashes at once.
 import big
 import ./budget { Budget, Steps }
+import ./catalog { Catalog }
 import ./hash { Algorithm }
 import ./join
-import ./pattern { Pattern }
 import ./shortlist { Shortlist }
 import ./state_table { Capacity }
 
@@ -15,37 +15,62 @@ pub data Limits {
 
 // How far the search of one pattern got.
 pub data Attempt {
-  pattern: Frozen<Pattern>,
+  text: Text,
+  size: big.Integer,
   names_tried: big.Integer,    // For each hash whose list had room, on average.
   running_total: big.Integer,  // The same, with the names of all earlier patterns.
 }
 
-pub fn Attempt.is_finished(self) -> Bool { @names_tried == @pattern.size }
+pub fn Attempt.is_finished(self) -> Bool { @names_tried == @size }
 
 pub data Findings {
+  catalog: Catalog,  // In order of rank.
   shortlists: Map<u32, Shortlist>,
-  // In order of rank. It leaves out only the patterns that came after every list was full.
-  attempts: List<Attempt>,
+  // For each attempt. It leaves out only the patterns that came after every list was full.
+  running_totals: List<i128>,
   steps_spent: Int,
+}
+
+pub fn Findings.attempt(self, rank: Size) -> Attempt {
+  entry = @catalog.entries[rank]
+  Attempt {
+    text: @catalog.text_of(entry),
+    size: @catalog.size_of(entry),
+    names_tried: big.Integer.from_i128(@names_tried(rank)),
+    running_total: big.Integer.from_i128(@running_totals[rank]),
+  }
+}
+
+// This agrees with the attempt, and is much quicker.
+pub fn Findings.is_finished(self, rank: Size) -> Bool {
+  size = @catalog.entries[rank].size
+  if size < Int.max_value() { return @names_tried(rank) == size }
+  @names_tried(rank) > 0 and @attempt(rank).is_finished()
+}
+
+fn Findings.names_tried(self, rank: Size) -> i128 {
+  @running_totals[rank] - (@running_totals.get(rank - 1) else 0)
 }
 
 pub fn search(
   algorithm: Algorithm,
-  take patterns: List<Pattern>,
+  take catalog: Catalog,
   targets: [u32],
   limits: Limits,
 ) -> Findings {
   claim result.steps_spent <= limits.steps
 
+  catalog.rank()
   var shortlists =
     Map.of(targets, target => (target, Shortlist.new(algorithm, target, limits.candidates)))
-  var budget = Budget.new(limits.steps), attempts = List<Attempt>()
-  var wanted = shortlists.keys(), running_total = big.Integer.from_int(0)
-  for rank, pattern in ranked(patterns) {
+  var budget = Budget.new(limits.steps), notation = copy catalog.notation
+  var wanted = shortlists.keys(), running_totals = List<i128>()
+  for rank, entry in catalog.entries {
     if wanted.is_empty() { break }
 
-    var names_tried = big.Integer.from_int(0), has_filled_a_list = false
+    var names_tried: i128 = 0, has_filled_a_list = false
     if budget.left > 0 {
+      pattern = catalog.pattern_of(entry, edit notation)
       pairs = join.find_matches(
         algorithm,
         pattern.value,
@@ -59,11 +84,11 @@ pub fn search(
         },
       )
 
-      names_tried = per_target(pairs, wanted.size)
+      // This rounds down, so a pattern isn't finished while even one pair is untried.
+      names_tried = pairs / wanted.size
     }
 
-    running_total = running_total.add(names_tried)
-    attempts.push(Attempt { pattern, names_tried, running_total })
+    running_totals.push((running_totals.last() else 0) + names_tried)
 
     // No later pattern can improve a full list, so its hash needs no more work.
     if has_filled_a_list {
@@ -71,22 +96,5 @@ pub fn search(
     }
   }
 
-  Findings { shortlists, attempts, steps_spent: limits.steps - budget.left }
-}
-
-// Puts the narrowest first. Patterns of one size stay in their order.
-pub fn ranked(take patterns: List<Pattern>) -> List<Frozen<Pattern>> {
-  claim result.size == (old patterns).size
-  claim every i in 1..result.size { result[i - 1].size.value() <= result[i].size.value() }
-
-  patterns.sort_with((a, b) => a.is_narrower_than(b))
-  var frozen = List<Frozen<Pattern>>()
-  for pattern in take patterns { frozen.push(Frozen.of(pattern)) }
-  frozen
-}
-
-// This rounds down, so a pattern isn't finished while even one pair is untried.
-fn per_target(pairs: big.Integer, target_count: Size) -> big.Integer {
-  division = pairs.div_rem_floor(big.Integer.from_int(target_count)) else panic("there's a target")
-  division.quotient
+  Findings { catalog, shortlists, running_totals, steps_spent: limits.steps - budget.left }
 }

@@ -58,6 +58,12 @@ pub inline fn Strings.append_byte(edit self, byte: u8) {
   @used += 1
 }
 
+pub inline fn Strings.append_u32(edit self, number: u32) {
+  @make_room(4)
+  @bytes.store_le32(@used, number)
+  @used += 4
+}
+
 pub inline fn Strings.end_text(edit self) -> ignorable u32 {
   @starts.push(@used)
   u32(@count() - 1)

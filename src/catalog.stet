@@ -1,0 +1,197 @@
+// All the patterns to search, in a few flat lists.
+//
+// A large game teaches over 100,000 patterns, and few of them are ever printed. So a pattern is
+// kept here as a short run of pieces, and its text and its Pattern are made only when they're
+// needed.
+import big
+import ./pattern { Notation, Pattern, Slot, escaped }
+import ./strings { Strings }
+
+// A literal text or a slot, in the catalog that made it.
+pub data Piece { code: u32 }
+
+// A code with this bit is a slot's number, and any other is a text's.
+const slot_flag: u32 = 1 << 31
+
+type StoredSlot {
+  first: Size,  // In `choices`.
+  count: Size,
+  source: u32?,  // The text between its braces, unless that just lists the choices.
+}
+
+pub data Entry {
+  size: Int,  // How many names the pattern has. It stops at the largest Int.
+  start: u32,
+  end: u32,
+}
+
+pub type Catalog {
+  pub notation: Notation,  // This leaves out the numbered lists.
+  pub readonly entries: List<Entry> = [],
+  pub readonly texts: Strings,
+  choices: List<u32> = [],
+  slots: List<StoredSlot> = [],
+  pieces: List<Piece> = [],
+  numbered_lists: List<Piece> = [],
+  stated: Map<u32, Frozen<Pattern>> = Map(),  // Those that came as Patterns, by their start.
+  stated_slots: List<(Slot, Piece)> = [],
+}
+
+// The texts keep their numbers.
+pub fn Catalog.new(take notation: Notation, take texts: Strings = Strings.new()) -> Catalog {
+  Catalog { notation, texts }
+}
+
+pub inline fn Catalog.pieces_of(self, entry: Entry) -> [Piece] { @pieces[entry.start..entry.end] }
+
+pub inline fn Catalog.choice_count(self, piece: Piece) -> Size {
+  if piece.code < slot_flag { 1 } else { @slots[piece.code - slot_flag].count }
+}
+
+pub inline fn Catalog.choice(self, piece: Piece, pick: Int) -> [u8] {
+  @texts.get(@choice_id(piece, pick))
+}
+
+inline fn Catalog.choice_id(self, piece: Piece, pick: Int) -> u32 {
+  if piece.code < slot_flag { return piece.code }
+  @choices[@slots[piece.code - slot_flag].first + pick]
+}
+
+pub inline fn Piece.of_text(id: u32) -> Piece {
+  require id < slot_flag
+
+  Piece { code: id }
+}
+
+pub fn Catalog.literal(edit self, text: [u8]) -> Piece { Piece.of_text(@texts.add(text)) }
+
+// A slot whose choices are texts that the catalog has, and that's written as a list of them.
+pub fn Catalog.inline_slot(edit self, ids: [u32]) -> Piece { @add_slot(ids, none) }
+
+// The same, but it's written with a name such as "@list7".
+pub fn Catalog.numbered_list(edit self, ids: [u32]) -> Piece {
+  piece = @add_slot(ids, @texts.add("@list{@numbered_lists.size + 1}"))
+  @numbered_lists.push(piece)
+  piece
+}
+
+// The slot that the notation reads from this text between braces.
+pub fn Catalog.written_slot(edit self, source: Str) -> Piece {
+  slot = @notation.parse_slot(source) catch _ { panic("a learned slot is well formed") }
+  @add_slot(slot.value.map(choice => @texts.add(choice)), @texts.add(source))
+}
+
+fn Catalog.add_slot(edit self, ids: [u32], source: u32?) -> Piece {
+  @slots.push(StoredSlot { first: @choices.size, count: ids.size, source })
+  @choices.extend(ids)
+  Piece { code: slot_flag + u32(@slots.size - 1) }
+}
+
+// Stores a pattern's pieces. It's only searched once its entry is added.
+pub inline fn Catalog.store(edit self, pieces: [Piece]) -> Entry {
+  var size = 1
+  for piece in pieces { size = size.saturating_mul(@choice_count(piece)) }
+  start = u32(@pieces.size)
+  @pieces.extend(pieces)
+  Entry { size, start, end: u32(@pieces.size) }
+}
+
+pub inline fn Catalog.add(edit self, entry: Entry) { @entries.push(entry) }
+
+// Drops the patterns, and keeps the lists that they used.
+pub fn Catalog.clear(edit self) {
+  @entries.clear()
+  @pieces.clear()
+  @stated = Map()
+}
+
+pub fn Catalog.add_pattern(edit self, take pattern: Pattern) {
+  var pieces = pattern.slots.map(slot => @piece_for(slot))
+  if pieces.is_empty() { pieces.push(@literal("")) }  // No two patterns may have the same start.
+  entry = @store(pieces)
+  @stated[entry.start] = Frozen.of(pattern)
+  @add(entry)
+}
+
+fn Catalog.piece_for(edit self, slot: Slot) -> Piece {
+  if slot.value is [only] { return @literal(only) }
+  if @stated_slots.last_items(16).first_where(((known, _)) => known == slot) is some((_, piece)) {
+    return piece
+  }
+
+  piece = @add_slot(slot.value.map(choice => @texts.add(choice)), none)
+  @stated_slots.push((slot, piece))
+  piece
+}
+
+// Puts the narrowest first. Patterns of one size stay in their order.
+pub fn Catalog.rank(edit self) {
+  tested claim every i in 1..@entries.size { @entries[i - 1].size <= @entries[i].size }
+
+  @entries.sort_by_int(entry => entry.size)
+
+  start = @entries.partition_point(entry => entry.size < Int.max_value())
+  var vast = @entries[start..].map(entry => (@size_of(entry), entry))
+  vast.sort_with((a, b) => a.0.compare(b.0) < 0)
+  for at, (_, entry) in vast { @entries[start + at] = entry }
+}
+
+pub fn Catalog.size_of(self, entry: Entry) -> big.Integer {
+  if entry.size < Int.max_value() { return big.Integer.from_int(entry.size) }
+
+  var product = big.Integer.from_int(1)
+  for piece in @pieces_of(entry) { product = product.mul_int(@choice_count(piece)) }
+  product
+}
+
+pub fn Catalog.text_of(self, entry: Entry) -> Text {
+  if @stated.get(entry.start) is some(pattern) { return pattern.text }
+
+  var text = ""
+  for piece in @pieces_of(entry) {
+    if piece.code < slot_flag {
+      text.add(escaped(@texts.str(piece.code)))
+    } else if @slots[piece.code - slot_flag].source is some(source) {
+      text.add("\{{@texts.str(source)}}")
+    } else {
+      text.add("\{{@choices_of(piece).join("|")}}")
+    }
+  }
+
+  text
+}
+
+// Reads a pattern back from its text, so that a name is checked against what's printed. The
+// notation starts as a copy of the catalog's.
+pub fn Catalog.pattern_of(self, entry: Entry, edit notation: Notation) -> Frozen<Pattern> {
+  if @stated.get(entry.start) is some(pattern) { return pattern }
+
+  pattern = @parse(@text_of(entry), edit notation) catch _ {
+    panic("a learned pattern is well formed")
+  }
+
+  Frozen.of(pattern)
+}
+
+// This first gives the notation the numbered lists that the text may refer to.
+pub fn Catalog.parse(self, text: Str, edit notation: Notation) -> Pattern {
+  for rest in text.split_text("@list") {
+    number = rest[..rest.skip(0, digits)].to_int() else continue
+    if not notation.lists.has("list{number}") and @numbered_lists.get(number - 1) is some(piece) {
+      notation.define("list{number}", @choices_of(piece))
+    }
+  }
+
+  notation.parse(text)
+}
+
+const digits = ascii_set_where(c => c is '0'..='9')
+
+pub fn Catalog.each_list(self, visit: fn(Str, [Text])) {
+  for name, slot in @notation.lists { visit(name, slot.value) }
+  for at, piece in @numbered_lists { visit("list{at + 1}", @choices_of(piece)) }
+}
+
+fn Catalog.choices_of(self, piece: Piece) -> List<Text> {
+  List.filled_by(@choice_count(piece), pick => @texts.str(@choice_id(piece, pick)))
+}

@@ -1,0 +1,30 @@
+import ./model { catalog_of, parsed }
+
+test "patterns are ranked by their exact sizes, and equal ones keep their order" {
+  vast = `{0..999}`.repeat(7)
+  texts = [vast + `{a|b|c}`, `{a|b}`, vast + `{a|b}`, "", `{c|d}`, "x", vast + `{c|d}`]
+  var catalog = catalog_of(texts.map(text => parsed(text)))
+  catalog.rank()
+  expect catalog.entries.map(entry => catalog.text_of(entry))
+    == [3, 5, 1, 4, 2, 6, 0].map(at => copy texts[at])
+}
+
+test "a pattern of pieces reads back from its text with the same choices" {
+  var catalog = Catalog.new(Notation.new())
+  words = ["ant", "bee"].map(word => catalog.literal(word).code)
+  pieces = [
+    catalog.literal(`a{`),
+    catalog.inline_slot(words),
+    catalog.numbered_list(words),
+    catalog.written_slot("8..10"),
+  ]
+
+  entry = catalog.store(pieces)
+  var notation = copy catalog.notation
+  pattern = catalog.pattern_of(entry, edit notation)
+  expect pattern.text == `a{{{ant|bee}{@list1}{8..10}` and entry.size == 12
+  expect pattern.slots.map(slot => copy slot.value)
+    == pieces.map(piece => catalog.choices_of(piece))
+  expect catalog.parse(`{@list2}`, edit notation) fails :unknown_list("list2")
+  expect catalog.parse(`{@list01}`, edit notation) fails :unknown_list("list01")
+}
