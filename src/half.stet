@@ -5,6 +5,7 @@
 // in mixed radix: its lowest digit picks the starting state, and the others pick a choice in each
 // slot, from the outer end of the name toward the cut.
 import ./hash { Algorithm }
+import ./hasher { Direction }
 import ./pattern { Slot }
 
 // The states after the outermost slots are computed once, and are called the base. Neighbors in the
@@ -12,8 +13,6 @@ import ./pattern { Slot }
 // text, in vector lanes.
 const good_base_size = 1 << 10
 const max_base_size = 1 << 20
-
-pub type Direction = forward | backward
 
 pub type Half {
   algorithm: Algorithm,

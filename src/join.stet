@@ -13,15 +13,16 @@ const batch_size = 1 << 11
 const job_size = 1 << 15
 const round_size = 1 << 22
 
-// Calls `found` with the target and the picks of each match, until the budget runs out. Returns how
-// many pairs of a name and a target were tried. Every match among those has been reported.
+// Calls `found` with the target's position and the picks of each match, until the budget runs out.
+// Returns how many pairs of a name and a target were tried. Every match among those has been
+// reported.
 pub fn find_matches(
   algorithm: Algorithm,
   pattern: Pattern,
   targets: [u32],
   capacity: Capacity,
   edit budget: Budget,
-  found: fn(u32, [Int]),
+  found: fn(Int, [Int]),
 ) -> i128 {
   require targets.size > 0
   claim before StateTable.new(states) { states.size <= capacity }
@@ -40,8 +41,8 @@ pub fn find_matches(
     stored.fill(first, edit block)
     probed = probe(StateTable.new(block), probes, edit budget, (position, number) => {
       match chosen.stored {
-        :prefixes => report(stored, first + position, probes, number, targets, found)
-        :suffixes => report(probes, number, stored, first + position, targets, found)
+        :prefixes => report(stored, first + position, probes, number, found)
+        :suffixes => report(probes, number, stored, first + position, found)
       }
     })
 
@@ -52,15 +53,8 @@ pub fn find_matches(
   pairs_tried
 }
 
-fn report(
-  prefixes: Half,
-  prefix: Int,
-  suffixes: Half,
-  suffix: Int,
-  targets: [u32],
-  found: fn(u32, [Int]),
-) {
-  found(targets[suffixes.start_of(suffix)], prefixes.picks_of(prefix) + suffixes.picks_of(suffix))
+fn report(prefixes: Half, prefix: Int, suffixes: Half, suffix: Int, found: fn(Int, [Int])) {
+  found(suffixes.start_of(suffix), prefixes.picks_of(prefix) + suffixes.picks_of(suffix))
 }
 
 // Looks up a half's states in order, and returns how many the budget paid for. `met` gets a

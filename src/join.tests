@@ -15,7 +15,7 @@ fn joined(
 ) -> Joined {
   var budget = Budget.new(steps), matches = List<(u32, Text)>()
   pairs = find_matches(algorithm, pattern, targets, capacity, edit budget, (target, picks) => {
-    matches.push((target, pattern.spell(picks)))
+    matches.push((targets[target], pattern.spell(picks)))
   })
 
   Joined { matches: matches.sorted(), pairs_tried: Int(pairs), steps_spent: steps - budget.left }

@@ -34,7 +34,7 @@ pub fn catalog_from(take summaries: List<Summary>, depth: Depth, extra_words: [T
     parallel.both_complete(() => groups.words_of(summaries), () => groups.forms_of(summaries))
   notation = vocabulary(words.texts, extra_words, languages)
   grouped = groups.groups_of(summaries, words, forms)
-  summaries.clear()
+  _ = take summaries  // Their rows are the largest thing in memory.
 
   var learner = Learner {
     catalog: Catalog.new(notation, take words.texts),
@@ -61,7 +61,7 @@ fn vocabulary(known_words: Strings, extra_words: [Text], languages: Set<Text>) -
   }
 
   if not languages.is_empty() { notation.define("languages", languages.keys().sorted()) }
-  notation.define("all_languages", with_unseen(languages))
+  notation.define("all_languages", with_unseen(copy languages))
   notation
 }
 

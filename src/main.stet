@@ -106,7 +106,7 @@ fn find(hashes: [Text], options: FindOptions) -> u8 {
 
   findings = search.search(options.algorithm, catalog, targets, limits)
   io.with_stdout(add => add(output.findings_text(findings, options.verbose)))
-  if findings.shortlists.any((_, shortlist) => shortlist.candidates.is_empty()) { 1 } else { 0 }
+  if findings.shortlists.any(shortlist => shortlist.candidates.is_empty()) { 1 } else { 0 }
 }
 
 fn list_patterns(options: PatternsOptions) {

@@ -20,11 +20,8 @@ fn verdict(expected_accidents: F64) -> Str {
 }
 
 pub fn findings_text(findings: Findings, is_verbose: Bool) -> Text {
-  sections = parallel.map(findings.shortlists.keys(), target => {
-    shortlist = findings.shortlists.get(target) else panic("it's one of the keys")
-    "{shortlist_text(shortlist, findings)}\n"
-  })
-
+  sections =
+    parallel.map(findings.shortlists, shortlist => "{shortlist_text(shortlist, findings)}\n")
   var text = sections.join(""), shown = List<Size>(), unfinished_count = 0
   for rank in 0..findings.running_totals.size {
     is_finished = findings.is_finished(rank)

@@ -29,6 +29,6 @@ test "random hashes get as many matches as the estimate says, even from an unfin
 
   // The count should be within three standard deviations of a Poisson distribution's mean.
   expected = accidents(findings.attempt(1).running_total) * F64(targets.size)
-  found = findings.shortlists.values().sum(shortlist => shortlist.candidates.size)
+  found = findings.shortlists.sum(shortlist => shortlist.candidates.size)
   expect F64(found).is_near(expected, 3.0 * expected.sqrt())
 }

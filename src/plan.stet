@@ -3,6 +3,7 @@
 // The stored half is taken a block at a time, and the whole of the other half is looked up in each
 // block. So a smaller table makes a search slower, but doesn't make it miss anything.
 import ./budget { Steps, steps_per_entry }
+import ./catalog { Catalog, Entry }
 import ./half { size_with }
 import ./pattern { Slot }
 import ./state_table { Capacity }
@@ -27,6 +28,32 @@ pub fn choose(slots: [Slot], target_count: Size, capacity: Capacity, steps_left:
   // The pattern can't be finished. Splitting the steps evenly between storing and looking up tries
   // the most names.
   cheapest(slots, target_count, (steps_left / 2 / steps_per_entry).clamp(1, capacity)).plan
+}
+
+// Above this many pairs, `choose` may round its way to a plan that isn't quite the cheapest.
+const max_exactly_priced = 1 << 44
+
+// The steps that it takes to finish a pattern that has no match, if that's quick to work out.
+pub fn price(catalog: Catalog, entry: Entry, target_count: Size, capacity: Capacity) -> Steps? {
+  pairs = entry.size.saturating_mul(target_count)
+  if pairs > max_exactly_priced { return none }
+
+  var prefixes = 1, least = price_of_cut(1, pairs, capacity)
+  for piece in catalog.pieces_of(entry) {
+    if catalog.choice_count(piece) == 1 { continue }
+    prefixes *= catalog.choice_count(piece)
+    least = min(least, price_of_cut(prefixes, pairs / prefixes, capacity))
+  }
+
+  least
+}
+
+inline fn price_of_cut(a: Int, b: Int, capacity: Capacity) -> Int {
+  if max(a, b) <= capacity { return steps_per_entry * min(a, b) + max(a, b) }
+  min(
+    steps_per_entry * a + a.ceil_div(capacity) * b,
+    steps_per_entry * b + b.ceil_div(capacity) * a,
+  )
 }
 
 fn cheapest(slots: [Slot], target_count: Size, capacity: Capacity) -> PricedPlan {

@@ -1,11 +1,16 @@
 // Searches the patterns from narrow to broad, for all of the hashes at once.
 import big
-import ./budget { Budget, Steps }
-import ./catalog { Catalog }
+import parallel
+import ./budget { Budget, Steps, steps_per_match }
+import ./catalog { Catalog, Entry }
 import ./hash { Algorithm }
 import ./join
+import ./pattern { Pattern }
+import ./plan
+import ./replay
 import ./shortlist { Shortlist }
 import ./state_table { Capacity }
+import ./sweep { Sweep }
 
 pub data Limits {
   steps: Steps,
@@ -25,7 +30,7 @@ pub fn Attempt.is_finished(self) -> Bool { @names_tried == @size }
 
 pub data Findings {
   catalog: Catalog,  // In order of rank.
-  shortlists: Map<u32, Shortlist>,
+  shortlists: List<Shortlist>,
   // For each attempt. It leaves out only the patterns that came after every list was full.
   running_totals: List<i128>,
   steps_spent: Int,
@@ -58,43 +63,191 @@ pub fn search(
   targets: [u32],
   limits: Limits,
 ) -> Findings {
-  claim result.steps_spent <= limits.steps
+  tested claim result.steps_spent <= limits.steps
 
   catalog.rank()
-  var shortlists =
-    Map.of(targets, target => (target, Shortlist.new(algorithm, target, limits.candidates)))
-  var budget = Budget.new(limits.steps), notation = copy catalog.notation
-  var wanted = shortlists.keys(), running_totals = List<i128>()
-  for rank, entry in catalog.entries {
-    if wanted.is_empty() { break }
-
-    var names_tried: i128 = 0, has_filled_a_list = false
-    if budget.left > 0 {
-      pattern = catalog.pattern_of(entry, edit notation)
-      pairs = join.find_matches(
-        algorithm,
-        pattern.value,
-        wanted,
-        limits.table_entries,
-        edit budget,
-        (target, picks) => {
-          edit shortlist = shortlists.get(target) else panic("every target has a list")
-          shortlist.offer(pattern, rank, picks)
-          if shortlist.is_full() { has_filled_a_list = true }
-        },
-      )
-
-      // This rounds down, so a pattern isn't finished while even one pair is untried.
-      names_tried = pairs / wanted.size
-    }
-
-    running_totals.push((running_totals.last() else 0) + names_tried)
-
-    // No later pattern can improve a full list, so its hash needs no more work.
-    if has_filled_a_list {
-      wanted = shortlists.filter_map((target, list) => if list.is_full() { none } else { target })
-    }
+  distinct = Set.of(targets).keys()
+  var progress = Progress {
+    algorithm,
+    limits,
+    budget: Budget.new(limits.steps),
+    shortlists: distinct.map(target => Shortlist.new(algorithm, target, limits.candidates)),
+    wanted: List.filled_by(distinct.size, at => at),
+    targets: distinct,
   }
 
-  Findings { catalog, shortlists, running_totals, steps_spent: limits.steps - budget.left }
+  while progress.can_go_on() and progress.running_totals.size < catalog.entries.size {
+    progress.search_wave(catalog)
+  }
+
+  // The patterns that the budget never reached are unfinished.
+  if not progress.wanted.is_empty() {
+    progress.running_totals.grow_to(catalog.entries.size, progress.total())
+  }
+
+  Findings {
+    catalog,
+    shortlists: take progress.shortlists,
+    running_totals: take progress.running_totals,
+    steps_spent: limits.steps - progress.budget.left,
+  }
+}
+
+type Progress {
+  algorithm: Algorithm,
+  limits: Limits,
+  budget: Budget,
+  shortlists: List<Shortlist>,
+  // The lists that have room, and their hashes. No later pattern can improve a full list.
+  wanted: List<Size>,
+  targets: List<u32>,
+  running_totals: List<i128> = [],
+}
+
+fn Progress.can_go_on(self) -> Bool { @budget.left > 0 and not @wanted.is_empty() }
+fn Progress.total(self) -> i128 { @running_totals.last() else 0 }
+
+// Sweeps the next patterns together, and then goes through them in order of rank.
+fn Progress.search_wave(edit self, catalog: Catalog) {
+  first = @running_totals.size
+  swept_lists = copy @wanted
+  prices = @prices_of_wave(catalog)
+  entries = catalog.entries[first..first + prices.size]
+  sweep = Sweep {
+    algorithm: @algorithm,
+    catalog,
+    targets: @targets,
+    capacity: @limits.table_entries,
+  }
+
+  var swept = sweep.run(entries)
+  patterns = patterns_of(catalog, swept.map(outcome => entries[outcome.at]))
+
+  var next = 0, notation = copy catalog.notation
+  for at, entry in entries {
+    if not @can_go_on() { return }
+
+    if edit swept.get(next) is some(outcome) and outcome.at == at {
+      matches = if outcome.is_swept {
+        @renumbered(outcome.matches.take(), swept_lists)
+      } else {
+        none
+      }
+
+      @attempt(patterns[next], matches)
+      next += 1
+      continue
+    }
+
+    price = if @wanted.size == swept_lists.size { prices[at] } else { @price_of(catalog, entry) }
+    if price is some(steps) and steps <= @budget.left and @budget.spend(steps) {
+      @running_totals.push(@total() + entry.size)
+    } else {
+      @attempt(catalog.pattern_of(entry, edit notation), List<Int>())
+    }
+  }
+}
+
+fn Progress.price_of(self, catalog: Catalog, entry: Entry) -> Steps? {
+  plan.price(catalog, entry, @wanted.size, @limits.table_entries)
+}
+
+// The real names are mostly in the narrow patterns, and may fill every list.
+const names_in_first_wave = 1 << 26
+
+// A larger wave shares more work, but wastes what's past the end of the search. So it has about as
+// many names as would fill a list by accident, or a little more than the budget pays for now, since
+// the prices fall as lists fill.
+fn Progress.prices_of_wave(self, catalog: Catalog) -> List<Steps?> {
+  rest = catalog.entries[@running_totals.size..]
+  name_limit = if @running_totals.is_empty() {
+    names_in_first_wave
+  } else {
+    @limits.candidates.saturating_mul(1 << 32)
+  }
+
+  count = count_to_reach(name_limit, rest.size, at => rest[at].size)
+  var prices = parallel.map(rest[..count], entry => @price_of(catalog, entry))
+
+  prices.truncate(count_to_reach(@budget.left.saturating_add(@budget.left / 4), count, at => {
+    accidents = rest[at].size.saturating_mul(@wanted.size) >> 32
+    (prices[at] else Int.max_value()).saturating_add(accidents * steps_per_match)
+  }))
+
+  prices
+}
+
+// How many of the amounts it takes to reach the limit, or all of them.
+inline fn count_to_reach(limit: Int, count: Size, amount: fn(Int) -> Int) -> Size {
+  var sum = 0
+  for at in 0..count {
+    sum = sum.saturating_add(amount(at))
+    if sum >= limit { return at + 1 }
+  }
+
+  count
+}
+
+fn patterns_of(catalog: Catalog, entries: [Entry]) -> List<Frozen<Pattern>> {
+  by_chunk = parallel.map(entries.chunks(128).list(), chunk => {
+    var notation = copy catalog.notation
+    chunk.map(entry => catalog.pattern_of(entry, edit notation))
+  })
+
+  by_chunk.flatten()
+}
+
+// Leaves out the matches of hashes whose lists have filled since they were swept.
+fn Progress.renumbered(self, take pairs: List<Int>, swept: [Size]) -> List<Int> {
+  if swept.size == @wanted.size { return pairs }
+
+  pairs.filter_map(pair => {
+    list = swept[pair % swept.size]
+    if @shortlists[list].is_full() { return none }
+    pair / swept.size * @wanted.size + @wanted.partition_point(other => other < list)
+  })
+}
+
+// Charges for the next pattern, and offers its matches. If it wasn't swept, this finds them too.
+fn Progress.attempt(edit self, pattern: Frozen<Pattern>, take matches: List<Int>?) {
+  rank = @running_totals.size
+  capacity = @limits.table_entries
+  var filled = List<Int>()
+  pairs_tried = match take matches {
+    some(pairs) => replay.charge(
+      pattern.value,
+      pairs,
+      @wanted.size,
+      capacity,
+      edit @budget,
+      (at, picks) => {
+        if fills(edit @shortlists[@wanted[at]], pattern, rank, picks) { filled.push(at) }
+        filled.size < @wanted.size
+      },
+    )
+    none => join.find_matches(
+      @algorithm,
+      pattern.value,
+      @targets,
+      capacity,
+      edit @budget,
+      (at, picks) => {
+        if fills(edit @shortlists[@wanted[at]], pattern, rank, picks) { filled.push(at) }
+      },
+    )
+  }
+
+  // This rounds down, so a pattern isn't finished while even one pair is untried.
+  @running_totals.push(@total() + pairs_tried / @wanted.size)
+  for at in reverse filled.sorted() {
+    @wanted.remove(at)
+    @targets.remove(at)
+  }
+}
+
+// Offers a match, and returns whether that filled the list.
+fn fills(edit shortlist: Shortlist, pattern: Frozen<Pattern>, rank: Size, picks: [Int]) -> Bool {
+  if shortlist.is_full() { return false }
+  shortlist.offer(pattern, rank, picks)
+  shortlist.is_full()
 }

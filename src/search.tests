@@ -1,5 +1,4 @@
 import ./model { Pieces, catalog_of, every_name, parsed, pattern_of }
-import ./pattern { Pattern }
 
 const roomy = Limits { steps: 1_000_000_000, table_entries: 8, candidates: 1000 }
 
@@ -41,10 +40,10 @@ test "each hash gets the names from the narrowest patterns, once each" (
   patterns = sources.map(pieces => pattern_of(pieces))
   targets = middle_hashes(patterns)
   findings = search(:djb2, catalog_of(patterns), targets, Limits { ..roomy, candidates: limit })
-  expect findings.shortlists.keys() == Set.of(targets).keys()
+  expect findings.shortlists.map(shortlist => shortlist.target) == Set.of(targets).keys()
   expect findings.attempts().all(attempt => attempt.is_finished())
-  for target, shortlist in findings.shortlists {
-    sizes = brute_force(patterns, target)
+  for shortlist in findings.shortlists {
+    sizes = brute_force(patterns, shortlist.target)
     listed = shortlist.candidates.map(found => (found.name, every_name(found.pattern.value).size))
     expect listed.all(((name, size)) => sizes.get(name) == size)
     expect Set.of(listed).size == listed.size
@@ -63,8 +62,8 @@ test "whatever the budget, no name is missed from a pattern that's called finish
   finished = findings.attempts()
     .filter(attempt => attempt.is_finished())
     .map(attempt => parsed(attempt.text))
-  for target, shortlist in findings.shortlists {
-    for name, _ in brute_force(finished, target) {
+  for shortlist in findings.shortlists {
+    for name, _ in brute_force(finished, shortlist.target) {
       expect shortlist.candidates.any(found => found.name == name)
     }
   }
@@ -87,4 +86,60 @@ test "the search ends when every list is full" {
   expect search(:fnv1a, catalog_of(patterns), targets, Limits { ..roomy, candidates: 1 })
       .attempts().size
     == 2
+}
+
+// What a search comes to: each hash's names with their ranks, the running totals and the steps.
+type Report { lists: List<List<(Text, Size)>>, totals: List<i128>, steps_spent: Int }
+
+fn report_of(shortlists: [Shortlist], totals: [i128], steps_spent: Int) -> Report {
+  lists = shortlists.map(list => list.candidates.map(found => (copy found.name, found.rank)))
+  Report { lists, totals, steps_spent }
+}
+
+// The plain version joins one pattern at a time.
+fn plain_search(
+  algorithm: Algorithm,
+  patterns: [Pattern],
+  targets: [u32],
+  limits: Limits,
+) -> Report {
+  var lists = Set.of(targets).map(target => Shortlist.new(algorithm, target, limits.candidates))
+  var budget = Budget.new(limits.steps), totals = List<i128>()
+  for rank, pattern in patterns.sorted_by(pattern => pattern.size.to_int() else Int.max_value()) {
+    wanted = List.filled_by(lists.size, at => at).filter(at => not lists[at].is_full())
+    if wanted.is_empty() { break }
+
+    hashes = wanted.map(at => lists[at].target)
+    pairs = join.find_matches(
+      algorithm,
+      pattern,
+      hashes,
+      limits.table_entries,
+      edit budget,
+      (at, picks) => { lists[wanted[at]].offer(Frozen.of(pattern), rank, picks) },
+    )
+
+    totals.push((totals.last() else 0) + pairs / wanted.size)
+  }
+
+  report_of(lists, totals, limits.steps - budget.left)
+}
+
+fn expect_same_as_plain(algorithm: Algorithm, patterns: [Pattern], targets: [u32], limits: Limits) {
+  findings = search(algorithm, catalog_of(patterns), targets, limits)
+  expect report_of(findings.shortlists, findings.running_totals, findings.steps_spent)
+    == plain_search(algorithm, patterns, targets, limits)
+}
+
+test "it finds and charges what the plain version does" (
+  sources: FewPatterns,
+  candidates: FewCandidates,
+  steps: u16,
+  entries: u8,
+) {
+  patterns = sources.map(pieces => pattern_of(pieces))
+  for allowed in [Int(steps) % 3000, Int(steps), roomy.steps] {
+    limits = Limits { steps: allowed, table_entries: 1 + Int(entries), candidates }
+    expect_same_as_plain(:djb2, patterns, middle_hashes(patterns), limits)
+  }
 }

@@ -1,0 +1,62 @@
+// Runs a hash in one direction over rows of states, which stay in vector registers.
+import ./hash { Algorithm }
+
+pub type Direction = forward | backward
+
+pub fn Direction.opposite(self) -> Direction {
+  if self is :forward { :backward } else { :forward }
+}
+
+// Every algorithm's step, in either direction, is one of these.
+type Order = xor_then_multiply | multiply_then_xor | multiply_then_add | subtract_then_multiply
+
+pub type Hasher { pub readonly direction: Direction, order: Order, factor: u32 }
+
+table order_of(algorithm: Algorithm, direction: Direction) -> Order {
+  :fnv1a         | :forward  => :xor_then_multiply
+  :fnv1a         | :backward => :multiply_then_xor
+  :fnv1          | :forward  => :multiply_then_xor
+  :fnv1          | :backward => :xor_then_multiply
+  :djb2 or :sdbm | :forward  => :multiply_then_add
+  :djb2 or :sdbm | :backward => :subtract_then_multiply
+}
+
+pub fn Hasher.new(algorithm: Algorithm, direction: Direction) -> Hasher {
+  factor = if direction is :forward { algorithm.factor } else { algorithm.inverse }
+  Hasher { direction, order: order_of(algorithm, direction), factor }
+}
+
+// Calls `step` with each place in a text of this size, in the order that they're hashed.
+pub inline fn Hasher.each_place(self, size: Size, step: fn(Int)) {
+  var at = if @direction is :forward { 0 } else { size - 1 }
+  stride = if @direction is :forward { 1 } else { -1 }
+  for _ in 0..size {
+    step(at)
+    at += stride
+  }
+}
+
+// Takes one step in each lane, with the byte that's given for that lane.
+pub inline fn Hasher.step<n>(self, edit row: [u32; n], byte: fn(Int) -> u8) {
+  factor = @factor
+  match @order {
+    :xor_then_multiply => for k in 0..n { row[k] = (row[k] ^ u32(byte(k))) *% factor }
+    :multiply_then_xor => for k in 0..n { row[k] = (row[k] *% factor) ^ u32(byte(k)) }
+    :multiply_then_add => for k in 0..n { row[k] = row[k] *% factor +% u32(byte(k)) }
+    :subtract_then_multiply => for k in 0..n { row[k] = (row[k] -% u32(byte(k))) *% factor }
+  }
+}
+
+// Runs the first n states over one text.
+pub inline fn Hasher.run<n>(self, states: [u32], text: [u8]) -> [u32; n] {
+  require states.size >= n
+
+  var row = [u32(0); n]
+  for k in 0..n { row[k] = states[k] }
+  @each_place(text.size, at => {
+    byte = text[at]
+    @step(edit row, _ => byte)
+  })
+
+  row
+}
