@@ -52,6 +52,27 @@ pub inline fn Catalog.choice(self, piece: Piece, pick: Int) -> [u8] {
   @texts.get(@choice_id(piece, pick))
 }
 
+// This stops at the largest Int.
+pub inline fn Catalog.combinations(self, pieces: [Piece]) -> Int {
+  var product = 1
+  for piece in pieces { product = product.saturating_mul(@choice_count(piece)) }
+  product
+}
+
+// Adds a text that's equal for two runs of pieces only if they have the same names.
+pub fn Catalog.add_key(self, pieces: [Piece], edit keys: Strings) {
+  for piece in pieces {
+    if piece.code < slot_flag {
+      keys.append(@texts.padded(piece.code))
+    } else {
+      keys.append_byte(0xff)  // UTF-8 never has this.
+      keys.append_u32(piece.code)
+    }
+  }
+
+  keys.end_text()
+}
+
 inline fn Catalog.choice_id(self, piece: Piece, pick: Int) -> u32 {
   if piece.code < slot_flag { return piece.code }
   @choices[@slots[piece.code - slot_flag].first + pick]
@@ -89,11 +110,9 @@ fn Catalog.add_slot(edit self, ids: [u32], source: u32?) -> Piece {
 
 // Stores a pattern's pieces. It's only searched once its entry is added.
 pub inline fn Catalog.store(edit self, pieces: [Piece]) -> Entry {
-  var size = 1
-  for piece in pieces { size = size.saturating_mul(@choice_count(piece)) }
   start = u32(@pieces.size)
   @pieces.extend(pieces)
-  Entry { size, start, end: u32(@pieces.size) }
+  Entry { size: @combinations(pieces), start, end: u32(@pieces.size) }
 }
 
 pub inline fn Catalog.add(edit self, entry: Entry) { @entries.push(entry) }

@@ -4,7 +4,7 @@
 // enough for the fastest cache where it can be, and that's tested in vector lanes with no branch.
 // The few lookups that pass are tested against their bucket's own bits, and then follow its chain.
 import cpu/simd
-import ./states { block_size }
+import ./hasher { block_size }
 
 const end_of_chain: u32 = 0xffff_ffff
 

@@ -1,6 +1,9 @@
 // Runs a hash in one direction over rows of states, which stay in vector registers.
 import ./hash { Algorithm }
 
+// Vector code works on this many states at once, and so may read and write past the last.
+pub const block_size = 64
+
 pub type Direction = forward | backward
 
 pub fn Direction.opposite(self) -> Direction {
@@ -24,6 +27,13 @@ table order_of(algorithm: Algorithm, direction: Direction) -> Order {
 pub fn Hasher.new(algorithm: Algorithm, direction: Direction) -> Hasher {
   factor = if direction is :forward { algorithm.factor } else { algorithm.inverse }
   Hasher { direction, order: order_of(algorithm, direction), factor }
+}
+
+// Two states in one class end up this many times as far apart, after a text of this size.
+pub fn Hasher.factor_for(self, text_size: Size) -> u32 {
+  var power: u32 = 1
+  for _ in 0..text_size { power = power *% @factor }
+  power
 }
 
 // Calls `step` with each place in a text of this size, in the order that they're hashed.

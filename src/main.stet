@@ -1,5 +1,6 @@
 // The command line. This is the only module that reads files or prints.
 import cli
+import cores
 import io
 import system
 import ./budget { Steps }
@@ -102,6 +103,7 @@ fn find(hashes: [Text], options: FindOptions) -> u8 {
     steps: options.budget,
     table_entries: (options.table_mib << 20) / state_table.bytes_per_entry,
     candidates: options.top,
+    core_count: cores.count(),
   }
 
   findings = search.search(options.algorithm, catalog, targets, limits)

@@ -15,7 +15,8 @@ import ./sweep { Sweep }
 pub data Limits {
   steps: Steps,
   table_entries: Capacity,
-  candidates: Int,  // For each hash.
+  candidates: Int,      // For each hash.
+  core_count: Int = 1,  // The table's entries are shared out among this many.
 }
 
 // How far the search of one pattern got.
@@ -118,6 +119,8 @@ fn Progress.search_wave(edit self, catalog: Catalog) {
     catalog,
     targets: @targets,
     capacity: @limits.table_entries,
+    core_count: @limits.core_count,
+    steps: @budget.left,
   }
 
   var swept = sweep.run(entries)

@@ -3,10 +3,8 @@
 // The states are numbered as a Half's are: the lowest digit picks the starting state, and the
 // others pick a choice in each piece, in the order that they're hashed.
 import ./catalog { Catalog, Piece }
-import ./hasher { Hasher }
-
-// Vector code works on this many states at once, and so may read and write past the last.
-pub const block_size = 64
+import ./hasher { Hasher, block_size }
+import ./wide { Material, Wide, max_row_size }
 
 pub type States {
   pub readonly size: Size = 0,
@@ -23,9 +21,10 @@ pub simd fn States.expand(
   edit self,
   hasher: Hasher,
   starts: [u32],
-  catalog: Catalog,
+  material: Material,
   pieces: [Piece],
 ) {
+  catalog = material.catalog
   @size = starts.size
   @padded.grow_to(@size + block_size, 0)
   @padded[..@size].copy_from(starts)
@@ -33,6 +32,8 @@ pub simd fn States.expand(
     piece = pieces[at]
     if @size == 1 and catalog.choice_count(piece) == 1 {
       @padded[0] = hasher.run<1>(@padded, catalog.choice(piece, 0))[0]
+    } else if @size < block_size / 2 and material.wide(piece) is some(wide) {
+      @add_wide(hasher, wide)
     } else {
       @add_piece(hasher, catalog, piece)
     }
@@ -55,6 +56,25 @@ inline fn States.add_piece(edit self, hasher: Hasher, catalog: Catalog, piece: P
   }
 
   @size *= count
+  swap(edit @padded, edit @spare)
+}
+
+// With too few states to fill the lanes, each lane takes a choice.
+fn States.add_wide(edit self, hasher: Hasher, wide: Wide) {
+  size = @size
+  @spare.grow_to(size * wide.picks.size + block_size, 0)
+  var states = [u32(0); max_row_size]
+  for row in wide.rows {
+    for at, start in @padded[..size] {
+      wide.fill(hasher, row, start, edit states)
+      edit out = @spare[at..]
+      for lane, pick in wide.picks[row.first..row.first + row.count] {
+        out[Int(pick) * size] = states[lane]
+      }
+    }
+  }
+
+  @size *= wide.picks.size
   swap(edit @padded, edit @spare)
 }
 

@@ -2,59 +2,154 @@
 //
 // A match is a pair of a name and a target, and has the number `name * targets.size + target`.
 import parallel
-import ./catalog { Catalog, Entry }
-import ./core_table { CoreTable }
+import ./buckets { Buckets }
+import ./budget { Steps }
+import ./catalog { Catalog, Entry, Piece }
+import ./core_table { CoreTable, Room }
 import ./hash { Algorithm }
-import ./hasher { Hasher }
+import ./hasher { Direction, Hasher }
+import ./interner { Interner }
+import ./meeting { Flooded, Job, Member }
+import ./replay { max_pairs }
 import ./state_table { Capacity }
 import ./states { States, name_number }
+import ./strategy { Bounds, Choice, Split }
+import ./strings { Strings }
+import ./wide { Material, Wide, min_wide_count }
 
-pub data Sweep { algorithm: Algorithm, catalog: read Catalog, targets: [u32], capacity: Capacity }
+pub data Sweep {
+  algorithm: Algorithm,
+  catalog: read Catalog,
+  targets: [u32],
+  capacity: Capacity,  // For all the cores' tables together.
+  core_count: Int,
+  steps: Steps,  // A pattern that would take more than these isn't swept.
+}
 
 // What became of the pattern at this position.
 pub data Outcome { at: Size, is_swept: Bool, matches: List<Int> }
 
-const chunk_size = 256
-const max_narrow_size = 1 << 14
+// Matches are kept until they're charged for, so a pattern that would have more by chance is left
+// to the join, which needs no room for them.
+const max_accidents = 1 << 22
 
-// A weak hash can match far more names than any budget would pay for, so a sweep gives up on a
-// pattern when it's flooded.
+const chunk_size = 256
 const max_matches_in_chunk = 64 * chunk_size
 
 // Returns the outcomes in order, apart from those of patterns that were swept and had no match.
 pub fn Sweep.run(self, entries: [Entry]) -> List<Outcome> {
-  table: CoreTable? = if max(@targets.size, 2) <= @capacity {
-    CoreTable.new(@targets, @capacity)
-  } else {
-    none
+  room =
+    Room.of(@capacity / @core_count) else return List.filled_by(entries.size, at => left_out(at))
+  bounds = Bounds {
+    target_count: @targets.size,
+    room,
+    has_target_table: @targets.size <= @capacity,
   }
 
+  material = @material_for(entries)
+  var (outcomes, lone_jobs) = @take_narrow(entries, material, bounds)
+
+  jobs = @merged(lone_jobs, bounds)
+  by_job = parallel.map(jobs, job => {
+    var matches = job.run(@algorithm, material, @targets, room) catch Flooded(_) {
+      return job.members.map(member => left_out(member.position))
+    }
+
+    matches.sort_by_int(((at, _)) => at)
+    matches.chunks_by(((at, _)) => at).map(run => {
+      Outcome { at: run[0].0, is_swept: true, matches: run.map(((_, pair)) => pair) }
+    })
+  })
+
+  for found in take by_job { outcomes.append(found) }
+  outcomes.sort_by_int(outcome => outcome.at)
+  outcomes
+}
+
+fn left_out(at: Size) -> Outcome { Outcome { at, is_swept: false, matches: [] } }
+
+fn Sweep.material_for(self, entries: [Entry]) -> Material {
+  var pieces = Set<Piece>()
+  for entry in entries {
+    if entry.size < min_wide_count { continue }
+    for piece in @catalog.pieces_of(entry) {
+      if @catalog.choice_count(piece) >= min_wide_count { pieces.add(piece) }
+    }
+  }
+
+  wides = parallel.map(pieces.keys(), piece => (piece.code, Wide.new(@catalog, piece)))
+  Material { catalog: @catalog, wides: Map.of_pairs(wides) }
+}
+
+// How a pattern is best taken by itself, and how it would be split to share a job.
+type LoneJob {
+  member: Member,
+  direction: Direction,
+  cost: Int,
+  shared_at: Size,
+  shared_split: Split,
+}
+
+// Chooses a method for each pattern, and takes those that need no table of their own.
+fn Sweep.take_narrow(
+  self,
+  entries: [Entry],
+  material: Material,
+  bounds: Bounds,
+) -> (List<Outcome>, List<LoneJob>) {
+  table =
+    CoreTable.new(if bounds.has_target_table { @targets } else { @targets[..0] }, max(@capacity, 2))
   by_chunk = parallel.filled_by(entries.size.ceil_div(chunk_size), chunk => {
-    var outcomes = List<Outcome>(), states = States.new(), match_count = 0
+    var outcomes = List<Outcome>(), jobs = List<LoneJob>(), states = States.new(), match_count = 0
     for at in chunk * chunk_size..min((chunk + 1) * chunk_size, entries.size) {
-      if table is some(targets)
-          and entries[at].size <= max_narrow_size
-          and match_count <= max_matches_in_chunk {
-        pairs = @hash_every_name(entries[at], targets, edit states)
-        match_count += pairs.size
-        if not pairs.is_empty() {
-          outcomes.push(Outcome { at, is_swept: true, matches: pairs })
+      entry = entries[at]
+      match @choice_for(entry, bounds) {
+        some(Choice { method: :every_name, .. }) if match_count <= max_matches_in_chunk => {
+          matches = @hash_every_name(entry, material, table, edit states)
+          match_count += matches.size
+          if not matches.is_empty() { outcomes.push(Outcome { at, is_swept: true, matches }) }
         }
-      } else {
-        outcomes.push(Outcome { at, is_swept: false, matches: [] })
+        some(Choice { method: :through_slot(slot_at, direction), cost }) => {
+          pieces = @catalog.pieces_of(entry)
+          shared_at = strategy.slot_to_share(@catalog, pieces)
+          shared_split = strategy.split_at(@catalog, pieces, shared_at, @targets.size)
+          member = Member { entry, position: at, slot_at }
+          jobs.push(LoneJob { member, direction, cost, shared_at, shared_split })
+        }
+        else => outcomes.push(left_out(at))
       }
     }
 
-    outcomes
+    (outcomes, jobs)
   })
 
-  by_chunk.flatten()
+  var outcomes = List<Outcome>(), jobs = List<LoneJob>()
+  for (more_outcomes, more_jobs) in take by_chunk {
+    outcomes.append(more_outcomes)
+    jobs.append(more_jobs)
+  }
+
+  (outcomes, jobs)
+}
+
+fn Sweep.choice_for(self, entry: Entry, bounds: Bounds) -> Choice? {
+  pairs = entry.size.saturating_mul(@targets.size)
+  if pairs > max_pairs or pairs >> 32 > max_accidents { return none }
+
+  choice = try strategy.cheapest(@catalog, entry, bounds)
+  if choice.cost <= @steps { choice } else { none }
 }
 
 // A narrow pattern is cut at its very end, where all such patterns share one table of the targets.
-fn Sweep.hash_every_name(self, entry: Entry, table: CoreTable, edit states: States) -> List<Int> {
+fn Sweep.hash_every_name(
+  self,
+  entry: Entry,
+  material: Material,
+  table: CoreTable,
+  edit states: States,
+) -> List<Int> {
   pieces = @catalog.pieces_of(entry)
-  states.expand(Hasher.new(@algorithm, :forward), [@algorithm.seed], @catalog, pieces)
+  states.expand(Hasher.new(@algorithm, :forward), [@algorithm.seed], material, pieces)
 
   var pairs = List<Int>()
   table.each_match(states.padded, states.size, 0, (number, target) => {
@@ -62,4 +157,49 @@ fn Sweep.hash_every_name(self, entry: Entry, table: CoreTable, edit states: Stat
   })
 
   pairs
+}
+
+// Gives the patterns that end alike one job, where that's cheaper. The costliest jobs come first.
+fn Sweep.merged(self, lone_jobs: [LoneJob], bounds: Bounds) -> List<Job> {
+  var endings = Strings.new(), interner = Interner<4>.new()
+  for lone in lone_jobs {
+    @catalog.add_key(@catalog.pieces_of(lone.member.entry)[lone.shared_at..], edit endings)
+  }
+
+  ids = interner.ids_of(endings)
+  alike = Buckets.of(interner.texts.count(), ids.size, at => ids[at], at => u32(at))
+  var jobs = List<Job>()
+  for id in 0..interner.texts.count() {
+    var rest = alike.get(id)
+    while not rest.is_empty() {
+      var split = lone_jobs[rest[0]].shared_split, count = 1
+      while count < rest.size
+          and split.heads + lone_jobs[rest[count]].shared_split.heads <= bounds.room {
+        split.heads += lone_jobs[rest[count]].shared_split.heads
+        count += 1
+      }
+
+      add_jobs(
+        edit jobs,
+        rest[..count].map(at => lone_jobs[at]),
+        strategy.through_slot(0, split, bounds),
+      )
+      rest = rest[count..]
+    }
+  }
+
+  jobs.sort_by_int(job => -job.cost)
+  jobs
+}
+
+fn add_jobs(edit jobs: List<Job>, alike: [LoneJob], shared: Choice?) {
+  if shared is some(Choice { method: :through_slot(_, direction), cost })
+      and cost < alike.sum(lone => lone.cost) {
+    members = alike.map(lone => Member { ..lone.member, slot_at: lone.shared_at })
+    jobs.push(Job { members, direction, cost })
+  } else {
+    for lone in alike {
+      jobs.push(Job { members: [lone.member], direction: lone.direction, cost: lone.cost })
+    }
+  }
 }

@@ -1,0 +1,86 @@
+import sim
+import ./model { catalog_of, every_name, parsed }
+import ./pattern { Pattern }
+
+// Wide slots with choices of several sizes, with and without bytes outside ASCII.
+const wide_slots = [`{0..599}`, `{é|ü||00..519}`]
+const narrow_slots = [`{0..9}`, `{|a|aa}`, `{az|bY|c8}`, "sfx/", ".é"]
+
+fn any_text(slots: [Str], most: Int) -> Text {
+  List.filled_by(Sim.below(most + 1), _ => sim.one_of(slots)).join("")
+}
+
+fn brute_force(algorithm: Algorithm, pattern: Pattern, targets: [u32]) -> List<Int> {
+  var matches = List<Int>()
+  for number, name in every_name(pattern) {
+    if targets.find(algorithm.hash(name)) is some(at) { matches.push(number * targets.size + at) }
+  }
+
+  matches
+}
+
+// Returns how many of the patterns were swept.
+fn expect_brute_force(
+  algorithm: Algorithm,
+  texts: [Text],
+  targets: [u32],
+  capacity: Capacity,
+) -> Int {
+  catalog = catalog_of(texts.map(text => parsed(text)))
+  outcomes = Sweep { algorithm, catalog, targets, capacity, core_count: 2, steps: 1 << 40 }.run(
+    catalog.entries
+  )
+  expect outcomes.is_sorted_by(outcome => outcome.at)
+  for at, text in texts {
+    outcome = outcomes.first_where(outcome => outcome.at == at)
+    if outcome?.is_swept == false { continue }
+    expect (outcome?.matches else []).sorted() == brute_force(algorithm, parsed(text), targets)
+  }
+
+  texts.size - outcomes.count(outcome => not outcome.is_swept)
+}
+
+fn some_hashes(algorithm: Algorithm, texts: [Text], count: Int) -> List<u32> {
+  hashes = List.filled_by(count, _ => {
+    pattern = parsed(sim.one_of(texts))
+    algorithm.hash(pattern.spell(pattern.slots.map(slot => Sim.below(slot.value.size))))
+  })
+
+  Set.of(hashes).keys()
+}
+
+test "patterns that end alike get the matches that brute force finds" (
+  algorithm: Algorithm,
+  seed: u8,
+) {
+  ending = sim.one_of(wide_slots) + any_text(narrow_slots[1..], 1)
+  texts = List.filled_by(1 + Sim.below(4), at => "{at % 3}{any_text(narrow_slots[1..], 1)}{ending}")
+  targets = some_hashes(algorithm, texts, 1 + Int(seed) % 12)
+  expect expect_brute_force(algorithm, texts, targets, sim.one_of([1 << 20, 100])) == texts.size
+}
+
+test "any pattern that's swept gets the matches that brute force finds" (
+  algorithm: Algorithm,
+  capacity: u8,
+) {
+  texts = List.filled_by(2, _ => any_text(narrow_slots, 4))
+  _ = expect_brute_force(
+    algorithm,
+    texts,
+    some_hashes(algorithm, texts, 1 + Sim.below(20)),
+    1 + Int(capacity),
+  )
+}
+
+test "a wide slot is hashed in a head, a tail and a narrow pattern, and many starts are shared out" {
+  algorithm = each(Algorithm.fnv1, Algorithm.sdbm)
+  texts: List<Text> = [`{0..1100}_{a|b|c}{0..9}`, `{0..39}_{0..599}`, `x{é|0..700}`]
+  targets = ["1100_c9", "7_a0", "39_599", "xé"].map(name => algorithm.hash(name))
+  more = List.filled_by(each(0, 300), n => algorithm.hash("{n}_b3"))
+  expect expect_brute_force(algorithm, texts, targets + more, 1 << 20) == 3
+}
+
+test "a pattern whose names all collide is left to the join" {
+  targets = [Algorithm.djb2.hash("az".repeat(12))]
+  expect expect_brute_force(:djb2, [`{az|bY|c8}`.repeat(12)], targets, 1 << 20) == 0
+}
