@@ -1,5 +1,7 @@
 // Slow and obvious versions, for the tests of other modules to compare with.
+import sim
 import ./catalog { Catalog }
+import ./hash { Algorithm }
 import ./pattern { Notation, Pattern }
 
 pub fn parsed(text: Str) -> Pattern {
@@ -21,6 +23,27 @@ pub fn every_name(pattern: Pattern) -> List<Text> {
   }
 
   names
+}
+
+// The numbers of a pattern's matches, as a sweep gives them.
+pub fn every_match(algorithm: Algorithm, pattern: Pattern, targets: [u32]) -> List<Int> {
+  places = Map.of_pairs(List.filled_by(targets.size, at => (targets[at], at)))
+  var matches = List<Int>()
+  for number, name in every_name(pattern) {
+    if places.get(algorithm.hash(name)) is some(at) { matches.push(number * targets.size + at) }
+  }
+
+  matches
+}
+
+// The hashes of some names that fit the patterns.
+pub fn some_hashes(algorithm: Algorithm, texts: [Text], count: Int) -> List<u32> {
+  hashes = List.filled_by(count, _ => {
+    pattern = parsed(sim.one_of(texts))
+    algorithm.hash(pattern.spell(pattern.slots.map(slot => Sim.below(slot.value.size))))
+  })
+
+  Set.of(hashes).keys()
 }
 
 // Pieces for generated patterns. Some spell one name in two ways, and under djb2, "az", "bY" and

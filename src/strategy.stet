@@ -3,13 +3,20 @@
 import ./catalog { Catalog, Entry, Piece }
 import ./core_table { Room }
 import ./hasher { Direction }
+import ./plan { Side }
+import ./quarters { ClassBits, Quarters }
 import ./wide { min_wide_count }
 
 const cost_of_hashing = 1
 const cost_of_storing = 6
 const cost_of_job = 2000
+const cost_of_run = 10
 
 const max_narrow_size = 1 << 14
+const min_cost_for_classes = 1 << 22
+
+// The most states that a class's table should have, to stay in the fastest cache.
+const class_size = 1 << 14
 
 pub data Bounds {
   target_count: Size,
@@ -21,7 +28,7 @@ pub data Bounds {
 // heads are hashed through the slot. Going backward, it's the other way around.
 pub data Split { heads: Int, count: Int, tails: Int }
 
-pub type Method = every_name | through_slot(at: Size, direction: Direction)
+pub type Method = every_name | through_slot(at: Size, direction: Direction) | by_class(Quarters)
 
 pub data Choice { method: Method, cost: Int }
 
@@ -42,7 +49,45 @@ pub fn cheapest(catalog: Catalog, entry: Entry, bounds: Bounds) -> Choice? {
     if choice.cost < (best?.cost else Int.max_value()) { best = choice }
   }
 
+  if (best?.cost else Int.max_value()) > min_cost_for_classes {
+    each_quartering(catalog, pieces, bounds, choice => {
+      if choice.cost < (best?.cost else Int.max_value()) { best = choice }
+    })
+  }
+
   best
+}
+
+fn each_quartering(catalog: Catalog, pieces: [Piece], bounds: Bounds, visit: fn(Choice)) {
+  // Each cut has the number of names before it.
+  var cuts: List<(Size, Int)> = [(0, 1)], size = 1
+  for at, piece in pieces {
+    size *= catalog.choice_count(piece)
+    if catalog.choice_count(piece) > 1 { cuts.push((at + 1, size)) }
+  }
+
+  max_outer = max(4 * bounds.room, bounds.target_count)
+  for i, (first_cut, first) in cuts {
+    for j, (middle, prefixes) in cuts[i..] {
+      for (last_cut, before_last) in cuts[i + j..] {
+        (second, third) = (prefixes / first, before_last / prefixes)
+        fourth = size / before_last * bounds.target_count
+        if max(first, fourth) > max_outer or max(second, third) > bounds.room { continue }
+
+        suffixes = third * fourth
+        stored: Side = if prefixes < suffixes { :prefixes } else { :suffixes }
+        (stored_count, probe_count) = (min(prefixes, suffixes), max(prefixes, suffixes))
+        class_bits: ClassBits =
+          ((stored_count - 1) / min(class_size, bounds.room)).bit_width().clamp(8, 16)
+        block_count = (stored_count >> class_bits) / bounds.room + 1
+        cost = F64(block_count) * F64(
+          probe_count + (second + third) * cost_of_run * (1 << class_bits)
+        ) + F64(stored_count + first + fourth) * F64(cost_of_storing)
+        quarters = Quarters { first_cut, middle, last_cut, stored, class_bits }
+        visit(Choice { method: :by_class(quarters), cost: cost.to_int_clamped(0, Int.max_value()) })
+      }
+    }
+  }
 }
 
 pub fn split_at(catalog: Catalog, pieces: [Piece], at: Size, target_count: Size) -> Split {

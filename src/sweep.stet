@@ -10,6 +10,7 @@ import ./hash { Algorithm }
 import ./hasher { Direction, Hasher }
 import ./interner { Interner }
 import ./meeting { Flooded, Job, Member }
+import ./quarters { Quarters }
 import ./replay { max_pairs }
 import ./state_table { Capacity }
 import ./states { States, name_number }
@@ -47,7 +48,7 @@ pub fn Sweep.run(self, entries: [Entry]) -> List<Outcome> {
   }
 
   material = @material_for(entries)
-  var (outcomes, lone_jobs) = @take_narrow(entries, material, bounds)
+  var Agenda { outcomes, lone_jobs, large } = @take_narrow(entries, material, bounds)
 
   jobs = @merged(lone_jobs, bounds)
   by_job = parallel.map(jobs, job => {
@@ -62,6 +63,15 @@ pub fn Sweep.run(self, entries: [Entry]) -> List<Outcome> {
   })
 
   for found in take by_job { outcomes.append(found) }
+  for (at, quarters) in large {
+    matches = quarters.run(@algorithm, material, entries[at], @targets, room) catch Flooded(_) {
+      outcomes.push(left_out(at))
+      continue
+    }
+
+    outcomes.push(Outcome { at, is_swept: true, matches })
+  }
+
   outcomes.sort_by_int(outcome => outcome.at)
   outcomes
 }
@@ -90,46 +100,51 @@ type LoneJob {
   shared_split: Split,
 }
 
+type Agenda {
+  outcomes: List<Outcome> = [],
+  lone_jobs: List<LoneJob> = [],
+  large: List<(Size, Quarters)> = [],
+}
+
 // Chooses a method for each pattern, and takes those that need no table of their own.
-fn Sweep.take_narrow(
-  self,
-  entries: [Entry],
-  material: Material,
-  bounds: Bounds,
-) -> (List<Outcome>, List<LoneJob>) {
+fn Sweep.take_narrow(self, entries: [Entry], material: Material, bounds: Bounds) -> Agenda {
   table =
     CoreTable.new(if bounds.has_target_table { @targets } else { @targets[..0] }, max(@capacity, 2))
   by_chunk = parallel.filled_by(entries.size.ceil_div(chunk_size), chunk => {
-    var outcomes = List<Outcome>(), jobs = List<LoneJob>(), states = States.new(), match_count = 0
+    var agenda = Agenda {}, states = States.new(), match_count = 0
     for at in chunk * chunk_size..min((chunk + 1) * chunk_size, entries.size) {
       entry = entries[at]
       match @choice_for(entry, bounds) {
         some(Choice { method: :every_name, .. }) if match_count <= max_matches_in_chunk => {
           matches = @hash_every_name(entry, material, table, edit states)
           match_count += matches.size
-          if not matches.is_empty() { outcomes.push(Outcome { at, is_swept: true, matches }) }
+          if not matches.is_empty() {
+            agenda.outcomes.push(Outcome { at, is_swept: true, matches })
+          }
         }
         some(Choice { method: :through_slot(slot_at, direction), cost }) => {
           pieces = @catalog.pieces_of(entry)
           shared_at = strategy.slot_to_share(@catalog, pieces)
           shared_split = strategy.split_at(@catalog, pieces, shared_at, @targets.size)
           member = Member { entry, position: at, slot_at }
-          jobs.push(LoneJob { member, direction, cost, shared_at, shared_split })
+          agenda.lone_jobs.push(LoneJob { member, direction, cost, shared_at, shared_split })
         }
-        else => outcomes.push(left_out(at))
+        some(Choice { method: :by_class(quarters), .. }) => agenda.large.push((at, quarters))
+        else => agenda.outcomes.push(left_out(at))
       }
     }
 
-    (outcomes, jobs)
+    agenda
   })
 
-  var outcomes = List<Outcome>(), jobs = List<LoneJob>()
-  for (more_outcomes, more_jobs) in take by_chunk {
-    outcomes.append(more_outcomes)
-    jobs.append(more_jobs)
+  var whole = Agenda {}
+  for agenda in take by_chunk {
+    whole.outcomes.append(agenda.outcomes)
+    whole.lone_jobs.append(agenda.lone_jobs)
+    whole.large.append(agenda.large)
   }
 
-  (outcomes, jobs)
+  whole
 }
 
 fn Sweep.choice_for(self, entry: Entry, bounds: Bounds) -> Choice? {

@@ -1,6 +1,5 @@
 import sim
-import ./model { catalog_of, every_name, parsed }
-import ./pattern { Pattern }
+import ./model { catalog_of, every_match, parsed, some_hashes }
 
 // Wide slots with choices of several sizes, with and without bytes outside ASCII.
 const wide_slots = [`{0..599}`, `{é|ü||00..519}`]
@@ -8,15 +7,6 @@ const narrow_slots = [`{0..9}`, `{|a|aa}`, `{az|bY|c8}`, "sfx/", ".é"]
 
 fn any_text(slots: [Str], most: Int) -> Text {
   List.filled_by(Sim.below(most + 1), _ => sim.one_of(slots)).join("")
-}
-
-fn brute_force(algorithm: Algorithm, pattern: Pattern, targets: [u32]) -> List<Int> {
-  var matches = List<Int>()
-  for number, name in every_name(pattern) {
-    if targets.find(algorithm.hash(name)) is some(at) { matches.push(number * targets.size + at) }
-  }
-
-  matches
 }
 
 // Returns how many of the patterns were swept.
@@ -34,19 +24,10 @@ fn expect_brute_force(
   for at, text in texts {
     outcome = outcomes.first_where(outcome => outcome.at == at)
     if outcome?.is_swept == false { continue }
-    expect (outcome?.matches else []).sorted() == brute_force(algorithm, parsed(text), targets)
+    expect (outcome?.matches else []).sorted() == every_match(algorithm, parsed(text), targets)
   }
 
   texts.size - outcomes.count(outcome => not outcome.is_swept)
-}
-
-fn some_hashes(algorithm: Algorithm, texts: [Text], count: Int) -> List<u32> {
-  hashes = List.filled_by(count, _ => {
-    pattern = parsed(sim.one_of(texts))
-    algorithm.hash(pattern.spell(pattern.slots.map(slot => Sim.below(slot.value.size))))
-  })
-
-  Set.of(hashes).keys()
 }
 
 test "patterns that end alike get the matches that brute force finds" (
