@@ -16,7 +16,8 @@ const slot_flag: u32 = 1 << 31
 type StoredSlot {
   first: Size,  // In `choices`.
   count: Size,
-  source: u32?,  // The text between its braces, unless that just lists the choices.
+  source: u32?,           // The text between its braces, unless that just lists the choices.
+  is_whole: Bool = true,  // Or else the next piece is the rest of the same slot.
 }
 
 pub data Entry {
@@ -34,7 +35,7 @@ pub type Catalog {
   pieces: List<Piece> = [],
   numbered_lists: List<Piece> = [],
   stated: Map<u32, Frozen<Pattern>> = Map(),  // Those that came as Patterns, by their start.
-  stated_slots: List<(Slot, Piece)> = [],
+  stated_slots: List<(Slot, List<Piece>)> = [],
 }
 
 // The texts keep their numbers.
@@ -125,22 +126,60 @@ pub fn Catalog.clear(edit self) {
 }
 
 pub fn Catalog.add_pattern(edit self, take pattern: Pattern) {
-  var pieces = pattern.slots.map(slot => @piece_for(slot))
+  var pieces = pattern.slots.flat_map(slot => @pieces_for(slot))
   if pieces.is_empty() { pieces.push(@literal("")) }  // No two patterns may have the same start.
   entry = @store(pieces)
   @stated[entry.start] = Frozen.of(pattern)
   @add(entry)
 }
 
-fn Catalog.piece_for(edit self, slot: Slot) -> Piece {
-  if slot.value is [only] { return @literal(only) }
-  if @stated_slots.last_items(16).first_where(((known, _)) => known == slot) is some((_, piece)) {
-    return piece
+// A range such as 000..999 becomes a piece for each digit, so that a sweep can meet inside it. The
+// names keep their numbers.
+fn Catalog.pieces_for(edit self, slot: Slot) -> List<Piece> {
+  if slot.value is [only] { return [@literal(only)] }
+  if @stated_slots.last_items(16).first_where(((known, _)) => known == slot) is some((_, pieces)) {
+    return pieces
   }
 
-  piece = @add_slot(slot.value.map(choice => @texts.add(choice)), none)
-  @stated_slots.push((slot, piece))
-  piece
+  var heads = slot.value.map(choice => choice.bytes), parts = List<List<[u8]>>()
+  while last_digit_count(heads) is some(count) {
+    parts.push(heads[..count].map(choice => choice.last_items(1)))
+    heads = List.filled_by(heads.size / count, at => but_last(heads[at * count]))
+  }
+
+  parts.push(heads)
+  var pieces = List<Piece>()
+  for at, part in reverse parts {
+    pieces.push(@add_slot(part.map(choice => @texts.add(choice)), none))
+    @slots[@slots.size - 1].is_whole = at == 0
+  }
+
+  @stated_slots.push((slot, pieces))
+  pieces
+}
+
+// If the choices are several texts that are each followed by the same digits, this says how many
+// digits those are.
+fn last_digit_count(choices: [[u8]]) -> Size? {
+  if not choices.all(choice => choice.last() is some(last) and last.is_digit()) { return none }
+
+  count = try choices.find_where(choice => but_last(choice) != but_last(choices[0]))
+  if count < 2 or choices.size % count != 0 { return none }
+  for at, choice in choices {
+    if choice.last() != choices[at % count].last()
+        or but_last(choice) != but_last(choices[at - at % count]) {
+      return none
+    }
+  }
+
+  count
+}
+
+fn but_last(text: [u8]) -> [u8] { text[..text.size - 1] }
+
+// Whether the pattern's text has a slot that ends with this piece.
+pub inline fn Catalog.ends_slot(self, piece: Piece) -> Bool {
+  piece.code >= slot_flag and @slots[piece.code - slot_flag].is_whole
 }
 
 // Puts the narrowest first. Patterns of one size stay in their order.

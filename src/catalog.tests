@@ -1,4 +1,4 @@
-import ./model { catalog_of, parsed }
+import ./model { catalog_of, every_name, parsed }
 
 test "patterns are ranked by their exact sizes, and equal ones keep their order" {
   vast = `{0..999}`.repeat(7)
@@ -27,4 +27,22 @@ test "a pattern of pieces reads back from its text with the same choices" {
     == pieces.map(piece => catalog.choices_of(piece))
   expect catalog.parse(`{@list2}`, edit notation) fails :unknown_list("list2")
   expect catalog.parse(`{@list01}`, edit notation) fails :unknown_list("list01")
+}
+
+test "a range is split into digits, and keeps its names in order" {
+  (text, piece_count) = each(
+    (`{000..299}`, 3),
+    (`{0..59}`, 2),
+    (`{a1|a2|b1|b2}`, 2),
+    (`{1..60}`, 1),
+    (`{a1|a2|b2|b1}`, 1),
+  )
+  catalog = catalog_of([parsed(text)])
+  pieces = catalog.pieces_of(catalog.entries[0])
+  var names: List<Text> = [""]
+  for piece in pieces {
+    names = names.flat_map(name => catalog.choices_of(piece).map(choice => name + choice))
+  }
+
+  expect names == every_name(parsed(text)) and pieces.size == piece_count
 }

@@ -40,9 +40,10 @@ pub fn price(catalog: Catalog, entry: Entry, target_count: Size, capacity: Capac
 
   var prefixes = 1, least = price_of_cut(1, pairs, capacity)
   for piece in catalog.pieces_of(entry) {
-    if catalog.choice_count(piece) == 1 { continue }
     prefixes *= catalog.choice_count(piece)
-    least = min(least, price_of_cut(prefixes, pairs / prefixes, capacity))
+    if catalog.ends_slot(piece) {
+      least = min(least, price_of_cut(prefixes, pairs / prefixes, capacity))
+    }
   }
 
   least

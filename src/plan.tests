@@ -1,4 +1,4 @@
-import ./model { parsed }
+import ./model { catalog_of, parsed }
 
 const plenty = 1_000_000_000
 
@@ -25,4 +25,12 @@ test "a budget that can't finish the pattern isn't all spent on the table" {
 
 test "a pattern that's too large to count still gets a full table" {
   expect plan_for(60, 1, 1_000_000, plenty).block_size == 1_000_000
+}
+
+test "a price is the steps of the plan that's chosen" (ends: List<u8>, targets: u8, entries: u16) {
+  pattern = parsed(ends.first_items(4).map(end => "\{0..{end % 10}{end / 10 % 2 * 9}}_").join(""))
+  catalog = catalog_of([pattern])
+  (target_count, capacity) = (1 + Int(targets), 1 + Int(entries))
+  steps = price(catalog, catalog.entries[0], target_count, capacity) else panic("it's small")
+  expect F64(steps) == cheapest(pattern.slots, target_count, capacity).steps
 }

@@ -2,7 +2,7 @@ import sim
 import ./model { catalog_of, every_match, parsed, some_hashes }
 
 // Wide slots with choices of several sizes, with and without bytes outside ASCII.
-const wide_slots = [`{0..599}`, `{é|ü||00..519}`]
+const wide_slots = [`{1..600}`, `{é|ü||00..519}`]
 const narrow_slots = [`{0..9}`, `{|a|aa}`, `{az|bY|c8}`, "sfx/", ".é"]
 
 fn any_text(slots: [Str], most: Int) -> Text {
@@ -55,8 +55,8 @@ test "any pattern that's swept gets the matches that brute force finds" (
 
 test "a wide slot is hashed in a head, a tail and a narrow pattern, and many starts are shared out" {
   algorithm = each(Algorithm.fnv1, Algorithm.sdbm)
-  texts: List<Text> = [`{0..1100}_{a|b|c}{0..9}`, `{0..39}_{0..599}`, `x{é|0..700}`]
-  targets = ["1100_c9", "7_a0", "39_599", "xé"].map(name => algorithm.hash(name))
+  texts: List<Text> = [`{0..1100}_{a|b|c}{0..9}`, `{0..39}_{0..598}`, `x{é|0..700}`]
+  targets = ["1100_c9", "7_a0", "39_598", "xé"].map(name => algorithm.hash(name))
   more = List.filled_by(each(0, 300), n => algorithm.hash("{n}_b3"))
   expect expect_brute_force(algorithm, texts, targets + more, 1 << 20) == 3
 }
