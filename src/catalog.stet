@@ -4,8 +4,9 @@
 // kept here as a short run of pieces, and its text and its Pattern are made only when they're
 // needed.
 import big
+import ./order
 import ./pattern { Notation, Pattern, Slot, escaped }
-import ./strings { Strings }
+import ./strings { Padded, Strings }
 
 // A literal text or a slot, in the catalog that made it.
 pub data Piece { code: u32 }
@@ -87,6 +88,11 @@ pub inline fn Piece.of_text(id: u32) -> Piece {
 
 pub fn Catalog.literal(edit self, text: [u8]) -> Piece { Piece.of_text(@texts.add(text)) }
 
+pub inline fn Catalog.padded_literal(edit self, text: Padded) -> Piece {
+  @texts.append(text)
+  Piece.of_text(@texts.end_text())
+}
+
 // A slot whose choices are texts that the catalog has, and that's written as a list of them.
 pub fn Catalog.inline_slot(edit self, ids: [u32]) -> Piece { @add_slot(ids, none) }
 
@@ -109,28 +115,19 @@ fn Catalog.add_slot(edit self, ids: [u32], source: u32?) -> Piece {
   Piece { code: slot_flag + u32(@slots.size - 1) }
 }
 
-// Stores a pattern's pieces. It's only searched once its entry is added.
-pub inline fn Catalog.store(edit self, pieces: [Piece]) -> Entry {
-  start = u32(@pieces.size)
-  @pieces.extend(pieces)
-  Entry { size: @combinations(pieces), start, end: u32(@pieces.size) }
-}
-
-pub inline fn Catalog.add(edit self, entry: Entry) { @entries.push(entry) }
-
-// Drops the patterns, and keeps the lists that they used.
-pub fn Catalog.clear(edit self) {
-  @entries.clear()
-  @pieces.clear()
-  @stated = Map()
+// The lists that the old patterns used are kept.
+pub fn Catalog.replace_patterns(edit self, take pieces: List<Piece>, take entries: List<Entry>) {
+  (@pieces, @entries, @stated) = (pieces, entries, Map())
 }
 
 pub fn Catalog.add_pattern(edit self, take pattern: Pattern) {
   var pieces = pattern.slots.flat_map(slot => @pieces_for(slot))
   if pieces.is_empty() { pieces.push(@literal("")) }  // No two patterns may have the same start.
-  entry = @store(pieces)
+  start = u32(@pieces.size)
+  @pieces.extend(pieces)
+  entry = Entry { size: @combinations(pieces), start, end: u32(@pieces.size) }
   @stated[entry.start] = Frozen.of(pattern)
-  @add(entry)
+  @entries.push(entry)
 }
 
 // A range such as 000..999 becomes a piece for each digit, so that a sweep can meet inside it. The
@@ -186,7 +183,7 @@ pub inline fn Catalog.ends_slot(self, piece: Piece) -> Bool {
 pub fn Catalog.rank(edit self) {
   tested claim every i in 1..@entries.size { @entries[i - 1].size <= @entries[i].size }
 
-  @entries.sort_by_int(entry => entry.size)
+  @entries = order.by_number(@entries.size, at => @entries[at].size).map(at => @entries[at])
 
   start = @entries.partition_point(entry => entry.size < Int.max_value())
   var vast = @entries[start..].map(entry => (@size_of(entry), entry))

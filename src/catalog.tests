@@ -19,7 +19,8 @@ test "a pattern of pieces reads back from its text with the same choices" {
     catalog.written_slot("8..10"),
   ]
 
-  entry = catalog.store(pieces)
+  entry = Entry { size: catalog.combinations(pieces), start: 0, end: 4 }
+  catalog.replace_patterns(pieces, [entry])
   var notation = copy catalog.notation
   pattern = catalog.pattern_of(entry, edit notation)
   expect pattern.text == `a{{{ant|bee}{@list1}{8..10}` and entry.size == 12

@@ -4,14 +4,14 @@
 // series they share all their words too, in a folder just their folders' words, and in a layout
 // none.
 import parallel
-import sorted/numbers as vector_sort
 import ./buckets { Buckets }
 import ./interner { Interner }
 import ./numbers { Numbers }
-import ./strings { Strings }
-import ./summary { Summary, folders_size }
-import ./tally { Chain }
-import ./token { kind_of_marker }
+import ./order
+import ./shelf { Shelf }
+import ./strings { Padded, Strings }
+import ./summary { Summary }
+import ./token { each_marker, folders_size }
 
 // The words that the known names have. A word's id is its place in sorted order.
 pub data Words {
@@ -19,33 +19,26 @@ pub data Words {
   ids: List<List<u32>>,  // For each summary's own ids.
 }
 
-// What was seen at each of a form's markers for a word, and for a number.
-pub data Group { words: List<List<u32>>, numbers: List<Numbers> }
-
-pub data Folder {
-  group: Group,
-  series: List<u32>,      // The words and then the numbers of each. It's empty if only words vary.
-  first_seen: List<Int>,  // For each series, a number that grows with its first name's line.
-}
-
 // Each kind of group is in the order that it's first seen in.
 pub data Groups {
   folder_forms: Strings,
-  folders: List<Folder>,
+  folders: List<Shelf>,  // Each shelf but the last has `shelf_size` of them.
   layout_forms: Strings,
   layouts: List<Layout>,
 }
 
-pub data Layout { group: Group, folder_count: Int }
+pub const shelf_size = 64
+
+// A layout has a shelf to itself, and no series.
+pub data Layout { shelf: Shelf, folder_count: Int }
 
 pub fn words_of(summaries: [Summary]) -> Words {
-  var seen = Interner<2>.new()
-  var ids = summaries.map(summary => seen.ids_of(summary.words))
+  var interner = Interner<2>.new()
+  var ids = summaries.map(summary => interner.ids_of(summary.words))
+  seen = interner.into_texts()
 
-  var order = List.filled_by(seen.texts.count(), id => u32(id))
-  order.sort_by(id => seen.texts.get(id))
-  var texts = Strings.new(), places = List.filled(order.size, u32(0))
-  for id in order { places[id] = texts.add(seen.texts.get(id)) }
+  var texts = Strings.new(), places = List.filled(seen.count(), u32(0))
+  for id in order.by_text(seen.count(), id => seen.get(id)) { places[id] = texts.add(seen.get(id)) }
   for edit own in ids {
     for edit id in own { id = places[id] }
   }
@@ -92,35 +85,19 @@ pub fn forms_of(summaries: [Summary]) -> Forms {
 }
 
 pub fn groups_of(summaries: [Summary], words: Words, take forms: Forms) -> Groups {
-  folders = parallel.filled_by(forms.layouts.size, id => folder_of(summaries, words, forms, id))
-  members = Buckets.of(forms.layout_forms.count(), folders.size, id => forms.layouts[id], id => id)
+  folder_count = forms.layouts.size
+  folders = parallel.filled_by(folder_count.ceil_div(shelf_size), number => {
+    var shelf = Shelf.new(), table = SeriesTable {}
+    for id in number * shelf_size..min((number + 1) * shelf_size, folder_count) {
+      table.add_folder(summaries, words, forms, id, edit shelf)
+    }
+
+    shelf
+  })
+
+  members = Buckets.of(forms.layout_forms.count(), folder_count, id => forms.layouts[id], id => id)
   layouts = parallel.filled_by(forms.layout_forms.count(), layout => {
-    form = forms.layout_forms.get(layout)
-    folder_word_count = marker_counts(form[..folders_size(form)]).words
-    ids = members.get(layout)
-
-    var group = Group { words: [], numbers: folders[ids[0]].group.numbers }
-    for column in 0..folder_word_count {
-      group.words.push(distinct(ids.map(id => {
-        Place { summary, at } = forms.first_places[id]
-        first = summaries[summary].folders[at].first_word
-        words.ids[summary][summaries[summary].folder_words[Int(first) + column]]
-      })))
-    }
-
-    for column in 0..folders[ids[0]].group.words.size {
-      var all = List<u32>()
-      for id in ids { all.extend(folders[id].group.words[column]) }
-      group.words.push(distinct(all))
-    }
-
-    for id in ids {
-      for at, seen in folders[id].group.numbers {
-        group.numbers[at] = group.numbers[at].with_all(seen)
-      }
-    }
-
-    Layout { group, folder_count: ids.size }
+    layout_of(summaries, words, forms, layout, members.get(layout), folders)
   })
 
   Groups {
@@ -131,127 +108,190 @@ pub fn groups_of(summaries: [Summary], words: Words, take forms: Forms) -> Group
   }
 }
 
-fn folder_of(summaries: [Summary], words: Words, forms: Forms, id: Int) -> Folder {
-  form = forms.folder_forms.get(id)
-  counts = marker_counts(form)
-  shared_count = marker_counts(form[..folders_size(form)]).numbers
-  width = counts.words + counts.numbers
-
-  // The chains are followed in turn, so that their waits for memory overlap.
-  var cursors =
-    forms.sources.get(id).map(place => (place.summary, summaries[place.summary].sources[place.at]))
-  row_count = cursors.sum(((_, source)) => Int(source.chain.row_count))
-  var table = SeriesTable.new(row_count, counts.words, width)
-  while not cursors.is_empty() {
-    for edit (number, source) in cursors {
-      summary = summaries[number]
-      row = summary.rows[source.chain.last_row..]
-      summary.rows.prefetch(row[0])
-
-      edit values = table.next_values()
-      for at in 0..counts.words { values[at] = words.ids[number][row[1 + at]] }
-      for at in 0..shared_count {
-        values[counts.words + at] = summary.folder_numbers[Int(source.first_number) + at].bits
+fn layout_of(
+  summaries: [Summary],
+  words: Words,
+  forms: Forms,
+  layout: Int,
+  ids: [Int],
+  folders: [Shelf],
+) -> Layout {
+  counts = marker_counts(forms.layout_forms.padded(layout))
+  var shelf = Shelf.new(), seen = List<u32>()
+  shelf.start_group()
+  for column in 0..counts.words {
+    seen.clear()
+    for id in ids {
+      if column < counts.folder_words {
+        Place { summary, at } = forms.first_places[id]
+        first = summaries[summary].folders[at].first_word
+        seen.push(words.ids[summary][summaries[summary].folder_words[Int(first) + column]])
+      } else {
+        from = folders[id / shelf_size]
+        seen.extend(from.words_of(from.groups[id % shelf_size], column - counts.folder_words))
       }
-
-      for at in counts.words + shared_count..width { values[at] = row[1 + at - shared_count] }
-      table.add_next((Int(number) << 32) + source.chain.last_row)
-      source.chain = Chain { last_row: row[0], row_count: source.chain.row_count - 1 }
     }
 
-    cursors.retain(((_, source)) => source.chain.row_count > 0)
+    shelf.add_words(edit seen)
   }
 
-  group = table.group()
-  if counts.all == counts.words { return Folder { group, series: [], first_seen: [] } }
-  Folder {
-    group,
-    series: table.values[..table.first_seen.size * width],
-    first_seen: table.first_seen,
+  for column in 0..counts.numbers {
+    var all = Numbers { bits: 0 }
+    for id in ids {
+      from = folders[id / shelf_size]
+      all = all.with_all(from.numbers_of(from.groups[id % shelf_size])[column])
+    }
+
+    shelf.add_numbers(all)
   }
+
+  Layout { shelf, folder_count: ids.size }
 }
 
-// Merges the rows that have the same words.
+// A name's row, and the source that leads to it.
+type RowPlace { summary: u32, row: u32, first_number: u32, rows_left: u32 }
+
+// Merges the names of a folder that have the same words. Its lists are reused for the next folder.
 type SeriesTable {
-  word_count: Size,
-  width: Size,
-  values: List<u32>,
-  first_seen: List<Int>,
-  slots: List<u32>,  // One more than a series' number, or 0.
+  places: List<RowPlace> = [],
+  values: List<u32> = [],  // The words and then the numbers of each series.
+  first_seen: List<Int> = [],
+  slots: List<u32> = [],  // One more than a series' number, or 0.
+  column: List<u32> = [],
 }
 
-fn SeriesTable.new(row_count: Size, word_count: Size, width: Size) -> SeriesTable {
-  SeriesTable {
-    word_count,
-    width,
-    values: List.filled(row_count * width, u32(0)),
-    first_seen: [],
-    slots: List.filled(2 << row_count.bit_width(), u32(0)),
+simd fn SeriesTable.add_folder(
+  edit self,
+  summaries: [Summary],
+  words: Words,
+  forms: Forms,
+  id: Int,
+  edit shelf: Shelf,
+) {
+  counts = marker_counts(forms.folder_forms.padded(id))
+  width = counts.words + counts.numbers
+  @find_rows(summaries, forms.sources.get(id))
+  @merge_rows(summaries, words, counts)
+
+  shelf.start_group()
+  values = @values[..@first_seen.size * width]
+  for column in 0..counts.words {
+    @column.clear()
+    for at in column..values.size by width { @column.push(values[at]) }
+    shelf.add_words(edit @column)
   }
+
+  for column in counts.words..width {
+    var all = Numbers { bits: 0 }
+    for at in column..values.size by width { all = all.with_all(Numbers { bits: values[at] }) }
+    shelf.add_numbers(all)
+  }
+
+  // A series in which nothing varies would only give a known name.
+  if counts.all > counts.words { shelf.add_series(values, @first_seen) }
 }
 
-inline fn SeriesTable.next_values(self) -> edit [u32] { @values.chunk(@first_seen.size, @width) }
+// The chains are followed in turn, so that their waits for memory overlap.
+inline fn SeriesTable.find_rows(edit self, summaries: [Summary], sources: [Place]) {
+  @places.clear()
+  for Place { summary, at } in sources {
+    source = summaries[summary].sources[at]
+    (row, rows_left) = (source.chain.last_row, source.chain.row_count - 1)
+    @places.push(RowPlace { summary, row, first_number: source.first_number, rows_left })
+  }
 
-inline fn SeriesTable.add_next(edit self, seen: Int) {
-  next = @first_seen.size * @width
-  var hash: u64 = 0
-  for word in @values[next..next + @word_count] { hash = (hash +% word) *% 0x9e37_79b9_7f4a_7c15 }
-
-  var at = Int(hash.mul_high(u64(@slots.size)))
-  while @slots[at] != 0 {
-    series = Int(@slots[at]) - 1
-    start = series * @width
-    var difference: u32 = 0
-    for k in 0..@word_count { difference |= @values[start + k] ^ @values[next + k] }
-    if difference == 0 {
-      for k in @word_count..@width {
-        @values[start + k] =
-          Numbers { bits: @values[start + k] }.with_all(Numbers { bits: @values[next + k] }).bits
-      }
-
-      @first_seen[series] = min(@first_seen[series], seen)
-      return
+  var next = 0
+  while next < @places.size {
+    place = @places[next]
+    if place.rows_left > 0 {
+      row = summaries[place.summary].rows[place.row]
+      summaries[place.summary].rows.prefetch(row)
+      @places.push(RowPlace { ..place, row, rows_left: place.rows_left - 1 })
     }
 
-    at = (at + 1) & (@slots.size - 1)
+    next += 1
   }
-
-  @first_seen.push(seen)
-  @slots[at] = u32(@first_seen.size)
 }
 
-fn SeriesTable.group(self) -> Group {
-  Group {
-    words: List.filled_by(@word_count, column => {
-      distinct(List.filled_by(@first_seen.size, series => @values[series * @width + column]))
-    }),
-    numbers: List.filled_by(@width - @word_count, column => {
-      var all = Numbers { bits: 0 }
-      for series in 0..@first_seen.size {
-        all = all.with_all(Numbers { bits: @values[series * @width + @word_count + column] })
+inline fn SeriesTable.merge_rows(
+  edit self,
+  summaries: [Summary],
+  words: Words,
+  counts: MarkerCounts,
+) {
+  (word_count, width) = (counts.words, counts.words + counts.numbers)
+  @values.grow_to(@places.size * width, 0)
+  @first_seen.clear()
+  @slots.clear()
+  @slots.grow_to(2 << @places.size.bit_width(), 0)
+  edit values = @values[..]
+  edit slots = @slots[..]
+
+  for place in @places {
+    summary = summaries[place.summary]
+    (row, ids) = (summary.rows[place.row + 1..], words.ids[place.summary][..])
+    next = @first_seen.size * width
+    var hash: u64 = 0, at = 0
+    while at < word_count {
+      values[next + at] = ids[row[at]]
+      hash = (hash +% values[next + at]) *% 0x9e37_79b9_7f4a_7c15
+      at += 1
+    }
+
+    var slot = Int(hash.mul_high(u64(slots.size)))
+    while slots[slot] != 0
+        and not are_same(values, (Int(slots[slot]) - 1) * width, next, word_count) {
+      slot = (slot + 1) & (slots.size - 1)
+    }
+
+    seen = (Int(place.summary) << 32) + place.row
+    is_new = slots[slot] == 0
+    if is_new {
+      @first_seen.push(seen)
+      slots[slot] = u32(@first_seen.size)
+    }
+
+    series = Int(slots[slot]) - 1
+    @first_seen[series] = min(@first_seen[series], seen)
+    while at < width {
+      numbers = if at < word_count + counts.folder_numbers {
+        summary.folder_numbers[Int(place.first_number) + at - word_count]
+      } else {
+        Numbers { bits: row[at - counts.folder_numbers] }
       }
 
-      all
-    }),
+      edit bits = values[series * width + at]
+      bits = numbers.with_all(Numbers { bits: if is_new { 0 } else { bits } }).bits
+      at += 1
+    }
   }
 }
 
-fn distinct(take ids: List<u32>) -> List<u32> {
-  vector_sort.sort_u32s(edit ids)
-  ids.dedup()
-  ids
+inline fn are_same(values: [u32], a: Int, b: Int, count: Size) -> Bool {
+  var at = 0
+  while at < count and values[a + at] == values[b + at] { at += 1 }
+  at == count
 }
 
-type MarkerCounts { all: Size = 0, words: Size = 0, numbers: Size = 0 }
+type MarkerCounts {
+  all: Size = 0,
+  words: Size = 0,
+  numbers: Size = 0,
+  folder_words: Size = 0,
+  folder_numbers: Size = 0,
+}
 
-fn marker_counts(form: [u8]) -> MarkerCounts {
+inline fn marker_counts(form: Padded) -> MarkerCounts {
+  file_start = folders_size(form)
   var counts = MarkerCounts {}
-  for byte in form {
-    kind = kind_of_marker(byte) else continue
+  each_marker(form, (at, kind) => {
     counts.all += 1
     counts.words += Int(kind is :word(_))
     counts.numbers += Int(kind is :number)
-  }
+    if at < file_start {
+      (counts.folder_words, counts.folder_numbers) = (counts.words, counts.numbers)
+    }
+  })
 
   counts
 }

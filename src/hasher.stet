@@ -1,5 +1,7 @@
 // Runs a hash in one direction over rows of states, which stay in vector registers.
+import cpu/simd
 import ./hash { Algorithm }
+import ./strings { Padded, Span }
 
 // Vector code works on this many states at once, and so may read and write past the last.
 pub const block_size = 64
@@ -69,4 +71,44 @@ pub inline fn Hasher.run<n>(self, states: [u32], text: [u8]) -> [u32; n] {
   })
 
   row
+}
+
+// Hashes some names that are in a text, with one in each lane.
+pub simd fn hashes_of(algorithm: Algorithm, text: Padded, names: [Span]) -> List<u32> {
+  require text.bytes.size < 1 << 32
+
+  simd.enable_gathers()
+
+  hasher = Hasher.new(algorithm, :forward)
+  bytes = text.bytes
+  last_word = u32(bytes.size - 4)
+  var hashes = List<u32>()
+  for first in 0..names.size by block_size {
+    block = names[first..min(first + block_size, names.size)]
+    var starts = [u32(0); block_size], sizes = [u32(0); block_size], longest: u32 = 0
+    for k, name in block {
+      (starts[k], sizes[k], longest) = (name.start, name.size, max(longest, name.size))
+    }
+
+    // A lane runs on past its name's end, and keeps the state that it had there.
+    var states = [algorithm.seed; block_size], ends = [algorithm.seed; block_size]
+    for at in 0..longest by 4 {
+      var words = [u32(0); block_size]
+      for k in 0..block_size {
+        words[k] = bytes.load_le32(min(starts[k] +% u32(at), last_word))
+      }
+
+      for byte in 0..4 {
+        hasher.step(edit states, k => u8.wrap(words[k] >> (8 * byte)))
+        size = u32.wrap(at + byte + 1)
+        for k in 0..block_size {
+          ends[k] = if sizes[k] == size { states[k] } else { ends[k] }
+        }
+      }
+    }
+
+    hashes.extend(ends[..block.size])
+  }
+
+  hashes
 }

@@ -8,8 +8,11 @@ test "it numbers texts as a Map does, whatever follows them" (keys: List<(u8, u8
     if edit text.get(place % 80) is some(byte) { byte = 1 }
     bytes = text + List.filled(padding, junk)
     id = interner.id_of(Padded { bytes, size: text.size })
-    expect id == model.get_or_insert(text, model.size) and interner.texts.get(id) == text
+    expect id == model.get_or_insert(text, model.size)
   }
+
+  texts = interner.into_texts()
+  expect List.filled_by(texts.count(), id => texts.get(id).list()) == model.keys()
 }
 
 test "numbers last as the table grows" {

@@ -5,23 +5,16 @@
 // there.
 import parallel
 import ./catalog { Catalog, Entry, Piece }
-import ./groups { Folder, Group, Groups }
-import ./interner { Interner }
-import ./numbers { Numbers, range_id_count }
+import ./groups { Groups, shelf_size }
+import ./numbers { Numbers }
+import ./order
 import ./pattern { Notation, escaped }
+import ./shelf { Group, Shelf }
 import ./strings { Strings }
-import ./summary { Summary, folders_size }
+import ./summary { Summary }
 import ./tally { Depth }
-import ./token { Case, Kind, kind_of_marker }
-
-// A slot with more choices than this refers to a named list, to keep its pattern readable.
-const max_inline_choices = 6
-
-table word_list(case: Case) -> Str {
-  :lower       => "words"
-  :capitalized => "Words"
-  :upper       => "WORDS"
-}
+import ./template { Column, Template, Templates, word_list }
+import ./token { Case }
 
 // Returns a catalog with lists of the words and languages, and at full depth the patterns.
 pub fn catalog_from(take summaries: List<Summary>, depth: Depth, extra_words: [Text]) -> Catalog {
@@ -36,23 +29,19 @@ pub fn catalog_from(take summaries: List<Summary>, depth: Depth, extra_words: [T
   grouped = groups.groups_of(summaries, words, forms)
   _ = take summaries  // Their rows are the largest thing in memory.
 
-  var learner = Learner {
-    catalog: Catalog.new(notation, take words.texts),
-    word_sets: Interner.new(),
-    key: Strings.new(),
-  }
-
-  learner.add_all(grouped)
-  take learner.catalog
+  var catalog = Catalog.new(notation, take words.texts)
+  add_patterns(grouped, edit catalog)
+  catalog
 }
 
 fn vocabulary(known_words: Strings, extra_words: [Text], languages: Set<Text>) -> Notation {
   lists = parallel.map(Case.all, case => {
     var words = List.filled_by(known_words.count(), id => case.apply(known_words.str(id)))
     words.append(extra_words.map(word => case.apply(word)))
-    words.sort()
-    words.dedup()
-    words
+    var sorted =
+      order.by_text(words.size, at => words[at].bytes).map(at => replace(edit words[at], ""))
+    sorted.dedup()
+    sorted
   })
 
   var notation = Notation.new()
@@ -84,183 +73,168 @@ pub fn add_known_matches(edit catalog: Catalog, names: [Text]) {
   }
 }
 
-type Learner {
-  catalog: Catalog,
-
-  // The group that's being learned from.
-  pieces: List<Piece> = [],
-  columns: List<Column> = [],
-
-  // Each slot is made once.
-  word_sets: Interner<4>,
-  word_set_slots: List<Piece> = [],
-  key: Strings,
-  range_slots: List<Piece?> = List.filled(range_id_count, none),
-  common_slots: [Piece?; 6] = [none; 6],
-}
-
-// A piece that stands for one of a form's markers.
-type Column { at: Size, kind: Kind, is_in_folder: Bool }
-
-table CommonSlot | source: Str {
-  lower          | "@words"
-  capitalized    | "@Words"
-  upper          | "@WORDS"
-  languages      | "@languages"
-  all_languages  | "@all_languages"
-  digit_group    | "000..999"
-}
-
-table open_slot(case: Case) -> CommonSlot {
-  :lower       => :lower
-  :capitalized => :capitalized
-  :upper       => :upper
-}
-
 // The series' patterns come first, then the folders' and then the layouts'. A group that has just
 // one group within it would repeat that one's patterns, so it only adds those that open more.
-fn Learner.add_all(edit self, groups: Groups) {
-  var series = List<(Int, Entry)>(), broader = List<Entry>()
-  for id, folder in groups.folders {
-    @start_group(groups.folder_forms.get(id), folder.group)
-    if folder.group.words.any(words => words.size > 1) {
-      @store_closed(entry => broader.push(entry))
+fn add_patterns(groups: Groups, edit catalog: Catalog) {
+  templates = Templates.of(groups, edit catalog)
+  folder_count = groups.folder_forms.count()
+
+  // Each shelf writes its patterns' pieces in a part of one list.
+  var bounds: List<Int> = [0]
+  for number, shelf in groups.folders {
+    var end = bounds[number]
+    for at, group in shelf.groups {
+      end += most_pieces(templates.get(number * shelf_size + at), group)
     }
 
-    @store_opened(_ => true, entry => broader.push(entry))
-    for at, seen in folder.first_seen {
-      @narrow_to_series(folder, at)
-      @store_closed(entry => series.push((seen, entry)))
-    }
+    bounds.push(end)
   }
 
-  for id, layout in groups.layouts {
-    @start_group(groups.layout_forms.get(id), layout.group)
-    if layout.folder_count > 1 { @store_closed(entry => broader.push(entry)) }
-    @store_opened(
-      column => layout.folder_count > 1 or column.is_in_folder,
-      entry => broader.push(entry),
+  for at, layout in groups.layouts {
+    bounds.push(
+      bounds[bounds.size - 1]
+        + most_pieces(templates.get(folder_count + at), layout.shelf.groups[0])
     )
   }
 
-  // A pattern of one name would only repeat a known one.
-  series.sort_by_int(((seen, _)) => seen)
-  for (_, entry) in series {
-    if entry.size > 1 { @catalog.add(entry) }
+  var pieces = List.filled(bounds[bounds.size - 1], Piece.of_text(0))
+  learned = parallel.map_parts(edit pieces, bounds, (number, edit part) => {
+    var writer = Writer { catalog, first: bounds[number] }
+    if groups.folders.get(number) is some(shelf) {
+      for at, group in shelf.groups {
+        writer.add_folder(edit part, templates, number * shelf_size + at, shelf, group)
+      }
+    } else {
+      at = number - groups.folders.size
+      writer.add_layout(
+        edit part,
+        templates.get(folder_count + at),
+        groups.layouts[at].folder_count,
+      )
+    }
+
+    take writer.learned
+  })
+
+  var series = List<(u32, u32)>(), first_seen = List<Int>()
+  for number, part in learned {
+    first_seen.extend(part.first_seen)
+    for at in 0..part.series.size { series.push((u32(number), u32(at))) }
   }
 
-  for entry in broader {
-    if entry.size > 1 { @catalog.add(entry) }
-  }
+  var entries = order
+    .by_number(series.size, at => first_seen[at])
+    .map(at => learned[series[at].0].series[series[at].1])
+  for part in learned { entries.extend(part.broader) }
+  catalog.replace_patterns(pieces, entries)
 }
 
-fn Learner.start_group(edit self, form: [u8], group: Group) {
-  @pieces.clear()
-  @columns.clear()
-  file_start = folders_size(form)
-  var start = 0, word = 0, number = 0
-  for at, byte in form {
-    kind = kind_of_marker(byte) else continue
-    if start < at { @pieces.push(@catalog.literal(form[start..at])) }
-    start = at + 1
-
-    @columns.push(Column { at: @pieces.size, kind, is_in_folder: at < file_start })
-    @pieces.push(match kind {
-      :word(_) => @words_slot(group.words[word])
-      :number => @range_slot(group.numbers[number])
-      :language => @common_slot(:languages)
-      :digit_group => @common_slot(:digit_group)
-      :fixed => panic("a form has no marker for a fixed token")
-    })
-
-    word += Int(kind is :word(_))
-    number += Int(kind is :number)
-  }
-
-  if start < form.size { @pieces.push(@catalog.literal(form[start..])) }
+fn most_pieces(template: Template, group: Group) -> Int {
+  closed_count = 1 + Int(template.has_language())
+  ((group.series_count + 1) * closed_count + group.word_count + 1) * template.pieces.size
 }
 
-fn Learner.narrow_to_series(edit self, folder: Folder, series: Int) {
-  var word = series * (folder.group.words.size + folder.group.numbers.size)
-  var number = word + folder.group.words.size
-  for at in 0..@columns.size {
-    column = @columns[at]
-    if column.kind is :word(_) {
-      @pieces[column.at] = Piece.of_text(folder.series[word])
-      word += 1
-    } else if column.kind is :number {
-      @pieces[column.at] = @range_slot(Numbers { bits: folder.series[number] })
-      number += 1
+type Learned { series: List<Entry> = [], first_seen: List<Int> = [], broader: List<Entry> = [] }
+
+// Writes patterns in a part of the catalog's pieces, which starts at `first`.
+type Writer { catalog: read Catalog, first: Int, used: Size = 0, learned: Learned = Learned {} }
+
+fn Writer.add_folder(
+  edit self,
+  edit part: [Piece],
+  templates: Templates,
+  id: Int,
+  shelf: Shelf,
+  group: Group,
+) {
+  template = templates.get(id)
+  has_language = template.has_language()
+  for at in 0..group.series_count {
+    series = shelf.series_of(group, at)
+    for opens_language in [false, true].first_items(1 + Int(has_language)) {
+      entry = @write(edit part, template, column => match column.kind {
+        :word(_) => Piece.of_text(series.words[column.number])
+        :number => templates.range_slot(Numbers { bits: series.numbers[column.number] })
+        :language if opens_language => column.opened
+        else => none
+      })
+
+      if entry is some(found) {
+        @learned.series.push(found)
+        @learned.first_seen.push(series.first_seen)
+      }
     }
   }
+
+  if template.columns.any(
+    column => column.kind is :word(_) and shelf.words_of(group, column.number).size > 1
+  ) {
+    @add_closed(edit part, template)
+  }
+
+  @add_opened(edit part, template, _ => true)
 }
 
-// Stores the patterns that keep to the words that were seen: with the known languages, and with
-// all.
-fn Learner.store_closed(edit self, stored: fn(Entry)) {
-  stored(@catalog.store(@pieces))
-  if @columns.any(column => column.kind is :language) {
-    stored(@store_opening(column => column.kind is :language))
+fn Writer.add_layout(edit self, edit part: [Piece], template: Template, folder_count: Int) {
+  if folder_count > 1 { @add_closed(edit part, template) }
+  @add_opened(edit part, template, column => folder_count > 1 or column.is_in_folder)
+}
+
+// Adds the patterns that keep to the words that were seen: with the known languages, and with all.
+fn Writer.add_closed(edit self, edit part: [Piece], template: Template) {
+  @add_opening(edit part, template, _ => false)
+  if template.has_language() {
+    @add_opening(edit part, template, column => column.kind is :language)
   }
 }
 
-// Stores the patterns that open each of the chosen words, and all of those in the file's name.
-fn Learner.store_opened(edit self, is_chosen: fn(Column) -> Bool, stored: fn(Entry)) {
+// Adds the patterns that open each of the chosen words, and all of those in the file's name.
+fn Writer.add_opened(
+  edit self,
+  edit part: [Piece],
+  template: Template,
+  is_chosen: fn(Column) -> Bool,
+) {
   var file_word_count = 0
-  for at in 0..@columns.size {
-    chosen = @columns[at]
+  for chosen in template.columns {
     if chosen.kind is not :word(_) or not is_chosen(chosen) { continue }
-    stored(@store_opening(column => column.at == chosen.at))
+    @add_opening(edit part, template, column => column.at == chosen.at)
     file_word_count += Int(not chosen.is_in_folder)
   }
 
   if file_word_count > 1 {
-    stored(@store_opening(column => column.kind is :word(_) and not column.is_in_folder))
+    @add_opening(edit part, template, column => column.kind is :word(_) and not column.is_in_folder)
   }
 }
 
-fn Learner.store_opening(edit self, is_opened: fn(Column) -> Bool) -> Entry {
-  var pieces = copy @pieces
-  for at in 0..@columns.size {
-    column = @columns[at]
-    if is_opened(column) {
-      slot: CommonSlot = if column.kind is :word(case) { open_slot(case) } else { :all_languages }
-      pieces[column.at] = @common_slot(slot)
-    }
+fn Writer.add_opening(
+  edit self,
+  edit part: [Piece],
+  template: Template,
+  is_opened: fn(Column) -> Bool,
+) {
+  entry =
+    @write(edit part, template, column => if is_opened(column) { column.opened } else { none })
+  if entry is some(found) { @learned.broader.push(found) }
+}
+
+// Writes the template with some of its columns replaced. A pattern of one name would only repeat a
+// known one, so that's left out.
+inline fn Writer.write(
+  edit self,
+  edit part: [Piece],
+  template: Template,
+  replacement: fn(Column) -> Piece?,
+) -> Entry? {
+  edit pieces = part[@used..@used + template.pieces.size]
+  pieces.copy_from(template.pieces)
+  var size = 1
+  for column in template.columns {
+    if replacement(column) is some(piece) { pieces[column.at] = piece }
+    size = size.saturating_mul(@catalog.choice_count(pieces[column.at]))
   }
 
-  @catalog.store(pieces)
-}
-
-fn Learner.words_slot(edit self, words: [u32]) -> Piece {
-  if words is [only] { return Piece.of_text(only) }
-
-  @key.clear()
-  for word in words { @key.append_u32(word) }
-  id = @word_sets.id_of(@key.padded(@key.end_text()))
-  if id == @word_set_slots.size {
-    is_long = words.size > max_inline_choices
-    @word_set_slots.push(
-      if is_long { @catalog.numbered_list(words) } else { @catalog.inline_slot(words) }
-    )
-  }
-
-  @word_set_slots[id]
-}
-
-fn Learner.range_slot(edit self, numbers: Numbers) -> Piece {
-  ranges = numbers.ranges()
-  if @range_slots[ranges.id()] is some(piece) { return piece }
-
-  piece = @catalog.written_slot(ranges.source())
-  @range_slots[ranges.id()] = piece
-  piece
-}
-
-fn Learner.common_slot(edit self, slot: CommonSlot) -> Piece {
-  if @common_slots[Int(slot)] is some(piece) { return piece }
-
-  piece = @catalog.written_slot(slot.source)
-  @common_slots[Int(slot)] = piece
-  piece
+  if size == 1 { return none }
+  @used += pieces.size
+  Entry { size, start: u32(@first + @used - pieces.size), end: u32(@first + @used) }
 }

@@ -96,7 +96,7 @@ fn find(hashes: [Text], options: FindOptions) -> u8 {
   summaries = read_known_names(options.names, survey)
   known_matches = summaries.flat_map(summary => summary.matches)
   var catalog = learn.catalog_from(summaries, survey.depth, read_names(options.words))
-  if not options.patterns.is_empty() { replace_patterns(edit catalog, options.patterns) }
+  if not options.patterns.is_empty() { use_given_patterns(edit catalog, options.patterns) }
   learn.add_known_matches(edit catalog, known_matches)
 
   limits = Limits {
@@ -153,8 +153,8 @@ fn read_targets(hashes: [Text], reports: [cli.FileOrDash]) -> List<u32> {
   targets.keys()
 }
 
-fn replace_patterns(edit catalog: Catalog, texts: [Text]) {
-  catalog.clear()
+fn use_given_patterns(edit catalog: Catalog, texts: [Text]) {
+  catalog.replace_patterns([], [])
   var notation = copy catalog.notation
   for text in texts {
     pattern = catalog.parse(text, edit notation) catch e {

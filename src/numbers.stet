@@ -2,6 +2,8 @@
 import ./strings { Padded }
 import ./token { max_number_digits }
 
+const number_limit = 10.pow(max_number_digits)
+
 // From the top: the highest number, 4 bits for the sizes that have a leading zero, and 4 for all
 // the sizes.
 pub data Numbers { bits: u32 }
@@ -25,11 +27,11 @@ pub data Ranges { end: Int, widths: u32 }
 
 // There's a range for each way that the numbers are padded. A lost asset is often a little past the
 // known ones, so a range goes half as far again as they do, and on to a number that ends in 9.
-pub fn Numbers.ranges(self) -> Ranges {
+pub inline fn Numbers.ranges(self) -> Ranges {
   highest = Int(@bits >> 8)
   shortest = u32(1) << @bits.trailing_zeros()
   Ranges {
-    end: min((highest + highest / 2 + 1).round_up(10), 10.pow(max_number_digits)),
+    end: min((highest + highest / 2 + 1).round_up(10), number_limit),
     widths: ((@bits >> 4) & 15) | shortest,
   }
 }
@@ -37,7 +39,7 @@ pub fn Numbers.ranges(self) -> Ranges {
 // A small number that's different for different ranges.
 pub fn Ranges.id(self) -> Int { (@end / 10 - 1) * 16 + @widths }
 
-pub const range_id_count = 10.pow(max_number_digits - 1) * 16
+pub const range_id_count = number_limit / 10 * 16
 
 // The ranges as they're written between a pattern's braces.
 pub fn Ranges.source(self) -> Text {

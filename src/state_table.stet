@@ -89,11 +89,7 @@ inline fn passing_filter(filter: [u32], probes: [u32]) -> u32 {
   passed
 }
 
-pub inline fn StateTable.has(self, state: u32) -> Bool {
-  bits = filter_bits(state)
-  @filter[bucket_of(state, u32(@filter.size))] & bits == bits
-    and @find(state, @chain_of(state)) != end_of_chain
-}
+fn StateTable.has(self, state: u32) -> Bool { @find(state, @chain_of(state)) != end_of_chain }
 
 fn StateTable.chain_of(self, state: u32) -> u32 { @first[bucket_of(state, u32(@first.size))] }
 

@@ -15,6 +15,19 @@ pub inline fn Padded.part(self, start: Size, end: Size) -> Padded {
   Padded { bytes: @bytes[start..], size: end - start }
 }
 
+// This copies a whole block, and so may write past the text's end.
+pub inline fn copy_padded(text: Padded, edit to: [u8]) {
+  if text.size <= padding {
+    to[..padding].copy_from(text.bytes[..padding])
+  } else {
+    hint.cold_path()
+    to[..text.size].copy_from(text.text())
+  }
+}
+
+// A part of some text.
+pub data Span { start: u32, size: u32 }
+
 pub type Strings {
   bytes: List<u8>,
   used: Size,
@@ -43,13 +56,18 @@ pub fn Strings.add(edit self, text: [u8]) -> u32 {
   @end_text()
 }
 
-// A text can also be built from parts, and then ended. This copies whole blocks.
+// A text can also be built from parts, and then ended.
 pub inline fn Strings.append(edit self, text: Padded) {
-  @make_room(text.size)
-  edit rest = @bytes[@used..]
-  rest[..32].copy_from(text.bytes[..32])
-  for at in 32..text.size by 32 { rest[at..at + 32].copy_from(text.bytes[at..at + 32]) }
-  @used += text.size
+  @write(text.size, (edit rest) => {
+    copy_padded(text, edit rest)
+    text.size
+  })
+}
+
+// `fill` gets room for the most that it may write and for padding, and returns what it did write.
+pub inline fn Strings.write(edit self, most: Size, fill: fn(edit [u8]) -> Size) {
+  @make_room(most)
+  @used += fill(edit @bytes[@used..])
 }
 
 pub inline fn Strings.append_byte(edit self, byte: u8) {
@@ -79,13 +97,6 @@ inline fn Strings.make_room(edit self, size: Size) {
 pub fn Strings.clear(edit self) {
   @used = 0
   @starts.truncate(1)
-}
-
-pub inline fn Strings.prefetch_start(self, id: Int) { @starts.prefetch(id) }
-
-pub inline fn Strings.prefetch_text(self, id: Int) {
-  @bytes.prefetch(@starts[id])
-  @bytes.prefetch(@starts[id] + 31)
 }
 
 pub fn Strings.list(self) -> List<Text> { List.filled_by(@count(), id => @str(id)) }

@@ -1,10 +1,11 @@
 // Finishes a tally by splitting its folders, which is done once for each form and not for each
 // name.
+import cpu/simd512
 import ./interner { Interner }
 import ./numbers { Numbers }
-import ./strings { Padded, Strings }
+import ./strings { Padded, Strings, copy_padded }
 import ./tally { Chain, Tally }
-import ./token { each_token, is_slash, marker }
+import ./token { each_token, folders_size, marker }
 
 pub data Summary {
   line_count: Int,
@@ -31,11 +32,13 @@ pub data Source { folder: u32, chain: Chain, first_number: u32 }
 pub data Folder { layout: u32, first_word: u32 }
 
 pub simd fn summarize(take tally: Tally) -> Summary {
+  simd512.enable()
+
   forms = (take tally.forms).into_texts()
   var folder_forms = Interner<6>.new(), layout_forms = Interner<4>.new()
   var sources = List<Source>(), folder_numbers = List<Numbers>()
   var folders = List<Folder>(), folder_words = List<u32>()
-  var keys = Strings.new(), layouts = Strings.new(), words = Strings.new()
+  var keys = Strings.new(), layouts = Strings.new(), words = List<[u64; 2]>()
   for first in 0..forms.count() by batch_size {
     for id in first..min(first + batch_size, forms.count()) {
       first_number = u32(folder_numbers.size)
@@ -52,19 +55,15 @@ pub simd fn summarize(take tally: Tally) -> Summary {
       sources[first + at].folder = folder
       if folder < folders.size { continue }
 
-      folders.push(Folder { layout: 0, first_word: u32(folder_words.size + words.count()) })
+      folders.push(Folder { layout: 0, first_word: u32(folder_words.size + words.size) })
       add_marked(edit layouts, forms.padded(first + at), (kind, text) => {
-        if kind is :word(_) {
-          words.append(text)
-          words.end_text()
-        }
-
+        if kind is :word(_) { words.push(tally.words.key_of(text)) }
         true
       })
     }
 
     for at, layout in layout_forms.ids_of(layouts) { folders[first_new + at].layout = layout }
-    folder_words.append(tally.words.ids_of(words))
+    folder_words.append(tally.words.ids_of_keys(words))
     keys.clear()
     layouts.clear()
     words.clear()
@@ -90,19 +89,22 @@ const batch_size = 256
 
 // Adds the form, with markers for the tokens in its folders that `is_marked` chooses.
 inline fn add_marked(edit out: Strings, form: Padded, is_marked: fn(token.Kind, Padded) -> Bool) {
-  size = folders_size(form.text())
-  each_token(form.part(0, size), (kind, text) => {
-    if kind is not :fixed and is_marked(kind, text) {
-      out.append_byte(marker(kind))
-    } else {
-      out.append(text)
-    }
+  size = folders_size(form)
+  out.write(form.size, (edit marked) => {
+    var done = 0, written = 0
+    each_token(form.part(0, size), (kind, text) => {
+      if kind is not :fixed and is_marked(kind, text) {
+        start = form.bytes.size - text.bytes.size
+        copy_padded(form.part(done, start), edit marked[written..])
+        written += start - done
+        marked[written] = marker(kind)
+        (done, written) = (start + text.size, written + 1)
+      }
+    })
+
+    copy_padded(form.part(done, form.size), edit marked[written..])
+    written + form.size - done
   })
 
-  out.append(form.part(size, form.size))
   out.end_text()
-}
-
-pub inline fn folders_size(form: [u8]) -> Size {
-  form.find_last_where(byte => is_slash(byte)).map(at => at + 1) else 0
 }

@@ -182,9 +182,9 @@ fn Sweep.merged(self, lone_jobs: [LoneJob], bounds: Bounds) -> List<Job> {
   }
 
   ids = interner.ids_of(endings)
-  alike = Buckets.of(interner.texts.count(), ids.size, at => ids[at], at => u32(at))
+  alike = Buckets.of(interner.count(), ids.size, at => ids[at], at => u32(at))
   var jobs = List<Job>()
-  for id in 0..interner.texts.count() {
+  for id in 0..interner.count() {
     var rest = alike.get(id)
     while not rest.is_empty() {
       var split = lone_jobs[rest[0]].shared_split, count = 1

@@ -4,12 +4,14 @@
 // their files' words, numbers and languages have one form, and a row each for what's left.
 import hint
 import masks
+import cpu/simd512
 import ./hash { Algorithm }
+import ./hasher
 import ./input
 import ./interner { Interner }
 import ./numbers { Numbers }
 import ./state_table { StateTable }
-import ./strings { Padded, Strings }
+import ./strings { Padded, Span, Strings, copy_padded }
 import ./token { each_token, is_slash, marker, stem_size }
 
 // What's wanted from the names. Every line is checked in any case.
@@ -33,28 +35,59 @@ pub type Tally {
   pub forms: Interner<6>,
   pub chains: List<Chain> = [],  // For each form.
   pub rows: List<u32> = [],
-  batch: Batch,
 }
 
 // Names that have been split, and whose words and forms are yet to be looked up.
-type Batch { forms: Strings, words: Strings, numbers: List<Numbers>, ends: List<(u32, u32)> }
+type Batch {
+  names: List<Span> = [],
+  forms: Strings,
+  words: List<[u64; 2]> = [],
+  numbers: List<Numbers> = [],
+  ends: List<(u32, u32)> = [],  // Of each name's words and numbers.
+}
 
 const batch_size = 256
 
 pub fn Tally.new() -> Tally {
-  Tally {
-    words: Interner.new(),
-    languages: Interner.new(),
-    forms: Interner.new(),
-    batch: Batch { forms: Strings.new(), words: Strings.new(), numbers: [], ends: [] },
-  }
+  Tally { words: Interner.new(), languages: Interner.new(), forms: Interner.new() }
 }
 
 // The lines are whole, so the last byte is a line feed.
-pub simd fn Tally.add_lines(edit self, lines: Padded, survey: Survey) {
-  var start: Size = 0
-  while start < lines.size {
+pub fn Tally.add_lines(edit self, lines: Padded, survey: Survey) {
+  var batch = Batch { forms: Strings.new() }, start: Size = 0
+  while start < lines.size and not @has_bad_line {
+    start = @fill_batch(edit batch, lines, start, survey.depth)
+    if survey.targets is some(targets) {
+      @find_matches(lines, batch.names, survey.algorithm, targets)
+    }
+
+    forms = @forms.ids_of(batch.forms)
+    words = @words.ids_of_keys(batch.words)
+    @chains.grow_to(@forms.count(), Chain {})
+    if survey.depth is :groups { @add_rows(batch, forms, words) }
+
+    batch.names.clear()
+    batch.forms.clear()
+    batch.words.clear()
+    batch.numbers.clear()
+    batch.ends.clear()
+  }
+}
+
+// Returns where the next batch starts.
+simd fn Tally.fill_batch(
+  edit self,
+  edit batch: Batch,
+  lines: Padded,
+  first: Size,
+  depth: Depth,
+) -> Size {
+  simd512.enable()
+
+  var start = first
+  while start < lines.size and batch.names.size < batch_size {
     line = line_at(lines.bytes[start..])
+    span = Span { start: u32(start), size: u32(line.name_size) }
     name = lines.part(start, start + line.name_size)
     start += line.size
     @line_count += 1
@@ -65,67 +98,70 @@ pub simd fn Tally.add_lines(edit self, lines: Padded, survey: Survey) {
         :blank => continue
         :unprintable => {
           @has_bad_line = true
-          return
+          break
         }
       }
     }
 
-    if survey.depth is not :hashes { @split(name, line) }
-    if @batch.ends.size == batch_size { @look_up_batch(survey.depth) }
-    if survey.targets is some(targets) and targets.has(survey.algorithm.hash(name.text())) {
-      @matches.push(name.text().utf8() else panic("the line was checked"))
-    }
+    batch.names.push(span)
+    if depth is not :hashes { @split(edit batch, name, line) }
   }
 
-  @look_up_batch(survey.depth)
+  start
 }
 
-inline fn Tally.split(edit self, name: Padded, line: Line) {
+inline fn Tally.split(edit self, edit batch: Batch, name: Padded, line: Line) {
   file = name.part(line.file_start, name.size)
   stem = stem_size(file, line.last_dot - line.file_start)
 
-  edit batch = @batch
-  batch.forms.append(name.part(0, line.file_start))
-  each_token(file.part(0, stem), (kind, text) => {
-    batch.forms.append_byte(if kind is :fixed { text.bytes[0] } else { marker(kind) })
-    match kind {
-      :word(_) => {
-        batch.words.append(text)
-        batch.words.end_text()
+  // A form is never longer than its name.
+  batch.forms.write(name.size, (edit form) => {
+    copy_padded(name.part(0, line.file_start), edit form)
+    var size = line.file_start
+    each_token(file.part(0, stem), (kind, text) => {
+      form[size] = if kind is :fixed { text.bytes[0] } else { marker(kind) }
+      size += 1
+      match kind {
+        :word(_) => batch.words.push(@words.key_of(text))
+        :number => batch.numbers.push(Numbers.of(text))
+        :language => _ = @languages.id_of(text)
+        :fixed | :digit_group => {}
       }
-      :number => batch.numbers.push(Numbers.of(text))
-      :language => _ = @languages.id_of(text)
-      :fixed | :digit_group => {}
-    }
+    })
+
+    copy_padded(file.part(stem, file.size), edit form[size..])
+    size + file.size - stem
   })
 
-  batch.forms.append(file.part(stem, file.size))
   batch.forms.end_text()
-  batch.ends.push((u32(batch.words.count()), u32(batch.numbers.size)))
+  batch.ends.push((u32(batch.words.size), u32(batch.numbers.size)))
 }
 
-fn Tally.look_up_batch(edit self, depth: Depth) {
-  forms = @forms.ids_of(@batch.forms)
-  words = @words.ids_of(@batch.words)
-  @chains.grow_to(@forms.texts.count(), Chain {})
-  if depth is :groups { @add_rows(forms, words) }
-
-  @batch.forms.clear()
-  @batch.words.clear()
-  @batch.numbers.clear()
-  @batch.ends.clear()
+fn Tally.find_matches(
+  edit self,
+  lines: Padded,
+  names: [Span],
+  algorithm: Algorithm,
+  targets: StateTable,
+) {
+  targets.each_present(hasher.hashes_of(algorithm, lines, names), at => {
+    name = lines.bytes[names[at].start..names[at].start + names[at].size]
+    @matches.push(name.utf8() else panic("the line was checked"))
+  })
 }
 
-fn Tally.add_rows(edit self, forms: [u32], words: [u32]) {
-  var word = 0, number = 0
-  for at, (words_end, numbers_end) in @batch.ends {
+fn Tally.add_rows(edit self, batch: Batch, forms: [u32], words: [u32]) {
+  var end = @rows.size, word = 0, number = 0
+  @rows.grow_by(forms.size + words.size + batch.numbers.size, 0)
+  for at, (words_end, numbers_end) in batch.ends {
     edit chain = @chains[forms[at]]
-    row = u32(@rows.size)
-    @rows.push(chain.last_row)
-    chain = Chain { last_row: row, row_count: chain.row_count + 1 }
-    for id in words[word..words_end] { @rows.push(id) }
-    for seen in @batch.numbers[number..numbers_end] { @rows.push(seen.bits) }
-    (word, number) = (words_end, numbers_end)
+    @rows[end] = chain.last_row
+    chain = Chain { last_row: u32(end), row_count: chain.row_count + 1 }
+    end += 1
+    while word < words_end { (@rows[end], end, word) = (words[word], end + 1, word + 1) }
+    while number < numbers_end {
+      (@rows[end], end, number) = (batch.numbers[number].bits, end + 1, number + 1)
+    }
   }
 }
 

@@ -1,4 +1,5 @@
 // Splits an asset's name into the parts that vary from one name to the next.
+import hint
 import masks
 import ./strings { Padded }
 
@@ -19,7 +20,7 @@ pub table marker(kind: Kind) -> u8 {
   :digit_group        => 0xfe
 }
 
-pub table kind_of_marker(byte: u8) -> Kind? {
+table kind_of_marker(byte: u8) -> Kind? {
   0xf9 => :word(:lower)
   0xfa => :word(:capitalized)
   0xfb => :word(:upper)
@@ -68,10 +69,48 @@ pub fn Case.apply(self, word: Str) -> Text {
 
 pub inline fn is_slash(byte: u8) -> Bool { (byte == '/') | (byte == '\\') }
 
+// Visits the place of each byte that passes the test, a block at a time.
+pub inline fn each_where(text: Padded, test: fn(u8) -> Bool, visit: fn(Size)) {
+  var at: Size = 0
+  while at < text.size {
+    block = text.bytes[at..at + 64]
+    var passed =
+      masks.bitmask_x64(k => test(block[k])) & (u64.max_value() >> max(at + 64 - text.size, 0))
+    while passed != 0 {
+      visit(at + passed.trailing_zeros())
+      passed &= passed - 1
+    }
+
+    at += 64
+  }
+}
+
+// Where a name's last slash ends.
+pub inline fn folders_size(name: Padded) -> Size {
+  var size: Size = 0
+  each_where(name, byte => is_slash(byte), at => size = at + 1)
+  size
+}
+
+// Visits the markers in a form.
+pub inline fn each_marker(form: Padded, visit: fn(Size, Kind)) {
+  each_where(
+    form,
+    byte => byte >= marker(:fixed),
+    at => {
+      visit(at, kind_of_marker(form.bytes[at]) else panic("a fixed token has no marker"))
+    },
+  )
+}
+
 // Returns where a file's extension starts, or the name's size if it has none. `last_dot` is
 // negative if it has no dot. In "movie.001", the digits are a number and not an extension.
 pub inline fn stem_size(file_name: Padded, last_dot: Int) -> Size {
   if last_dot < 0 { return file_name.size }
+  if last_dot + 1 < file_name.size and not is_digit(file_name.bytes[last_dot + 1]) {
+    return last_dot
+  }
+
   is_number = run_end(file_name, last_dot + 1, byte => is_digit(byte)) == file_name.size
   if is_number { file_name.size } else { last_dot }
 }
@@ -82,7 +121,7 @@ pub inline fn each_token(text: Padded, visit: fn(Kind, Padded)) {
   var at: Size = 0
   while at < text.size {
     first = text.bytes[at]
-    if is_small_letter(first) or is_capital(first) {
+    if is_letter[first] {
       (case, end) = word_at(text, at)
       if language_end(text, at, end) is some(suffix_end) {
         visit(:language, text.part(at, suffix_end))
@@ -93,13 +132,14 @@ pub inline fn each_token(text: Padded, visit: fn(Kind, Padded)) {
       }
     } else if is_digit(first) {
       end = run_end(text, at, byte => is_digit(byte))
-      groups_start = at + (end - at - 1) % max_number_digits + 1
+      var groups_start = end
+      while groups_start - at > max_number_digits { groups_start -= max_number_digits }
       visit(:number, text.part(at, groups_start))
-      for start in groups_start..end by max_number_digits {
-        visit(:digit_group, text.part(start, start + max_number_digits))
+      at = groups_start
+      while at < end {
+        visit(:digit_group, text.part(at, at + max_number_digits))
+        at += max_number_digits
       }
-
-      at = end
     } else {
       visit(:fixed, text.part(at, at + 1))
       at += 1
@@ -121,17 +161,21 @@ inline fn word_at(text: Padded, start: Size) -> (Case, Size) {
 }
 
 inline fn run_end(text: Padded, start: Size, belongs: fn(u8) -> Bool) -> Size {
-  var at = start
-  loop {
-    block = text.bytes[at..at + 32]
-    others = masks.bitmask_x32(k => not belongs(block[k]))
-    at += others.trailing_zeros()
-    if (others != 0) | (at >= text.size) { return min(at, text.size) }
+  block = text.bytes[start..start + 32]
+  var end = start + masks.bitmask_x32(k => not belongs(block[k])).trailing_zeros()
+  if end == start + 32 {
+    hint.cold_path()
+    while end < text.size and belongs(text.bytes[end]) { end += 1 }
   }
+
+  min(end, text.size)
 }
 
 // Everything outside ASCII counts as one, so a word never ends inside a character.
 inline fn is_small_letter(byte: u8) -> Bool { (byte -% 'a' < 26) | (byte >= 0x80) }
+
+const is_letter: List<Bool> =
+  List.filled_by(256, byte => is_small_letter(u8(byte)) or is_capital(u8(byte)))
 
 inline fn is_capital(byte: u8) -> Bool { byte -% 'A' < 26 }
 inline fn is_digit(byte: u8) -> Bool { byte -% '0' < 10 }

@@ -1,0 +1,162 @@
+// Makes the slots that the groups' patterns use, and each group's own pattern as a template for its
+// others. This goes through the groups in order on one core, since that's how lists are numbered.
+import ./catalog { Catalog, Piece }
+import ./groups { Groups, shelf_size }
+import ./numbers { Numbers, range_id_count }
+import ./shelf { Group, Shelf }
+import ./strings { Padded }
+import ./token { Case, Kind, each_marker, folders_size }
+
+// A slot with more choices than this refers to a named list, to keep its pattern readable.
+const max_inline_choices = 6
+
+pub table word_list(case: Case) -> Str {
+  :lower       => "words"
+  :capitalized => "Words"
+  :upper       => "WORDS"
+}
+
+// A piece that stands for one of a form's markers.
+pub data Column {
+  at: u32,
+  number: u32,    // Among the words' columns, or among the numbers'.
+  opened: Piece,  // What a broader pattern has there.
+  kind: Kind,
+  is_in_folder: Bool,
+}
+
+pub data Template { pieces: [Piece], columns: [Column] }
+
+pub fn Template.has_language(self) -> Bool { @columns.any(column => column.kind is :language) }
+
+// Those of the folders, and then those of the layouts.
+pub type Templates {
+  pieces: List<Piece> = [],
+  columns: List<Column> = [],
+  starts: List<(Size, Size)> = [(0, 0)],
+
+  // Each slot is made once.
+  word_slots: Map<List<u32>, Piece> = Map(),
+  range_slots: List<Piece?> = List.filled(range_id_count, none),
+  common_slots: [Piece?; 6] = [none; 6],
+}
+
+table CommonSlot | source: Str {
+  lower          | "@words"
+  capitalized    | "@Words"
+  upper          | "@WORDS"
+  languages      | "@languages"
+  all_languages  | "@all_languages"
+  digit_group    | "000..999"
+}
+
+table open_slot(case: Case) -> CommonSlot {
+  :lower       => :lower
+  :capitalized => :capitalized
+  :upper       => :upper
+}
+
+pub fn Templates.of(groups: Groups, edit catalog: Catalog) -> Templates {
+  var templates = Templates {}
+  for number, shelf in groups.folders {
+    for at, group in shelf.groups {
+      templates.add(
+        groups.folder_forms.padded(number * shelf_size + at),
+        shelf,
+        group,
+        edit catalog,
+      )
+    }
+  }
+
+  for at, layout in groups.layouts {
+    templates.add(
+      groups.layout_forms.padded(at),
+      layout.shelf,
+      layout.shelf.groups[0],
+      edit catalog,
+    )
+  }
+
+  templates
+}
+
+pub inline fn Templates.get(self, at: Int) -> Template {
+  (start, end) = (@starts[at], @starts[at + 1])
+  Template { pieces: @pieces[start.0..end.0], columns: @columns[start.1..end.1] }
+}
+
+pub inline fn Templates.range_slot(self, numbers: Numbers) -> Piece {
+  @range_slots[numbers.ranges().id()] else panic("each group's and series' range has been made")
+}
+
+simd fn Templates.add(edit self, form: Padded, shelf: Shelf, group: Group, edit catalog: Catalog) {
+  (first, file_start) = (@pieces.size, folders_size(form))
+  var start = 0, word = 0, number = 0
+  each_marker(form, (at, kind) => {
+    if start < at { @pieces.push(catalog.padded_literal(form.part(start, at))) }
+    start = at + 1
+
+    piece = match kind {
+      :word(_) => @words_slot(shelf.words_of(group, word), edit catalog)
+      :number => @make_range_slot(shelf.numbers_of(group)[number], edit catalog)
+      :language => @common_slot(:languages, edit catalog)
+      :digit_group => @common_slot(:digit_group, edit catalog)
+      :fixed => panic("a fixed token has no marker")
+    }
+
+    opened = match kind {
+      :word(case) => @common_slot(open_slot(case), edit catalog)
+      :language => @common_slot(:all_languages, edit catalog)
+      else => piece
+    }
+
+    @columns.push(Column {
+      at: u32(@pieces.size - first),
+      number: u32(if kind is :number { number } else { word }),
+      opened,
+      kind,
+      is_in_folder: at < file_start,
+    })
+
+    @pieces.push(piece)
+    word += Int(kind is :word(_))
+    number += Int(kind is :number)
+  })
+
+  if start < form.size {
+    @pieces.push(catalog.padded_literal(form.part(start, form.size)))
+  }
+
+  @starts.push((@pieces.size, @columns.size))
+  for at in 0..group.series_count {
+    for bits in shelf.series_of(group, at).numbers {
+      _ = @make_range_slot(Numbers { bits }, edit catalog)
+    }
+  }
+}
+
+fn Templates.words_slot(edit self, words: [u32], edit catalog: Catalog) -> Piece {
+  if words is [only] { return Piece.of_text(only) }
+
+  @word_slots.get_or_insert_by(words, () => {
+    if words.size > max_inline_choices {
+      catalog.numbered_list(words)
+    } else {
+      catalog.inline_slot(words)
+    }
+  })
+}
+
+inline fn Templates.make_range_slot(edit self, numbers: Numbers, edit catalog: Catalog) -> Piece {
+  ranges = numbers.ranges()
+  piece = @range_slots[ranges.id()] else catalog.written_slot(ranges.source())
+  @range_slots[ranges.id()] = piece
+  piece
+}
+
+inline fn Templates.common_slot(edit self, slot: CommonSlot, edit catalog: Catalog) -> Piece {
+  piece = @common_slots[Int(slot)] else catalog.written_slot(slot.source)
+  @common_slots[Int(slot)] = piece
+  piece
+}
