@@ -54,6 +54,12 @@ pub inline fn Catalog.choice(self, piece: Piece, pick: Int) -> [u8] {
   @texts.get(@choice_id(piece, pick))
 }
 
+// The texts of a piece that's a slot.
+pub inline fn Catalog.choice_ids(self, piece: Piece) -> [u32] {
+  slot = @slots[piece.code - slot_flag]
+  @choices[slot.first..slot.first + slot.count]
+}
+
 // This stops at the largest Int.
 pub inline fn Catalog.combinations(self, pieces: [Piece]) -> Int {
   var product = 1

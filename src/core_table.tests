@@ -1,4 +1,5 @@
 import random
+import ./hasher { block_size }
 
 // Drawing from a small pool makes repeats and hits common.
 test "it finds what a search of the list finds" (
@@ -14,9 +15,15 @@ test "it finds what a search of the list finds" (
   count = probe_count % 1200
   probes = List.filled_by(Int(count) + block_size, _ => pool[rng.below(pool.size)] -% offset)
 
-  var found = List<(Int, Int)>(), expected = List<(Int, Int)>()
+  var found = List<(Int, Int)>(), expected = List<(Int, Int)>(), passed = Passed.new()
   table = CoreTable.new(states, max(states.size + spare, 2))
-  table.each_match(probes, count, offset, (index, position) => found.push((index, position)))
+  table.each_match(
+    probes,
+    count,
+    offset,
+    edit passed,
+    (index, position) => found.push((index, position)),
+  )
   for index, probe in probes[..count] {
     for position, state in states {
       if probe +% offset == state { expected.push((index, position)) }

@@ -15,7 +15,7 @@ pub fn Direction.opposite(self) -> Direction {
 // Every algorithm's step, in either direction, is one of these.
 type Order = xor_then_multiply | multiply_then_xor | multiply_then_add | subtract_then_multiply
 
-pub type Hasher { pub readonly direction: Direction, order: Order, factor: u32 }
+pub type Hasher { direction: Direction, order: Order, factor: u32 }
 
 table order_of(algorithm: Algorithm, direction: Direction) -> Order {
   :fnv1a         | :forward  => :xor_then_multiply
@@ -38,24 +38,40 @@ pub fn Hasher.factor_for(self, text_size: Size) -> u32 {
   power
 }
 
-// Calls `step` with each place in a text of this size, in the order that they're hashed.
-pub inline fn Hasher.each_place(self, size: Size, step: fn(Int)) {
+// Visits the places in a sequence of this size, in the order that they're hashed.
+pub inline fn Hasher.each_place(self, size: Size, visit: fn(Int)) {
   var at = if @direction is :forward { 0 } else { size - 1 }
   stride = if @direction is :forward { 1 } else { -1 }
   for _ in 0..size {
-    step(at)
+    visit(at)
     at += stride
   }
 }
 
 // Takes one step in each lane, with the byte that's given for that lane.
-pub inline fn Hasher.step<n>(self, edit row: [u32; n], byte: fn(Int) -> u8) {
-  factor = @factor
-  match @order {
+inline fn step<n>(order: Order, factor: u32, edit row: [u32; n], byte: fn(Int) -> u8) {
+  match order {
     :xor_then_multiply => for k in 0..n { row[k] = (row[k] ^ u32(byte(k))) *% factor }
     :multiply_then_xor => for k in 0..n { row[k] = (row[k] *% factor) ^ u32(byte(k)) }
     :multiply_then_add => for k in 0..n { row[k] = row[k] *% factor +% u32(byte(k)) }
     :subtract_then_multiply => for k in 0..n { row[k] = (row[k] -% u32(byte(k))) *% factor }
+  }
+}
+
+// Compiles the work once for each kind of hasher, so that its loops don't have to ask which.
+pub inline fn Hasher.specialized(self, work: fn(Hasher)) {
+  factor = @factor
+  match (@direction, @order) {
+    (:forward, :xor_then_multiply) =>
+      work(Hasher { direction: :forward, order: :xor_then_multiply, factor })
+    (:forward, :multiply_then_xor) =>
+      work(Hasher { direction: :forward, order: :multiply_then_xor, factor })
+    (:forward, _) => work(Hasher { direction: :forward, order: :multiply_then_add, factor })
+    (:backward, :xor_then_multiply) =>
+      work(Hasher { direction: :backward, order: :xor_then_multiply, factor })
+    (:backward, :multiply_then_xor) =>
+      work(Hasher { direction: :backward, order: :multiply_then_xor, factor })
+    (:backward, _) => work(Hasher { direction: :backward, order: :subtract_then_multiply, factor })
   }
 }
 
@@ -65,10 +81,38 @@ pub inline fn Hasher.run<n>(self, states: [u32], text: [u8]) -> [u32; n] {
 
   var row = [u32(0); n]
   for k in 0..n { row[k] = states[k] }
-  @each_place(text.size, at => {
-    byte = text[at]
-    @step(edit row, _ => byte)
+  if @direction is :forward {
+    for byte in text { step(@order, @factor, edit row, _ => byte) }
+  } else {
+    for byte in reverse text { step(@order, @factor, edit row, _ => byte) }
+  }
+
+  row
+}
+
+// Runs some whole blocks of states over one text.
+pub simd fn Hasher.run_all(self, states: [u32], text: [u8], edit out: [u32]) {
+  @specialized(special => {
+    var at = 0
+    while at + 2 * block_size <= states.size {
+      out[at..at + 2 * block_size].copy_from(special.run<128>(states[at..], text))
+      at += 2 * block_size
+    }
+
+    if at < states.size {
+      out[at..at + block_size].copy_from(special.run<block_size>(states[at..], text))
+    }
   })
+}
+
+// Runs one state over a text in each lane. A column has the texts' bytes from one place.
+pub inline fn Hasher.run_columns<n>(self, start: u32, columns: [[u8; n]]) -> [u32; n] {
+  var row = [start; n]
+  if @direction is :forward {
+    for column in columns { step(@order, @factor, edit row, k => column[k]) }
+  } else {
+    for column in reverse columns { step(@order, @factor, edit row, k => column[k]) }
+  }
 
   row
 }
@@ -99,7 +143,7 @@ pub simd fn hashes_of(algorithm: Algorithm, text: Padded, names: [Span]) -> List
       }
 
       for byte in 0..4 {
-        hasher.step(edit states, k => u8.wrap(words[k] >> (8 * byte)))
+        step(hasher.order, hasher.factor, edit states, k => u8.wrap(words[k] >> (8 * byte)))
         size = u32.wrap(at + byte + 1)
         for k in 0..block_size {
           ends[k] = if sizes[k] == size { states[k] } else { ends[k] }

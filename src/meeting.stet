@@ -1,12 +1,13 @@
 // Joins the halves of some patterns that end alike, by hashing one half through a slot.
 import parallel
 import ./buckets { Buckets }
-import ./catalog { Entry, Piece }
-import ./core_table { CoreTable, Room }
+import ./catalog { Catalog, Entry, Piece }
+import ./core_table { CoreTable }
+import ./filter { Filter, Passed, Room }
 import ./hash { Algorithm }
 import ./hasher { Direction, Hasher, block_size }
 import ./states { States, name_number }
-import ./wide { Material, Wide, max_row_size }
+import ./wide { Material, max_row_size }
 
 // A pattern, its position in the sweep and where its slot is. From there on, all of a job's
 // members have the same names.
@@ -22,10 +23,48 @@ pub fn flood_level(pair_count: F64, cost: Int) -> Int {
   256 + cost / 256 + (pair_count / F64(1 << 30)).to_int_clamped(0, 1 << 40)
 }
 
-// A task is a share of the starts that one core takes.
-const cost_of_task = 1 << 19
+// A job's patterns on either side of their slot.
+pub data Halves {
+  heads: States,
+  head_ends: List<Size>,  // For each member.
+  tails: States,
+}
 
-// Returns each match's position in the sweep, and its number.
+// A head, a choice in the slot and a tail that make a name with a target's hash.
+pub data Meeting { head: Size, pick: Size, tail: Size }
+
+pub fn Job.slot(self, catalog: Catalog) -> Piece {
+  catalog.pieces_of(@members[0].entry)[@members[0].slot_at]
+}
+
+pub fn Job.halves(self, algorithm: Algorithm, material: Material, targets: [u32]) -> Halves {
+  var heads = States.new(), head_ends = List<Size>(), states = States.new()
+  for member in @members {
+    pieces = material.catalog.pieces_of(member.entry)[..member.slot_at]
+    states.expand(Hasher.new(algorithm, :forward), [algorithm.seed], material, pieces)
+    if heads.size == 0 { swap(edit heads, edit states) } else { heads.extend(states.values()) }
+    head_ends.push(heads.size)
+  }
+
+  ending = material.catalog.pieces_of(@members[0].entry)[@members[0].slot_at + 1..]
+  states.expand(Hasher.new(algorithm, :backward), targets, material, ending)
+  Halves { heads, head_ends, tails: states }
+}
+
+// Returns the match's position in the sweep, and its number.
+pub fn Job.match_of(self, catalog: Catalog, halves: Halves, meeting: Meeting) -> (Size, Int) {
+  at = halves.head_ends.partition_point(end => end <= meeting.head)
+  member = @members[at]
+  pieces = catalog.pieces_of(member.entry)
+  head = name_number(
+    catalog,
+    pieces[..member.slot_at],
+    meeting.head - (halves.head_ends.get(at - 1) else 0),
+  )
+  count = catalog.choice_count(pieces[member.slot_at])
+  (member.position, (head * count + meeting.pick) * halves.tails.size + meeting.tail)
+}
+
 pub fn Job.run(
   self,
   algorithm: Algorithm,
@@ -33,59 +72,56 @@ pub fn Job.run(
   targets: [u32],
   room: Room,
 ) -> List<(Size, Int)> {
-  catalog = material.catalog
-  var heads = List<u32>(), head_ends = List<Size>(), states = States.new()
-  for member in @members {
-    pieces = catalog.pieces_of(member.entry)[..member.slot_at]
-    states.expand(Hasher.new(algorithm, :forward), [algorithm.seed], material, pieces)
-    heads.extend(states.values())
-    head_ends.push(heads.size)
+  halves = @halves(algorithm, material, targets)
+  is_forward = @direction is :forward
+  starts = if is_forward { halves.heads } else { halves.tails }
+  stored = if is_forward { halves.tails } else { halves.heads }
+
+  slot = @slot(material.catalog)
+  probe_count = starts.size * material.catalog.choice_count(slot)
+  level = flood_level(F64(probe_count) * F64(stored.size), @cost)
+  probing = Probing {
+    hasher: Hasher.new(algorithm, @direction),
+    material,
+    slot,
+    starts: starts.values(),
   }
 
-  ending = catalog.pieces_of(@members[0].entry)[@members[0].slot_at..]
-  states.expand(Hasher.new(algorithm, :backward), targets, material, ending[1..])
-  tails = states.values()
+  hits = if is_worth_a_table(stored.size, probe_count) {
+    probing.look_up(CoreTable.new(stored.values(), room), @cost, level)
+  } else {
+    probing.sift(stored, room, level)
+  }
 
-  is_forward = @direction is :forward
-  table = CoreTable.new(if is_forward { tails } else { heads[..] }, room)
-  probing = Probing { hasher: Hasher.new(algorithm, @direction), material, slot: ending[0], table }
-  count = catalog.choice_count(ending[0])
-  level = flood_level(F64(heads.size) * F64(count) * F64(tails.size), @cost)
-  probing.hits(if is_forward { heads[..] } else { tails }, @cost, level).map(hit => {
+  hits.map(hit => {
     (head, tail) = if is_forward { (hit.start, hit.position) } else { (hit.position, hit.start) }
-    at = head_ends.partition_point(end => end <= head)
-    member = @members[at]
-    pieces = catalog.pieces_of(member.entry)[..member.slot_at]
-    head_name = name_number(catalog, pieces, head - (head_ends.get(at - 1) else 0))
-    (member.position, (head_name * count + hit.pick) * tails.size + tail)
+    @match_of(material.catalog, halves, Meeting { head, pick: hit.pick, tail })
   })
 }
 
-type Probing { hasher: Hasher, material: read Material, slot: Piece, table: CoreTable }
+// A filter is much quicker to make than a table, and slower to use.
+pub fn is_worth_a_table(stored_count: Int, probe_count: Int) -> Bool {
+  stored_count < 1024 or probe_count > 16 * stored_count
+}
+
+type Probing { hasher: Hasher, material: read Material, slot: Piece, starts: [u32] }
 type Hit { start: u32, pick: u32, position: u32 }
 
-fn Probing.hits(self, starts: [u32], cost: Int, flood_level: Int) -> List<Hit> {
-  wide = @material.wide(@slot)
-  order = if wide is some(slot) {
-    Buckets.of(slot.class_count, starts.size, at => slot.class_of(starts[at]), at => u32(at)).items
-  } else {
-    List<u32>()
-  }
+// A task is a share of the starts that one core takes.
+const cost_of_task = 1 << 19
 
-  task_count = (cost / cost_of_task).clamp(1, min(starts.size, 64))
+fn Probing.look_up(self, table: CoreTable, cost: Int, flood_level: Int) -> List<Hit> {
+  order = @order()
+  task_count = (cost / cost_of_task).clamp(1, min(order.size, 64))
+  most_hits = flood_level * min(task_count, 4) / task_count
   by_task = parallel.filled_by(task_count, task => {
-    (first, end) = (starts.size * task / task_count, starts.size * (task + 1) / task_count)
-    var hits = List<Hit>()
-    if wide is some(slot) {
-      @probe_rows(
-        slot,
-        starts,
-        order[first..end],
-        hit => add_hit(edit hits, hit, flood_level, task_count),
-      )
-    } else {
-      @probe_choices(starts, first, end, hit => add_hit(edit hits, hit, flood_level, task_count))
-    }
+    var hits = List<Hit>(), passed = Passed.new()
+    @each_row(order[order.size * task / task_count..order.size * (task + 1) / task_count], row => {
+      table.each_match(row.states, row.count, row.offset, edit passed, (lane, position) => {
+        if hits.size > most_hits { fail Flooded {} }
+        hits.push(row.hit(lane, u32(position)))
+      })
+    })
 
     hits
   })
@@ -93,53 +129,87 @@ fn Probing.hits(self, starts: [u32], cost: Int, flood_level: Int) -> List<Hit> {
   by_task.flatten()
 }
 
-fn add_hit(edit hits: List<Hit>, hit: Hit, flood_level: Int, task_count: Int) {
-  if hits.size > flood_level * min(task_count, 4) / task_count { fail Flooded {} }
-  hits.push(hit)
+// Only the few probes that pass the stored states' filter go in a table, and the stored states are
+// looked up in that.
+fn Probing.sift(self, stored: States, room: Room, flood_level: Int) -> List<Hit> {
+  var survivors = List<Hit>(), states = List<u32>(), passed = Passed.new()
+  filter = Filter.new(stored.values(), room)
+  @each_row(@order(), row => {
+    if survivors.size > 2 * stored.size { fail Flooded {} }
+    filter.each_stretch(row.states, row.count, row.offset, edit passed, (first, edit lanes) => {
+      for lane in lanes {
+        survivors.push(row.hit(first + lane, 0))
+        states.push(row.states[first + lane] +% row.offset)
+      }
+    })
+  })
+
+  _ = take filter  // It and the table don't both count against the room.
+  var hits = List<Hit>()
+  for first in 0..states.size by room {
+    table = CoreTable.new(states[first..].first_items(room), room)
+    table.each_match(stored.padded, stored.size, 0, edit passed, (position, at) => {
+      if hits.size > flood_level { fail Flooded {} }
+      hits.push(Hit { ..survivors[first + at], position: u32(position) })
+    })
+  }
+
+  hits
 }
 
-// The order has the starts of each class together, so each row is hashed once for a class.
-fn Probing.probe_rows(self, wide: Wide, starts: [u32], order: [u32], found: fn(Hit) fails Flooded) {
-  var states = [u32(0); max_row_size]
-  for class in order.chunks_by(at => wide.class_of(starts[at])) {
-    leader = starts[class[0]]
-    for row in wide.rows {
-      wide.fill(@hasher, row, leader, edit states)
-      factor = @hasher.factor_for(row.text_size)
-      for start in class {
-        @table.each_match(
-          states,
-          row.count,
-          (starts[start] -% leader) *% factor,
-          (lane, position) => {
-            found(Hit { start, pick: wide.picks[row.first + lane], position: u32(position) })
-          },
-        )
-      }
-    }
+// The starts, with each class together if the slot is wide.
+fn Probing.order(self) -> List<u32> {
+  wide = @material.wide(@slot) else return List.filled_by(@starts.size, at => u32(at))
+  Buckets.of(wide.class_count, @starts.size, at => wide.class_of(@starts[at]), at => u32(at)).items
+}
+
+// Some probes, which have either their start or their pick in common.
+type Probes {
+  states: [u32],
+  count: Size,
+  offset: u32,  // This is to be added to the states.
+  starts: [u32],
+  picks: [u32],
+}
+
+inline fn Probes.hit(self, lane: Int, position: u32) -> Hit {
+  Hit {
+    start: @starts[min(lane, @starts.size - 1)],
+    pick: @picks[min(lane, @picks.size - 1)],
+    position,
   }
 }
 
-simd fn Probing.probe_choices(
-  self,
-  starts: [u32],
-  first: Size,
-  end: Size,
-  found: fn(Hit) fails Flooded,
-) {
-  var batch = [u32(0); max_row_size], states = [u32(0); max_row_size]
-  for from in first..end by max_row_size {
-    count = min(max_row_size, end - from)
-    batch[..count].copy_from(starts[from..from + count])
-    for pick in 0..@material.catalog.choice_count(@slot) {
-      text = @material.catalog.choice(@slot, pick)
-      for at in 0..count by block_size {
-        states[at..at + block_size].copy_from(@hasher.run<block_size>(batch[at..], text))
+// Hashes some of the starts through the slot.
+inline fn Probing.each_row(self, order: [u32], visit: fn(Probes) fails Flooded) {
+  var states = [u32(0); max_row_size]
+  if @material.wide(@slot) is some(wide) {
+    for class in order.chunks_by(at => wide.class_of(@starts[at])) {
+      leader = @starts[class[0]]
+      for row in wide.rows {
+        wide.fill(@hasher, row, leader, edit states)
+        factor = @hasher.factor_for(row.text_size)
+        picks = wide.picks[row.first..row.first + row.count]
+        for at, start in class {
+          offset = (@starts[start] -% leader) *% factor
+          visit(Probes { states, count: row.count, offset, starts: class[at..=at], picks })
+        }
       }
+    }
 
-      @table.each_match(states, count, 0, (lane, position) => {
-        found(Hit { start: u32(from + lane), pick: u32(pick), position: u32(position) })
-      })
+    return
+  }
+
+  var batch = [u32(0); max_row_size]
+  for starts in order.chunks(max_row_size) {
+    batch[..starts.size].copy_from(@starts[starts[0]..starts[0] + starts.size])
+    for pick in 0..@material.catalog.choice_count(@slot) {
+      @hasher.run_all(
+        batch[..starts.size.round_up(block_size)],
+        @material.catalog.choice(@slot, pick),
+        edit states,
+      )
+      visit(Probes { states, count: starts.size, offset: 0, starts, picks: [u32(pick)] })
     }
   }
 }

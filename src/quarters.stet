@@ -8,12 +8,14 @@
 import parallel
 import ./buckets { Buckets }
 import ./catalog { Entry, Piece }
-import ./core_table { CoreTable, Room }
+import ./core_table { CoreTable }
+import ./filter { Passed, Room }
 import ./hash { Algorithm }
 import ./hasher { Direction, Hasher, block_size }
 import ./meeting { Flooded, flood_level }
 import ./plan { Side }
 import ./states { States, name_number }
+import ./strings { Span }
 import ./wide { Material }
 
 // A step can change any of a state's lowest 8 bits, so a class has to fix them all.
@@ -56,8 +58,9 @@ pub fn Quarters.run(
 
   by_task = parallel.filled_by(task_count, task => {
     var matches = List<Int>(), block = Batch.new(table_size), probes = Batch.new(probe_batch_size)
+    var passed = Passed.new()
     for class in task..1 << @class_bits by task_count {
-      block.start(stored, material, u32(class))
+      block.start_class(stored, material, u32(class))
       var block_count = 0
       while block.refill(stored) {
         // A weak hash may put nearly all the states in one class.
@@ -65,18 +68,29 @@ pub fn Quarters.run(
         if block_count > 8 * class_size.ceil_div(table_size) { fail Flooded {} }
 
         table = CoreTable.new(block.keys[..block.size], room)
-        probes.start(probed, material, u32(class))
+        probes.start_class(probed, material, u32(class))
+        var positions = List<u32>(), partners = List<Numbers>()
         while probes.refill(probed) {
-          table.each_match(probes.keys, probes.size, 0, (index, position) => {
-            if matches.size > level { fail Flooded {} }
-            (one, other) = (block.numbers_at(stored, position), probes.numbers_at(probed, index))
-            (prefix, suffix) = if @stored is :prefixes { (one, other) } else { (other, one) }
-            head = name_number(material.catalog, first, prefix.outer) * prefixes.factors.size
-              + prefix.inner
-            tail = name_number(material.catalog, third, suffix.inner) * suffixes.numbers.size
-              + suffix.outer
-            matches.push(head * suffixes.size() + tail)
+          table.each_match(probes.keys, probes.size, 0, edit passed, (index, position) => {
+            if matches.size + positions.size > level { fail Flooded {} }
+            positions.push(u32(position))
+            partners.push(probes.numbers_at(probed, index, probes.inner_at(index)))
           })
+        }
+
+        for at, inner in block.inners_at(positions) {
+          own = block.numbers_at(stored, positions[at], inner)
+          (prefix, suffix) = if @stored is :prefixes {
+            (own, partners[at])
+          } else {
+            (partners[at], own)
+          }
+
+          head = name_number(material.catalog, first, prefix.outer) * prefixes.factors.size
+            + prefix.inner
+          tail = name_number(material.catalog, third, suffix.inner) * suffixes.numbers.size
+            + suffix.outer
+          matches.push(head * suffixes.size() + tail)
         }
       }
     }
@@ -93,7 +107,7 @@ type Half {
   // The outer quarter's states and their numbers, in order of class.
   states: List<u32>,
   numbers: List<u32>,
-  class_starts: List<u32>,
+  class_runs: List<Span>,
 
   inner: List<Piece>,
   outward: Hasher,
@@ -135,7 +149,9 @@ fn Half.new(
     class_bits,
     states: by_class.items.map(at => states.padded[at]) + [u32(0); block_size],
     numbers: by_class.items,
-    class_starts: by_class.starts.map(start => u32(start)),
+    class_runs: List.filled_by(1 << class_bits, class => {
+      Span { start: u32(by_class.starts[class]), size: u32(by_class.get(class).size) }
+    }),
     inner,
     outward,
     factors,
@@ -144,78 +160,172 @@ fn Half.new(
 
 fn Half.size(self) -> Int { @numbers.size * @factors.size }
 
-// Some of a half's states in one class. They're held as keys that vary in their low bits too.
+inline fn Half.run_from(self, origin: u32) -> Span {
+  @class_runs[Int(origin) & (@class_runs.size - 1)]
+}
+
+// Some of a half's states in one class. They're held as keys that vary in their low bits too. A run
+// is the keys from one inner text, which has a state for each outer one in its origin's class.
 type Batch {
   keys: List<u32>,
   size: Size = 0,
-  runs: List<Run> = [],
+  run_ends: List<u32> = [],  // For each inner text. Only those of this batch are set.
 
   class: u32 = 0,
   origins: States,  // For each inner text, the state that it leads from to the class's lowest.
-  next_inner: Size = 0,
-  taken: Size = 0,  // How many outer states the next inner text has had.
+  start: Cursor = Cursor {},
+  end: Cursor = Cursor {},
 }
 
-// The keys from one inner text and some neighbors among the outer states.
-type Run { first_key: u32, inner: u32, first_outer: u32 }
+// An inner text, and how much of its run came before. A run is only cut if no batch could hold it.
+type Cursor { inner: Size = 0, taken: Size = 0 }
 
 fn Batch.new(limit: Size) -> Batch {
   Batch { keys: List.filled(limit + block_size, u32(0)), origins: States.new() }
 }
 
-fn Batch.start(edit self, half: Half, material: Material, class: u32) {
+fn Batch.start_class(edit self, half: Half, material: Material, class: u32) {
   @origins.expand(half.outward, [class], material, half.inner)
-  (@class, @next_inner, @taken) = (class, 0, 0)
+  @run_ends.grow_to(@origins.size, 0)
+  (@class, @end) = (class, Cursor {})
 }
 
 // Takes the next states, and returns false if there were none.
 simd fn Batch.refill(edit self, half: Half) -> Bool {
-  if half.numbers.size >> half.class_bits < 12 { @fill<16>(half) } else { @fill<block_size>(half) }
+  (@start, @size) = (@end, 0)
+  if @start.taken == 0 {
+    run_size = half.numbers.size >> half.class_bits
+    if run_size < 10 {
+      @add_runs<16>(half)
+    } else if run_size < 42 {
+      @add_runs<48>(half)
+    } else {
+      @add_runs<block_size>(half)
+    }
+  }
+
+  if @size == 0 and @end.inner < @origins.size { @add_part_of_run(half) }
   @size > 0
 }
 
 // A run is computed n states at a time, and the next one overwrites what's spare.
-inline fn Batch.fill<n>(edit self, half: Half) {
-  @runs.clear()
+inline fn Batch.add_runs<n>(edit self, half: Half) {
   edit keys = @keys[..]
-  origins = @origins.values()
-  (limit, class, class_bits) = (keys.size - block_size, @class, half.class_bits)
-  var size = 0, inner = @next_inner, taken = @taken
-  while inner < origins.size {
-    (origin, factor) = (origins[inner], half.factors[inner])
-    outer_class = Int(origin) & ((1 << class_bits) - 1)
-    first = half.class_starts[outer_class] + taken
-    available = half.class_starts[outer_class + 1] - first
-    count = min(available, limit - size)
-    @runs.push(Run { first_key: u32(size), inner: u32(inner), first_outer: u32(first) })
+  edit run_ends = @run_ends[..@origins.size]
+  (origins, factors) = (@origins.padded[..run_ends.size], half.factors[..run_ends.size])
+  (states, class_runs) = (half.states[..], half.class_runs[..1 << half.class_bits])
+  (class, class_bits) = (@class, half.class_bits)
+  var size: Size = 0, inner = @start.inner
+  while inner < run_ends.size {
+    run = class_runs[origins[inner] & u32(class_runs.size - 1)]
+    if size + run.size + block_size > keys.size { break }
 
-    offset = class -% origin *% factor
-    var at = 0
-    loop {
-      outer = half.states[first + at..first + at + n]
-      var row = [u32(0); n]
-      for k in 0..n { row[k] = outer[k] *% factor +% offset }
-      for k in 0..n { row[k] ^= row[k] >> class_bits }
-      keys[size + at..size + at + n].copy_from(row)
-      at += n
-      if at >= count { break }
+    (factor, offset) = (factors[inner], class -% origins[inner] *% factors[inner])
+    write_keys<n>(states[run.start..], factor, offset, class_bits, edit keys[size..])
+    if run.size > n {
+      write_all_keys(
+        states[run.start + n..],
+        run.size - n,
+        factor,
+        offset,
+        class_bits,
+        edit keys[size + n..],
+      )
     }
 
-    size += count
-    if count < available {
-      taken += count
-      break
-    }
-
-    (inner, taken) = (inner + 1, 0)
+    size += run.size
+    run_ends[inner] = u32(size)
+    inner += 1
   }
 
-  (@size, @next_inner, @taken) = (size, inner, taken)
+  (@size, @end) = (size, Cursor { inner })
+}
+
+inline fn Batch.add_part_of_run(edit self, half: Half) {
+  @start = @end
+  Cursor { inner, taken } = @start
+  (origin, factor) = (@origins.padded[inner], half.factors[inner])
+  run = half.run_from(origin)
+  @size = min(run.size - taken, @keys.size - block_size)
+  write_all_keys(
+    half.states[run.start + taken..],
+    @size,
+    factor,
+    @class -% origin *% factor,
+    half.class_bits,
+    edit @keys,
+  )
+  @run_ends[inner] = u32(@size)
+  @end = if taken + @size < run.size {
+    Cursor { inner, taken: taken + @size }
+  } else {
+    Cursor { inner: inner + 1 }
+  }
+}
+
+inline fn write_all_keys(
+  states: [u32],
+  count: Size,
+  factor: u32,
+  offset: u32,
+  class_bits: ClassBits,
+  edit keys: [u32],
+) {
+  var at = 0
+  while at < count {
+    write_keys<16>(states[at..], factor, offset, class_bits, edit keys[at..])
+    at += 16
+  }
+}
+
+inline fn write_keys<n>(
+  states: [u32],
+  factor: u32,
+  offset: u32,
+  class_bits: ClassBits,
+  edit keys: [u32],
+) {
+  require states.size >= n, keys.size >= n
+
+  var row = [u32(0); n]
+  for k in 0..n { row[k] = states[k] *% factor +% offset }
+  for k in 0..n { keys[k] = row[k] ^ (row[k] >> class_bits) }
 }
 
 type Numbers { outer: Int, inner: Int }
 
-fn Batch.numbers_at(self, half: Half, index: Int) -> Numbers {
-  run = @runs[@runs.partition_point(run => run.first_key <= index) - 1]
-  Numbers { outer: half.numbers[run.first_outer + index - run.first_key], inner: run.inner }
+// Which inner text a key came from.
+inline fn Batch.inner_at(self, index: Int) -> Size {
+  var inner = @start.inner
+  @each_halving(step => inner += step * Int(@run_ends[inner + step - 1] <= index))
+  inner
+}
+
+// The same for many keys, whose waits for memory then overlap.
+fn Batch.inners_at(self, indexes: [u32]) -> List<Size> {
+  var inners = List.filled(indexes.size, @start.inner)
+  @each_halving(step => {
+    for at, edit inner in inners {
+      inner += step * Int(@run_ends[inner + step - 1] <= indexes[at])
+    }
+  })
+
+  inners
+}
+
+// The steps of a binary search among the batch's runs, which then needs no branch.
+inline fn Batch.each_halving(self, visit: fn(Size)) {
+  var count = @end.inner - @start.inner
+  while count > 1 {
+    visit(count / 2)
+    count -= count / 2
+  }
+}
+
+inline fn Batch.numbers_at(self, half: Half, index: Int, inner: Size) -> Numbers {
+  run_start: Int = if inner == @start.inner { -@start.taken } else { @run_ends[inner - 1] }
+  Numbers {
+    outer: half.numbers[half.run_from(@origins.padded[inner]).start + index - run_start],
+    inner,
+  }
 }

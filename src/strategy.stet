@@ -1,14 +1,16 @@
 // Chooses how a sweep takes each pattern. Costs here are in lookups that hit the fastest cache, and
 // only affect speed. What the budget is charged is in plan.stet.
 import ./catalog { Catalog, Entry, Piece }
-import ./core_table { Room }
+import ./filter { Room }
 import ./hasher { Direction }
+import ./meeting { is_worth_a_table }
 import ./plan { Side }
 import ./quarters { ClassBits, Quarters }
 import ./wide { min_wide_count }
 
 const cost_of_hashing = 1
-const cost_of_storing = 6
+const cost_of_sifting = 4
+const cost_of_storing = 8
 const cost_of_job = 2000
 const cost_of_run = 10
 
@@ -118,9 +120,10 @@ pub fn through_slot(at: Size, split: Split, bounds: Bounds) -> Choice? {
 
 fn job_cost(starts: Int, count: Int, stored: Int) -> Int {
   hashed_starts = if count >= min_wide_count { min(starts, 128) } else { starts }
+  storing = if is_worth_a_table(stored, starts * count) { cost_of_storing } else { cost_of_sifting }
   cost_of_job
     + (starts + stored) * cost_of_hashing
-    + stored * cost_of_storing
+    + stored * storing
     + (starts + hashed_starts * cost_of_hashing) * count
 }
 

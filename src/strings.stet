@@ -25,7 +25,7 @@ pub inline fn copy_padded(text: Padded, edit to: [u8]) {
   }
 }
 
-// A part of some text.
+// A stretch of some text or list.
 pub data Span { start: u32, size: u32 }
 
 pub type Strings {

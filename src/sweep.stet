@@ -5,7 +5,8 @@ import parallel
 import ./buckets { Buckets }
 import ./budget { Steps }
 import ./catalog { Catalog, Entry, Piece }
-import ./core_table { CoreTable, Room }
+import ./core_table { CoreTable }
+import ./filter { Passed, Room }
 import ./hash { Algorithm }
 import ./hasher { Direction, Hasher }
 import ./interner { Interner }
@@ -111,12 +112,12 @@ fn Sweep.take_narrow(self, entries: [Entry], material: Material, bounds: Bounds)
   table =
     CoreTable.new(if bounds.has_target_table { @targets } else { @targets[..0] }, max(@capacity, 2))
   by_chunk = parallel.filled_by(entries.size.ceil_div(chunk_size), chunk => {
-    var agenda = Agenda {}, states = States.new(), match_count = 0
+    var agenda = Agenda {}, states = States.new(), passed = Passed.new(), match_count = 0
     for at in chunk * chunk_size..min((chunk + 1) * chunk_size, entries.size) {
       entry = entries[at]
       match @choice_for(entry, bounds) {
         some(Choice { method: :every_name, .. }) if match_count <= max_matches_in_chunk => {
-          matches = @hash_every_name(entry, material, table, edit states)
+          matches = @hash_every_name(entry, material, table, edit states, edit passed)
           match_count += matches.size
           if not matches.is_empty() {
             agenda.outcomes.push(Outcome { at, is_swept: true, matches })
@@ -162,12 +163,13 @@ fn Sweep.hash_every_name(
   material: Material,
   table: CoreTable,
   edit states: States,
+  edit passed: Passed,
 ) -> List<Int> {
   pieces = @catalog.pieces_of(entry)
   states.expand(Hasher.new(@algorithm, :forward), [@algorithm.seed], material, pieces)
 
   var pairs = List<Int>()
-  table.each_match(states.padded, states.size, 0, (number, target) => {
+  table.each_match(states.padded, states.size, 0, edit passed, (number, target) => {
     pairs.push(name_number(@catalog, pieces, number) * @targets.size + target)
   })
 

@@ -12,62 +12,70 @@ pub const min_wide_count = 512
 pub const max_row_size = 16 * block_size
 
 // Some choices that are all the same size.
-pub data Row { first: Size, count: Size, text_size: Size, first_byte: Size }
+pub data Row { first: Size, count: Size, text_size: Size, first_column: Size }
 
 pub type Wide {
   pub readonly rows: List<Row>,
-  pub readonly picks: List<u32>,  // The choices, in the rows' order.
+  pub readonly picks: List<u32>,   // The choices, in the rows' order.
+  pub readonly places: List<u32>,  // Where each choice is in that order.
   pub readonly class_count: Size,
   // For each block of a row, the choices' first bytes, then their second and so on.
-  bytes: List<u8>,
+  columns: List<[u8; block_size]>,
 }
 
 pub fn Wide.new(catalog: Catalog, piece: Piece) -> Wide {
   sizes = List.filled_by(catalog.choice_count(piece), pick => catalog.choice(piece, pick).size)
   by_size = Buckets.of((sizes.max() else 0) + 1, sizes.size, pick => sizes[pick], pick => u32(pick))
 
-  var rows = List<Row>(), byte_count = 0
+  var rows = List<Row>(), column_count = 0
   for text_size in 0..by_size.starts.size - 1 {
     end = by_size.starts[text_size + 1]
     for first in by_size.starts[text_size]..end by max_row_size {
       count = min(max_row_size, end - first)
-      rows.push(Row { first, count, text_size, first_byte: byte_count })
-      byte_count += count.round_up(block_size) * text_size
+      rows.push(Row { first, count, text_size, first_column: column_count })
+      column_count += count.ceil_div(block_size) * text_size
     }
   }
 
-  var bytes = List.filled(byte_count, u8(0))
+  var columns = List.filled(column_count, [u8(0); block_size]), all_bits: u8 = 0
   for row in rows {
     for lane, pick in by_size.items[row.first..row.first + row.count] {
-      start = row.first_byte + lane / block_size * block_size * row.text_size + lane % block_size
-      for at, byte in catalog.choice(piece, pick) { bytes[start + at * block_size] = byte }
+      first = row.first_column + lane / block_size * row.text_size
+      for at, byte in catalog.choice(piece, pick) {
+        columns[first + at][lane % block_size] = byte
+        all_bits |= byte
+      }
     }
   }
 
-  class_count = if bytes.is_ascii() { 128 } else { 256 }
-  Wide { rows, picks: by_size.items, class_count, bytes }
+  var places = List.filled(sizes.size, u32(0))
+  for place, pick in by_size.items { places[pick] = u32(place) }
+  Wide {
+    rows,
+    picks: by_size.items,
+    places,
+    class_count: if all_bits < 128 { 128 } else { 256 },
+    columns,
+  }
 }
 
 pub inline fn Wide.class_of(self, state: u32) -> Int { Int(state) & (@class_count - 1) }
 
 // Computes the states that the row's choices lead to from one start, in whole blocks.
-pub simd fn Wide.fill(
-  self,
-  hasher: Hasher,
-  row: Row,
-  start: u32,
-  edit states: [u32; max_row_size],
-) {
-  for first in 0..row.count by block_size {
-    columns = @bytes[row.first_byte + first * row.text_size..]
-    var lanes = [start; block_size]
-    hasher.each_place(row.text_size, at => {
-      column = columns[at * block_size..(at + 1) * block_size]
-      hasher.step(edit lanes, k => column[k])
-    })
+pub simd fn Wide.fill(self, hasher: Hasher, row: Row, start: u32, edit states: [u32]) {
+  hasher.specialized(special => {
+    var first = row.first_column
+    for at in 0..row.count by block_size {
+      lanes = special.run_columns(start, @columns[first..first + row.text_size])
+      states[at..at + block_size].copy_from(lanes)
+      first += row.text_size
+    }
+  })
+}
 
-    states[first..first + block_size].copy_from(lanes)
-  }
+// The same for all the rows, one after another.
+pub fn Wide.fill_all(self, hasher: Hasher, start: u32, edit states: [u32]) {
+  for row in @rows { @fill(hasher, row, start, edit states[row.first..]) }
 }
 
 // The catalog, with the wide slots of the patterns that are being swept.
