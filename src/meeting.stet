@@ -13,7 +13,11 @@ import ./wide { Material, max_row_size }
 // members have the same names.
 pub data Member { entry: Entry, position: Size, slot_at: Size }
 
-pub data Job { members: List<Member>, direction: Direction, cost: Int }
+// The patterns are split into heads, one slot and tails. Going forward, the tails are stored and
+// the heads are hashed through the slot. Going backward, it's the other way around.
+pub data Job { members: List<Member>, split: Split, direction: Direction, cost: Int }
+
+pub data Split { heads: Int, count: Int, tails: Int }
 
 // A weak hash can match far more names than any budget would pay for, so a job gives up when it
 // has many more matches than chance would give it.

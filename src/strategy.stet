@@ -2,11 +2,11 @@
 // only affect speed. What the budget is charged is in plan.stet.
 import ./catalog { Catalog, Entry, Piece }
 import ./filter { Room }
-import ./hasher { Direction }
-import ./meeting { is_worth_a_table }
+import ./hasher { Direction, block_size }
+import ./meeting { Split, is_worth_a_table }
 import ./plan { Side }
 import ./quarters { ClassBits, Quarters }
-import ./wide { min_wide_count }
+import ./wide { Wide, min_wide_count }
 
 const cost_of_hashing = 1
 const cost_of_sifting = 4
@@ -25,10 +25,6 @@ pub data Bounds {
   room: Room,  // For each core's table. Its lists are no longer, unless they're just the targets.
   has_target_table: Bool,
 }
-
-// A pattern is split into heads, one slot and tails. Going forward, the tails are stored and the
-// heads are hashed through the slot. Going backward, it's the other way around.
-pub data Split { heads: Int, count: Int, tails: Int }
 
 pub type Method = every_name | through_slot(at: Size, direction: Direction) | by_class(Quarters)
 
@@ -125,6 +121,16 @@ fn job_cost(starts: Int, count: Int, stored: Int) -> Int {
     + (starts + stored) * cost_of_hashing
     + stored * storing
     + (starts + hashed_starts * cost_of_hashing) * count
+}
+
+// What a job adds to the cost of looking up a wide slot's choices, and what that costs to start
+// with.
+pub fn lookup_cost(split: Split, wide: Wide) -> Int {
+  cost_of_job + split.heads * wide.sizes.size * (split.tails + 2 * block_size)
+}
+
+pub fn lookup_tables_cost(wide: Wide) -> Int {
+  wide.class_count * wide.picks.size * (cost_of_hashing + cost_of_storing)
 }
 
 // Patterns that end alike from this slot on may be taken as one, with all their heads together.

@@ -10,12 +10,13 @@ import ./filter { Passed, Room }
 import ./hash { Algorithm }
 import ./hasher { Direction, Hasher }
 import ./interner { Interner }
-import ./meeting { Flooded, Job, Member }
+import ./lookup
+import ./meeting { Flooded, Job, Member, Split }
 import ./quarters { Quarters }
 import ./replay { max_pairs }
 import ./state_table { Capacity }
 import ./states { States, name_number }
-import ./strategy { Bounds, Choice, Split }
+import ./strategy { Bounds, Choice }
 import ./strings { Strings }
 import ./wide { Material, Wide, min_wide_count }
 
@@ -51,19 +52,20 @@ pub fn Sweep.run(self, entries: [Entry]) -> List<Outcome> {
   material = @material_for(entries)
   var Agenda { outcomes, lone_jobs, large } = @take_narrow(entries, material, bounds)
 
-  jobs = @merged(lone_jobs, bounds)
-  by_job = parallel.map(jobs, job => {
-    var matches = job.run(@algorithm, material, @targets, room) catch Flooded(_) {
-      return job.members.map(member => left_out(member.position))
+  var jobs = @merged(lone_jobs, bounds)
+  for code, wide in material.wides {
+    outcomes.append(@take_lookups(edit jobs, Piece { code }, wide, material, room))
+  }
+
+  // The largest jobs go first, since each of those is shared among the cores.
+  jobs.sort_by_int(job => -job.cost)
+  large_count = jobs.partition_point(job => job.cost > 1 << 24)
+  for alike in [jobs[..large_count], jobs[large_count..]] {
+    for found in take parallel.map(alike, job => @take_job(job, material, room)) {
+      outcomes.append(found)
     }
+  }
 
-    matches.sort_by_int(((at, _)) => at)
-    matches.chunks_by(((at, _)) => at).map(run => {
-      Outcome { at: run[0].0, is_swept: true, matches: run.map(((_, pair)) => pair) }
-    })
-  })
-
-  for found in take by_job { outcomes.append(found) }
   for (at, quarters) in large {
     matches = quarters.run(@algorithm, material, entries[at], @targets, room) catch Flooded(_) {
       outcomes.push(left_out(at))
@@ -78,6 +80,51 @@ pub fn Sweep.run(self, entries: [Entry]) -> List<Outcome> {
 }
 
 fn left_out(at: Size) -> Outcome { Outcome { at, is_swept: false, matches: [] } }
+
+fn Sweep.take_job(self, job: Job, material: Material, room: Room) -> List<Outcome> {
+  outcomes_of(job.run(@algorithm, material, @targets, room)) catch Flooded(_) {
+    job.members.map(member => left_out(member.position))
+  }
+}
+
+// Takes the jobs that are cheaper as lookups among a wide slot's choices, if that saves enough.
+fn Sweep.take_lookups(
+  self,
+  edit jobs: List<Job>,
+  slot: Piece,
+  wide: Wide,
+  material: Material,
+  room: Room,
+) -> List<Outcome> {
+  var is_chosen = List.filled(jobs.size, false), saving = 0, state_count = 0
+  for at, job in jobs {
+    cost = strategy.lookup_cost(job.split, wide)
+    if cost < job.cost and job.slot(@catalog) == slot and state_count < @capacity {
+      is_chosen[at] = true
+      saving += job.cost - cost
+      state_count += job.split.heads + job.split.tails
+    }
+  }
+
+  if saving < strategy.lookup_tables_cost(wide) or wide.picks.size > room { return [] }
+
+  var chosen = List<Job>()
+  for at, job in take jobs.take() {
+    if is_chosen[at] { chosen.push(job) } else { jobs.push(job) }
+  }
+
+  outcomes_of(lookup.run(chosen, wide, @algorithm, material, @targets, room)) catch Flooded(_) {
+    jobs.append(chosen)
+    []
+  }
+}
+
+fn outcomes_of(take matches: List<(Size, Int)>) -> List<Outcome> {
+  matches.sort_by_int(((at, _)) => at)
+  matches.chunks_by(((at, _)) => at).map(run => {
+    Outcome { at: run[0].0, is_swept: true, matches: run.map(((_, pair)) => pair) }
+  })
+}
 
 fn Sweep.material_for(self, entries: [Entry]) -> Material {
   var pieces = Set<Piece>()
@@ -95,6 +142,7 @@ fn Sweep.material_for(self, entries: [Entry]) -> Material {
 // How a pattern is best taken by itself, and how it would be split to share a job.
 type LoneJob {
   member: Member,
+  split: Split,
   direction: Direction,
   cost: Int,
   shared_at: Size,
@@ -128,7 +176,14 @@ fn Sweep.take_narrow(self, entries: [Entry], material: Material, bounds: Bounds)
           shared_at = strategy.slot_to_share(@catalog, pieces)
           shared_split = strategy.split_at(@catalog, pieces, shared_at, @targets.size)
           member = Member { entry, position: at, slot_at }
-          agenda.lone_jobs.push(LoneJob { member, direction, cost, shared_at, shared_split })
+          agenda.lone_jobs.push(LoneJob {
+            member,
+            split: strategy.split_at(@catalog, pieces, slot_at, @targets.size),
+            direction,
+            cost,
+            shared_at,
+            shared_split,
+          })
         }
         some(Choice { method: :by_class(quarters), .. }) => agenda.large.push((at, quarters))
         else => agenda.outcomes.push(left_out(at))
@@ -176,7 +231,7 @@ fn Sweep.hash_every_name(
   pairs
 }
 
-// Gives the patterns that end alike one job, where that's cheaper. The costliest jobs come first.
+// Gives the patterns that end alike one job, where that's cheaper.
 fn Sweep.merged(self, lone_jobs: [LoneJob], bounds: Bounds) -> List<Job> {
   var endings = Strings.new(), interner = Interner<4>.new()
   for lone in lone_jobs {
@@ -196,27 +251,28 @@ fn Sweep.merged(self, lone_jobs: [LoneJob], bounds: Bounds) -> List<Job> {
         count += 1
       }
 
-      add_jobs(
-        edit jobs,
-        rest[..count].map(at => lone_jobs[at]),
-        strategy.through_slot(0, split, bounds),
-      )
+      add_jobs(edit jobs, rest[..count].map(at => lone_jobs[at]), split, bounds)
       rest = rest[count..]
     }
   }
 
-  jobs.sort_by_int(job => -job.cost)
   jobs
 }
 
-fn add_jobs(edit jobs: List<Job>, alike: [LoneJob], shared: Choice?) {
+fn add_jobs(edit jobs: List<Job>, alike: [LoneJob], split: Split, bounds: Bounds) {
+  shared = strategy.through_slot(0, split, bounds)
   if shared is some(Choice { method: :through_slot(_, direction), cost })
       and cost < alike.sum(lone => lone.cost) {
     members = alike.map(lone => Member { ..lone.member, slot_at: lone.shared_at })
-    jobs.push(Job { members, direction, cost })
+    jobs.push(Job { members, split, direction, cost })
   } else {
     for lone in alike {
-      jobs.push(Job { members: [lone.member], direction: lone.direction, cost: lone.cost })
+      jobs.push(Job {
+        members: [lone.member],
+        split: lone.split,
+        direction: lone.direction,
+        cost: lone.cost,
+      })
     }
   }
 }

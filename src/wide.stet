@@ -14,7 +14,11 @@ pub const max_row_size = 16 * block_size
 // Some choices that are all the same size.
 pub data Row { first: Size, count: Size, text_size: Size, first_column: Size }
 
+// All the choices of one size.
+pub data SameSize { first: Size, count: Size, text_size: Size }
+
 pub type Wide {
+  pub readonly sizes: List<SameSize>,
   pub readonly rows: List<Row>,
   pub readonly picks: List<u32>,   // The choices, in the rows' order.
   pub readonly places: List<u32>,  // Where each choice is in that order.
@@ -24,13 +28,22 @@ pub type Wide {
 }
 
 pub fn Wide.new(catalog: Catalog, piece: Piece) -> Wide {
-  sizes = List.filled_by(catalog.choice_count(piece), pick => catalog.choice(piece, pick).size)
-  by_size = Buckets.of((sizes.max() else 0) + 1, sizes.size, pick => sizes[pick], pick => u32(pick))
+  text_sizes = List.filled_by(catalog.choice_count(piece), pick => catalog.choice(piece, pick).size)
+  by_size = Buckets.of(
+    (text_sizes.max() else 0) + 1,
+    text_sizes.size,
+    pick => text_sizes[pick],
+    pick => u32(pick),
+  )
 
-  var rows = List<Row>(), column_count = 0
+  var sizes = List<SameSize>(), rows = List<Row>(), column_count = 0
   for text_size in 0..by_size.starts.size - 1 {
-    end = by_size.starts[text_size + 1]
-    for first in by_size.starts[text_size]..end by max_row_size {
+    (start, end) = (by_size.starts[text_size], by_size.starts[text_size + 1])
+    if start < end {
+      sizes.push(SameSize { first: start, count: end - start, text_size })
+    }
+
+    for first in start..end by max_row_size {
       count = min(max_row_size, end - first)
       rows.push(Row { first, count, text_size, first_column: column_count })
       column_count += count.ceil_div(block_size) * text_size
@@ -48,9 +61,10 @@ pub fn Wide.new(catalog: Catalog, piece: Piece) -> Wide {
     }
   }
 
-  var places = List.filled(sizes.size, u32(0))
+  var places = List.filled(text_sizes.size, u32(0))
   for place, pick in by_size.items { places[pick] = u32(place) }
   Wide {
+    sizes,
     rows,
     picks: by_size.items,
     places,

@@ -1,0 +1,62 @@
+// Takes the jobs that have few heads and few tails around a wide slot, as a single hash gives.
+//
+// Each of those would hash all the slot's choices. Here they're hashed once for each class of heads
+// and put in a table, which then says which choice leads from a given head to a given tail. That's
+// one lookup for each size that a choice can have (see wide.stet).
+import parallel
+import ./buckets { Buckets }
+import ./core_table { CoreTable }
+import ./filter { Passed, Room }
+import ./hash { Algorithm }
+import ./hasher { Hasher, block_size }
+import ./meeting { Flooded, Job, Meeting, flood_level }
+import ./wide { Material, Wide }
+
+// Returns each match's position in the sweep, and its number. The jobs all have the one wide slot.
+pub fn run(
+  jobs: [Job],
+  wide: Wide,
+  algorithm: Algorithm,
+  material: Material,
+  targets: [u32],
+  room: Room,
+) -> List<(Size, Int)> {
+  halves = parallel.map(jobs, job => job.halves(algorithm, material, targets))
+  var heads = List<Head>(), pair_count = 0.0
+  for job, own in halves {
+    for at, state in own.heads.values() { heads.push(Head { state, job: u32(job), at: u32(at) }) }
+    pair_count += F64(own.heads.size) * F64(wide.picks.size) * F64(own.tails.size)
+  }
+
+  by_class =
+    Buckets.of(wide.class_count, heads.size, at => wide.class_of(heads[at].state), at => heads[at])
+  hasher = Hasher.new(algorithm, :forward)
+  sizes = wide.sizes.map(size => (size, hasher.factor_for(size.text_size)))
+  level = flood_level(pair_count, 0)
+  found = parallel.filled_by(wide.class_count, class => {
+    var matches = List<(Size, Int)>(), passed = Passed.new()
+    if by_class.get(class).is_empty() { return matches }
+
+    var states = List.filled(wide.picks.size + block_size, u32(0))
+    wide.fill_all(hasher, u32(class), edit states)
+    table = CoreTable.new(states[..wide.picks.size], room)
+    for head in by_class.get(class) {
+      tails = halves[head.job].tails
+      for (size, factor) in sizes {
+        offset = (u32(class) -% head.state) *% factor
+        table.each_match(tails.padded, tails.size, offset, edit passed, (tail, place) => {
+          if not size.first <= place < size.first + size.count { return }
+          if matches.size > level { fail Flooded {} }
+          meeting = Meeting { head: head.at, pick: wide.picks[place], tail }
+          matches.push(jobs[head.job].match_of(material.catalog, halves[head.job], meeting))
+        })
+      }
+    }
+
+    matches
+  })
+
+  found.flatten()
+}
+
+type Head { state: u32, job: u32, at: u32 }
