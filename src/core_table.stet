@@ -2,7 +2,7 @@
 //
 // Nearly all lookups miss, and a filter turns those away. The few that pass are tested against
 // their bucket's own bits, and then follow its chain.
-import ./filter { Filter, Passed, Room, has_two_bits, two_bits }
+import ./filter { Filter, Passed, Room, has_three_bits, three_bits }
 
 const end_of_chain: u32 = 0xffff_ffff
 
@@ -20,7 +20,7 @@ pub simd fn CoreTable.new(states: [u32], room: Room) -> CoreTable {
   for position, state in states {
     edit bucket = buckets[bucket_of(state, u32(buckets.size))]
     entries[position] = Entry { state, next: bucket.first }
-    bucket = Bucket { first: u32(position), bits: bucket.bits | two_bits(state >> 22) }
+    bucket = Bucket { first: u32(position), bits: bucket.bits | three_bits(rest_of(state)) }
   }
 
   CoreTable { entries, buckets, filter: Filter.new(states, room) }
@@ -47,7 +47,7 @@ pub inline fn CoreTable.each_match<E>(
     for at in 0..indexes.size {
       state = stretch[indexes[at]] +% offset
       indexes[kept] = indexes[at]
-      kept += Int(has_two_bits(@buckets[bucket_of(state, bucket_count)].bits, state >> 22))
+      kept += Int(has_three_bits(@buckets[bucket_of(state, bucket_count)].bits, rest_of(state)))
     }
 
     for index in indexes[..kept] {
@@ -60,6 +60,9 @@ pub inline fn CoreTable.each_match<E>(
     }
   })
 }
+
+// A bucket's bits mustn't be the same ones that the filter has already tested.
+inline fn rest_of(state: u32) -> u32 { state.rotate_right(17) }
 
 inline fn bucket_of(state: u32, bucket_count: u32) -> u32 {
   u32((u64(state *% 0x9e37_79b1) * u64(bucket_count)) >> 32)

@@ -1,6 +1,6 @@
 // Turns away nearly all the states that aren't in some list, in vector lanes and with no branch.
 //
-// Each state in the list sets two bits in one word. The words are kept few enough for the fastest
+// Each state in the list sets three bits in one word. The words are kept few enough for the fastest
 // cache where they can be.
 import cpu/simd
 import ./hasher { block_size }
@@ -26,13 +26,13 @@ pub simd fn Filter.new(states: [u32], room: Room) -> Filter {
   for first in 0..whole by block_size {
     block = states[first..first + block_size]
     for k in 0..block_size {
-      (places[k], bits[k]) = ((block[k] >> 10) & mask, two_bits(block[k]))
+      (places[k], bits[k]) = ((block[k] >> 10) & mask, three_bits(block[k]))
     }
 
     for k in 0..block_size { words[places[k]] |= bits[k] }
   }
 
-  for state in states[whole..] { words[(state >> 10) & mask] |= two_bits(state) }
+  for state in states[whole..] { words[(state >> 10) & mask] |= three_bits(state) }
   Filter { words }
 }
 
@@ -94,7 +94,7 @@ simd fn Filter.sift(
 
       for k in 0..16 { words[k] = filter[(states[k] >> 10) & mask] }
       for k in 0..16 {
-        bits |= if has_two_bits(words[k], states[k]) { u16(1) << k } else { 0 }
+        bits |= if has_three_bits(words[k], states[k]) { u16(1) << k } else { 0 }
       }
 
       lanes |= u64(bits) << (quarter * 16)
@@ -119,9 +119,12 @@ simd fn Filter.sift(
   count
 }
 
-// These are the bits that the key's lowest 5, and its next 5, would rotate to the top.
-pub inline fn two_bits(key: u32) -> u32 { (top_bit >> (key & 31)) | (top_bit >> ((key >> 5) & 31)) }
+// These are the bits that three parts of the key would rotate to the top. The word is chosen by
+// another part.
+pub inline fn three_bits(key: u32) -> u32 {
+  (top_bit >> (key & 31)) | (top_bit >> ((key >> 5) & 31)) | (top_bit >> ((key >> 23) & 31))
+}
 
-pub inline fn has_two_bits(word: u32, key: u32) -> Bool {
-  word.rotate_left(key) & word.rotate_left(key >> 5) >= top_bit
+pub inline fn has_three_bits(word: u32, key: u32) -> Bool {
+  word.rotate_left(key) & word.rotate_left(key >> 5) & word.rotate_left(key >> 23) >= top_bit
 }

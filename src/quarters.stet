@@ -11,7 +11,7 @@ import ./catalog { Entry, Piece }
 import ./core_table { CoreTable }
 import ./filter { Passed, Room }
 import ./hash { Algorithm }
-import ./hasher { Direction, Hasher, block_size }
+import ./hasher { Direction, Hasher }
 import ./meeting { Flooded, flood_level }
 import ./plan { Side }
 import ./states { States, name_number }
@@ -32,6 +32,9 @@ pub data Quarters {
 
 const task_count = 64
 const probe_batch_size = 1 << 10
+
+// The most states that are computed at once. It's more than a block, so it pads a batch too.
+const max_lanes = 96
 
 // Returns the numbers of the pattern's matches.
 pub fn Quarters.run(
@@ -69,27 +72,28 @@ pub fn Quarters.run(
 
         table = CoreTable.new(block.keys[..block.size], room)
         probes.start_class(probed, material, u32(class))
-        var positions = List<u32>(), partners = List<Numbers>()
+        var positions = List<u32>(), partners = List<Place>()
         while probes.refill(probed) {
           table.each_match(probes.keys, probes.size, 0, edit passed, (index, position) => {
             if matches.size + positions.size > level { fail Flooded {} }
             positions.push(u32(position))
-            partners.push(probes.numbers_at(probed, index, probes.inner_at(index)))
+            partners.push(probes.place_of(probed, index, probes.inner_at(index)))
           })
         }
 
         for at, inner in block.inners_at(positions) {
-          own = block.numbers_at(stored, positions[at], inner)
+          own = block.place_of(stored, positions[at], inner)
           (prefix, suffix) = if @stored is :prefixes {
             (own, partners[at])
           } else {
             (partners[at], own)
           }
 
-          head = name_number(material.catalog, first, prefix.outer) * prefixes.factors.size
+          head = name_number(material.catalog, first, prefixes.numbers[prefix.outer])
+              * prefixes.factors.size
             + prefix.inner
           tail = name_number(material.catalog, third, suffix.inner) * suffixes.numbers.size
-            + suffix.outer
+            + suffixes.numbers[suffix.outer]
           matches.push(head * suffixes.size() + tail)
         }
       }
@@ -147,7 +151,7 @@ fn Half.new(
 
   Half {
     class_bits,
-    states: by_class.items.map(at => states.padded[at]) + [u32(0); block_size],
+    states: by_class.items.map(at => states.padded[at]) + [u32(0); max_lanes],
     numbers: by_class.items,
     class_runs: List.filled_by(1 << class_bits, class => {
       Span { start: u32(by_class.starts[class]), size: u32(by_class.get(class).size) }
@@ -181,7 +185,7 @@ type Batch {
 type Cursor { inner: Size = 0, taken: Size = 0 }
 
 fn Batch.new(limit: Size) -> Batch {
-  Batch { keys: List.filled(limit + block_size, u32(0)), origins: States.new() }
+  Batch { keys: List.filled(limit + max_lanes, u32(0)), origins: States.new() }
 }
 
 fn Batch.start_class(edit self, half: Half, material: Material, class: u32) {
@@ -200,7 +204,7 @@ simd fn Batch.refill(edit self, half: Half) -> Bool {
     } else if run_size < 42 {
       @add_runs<48>(half)
     } else {
-      @add_runs<block_size>(half)
+      @add_runs<max_lanes>(half)
     }
   }
 
@@ -218,7 +222,7 @@ inline fn Batch.add_runs<n>(edit self, half: Half) {
   var size: Size = 0, inner = @start.inner
   while inner < run_ends.size {
     run = class_runs[origins[inner] & u32(class_runs.size - 1)]
-    if size + run.size + block_size > keys.size { break }
+    if size + run.size + max_lanes > keys.size { break }
 
     (factor, offset) = (factors[inner], class -% origins[inner] *% factors[inner])
     write_keys<n>(states[run.start..], factor, offset, class_bits, edit keys[size..])
@@ -246,7 +250,7 @@ inline fn Batch.add_part_of_run(edit self, half: Half) {
   Cursor { inner, taken } = @start
   (origin, factor) = (@origins.padded[inner], half.factors[inner])
   run = half.run_from(origin)
-  @size = min(run.size - taken, @keys.size - block_size)
+  @size = min(run.size - taken, @keys.size - max_lanes)
   write_all_keys(
     half.states[run.start + taken..],
     @size,
@@ -292,7 +296,8 @@ inline fn write_keys<n>(
   for k in 0..n { keys[k] = row[k] ^ (row[k] >> class_bits) }
 }
 
-type Numbers { outer: Int, inner: Int }
+// An outer state's place in order of class, and an inner text's number.
+type Place { outer: Int, inner: Int }
 
 // Which inner text a key came from.
 inline fn Batch.inner_at(self, index: Int) -> Size {
@@ -322,10 +327,7 @@ inline fn Batch.each_halving(self, visit: fn(Size)) {
   }
 }
 
-inline fn Batch.numbers_at(self, half: Half, index: Int, inner: Size) -> Numbers {
+inline fn Batch.place_of(self, half: Half, index: Int, inner: Size) -> Place {
   run_start: Int = if inner == @start.inner { -@start.taken } else { @run_ends[inner - 1] }
-  Numbers {
-    outer: half.numbers[half.run_from(@origins.padded[inner]).start + index - run_start],
-    inner,
-  }
+  Place { outer: half.run_from(@origins.padded[inner]).start + index - run_start, inner }
 }

@@ -17,8 +17,8 @@ const cost_of_run = 10
 const max_narrow_size = 1 << 14
 const min_cost_for_classes = 1 << 22
 
-// The most states that a class's table should have, to stay in the fastest cache.
-const class_size = 1 << 14
+// The most states that a class should store. More would crowd the cache, and fewer make short runs.
+const class_size = 1 << 15
 
 pub data Bounds {
   target_count: Size,
