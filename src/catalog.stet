@@ -187,7 +187,12 @@ pub inline fn Catalog.ends_slot(self, piece: Piece) -> Bool {
 
 // Puts the narrowest first. Patterns of one size stay in their order.
 pub fn Catalog.rank(edit self) {
+  tested claim @entries.size == old @entries.size
   tested claim every i in 1..@entries.size { @entries[i - 1].size <= @entries[i].size }
+  tested claim every i in 1..@entries.size {
+    @entries[i - 1].size < Int.max_value()
+      or @size_of(@entries[i - 1]).compare(@size_of(@entries[i])) <= 0
+  }
 
   @entries = order.by_number(@entries.size, at => @entries[at].size).map(at => @entries[at])
 

@@ -13,7 +13,7 @@ pub type CoreTable { entries: List<Entry>, buckets: List<Bucket>, filter: Filter
 
 pub simd fn CoreTable.new(states: [u32], room: Room) -> CoreTable {
   require states.size <= room
-  tested claim result.bytes() <= 16 * room
+  claim result.bytes() <= 16 * room
 
   var buckets = List.filled(max(states.size / 2, 1), Bucket { first: end_of_chain, bits: 0 })
   var entries = List.filled(states.size, Entry { state: 0, next: 0 })

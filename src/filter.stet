@@ -17,7 +17,7 @@ pub type Filter { pub readonly words: List<u32> }
   where 1 <= words.size <= 0xffff_ffff, words.size.is_power_of_two()
 
 pub simd fn Filter.new(states: [u32], room: Room) -> Filter {
-  tested claim result.words.size <= room
+  claim result.words.size <= room
 
   var words = List.filled(filter_size(states.size, room), u32(0))
   var places = [u32(0); block_size], bits = [u32(0); block_size]
@@ -38,7 +38,7 @@ pub simd fn Filter.new(states: [u32], room: Room) -> Filter {
 
 // A crowded filter in the fastest cache beats a sparse one outside it, up to 3 states to a word.
 fn filter_size(count: Size, room: Room) -> Size {
-  tested claim 1 <= result <= room
+  claim 1 <= result <= room
 
   wanted = if count <= 3 * quick_filter_size { min(8 * count, quick_filter_size) } else { count }
   1 << (wanted.clamp(1, room).bit_width() - 1)

@@ -1,4 +1,7 @@
 // Finds the names in one pattern that have a target hash, by meeting in the middle.
+//
+// It goes in a fixed order and pays as it goes, so it can take any pattern on any budget. It's used
+// for those that a sweep leaves out.
 import parallel
 import ./budget { Budget, steps_per_entry, steps_per_match }
 import ./half { Half }

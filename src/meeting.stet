@@ -69,14 +69,18 @@ pub fn Job.match_of(self, catalog: Catalog, halves: Halves, meeting: Meeting) ->
   (member.position, (head * count + meeting.pick) * halves.tails.size + meeting.tail)
 }
 
+// A task is a share of a large job's starts, which one core takes.
+const cost_of_task = 1 << 18
+
+pub fn Job.is_large(self) -> Bool { @cost >= 16 * cost_of_task }
+
 pub fn Job.run(
   self,
+  halves: Halves,
   algorithm: Algorithm,
   material: Material,
-  targets: [u32],
   room: Room,
 ) -> List<(Size, Int)> {
-  halves = @halves(algorithm, material, targets)
   is_forward = @direction is :forward
   starts = if is_forward { halves.heads } else { halves.tails }
   stored = if is_forward { halves.tails } else { halves.heads }
@@ -91,8 +95,9 @@ pub fn Job.run(
     starts: starts.values(),
   }
 
+  task_count = if @is_large() { (@cost / cost_of_task).clamp(1, min(starts.size, 64)) } else { 1 }
   hits = if is_worth_a_table(stored.size, probe_count) {
-    probing.look_up(CoreTable.new(stored.values(), room), @cost, level)
+    probing.look_up(CoreTable.new(stored.values(), room), task_count, level)
   } else {
     probing.sift(stored, room, level)
   }
@@ -111,12 +116,8 @@ pub fn is_worth_a_table(stored_count: Int, probe_count: Int) -> Bool {
 type Probing { hasher: Hasher, material: read Material, slot: Piece, starts: [u32] }
 type Hit { start: u32, pick: u32, position: u32 }
 
-// A task is a share of the starts that one core takes.
-const cost_of_task = 1 << 19
-
-fn Probing.look_up(self, table: CoreTable, cost: Int, flood_level: Int) -> List<Hit> {
+fn Probing.look_up(self, table: CoreTable, task_count: Int, flood_level: Int) -> List<Hit> {
   order = @order()
-  task_count = (cost / cost_of_task).clamp(1, min(order.size, 64))
   most_hits = flood_level * min(task_count, 4) / task_count
   by_task = parallel.filled_by(task_count, task => {
     var hits = List<Hit>(), passed = Passed.new()

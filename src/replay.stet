@@ -8,9 +8,6 @@ import ./pattern { Pattern }
 import ./plan { Plan }
 import ./state_table { Capacity }
 
-// A match's turn can be up to twice the number of pairs, and has to fit in an Int.
-pub const max_pairs = 1 << 61
-
 // Takes the pattern's matches, numbered as a sweep does. It calls `found` with each one's target
 // and picks until that returns false, and returns how many pairs were tried.
 pub fn charge(

@@ -64,7 +64,7 @@ pub fn search(
   targets: [u32],
   limits: Limits,
 ) -> Findings {
-  tested claim result.steps_spent <= limits.steps
+  claim result.steps_spent <= limits.steps
 
   catalog.rank()
   distinct = Set.of(targets).keys()

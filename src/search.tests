@@ -1,4 +1,5 @@
 import ./model { Pieces, catalog_of, every_name, parsed, pattern_of }
+import ./pattern { Notation }
 
 const roomy = Limits { steps: 1_000_000_000, table_entries: 8, candidates: 1000 }
 
@@ -142,4 +143,30 @@ test "it finds and charges what the plain version does" (
     limits = Limits { steps: allowed, table_entries: 1 + Int(entries), candidates }
     expect_same_as_plain(:djb2, patterns, middle_hashes(patterns), limits)
   }
+}
+
+// With a small table, these are taken a class at a time. The smaller budget cuts one short.
+test "broad patterns are found and charged as in the plain version" {
+  set_time_limit(120s)
+
+  algorithm = each(Algorithm.fnv1a, Algorithm.djb2)
+  texts: List<Text> = [`{0..49}_{1..77}{az|bY}{000..299}`, `{00..99}{1..90}/{1..70}{0..49}.é`]
+  targets = ["49_77bY299", "0_1az000", "9990/7049.é", "001/10.é"].map(name => algorithm.hash(name))
+  limits = Limits {
+    steps: each(300_000, 10_000_000),
+    table_entries: 400,
+    candidates: 2,
+    core_count: 2,
+  }
+
+  expect_same_as_plain(algorithm, texts.map(text => parsed(text)), targets, limits)
+}
+
+test "many patterns around one wide slot are found and charged as in the plain version" {
+  set_time_limit(120s)
+
+  var notation = Notation.new()
+  patterns = List.filled_by(900, n => notation.parse(`{a|b|c}/{1..3001}_` + "{n}"))
+  targets = ["a/1_0", "c/3001_899"].map(name => Algorithm.fnv1.hash(name))
+  expect_same_as_plain(:fnv1, patterns, targets, Limits { ..roomy, table_entries: 1 << 20 })
 }

@@ -11,9 +11,8 @@ import ./hash { Algorithm }
 import ./hasher { Direction, Hasher }
 import ./interner { Interner }
 import ./lookup
-import ./meeting { Flooded, Job, Member, Split }
+import ./meeting { Flooded, Halves, Job, Member, Split }
 import ./quarters { Quarters }
-import ./replay { max_pairs }
 import ./state_table { Capacity }
 import ./states { States, name_number }
 import ./strategy { Bounds, Choice }
@@ -33,7 +32,7 @@ pub data Sweep {
 pub data Outcome { at: Size, is_swept: Bool, matches: List<Int> }
 
 // Matches are kept until they're charged for, so a pattern that would have more by chance is left
-// to the join, which needs no room for them.
+// to the join, which needs no room for them. This also keeps a match's number well within an Int.
 const max_accidents = 1 << 22
 
 const chunk_size = 256
@@ -57,15 +56,7 @@ pub fn Sweep.run(self, entries: [Entry]) -> List<Outcome> {
     outcomes.append(@take_lookups(edit jobs, Piece { code }, wide, material, room))
   }
 
-  // The largest jobs go first, since each of those is shared among the cores.
-  jobs.sort_by_int(job => -job.cost)
-  large_count = jobs.partition_point(job => job.cost > 1 << 24)
-  for alike in [jobs[..large_count], jobs[large_count..]] {
-    for found in take parallel.map(alike, job => @take_job(job, material, room)) {
-      outcomes.append(found)
-    }
-  }
-
+  outcomes.append(@take_jobs(jobs, material, room))
   for (at, quarters) in large {
     matches = quarters.run(@algorithm, material, entries[at], @targets, room) catch Flooded(_) {
       outcomes.push(left_out(at))
@@ -81,8 +72,27 @@ pub fn Sweep.run(self, entries: [Entry]) -> List<Outcome> {
 
 fn left_out(at: Size) -> Outcome { Outcome { at, is_swept: false, matches: [] } }
 
-fn Sweep.take_job(self, job: Job, material: Material, room: Room) -> List<Outcome> {
-  outcomes_of(job.run(@algorithm, material, @targets, room)) catch Flooded(_) {
+// A core takes a small job by itself, and all the cores share a large one. So there's never more
+// than one table for each core.
+fn Sweep.take_jobs(self, take jobs: List<Job>, material: Material, room: Room) -> List<Outcome> {
+  jobs.sort_by_int(job => job.cost)
+  small_count = jobs.partition_point(job => not job.is_large())
+  by_job = parallel.map(jobs[..small_count], job => {
+    @take_job(job, job.halves(@algorithm, material, @targets), material, room)
+  })
+
+  var outcomes = List<Outcome>()
+  for found in take by_job { outcomes.append(found) }
+  for large in jobs[small_count..].chunks(16) {
+    halves = parallel.map(large, job => job.halves(@algorithm, material, @targets))
+    for at, job in large { outcomes.append(@take_job(job, halves[at], material, room)) }
+  }
+
+  outcomes
+}
+
+fn Sweep.take_job(self, job: Job, halves: Halves, material: Material, room: Room) -> List<Outcome> {
+  outcomes_of(job.run(halves, @algorithm, material, room)) catch Flooded(_) {
     job.members.map(member => left_out(member.position))
   }
 }
@@ -205,7 +215,7 @@ fn Sweep.take_narrow(self, entries: [Entry], material: Material, bounds: Bounds)
 
 fn Sweep.choice_for(self, entry: Entry, bounds: Bounds) -> Choice? {
   pairs = entry.size.saturating_mul(@targets.size)
-  if pairs > max_pairs or pairs >> 32 > max_accidents { return none }
+  if pairs >> 32 > max_accidents { return none }
 
   choice = try strategy.cheapest(@catalog, entry, bounds)
   if choice.cost <= @steps { choice } else { none }

@@ -37,10 +37,11 @@ def made_up_game(rng, count):
     return sorted(names)
 
 
-def run(*arguments):
+def run(*arguments, **options):
     start = time.monotonic()
-    done = subprocess.run([os.environ["PROGRAM"], *arguments], capture_output=True, text=True)
-    print(f"{arguments[0]} took {time.monotonic() - start:.1f} s")
+    command = [os.environ["PROGRAM"], *arguments]
+    done = subprocess.run(command, capture_output=True, text=True, **options)
+    print(f"{arguments[0]} took {time.monotonic() - start:.2f} s")
     assert done.stderr == "", done.stderr
     assert done.returncode == int(": 0 candidates" in done.stdout), done.returncode
     return done.stdout
@@ -82,8 +83,14 @@ with open("report.log", "w") as file:
     file.writelines(f"error: no asset 0x{fnv1a(name)}\n" for name in hidden)
 
 lists = dict(re.findall(r"^(@\w+) = (.*)", run("patterns", "-n", "known.txt"), re.M))
-*sections, summary = run("find", "-n", "known.txt", "-r", "report.log", *sys.argv[3:]).split("\n\n")
+find = ["find", "-n", "known.txt", "-r", "report.log", *sys.argv[3:]]
+printed = run(*find)
+*sections, summary = printed.split("\n\n")
 print(summary)
+
+# The cores share out the file and the table, but how many there are doesn't show.
+for count in "1", "3":
+    assert run(*find, env={**os.environ, "STET_CORES": count}) == printed, count
 
 best = {}
 for section in sections:
