@@ -1,5 +1,4 @@
 // Numbers texts in the order that they're first seen.
-import hint
 import ./strings { Padded, Strings }
 
 // A text that's shorter than n words of 8 bytes is its own key, padded with zeros and with its size
@@ -26,7 +25,6 @@ pub fn Interner.count<n>(self) -> Size { @keys.size }
 pub inline fn Interner.key_of<n>(edit self, text: Padded) -> [u64; n] {
   var key = [u64(0); n]
   if text.size >= 8 * n {
-    hint.cold_path()
     key[n - 1] = long_flag | u64(@long_number(text.text()))
     return key
   }
@@ -40,8 +38,6 @@ pub inline fn Interner.key_of<n>(edit self, text: Padded) -> [u64; n] {
 }
 
 fn Interner.long_number<n>(edit self, text: [u8]) -> u32 {
-  hint.no_inline()
-
   @long_numbers.get_or_insert(text, u32(@long_numbers.size))
 }
 
@@ -97,8 +93,6 @@ inline fn Interner.find<n>(edit self, key: [u64; n], hash: u64) -> u32 {
 }
 
 fn Interner.add<n>(edit self, key: [u64; n], at: Int) -> u32 {
-  hint.no_inline()
-
   @keys.push(key)
   @slots[at] = u32(@keys.size)
   if 3 * @keys.size > @slots.size { @grow() }

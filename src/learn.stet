@@ -30,7 +30,8 @@ pub fn catalog_from(take summaries: List<Summary>, depth: Depth, extra_words: [T
   _ = take summaries  // Their rows are the largest thing in memory.
 
   var catalog = Catalog.new(notation, take words.texts)
-  add_patterns(grouped, edit catalog)
+  (pieces, learned) = write_patterns(grouped, edit catalog)
+  catalog.replace_patterns(pieces, in_order(learned))
   catalog
 }
 
@@ -73,9 +74,8 @@ pub fn add_known_matches(edit catalog: Catalog, names: [Text]) {
   }
 }
 
-// The series' patterns come first, then the folders' and then the layouts'. A group that has just
-// one group within it would repeat that one's patterns, so it only adds those that open more.
-fn add_patterns(groups: Groups, edit catalog: Catalog) {
+// Returns all the patterns' pieces, and the entries from each shelf and then from each layout.
+fn write_patterns(take groups: Groups, edit catalog: Catalog) -> (List<Piece>, List<Learned>) {
   templates = Templates.of(groups, edit catalog)
   folder_count = groups.folder_forms.count()
 
@@ -116,6 +116,11 @@ fn add_patterns(groups: Groups, edit catalog: Catalog) {
     take writer.learned
   })
 
+  (pieces, learned)
+}
+
+// The series' patterns come first, then the folders' and then the layouts'.
+fn in_order(take learned: List<Learned>) -> List<Entry> {
   var series = List<(u32, u32)>(), first_seen = List<Int>()
   for number, part in learned {
     first_seen.extend(part.first_seen)
@@ -125,8 +130,8 @@ fn add_patterns(groups: Groups, edit catalog: Catalog) {
   var entries = order
     .by_number(series.size, at => first_seen[at])
     .map(at => learned[series[at].0].series[series[at].1])
-  for part in learned { entries.extend(part.broader) }
-  catalog.replace_patterns(pieces, entries)
+  for part in take learned { entries.extend(part.broader) }
+  entries
 }
 
 fn most_pieces(template: Template, group: Group) -> Int {
@@ -136,7 +141,8 @@ fn most_pieces(template: Template, group: Group) -> Int {
 
 type Learned { series: List<Entry> = [], first_seen: List<Int> = [], broader: List<Entry> = [] }
 
-// Writes patterns in a part of the catalog's pieces, which starts at `first`.
+// Writes patterns in a part of the catalog's pieces, which starts at `first`. A group that has just
+// one group within it would repeat that one's patterns, so it only adds those that open more.
 type Writer { catalog: read Catalog, first: Int, used: Size = 0, learned: Learned = Learned {} }
 
 fn Writer.add_folder(

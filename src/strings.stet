@@ -1,5 +1,4 @@
 // Many short texts, kept in one block of memory and known by their numbers.
-import hint
 
 // This many bytes can be read past the end of a padded text, so it's handled a block at a time.
 pub const padding = 64
@@ -20,7 +19,6 @@ pub inline fn copy_padded(text: Padded, edit to: [u8]) {
   if text.size <= padding {
     to[..padding].copy_from(text.bytes[..padding])
   } else {
-    hint.cold_path()
     to[..text.size].copy_from(text.text())
   }
 }
@@ -88,10 +86,7 @@ pub inline fn Strings.end_text(edit self) -> ignorable u32 {
 }
 
 inline fn Strings.make_room(edit self, size: Size) {
-  if @used + size + padding > @bytes.size {
-    hint.cold_path()
-    @bytes.grow_by(size + 1024, 0)
-  }
+  if @used + size + padding > @bytes.size { @bytes.grow_by(size + 1024, 0) }
 }
 
 pub fn Strings.clear(edit self) {

@@ -2,7 +2,6 @@
 //
 // A form is a name with markers in place of some of its tokens. The names that differ only in
 // their files' words, numbers and languages have one form, and a row each for what's left.
-import hint
 import masks
 import cpu/simd512
 import ./hash { Algorithm }
@@ -92,7 +91,6 @@ simd fn Tally.fill_batch(
     start += line.size
     @line_count += 1
     if not line.is_plain {
-      hint.cold_path()
       match input.line_kind(name.text()) {
         :name => {}
         :blank => continue

@@ -1,5 +1,4 @@
 // Splits an asset's name into the parts that vary from one name to the next.
-import hint
 import masks
 import ./strings { Padded }
 
@@ -164,7 +163,6 @@ inline fn run_end(text: Padded, start: Size, belongs: fn(u8) -> Bool) -> Size {
   block = text.bytes[start..start + 32]
   var end = start + masks.bitmask_x32(k => not belongs(block[k])).trailing_zeros()
   if end == start + 32 {
-    hint.cold_path()
     while end < text.size and belongs(text.bytes[end]) { end += 1 }
   }
 
