@@ -24,6 +24,10 @@
   are in no particular order, but the same command always prints the same thing.
 - The budget is shared by all the hashes, and goes to the narrowest patterns first. It doesn't cover
   reading and learning. A pattern that it never reached is unfinished too.
+- Steps are what a plain join of each pattern in turn would take. The real search is mostly much
+  quicker, and may look ahead of where the budget ends, but reports only what those steps pay for.
+- `--table-mib` is shared by the tables of all the cores. The lists of states that feed them, and the
+  matches that are waiting to be ranked, come on top of it.
 - A hash whose list is full is left out of broader patterns. When every list is full the search ends,
   and the remaining patterns count as neither finished nor unfinished.
 - A known name that has a requested hash is searched as a pattern of one name, even with `--pattern`.
