@@ -4,9 +4,10 @@
 // kept here as a short run of pieces, and its text and its Pattern are made only when they're
 // needed.
 import big
+import parallel
 import ./order
 import ./pattern { Notation, Pattern, Slot, escaped }
-import ./strings { Padded, Strings }
+import ./strings { Padded, Span, Strings }
 
 // A literal text or a slot, in the catalog that made it.
 pub data Piece { code: u32 }
@@ -17,8 +18,8 @@ const slot_flag: u32 = 1 << 31
 type StoredSlot {
   first: Size,  // In `choices`.
   count: Size,
-  source: u32?,           // The text between its braces, unless that just lists the choices.
-  is_whole: Bool = true,  // Or else the next piece is the rest of the same slot.
+  source: u32?,    // The text between its braces, unless that just lists the choices.
+  is_whole: Bool,  // Or else the next piece is the rest of the same slot.
 }
 
 pub data Entry {
@@ -37,6 +38,43 @@ pub type Catalog {
   numbered_lists: List<Piece> = [],
   stated: Map<u32, Frozen<Pattern>> = Map(),  // Those that came as Patterns, by their start.
   stated_slots: List<(Slot, List<Piece>)> = [],
+}
+  claim every entry in @entries { is_counted(@slots, @pieces, entry) }
+
+spec fn is_counted(slots: [StoredSlot], pieces: [Piece], entry: Entry) -> Bool {
+  entry.start <= entry.end <= pieces.size
+    and are_known(slots, pieces[entry.start..entry.end])
+    and entry.size == min(ways(slots, pieces[entry.start..entry.end]), Int.max_value())
+}
+
+spec fn are_known(slots: [StoredSlot], pieces: [Piece]) -> Bool {
+  every piece in pieces { piece.code < slot_flag + slots.size }
+}
+
+// How many ways there are to pick one choice for each piece.
+spec fn ways(slots: [StoredSlot], pieces: [Piece]) -> Int {
+  claim result >= 0
+
+  last = pieces.last() else return 1
+  count = if last.code < slot_flag { 1 } else { slots.get(last.code - slot_flag)?.count else 0 }
+  ways(slots, pieces[..pieces.size - 1]) * count
+}
+
+proof fn new_slot_changes_no_count(slots: [StoredSlot], slot: StoredSlot, pieces: [Piece]) {
+  claim if are_known(slots, pieces) { ways(slots + [slot], pieces) == ways(slots, pieces) }
+
+  if pieces.size > 0 {
+    new_slot_changes_no_count(slots, slot, pieces[..pieces.size - 1])
+  }
+}
+
+// How many names a pattern has, however many that is.
+pub spec fn Catalog.breadth(self, entry: Entry) -> Int {
+  if entry.start <= entry.end <= @pieces.size {
+    ways(@slots, @pieces[entry.start..entry.end])
+  } else {
+    0
+  }
 }
 
 // The texts keep their numbers.
@@ -62,8 +100,16 @@ pub inline fn Catalog.choice_ids(self, piece: Piece) -> [u32] {
 
 // This stops at the largest Int.
 pub inline fn Catalog.combinations(self, pieces: [Piece]) -> Int {
+  claim are_known(@slots, pieces) and result == min(ways(@slots, pieces), Int.max_value())
+
   var product = 1
-  for piece in pieces { product = product.saturating_mul(@choice_count(piece)) }
+  for at, piece in pieces {
+    invariant are_known(@slots, pieces[..at])
+    invariant product == min(ways(@slots, pieces[..at]), Int.max_value())
+
+    product = product.saturating_mul(@choice_count(piece))
+  }
+
   product
 }
 
@@ -115,14 +161,24 @@ pub fn Catalog.written_slot(edit self, source: Str) -> Piece {
   @add_slot(slot.value.map(choice => @texts.add(choice)), @texts.add(source))
 }
 
-fn Catalog.add_slot(edit self, ids: [u32], source: u32?) -> Piece {
-  @slots.push(StoredSlot { first: @choices.size, count: ids.size, source })
+fn Catalog.add_slot(edit self, ids: [u32], source: u32?, is_whole: Bool = true) -> Piece {
+  slot = StoredSlot { first: @choices.size, count: ids.size, source, is_whole }
+  prove every entry in @entries { is_counted(@slots + [slot], @pieces, entry) } by {
+    new_slot_changes_no_count(@slots, slot, @pieces[entry.start..entry.end])
+  }
+
+  @slots.push(slot)
   @choices.extend(ids)
   Piece { code: slot_flag + u32(@slots.size - 1) }
 }
 
-// The lists that the old patterns used are kept.
-pub fn Catalog.replace_patterns(edit self, take pieces: List<Piece>, take entries: List<Entry>) {
+// Each span of the pieces is a pattern. The lists that the old patterns used are kept.
+pub fn Catalog.replace_patterns(edit self, take pieces: List<Piece>, spans: [Span]) {
+  entries = parallel.map(spans, span => {
+    end = span.start + span.size
+    Entry { size: @combinations(pieces[span.start..end]), start: span.start, end }
+  })
+
   (@pieces, @entries, @stated) = (pieces, entries, Map())
 }
 
@@ -153,8 +209,7 @@ fn Catalog.pieces_for(edit self, slot: Slot) -> List<Piece> {
   parts.push(heads)
   var pieces = List<Piece>()
   for at, part in reverse parts {
-    pieces.push(@add_slot(part.map(choice => @texts.add(choice)), none))
-    @slots[@slots.size - 1].is_whole = at == 0
+    pieces.push(@add_slot(part.map(choice => @texts.add(choice)), none, is_whole: at == 0))
   }
 
   @stated_slots.push((slot, pieces))
@@ -203,10 +258,18 @@ pub fn Catalog.rank(edit self) {
 }
 
 pub fn Catalog.size_of(self, entry: Entry) -> big.Integer {
+  claim if @entries.has(entry) { result.value() == @breadth(entry) }
+
   if entry.size < Int.max_value() { return big.Integer.from_int(entry.size) }
 
   var product = big.Integer.from_int(1)
-  for piece in @pieces_of(entry) { product = product.mul_int(@choice_count(piece)) }
+  pieces = @pieces_of(entry)
+  for at, piece in pieces {
+    invariant product.value() == ways(@slots, pieces[..at])
+
+    product = product.mul_int(@choice_count(piece))
+  }
+
   product
 }
 
@@ -230,13 +293,15 @@ pub fn Catalog.text_of(self, entry: Entry) -> Text {
 // Reads a pattern back from its text, so that a name is checked against what's printed. The
 // notation starts as a copy of the catalog's.
 pub fn Catalog.pattern_of(self, entry: Entry, edit notation: Notation) -> Frozen<Pattern> {
-  if @stated.get(entry.start) is some(pattern) { return pattern }
+  claim if @entries.has(entry) { result.size.value() == @breadth(entry) }
 
-  pattern = @parse(@text_of(entry), edit notation) catch _ {
-    panic("a learned pattern is well formed")
-  }
+  pattern = copy @stated.get(entry.start)
+    else Frozen.of(@parse(@text_of(entry), edit notation) catch _ {
+      panic("a learned pattern is well formed")
+    })
 
-  Frozen.of(pattern)
+  if pattern.size != @size_of(entry) { panic("a pattern has as many names as its pieces") }
+  pattern
 }
 
 // This first gives the notation the numbered lists that the text may refer to.

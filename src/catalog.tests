@@ -19,8 +19,8 @@ test "a pattern of pieces reads back from its text with the same choices" {
     catalog.written_slot("8..10"),
   ]
 
-  entry = Entry { size: catalog.combinations(pieces), start: 0, end: 4 }
-  catalog.replace_patterns(pieces, [entry])
+  catalog.replace_patterns(pieces, [Span { start: 0, size: 4 }])
+  entry = catalog.entries[0]
   var notation = copy catalog.notation
   pattern = catalog.pattern_of(entry, edit notation)
   expect pattern.text == `a{{{ant|bee}{@list1}{8..10}` and entry.size == 12

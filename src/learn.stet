@@ -4,13 +4,13 @@
 // more. Broader patterns then open some of those slots to words and languages that were never seen
 // there.
 import parallel
-import ./catalog { Catalog, Entry, Piece }
+import ./catalog { Catalog, Piece }
 import ./groups { Groups, shelf_size }
 import ./numbers { Numbers }
 import ./order
 import ./pattern { Notation, escaped }
 import ./shelf { Group, Shelf }
-import ./strings { Strings }
+import ./strings { Span, Strings }
 import ./summary { Summary }
 import ./tally { Depth }
 import ./template { Column, Template, Templates, word_list }
@@ -74,7 +74,7 @@ pub fn add_known_matches(edit catalog: Catalog, names: [Text]) {
   }
 }
 
-// Returns all the patterns' pieces, and the entries from each shelf and then from each layout.
+// Returns all the patterns' pieces, and the spans from each shelf and then from each layout.
 fn write_patterns(take groups: Groups, edit catalog: Catalog) -> (List<Piece>, List<Learned>) {
   templates = Templates.of(groups, edit catalog)
   folder_count = groups.folder_forms.count()
@@ -120,18 +120,18 @@ fn write_patterns(take groups: Groups, edit catalog: Catalog) -> (List<Piece>, L
 }
 
 // The series' patterns come first, then the folders' and then the layouts'.
-fn in_order(take learned: List<Learned>) -> List<Entry> {
+fn in_order(take learned: List<Learned>) -> List<Span> {
   var series = List<(u32, u32)>(), first_seen = List<Int>()
   for number, part in learned {
     first_seen.extend(part.first_seen)
     for at in 0..part.series.size { series.push((u32(number), u32(at))) }
   }
 
-  var entries = order
+  var spans = order
     .by_number(series.size, at => first_seen[at])
     .map(at => learned[series[at].0].series[series[at].1])
-  for part in take learned { entries.extend(part.broader) }
-  entries
+  for part in take learned { spans.extend(part.broader) }
+  spans
 }
 
 fn most_pieces(template: Template, group: Group) -> Int {
@@ -139,7 +139,7 @@ fn most_pieces(template: Template, group: Group) -> Int {
   ((group.series_count + 1) * closed_count + group.word_count + 1) * template.pieces.size
 }
 
-type Learned { series: List<Entry> = [], first_seen: List<Int> = [], broader: List<Entry> = [] }
+type Learned { series: List<Span> = [], first_seen: List<Int> = [], broader: List<Span> = [] }
 
 // Writes patterns in a part of the catalog's pieces, which starts at `first`. A group that has just
 // one group within it would repeat that one's patterns, so it only adds those that open more.
@@ -158,14 +158,14 @@ fn Writer.add_folder(
   for at in 0..group.series_count {
     series = shelf.series_of(group, at)
     for opens_language in [false, true].first_items(1 + Int(has_language)) {
-      entry = @write(edit part, template, column => match column.kind {
+      span = @write(edit part, template, column => match column.kind {
         :word(_) => Piece.of_text(series.words[column.number])
         :number => templates.range_slot(Numbers { bits: series.numbers[column.number] })
         :language if opens_language => column.opened
         else => none
       })
 
-      if entry is some(found) {
+      if span is some(found) {
         @learned.series.push(found)
         @learned.first_seen.push(series.first_seen)
       }
@@ -219,9 +219,8 @@ fn Writer.add_opening(
   template: Template,
   is_opened: fn(Column) -> Bool,
 ) {
-  entry =
-    @write(edit part, template, column => if is_opened(column) { column.opened } else { none })
-  if entry is some(found) { @learned.broader.push(found) }
+  span = @write(edit part, template, column => if is_opened(column) { column.opened } else { none })
+  if span is some(found) { @learned.broader.push(found) }
 }
 
 // Writes the template with some of its columns replaced. A pattern of one name would only repeat a
@@ -231,16 +230,16 @@ inline fn Writer.write(
   edit part: [Piece],
   template: Template,
   replacement: fn(Column) -> Piece?,
-) -> Entry? {
+) -> Span? {
   edit pieces = part[@used..@used + template.pieces.size]
   pieces.copy_from(template.pieces)
-  var size = 1
+  var has_choice = false
   for column in template.columns {
     if replacement(column) is some(piece) { pieces[column.at] = piece }
-    size = size.saturating_mul(@catalog.choice_count(pieces[column.at]))
+    has_choice = has_choice or @catalog.choice_count(pieces[column.at]) > 1
   }
 
-  if size == 1 { return none }
+  if not has_choice { return none }
   @used += pieces.size
-  Entry { size, start: u32(@first + @used - pieces.size), end: u32(@first + @used) }
+  Span { start: u32(@first + @used - pieces.size), size: u32(pieces.size) }
 }

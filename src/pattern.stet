@@ -16,6 +16,14 @@ pub type Pattern {
   // How many ways there are to fill the slots. A pattern with fewer is narrower.
   pub readonly size: big.Integer,
 }
+  claim @size.value() == ways(@slots)
+
+pub spec fn ways(slots: [Slot]) -> Int {
+  claim result >= 1
+
+  last = slots.last() else return 1
+  ways(slots[..slots.size - 1]) * last.value.size
+}
 
 pub fn Pattern.is_narrower_than(self, other: Pattern) -> Bool { @size.compare(other.size) < 0 }
 
@@ -129,6 +137,8 @@ fn range(low: Str, high: Str) -> List<Text>? {
 fn only(take text: Text) -> Slot { Frozen.of<Choices>([text]) }
 
 fn combinations(slots: [Slot]) -> big.Integer {
+  claim result.value() == ways(slots)
+
   var product = big.Integer.from_int(1)
   for slot in slots { product = product.mul_int(slot.value.size) }
   product
