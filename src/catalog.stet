@@ -242,19 +242,45 @@ pub inline fn Catalog.ends_slot(self, piece: Piece) -> Bool {
 
 // Puts the narrowest first. Patterns of one size stay in their order.
 pub fn Catalog.rank(edit self) {
-  tested claim @entries.size == old @entries.size
-  tested claim every i in 1..@entries.size { @entries[i - 1].size <= @entries[i].size }
-  tested claim every i in 1..@entries.size {
-    @entries[i - 1].size < Int.max_value()
-      or @size_of(@entries[i - 1]).compare(@size_of(@entries[i])) <= 0
-  }
+  claim is_permutation(@entries, old @entries)
+  claim every i in 1..@entries.size { @breadth(@entries[i - 1]) <= @breadth(@entries[i]) }
+  claim every entry in @entries { @breadth(entry) == (old self).breadth(entry) }
 
-  @entries = order.by_number(@entries.size, at => @entries[at].size).map(at => @entries[at])
+  places = order.by_number(@entries.size, at => @entries[at].size)
+  var ranked = places.map(at => @entries[at])
+  proof reordered(@entries, places, ranked)
+  spec rough = ranked
+  prove every entry in rough { @entries.has(entry) }
+  prove every i in 1..rough.size { rough[i - 1].size <= rough[i].size }
 
-  start = @entries.partition_point(entry => entry.size < Int.max_value())
-  var vast = @entries[start..].map(entry => (@size_of(entry), entry))
+  // The sizes that stopped at the largest Int are compared in full.
+  start = ranked.partition_point(entry => entry.size < Int.max_value())
+  var vast = ranked.split_off(start).map(entry => (@size_of(entry), entry))
+  spec unsorted = vast
   vast.sort_with((a, b) => a.0.compare(b.0) < 0)
-  for at, (_, entry) in vast { @entries[start + at] = entry }
+  proof permutation_map(vast, unsorted, pair => pair.1)
+  prove unsorted.map(pair => pair.1) == rough[start..]
+  prove every pair in unsorted { pair.0.value() == @breadth(pair.1) >= Int.max_value() }
+  prove every pair in vast { pair.0.value() == @breadth(pair.1) >= Int.max_value() }
+  prove every entry in ranked { entry.size == @breadth(entry) }
+  ranked.append(vast.map(pair => pair.1))
+  prove is_permutation(ranked, rough)
+  proof permutation_transitive(ranked, rough, @entries)
+  prove every i in 1..ranked.size { @breadth(ranked[i - 1]) <= @breadth(ranked[i]) }
+  @entries = ranked
+}
+
+proof fn reordered(entries: [Entry], places: [u32], ranked: [Entry]) {
+  require order.is_order_of(places, entries.size), ranked.size == places.size
+  require every i, at in places { at < entries.size and ranked[i] == entries[at] }
+  claim is_permutation(ranked, entries)
+
+  if entries.first() is some(first) {
+    spec numbers = places.map(at => Int(at))
+    permutation_map(numbers, range_list(0, entries.size), at => entries.get(at) else first)
+    prove numbers.map(at => entries.get(at) else first) == ranked
+    prove range_list(0, entries.size).map(at => entries.get(at) else first) == entries
+  }
 }
 
 pub fn Catalog.size_of(self, entry: Entry) -> big.Integer {

@@ -9,6 +9,20 @@ test "patterns are ranked by their exact sizes, and equal ones keep their order"
     == [3, 5, 1, 4, 2, 6, 0].map(at => copy texts[at])
 }
 
+test "ranking keeps each pattern, in the order of a stable sort by size" (
+  shapes: List<(u8, Bool)>,
+) {
+  // With 18 digits a pattern is too large to pack, and some are then too large for an Int.
+  texts = shapes.first_items(12).map(((n, is_large)) => {
+    `{0..9}`.repeat(if is_large { 18 } else { 0 }) + "\{0..{n % 12}}{n}"
+  })
+
+  var catalog = catalog_of(texts.map(text => parsed(text)))
+  catalog.rank()
+  expect catalog.entries.map(entry => catalog.text_of(entry))
+    == texts.sorted_by(text => parsed(text).size.decimal().pad_start(30))
+}
+
 test "a pattern of pieces reads back from its text with the same choices" {
   var catalog = Catalog.new(Notation.new())
   words = ["ant", "bee"].map(word => catalog.literal(word).code)
