@@ -24,6 +24,9 @@
   are in no particular order, but the same command always prints the same thing.
 - The budget is shared by all the hashes, and goes to the narrowest patterns first. It doesn't cover
   reading and learning. A pattern that it never reached is unfinished too.
+- A pattern that's cut short may have had more names tried for one hash than for another. Each hash's
+  list and estimates give its own count, and the summary gives the average. The pattern is marked
+  unfinished on every list, even for a hash that had all of its names tried.
 - Steps are what a plain join of each pattern in turn would take. The real search is mostly much
   quicker, and may look ahead of where the budget ends, but reports only what those steps pay for.
 - `--table-mib` is shared by the tables of all the cores. The lists of states that feed them, and the

@@ -9,6 +9,7 @@ import ./hash { Algorithm }
 import ./pattern { Pattern }
 import ./plan
 import ./state_table { Capacity, StateTable }
+import ./tried { Tried }
 
 // A batch of lookups stays in the fastest cache, a job is one core's share at a time, and the
 // budget is settled after each round of jobs.
@@ -17,8 +18,7 @@ const job_size = 1 << 15
 const round_size = 1 << 22
 
 // Calls `found` with the target's position and the picks of each match, until the budget runs out.
-// Returns how many pairs of a name and a target were tried. Every match among those has been
-// reported.
+// Returns the pairs that were tried. Every match among those has been reported.
 pub fn find_matches(
   algorithm: Algorithm,
   pattern: Pattern,
@@ -26,7 +26,7 @@ pub fn find_matches(
   capacity: Capacity,
   edit budget: Budget,
   found: fn(Int, [Int]),
-) -> i128 {
+) -> Tried {
   require targets.size > 0
   claim before StateTable.new(states) { states.size <= capacity }
 
@@ -35,8 +35,9 @@ pub fn find_matches(
   var probes = Half.suffixes(algorithm, pattern.slots[chosen.cut..], targets)
   if chosen.stored is :suffixes { swap(edit stored, edit probes) }
 
-  var pairs_tried: i128 = 0, first = 0
-  while first < stored.size {
+  var tried = Tried { stored: chosen.stored, probe_count: probes.size }
+  while tried.whole < stored.size and tried.partial == 0 {
+    first = tried.whole
     count = min(chosen.block_size, stored.size - first)
     if not budget.spend(count * steps_per_entry) { break }
 
@@ -49,11 +50,10 @@ pub fn find_matches(
       }
     })
 
-    pairs_tried += i128(count) * probed
-    first += count
+    tried.add_block(count, probed)
   }
 
-  pairs_tried
+  tried
 }
 
 fn report(prefixes: Half, prefix: Int, suffixes: Half, suffix: Int, found: fn(Int, [Int])) {

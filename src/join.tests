@@ -14,11 +14,15 @@ fn joined(
   steps: Steps,
 ) -> Joined {
   var budget = Budget.new(steps), matches = List<(u32, Text)>()
-  pairs = find_matches(algorithm, pattern, targets, capacity, edit budget, (target, picks) => {
+  tried = find_matches(algorithm, pattern, targets, capacity, edit budget, (target, picks) => {
     matches.push((targets[target], pattern.spell(picks)))
   })
 
-  Joined { matches: matches.sorted(), pairs_tried: Int(pairs), steps_spent: steps - budget.left }
+  Joined {
+    matches: matches.sorted(),
+    pairs_tried: Int(tried.pair_count()),
+    steps_spent: steps - budget.left,
+  }
 }
 
 fn brute_force(algorithm: Algorithm, names: [Text], targets: [u32]) -> List<(u32, Text)> {
@@ -80,4 +84,21 @@ test "a pattern whose names all collide stops at the budget" {
   target = Algorithm.djb2.hash("az".repeat(30))
   result = joined(:djb2, parsed(`{az|bY|c8}`.repeat(30)), [target], 100, 1_000_000)
   expect result.matches.size == 900 and result.pairs_tried == 900
+}
+
+// Every name has the same hash, so that hash gets a match for each name that's tried for it.
+test "wherever the budget ends, each target is told how many names were tried for it" (
+  other_count: u8,
+  place: u8,
+  capacity: SmallCapacity,
+  steps: u16,
+) {
+  var targets = List.filled_by(other_count % 40, n => u32(n))
+  at = Int(place) % (targets.size + 1)
+  targets.insert(at, Algorithm.djb2.hash("azazazaz"))
+
+  var budget = Budget.new(steps), match_count = 0
+  pattern = parsed(`{az|bY|c8}`.repeat(4))
+  tried = find_matches(:djb2, pattern, targets, capacity, edit budget, (_, _) => match_count += 1)
+  expect tried.names_for(at, targets.size) == match_count
 }

@@ -60,6 +60,25 @@ test "a pattern that's cut short is marked, even beside a name that it found" wi
   })
 }
 
+// The budget pays for one entry, one lookup and its match. The average for the two hashes is 0.
+test "in a pattern that's cut short, each hash is told what was tried for it" with scenarios {
+  expected = """
+    e40c292c: 1 candidate, with 2.3e-10 expected by accident
+      1. a
+         fits \{a|b}  (UNFINISHED: tried 1 of 2 names)
+         likely: 2.3e-10 accidental matches expected up to this pattern
+
+    00000001: 0 candidates, with 0 expected by accident
+
+    patterns: 0 finished, 1 unfinished, in 1,017 steps
+      \{a|b}  (UNFINISHED: tried 0 of 2 names)
+
+    """
+  with_tool(() => {
+    expect run_command(`find e40c292c 0x1 -p '{a|b}' --budget 1017`).stdout == expected
+  })
+}
+
 test "a long list of unfinished patterns is shortened, unless it's asked for" with scenarios {
   command = "find 00000000 --budget 0" + " -p a".repeat(7)
   with_tool(() => {

@@ -2,7 +2,7 @@
 import big
 import parallel
 import ./catalog { Catalog }
-import ./search { Attempt, Findings }
+import ./findings { Attempt, Findings }
 import ./shortlist { Shortlist }
 
 // A small budget can leave thousands of patterns unfinished.
@@ -22,22 +22,20 @@ fn verdict(expected_accidents: F64) -> Str {
 pub fn findings_text(findings: Findings, is_verbose: Bool) -> Text {
   sections =
     parallel.map(findings.shortlists, shortlist => "{shortlist_text(shortlist, findings)}\n")
-  var text = sections.join(""), shown = List<Size>(), unfinished_count = 0
-  for rank in 0..findings.running_totals.size {
-    is_finished = findings.is_finished(rank)
-    unfinished_count += Int(not is_finished)
-    if is_verbose or (not is_finished and shown.size < unfinished_shown) { shown.push(rank) }
-  }
-
-  finished_count = findings.running_totals.size - unfinished_count
+  var text = sections.join("")
+  (finished_count, unfinished_count) = (findings.finished_count(), findings.unfinished_count)
   text.add(
     "patterns: {finished_count.with_commas()} finished, {unfinished_count.with_commas()} unfinished"
   )
   text.add(", in {counted(findings.steps_spent, "step")}\n")
 
-  for rank in shown { text.add("  {attempt_text(findings.attempt(rank))}\n") }
-  if shown.size < unfinished_count {
-    text.add("  and {(unfinished_count - shown.size).with_commas()} more, which --verbose lists\n")
+  left_out = if is_verbose { 0 } else { max(unfinished_count - unfinished_shown, 0) }
+  for rank in (if is_verbose { 0 } else { finished_count })..findings.attempt_count() - left_out {
+    text.add("  {attempt_text(findings.attempt(rank))}\n")
+  }
+
+  if left_out > 0 {
+    text.add("  and {left_out.with_commas()} more, which --verbose lists\n")
   }
 
   text
@@ -47,15 +45,17 @@ fn shortlist_text(shortlist: Shortlist, findings: Findings) -> Text {
   var text = "{shortlist.target.hex(8)}: {counted(shortlist.candidates.size, "candidate")}"
   if shortlist.is_full() {
     text.add(", and a higher --top may list more")
-  } else if findings.running_totals.last() is some(total) {
+  } else if findings.attempt_count() > 0 {
+    total = findings.names_tried(shortlist.target, findings.attempt_count())
     text.add(", with {rounded(accidents(big.Integer.from_i128(total)))} expected by accident")
   }
 
   text.add("\n")
   for at, candidate in shortlist.candidates {
     // All the narrower patterns were chances for an accident too, so they count against it.
-    attempt = findings.attempt(candidate.rank)
-    expected = accidents(attempt.running_total)
+    attempt = findings.attempt(candidate.rank, shortlist.target)
+    tried = findings.names_tried(shortlist.target, candidate.rank + 1)
+    expected = accidents(big.Integer.from_i128(tried))
     text.add("  {at + 1}. {candidate.name}\n")
     text.add("     fits {attempt_text(attempt)}\n")
     text.add(
@@ -68,7 +68,7 @@ fn shortlist_text(shortlist: Shortlist, findings: Findings) -> Text {
 
 fn attempt_text(attempt: Attempt) -> Text {
   size = names_text(attempt.size)
-  if attempt.is_finished() { return "{attempt.text}  ({size})" }
+  if attempt.is_finished { return "{attempt.text}  ({size})" }
   "{attempt.text}  (UNFINISHED: tried {count_text(attempt.names_tried)} of {size})"
 }
 

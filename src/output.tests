@@ -25,10 +25,11 @@ test "random hashes get as many matches as the estimate says, even from an unfin
     candidates: 100,
   })
 
-  expect [0, 1].count(rank => findings.is_finished(rank)) == finished_count
+  expect findings.finished_count() == finished_count
 
   // The count should be within three standard deviations of a Poisson distribution's mean.
-  expected = accidents(findings.attempt(1).running_total) * F64(targets.size)
+  expected =
+    accidents(big.Integer.from_i128(targets.sum(target => findings.names_tried(target, 2))))
   found = findings.shortlists.sum(shortlist => shortlist.candidates.size)
   expect F64(found).is_near(expected, 3.0 * expected.sqrt())
 }

@@ -7,9 +7,10 @@ import ./budget { Budget, steps_per_entry, steps_per_match }
 import ./pattern { Pattern }
 import ./plan { Plan }
 import ./state_table { Capacity }
+import ./tried { Tried }
 
 // Takes the pattern's matches, numbered as a sweep does. It calls `found` with each one's target
-// and picks until that returns false, and returns how many pairs were tried.
+// and picks until that returns false, and returns the pairs that were tried.
 pub fn charge(
   pattern: Pattern,
   take matches: List<Int>,
@@ -17,7 +18,7 @@ pub fn charge(
   capacity: Capacity,
   edit budget: Budget,
   found: fn(Int, [Int]) -> Bool,
-) -> i128 {
+) -> Tried {
   order = Order.new(
     pattern,
     plan.choose(pattern.slots, target_count, capacity, budget.left),
@@ -28,13 +29,13 @@ pub fn charge(
   })
 
   vector_sort.sort_ints(edit matches)
-  (paid_count, pairs_tried) = order.pay(matches, edit budget)
+  (paid_count, tried) = order.pay(matches, edit budget)
   for turn in matches[..paid_count] {
     (target, picks) = order.match_at(turn)
     if not found(target, picks) { break }
   }
 
-  pairs_tried
+  tried
 }
 
 // The join comes to its matches by block, then by probe, and then from the end of the block. A turn
@@ -95,18 +96,20 @@ fn Order.match_at(self, turn: Int) -> (Int, List<Int>) {
   (target, picks)
 }
 
-// Returns how many of the turns the budget pays for, and how many pairs that tries.
-fn Order.pay(self, turns: [Int], edit budget: Budget) -> (Size, i128) {
+// Returns how many of the turns the budget pays for, and the pairs that it tries.
+fn Order.pay(self, turns: [Int], edit budget: Budget) -> (Size, Tried) {
   size = @plan.block_size
   block_count = @stored_count.ceil_div(size)
   whole = i128(@stored_count) * steps_per_entry
     + i128(block_count) * @probe_count
     + i128(turns.size) * steps_per_match
+  var tried = Tried { stored: @plan.stored, probe_count: @probe_count }
   if whole <= budget.left and budget.spend(Int(whole)) {
-    return (turns.size, i128(@stored_count) * @probe_count)
+    tried.add_block(@stored_count, @probe_count)
+    return (turns.size, tried)
   }
 
-  var paid: Size = 0, pairs_tried: i128 = 0
+  var paid: Size = 0
   for block in 0..block_count {
     count = min(size, @stored_count - block * size)
     if not budget.spend(count * steps_per_entry) { break }
@@ -121,8 +124,8 @@ fn Order.pay(self, turns: [Int], edit budget: Budget) -> (Size, i128) {
     }
 
     done += budget.spend_up_to(@probe_count - done)
-    pairs_tried += i128(count) * done
+    tried.add_block(count, done)
   }
 
-  (paid, pairs_tried)
+  (paid, tried)
 }

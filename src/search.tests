@@ -1,3 +1,4 @@
+import ./findings { Attempt }
 import ./model { Pieces, catalog_of, every_name, parsed, pattern_of }
 import ./pattern { Notation }
 
@@ -7,11 +8,7 @@ type FewPatterns = List<Pieces> where it.size <= 4
 type FewCandidates = Int where 1 <= it <= 6
 
 fn Findings.attempts(self) -> List<Attempt> {
-  List.filled_by(@running_totals.size, rank => {
-    attempt = @attempt(rank)
-    expect @is_finished(rank) == attempt.is_finished()
-    attempt
-  })
+  List.filled_by(@attempt_count(), rank => @attempt(rank))
 }
 
 fn middle_hashes(patterns: [Pattern]) -> List<u32> {
@@ -42,7 +39,7 @@ test "each hash gets the names from the narrowest patterns, once each" (
   targets = middle_hashes(patterns)
   findings = search(:djb2, catalog_of(patterns), targets, Limits { ..roomy, candidates: limit })
   expect findings.shortlists.map(shortlist => shortlist.target) == Set.of(targets).keys()
-  expect findings.attempts().all(attempt => attempt.is_finished())
+  expect findings.attempts().all(attempt => attempt.is_finished)
   for shortlist in findings.shortlists {
     sizes = brute_force(patterns, shortlist.target)
     listed = shortlist.candidates.map(found => (found.name, every_name(found.pattern.value).size))
@@ -60,9 +57,8 @@ test "whatever the budget, no name is missed from a pattern that's called finish
   findings = search(:djb2, catalog_of(patterns), middle_hashes(patterns), Limits { ..roomy, steps })
   expect findings.attempts().size == patterns.size
 
-  finished = findings.attempts()
-    .filter(attempt => attempt.is_finished())
-    .map(attempt => parsed(attempt.text))
+  finished =
+    findings.attempts().filter(attempt => attempt.is_finished).map(attempt => parsed(attempt.text))
   for shortlist in findings.shortlists {
     for name, _ in brute_force(finished, shortlist.target) {
       expect shortlist.candidates.any(found => found.name == name)
@@ -73,11 +69,10 @@ test "whatever the budget, no name is missed from a pattern that's called finish
 test "the budget goes to the narrow patterns, and only names that were tried are counted" {
   patterns = [parsed(`c{0..999}{0..999}`), parsed(`b{0..99}_{0..99}`), parsed(`a{0..9}`)]
   findings = search(:fnv1a, catalog_of(patterns), [1], Limits { ..roomy, steps: 26 + 96 })
-  expect findings.attempts().map(attempt => attempt.is_finished()) == [true, false, false]
+  expect findings.attempts().map(attempt => attempt.is_finished) == [true, false, false]
 
   // The first takes 26 steps. The rest pay for 3 entries and 48 lookups.
-  expect findings.attempts().map(attempt => attempt.running_total.decimal()).join(" ")
-    == "10 154 154"
+  expect [1, 2, 3].map(count => findings.names_tried(1, count)) == [10, 154, 154]
   expect findings.steps_spent == 122
 }
 
@@ -89,12 +84,34 @@ test "the search ends when every list is full" {
     == 2
 }
 
-// What a search comes to: each hash's names with their ranks, the running totals and the steps.
-type Report { lists: List<List<(Text, Size)>>, totals: List<i128>, steps_spent: Int }
+// What a search comes to: each hash's names with their ranks, whether each pattern was finished,
+// how many names each hash had tried by the end of each pattern that it was in, and the steps.
+type Report {
+  lists: List<List<(Text, Size)>>,
+  are_finished: List<Bool>,
+  totals: List<List<i128>>,
+  steps_spent: Int,
+}
 
-fn report_of(shortlists: [Shortlist], totals: [i128], steps_spent: Int) -> Report {
-  lists = shortlists.map(list => list.candidates.map(found => (copy found.name, found.rank)))
-  Report { lists, totals, steps_spent }
+fn names_on(shortlists: [Shortlist]) -> List<List<(Text, Size)>> {
+  shortlists.map(list => list.candidates.map(found => (copy found.name, found.rank)))
+}
+
+fn Findings.report(self) -> Report {
+  Report {
+    lists: names_on(@shortlists),
+    are_finished: @attempts().map(attempt => attempt.is_finished),
+    totals: @shortlists.map(list => {
+      count = if list.is_full() and list.candidates.last() is some(last) {
+        last.rank + 1
+      } else {
+        @attempt_count()
+      }
+
+      List.filled_by(count, rank => @names_tried(list.target, rank + 1))
+    }),
+    steps_spent: @steps_spent,
+  }
 }
 
 // The plain version joins one pattern at a time.
@@ -105,13 +122,14 @@ fn plain_search(
   limits: Limits,
 ) -> Report {
   var lists = Set.of(targets).map(target => Shortlist.new(algorithm, target, limits.candidates))
-  var budget = Budget.new(limits.steps), totals = List<i128>()
+  var budget = Budget.new(limits.steps), are_finished = List<Bool>()
+  var totals = lists.map(_ => List<i128>())
   for rank, pattern in patterns.sorted_by(pattern => pattern.size.to_int() else Int.max_value()) {
     wanted = List.filled_by(lists.size, at => at).filter(at => not lists[at].is_full())
     if wanted.is_empty() { break }
 
     hashes = wanted.map(at => lists[at].target)
-    pairs = join.find_matches(
+    tried = join.find_matches(
       algorithm,
       pattern,
       hashes,
@@ -120,15 +138,18 @@ fn plain_search(
       (at, picks) => { lists[wanted[at]].offer(Frozen.of(pattern), rank, picks) },
     )
 
-    totals.push((totals.last() else 0) + pairs / wanted.size)
+    for at, list in wanted {
+      totals[list].push((totals[list].last() else 0) + tried.names_for(at, wanted.size))
+    }
+
+    are_finished.push(pattern.size.to_i128() == tried.pair_count() / wanted.size)
   }
 
-  report_of(lists, totals, limits.steps - budget.left)
+  Report { lists: names_on(lists), are_finished, totals, steps_spent: limits.steps - budget.left }
 }
 
 fn expect_same_as_plain(algorithm: Algorithm, patterns: [Pattern], targets: [u32], limits: Limits) {
-  findings = search(algorithm, catalog_of(patterns), targets, limits)
-  expect report_of(findings.shortlists, findings.running_totals, findings.steps_spent)
+  expect search(algorithm, catalog_of(patterns), targets, limits).report()
     == plain_search(algorithm, patterns, targets, limits)
 }
 

@@ -1,0 +1,50 @@
+// What a search came to: the names that it found, and all that it tried.
+import big
+import ./catalog { Catalog }
+import ./shortlist { Shortlist }
+
+// The finished patterns are the first, and the unfinished ones follow. Any others came after every
+// list was full.
+pub data Findings {
+  catalog: Catalog,  // In order of rank.
+  shortlists: List<Shortlist>,
+  running_totals: List<i128>,  // For each finished pattern, its names and all the earlier ones'.
+  unfinished_count: Size,
+  // The names that were tried in the first unfinished pattern, for each hash whose list had room.
+  cut_short: Map<u32, i128>,
+  steps_spent: Int,
+}
+
+// How far the search of one pattern got.
+pub data Attempt { text: Text, size: big.Integer, is_finished: Bool, names_tried: big.Integer }
+
+pub fn Findings.finished_count(self) -> Size { @running_totals.size }
+pub fn Findings.attempt_count(self) -> Size { @finished_count() + @unfinished_count }
+
+// With no hash, the names tried are the average for those whose lists had room.
+pub fn Findings.attempt(self, rank: Size, target: u32? = none) -> Attempt {
+  claim result.is_finished == (rank < @finished_count())
+
+  entry = @catalog.entries[rank]
+  (text, size) = (@catalog.text_of(entry), @catalog.size_of(entry))
+  if rank < @finished_count() {
+    return Attempt { text, size, is_finished: true, names_tried: size }
+  }
+
+  names: i128 = if rank > @finished_count() or @cut_short.is_empty() {
+    0
+  } else if target is some(hash) {
+    @cut_short.get(hash) else 0
+  } else {
+    @cut_short.values().sum() / @cut_short.size
+  }
+
+  Attempt { text, size, is_finished: false, names_tried: big.Integer.from_i128(names) }
+}
+
+// How many names were tried in the first patterns, for a hash whose list had room in all of them.
+pub fn Findings.names_tried(self, target: u32, pattern_count: Size) -> i128 {
+  finished = @running_totals.get(min(pattern_count, @finished_count()) - 1) else 0
+  if pattern_count <= @finished_count() { return finished }
+  finished + (@cut_short.get(target) else 0)
+}
