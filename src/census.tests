@@ -41,6 +41,7 @@ fn expect_same_as_plain(file: [u8], count: Int, piece: Int) {
   targets = StateTable.new(names.map(name => Algorithm.djb2.hash(name)) + [0])
   summaries = of_bytes(file, Survey { algorithm: :djb2, targets, depth: :groups }, count, piece)
   expect summaries.flat_map(summary => summary.matches) == names
+  expect summaries.sum(summary => summary.name_count) == names.size
 }
 
 test "however a file is cut up, it has the names that a plain reading finds" (

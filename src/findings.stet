@@ -6,7 +6,8 @@ import ./shortlist { Shortlist }
 // The finished patterns are the first, and the unfinished ones follow. Any others came after every
 // list was full.
 pub data Findings {
-  catalog: Catalog,  // In order of rank.
+  catalog: Catalog,   // In order of rank.
+  known_count: Size,  // The known names were each tried for every hash, before any pattern.
   shortlists: List<Shortlist>,
   running_totals: List<i128>,  // For each finished pattern, its names and all the earlier ones'.
   unfinished_count: Size,
@@ -42,9 +43,10 @@ pub fn Findings.attempt(self, rank: Size, target: u32? = none) -> Attempt {
   Attempt { text, size, is_finished: false, names_tried: big.Integer.from_i128(names) }
 }
 
-// How many names were tried in the first patterns, for a hash whose list had room in all of them.
+// How many names were tried up to the end of the first patterns, for a hash whose list had room in
+// all of them.
 pub fn Findings.names_tried(self, target: u32, pattern_count: Size) -> i128 {
-  finished = @running_totals.get(min(pattern_count, @finished_count()) - 1) else 0
+  finished = @known_count + (@running_totals.get(min(pattern_count, @finished_count()) - 1) else 0)
   if pattern_count <= @finished_count() { return finished }
   finished + (@cut_short.get(target) else 0)
 }

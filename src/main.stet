@@ -95,6 +95,7 @@ fn find(hashes: [Text], options: FindOptions) -> u8 {
 
   summaries = read_known_names(options.names, survey)
   known_matches = summaries.flat_map(summary => summary.matches)
+  known_count = summaries.sum(summary => summary.name_count)
   var catalog = learn.catalog_from(summaries, survey.depth, read_names(options.words))
   if not options.patterns.is_empty() { use_given_patterns(edit catalog, options.patterns) }
   learn.add_known_matches(edit catalog, known_matches)
@@ -106,7 +107,7 @@ fn find(hashes: [Text], options: FindOptions) -> u8 {
     core_count: cores.count(),
   }
 
-  findings = search.search(options.algorithm, catalog, targets, limits)
+  findings = search.search(options.algorithm, catalog, targets, limits, known_count)
   io.with_stdout(add => add(output.findings_text(findings, options.verbose)))
   if findings.shortlists.any(shortlist => shortlist.candidates.is_empty()) { 1 } else { 0 }
 }

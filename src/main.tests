@@ -131,6 +131,15 @@ test "a lost name is found in the narrowest pattern that was learned" with scena
   })
 }
 
+test "the estimate counts the known names, since each of them was tried" with scenarios {
+  with_tool(() => {
+    write_file("many", List.filled_by(1000, n => "{n}\n\n").join(""))
+    lines = run_command("find {hash_of("7")} 0x1 -n many -p a").stdout.lines()
+    expect lines[1] == "  1. 7" and lines[3].starts_with("     likely: 2.3e-7 ")
+    expect lines[5] == "00000001: 0 candidates, with 2.3e-7 expected by accident"
+  })
+}
+
 test "a pattern of the user's replaces the learned ones, and can use their lists" with scenarios {
   with_tool(() => {
     expect pattern_that_finds("Dog.fbx", `-p '{@Words}.fbx'`) == `{@Words}.fbx  (6 names)`

@@ -45,7 +45,7 @@ fn shortlist_text(shortlist: Shortlist, findings: Findings) -> Text {
   var text = "{shortlist.target.hex(8)}: {counted(shortlist.candidates.size, "candidate")}"
   if shortlist.is_full() {
     text.add(", and a higher --top may list more")
-  } else if findings.attempt_count() > 0 {
+  } else if findings.attempt_count() > 0 or findings.known_count > 0 {
     total = findings.names_tried(shortlist.target, findings.attempt_count())
     text.add(", with {rounded(accidents(big.Integer.from_i128(total)))} expected by accident")
   }

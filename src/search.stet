@@ -25,6 +25,7 @@ pub fn search(
   take catalog: Catalog,
   targets: [u32],
   limits: Limits,
+  known_count: Size = 0,
 ) -> Findings {
   claim result.steps_spent <= limits.steps
 
@@ -53,6 +54,7 @@ pub fn search(
 
   Findings {
     catalog,
+    known_count,
     shortlists: take progress.shortlists,
     running_totals: take progress.running_totals,
     unfinished_count,

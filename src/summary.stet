@@ -9,6 +9,7 @@ import ./token { each_token, folders_size, marker }
 
 pub data Summary {
   line_count: Int,
+  name_count: Size,
   has_bad_line: Bool,
   matches: List<Text>,
   words: Strings,
@@ -71,6 +72,7 @@ pub simd fn summarize(take tally: Tally) -> Summary {
 
   Summary {
     line_count: tally.line_count,
+    name_count: tally.name_count,
     has_bad_line: tally.has_bad_line,
     matches: take tally.matches,
     words: (take tally.words).into_texts(),

@@ -27,6 +27,7 @@ pub data Chain { last_row: u32 = 0, row_count: u32 = 0 }
 
 pub type Tally {
   pub line_count: Int = 0,
+  pub name_count: Size = 0,
   pub has_bad_line: Bool = false,  // It's the last line that was counted.
   pub matches: List<Text> = [],
   pub words: Interner<2>,  // This and the languages leave out what's only in folders.
@@ -56,6 +57,7 @@ pub fn Tally.add_lines(edit self, lines: Padded, survey: Survey) {
   var batch = Batch { forms: Strings.new() }, start: Size = 0
   while start < lines.size and not @has_bad_line {
     start = @fill_batch(edit batch, lines, start, survey.depth)
+    @name_count += batch.names.size
     if survey.targets is some(targets) {
       @find_matches(lines, batch.names, survey.algorithm, targets)
     }
