@@ -16,6 +16,16 @@ pub data Findings {
   steps_spent: Int,
 }
 
+pub spec fn are_totals(totals: [i128], catalog: Catalog) -> Bool {
+  totals.size <= catalog.entries.size
+    and every rank, total in totals { total == names_in_first(catalog, rank + 1) }
+}
+
+spec fn names_in_first(catalog: Catalog, pattern_count: Int) -> Int {
+  last = catalog.entries.get(pattern_count - 1) else return 0
+  names_in_first(catalog, pattern_count - 1) + catalog.breadth(last)
+}
+
 // How far the search of one pattern got.
 pub data Attempt { text: Text, size: big.Integer, is_finished: Bool, names_tried: big.Integer }
 
@@ -46,6 +56,13 @@ pub fn Findings.attempt(self, rank: Size, target: u32? = none) -> Attempt {
 // How many names were tried up to the end of the first patterns, for a hash whose list had room in
 // all of them.
 pub fn Findings.names_tried(self, target: u32, pattern_count: Size) -> i128 {
+  claim if are_totals(@running_totals, @catalog) {
+    result
+      == @known_count
+        + names_in_first(@catalog, min(pattern_count, @finished_count()))
+        + if pattern_count > @finished_count() { @cut_short.get(target) else 0 } else { 0 }
+  }
+
   finished = @known_count + (@running_totals.get(min(pattern_count, @finished_count()) - 1) else 0)
   if pattern_count <= @finished_count() { return finished }
   finished + (@cut_short.get(target) else 0)

@@ -20,6 +20,8 @@ fn verdict(expected_accidents: F64) -> Str {
 }
 
 pub fn findings_text(findings: Findings, is_verbose: Bool) -> Text {
+  claim findings.unfinished_count == 0 or is_marked(result.bytes)
+
   sections =
     parallel.map(findings.shortlists, shortlist => "{shortlist_text(shortlist, findings)}\n")
   var text = sections.join("")
@@ -42,6 +44,10 @@ pub fn findings_text(findings: Findings, is_verbose: Bool) -> Text {
 }
 
 fn shortlist_text(shortlist: Shortlist, findings: Findings) -> Text {
+  claim every candidate in shortlist.candidates {
+    candidate.rank < findings.finished_count() or is_marked(result.bytes)
+  }
+
   var text = "{shortlist.target.hex(8)}: {counted(shortlist.candidates.size, "candidate")}"
   if shortlist.is_full() {
     text.add(", and a higher --top may list more")
@@ -52,6 +58,10 @@ fn shortlist_text(shortlist: Shortlist, findings: Findings) -> Text {
 
   text.add("\n")
   for at, candidate in shortlist.candidates {
+    invariant every earlier in shortlist.candidates[..at] {
+      earlier.rank < findings.finished_count() or is_marked(text.bytes)
+    }
+
     // All the narrower patterns were chances for an accident too, so they count against it.
     attempt = findings.attempt(candidate.rank, shortlist.target)
     tried = findings.names_tried(shortlist.target, candidate.rank + 1)
@@ -66,7 +76,11 @@ fn shortlist_text(shortlist: Shortlist, findings: Findings) -> Text {
   text
 }
 
+spec fn is_marked(text: [u8]) -> Bool { text.contains("(UNFINISHED: ") }
+
 fn attempt_text(attempt: Attempt) -> Text {
+  claim attempt.is_finished or is_marked(result.bytes)
+
   size = names_text(attempt.size)
   if attempt.is_finished { return "{attempt.text}  ({size})" }
   "{attempt.text}  (UNFINISHED: tried {count_text(attempt.names_tried)} of {size})"

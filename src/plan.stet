@@ -35,6 +35,8 @@ const max_exactly_priced = 1 << 44
 
 // The steps that it takes to finish a pattern that has no match, if that's quick to work out.
 pub fn price(catalog: Catalog, entry: Entry, target_count: Size, capacity: Capacity) -> Steps? {
+  claim if result is not none and target_count > 0 { entry.size < Int.max_value() }
+
   pairs = entry.size.saturating_mul(target_count)
   if pairs > max_exactly_priced { return none }
 

@@ -1,9 +1,8 @@
 // Searches the patterns from narrow to broad, for all of the hashes at once.
-import big
 import parallel
 import ./budget { Budget, Steps, steps_per_match }
 import ./catalog { Catalog, Entry }
-import ./findings { Findings }
+import ./findings { Findings, are_totals }
 import ./hash { Algorithm }
 import ./join
 import ./pattern { Pattern }
@@ -29,8 +28,25 @@ pub fn search(
 ) -> Findings {
   claim result.steps_spent <= limits.steps
 
+  // Each hash that was asked about has its list.
+  claim are_for(result.shortlists, algorithm, Set.of(targets).keys())
+
+  // The patterns are all still there, and are searched from narrow to broad.
+  claim is_permutation(result.catalog.entries, (old catalog).entries)
+  claim every i in 1..result.catalog.entries.size {
+    result.catalog.breadth(result.catalog.entries[i - 1])
+      <= result.catalog.breadth(result.catalog.entries[i])
+  }
+
+  // A finished pattern counts in full, and any other is unfinished unless no list had room for it.
+  claim are_totals(result.running_totals, result.catalog) and result.known_count == known_count
+  claim result.attempt_count() == result.catalog.entries.size
+    or result.shortlists.all(shortlist => shortlist.is_full())
+  claim result.cut_short.is_empty() or result.unfinished_count > 0
+
   catalog.rank()
   distinct = Set.of(targets).keys()
+  spec asked = distinct
   var progress = Progress {
     algorithm,
     limits,
@@ -41,6 +57,8 @@ pub fn search(
   }
 
   while progress.can_go_on() and progress.running_totals.size < catalog.entries.size {
+    invariant progress.is_sound(catalog) and are_for(progress.shortlists, algorithm, asked)
+
     progress.search_wave(catalog)
   }
 
@@ -63,6 +81,17 @@ pub fn search(
   }
 }
 
+spec fn are_for(shortlists: [Shortlist], algorithm: Algorithm, targets: [u32]) -> Bool {
+  shortlists.size == targets.size
+    and every at, list in shortlists { list.algorithm == algorithm and list.target == targets[at] }
+}
+
+spec fn keeps_hashes(now: [Shortlist], was: [Shortlist]) -> Bool {
+  now.size == was.size and every at, list in now {
+    list.algorithm == was[at].algorithm and list.target == was[at].target
+  }
+}
+
 type Progress {
   algorithm: Algorithm,
   limits: Limits,
@@ -75,6 +104,11 @@ type Progress {
   cut_short: Map<u32, i128> = Map(),
 }
 
+spec fn Progress.is_sound(self, catalog: Catalog) -> Bool {
+  are_totals(@running_totals, catalog)
+    and (@cut_short.is_empty() or @running_totals.size < catalog.entries.size)
+}
+
 fn Progress.can_go_on(self) -> Bool {
   @budget.left > 0 and not @wanted.is_empty() and @cut_short.is_empty()
 }
@@ -83,6 +117,9 @@ fn Progress.total(self) -> i128 { @running_totals.last() else 0 }
 
 // Sweeps the next patterns together, and then goes through them in order of rank.
 fn Progress.search_wave(edit self, catalog: Catalog) {
+  proved require @is_sound(catalog)
+  claim @is_sound(catalog) and keeps_hashes(@shortlists, old @shortlists)
+
   first = @running_totals.size
   swept_lists = copy @wanted
   prices = @prices_of_wave(catalog)
@@ -101,6 +138,9 @@ fn Progress.search_wave(edit self, catalog: Catalog) {
 
   var next = 0, notation = copy catalog.notation
   for at, entry in entries {
+    invariant @is_sound(catalog) and keeps_hashes(@shortlists, old @shortlists)
+    invariant @running_totals.size == first + at or not @can_go_on()
+
     if not @can_go_on() { return }
 
     if edit swept.get(next) is some(outcome) and outcome.at == at {
@@ -110,7 +150,7 @@ fn Progress.search_wave(edit self, catalog: Catalog) {
         none
       }
 
-      @attempt(patterns[next], matches)
+      @attempt(catalog, patterns[next], matches)
       next += 1
       continue
     }
@@ -119,7 +159,7 @@ fn Progress.search_wave(edit self, catalog: Catalog) {
     if price is some(steps) and steps <= @budget.left and @budget.spend(steps) {
       @running_totals.push(@total() + entry.size)
     } else {
-      @attempt(catalog.pattern_of(entry, edit notation), List<Int>())
+      @attempt(catalog, catalog.pattern_of(entry, edit notation), List<Int>())
     }
   }
 }
@@ -185,7 +225,16 @@ fn Progress.renumbered(self, take pairs: List<Int>, swept: [Size]) -> List<Int> 
 }
 
 // Charges for the next pattern, and offers its matches. If it wasn't swept, this finds them too.
-fn Progress.attempt(edit self, pattern: Frozen<Pattern>, take matches: List<Int>?) {
+fn Progress.attempt(
+  edit self,
+  catalog: Catalog,
+  pattern: Frozen<Pattern>,
+  take matches: List<Int>?,
+) {
+  proved require @is_sound(catalog) and @can_go_on()
+  claim @is_sound(catalog) and keeps_hashes(@shortlists, old @shortlists)
+  claim @running_totals.size == old @running_totals.size + 1 or not @can_go_on()
+
   rank = @running_totals.size
   capacity = @limits.table_entries
   var filled = List<Int>()
@@ -197,6 +246,8 @@ fn Progress.attempt(edit self, pattern: Frozen<Pattern>, take matches: List<Int>
       capacity,
       edit @budget,
       (at, picks) => {
+        invariant keeps_hashes(@shortlists, old @shortlists)
+
         if fills(edit @shortlists[@wanted[at]], pattern, rank, picks) { filled.push(at) }
         filled.size < @wanted.size
       },
@@ -208,16 +259,23 @@ fn Progress.attempt(edit self, pattern: Frozen<Pattern>, take matches: List<Int>
       capacity,
       edit @budget,
       (at, picks) => {
+        invariant keeps_hashes(@shortlists, old @shortlists)
+
         if fills(edit @shortlists[@wanted[at]], pattern, rank, picks) { filled.push(at) }
       },
     )
   }
 
   // A pattern isn't finished while even one pair is untried.
-  if big.Integer.from_i128(tried.pair_count()) == pattern.size.mul_int(@wanted.size) {
-    @running_totals.push(@total() + tried.pair_count() / @wanted.size)
+  if catalog.size_of(catalog.entries[rank]).to_i128() is some(size)
+      and tried.pair_count() / @wanted.size == size {
+    @running_totals.push(@total() + size)
   } else {
-    for at, target in @targets { @cut_short[target] = tried.names_for(at, @targets.size) }
+    for at in 0..@wanted.size {
+      invariant at == 0 or not @cut_short.is_empty()
+
+      @cut_short[@targets[at]] = tried.names_for(at, @wanted.size)
+    }
   }
 
   for at in reverse filled.sorted() {

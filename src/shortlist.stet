@@ -20,6 +20,7 @@ pub type Shortlist {
     advanced(@algorithm, @algorithm.seed, candidate.name.bytes) == @target
   }
   claim every candidate in @candidates { fits(candidate.pattern.slots, candidate.name.bytes) }
+  claim every name in @names { @candidates.any(candidate => candidate.name == name) }
   claim every later in 0..@candidates.size {
     every earlier in 0..later {
       @candidates[earlier].pattern.size.value() <= @candidates[later].pattern.size.value()
@@ -34,6 +35,10 @@ pub fn Shortlist.is_full(self) -> Bool { @candidates.size >= @limit }
 
 // Adds a match, unless the list is full or already has its name.
 pub fn Shortlist.offer(edit self, pattern: Frozen<Pattern>, rank: Size, picks: [Int]) {
+  claim @algorithm == old @algorithm and @target == old @target
+  claim (old @candidates).is_prefix_of(@candidates)
+  claim (old self).is_full() or @candidates.any(found => found.name == pattern.spell(picks))
+
   if @is_full() { return }
 
   name = pattern.spell(picks)
