@@ -119,6 +119,12 @@ fn Progress.total(self) -> i128 { @running_totals.last() else 0 }
 fn Progress.search_wave(edit self, catalog: Catalog) {
   proved require @is_sound(catalog)
   claim @is_sound(catalog) and keeps_hashes(@shortlists, old @shortlists)
+  claim before Sweep.run(sweep, entries) {
+    sweep.steps == old @budget.left
+      and last Progress.prices_of_wave returned prices
+      and entries == catalog.entries[old @running_totals.size..][..prices.size]
+      and is_within_reach(prices, sweep.steps)
+  }
 
   first = @running_totals.size
   swept_lists = copy @wanted
@@ -175,6 +181,12 @@ const names_in_first_wave = 1 << 26
 // many names as would fill a list by accident, or a little more than the budget pays for now, since
 // the prices fall as lists fill.
 fn Progress.prices_of_wave(self, catalog: Catalog) -> List<Steps?> {
+  claim is_within_reach(result, @budget.left)
+  claim result.size <= catalog.entries.size - @running_totals.size
+  claim every at, price in result {
+    price == @price_of(catalog, catalog.entries[@running_totals.size + at])
+  }
+
   rest = catalog.entries[@running_totals.size..]
   name_limit = if @running_totals.is_empty() {
     names_in_first_wave
@@ -183,14 +195,33 @@ fn Progress.prices_of_wave(self, catalog: Catalog) -> List<Steps?> {
   }
 
   count = count_to_reach(name_limit, rest.size, at => rest[at].size)
-  var prices = parallel.map(rest[..count], entry => @price_of(catalog, entry))
+  prices = parallel.map(rest[..count], entry => @price_of(catalog, entry))
 
-  prices.truncate(count_to_reach(@budget.left.saturating_add(@budget.left / 4), count, at => {
+  reach = @budget.left.saturating_add(@budget.left / 4)
+  var steps = 0
+  for at, price in prices {
+    invariant at == 0 or price_of_first(prices, at) <= steps < reach
+    invariant steps >= 0
+
     accidents = rest[at].size.saturating_mul(@wanted.size) >> 32
-    (prices[at] else Int.max_value()).saturating_add(accidents * steps_per_match)
-  }))
+    steps =
+      steps.saturating_add(price else Int.max_value()).saturating_add(accidents * steps_per_match)
+    if steps >= reach { return prices[..=at] }
+  }
 
   prices
+}
+
+// How far a sweep may look ahead: apart from its last pattern, a wave's price is at most a quarter
+// more than the steps that are left. Sweep.choice_for limits the last.
+spec fn is_within_reach(prices: [Steps?], steps_left: Int) -> Bool {
+  4 * price_of_first(prices, prices.size - 1) <= 5 * steps_left
+}
+
+// A pattern that has no price is too large for any budget here.
+spec fn price_of_first(prices: [Steps?], count: Int) -> Int {
+  price = prices.get(count - 1) else return 0
+  price_of_first(prices, count - 1) + if price is some(steps) { steps } else { 2 * Int.max_value() }
 }
 
 // How many of the amounts it takes to reach the limit, or all of them.

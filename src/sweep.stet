@@ -214,6 +214,8 @@ fn Sweep.take_narrow(self, entries: [Entry], material: Material, bounds: Bounds)
 }
 
 fn Sweep.choice_for(self, entry: Entry, bounds: Bounds) -> Choice? {
+  claim if result is some(choice) { choice.cost <= @steps }
+
   pairs = entry.size.saturating_mul(@targets.size)
   if pairs >> 32 > max_accidents { return none }
 

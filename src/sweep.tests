@@ -61,6 +61,24 @@ test "a wide slot is hashed in a head, a tail and a narrow pattern, and many sta
   expect expect_brute_force(algorithm, texts, targets + more, 1 << 20) == 3
 }
 
+test "a pattern that would take more than the steps that are left isn't swept" {
+  catalog = catalog_of([`{0..9}`, `{0..999}`, `{0..99}_{0..9999}`].map(text => parsed(text)))
+  (steps, left_out) = each((19, 3), (1999, 2), (2000, 1), (1_000_000, 0))
+  sweep = Sweep {
+    algorithm: :fnv1a,
+    catalog,
+    targets: [1],
+    capacity: 1 << 20,
+    core_count: 2,
+    steps,
+  }
+
+  expect sweep.run(catalog.entries)
+      .filter(outcome => not outcome.is_swept)
+      .map(outcome => outcome.at)
+    == [Size(0), 1, 2].last_items(left_out)
+}
+
 test "a pattern whose names all collide is left to the join" {
   targets = [Algorithm.djb2.hash("az".repeat(12))]
   expect expect_brute_force(:djb2, [`{az|bY|c8}`.repeat(12)], targets, 1 << 20) == 0
