@@ -2,7 +2,9 @@
 //
 // Nearly all lookups miss, and a filter turns those away. The few that pass are tested against
 // their bucket's own bits, and then follow its chain.
-import ./filter { Filter, Passed, Room, has_three_bits, three_bits }
+import ./filter { Filter, Passed, has_three_bits, three_bits }
+import ./room { Room }
+import ./state_table
 
 const end_of_chain: u32 = 0xffff_ffff
 
@@ -12,8 +14,8 @@ type Entry { state: u32, next: u32 }
 pub type CoreTable { entries: List<Entry>, buckets: List<Bucket>, filter: Filter }
 
 pub simd fn CoreTable.new(states: [u32], room: Room) -> CoreTable {
-  require states.size <= room
-  claim result.bytes() <= 16 * room
+  require states.size <= room.size
+  claim result.bytes() <= state_table.bytes_per_entry * room.size
 
   var buckets = List.filled(max(states.size / 2, 1), Bucket { first: end_of_chain, bits: 0 })
   var entries = List.filled(states.size, Entry { state: 0, next: 0 })

@@ -4,22 +4,20 @@
 // cache where they can be.
 import cpu/simd
 import ./hasher { block_size }
+import ./room { Room, RoomSize }
 
 const top_bit: u32 = 1 << 31
 
 // A filter of this many words fits in the fastest cache.
 const quick_filter_size = 1 << 13
 
-// How many entries of 16 bytes a table may take. Its filter has at most a word for each.
-pub type Room = Int where 2 <= it <= 0xffff_ffff
-
 pub type Filter { pub readonly words: List<u32> }
   where 1 <= words.size <= 0xffff_ffff, words.size.is_power_of_two()
 
 pub simd fn Filter.new(states: [u32], room: Room) -> Filter {
-  claim result.words.size <= room
+  claim result.words.size <= room.size
 
-  var words = List.filled(filter_size(states.size, room), u32(0))
+  var words = List.filled(filter_size(states.size, room.size), u32(0))
   var places = [u32(0); block_size], bits = [u32(0); block_size]
   mask = u32(words.size - 1)
   whole = states.size.round_down(block_size)
@@ -37,7 +35,7 @@ pub simd fn Filter.new(states: [u32], room: Room) -> Filter {
 }
 
 // A crowded filter in the fastest cache beats a sparse one outside it, up to 3 states to a word.
-fn filter_size(count: Size, room: Room) -> Size {
+fn filter_size(count: Size, room: RoomSize) -> Size {
   claim 1 <= result <= room
 
   wanted = if count <= 3 * quick_filter_size { min(8 * count, quick_filter_size) } else { count }

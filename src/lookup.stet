@@ -6,10 +6,11 @@
 import parallel
 import ./buckets { Buckets }
 import ./core_table { CoreTable }
-import ./filter { Passed, Room }
+import ./filter { Passed }
 import ./hash { Algorithm }
 import ./hasher { Hasher, block_size }
 import ./meeting { Flooded, Job, Meeting, flood_level }
+import ./room { Room }
 import ./wide { Material, Wide }
 
 // Returns each match's position in the sweep, and its number. The jobs all have the one wide slot.

@@ -1,4 +1,4 @@
-import ./model { catalog_of, every_match, parsed, some_hashes }
+import ./model { catalog_of, every_match, parsed, room_for, some_hashes }
 import ./meeting { Member, Split }
 
 test "it finds what brute force finds" {
@@ -17,7 +17,8 @@ test "it finds what brute force finds" {
   })
 
   wide = Wide.new(catalog, jobs[0].slot(catalog))
-  found = run(jobs, wide, algorithm, Material { catalog, wides: Map() }, targets, 1000).sorted()
+  found =
+    run(jobs, wide, algorithm, Material { catalog, wides: Map() }, targets, room_for(1000)).sorted()
   expect found == [0, 1].flat_map(
     at => every_match(algorithm, parsed(texts[at]), targets).map(pair => (Size(at), pair))
   )

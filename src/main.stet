@@ -86,6 +86,13 @@ fn run(command: Command) -> u8 {
 
 // Returns 1 if a hash was left with no candidate.
 fn find(hashes: [Text], options: FindOptions) -> u8 {
+  claim before search.search(algorithm, _, asked, limits, _) {
+    algorithm == options.algorithm
+      and (last read_targets returned targets_read and asked == targets_read)
+      and limits.steps == options.budget
+      and limits.table_entries * state_table.bytes_per_entry == options.table_mib * 1024 * 1024
+  }
+
   targets = read_targets(hashes, options.reports)
   survey = Survey {
     algorithm: options.algorithm,
@@ -97,6 +104,7 @@ fn find(hashes: [Text], options: FindOptions) -> u8 {
   known_matches = summaries.flat_map(summary => summary.matches)
   known_count = summaries.sum(summary => summary.name_count)
   var catalog = learn.catalog_from(summaries, survey.depth, read_names(options.words))
+  _ = take survey  // Its table mustn't be there beside the search's.
   if not options.patterns.is_empty() { use_given_patterns(edit catalog, options.patterns) }
   learn.add_known_matches(edit catalog, known_matches)
 

@@ -3,9 +3,10 @@ import parallel
 import ./buckets { Buckets }
 import ./catalog { Catalog, Entry, Piece }
 import ./core_table { CoreTable }
-import ./filter { Filter, Passed, Room }
+import ./filter { Filter, Passed }
 import ./hash { Algorithm }
 import ./hasher { Direction, Hasher, block_size }
+import ./room { Room }
 import ./states { States, name_number }
 import ./wide { Material, max_row_size }
 
@@ -151,8 +152,8 @@ fn Probing.sift(self, stored: States, room: Room, flood_level: Int) -> List<Hit>
 
   _ = take filter  // It and the table don't both count against the room.
   var hits = List<Hit>()
-  for first in 0..states.size by room {
-    table = CoreTable.new(states[first..].first_items(room), room)
+  for first in 0..states.size by room.size {
+    table = CoreTable.new(states[first..].first_items(room.size), room)
     table.each_match(stored.padded, stored.size, 0, edit passed, (position, at) => {
       if hits.size > flood_level { fail Flooded {} }
       hits.push(Hit { ..survivors[first + at], position: u32(position) })

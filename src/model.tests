@@ -3,6 +3,7 @@ import sim
 import ./catalog { Catalog }
 import ./hash { Algorithm }
 import ./pattern { Notation, Pattern }
+import ./room { Room, RoomSize }
 
 pub fn parsed(text: Str) -> Pattern {
   var notation = Notation.new()
@@ -14,6 +15,8 @@ pub fn catalog_of(patterns: [Pattern]) -> Catalog {
   for pattern in patterns { catalog.add_pattern(pattern) }
   catalog
 }
+
+pub fn room_for(size: RoomSize) -> Room { Room.share(size, 1) else panic("there's only one table") }
 
 // Spells out a whole pattern, with the last slot changing fastest.
 pub fn every_name(pattern: Pattern) -> List<Text> {

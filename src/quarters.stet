@@ -9,11 +9,12 @@ import parallel
 import ./buckets { Buckets }
 import ./catalog { Entry, Piece }
 import ./core_table { CoreTable }
-import ./filter { Passed, Room }
+import ./filter { Passed }
 import ./hash { Algorithm }
 import ./hasher { Direction, Hasher }
 import ./meeting { Flooded, flood_level }
 import ./plan { Side }
+import ./room { Room }
 import ./states { States, name_number }
 import ./strings { Span }
 import ./wide { Material }
@@ -56,7 +57,7 @@ pub fn Quarters.run(
   stored = if @stored is :prefixes { prefixes } else { suffixes }
   probed = if @stored is :prefixes { suffixes } else { prefixes }
   class_size = stored.size().ceil_div(1 << @class_bits)
-  table_size = min(2 * class_size + 100, room)
+  table_size = min(2 * class_size + 100, room.size)
   level = 4 * flood_level(F64(entry.size) * F64(targets.size), probed.size()) / task_count + 256
 
   by_task = parallel.filled_by(task_count, task => {

@@ -1,5 +1,5 @@
 import sim
-import ./model { catalog_of, every_match, parsed, some_hashes }
+import ./model { catalog_of, every_match, parsed, room_for, some_hashes }
 
 const slots = [`{0..9}`, `{|a|aa}`, `{az|bY|c8}`, "sfx/", `{é|ü}`]
 
@@ -31,14 +31,14 @@ test "wherever a pattern is cut, it finds what brute force finds" (
     class_bits: 8 + Sim.below(2),
   }
 
-  expect_brute_force(algorithm, text, 1 + Sim.below(5), quarters, 1000)
+  expect_brute_force(algorithm, text, 1 + Sim.below(5), quarters, room_for(1000))
 }
 
 test "nothing is lost where a batch or a table fills up" {
   set_time_limit(120s)
 
   // The targets are the outer quarter, so that a class has long runs.
-  (stored, room) = each((Side.prefixes, 2), (Side.suffixes, 500))
+  (stored, room) = each((Side.prefixes, room_for(2)), (Side.suffixes, room_for(500)))
   algorithm = Algorithm.fnv1a
   pattern = parsed(`{0..9}{a|b|c|d|e|f|g}_{0..9}{0..7}`)
   catalog = catalog_of([pattern])

@@ -10,13 +10,13 @@ import ./plan
 import ./replay
 import ./shortlist { Shortlist }
 import ./state_table { Capacity }
-import ./sweep { Sweep }
+import ./sweep { CoreCount, Sweep }
 
 pub data Limits {
   steps: Steps,
   table_entries: Capacity,
-  candidates: Int,      // For each hash.
-  core_count: Int = 1,  // The table's entries are shared out among this many.
+  candidates: Int,            // For each hash.
+  core_count: CoreCount = 1,  // The table's entries are shared out among this many.
 }
 
 pub fn search(
@@ -27,6 +27,13 @@ pub fn search(
   known_count: Size = 0,
 ) -> Findings {
   claim result.steps_spent <= limits.steps
+
+  // The tables get just the memory that was allowed.
+  claim before Sweep.run(sweep, _) {
+    sweep.capacity == limits.table_entries and sweep.core_count == limits.core_count
+  }
+
+  claim before join.find_matches(_, _, _, capacity, _, _) { capacity == limits.table_entries }
 
   // Each hash that was asked about has its list.
   claim are_for(result.shortlists, algorithm, Set.of(targets).keys())
@@ -57,6 +64,7 @@ pub fn search(
   }
 
   while progress.can_go_on() and progress.running_totals.size < catalog.entries.size {
+    invariant progress.limits == limits
     invariant progress.is_sound(catalog) and are_for(progress.shortlists, algorithm, asked)
 
     progress.search_wave(catalog)

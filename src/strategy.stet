@@ -1,11 +1,11 @@
 // Chooses how a sweep takes each pattern. Costs here are in lookups that hit the fastest cache, and
 // only affect speed. What the budget is charged is in plan.stet.
 import ./catalog { Catalog, Entry, Piece }
-import ./filter { Room }
 import ./hasher { Direction, block_size }
 import ./meeting { Split, is_worth_a_table }
 import ./plan { Side }
 import ./quarters { ClassBits, Quarters }
+import ./room { RoomSize }
 import ./wide { Wide, min_wide_count }
 
 const cost_of_hashing = 1
@@ -22,7 +22,8 @@ const class_size = 1 << 15
 
 pub data Bounds {
   target_count: Size,
-  room: Room,  // For each core's table. Its lists are no longer, unless they're just the targets.
+  // For each core's table. Its lists are no longer, unless they're just the targets.
+  room: RoomSize,
   has_target_table: Bool,
 }
 

@@ -6,25 +6,28 @@ import ./buckets { Buckets }
 import ./budget { Steps }
 import ./catalog { Catalog, Entry, Piece }
 import ./core_table { CoreTable }
-import ./filter { Passed, Room }
+import ./filter { Passed }
 import ./hash { Algorithm }
 import ./hasher { Direction, Hasher }
 import ./interner { Interner }
 import ./lookup
 import ./meeting { Flooded, Halves, Job, Member, Split }
 import ./quarters { Quarters }
+import ./room { Room }
 import ./state_table { Capacity }
 import ./states { States, name_number }
 import ./strategy { Bounds, Choice }
 import ./strings { Strings }
 import ./wide { Material, Wide, min_wide_count }
 
+pub type CoreCount = Int where it >= 1
+
 pub data Sweep {
   algorithm: Algorithm,
   catalog: read Catalog,
   targets: [u32],
   capacity: Capacity,  // For all the cores' tables together.
-  core_count: Int,
+  core_count: CoreCount,
   steps: Steps,  // A pattern that would take more than these isn't swept.
 }
 
@@ -41,16 +44,30 @@ const max_matches_in_chunk = 64 * chunk_size
 // Returns the outcomes in order, apart from those of patterns that were swept and had no match.
 pub fn Sweep.run(self, entries: [Entry]) -> List<Outcome> {
   room =
-    Room.of(@capacity / @core_count) else return List.filled_by(entries.size, at => left_out(at))
+    Room.share(@capacity, @core_count) else return List.filled_by(entries.size, at => left_out(at))
   bounds = Bounds {
     target_count: @targets.size,
-    room,
+    room: room.size,
     has_target_table: @targets.size <= @capacity,
   }
 
   material = @material_for(entries)
-  var Agenda { outcomes, lone_jobs, large } = @take_narrow(entries, material, bounds)
+  @take_broad(@take_narrow(entries, material, bounds), entries, material, bounds, room)
+}
 
+// Takes the patterns that need tables of their own. Each core has at most one at a time.
+fn Sweep.take_broad(
+  self,
+  take agenda: Agenda,
+  entries: [Entry],
+  material: Material,
+  bounds: Bounds,
+  room: Room,
+) -> List<Outcome> {
+  proved require room.size * @core_count <= @capacity
+  claim never uses Room.share
+
+  var Agenda { outcomes, lone_jobs, large } = take agenda
   var jobs = @merged(lone_jobs, bounds)
   for code, wide in material.wides {
     outcomes.append(@take_lookups(edit jobs, Piece { code }, wide, material, room))
@@ -116,7 +133,7 @@ fn Sweep.take_lookups(
     }
   }
 
-  if saving < strategy.lookup_tables_cost(wide) or wide.picks.size > room { return [] }
+  if saving < strategy.lookup_tables_cost(wide) or wide.picks.size > room.size { return [] }
 
   var chosen = List<Job>()
   for at, job in take jobs.take() {
@@ -167,8 +184,11 @@ type Agenda {
 
 // Chooses a method for each pattern, and takes those that need no table of their own.
 fn Sweep.take_narrow(self, entries: [Entry], material: Material, bounds: Bounds) -> Agenda {
-  table =
-    CoreTable.new(if bounds.has_target_table { @targets } else { @targets[..0] }, max(@capacity, 2))
+  claim CoreTable.new.calls.size <= 1
+  claim before CoreTable.new(_, allowed) { allowed.size <= @capacity }
+
+  whole_room = Room.share(@capacity, 1) else panic("each core has room, so one table has")
+  table = CoreTable.new(if bounds.has_target_table { @targets } else { @targets[..0] }, whole_room)
   by_chunk = parallel.filled_by(entries.size.ceil_div(chunk_size), chunk => {
     var agenda = Agenda {}, states = States.new(), passed = Passed.new(), match_count = 0
     for at in chunk * chunk_size..min((chunk + 1) * chunk_size, entries.size) {
