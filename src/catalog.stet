@@ -85,15 +85,37 @@ pub fn Catalog.new(take notation: Notation, take texts: Strings = Strings.new())
 pub inline fn Catalog.pieces_of(self, entry: Entry) -> [Piece] { @pieces[entry.start..entry.end] }
 
 pub inline fn Catalog.choice_count(self, piece: Piece) -> Size {
+  claim result == @count_of(piece)
+
   if piece.code < slot_flag { 1 } else { @slots[piece.code - slot_flag].count }
 }
 
 pub inline fn Catalog.choice(self, piece: Piece, pick: Int) -> [u8] {
+  claim result == @text_at(piece, pick)
+
   @texts.get(@choice_id(piece, pick))
+}
+
+pub spec fn Catalog.count_of(self, piece: Piece) -> Int {
+  claim result >= 0
+
+  if piece.code < slot_flag { 1 } else { @slots.get(piece.code - slot_flag)?.count else 0 }
+}
+
+pub spec fn Catalog.text_at(self, piece: Piece, pick: Int) -> [u8] {
+  opaque
+
+  if piece.code < slot_flag { return @texts.text(piece.code) }
+  slot = @slots.get(piece.code - slot_flag) else return []
+  id = @choices.get(slot.first + pick) else return []
+  @texts.text(id)
 }
 
 // The texts of a piece that's a slot.
 pub inline fn Catalog.choice_ids(self, piece: Piece) -> [u32] {
+  claim result.size == @count_of(piece)
+  claim every pick, id in result { @texts.text(id) == @text_at(piece, pick) }
+
   slot = @slots[piece.code - slot_flag]
   @choices[slot.first..slot.first + slot.count]
 }

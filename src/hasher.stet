@@ -105,6 +105,10 @@ pub proof fn class_moves_together(hasher: Hasher, mask: u32, a: u32, b: u32, tex
   }
 }
 
+pub spec fn Hasher.place(self, done: Int, size: Int) -> Int {
+  if @direction is :forward { done } else { size - 1 - done }
+}
+
 // Visits the places in a sequence of this size, in the order that they're hashed.
 pub inline fn Hasher.each_place(self, size: Size, visit: fn(Int)) {
   var at = if @direction is :forward { 0 } else { size - 1 }

@@ -38,7 +38,21 @@ pub fn Strings.new() -> Strings {
 
 pub fn Strings.count(self) -> Size { @starts.size - 1 }
 
-pub inline fn Strings.get(self, id: Int) -> [u8] { @bytes[@starts[id]..@starts[id + 1]] }
+pub inline fn Strings.get(self, id: Int) -> [u8] {
+  claim result == @text(id)
+
+  @bytes[@starts[id]..@starts[id + 1]]
+}
+
+pub spec fn Strings.text(self, id: Int) -> [u8] {
+  opaque
+
+  if not 0 <= id < @starts.size - 1 or not @starts[id] <= @starts[id + 1] <= @bytes.size {
+    return []
+  }
+
+  @bytes[@starts[id]..@starts[id + 1]]
+}
 
 // This is for a text that was UTF-8 when it was added.
 pub fn Strings.str(self, id: Int) -> Str { @get(id).utf8() else panic("this text is UTF-8") }

@@ -162,8 +162,7 @@ fn Sweep.material_for(self, entries: [Entry]) -> Material {
     }
   }
 
-  wides = parallel.map(pieces.keys(), piece => (piece.code, Wide.new(@catalog, piece)))
-  Material { catalog: @catalog, wides: Map.of_pairs(wides) }
+  Material.new(@catalog, pieces.keys())
 }
 
 // How a pattern is best taken by itself, and how it would be split to share a job.
