@@ -5,7 +5,7 @@ import ./catalog { Catalog, Entry, Piece }
 import ./core_table { CoreTable }
 import ./filter { Filter, Passed }
 import ./hash { Algorithm }
-import ./hasher { Direction, Hasher, block_size }
+import ./hasher { Direction, Hasher, block_size, class_moves_together }
 import ./room { Room }
 import ./states { States, name_number }
 import ./wide { Material, max_row_size }
@@ -186,8 +186,26 @@ inline fn Probes.hit(self, lane: Int, position: u32) -> Hit {
   }
 }
 
+// Each lane holds the state that its pick leads to from its start.
+spec fn Probing.has_right_states(self, probes: Probes) -> Bool {
+  probes.count <= probes.states.size
+    and probes.starts.size > 0
+    and probes.picks.size > 0
+    and every lane in 0..probes.count {
+      start = probes.starts[min(lane, probes.starts.size - 1)]
+      text = @material.catalog.text_at(@slot, probes.picks[min(lane, probes.picks.size - 1)])
+      start < @starts.size
+        and probes.states[lane] +% probes.offset == @hasher.through(@starts[start], text)
+    }
+}
+
+// The rows all go through here, so that a claim can name them.
+inline fn offer(probes: Probes, visit: fn(Probes) fails Flooded) { visit(probes) }
+
 // Hashes some of the starts through the slot.
 inline fn Probing.each_row(self, order: [u32], visit: fn(Probes) fails Flooded) {
+  claim before offer(probes, _) { probes.count == 0 or @has_right_states(probes) }
+
   var states = [u32(0); max_row_size]
   if @material.wide(@slot) is some(wide) {
     for class in order.chunks_by(at => wide.class_of(@starts[at])) {
@@ -198,7 +216,22 @@ inline fn Probing.each_row(self, order: [u32], visit: fn(Probes) fails Flooded) 
         picks = wide.picks[row.first..row.first + row.count]
         for at, start in class {
           offset = (@starts[start] -% leader) *% factor
-          visit(Probes { states, count: row.count, offset, starts: class[at..=at], picks })
+          prove wide.class_of(@starts[start]) == wide.class_of(leader)
+          prove every lane in 0..row.count {
+            states[lane] +% offset
+              == @hasher.through(@starts[start], @material.catalog.text_at(@slot, picks[lane]))
+          } by {
+            prove wide.has_lane(row, lane, @material.catalog.text_at(@slot, picks[lane]))
+            class_moves_together(
+              @hasher,
+              u32(wide.class_count - 1),
+              @starts[start],
+              leader,
+              wide.lane_text(row, lane),
+            )
+          }
+
+          offer(Probes { states, count: row.count, offset, starts: class[at..=at], picks }, visit)
         }
       }
     }
@@ -208,14 +241,21 @@ inline fn Probing.each_row(self, order: [u32], visit: fn(Probes) fails Flooded) 
 
   var batch = [u32(0); max_row_size]
   for starts in order.chunks(max_row_size) {
-    batch[..starts.size].copy_from(@starts[starts[0]..starts[0] + starts.size])
+    for lane, start in starts {
+      invariant every done in 0..lane {
+        starts[done] < @starts.size and batch[done] == @starts[starts[done]]
+      }
+
+      batch[lane] = @starts[start]
+    }
+
     for pick in 0..@material.catalog.choice_count(@slot) {
       @hasher.run_all(
         batch[..starts.size.round_up(block_size)],
         @material.catalog.choice(@slot, pick),
         edit states,
       )
-      visit(Probes { states, count: starts.size, offset: 0, starts, picks: [u32(pick)] })
+      offer(Probes { states, count: starts.size, offset: 0, starts, picks: [u32(pick)] }, visit)
     }
   }
 }

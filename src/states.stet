@@ -88,6 +88,31 @@ pub spec fn through_piece(hasher: Hasher, states: [u32], catalog: Catalog, piece
   })
 }
 
+// No name is left out: each start and each way to fill the pieces has its state among those.
+pub proof fn expands_every_name(
+  hasher: Hasher,
+  starts: [u32],
+  catalog: Catalog,
+  pieces: [Piece],
+  start: Int,
+  picks: [Int],
+) {
+  require 0 <= start < starts.size, picks.size == pieces.size
+  require every at, pick in picks { 0 <= pick < catalog.count_of(pieces[at]) }
+  claim expanded(hasher, starts, catalog, pieces, pieces.size)
+    .has(hasher.through(starts[start], spelled(catalog, pieces, picks, 0, pieces.size)))
+
+  expands_first_pieces(hasher, starts, catalog, pieces, start, picks, pieces.size)
+}
+
+// The text of the pieces from `first` up to `end`.
+pub spec fn spelled(catalog: Catalog, pieces: [Piece], picks: [Int], first: Int, end: Int) -> [u8] {
+  decreases end - first
+
+  if not 0 <= first < end <= min(pieces.size, picks.size) { return [] }
+  spelled(catalog, pieces, picks, first, end - 1) + catalog.text_at(pieces[end - 1], picks[end - 1])
+}
+
 inline fn States.add_literal(edit self, hasher: Hasher, text: [u8]) {
   proved require @size <= @padded.size
   claim @size == old @size and @padded.size == (old @padded).size
