@@ -2,11 +2,10 @@
 //
 // Nearly all lookups miss, and a filter turns those away. The few that pass are tested against
 // their bucket's own bits, and then follow its chain.
+import ./chains { bucket_of, end_of_chain }
 import ./filter { Filter, Passed, has_three_bits, three_bits }
 import ./room { Room }
 import ./state_table
-
-const end_of_chain: u32 = 0xffff_ffff
 
 type Bucket { first: u32, bits: u32 }
 type Entry { state: u32, next: u32 }
@@ -65,7 +64,3 @@ pub inline fn CoreTable.each_match<E>(
 
 // A bucket's bits mustn't be the same ones that the filter has already tested.
 inline fn rest_of(state: u32) -> u32 { state.rotate_right(17) }
-
-inline fn bucket_of(state: u32, bucket_count: u32) -> u32 {
-  u32((u64(state *% 0x9e37_79b1) * u64(bucket_count)) >> 32)
-}

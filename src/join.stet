@@ -100,10 +100,9 @@ fn hits_between(table: StateTable, probes: Half, start: Int, end: Int) -> List<H
   for first in start..end by batch_size {
     edit batch = buffer[..min(batch_size, end - first)]
     probes.fill(first, edit batch)
-    table.each_present(batch, index => hits.push(Hit {
-      number: first + index,
-      state: batch[index],
-    }))
+    for index in table.present(batch) {
+      hits.push(Hit { number: first + index, state: batch[index] })
+    }
   }
 
   hits

@@ -2,15 +2,14 @@ import random
 
 fn expect_same_as_list(states: [u32], probes: [u32]) {
   table = StateTable.new(states)
-  var present = List<Int>(), expected = List<Int>()
-  table.each_present(probes, index => present.push(index))
+  var expected = List<Int>()
   for index, probe in probes {
     positions = List.filled_by(states.size, i => i).filter(i => states[i] == probe)
     expect table.positions_of(probe).sorted() == positions
     if not positions.is_empty() { expected.push(index) }
   }
 
-  expect present == expected
+  expect table.present(probes).map(index => Int(index)) == expected
 }
 
 // Drawing from a small pool makes repeats and hits common.

@@ -144,10 +144,10 @@ fn Tally.find_matches(
   algorithm: Algorithm,
   targets: StateTable,
 ) {
-  targets.each_present(hasher.hashes_of(algorithm, lines, names), at => {
+  for at in targets.present(hasher.hashes_of(algorithm, lines, names)) {
     name = lines.bytes[names[at].start..names[at].start + names[at].size]
     @matches.push(name.utf8() else panic("the line was checked"))
-  })
+  }
 }
 
 fn Tally.add_rows(edit self, batch: Batch, forms: [u32], words: [u32]) {
