@@ -3,7 +3,7 @@ import parallel
 import ./buckets { Buckets }
 import ./catalog { Catalog, Entry, Piece }
 import ./core_table { CoreTable }
-import ./filter { Filter, Passed }
+import ./filter { Filter, Passed, stretch_size }
 import ./hash { Algorithm }
 import ./hasher { Direction, Hasher, block_size, class_moves_together }
 import ./room { Room }
@@ -142,12 +142,14 @@ fn Probing.sift(self, stored: States, room: Room, flood_level: Int) -> List<Hit>
   filter = Filter.new(stored.values(), room)
   @each_row(@order(), row => {
     if survivors.size > 2 * stored.size { fail Flooded {} }
-    filter.each_stretch(row.states, row.count, row.offset, edit passed, (first, edit lanes) => {
-      for lane in lanes {
+    for first in 0..row.count by stretch_size {
+      size = min(stretch_size, row.count - first)
+      count = filter.sift_first(row.states[first..], size, row.offset, edit passed)
+      for lane in passed.indexes[..count] {
         survivors.push(row.hit(first + lane, 0))
         states.push(row.states[first + lane] +% row.offset)
       }
-    })
+    }
   })
 
   _ = take filter  // It and the table don't both count against the room.
