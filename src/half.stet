@@ -4,9 +4,11 @@
 // The sequence isn't stored, and any stretch of it can be computed by itself. A state's number is
 // in mixed radix: its lowest digit picks the starting state, and the others pick a choice in each
 // slot, from the outer end of the name toward the cut.
-import ./hash { Algorithm }
+part proofs/half
+
+import ./hash { Algorithm, advanced, rewound }
 import ./hasher { Direction }
-import ./pattern { Slot }
+import ./pattern { Slot, are_picks, choice_in, cut_anywhere, spelled, ways, ways_multiply }
 
 // The states after the outermost slots are computed once, and are called the base. Neighbors in the
 // sequence then differ only in their base state, so a whole run of them is hashed over the same
@@ -14,61 +16,152 @@ import ./pattern { Slot }
 const good_base_size = 1 << 10
 const max_base_size = 1 << 20
 
-pub type Half {
-  algorithm: Algorithm,
-  direction: Direction,
-  start_count: Size,
-  slots: List<Slot>,  // In the order that they're hashed.
-  base: List<u32>,
-  base_slot_count: Size,
-  pub readonly size: Int,
+pub type Half { pub readonly walk: Walk, base: List<u32>, base_depth: Size, pub readonly size: Int }
+  claim @size == min(@walk.starts.size * ways(@walk.slots), Int.max_value())
+  claim @walk.is_base(@base, @base_depth)
+
+// What a half hashes. A depth is how many of the slots have been hashed.
+pub data Walk { algorithm: Algorithm, direction: Direction, starts: Starts, slots: List<Slot> }
+type Starts = List<u32> where it.size > 0
+
+fn Walk.place(self, depth: Int) -> Int {
+  if @direction is :forward { depth } else { @slots.size - 1 - depth }
+}
+
+// How many states there are at this depth.
+pub spec fn Walk.span(self, depth: Int) -> Int {
+  claim result >= 1
+
+  if not 0 < depth <= @slots.size { return @starts.size }
+  @span(depth - 1) * @slot(depth - 1).value.size
+}
+
+spec fn Walk.slot(self, depth: Int) -> Slot {
+  require 0 <= depth < @slots.size
+
+  @slots[if @direction is :forward { depth } else { @slots.size - 1 - depth }]
+}
+
+spec fn Walk.pick(self, depth: Int, number: Int) -> Int {
+  opaque
+
+  if not 0 <= depth < @slots.size { return 0 }
+  number / @span(depth) % @slot(depth).value.size
+}
+
+spec fn Walk.state(self, depth: Int, number: Int) -> u32 {
+  if not 0 < depth <= @slots.size { return @starts[max(number, 0) % @starts.size] }
+  @after(@state(depth - 1, number), choice_in(@slot(depth - 1), @pick(depth - 1, number)))
+}
+
+pub spec fn Walk.after(self, state: u32, text: [u8]) -> u32 {
+  if @direction is :forward {
+    advanced(@algorithm, state, text)
+  } else {
+    rewound(@algorithm, state, text)
+  }
+}
+
+spec fn Walk.is_base(self, base: [u32], depth: Int) -> Bool {
+  0 <= depth <= @slots.size
+    and base.size == @span(depth)
+    and every number, state in base { state == @state(depth, number) }
+}
+
+pub spec fn Half.state_at(self, number: Int) -> u32 {
+  opaque
+
+  @walk.state(@walk.slots.size, number)
+}
+
+pub spec fn Half.picks_at(self, number: Int) -> [Int] {
+  count = @walk.slots.size
+  range_list(0, count)
+    .map(at => @walk.pick(if @walk.direction is :forward { at } else { count - 1 - at }, number))
+}
+
+pub spec fn Walk.number_of(self, start: Int, picks: [Int], depth: Int) -> Int {
+  if not 0 < depth <= picks.size { return start }
+  pick = picks[if @direction is :forward { depth - 1 } else { picks.size - depth }]
+  @number_of(start, picks, depth - 1) + pick * @span(depth - 1)
+}
+
+// Each start and each way to fill the slots has a number, which has the right state.
+pub proof fn has_every_name(half: Half, start: Int, picks: [Int]) {
+  spec walk = half.walk
+  spec number = walk.number_of(start, picks, picks.size)
+
+  require 0 <= start < walk.starts.size, are_picks(picks, walk.slots)
+
+  claim 0 <= number < walk.starts.size * ways(walk.slots)
+  claim number % walk.starts.size == start and half.picks_at(number) == picks
+  claim half.state_at(number) == walk.after(walk.starts[start], spelled(walk.slots, picks))
+
+  number_has_picks(walk, start, picks, picks.size)
+  state_follows_picks(walk, number, picks, picks.size)
+  span_is_ways(walk, picks.size)
 }
 
 pub fn Half.prefixes(algorithm: Algorithm, slots: [Slot]) -> Half {
-  Half.new(algorithm, :forward, [algorithm.seed], slots)
+  Half.new(Walk { algorithm, direction: :forward, starts: [algorithm.seed], slots })
 }
 
 pub fn Half.suffixes(algorithm: Algorithm, slots: [Slot], targets: [u32]) -> Half {
-  Half.new(algorithm, :backward, targets, slots.reversed())
+  Half.new(Walk { algorithm, direction: :backward, starts: targets, slots })
 }
 
-fn Half.new(algorithm: Algorithm, direction: Direction, starts: [u32], slots: [Slot]) -> Half {
-  var half = Half {
-    algorithm,
-    direction,
-    start_count: starts.size,
-    slots,
-    base: starts,
-    base_slot_count: 0,
-    size: starts.size,
+fn Half.new(take walk: Walk) -> Half {
+  claim result.walk == old walk
+
+  var size = Int(walk.starts.size)
+  for depth in 0..walk.slots.size {
+    invariant size == min(walk.span(depth), Int.max_value())
+
+    size = size_with(size, walk.slots[walk.place(depth)])
   }
 
-  for slot in slots { half.size = size_with(half.size, slot) }
-  for slot in slots {
-    if half.base.size >= good_base_size or size_with(half.base.size, slot) > max_base_size { break }
-    half.add_to_base(slot)
+  proof span_is_ways(walk, walk.slots.size)
+  var base: List<u32> = walk.starts, base_depth: Size = 0
+  while base_depth < walk.slots.size and base.size < good_base_size {
+    invariant walk.is_base(base, base_depth)
+
+    if size_with(base.size, walk.slots[walk.place(base_depth)]) > max_base_size { break }
+    base = walk.deeper(base, base_depth)
+    base_depth += 1
   }
 
-  half
+  Half { walk, base, base_depth, size }
 }
 
 // The size of a half that has one more slot. It stops at the largest Int, since no budget can pay
 // for the states beyond that.
 pub fn size_with(size: Int, slot: Slot) -> Int { size.saturating_mul(slot.value.size) }
 
-fn Half.add_to_base(edit self, slot: Slot) {
+fn Walk.deeper(self, base: [u32], depth: Size) -> List<u32> {
+  proved require @is_base(base, depth) and depth < @slots.size
+  claim @is_base(result, depth + 1)
+
   var larger = List<u32>()
-  for choice in slot.value {
+  for pick, choice in @slots[@place(depth)].value {
+    invariant larger.size == pick * base.size
+    invariant every number, state in larger { state == @state(depth + 1, number) }
+
     start = larger.size
-    larger.extend(@base)
+    larger.extend(base)
     @run(edit larger[start..], choice)
+    prove every number in start..start + base.size {
+      larger[number] == @state(depth + 1, number)
+    } by {
+      adds_digit(self, depth, number - start, pick)
+    }
   }
 
-  @base = larger
-  @base_slot_count += 1
+  larger
 }
 
-fn Half.run(self, edit states: [u32], text: Str) {
+fn Walk.run(self, edit states: [u32], text: Str) {
+  claim every i in 0..states.size { states[i] == @after((old states)[i], text.bytes) }
+
   match @direction {
     :forward => @algorithm.advance_all(edit states, text)
     :backward => @algorithm.rewind_all(edit states, text)
@@ -78,35 +171,71 @@ fn Half.run(self, edit states: [u32], text: Str) {
 // Computes the states from number `first` on.
 pub fn Half.fill(self, first: Int, edit states: [u32]) {
   require 0 <= first <= @size - states.size
+  claim every i in 0..states.size { states[i] == @state_at(first + i) }
 
   var done = 0
   while done < states.size {
-    offset = (first + done) % @base.size
-    count = min(@base.size - offset, states.size - done)
-    edit run = states[done..done + count]
-    run.copy_from(@base[offset..offset + count])
+    invariant 0 <= done <= states.size and every i in 0..done { states[i] == @state_at(first + i) }
 
-    var digits = (first + done) / @base.size
-    for slot in @slots[@base_slot_count..] {
-      @run(edit run, slot.value[digits % slot.value.size])
-      digits /= slot.value.size
-    }
-
+    count = min(@base.size - (first + done) % @base.size, states.size - done)
+    @fill_run(first + done, edit states[done..done + count])
     done += count
   }
 }
 
+// The same for states that differ only in their base state.
+fn Half.fill_run(self, first: Int, edit run: [u32]) {
+  proved require first >= 0
+  claim every i in 0..run.size { run[i] == @state_at(first + i) }
+
+  offset = first % @base.size
+  run.copy_from(@base[offset..offset + run.size])
+  var digits = first / @base.size
+  prove every i in 0..run.size {
+    run[i] == @walk.state(@base_depth, first + i)
+      and (first + i) / @walk.span(@base_depth) == digits
+  } by {
+    ignores_higher_digits(@walk, @base_depth, offset + i, digits)
+  }
+
+  for depth in @base_depth..@walk.slots.size {
+    invariant digits >= 0
+    invariant every i in 0..run.size {
+      run[i] == @walk.state(depth, first + i) and (first + i) / @walk.span(depth) == digits
+    }
+
+    slot = @walk.slots[@walk.place(depth)]
+    prove every i in 0..run.size {
+      @walk.pick(depth, first + i) == digits % slot.value.size
+        and (first + i) / @walk.span(depth + 1) == digits / slot.value.size
+    } by {
+      next_digit(@walk, depth, first + i)
+    }
+
+    @walk.run(edit run, slot.value[digits % slot.value.size])
+    digits /= slot.value.size
+  }
+}
+
 // Which of the starting states a state came from. For the suffixes, that's a target's position.
-pub fn Half.start_of(self, number: Int) -> Int { number % @start_count }
+pub fn Half.start_of(self, number: Int) -> Int { number % @walk.starts.size }
 
 // Which choices led to a state, in the order that they stand in the name.
 pub fn Half.picks_of(self, number: Int) -> List<Int> {
-  var picks = List<Int>(), digits = number / @start_count
-  for slot in @slots {
-    picks.push(digits % slot.value.size)
-    digits /= slot.value.size
+  require number >= 0
+  claim result == @picks_at(number)
+
+  var picks = List<Int>(), digits = number / @walk.starts.size
+  for depth in 0..@walk.slots.size {
+    invariant digits == number / @walk.span(depth) and picks.size == depth
+    invariant every at, pick in picks { pick == @walk.pick(at, number) }
+
+    proof next_digit(@walk, depth, number)
+    count = @walk.slots[@walk.place(depth)].value.size
+    picks.push(digits % count)
+    digits /= count
   }
 
-  if @direction is :backward { picks.reverse() }
+  if @walk.direction is :backward { picks.reverse() }
   picks
 }

@@ -37,10 +37,41 @@ pub spec fn fits(slots: [Slot], name: [u8]) -> Bool {
   }
 }
 
+pub spec fn are_picks(picks: [Int], slots: [Slot]) -> Bool {
+  picks.size == slots.size and every at, pick in picks { 0 <= pick < slots[at].value.size }
+}
+
+pub spec fn spelled(slots: [Slot], picks: [Int]) -> [u8] {
+  if slots.size == 0 or picks.size != slots.size { return [] }
+  last = slots.size - 1
+  spelled(slots[..last], picks[..last]) + choice_in(slots[last], picks[last])
+}
+
+pub spec fn choice_in(slot: Slot, pick: Int) -> [u8] {
+  if 0 <= pick < slot.value.size { slot.value[pick].bytes } else { [] }
+}
+
+pub proof fn cut_anywhere(slots: [Slot], picks: [Int], cut: Int) {
+  require picks.size == slots.size, 0 <= cut <= slots.size
+  claim spelled(slots, picks)
+    == spelled(slots[..cut], picks[..cut]) + spelled(slots[cut..], picks[cut..])
+
+  if cut < slots.size {
+    cut_anywhere(slots[..slots.size - 1], picks[..slots.size - 1], cut)
+  }
+}
+
+pub proof fn ways_multiply(slots: [Slot], cut: Int) {
+  require 0 <= cut <= slots.size
+  claim ways(slots) == ways(slots[..cut]) * ways(slots[cut..])
+
+  if cut < slots.size { ways_multiply(slots[..slots.size - 1], cut) }
+}
+
 // Returns the name that has choice number picks[i] in slot i.
 pub fn Pattern.spell(self, picks: [Int]) -> Text {
   require picks.size == @slots.size
-  claim fits(@slots, result.bytes)
+  claim fits(@slots, result.bytes) and result.bytes == spelled(@slots, picks)
 
   var name = ""
   for at, slot in @slots { name.add(slot.value[picks[at]]) }
