@@ -68,6 +68,8 @@ spec fn Walk.is_base(self, base: [u32], depth: Int) -> Bool {
     and every number, state in base { state == @state(depth, number) }
 }
 
+pub spec fn Half.exact_size(self) -> Int { @walk.starts.size * ways(@walk.slots) }
+
 pub spec fn Half.state_at(self, number: Int) -> u32 {
   opaque
 
@@ -93,7 +95,7 @@ pub proof fn has_every_name(half: Half, start: Int, picks: [Int]) {
 
   require 0 <= start < walk.starts.size, are_picks(picks, walk.slots)
 
-  claim 0 <= number < walk.starts.size * ways(walk.slots)
+  claim 0 <= number < half.exact_size()
   claim number % walk.starts.size == start and half.picks_at(number) == picks
   claim half.state_at(number) == walk.after(walk.starts[start], spelled(walk.slots, picks))
 

@@ -2,14 +2,16 @@
 //
 // It goes in a fixed order and pays as it goes, so it can take any pattern on any budget. It's used
 // for those that a sweep leaves out.
+part proofs/join
+
 import parallel
 import ./budget { Budget, steps_per_entry, steps_per_match }
-import ./half { Half }
-import ./hash { Algorithm }
-import ./pattern { Pattern }
-import ./plan
+import ./half { Half, has_every_name }
+import ./hash { Algorithm, advanced, halves_meet }
+import ./pattern { Pattern, Slot, are_picks, cut_anywhere, spelled, ways_multiply }
+import ./plan { Side }
 import ./state_table { Capacity, StateTable }
-import ./tried { Tried }
+import ./tried { Count, Tried }
 
 // A batch of lookups stays in the fastest cache, a job is one core's share at a time, and the
 // budget is settled after each round of jobs.
@@ -30,51 +32,149 @@ pub fn find_matches(
   require targets.size > 0
   claim before StateTable.new(states) { states.size <= capacity }
 
-  chosen = plan.choose(pattern.slots, targets.size, capacity, budget.left)
-  var stored = Half.prefixes(algorithm, pattern.slots[..chosen.cut])
-  var probes = Half.suffixes(algorithm, pattern.slots[chosen.cut..], targets)
-  if chosen.stored is :suffixes { swap(edit stored, edit probes) }
-
-  var tried = Tried { stored: chosen.stored, probe_count: probes.size }
-  while tried.whole < stored.size and tried.partial == 0 {
-    first = tried.whole
-    count = min(chosen.block_size, stored.size - first)
-    if not budget.spend(count * steps_per_entry) { break }
-
-    var block = List.filled(count, u32(0))
-    stored.fill(first, edit block)
-    probed = probe(StateTable.new(block), probes, edit budget, (position, number) => {
-      match chosen.stored {
-        :prefixes => report(stored, first + position, probes, number, found)
-        :suffixes => report(probes, number, stored, first + position, found)
+  // If it says that it tried every pair, it has missed no name.
+  claim if result.pair_count() >= pattern.size.value() * targets.size {
+    every at, target in targets {
+      every picks: List<Int> {
+        not is_match(algorithm, pattern.slots, picks, target) or has_told(at, picks)
       }
-    })
+    }
+  }
 
-    tried.add_block(count, probed)
+  chosen = plan.choose(pattern.slots, targets.size, capacity, budget.left)
+  halves = Halves {
+    prefixes: Half.prefixes(algorithm, pattern.slots[..chosen.cut]),
+    suffixes: Half.suffixes(algorithm, pattern.slots[chosen.cut..], targets),
+    side: chosen.stored,
+  }
+
+  var tried = Tried { stored: chosen.stored, probe_count: halves.probes().size }
+  while tried.whole < halves.stored().size and tried.partial == 0 {
+    invariant tried.probe_count == halves.probes().size
+      and tried.whole + tried.partial <= halves.stored().size
+    invariant tried.partial == 0 or tried.probes_done < tried.probe_count
+    invariant halves.has_met(0, tried.whole, tried.probe_count)
+
+    count = min(chosen.block_size, halves.stored().size - tried.whole)
+    if not budget.spend(count * steps_per_entry) { break }
+    tried.add_block(count, halves.join_block(tried.whole, count, edit budget, found))
+  }
+
+  proof ways_multiply(pattern.slots, chosen.cut)
+  spec (stored_count, probe_count) = (halves.stored().exact_size(), halves.probes().exact_size())
+  prove stored_count * probe_count == pattern.size.value() * targets.size
+  proof needs_every_pair(tried, stored_count, probe_count)
+  prove every at, target in targets {
+    every picks: List<Int> {
+      if tried.whole == stored_count
+          and tried.probe_count == probe_count
+          and is_match(algorithm, pattern.slots, picks, target) {
+        has_told(at, picks)
+      }
+    }
+  } by {
+    match_has_halves(halves, algorithm, pattern.slots, targets, at, picks)
   }
 
   tried
 }
 
-fn report(prefixes: Half, prefix: Int, suffixes: Half, suffix: Int, found: fn(Int, [Int])) {
-  found(suffixes.start_of(suffix), prefixes.picks_of(prefix) + suffixes.picks_of(suffix))
+spec fn is_match(algorithm: Algorithm, slots: [Slot], picks: [Int], target: u32) -> Bool {
+  are_picks(picks, slots) and advanced(algorithm, algorithm.seed, spelled(slots, picks)) == target
 }
 
-// Looks up a half's states in order, and returns how many the budget paid for. `met` gets a
-// position in the table, and the number of a probe that has the same state.
+// The matches all go through here, so that a claim can name them.
+inline fn tell(target: Int, picks: [Int], found: fn(Int, [Int])) { found(target, picks) }
+
+spec fn has_told(target: Int, picks: [Int]) -> Bool {
+  any tell(told_target, told_picks, _) returned _ { told_target == target and told_picks == picks }
+}
+
+type Halves { prefixes: Half, suffixes: Half, side: Side }  // The side that's stored.
+
+fn Halves.stored(self) -> read Half {
+  if @side is :prefixes { @prefixes } else { @suffixes }
+}
+
+fn Halves.probes(self) -> read Half {
+  if @side is :prefixes { @suffixes } else { @prefixes }
+}
+
+// Whether a stored state and a probe are the same, and are the halves of this name and target.
+spec fn Halves.is_name_of(self, stored: Int, probe: Int, target: Int, picks: [Int]) -> Bool {
+  opaque
+
+  (prefix, suffix) = if @side is :prefixes { (stored, probe) } else { (probe, stored) }
+  @prefixes.state_at(prefix) == @suffixes.state_at(suffix)
+    and target == suffix % @suffixes.walk.starts.size
+    and picks == @prefixes.picks_at(prefix) + @suffixes.picks_at(suffix)
+}
+
+spec fn Halves.has_met_pair(self, stored: Int, probe: Int) -> Bool {
+  every target: Int {
+    every picks: List<Int> {
+      not @is_name_of(stored, probe, target, picks) or has_told(target, picks)
+    }
+  }
+}
+
+spec fn Halves.has_met(self, first: Int, end: Int, probe_count: Int) -> Bool {
+  every probe in 0..probe_count {
+    every stored in first..end { @has_met_pair(stored, probe) }
+  }
+}
+
+// Stores a block of one half, and looks up the other's states in order. Returns how many of those
+// the budget paid for.
 //
 // The cores run ahead, but steps are paid in the probes' order, so the place where the budget runs
 // out doesn't depend on how many cores there are.
-fn probe(table: StateTable, probes: Half, edit budget: Budget, met: fn(Int, Int)) -> Int {
+fn Halves.join_block(
+  self,
+  first: Count,
+  count: Size,
+  edit budget: Budget,
+  found: fn(Int, [Int]),
+) -> Count {
+  claim result <= @probes().size
+  claim result < @probes().size or @has_met(first, first + count, result)
+
+  var block = List.filled(count, u32(0))
+  @stored().fill(first, edit block)
+  table = StateTable.new(block)
+  probes = @probes()
+  prove table.states.size == count and every stored in first..first + count {
+    table.states[stored - first] == @stored().state_at(stored)
+  }
+
   var done = 0
   while done < probes.size and budget.left > 0 {
+    invariant 0 <= done <= probes.size and @has_met(first, first + count, done)
+
+    spec start = done
     end = done + min(min(round_size, probes.size - done), budget.left)
-    for hit in hits_on_all_cores(table, probes, done, end) {
+    hits = hits_on_all_cores(table, probes, done, end)
+    for at, hit in hits {
+      invariant start <= done <= end and @has_met(first, first + count, start)
+      invariant every earlier in hits[..at] {
+        every stored in first..first + count { @has_met_pair(stored, earlier.number) }
+      }
+
       positions = table.positions_of(hit.state)
       done += budget.spend_up_to(hit.number - done)
       if not budget.spend(1 + positions.size * steps_per_match) { return done }
-      for position in positions { met(position, hit.number) }
+      @report(first, positions, hit.number, found)
+      prove every stored in first..first + count { @has_met_pair(stored, hit.number) } by {
+        prove table.states[stored - first] != hit.state or positions.has(stored - first)
+      }
+
       done += 1
+    }
+
+    prove every probe in start..end {
+      every stored in first..first + count { @has_met_pair(stored, probe) }
+    } by {
+      prove table.states.has(@stored().state_at(stored))
     }
 
     done += budget.spend_up_to(end - done)
@@ -83,26 +183,77 @@ fn probe(table: StateTable, probes: Half, edit budget: Budget, met: fn(Int, Int)
   done
 }
 
+fn Halves.report(self, first: Count, positions: [Int], probe: Int, found: fn(Int, [Int])) {
+  claim every position in positions { @has_met_pair(first + position, probe) }
+
+  for at, position in positions {
+    invariant every earlier in positions[..at] { @has_met_pair(first + earlier, probe) }
+
+    (prefix, suffix) = if @side is :prefixes {
+      (first + position, probe)
+    } else {
+      (probe, first + position)
+    }
+
+    tell(@suffixes.start_of(suffix), @prefixes.picks_of(prefix) + @suffixes.picks_of(suffix), found)
+  }
+}
+
 // A probe whose state is in the table.
 type Hit { number: Int, state: u32 }
 
+spec fn are_hits(hits: [Hit], table: StateTable, probes: Half, start: Int, end: Int) -> Bool {
+  (every hit in hits {
+    start <= hit.number < end and hit.state == probes.state_at(hit.number)
+  })
+    and every number in start..end {
+      not table.states.has(probes.state_at(number)) or any hit in hits { hit.number == number }
+    }
+}
+
 fn hits_on_all_cores(table: StateTable, probes: Half, start: Int, end: Int) -> List<Hit> {
+  claim are_hits(result, table, probes, start, end)
+
   by_job = parallel.filled_by((end - start).ceil_div(job_size), job => {
     first = start + job * job_size
     hits_between(table, probes, first, first + min(job_size, end - first))
   })
 
-  by_job.flat_map(hits => hits)
+  var hits = List<Hit>()
+  for job, found in by_job {
+    invariant are_hits(hits, table, probes, start, min(start + job * job_size, end))
+
+    prove are_hits(
+      found,
+      table,
+      probes,
+      start + job * job_size,
+      min(start + (job + 1) * job_size, end),
+    )
+    hits.extend(found)
+  }
+
+  hits
 }
 
 fn hits_between(table: StateTable, probes: Half, start: Int, end: Int) -> List<Hit> {
+  claim are_hits(result, table, probes, start, end)
+
   var hits = List<Hit>(), buffer = [u32(0); batch_size]
   for first in start..end by batch_size {
+    invariant are_hits(hits, table, probes, start, min(first, end))
+
     edit batch = buffer[..min(batch_size, end - first)]
     probes.fill(first, edit batch)
-    for index in table.present(batch) {
-      hits.push(Hit { number: first + index, state: batch[index] })
+    indexes = table.present(batch)
+    found = indexes.map(index => Hit { number: first + index, state: batch[index] })
+    prove every number in first..first + batch.size {
+      not table.states.has(probes.state_at(number)) or any hit in found { hit.number == number }
+    } by {
+      prove batch[number - first] == probes.state_at(number)
     }
+
+    hits.append(found)
   }
 
   hits
