@@ -191,3 +191,34 @@ test "many patterns around one wide slot are found and charged as in the plain v
   targets = ["a/1_0", "c/3001_899"].map(name => Algorithm.fnv1.hash(name))
   expect_same_as_plain(:fnv1, patterns, targets, Limits { ..roomy, table_entries: 1 << 20 })
 }
+
+// The first hash's list fills early, so the prices change in the middle of the wave, and the budget
+// may end in a pattern that has no match.
+test "patterns with no match are charged as in the plain version, as the lists fill" (
+  sources: FewPatterns,
+  steps: u16,
+  entries: u8,
+) {
+  patterns = sources.map(pieces => pattern_of(pieces))
+    + [parsed("early"), parsed(`x{0..9}`), parsed(`y{0..29}_{1..7}`), parsed(`z{000..399}`)]
+  targets = ["early", "absent", "y29_7", "z399"].map(name => Algorithm.djb2.hash(name))
+  for allowed in [1000 + Int(steps) % 300, 2000 + Int(steps) % 1500, roomy.steps] {
+    limits = Limits { steps: allowed, table_entries: 1 + Int(entries), candidates: 1 }
+    expect_same_as_plain(:djb2, patterns, targets, limits)
+  }
+}
+
+test "later waves, and a pattern that's too large to count, are searched as in the plain version" {
+  set_time_limit(120s)
+
+  texts: List<Text> = [
+    `{0..9}`.repeat(30),
+    "a" + `{0..9}`.repeat(8),
+    "b" + `{0..9}`.repeat(8),
+    "c" + `{0..9}`.repeat(8),
+  ]
+
+  targets = ["a00000000", "c99999999", "absent"].map(name => Algorithm.fnv1a.hash(name))
+  limits = Limits { steps: each(200_000, 600_000), table_entries: 1 << 16, candidates: 1 }
+  expect_same_as_plain(:fnv1a, texts.map(text => parsed(text)), targets, limits)
+}

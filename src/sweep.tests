@@ -1,5 +1,6 @@
 import sim
 import ./model { catalog_of, every_match, parsed, some_hashes }
+import ./pattern
 
 // Wide slots with choices of several sizes, with and without bytes outside ASCII.
 const wide_slots = [`{1..600}`, `{é|ü||00..519}`]
@@ -77,6 +78,50 @@ test "a pattern that would take more than the steps that are left isn't swept" {
       .filter(outcome => not outcome.is_swept)
       .map(outcome => outcome.at)
     == [Size(0), 1, 2].last_items(left_out)
+}
+
+// Each method gives up when it has far too many matches. It mustn't then report the ones that it
+// had.
+test "a flooded pattern is left to the join, however it was being swept" {
+  colliding = `{az|bY|c8}`
+  (text, name, capacity) = each(
+    (colliding.repeat(14), "az".repeat(14), 1 << 20),
+    (`{1..1100}` + colliding.repeat(8) + `{1..1100}`, "1" + "az".repeat(8) + "1", 1 << 20),
+    (colliding.repeat(12), "az".repeat(12), 100),
+    (colliding.repeat(20), "az".repeat(20), 1000),
+  )
+
+  catalog = catalog_of([parsed(text)])
+  targets = [Algorithm.djb2.hash(name)]
+  sweep = Sweep { algorithm: :djb2, catalog, targets, capacity, core_count: 2, steps: 1 << 40 }
+  expect sweep.run(catalog.entries) == [left_out(0)]
+}
+
+test "jobs that flood a wide slot's lookups are still swept" {
+  set_time_limit(120s)
+
+  // The first pattern's heads all collide, and so do its tails.
+  var notation = pattern.Notation.new()
+  colliding = `{az|bY|c8}`.repeat(3)
+  catalog = catalog_of(List.filled_by(900, n => {
+    notation.parse(
+      if n == 0 { colliding + `{1..3001}` + colliding } else { `{a|b|c}/{1..3001}_` + "{n}" }
+    )
+  }))
+
+  targets = ["azazaz7azazaz", "c/3001_899"].map(name => Algorithm.djb2.hash(name))
+  sweep = Sweep {
+    algorithm: :djb2,
+    catalog,
+    targets,
+    capacity: 1 << 20,
+    core_count: 2,
+    steps: 1 << 40,
+  }
+
+  first_matches = List.filled_by(27 * 27, n => ((n / 27 * 3001 + 6) * 27 + n % 27) * 2)
+  expect sweep.run(catalog.entries).map(outcome => (Int(outcome.at), outcome.matches.sorted()))
+    == [(0, first_matches), (899, [(3 * 3001 - 1) * 2 + 1])]
 }
 
 test "a pattern whose names all collide is left to the join" {

@@ -1,0 +1,85 @@
+#!/usr/bin/env python3
+"""Plants names in patterns of a real size, and checks that the built program misses none.
+
+Each search is made with several sizes of table and numbers of cores. That changes how the patterns
+are swept, so the names that match by accident have to be the same each time too.
+"""
+import os
+import random
+import re
+import subprocess
+
+MASK = 2**32 - 1
+HASHES = {
+    "fnv1a": (0x811C9DC5, lambda state, byte: (state ^ byte) * 16777619 & MASK),
+    "fnv1": (0x811C9DC5, lambda state, byte: (state * 16777619 & MASK) ^ byte),
+    "djb2": (5381, lambda state, byte: (state * 33 + byte) & MASK),
+    "sdbm": (0, lambda state, byte: (state * 65599 + byte) & MASK),
+}
+
+# The patterns, and how many names to plant.
+SEARCHES = {
+    "a large job going forward": (["{1..2101}_{1..2101}.bin"], 2101),
+    "a large job going backward": (["{1..3001}_{1..1801}.bin"], 1801),
+    "a large job with no wide slot": (["{1..201}_{1..201}_{1..401}_{1..99}"], 401),
+    "a job that's sifted": (["{1..301}_{1..301}_{1..3}_{1..301}"], 301),
+    "classes": (["{1..301}_{1..301}/{1..301}_{1..301}é{1..31}"], 301),
+    "patterns that end alike": ([f"{n}/{{1..9}}_{{1..2001}}.wav" for n in range(600)], 1200),
+    "lookups in a wide slot, beside another job": (
+        ["{1..3}/{1..9001}.wav", *(f"{{1..3}}/{{1..20001}}_{n}" for n in range(600))], 4
+    ),
+}
+
+
+def hash_of(algorithm, name):
+    state, step = HASHES[algorithm]
+    for byte in name.encode():
+        state = step(state, byte)
+    return f"{state:08x}"
+
+
+def planted_names(patterns, count, rng):
+    """Each range gives its first and last numbers, and then as many others as there are names."""
+    unused = {}
+
+    def number(at, last):
+        if not unused.get(at):
+            unused[at] = rng.sample(range(2, last), last - 2) + [1, last]
+        return str(unused[at].pop())
+
+    names = set()
+    for turn in range(count):
+        parts = re.split(r"\{1\.\.(\d+)\}", patterns[-turn % len(patterns)])
+        names.add("".join(number(at, int(part)) if at % 2 else part for at, part in enumerate(parts)))
+    return names
+
+
+def found_names(algorithm, patterns, targets, table_mib, cores):
+    command = [os.environ["PROGRAM"], "find", "--hash", algorithm, "--top", "1000000", "-r", "-"]
+    command += ["--table-mib", table_mib, *(f"--pattern={pattern}" for pattern in patterns)]
+    printed = subprocess.run(
+        command, input=" ".join(targets), env={**os.environ, "STET_CORES": cores},
+        capture_output=True, text=True, check=True,
+    ).stdout
+    assert f"\npatterns: {len(patterns)} finished, 0 unfinished" in printed, printed[-300:]
+
+    found = set()
+    for section in printed.split("\n\n")[:-1]:
+        for name in re.findall(r"^  \d+\. (.*)", section, re.M):
+            assert hash_of(algorithm, name) == section[:8], name
+            found.add(name)
+    return found
+
+
+rng = random.Random(1)
+for title, (patterns, count) in SEARCHES.items():
+    for algorithm in HASHES:
+        planted = planted_names(patterns, count, rng)
+        targets = [hash_of(algorithm, name) for name in sorted(planted)]
+        first, *others = (
+            found_names(algorithm, patterns, targets, table_mib, cores)
+            for table_mib, cores in [("16", "4"), ("256", "1"), ("1", "3")]
+        )
+        print(f"{title}, {algorithm}: {len(planted)} planted, {len(first)} found")
+        assert planted <= first, sorted(planted - first)[:5]
+        assert all(other == first for other in others)
