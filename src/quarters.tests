@@ -46,3 +46,15 @@ test "nothing is lost where a batch or a table fills up" {
   matches = quarters.run(algorithm, Material.new(catalog), catalog.entries[0], targets, room)
   expect matches.sorted() == every_match(algorithm, pattern, targets)
 }
+
+test "it gives up if nearly all the states are in one class" {
+  catalog = catalog_of([parsed(`{az|bY|c8}`.repeat(7))])
+  quarters = Quarters { first_cut: 4, middle: 7, last_cut: 7, stored: :prefixes, class_bits: 8 }
+  expect quarters.run(
+    :djb2,
+    Material.new(catalog),
+    catalog.entries[0],
+    [1],
+    room_for(1000),
+  ) fails Flooded {}
+}

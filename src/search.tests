@@ -188,7 +188,10 @@ test "many patterns around one wide slot are found and charged as in the plain v
 
   var notation = Notation.new()
   patterns = List.filled_by(900, n => notation.parse(`{a|b|c}/{1..3001}_` + "{n}"))
-  targets = ["a/1_0", "c/3001_899"].map(name => Algorithm.fnv1.hash(name))
+    + [notation.parse(`{a|b|c}/{2..3002}.x`)]  // This slot is just as wide, but isn't the same.
+
+  // With a third target, it would be cheaper to hash every name.
+  targets = ["a/1_0", each("c/3001_899", "b/3002.x")].map(name => Algorithm.fnv1.hash(name))
   expect_same_as_plain(:fnv1, patterns, targets, Limits { ..roomy, table_entries: 1 << 20 })
 }
 

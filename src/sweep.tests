@@ -124,6 +124,21 @@ test "jobs that flood a wide slot's lookups are still swept" {
     == [(0, first_matches), (899, [(3 * 3001 - 1) * 2 + 1])]
 }
 
+test "all the patterns that share a flooded job are left to the join" {
+  set_time_limit(120s)
+
+  colliding = `{az|bY|c8}`.repeat(3)
+  text = colliding + `{1..601}` + colliding
+  targets = [Algorithm.djb2.hash("azazaz7azazaz")]
+  expect expect_brute_force(:djb2, [text, text], targets, 1 << 20) == 0
+}
+
+test "narrow patterns are left to the join once too many matches are waiting" {
+  texts = List.filled(25, `{az|bY|c8}`.repeat(6))
+  targets = [Algorithm.djb2.hash("az".repeat(6))]
+  expect expect_brute_force(:djb2, texts, targets, 1 << 20) == max_matches_in_chunk / 729 + 1
+}
+
 test "a pattern whose names all collide is left to the join" {
   targets = [Algorithm.djb2.hash("az".repeat(12))]
   expect expect_brute_force(:djb2, [`{az|bY|c8}`.repeat(12)], targets, 1 << 20) == 0
