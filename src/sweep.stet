@@ -34,6 +34,14 @@ pub data Sweep {
 // What became of the pattern at this position.
 pub data Outcome { at: Size, is_swept: Bool, matches: List<Int> }
 
+// Most patterns have no match, so those are only counted.
+type Results { outcomes: List<Outcome> = [], unmatched_count: Size = 0 }
+
+fn Results.add(edit self, take other: Results) {
+  @unmatched_count += other.unmatched_count
+  @outcomes.append(other.outcomes)
+}
+
 // Matches are kept until they're charged for, so a pattern that would have more by chance is left
 // to the join, which needs no room for them. This also keeps a match's number well within an Int.
 const max_accidents = 1 << 22
@@ -52,7 +60,13 @@ pub fn Sweep.run(self, entries: [Entry]) -> List<Outcome> {
   }
 
   material = @material_for(entries)
-  @take_broad(@take_narrow(entries, material, bounds), entries, material, bounds, room)
+  var Results { outcomes, unmatched_count } =
+    @take_broad(@take_narrow(entries, material, bounds), entries, material, bounds, room)
+
+  // A pattern that was overlooked would pass for one that's finished and has no match.
+  if outcomes.size + unmatched_count != entries.size { panic("each pattern is swept or left out") }
+  outcomes.sort_by_int(outcome => outcome.at)
+  outcomes
 }
 
 // Takes the patterns that need tables of their own. Each core has at most one at a time.
@@ -63,54 +77,53 @@ fn Sweep.take_broad(
   material: Material,
   bounds: Bounds,
   room: Room,
-) -> List<Outcome> {
+) -> Results {
   proved require room.size * @core_count <= @capacity
   claim never uses Room.share
 
-  var Agenda { outcomes, lone_jobs, large } = take agenda
+  var Agenda { results, lone_jobs, large } = take agenda
   var jobs = @merged(lone_jobs, bounds)
   for code, wide in material.wides {
-    outcomes.append(@take_lookups(edit jobs, Piece { code }, wide, material, room))
+    results.add(@take_lookups(edit jobs, Piece { code }, wide, material, room))
   }
 
-  outcomes.append(@take_jobs(jobs, material, room))
+  results.add(@take_jobs(jobs, material, room))
   for (at, quarters) in large {
     matches = quarters.run(@algorithm, material, entries[at], @targets, room) catch Flooded(_) {
-      outcomes.push(left_out(at))
+      results.outcomes.push(left_out(at))
       continue
     }
 
-    outcomes.push(Outcome { at, is_swept: true, matches })
+    results.outcomes.push(Outcome { at, is_swept: true, matches })
   }
 
-  outcomes.sort_by_int(outcome => outcome.at)
-  outcomes
+  results
 }
 
 fn left_out(at: Size) -> Outcome { Outcome { at, is_swept: false, matches: [] } }
 
 // A core takes a small job by itself, and all the cores share a large one. So there's never more
 // than one table for each core.
-fn Sweep.take_jobs(self, take jobs: List<Job>, material: Material, room: Room) -> List<Outcome> {
+fn Sweep.take_jobs(self, take jobs: List<Job>, material: Material, room: Room) -> Results {
   jobs.sort_by_int(job => job.cost)
   small_count = jobs.partition_point(job => not job.is_large())
   by_job = parallel.map(jobs[..small_count], job => {
     @take_job(job, job.halves(@algorithm, material, @targets), material, room)
   })
 
-  var outcomes = List<Outcome>()
-  for found in take by_job { outcomes.append(found) }
+  var results = Results {}
+  for found in take by_job { results.add(found) }
   for large in jobs[small_count..].chunks(16) {
     halves = parallel.map(large, job => job.halves(@algorithm, material, @targets))
-    for at, job in large { outcomes.append(@take_job(job, halves[at], material, room)) }
+    for at, job in large { results.add(@take_job(job, halves[at], material, room)) }
   }
 
-  outcomes
+  results
 }
 
-fn Sweep.take_job(self, job: Job, halves: Halves, material: Material, room: Room) -> List<Outcome> {
-  outcomes_of(job.run(halves, @algorithm, material, room)) catch Flooded(_) {
-    job.members.map(member => left_out(member.position))
+fn Sweep.take_job(self, job: Job, halves: Halves, material: Material, room: Room) -> Results {
+  results_of(job.run(halves, @algorithm, material, room), job.members.size) catch Flooded(_) {
+    Results { outcomes: job.members.map(member => left_out(member.position)) }
   }
 }
 
@@ -122,7 +135,7 @@ fn Sweep.take_lookups(
   wide: Wide,
   material: Material,
   room: Room,
-) -> List<Outcome> {
+) -> Results {
   var is_chosen = List.filled(jobs.size, false), saving = 0, state_count = 0
   for at, job in jobs {
     cost = strategy.lookup_cost(job.split, wide)
@@ -133,24 +146,28 @@ fn Sweep.take_lookups(
     }
   }
 
-  if saving < strategy.lookup_tables_cost(wide) or wide.picks.size > room.size { return [] }
+  if saving < strategy.lookup_tables_cost(wide) or wide.picks.size > room.size { return Results {} }
 
   var chosen = List<Job>()
   for at, job in take jobs.take() {
     if is_chosen[at] { chosen.push(job) } else { jobs.push(job) }
   }
 
-  outcomes_of(lookup.run(chosen, wide, @algorithm, material, @targets, room)) catch Flooded(_) {
+  matches = lookup.run(chosen, wide, @algorithm, material, @targets, room) catch Flooded(_) {
     jobs.append(chosen)
-    []
+    return Results {}
   }
+
+  results_of(matches, chosen.sum(job => job.members.size))
 }
 
-fn outcomes_of(take matches: List<(Size, Int)>) -> List<Outcome> {
+fn results_of(take matches: List<(Size, Int)>, pattern_count: Size) -> Results {
   matches.sort_by_int(((at, _)) => at)
-  matches.chunks_by(((at, _)) => at).map(run => {
+  outcomes = matches.chunks_by(((at, _)) => at).map(run => {
     Outcome { at: run[0].0, is_swept: true, matches: run.map(((_, pair)) => pair) }
   })
+
+  Results { unmatched_count: pattern_count - outcomes.size, outcomes }
 }
 
 fn Sweep.material_for(self, entries: [Entry]) -> Material {
@@ -176,7 +193,7 @@ type LoneJob {
 }
 
 type Agenda {
-  outcomes: List<Outcome> = [],
+  results: Results = Results {},
   lone_jobs: List<LoneJob> = [],
   large: List<(Size, Quarters)> = [],
 }
@@ -196,8 +213,10 @@ fn Sweep.take_narrow(self, entries: [Entry], material: Material, bounds: Bounds)
         some(Choice { method: :every_name, .. }) if match_count <= max_matches_in_chunk => {
           matches = @hash_every_name(entry, material, table, edit states, edit passed)
           match_count += matches.size
-          if not matches.is_empty() {
-            agenda.outcomes.push(Outcome { at, is_swept: true, matches })
+          if matches.is_empty() {
+            agenda.results.unmatched_count += 1
+          } else {
+            agenda.results.outcomes.push(Outcome { at, is_swept: true, matches })
           }
         }
         some(Choice { method: :through_slot(slot_at, direction), cost }) => {
@@ -215,7 +234,7 @@ fn Sweep.take_narrow(self, entries: [Entry], material: Material, bounds: Bounds)
           })
         }
         some(Choice { method: :by_class(quarters), .. }) => agenda.large.push((at, quarters))
-        else => agenda.outcomes.push(left_out(at))
+        else => agenda.results.outcomes.push(left_out(at))
       }
     }
 
@@ -224,7 +243,7 @@ fn Sweep.take_narrow(self, entries: [Entry], material: Material, bounds: Bounds)
 
   var whole = Agenda {}
   for agenda in take by_chunk {
-    whole.outcomes.append(agenda.outcomes)
+    whole.results.add(agenda.results)
     whole.lone_jobs.append(agenda.lone_jobs)
     whole.large.append(agenda.large)
   }
