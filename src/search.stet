@@ -274,6 +274,13 @@ fn Progress.attempt(
   claim @is_sound(catalog) and keeps_hashes(@shortlists, old @shortlists)
   claim @running_totals.size == old @running_totals.size + 1 or not @can_go_on()
 
+  // The pattern only counts as finished if each of its names was tried for each hash.
+  claim @running_totals.size == old @running_totals.size or {
+    pairs = catalog.breadth(catalog.entries[old @running_totals.size]) * old @wanted.size
+    (any join.find_matches returned tried { tried.pair_count() >= pairs })
+      or any replay.charge returned tried { tried.pair_count() >= pairs }
+  }
+
   rank = @running_totals.size
   capacity = @limits.table_entries
   var filled = List<Int>()
