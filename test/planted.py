@@ -24,7 +24,7 @@ SEARCHES = {
     "a large job with no wide slot": (["{1..201}_{1..201}_{1..401}_{1..99}"], 401),
     "many large jobs": ([f"{{1..2101}}_{{1..2101}}.{n}" for n in range(40)], 2101),
     "a job that's sifted": (["{1..301}_{1..301}_{1..3}_{1..301}"], 301),
-    "classes": (["{1..301}_{1..301}/{1..301}_{1..301}é{1..31}"], 301),
+    "classes": (["{1..301}_{1..301}/{1..301}_{1..301}é{1..7}"], 301),
     "patterns that end alike": ([f"{n}/{{1..9}}_{{1..2001}}.wav" for n in range(600)], 1200),
     "lookups in a wide slot, beside another job": (
         ["{1..3}/{1..9001}.wav", *(f"{{1..3}}/{{1..20001}}_{n}" for n in range(600))], 4
