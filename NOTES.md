@@ -28,9 +28,11 @@
   list and estimates give its own count, and the summary gives the average. The pattern is marked
   unfinished on every list, even for a hash that had all of its names tried.
 - Steps are what a plain join of each pattern in turn would take. The real search is mostly much
-  quicker, and may look ahead of where the budget ends, but reports only what those steps pay for.
+  quicker, and may look ahead of where the budget ends (README.md says how far), but reports only what
+  those steps pay for. A step takes longer for a longer name, so the budget isn't a limit on time.
 - `--table-mib` is shared by the tables of all the cores. The lists of states that feed them, and the
-  matches that are waiting to be ranked, come on top of it.
+  matches that are waiting to be ranked, come on top of it. It doesn't cover reading the known names,
+  which takes a table of 16 bytes for each hash, or learning.
 - A hash whose list is full is left out of broader patterns. When every list is full the search ends,
   and the remaining patterns count as neither finished nor unfinished.
 - A known name that has a requested hash is searched as a pattern of one name, even with `--pattern`.

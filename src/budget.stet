@@ -1,7 +1,8 @@
 // Work is counted in steps and not by the clock, so a search gives the same answer on any machine.
 //
 // A step is one lookup in join.stet's table. The other prices are rounded from timings of that join
-// on four cores. A sweep finds the same matches sooner, and is charged the same (see replay.stet).
+// on four cores, with names of ordinary length. A sweep finds the same matches sooner, and is
+// charged the same (see replay.stet).
 pub const steps_per_entry = 16    // Storing a state in the table.
 pub const steps_per_match = 1000  // Spelling out a name, checking it and ranking it.
 

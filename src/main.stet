@@ -28,8 +28,8 @@ data FindOptions {
   patterns: List<Text>,           // search this pattern, and not the learned ones
   algorithm: Algorithm = :fnv1a,  // the studio's hash
   top: Top = 3,                   // how many candidates to list for each hash
-  budget: Steps = 5_000_000_000,  // the most work to do, at about a billion steps a second
-  table_mib: TableMib = 16,       // the most memory for the table where the halves meet
+  budget: Steps = 5_000_000_000,  // the most work to do, in steps of no fixed time
+  table_mib: TableMib = 16,       // the most memory for the tables where the halves meet
   verbose: Bool,                  // list every pattern that the search came to
 } where names is not none or patterns.size > 0, "give --names or --pattern"
 
