@@ -60,14 +60,6 @@ spec fn ways(slots: [StoredSlot], pieces: [Piece]) -> Int {
   ways(slots, pieces[..pieces.size - 1]) * count
 }
 
-proof fn new_slot_changes_no_count(slots: [StoredSlot], slot: StoredSlot, pieces: [Piece]) {
-  claim if are_known(slots, pieces) { ways(slots + [slot], pieces) == ways(slots, pieces) }
-
-  if pieces.size > 0 {
-    new_slot_changes_no_count(slots, slot, pieces[..pieces.size - 1])
-  }
-}
-
 // How many names a pattern has, however many that is.
 pub spec fn Catalog.breadth(self, entry: Entry) -> Int {
   if entry.start <= entry.end <= @pieces.size {
@@ -125,12 +117,7 @@ pub inline fn Catalog.combinations(self, pieces: [Piece]) -> Int {
   claim are_known(@slots, pieces) and result == min(ways(@slots, pieces), Int.max_value())
 
   var product = 1
-  for at, piece in pieces {
-    invariant are_known(@slots, pieces[..at])
-    invariant product == min(ways(@slots, pieces[..at]), Int.max_value())
-
-    product = product.saturating_mul(@choice_count(piece))
-  }
+  for piece in pieces { product = product.saturating_mul(@choice_count(piece)) }
 
   product
 }
@@ -185,9 +172,7 @@ pub fn Catalog.written_slot(edit self, source: Str) -> Piece {
 
 fn Catalog.add_slot(edit self, ids: [u32], source: u32?, is_whole: Bool = true) -> Piece {
   slot = StoredSlot { first: @choices.size, count: ids.size, source, is_whole }
-  prove every entry in @entries { is_counted(@slots + [slot], @pieces, entry) } by {
-    new_slot_changes_no_count(@slots, slot, @pieces[entry.start..entry.end])
-  }
+  prove every entry in @entries { is_counted(@slots + [slot], @pieces, entry) }
 
   @slots.push(slot)
   @choices.extend(ids)
@@ -280,7 +265,6 @@ pub fn Catalog.rank(edit self) {
   var vast = ranked.split_off(start).map(entry => (@size_of(entry), entry))
   spec unsorted = vast
   vast.sort_with((a, b) => a.0.compare(b.0) < 0)
-  proof permutation_map(vast, unsorted, pair => pair.1)
   prove unsorted.map(pair => pair.1) == rough[start..]
   prove every pair in unsorted { pair.0.value() == @breadth(pair.1) >= Int.max_value() }
   prove every pair in vast { pair.0.value() == @breadth(pair.1) >= Int.max_value() }
@@ -299,7 +283,6 @@ proof fn reordered(entries: [Entry], places: [u32], ranked: [Entry]) {
 
   if entries.first() is some(first) {
     spec numbers = places.map(at => Int(at))
-    permutation_map(numbers, range_list(0, entries.size), at => entries.get(at) else first)
     prove numbers.map(at => entries.get(at) else first) == ranked
     prove range_list(0, entries.size).map(at => entries.get(at) else first) == entries
   }
@@ -312,11 +295,7 @@ pub fn Catalog.size_of(self, entry: Entry) -> big.Integer {
 
   var product = big.Integer.from_int(1)
   pieces = @pieces_of(entry)
-  for at, piece in pieces {
-    invariant product.value() == ways(@slots, pieces[..at])
-
-    product = product.mul_int(@choice_count(piece))
-  }
+  for piece in pieces { product = product.mul_int(@choice_count(piece)) }
 
   product
 }

@@ -43,7 +43,6 @@ pub simd fn CoreTable.new(states: [u32], room: Room) -> CoreTable {
   for position, state in states {
     invariant holds_first(position, states, entries, buckets)
 
-    prove bucket_of(state, u32(buckets.size)) == home(state, buckets.size)
     proof bits_stay_set(buckets[home(state, buckets.size)].bits, rest_of(state))
     edit bucket = buckets[bucket_of(state, u32(buckets.size))]
     entries[position] = Entry { state, next: bucket.first }
@@ -71,6 +70,7 @@ pub inline fn CoreTable.each_match<E>(
   claim if succeeds { @has_reported(probes, count, offset) }
 
   for first in 0..count by stretch_size {
+    // Every match in the earlier stretches has been reported.
     invariant @has_reported(probes, min(first, count), offset)
 
     stretch = probes[first..]
@@ -84,7 +84,6 @@ pub inline fn CoreTable.each_match<E>(
     }
 
     for at, index in indexes {
-      invariant @has_reported(probes, first, offset)
       invariant every earlier in indexes[..at] {
         earlier < stretch.size and @has_reported_one(first + earlier, stretch[earlier] +% offset)
       }
@@ -117,8 +116,6 @@ inline fn CoreTable.keep_likely(self, probes: [u32], offset: u32, edit indexes: 
   bucket_count = u32(@buckets.size)
   var kept: Size = 0
   for at in 0..indexes.size {
-    invariant kept <= at
-      and every later in at..indexes.size { indexes[later] == (old indexes)[later] }
     invariant every index in (old indexes)[..at] {
       index < probes.size
         and (not @states().has(probes[index] +% offset) or any i in 0..kept { indexes[i] == index })

@@ -56,9 +56,7 @@ pub simd fn Filter.new(states: [u32], room: Room) -> Filter {
     }
   }
 
-  for k, state in states[whole..] {
-    invariant every at in 0..whole + k { is_marked(words, states[at]) }
-
+  for state in states[whole..] {
     prove (state >> 10) & mask == word_of(state, words.size)
     proof bits_stay_set(words[(state >> 10) & mask], state)
     words[(state >> 10) & mask] |= three_bits(state)
@@ -94,11 +92,7 @@ pub inline fn Filter.sift_first(
   claim count <= probes.size and @has_listed(probes, count, offset, passed.indexes, result)
 
   var passed_count = @sift(probes[..count.round_up(block_size)], offset, edit passed.indexes)
-  while passed_count > 0 and passed.indexes[passed_count - 1] >= count {
-    invariant @has_listed(probes, count, offset, passed.indexes, passed_count)
-
-    passed_count -= 1
-  }
+  while passed_count > 0 and passed.indexes[passed_count - 1] >= count { passed_count -= 1 }
 
   passed_count
 }
@@ -148,7 +142,6 @@ simd fn Filter.sift(
       }
 
       for k in 0..16 { words[k] = filter[(states[k] >> 10) & mask] }
-      prove every k in 0..16 { (states[k] >> 10) & mask == word_of(states[k], filter.size) }
       prove every k in 0..16 {
         has_bits_of(words[k], states[k]) == @passes(probes[first + quarter * 16 + k] +% offset)
       }
@@ -158,11 +151,9 @@ simd fn Filter.sift(
           has_bit(u64(bits), j) or not has_bits_of(words[j], states[j])
         }
 
-        proof lane_is_set(bits, k, has_bits_of(words[k], states[k]))
         bits |= if has_three_bits(words[k], states[k]) { u16(1) << k } else { 0 }
       }
 
-      proof quarter_is_set(lanes, bits, quarter)
       lanes |= u64(bits) << (quarter * 16)
     }
 

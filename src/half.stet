@@ -125,8 +125,6 @@ fn Half.new(take walk: Walk) -> Half {
   proof span_is_ways(walk, walk.slots.size)
   var base: List<u32> = walk.starts, base_depth: Size = 0
   while base_depth < walk.slots.size and base.size < good_base_size {
-    invariant walk.is_base(base, base_depth)
-
     if size_with(base.size, walk.slots[walk.place(base_depth)]) > max_base_size { break }
     base = walk.deeper(base, base_depth)
     base_depth += 1
@@ -146,7 +144,6 @@ fn Walk.deeper(self, base: [u32], depth: Size) -> List<u32> {
   var larger = List<u32>()
   for pick, choice in @slots[@place(depth)].value {
     invariant larger.size == pick * base.size
-    invariant every number, state in larger { state == @state(depth + 1, number) }
 
     start = larger.size
     larger.extend(base)
@@ -177,8 +174,6 @@ pub fn Half.fill(self, first: Int, edit states: [u32]) {
 
   var done = 0
   while done < states.size {
-    invariant 0 <= done <= states.size and every i in 0..done { states[i] == @state_at(first + i) }
-
     count = min(@base.size - (first + done) % @base.size, states.size - done)
     @fill_run(first + done, edit states[done..done + count])
     done += count
@@ -201,7 +196,6 @@ fn Half.fill_run(self, first: Int, edit run: [u32]) {
   }
 
   for depth in @base_depth..@walk.slots.size {
-    invariant digits >= 0
     invariant every i in 0..run.size {
       run[i] == @walk.state(depth, first + i) and (first + i) / @walk.span(depth) == digits
     }

@@ -173,7 +173,6 @@ pub simd fn Hasher.run_all(self, states: [u32], text: [u8], edit out: [u32]) {
     var at = 0
     while at + 2 * block_size <= states.size {
       invariant at % (2 * block_size) == 0 and at <= states.size and special == self
-      invariant every i in 0..at { out[i] == special.through(states[i], text) }
 
       out[at..at + 2 * block_size].copy_from(special.run<128>(states[at..], text))
       at += 2 * block_size
@@ -214,11 +213,6 @@ pub simd fn hashes_of(algorithm: Algorithm, text: Padded, names: [Span]) -> List
   last_word = u32(bytes.size - 4)
   var hashes = List<u32>()
   for first in 0..names.size by block_size {
-    invariant hashes.size == first
-    invariant every i in 0..first {
-      has_hash(algorithm, text, names[i].start, names[i].size, hashes[i])
-    }
-
     block = names[first..min(first + block_size, names.size)]
     var starts = [u32(0); block_size], sizes = [u32(0); block_size], longest: u32 = 0
     for k, name in block {
@@ -233,10 +227,6 @@ pub simd fn hashes_of(algorithm: Algorithm, text: Padded, names: [Span]) -> List
     // A lane runs on past its name's end, and keeps the state that it had there.
     var states = [algorithm.seed; block_size], ends = [algorithm.seed; block_size]
     for at in 0..longest by 4 {
-      invariant every k, name in block {
-        name.size < at or has_hash(algorithm, text, name.start, at, states[k])
-      }
-
       invariant every k, name in block {
         name.size > at or has_hash(algorithm, text, name.start, name.size, ends[k])
       }
@@ -259,25 +249,12 @@ pub simd fn hashes_of(algorithm: Algorithm, text: Padded, names: [Span]) -> List
           if at + byte < name.size {
             u8.wrap(words[k] >> (8 * byte)) == bytes[name.start + at + byte]
           }
-        } by {
-          cases byte
         }
 
         step(hasher.order, hasher.factor, edit states, k => u8.wrap(words[k] >> (8 * byte)))
-        prove every k, name in block {
-          if at + byte < name.size {
-            has_hash(algorithm, text, name.start, at + byte + 1, states[k])
-          }
-        }
 
         size = u32.wrap(at + byte + 1)
-        prove size == at + byte + 1
-        spec earlier = ends
         for k in 0..block_size {
-          invariant every j in 0..block_size {
-            ends[j] == if j < k and sizes[j] == size { states[j] } else { earlier[j] }
-          }
-
           ends[k] = if sizes[k] == size { states[k] } else { ends[k] }
         }
       }

@@ -149,13 +149,13 @@ fn Halves.join_block(
 
   var done = 0
   while done < probes.size and budget.left > 0 {
+    // The probes that have been paid for have met the whole block.
     invariant 0 <= done <= probes.size and @has_met(first, first + count, done)
 
     spec start = done
     end = done + min(min(round_size, probes.size - done), budget.left)
     hits = hits_on_all_cores(table, probes, done, end)
     for at, hit in hits {
-      invariant start <= done <= end and @has_met(first, first + count, start)
       invariant every earlier in hits[..at] {
         every stored in first..first + count { @has_met_pair(stored, earlier.number) }
       }
@@ -223,13 +223,6 @@ fn hits_on_all_cores(table: StateTable, probes: Half, start: Int, end: Int) -> L
   for job, found in by_job {
     invariant are_hits(hits, table, probes, start, min(start + job * job_size, end))
 
-    prove are_hits(
-      found,
-      table,
-      probes,
-      start + job * job_size,
-      min(start + (job + 1) * job_size, end),
-    )
     hits.extend(found)
   }
 

@@ -58,10 +58,6 @@ fn shortlist_text(shortlist: Shortlist, findings: Findings) -> Text {
 
   text.add("\n")
   for at, candidate in shortlist.candidates {
-    invariant every earlier in shortlist.candidates[..at] {
-      earlier.rank < findings.finished_count() or is_marked(text.bytes)
-    }
-
     // All the narrower patterns were chances for an accident too, so they count against it.
     attempt = findings.attempt(candidate.rank, shortlist.target)
     tried = findings.names_tried(shortlist.target, candidate.rank + 1)

@@ -92,11 +92,9 @@ pub simd fn StateTable.present(self, probes: [u32]) -> List<Size> {
     spec var done = 0
     while passed != 0 {
       invariant 0 <= done <= 32 and indexes == @present_before(probes, at + done)
-      invariant every k in 0..done { not has_bit32(passed, k) }
       invariant every k in done..32 { has_bit32(passed, k) or not @states.has(probes[at + k]) }
 
       index = at + passed.trailing_zeros()
-      proof lowest_bit32(passed)
       proof none_present(self, probes, at + done, index)
       if @has(probes[index]) { indexes.push(index) }
       spec done = index + 1 - at
@@ -146,7 +144,6 @@ inline fn passing_filter(filter: [u32], probes: [u32]) -> u32 {
 
     bits = filter_bits(probes[k])
     prove bucket_of(probes[k], u32(filter.size)) == home(probes[k], filter.size)
-    proof set_bit_if32(passed, k, has_bits(filter[home(probes[k], filter.size)], probes[k]))
     passed |= if filter[bucket_of(probes[k], u32(filter.size))] & bits == bits {
       u32(1) << k
     } else {
@@ -178,14 +175,7 @@ fn StateTable.find(self, state: u32, from: u32) -> u32 {
   }
 
   var position = from
-  while position != end_of_chain and @states[position] != state {
-    invariant @is_on_chain(state, position)
-    invariant every at, stored in @states {
-      stored != state or not at <= from < end_of_chain or at <= position < end_of_chain
-    }
-
-    position = @next[position]
-  }
+  while position != end_of_chain and @states[position] != state { position = @next[position] }
 
   position
 }

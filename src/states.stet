@@ -126,7 +126,6 @@ inline fn States.add_literal(edit self, hasher: Hasher, text: [u8]) {
     states[..16].copy_from(row)
   } else {
     for at in 0..@size by block_size {
-      invariant states.size == (old @padded).size and at <= states.size
       invariant every i in 0..states.size {
         states[i] == if i < at { hasher.through((old @padded)[i], text) } else { (old @padded)[i] }
       }
@@ -146,18 +145,10 @@ inline fn States.add_slot(edit self, hasher: Hasher, texts: Strings, ids: [u32])
   @spare.grow_to(size * ids.size + block_size, 0)
   edit out = @spare[..]
   if size == 1 {
-    for pick, id in ids {
-      invariant has_slot(out, pick, hasher, states[..size], texts, ids)
-
-      out[pick] = hasher.run<1>(states, texts.get(id))[0]
-    }
+    for pick, id in ids { out[pick] = hasher.run<1>(states, texts.get(id))[0] }
   } else if size <= 16 {
     for pick, id in ids {
-      invariant has_slot(out, pick * size, hasher, states[..size], texts, ids)
-
-      spec earlier = out
       out[pick * size..pick * size + 16].copy_from(hasher.run<16>(states, texts.get(id)))
-      proof slot_grows(earlier, out, pick, 0, size, hasher, states[..size], texts, ids)
     }
   } else {
     for pick, id in ids {
@@ -167,20 +158,8 @@ inline fn States.add_slot(edit self, hasher: Hasher, texts: Strings, ids: [u32])
       for at in 0..size by block_size {
         invariant has_slot(out, pick * size + min(at, size), hasher, states[..size], texts, ids)
 
-        spec earlier = out
         start = pick * size + at
         out[start..start + block_size].copy_from(hasher.run<block_size>(states[at..], text))
-        proof slot_grows(
-          earlier,
-          out,
-          pick,
-          at,
-          min(at + block_size, size),
-          hasher,
-          states[..size],
-          texts,
-          ids,
-        )
       }
     }
   }
@@ -217,7 +196,6 @@ fn States.add_wide(edit self, hasher: Hasher, wide: Wide, catalog: Catalog, piec
   @spare.grow_to(@size * count + block_size, 0)
   @by_size.grow_to(count + block_size, 0)
   for at, start in @padded[..@size] {
-    invariant @spare.size >= @size * count
     invariant every number in 0..@size * count {
       number % @size >= at
         or @spare[number]
@@ -231,7 +209,6 @@ fn States.add_wide(edit self, hasher: Hasher, wide: Wide, catalog: Catalog, piec
       gather(@by_size, wide.places, edit @spare[..count])
     } else {
       for pick, place in wide.places {
-        invariant @spare.size == earlier.size
         invariant every number in 0..@size * count {
           @spare[number]
             == if number % @size == at and number / @size < pick {

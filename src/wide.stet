@@ -90,10 +90,6 @@ fn Wide.check_row(self, row: Row, catalog: Catalog, piece: Piece) -> Bool {
 
   picks = @picks[row.first..row.first + row.count]
   for lane, pick in picks {
-    invariant every done in 0..lane {
-      @has_lane(row, done, catalog.text_at(piece, @picks[row.first + done]))
-    }
-
     text = catalog.choice(piece, pick)
     first = row.first_column + lane / block_size * row.text_size
     columns = @columns[first..first + row.text_size]
@@ -102,8 +98,6 @@ fn Wide.check_row(self, row: Row, catalog: Catalog, piece: Piece) -> Bool {
     } {
       return false
     }
-
-    prove text == @lane_text(row, lane)
   }
 
   true
@@ -184,16 +178,7 @@ pub fn Wide.fill_all(self, hasher: Hasher, start: u32, edit states: [u32]) {
     every row in @rows { @is_filled(row, states, hasher, start) }
   }
 
-  for at, row in @rows {
-    invariant if @has_rows_in_order() {
-      every done in 0..at {
-        @rows[done].first + @rows[done].count <= @start_of(at)
-          and @is_filled(@rows[done], states, hasher, start)
-      }
-    }
-
-    @fill(hasher, row, start, edit states[row.first..])
-  }
+  for row in @rows { @fill(hasher, row, start, edit states[row.first..]) }
 }
 
 pub spec fn Wide.is_filled(self, row: Row, states: [u32], hasher: Hasher, start: u32) -> Bool {

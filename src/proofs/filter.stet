@@ -8,8 +8,6 @@ pub proof fn bits_stay_set(word: u32, key: u32) {
   } by {
     or_keeps_bits(word, three_bits(key), three_bits(other))
   }
-
-  or_keeps_bits(word, three_bits(key), 0)
 }
 
 proof fn or_keeps_bits(word: u32, added: u32, bits: u32) {
@@ -31,7 +29,7 @@ proof fn rotation_finds_bits(word: u32, key: u32) {
 
 proof fn rotation_finds_bit(word: u32, count: u32) {
   spec bit = top_bit >> (count & 31)
-  claim (word.rotate_left(count) >= top_bit) == (word & bit == bit) by { cases count & 31 }
+  claim (word.rotate_left(count) >= top_bit) == (word & bit == bit)
 }
 
 proof fn top_bits_agree(a: u32, b: u32, c: u32) {
@@ -41,25 +39,6 @@ proof fn top_bits_agree(a: u32, b: u32, c: u32) {
 proof fn has_each(word: u32, a: u32, b: u32, c: u32) {
   claim (word & (a | b | c) == a | b | c)
     == (word & a == a and word & b == b and word & c == c) by bits
-}
-
-proof fn lane_is_set(bits: u16, lane: Int, is_set: Bool) {
-  require 0 <= lane < 16
-  claim every k in 0..16 {
-    has_bit(u64(bits | if is_set { u16(1) << lane } else { 0 }), k)
-      == (has_bit(u64(bits), k) or (is_set and k == lane))
-  }
-}
-
-proof fn quarter_is_set(lanes: u64, bits: u16, quarter: Int) {
-  require 0 <= quarter < 4
-  claim every k in 0..64 {
-    has_bit(lanes | (u64(bits) << (quarter * 16)), k)
-      == (has_bit(lanes, k)
-        or (quarter * 16 <= k < quarter * 16 + 16 and has_bit(u64(bits), k - quarter * 16)))
-  } by {
-    cases quarter
-  }
 }
 
 // Each lane that was set is either still to come, or among the first of `out`.

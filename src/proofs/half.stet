@@ -28,11 +28,9 @@ proof fn ignores_higher_digits(walk: Walk, depth: Int, number: Int, higher: Int)
     shifts_quotient(number, higher, walk.starts.size)
   } else {
     spec count = walk.slot(depth - 1).value.size
-    prove larger == number + (higher * count) * walk.span(depth - 1)
     ignores_higher_digits(walk, depth - 1, number, higher * count)
     shifts_quotient(number, higher * count, walk.span(depth - 1))
     shifts_quotient(number / walk.span(depth - 1), higher, count)
-    prove walk.pick(depth - 1, larger) == walk.pick(depth - 1, number)
   }
 }
 
@@ -47,7 +45,6 @@ proof fn adds_digit(walk: Walk, depth: Int, number: Int, pick: Int) {
     == walk.after(walk.state(depth, number), choice_in(walk.slot(depth), pick))
 
   ignores_higher_digits(walk, depth, number, pick)
-  shifts_quotient(number, pick, walk.span(depth))
 }
 
 spec fn has_picks(walk: Walk, number: Int, picks: [Int], depth: Int) -> Bool {
@@ -92,8 +89,6 @@ proof fn state_follows_picks(walk: Walk, number: Int, picks: [Int], depth: Int) 
     spec choice = choice_in(walk.slot(depth - 1), walk.pick(depth - 1, number))
     state_follows_picks(walk, number, picks, depth - 1)
     cut_anywhere(walk.slots[picks.size - depth..], picks[picks.size - depth..], 1)
-    prove hashed_text(walk, picks, depth)
-      == if walk.direction is :forward { earlier + choice } else { choice + earlier }
     after_both(walk, walk.starts[number % walk.starts.size], earlier, choice)
   }
 }

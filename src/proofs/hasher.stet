@@ -37,5 +37,4 @@ proof fn multiplying_keeps_class(mask: u32, a: u32, b: u32, factor: u32) {
   }
 
   prove (gap *% factor) & mask == 0
-  prove (a *% factor) -% (b *% factor) == gap *% factor
 }

@@ -50,5 +50,4 @@ proof fn match_has_halves(
     spelled(back.slots, picks[cut..]),
     targets[at],
   )
-  prove picks[..cut] + picks[cut..] == picks
 }

@@ -16,12 +16,3 @@ proof fn none_present(table: StateTable, probes: [u32], from: Int, to: Int) {
 
   if from < to { none_present(table, probes, from, to - 1) }
 }
-
-proof fn lowest_bit32(word: u32) {
-  require word != 0
-  claim has_bit32(word, word.trailing_zeros())
-  claim every k in 0..32 { k >= word.trailing_zeros() or not has_bit32(word, k) }
-  claim every k in 0..32 {
-    has_bit32(word & (word - 1), k) == (has_bit32(word, k) and k != word.trailing_zeros())
-  }
-}

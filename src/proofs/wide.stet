@@ -20,10 +20,5 @@ proof fn fills_first_rows(
 
   if count > 0 {
     fills_first_rows(wide, catalog, piece, states, hasher, start, count - 1)
-    spec row = wide.rows[count - 1]
-    prove wide.has_row(row, catalog, piece) and wide.is_filled(row, states, hasher, start)
-    prove every place in row.first..row.first + row.count {
-      wide.has_lane(row, place - row.first, catalog.text_at(piece, wide.picks[place]))
-    }
   }
 }
