@@ -6,6 +6,9 @@
   name whose hash is known, before trusting a search.
 - **Does the game fold case or slashes before it hashes?** We assume not: a name is hashed as its
   UTF-8 bytes. If it does, give the known names in the folded form.
+- **Should the work budget limit time too?** We assume not: it counts steps, so that a search gives
+  the same answer on any machine. A step takes longer for a longer name. Charging by length would
+  even that out, but would change which patterns get finished.
 
 ## Rules that must always hold
 1. Every name that I'm offered hashes to exactly the value that I asked about.
@@ -29,7 +32,7 @@
   unfinished on every list, even for a hash that had all of its names tried.
 - Steps are what a plain join of each pattern in turn would take. The real search is mostly much
   quicker, and may look ahead of where the budget ends (README.md says how far), but reports only what
-  those steps pay for. A step takes longer for a longer name, so the budget isn't a limit on time.
+  those steps pay for.
 - `--table-mib` is shared by the tables of all the cores. The lists of states that feed them, and the
   matches that are waiting to be ranked, come on top of it. It doesn't cover reading the known names,
   which takes a table of 16 bytes for each hash, or learning.
