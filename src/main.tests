@@ -192,3 +192,15 @@ test "hashes come from arguments and reports, once each and in order" with scena
       == refusal("there's no hash to look for")
   })
 }
+
+const not_printable = "must be printable UTF-8 (see --help)"
+
+// A file with Windows line endings leaves a carriage return on each, and a terminal doesn't show
+// it. An argument has a stand-in for a byte that isn't UTF-8, such as Latin-1's "é".
+test "a name or a pattern that can't be printed as it's hashed is refused" with scenarios {
+  text = each("a.wav\r", "caf\u{10fee9}.wav")
+  with_tool(() => {
+    expect run_command("hash '{text}'") == refusal("NAMES: {not_printable}")
+    expect run_command("find {hash_of(text)} -p '{text}'") == refusal("--pattern: {not_printable}")
+  })
+}
