@@ -25,15 +25,20 @@ pub fn hashes_in(report: [u8]) -> List<u32> {
   hashes
 }
 
+// A name with a control character, or with a stand-in for a byte that isn't UTF-8, couldn't be
+// printed as it was hashed.
+pub type Printable = Text where is_printable(it), "must be printable UTF-8"
+
+fn is_printable(text: Str) -> Bool { not text.chars.any(c => c.is_unsafe_to_print()) }
+
 pub data BadLine { number: Int }
 
 pub type LineKind = name | blank | unprintable
 
-// A control character is refused, since a name that has one couldn't be printed as it was hashed.
 pub fn line_kind(line: [u8]) -> LineKind {
   text = line.utf8() else return :unprintable
   if text.is_blank() { return :blank }
-  if text.chars.any(c => c.is_unsafe_to_print()) { :unprintable } else { :name }
+  if is_printable(text) { :name } else { :unprintable }
 }
 
 // Returns the lines that aren't blank, exactly as they're written.

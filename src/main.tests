@@ -1,5 +1,8 @@
 // These tests run the real main on a simulated machine.
+import shlex
 import server/scenarios { CommandResult, run_command, write_file }
+import ./model { printable }
+import ./pattern
 
 const known_names = "vo/cat/hello_01_en.wav\nvo/cat/bye_02_fr.wav\nvo/dog/bark_12_en.wav\n"
 
@@ -202,5 +205,21 @@ test "a name or a pattern that can't be printed as it's hashed is refused" with 
   with_tool(() => {
     expect run_command("hash '{text}'") == refusal("NAMES: {not_printable}")
     expect run_command("find {hash_of(text)} -p '{text}'") == refusal("--pattern: {not_printable}")
+  })
+}
+
+test "any text is taken as a name or a pattern, and printed as it is, just if it's printable" (
+  odd: Text,
+) with scenarios {
+  name = "a" + odd.replace("\u{0}", "")  // No argument can have this.
+  with_tool(() => {
+    hashed = run_command(shlex.join(["hash", name]))
+    found = run_command(shlex.join(["find", hash_of(name), "-p", pattern.escaped(name)]))
+    if name == printable(name) {
+      expect hashed.stdout == "{hash_of(name)}  {name}\n"
+        and found.stdout.lines()[1] == "  1. {name}"
+    } else {
+      expect (hashed.exit_code, hashed.stdout, found.exit_code, found.stdout) == (2, "", 2, "")
+    }
   })
 }

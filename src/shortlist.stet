@@ -1,10 +1,11 @@
 // The names that are suggested for one hash. Every suggestion passes through here, so the rules
 // below hold whatever the fast search does.
 import ./hash { Algorithm, advanced }
+import ./input { Printable }
 import ./pattern { Pattern, fits }
 
 pub data Candidate {
-  name: Text,
+  name: Printable,
   pattern: Frozen<Pattern>,
   rank: Size,  // The pattern's position in the search.
 }
@@ -49,5 +50,7 @@ pub fn Shortlist.offer(edit self, pattern: Frozen<Pattern>, rank: Size, picks: [
 
   if @names.has(name) { return }
   @names.add(name)
+
+  // allow(slow-guard): it's one more pass over a name that has just been hashed.
   @candidates.push(Candidate { name, pattern, rank })
 }
