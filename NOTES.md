@@ -49,4 +49,5 @@
 - A range in a pattern has at most six digits. Longer numbers are written as ranges side by side.
 - Hashes are hexadecimal. In a report, any word of 8 hex digits counts, even a date such as 20270108,
   and so does `0x` with 6 to 8.
-- Blank lines in a file of names or words are skipped. A line that isn't printable UTF-8 is an error.
+- Blank lines in a file of names or words are skipped. A line that isn't printable UTF-8 is an error,
+  and so is such a pattern, or such a name given to `hash`.

@@ -7,7 +7,7 @@ import ./budget { Steps }
 import ./catalog { Catalog }
 import ./census
 import ./hash { Algorithm }
-import ./input
+import ./input { Printable }
 import ./learn
 import ./output
 import ./search { Limits }
@@ -25,7 +25,7 @@ data FindOptions {
   names: cli.File?,               // the known names, one on each line
   words: cli.File?,               // more words to try, one on each line
   reports: List<cli.FileOrDash>,  // look for the hashes in this error report
-  patterns: List<Text>,           // search this pattern, and not the learned ones
+  patterns: List<Printable>,      // search this pattern, and not the learned ones
   algorithm: Algorithm = :fnv1a,  // the studio's hash
   top: Top = 3,                   // how many candidates to list for each hash
   budget: Steps = 5_000_000_000,  // the most work to do, in steps of no fixed time
@@ -42,7 +42,7 @@ data HashOptions {
   algorithm: Algorithm = :fnv1a,  // the studio's hash
 }
 
-type Names = List<Text> where it.size > 0
+type Names = List<Printable> where it.size > 0
 type Top = Int where it >= 1
 type TableMib = Int where 1 <= it <= 65_535  // A position in the table is a u32.
 
