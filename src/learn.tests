@@ -77,6 +77,12 @@ test "broader patterns open one word, all of a file's words, or the language" {
     ].join(" ")
 }
 
+test "a manifest on one line takes memory in proportion to its size" {
+  line = "[" + `"ui/ok.png", `.repeat(500) + "]"
+  catalog = learned_catalog([line], [], 1)
+  expect catalog.entries.sum(entry => catalog.pieces_of(entry).size) <= 100 * line.size
+}
+
 test "unseen languages are tried in capitals only if a known one is written so" {
   expect with_unseen(Set.of<Text>(["EN"])).has("PL")
   small = with_unseen(Set.of<Text>(["pt-BR"]))
