@@ -134,7 +134,11 @@ fn in_order(take learned: List<Learned>) -> List<Span> {
   spans
 }
 
+// All the room that a group's patterns get.
 fn most_pieces(template: Template, group: Group) -> Int {
+  // It's in proportion to the group's names, however many words they have.
+  claim result <= 200 * (group.series_count + 1) * template.pieces.size
+
   closed_count = 1 + Int(template.has_language())
   ((group.series_count + 1) * closed_count + group.word_count + 1) * template.pieces.size
 }
