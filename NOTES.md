@@ -42,6 +42,8 @@
   Every known name was a chance for an accident, so they all count in each estimate.
 - Learned patterns keep a known name's separators, extension and number of words. Their slots vary
   independently, so a word that repeats, as in `elf/elf_run.anim`, isn't tied to its other use.
+- A known name with more than 100 words isn't tried with other words in their place. If its file's
+  name has no more than 100, those still are.
 - A learned number runs from 0 to about half as far again as the highest that was seen. It doesn't
   gain a group of three digits, so 998 leads to 999 and not to 1000.
 - A language is a common code or English name at the end of a folder's name or a file's stem, with an

@@ -5,7 +5,7 @@
 // there.
 import parallel
 import ./catalog { Catalog, Piece }
-import ./groups { Groups, shelf_size }
+import ./groups { Groups, Layout, shelf_size }
 import ./numbers { Numbers }
 import ./order
 import ./pattern { Notation, escaped }
@@ -106,11 +106,7 @@ fn write_patterns(take groups: Groups, edit catalog: Catalog) -> (List<Piece>, L
       }
     } else {
       at = number - groups.folders.size
-      writer.add_layout(
-        edit part,
-        templates.get(folder_count + at),
-        groups.layouts[at].folder_count,
-      )
+      writer.add_layout(edit part, templates.get(folder_count + at), groups.layouts[at])
     }
 
     take writer.learned
@@ -140,8 +136,15 @@ fn most_pieces(template: Template, group: Group) -> Int {
   claim result <= 200 * (group.series_count + 1) * template.pieces.size
 
   closed_count = 1 + Int(template.has_language())
-  ((group.series_count + 1) * closed_count + group.word_count + 1) * template.pieces.size
+  opened_count = if can_open(group) { group.word_count + 1 } else { 0 }
+  ((group.series_count + 1) * closed_count + opened_count) * template.pieces.size
 }
+
+// Each word that's opened takes a copy of the whole template. A line with more words than this is
+// hardly one path, and would take memory by the square of its length.
+const max_opened_words = 100
+
+fn can_open(group: Group) -> Bool { group.word_count <= max_opened_words }
 
 type Learned { series: List<Span> = [], first_seen: List<Int> = [], broader: List<Span> = [] }
 
@@ -182,12 +185,14 @@ fn Writer.add_folder(
     @add_closed(edit part, template)
   }
 
-  @add_opened(edit part, template, _ => true)
+  if can_open(group) { @add_opened(edit part, template, _ => true) }
 }
 
-fn Writer.add_layout(edit self, edit part: [Piece], template: Template, folder_count: Int) {
-  if folder_count > 1 { @add_closed(edit part, template) }
-  @add_opened(edit part, template, column => folder_count > 1 or column.is_in_folder)
+fn Writer.add_layout(edit self, edit part: [Piece], template: Template, layout: Layout) {
+  if layout.folder_count > 1 { @add_closed(edit part, template) }
+  if can_open(layout.shelf.groups[0]) {
+    @add_opened(edit part, template, column => layout.folder_count > 1 or column.is_in_folder)
+  }
 }
 
 // Adds the patterns that keep to the words that were seen: with the known languages, and with all.

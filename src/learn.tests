@@ -133,3 +133,14 @@ test "it learns what the plain version does, in the same order" (
 test "it learns what the plain version does from the demo" {
   expect_same_as_plain(input.parse_names(demo), [], each(1, 3))
 }
+
+// A folder's patterns count the words of the file's name, and a layout's count them all.
+test "up to 100 words are opened, as in the plain version" {
+  (file_words, other_folder) = (each(99, 100, 101), each("a", "b"))
+  names = ["a/" + "x_".repeat(file_words), "{other_folder}/" + "y_".repeat(file_words)]
+  expect_same_as_plain(names, [], 1)
+
+  texts = learned_texts(names)
+  expect texts.any(text => text.starts_with(`a/{@words}`)) == (file_words <= 100)
+  expect texts.any(text => text.starts_with(`{@words}/`)) == (file_words < 100)
+}

@@ -124,6 +124,7 @@ fn columns_of(group: [Str]) -> List<Column> {
 
 // Returns the columns to open, for each of a group's broader patterns: its languages, each of the
 // words that vary, and all the words of the file's name.
+// If there are very many words, none of them is opened.
 fn openings(columns: [Column], grouping: Grouping) -> List<List<Int>> {
   varying = List
     .filled_by(columns.size, at => at)
@@ -131,6 +132,8 @@ fn openings(columns: [Column], grouping: Grouping) -> List<List<Int>> {
   words = varying.filter(at => columns[at].kind is :word(_))
 
   var choices: List<List<Int>> = [varying.filter(at => columns[at].kind is :language)]
+  if words.size > 100 { return choices }
+
   for at in words { choices.push([at]) }
   choices.push(words.filter(at => not columns[at].is_in_folder))
   choices

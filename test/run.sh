@@ -16,3 +16,8 @@ grep -q '^patterns: 1 finished, 0 unfinished' out
 # The same budget isn't enough with a sixteenth of the table.
 "$PROGRAM" find "$target" --pattern "$pattern" --table-mib 1 > out
 grep -q '^patterns: 0 finished, 1 unfinished' out
+
+# A manifest that's all on one line is one name of 60,000 words. It doesn't spoil the others.
+{ yes '"ui/ok.png",' | head -n 20000 | tr -d '\n'; printf '\nui/icon_1.png\n'; } > names
+"$PROGRAM" find "$("$PROGRAM" hash ui/icon_2.png | cut -c1-8)" --names names > out
+grep -qF '1. ui/icon_2.png' out
