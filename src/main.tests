@@ -143,6 +143,15 @@ test "the estimate counts the known names, since each of them was tried" with sc
   })
 }
 
+test "copies of a known name don't use up the budget" with scenarios {
+  with_tool(() => {
+    write_file("loaded", "ui/icon_1.png\n".repeat(30))
+    hashes = "{hash_of("ui/icon_1.png")} {hash_of("ui/icon_2.png")}"
+    result = run_command("find {hashes} -n loaded --budget 20000")
+    expect result.stdout.contains("  1. ui/icon_2.png\n") and result.exit_code == 0
+  })
+}
+
 test "a pattern of the user's replaces the learned ones, and can use their lists" with scenarios {
   with_tool(() => {
     expect pattern_that_finds("Dog.fbx", `-p '{@Words}.fbx'`) == `{@Words}.fbx  (6 names)`
