@@ -152,6 +152,23 @@ test "copies of a known name don't use up the budget" with scenarios {
   })
 }
 
+// The estimates count each line that was tried.
+fn without_estimates(output: Str) -> List<Text> {
+  output.lines().filter(line => not line.contains("accident")).map(line => copy line)
+}
+
+test "repeating known names changes nothing but the estimates" (repeats: List<u8>, steps: u16)
+    with scenarios {
+  names = known_names.lines()
+  hashes = names.map(name => hash_of(name)).join(" ") + " {hash_of("vo/cat/bye_03_en.wav")}"
+  with_tool(() => {
+    write_file("more", known_names + repeats.map(n => "{names[Int(n) % names.size]}\n").join(""))
+    command = "find {hashes} --verbose --budget {steps} --names"
+    expect without_estimates(run_command("{command} more").stdout)
+      == without_estimates(run_command("{command} known").stdout)
+  })
+}
+
 test "a pattern of the user's replaces the learned ones, and can use their lists" with scenarios {
   with_tool(() => {
     expect pattern_that_finds("Dog.fbx", `-p '{@Words}.fbx'`) == `{@Words}.fbx  (6 names)`
