@@ -39,7 +39,8 @@
 - A hash whose list is full is left out of broader patterns. When every list is full the search ends,
   and the remaining patterns count as neither finished nor unfinished.
 - A known name that has a requested hash is searched as a pattern of one name, even with `--pattern`.
-  Every known name was a chance for an accident, so they all count in each estimate.
+  Every known name was a chance for an accident, so they all count in each estimate. One that's on
+  several lines is searched once, but counts for each line.
 - Learned patterns keep a known name's separators, extension and number of words. Their slots vary
   independently, so a word that repeats, as in `elf/elf_run.anim`, isn't tied to its other use.
 - A known name with more than 100 words isn't tried with other words in their place. If its file's

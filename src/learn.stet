@@ -69,7 +69,7 @@ fn with_unseen(take languages: Set<Text>) -> List<Text> {
 // those names rank first.
 pub fn add_known_matches(edit catalog: Catalog, names: [Text]) {
   var notation = Notation.new()
-  for name in names {
+  for name in Set.of(names) {
     catalog.add_pattern(notation.parse(escaped(name)) catch _ { panic("the name is escaped") })
   }
 }
