@@ -222,6 +222,15 @@ test "hashes come from arguments and reports, once each and in order" with scena
   })
 }
 
+// Windows PowerShell's `>` writes this.
+test "a report in UTF-16 isn't taken for one that has no hashes" with scenarios {
+  with_tool(() => {
+    write_file("log", concat([[0xff, 0xfe], "00000002\r\n".bytes.flat_map(byte => [byte, 0])]))
+    expect run_command("find {hash_of("a")} -p a --report log")
+      == refusal("log: a report must be UTF-8, and not UTF-16 or UTF-32")
+  })
+}
+
 const not_printable = "must be printable UTF-8 (see --help)"
 
 // A file with Windows line endings leaves a carriage return on each, and a terminal doesn't show
