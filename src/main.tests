@@ -231,6 +231,38 @@ test "a report in UTF-16 isn't taken for one that has no hashes" with scenarios 
   })
 }
 
+table Encoding | unit_size: Int | is_little_endian: Bool {
+  utf8         | 1              | false
+  utf16le      | 2              | true
+  utf16be      | 2              | false
+  utf32le      | 4              | true
+  utf32be      | 4              | false
+}
+
+// The text is ASCII, and gets a byte-order mark.
+fn Encoding.encode(self, text: Str) -> List<u8> {
+  if self is :utf8 { return concat([input.byte_order_mark, text]) }
+
+  "\u{feff}{text}".char_list().flat_map(c => {
+    unit = u32(Int(c)).be_bytes()[4 - @unit_size..].list()
+    if @is_little_endian { unit.reversed() } else { unit }
+  })
+}
+
+test "a report's hashes are all looked for, or else it's refused" (hashes: List<u32>)
+    with scenarios {
+  encoding = each(Encoding.all)
+  words = hashes.map(hash => hash.hex(8))
+  with_tool(() => {
+    result = run_command("find 0x1 -p a -r -", input: encoding.encode(words.join("\r\n")))
+    if encoding is :utf8 {
+      expect words.all(word => result.stdout.contains("{word}: "))
+    } else {
+      expect result == refusal("-: a report must be UTF-8, and not UTF-16 or UTF-32")
+    }
+  })
+}
+
 const not_printable = "must be printable UTF-8 (see --help)"
 
 // A file with Windows line endings leaves a carriage return on each, and a terminal doesn't show
