@@ -25,6 +25,12 @@ pub fn hashes_in(report: [u8]) -> List<u32> {
   hashes
 }
 
+// Whether a text starts with the byte-order mark of UTF-16 or UTF-32. `hashes_in` would see none of
+// its hashes.
+pub fn has_wide_mark(start: [u8]) -> Bool {
+  start is [0xff, 0xfe, ..] | [0xfe, 0xff, ..] | [0, 0, 0xfe, 0xff, ..]
+}
+
 // A name with a control character, or with a stand-in for a byte that isn't UTF-8, couldn't be
 // printed as it was hashed.
 pub type Printable = Text where is_printable(it), "must be printable UTF-8"

@@ -154,12 +154,22 @@ fn read_targets(hashes: [Text], reports: [cli.FileOrDash]) -> List<u32> {
   })
 
   var targets = Set.of(named)
-  for report in reports {
-    io.reader_or_stdin(report.path()).each_line(line => targets.extend(input.hashes_in(line)))
-  }
+  for report in reports { read_report(report, edit targets) }
 
   if targets.is_empty() { fail BadInput { message: "there's no hash to look for" } }
   targets.keys()
+}
+
+fn read_report(report: cli.FileOrDash, edit targets: Set<u32>) {
+  var is_first = true
+  io.reader_or_stdin(report.path()).each_line(line => {
+    if is_first and input.has_wide_mark(line) {
+      fail BadInput { message: "{report}: a report must be UTF-8, and not UTF-16 or UTF-32" }
+    }
+
+    is_first = false
+    targets.extend(input.hashes_in(line))
+  })
 }
 
 fn use_given_patterns(edit catalog: Catalog, texts: [Text]) {

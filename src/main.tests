@@ -231,6 +231,13 @@ test "a report in UTF-16 isn't taken for one that has no hashes" with scenarios 
   })
 }
 
+test "a report may have damaged lines" with scenarios {
+  with_tool(() => {
+    log = concat([[0xff, 0, '\n', 0xff, 0xfe], "00000002"])
+    expect run_command("find -p a -r -", input: log).stdout.starts_with("00000002: ")
+  })
+}
+
 table Encoding | unit_size: Int | is_little_endian: Bool {
   utf8         | 1              | false
   utf16le      | 2              | true
