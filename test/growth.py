@@ -8,6 +8,7 @@ import os
 import subprocess
 
 MOST_GROWTH = 24
+SHORTEST_TIME = 0.005  # A time below this is mostly noise.
 
 
 def sdbm(name):
@@ -23,19 +24,53 @@ def saved(path, lines):
     return path
 
 
+def word(n):
+    return f"{n:x}".translate(str.maketrans("0123456789", "ghijklmnop"))
+
+
 def hashes_that_fill(count):
     """One pattern fills every other hash's list."""
     hashes = (sdbm(f"{n:06}" if n % 2 else f"{n}x") for n in range(count))
     return ["-r", saved("report", hashes), "-p", "{000..999}{000..999}", "--top", "1"]
 
 
+def hashes_on_one_line(count):
+    return ["-r", saved("report", [" ".join(f"{n:08x}" for n in range(count))]), "-p", "a"]
+
+
+def names_in_their_own_folders(count):
+    names = (f"{word(n)}/a_1.png" for n in range(count))
+    return ["0x1", "-n", saved("names", names), "--budget", "0"]
+
+
+def copies_of_a_name(count):
+    return ["0x1", sdbm("a/b_1.png"), "-n", saved("names", ["a/b_1.png"] * count)]
+
+
+def words_on_one_line(count):
+    names = ["_".join(map(word, range(count))), "a_1"]
+    return ["0x1", "-n", saved("names", names), "--budget", "0"]
+
+
+def extra_words(count):
+    return ["0x1", "--words", saved("words", map(word, range(count))), "-p", "{@words}.png"]
+
+
 # Each makes the arguments for an input of some size, and has the smaller size to try.
-INPUTS = [(hashes_that_fill, 50_000)]
+INPUTS = [
+    (hashes_on_one_line, 20_000),
+    (names_in_their_own_folders, 10_000),
+    (copies_of_a_name, 100_000),
+    (words_on_one_line, 2000),
+    (extra_words, 20_000),
+    (hashes_that_fill, 50_000),
+]
 
 
 def seconds(arguments):
     command = [os.environ["PROGRAM"], "find", "--hash", "sdbm", *arguments]
-    child = subprocess.Popen(command, stdout=subprocess.DEVNULL, env={**os.environ, "STET_CORES": "1"})
+    one_core = {**os.environ, "STET_CORES": "1"}
+    child = subprocess.Popen(command, stdout=subprocess.DEVNULL, env=one_core)
     _, status, usage = os.wait4(child.pid, 0)
     assert os.waitstatus_to_exitcode(status) == 1, "each input has a hash with no name"
     return usage.ru_utime + usage.ru_stime
@@ -48,4 +83,4 @@ def best_seconds(arguments):
 for arguments_for, size in INPUTS:
     small, large = (best_seconds(arguments_for(count)) for count in (size, 8 * size))
     print(f"{arguments_for.__name__}: {small:.3f} s, and then {large:.3f} s")
-    assert large <= MOST_GROWTH * small
+    assert large <= MOST_GROWTH * max(small, SHORTEST_TIME)
