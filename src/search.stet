@@ -324,10 +324,19 @@ fn Progress.attempt(
     }
   }
 
-  for at in reverse filled.sorted() {
-    @wanted.remove(at)
-    @targets.remove(at)
+  filled.sort()
+  remove_all(edit @wanted, filled)
+  remove_all(edit @targets, filled)
+}
+
+// The places are in order. No item is moved twice, however many they are.
+fn remove_all<T: Plain>(edit items: List<T>, places: [Int]) {
+  for removed_count, place in places {
+    end = places.get(removed_count + 1) else items.size
+    items.copy_items(place + 1, place - removed_count, end - place - 1)
   }
+
+  items.truncate(items.size - places.size)
 }
 
 // Offers a match, and returns whether that filled the list.

@@ -84,6 +84,13 @@ test "the search ends when every list is full" {
     == 2
 }
 
+test "removing some places keeps the other items in order" (are_removed: List<Bool>) {
+  all = List.filled_by(are_removed.size, at => at)
+  var items = copy all
+  remove_all(edit items, all.filter(at => are_removed[at]))
+  expect items == all.filter(at => not are_removed[at])
+}
+
 // What a search comes to: each hash's names with their ranks, whether each pattern was finished,
 // how many names each hash had tried by the end of each pattern that it was in, and the steps.
 type Report {
