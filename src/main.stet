@@ -89,6 +89,7 @@ fn find(hashes: [Text], options: FindOptions) -> u8 {
   claim before search.search(algorithm, _, asked, limits, _) {
     algorithm == options.algorithm
       and (last read_targets returned targets_read and asked == targets_read)
+      and limits.candidates == options.top
       and limits.steps == options.budget
       and limits.table_entries * state_table.bytes_per_entry == options.table_mib * 1024 * 1024
   }

@@ -35,8 +35,8 @@ pub fn search(
 
   claim before join.find_matches(_, _, _, capacity, _, _) { capacity == limits.table_entries }
 
-  // Each hash that was asked about has its list.
-  claim are_for(result.shortlists, algorithm, Set.of(targets).keys())
+  // Each hash that was asked about has its list, with the room that was asked for.
+  claim are_for(result.shortlists, algorithm, Set.of(targets).keys(), limits.candidates)
 
   // The patterns are all still there, and are searched from narrow to broad.
   claim is_permutation(result.catalog.entries, (old catalog).entries)
@@ -48,7 +48,7 @@ pub fn search(
   // A finished pattern counts in full, and any other is unfinished unless no list had room for it.
   claim are_totals(result.running_totals, result.catalog) and result.known_count == known_count
   claim result.attempt_count() == result.catalog.entries.size
-    or result.shortlists.all(shortlist => shortlist.is_full())
+    or result.shortlists.all(shortlist => shortlist.candidates.size >= limits.candidates)
   claim result.cut_short.is_empty() or result.unfinished_count > 0
 
   catalog.rank()
@@ -65,7 +65,8 @@ pub fn search(
 
   while progress.can_go_on() and progress.running_totals.size < catalog.entries.size {
     invariant progress.limits == limits
-    invariant progress.is_sound(catalog) and are_for(progress.shortlists, algorithm, asked)
+    invariant progress.is_sound(catalog)
+      and are_for(progress.shortlists, algorithm, asked, limits.candidates)
 
     progress.search_wave(catalog)
   }
@@ -89,14 +90,17 @@ pub fn search(
   }
 }
 
-spec fn are_for(shortlists: [Shortlist], algorithm: Algorithm, targets: [u32]) -> Bool {
-  shortlists.size == targets.size
-    and every at, list in shortlists { list.algorithm == algorithm and list.target == targets[at] }
+spec fn are_for(shortlists: [Shortlist], algorithm: Algorithm, targets: [u32], limit: Int) -> Bool {
+  shortlists.size == targets.size and every at, list in shortlists {
+    list.algorithm == algorithm and list.target == targets[at] and list.limit == limit
+  }
 }
 
 spec fn keeps_hashes(now: [Shortlist], was: [Shortlist]) -> Bool {
   now.size == was.size and every at, list in now {
-    list.algorithm == was[at].algorithm and list.target == was[at].target
+    list.algorithm == was[at].algorithm
+      and list.target == was[at].target
+      and list.limit == was[at].limit
   }
 }
 

@@ -56,6 +56,7 @@ test "whatever the budget, no name is missed from a pattern that's called finish
   patterns = sources.map(pieces => pattern_of(pieces))
   findings = search(:djb2, catalog_of(patterns), middle_hashes(patterns), Limits { ..roomy, steps })
   expect findings.attempts().size == patterns.size
+  expect findings.unfinished_count == 0 or findings.steps_spent == steps
 
   finished =
     findings.attempts().filter(attempt => attempt.is_finished).map(attempt => parsed(attempt.text))

@@ -15,7 +15,7 @@ pub type Shortlist {
   pub readonly target: u32,
   pub readonly candidates: List<Candidate>,
   names: Set<Text>,
-  limit: Int,
+  pub readonly limit: Int,
 }
   claim every candidate in @candidates {
     advanced(@algorithm, @algorithm.seed, candidate.name.bytes) == @target
@@ -36,7 +36,7 @@ pub fn Shortlist.is_full(self) -> Bool { @candidates.size >= @limit }
 
 // Adds a match, unless the list is full or already has its name.
 pub fn Shortlist.offer(edit self, pattern: Frozen<Pattern>, rank: Size, picks: [Int]) {
-  claim @algorithm == old @algorithm and @target == old @target
+  claim @algorithm == old @algorithm and @target == old @target and @limit == old @limit
   claim (old @candidates).is_prefix_of(@candidates)
   claim (old self).is_full() or @candidates.any(found => found.name == pattern.spell(picks))
 
