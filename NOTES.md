@@ -8,7 +8,16 @@
   UTF-8 bytes. If it does, give the known names in the folded form.
 - **Should the work budget limit time too?** We assume not: it counts steps, so that a search gives
   the same answer on any machine. A step takes longer for a longer name. Charging by length would
-  even that out, but would change which patterns get finished.
+  even that out, but would change which patterns get finished. A lookup is also one step however
+  long its chain in the table is. So with `--hash djb2 --table-mib 1` and `{az|bY|c8}` 40 times over,
+  the crafted hash fcd76214 makes 2,200,000 steps take 35 s. A time limit would cover both.
+- **Should a known name be free?** We assume not: it's a pattern like any other, which costs a step
+  for every hash that's being looked for. So a report with more than about 70,000 known hashes uses up
+  the default budget on those alone, and the rest get no candidate and are left unfinished. Listing
+  them for nothing would change the steps, and so which patterns get finished.
+- **If the hash is djb2, should `likely` be withheld?** We assume not. But its near misses collide far
+  more often than the estimate says: for the lost `ui/icon_ar.png`, the pattern
+  `ui/icon_{a|b|c|d}{0..9}.png` offers `ui/icon_c0.png` as likely, at 9.3e-9.
 
 ## Rules that must always hold
 1. Every name that I'm offered hashes to exactly the value that I asked about.
@@ -46,7 +55,10 @@
 - A known name with more than 100 words isn't tried with other words in their place. If its file's
   name has no more than 100, those still are.
 - A learned number runs from 0 to about half as far again as the highest that was seen. It doesn't
-  gain a group of three digits, so 998 leads to 999 and not to 1000.
+  gain a group of three digits, so 998 leads to 999 and not to 1000. It's padded to the shortest
+  that was seen, so 10 and 25 lead to 07 and not to 7.
+- A word is tried in small letters, in capitals and with one capital. So `McCoy` in `--words` isn't
+  tried as it's written.
 - A language is a common code or English name at the end of a folder's name or a file's stem, with an
   optional region, as in `pt-BR`. Any other, including `hi`, `id` and `no`, is learned as a word.
 - A range in a pattern has at most six digits. Longer numbers are written as ranges side by side.
