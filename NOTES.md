@@ -1,23 +1,10 @@
 # Notes
 
 ## Open questions
-- **Which hash does the studio use?** SPEC.md only says that it's simple, reversible and 32 bits
-  wide. The default is FNV-1a, and `--hash` has three others. Check with the `hash` command, on a
-  name whose hash is known, before trusting a search.
-- **Does the game fold case or slashes before it hashes?** We assume not: a name is hashed as its
-  UTF-8 bytes. If it does, give the known names in the folded form.
-- **Should the work budget limit time too?** We assume not: it counts steps, so that a search gives
-  the same answer on any machine. A step takes longer for a longer name. Charging by length would
-  even that out, but would change which patterns get finished. A lookup is also one step however
-  long its chain in the table is. So with `--hash djb2 --table-mib 1` and `{az|bY|c8}` 40 times over,
-  the crafted hash fcd76214 makes 2,200,000 steps take 35 s. A time limit would cover both.
 - **Should a known name be free?** We assume not: it's a pattern like any other, which costs a step
   for every hash that's being looked for. So a report with more than about 70,000 known hashes uses up
   the default budget on those alone, and the rest get no candidate and are left unfinished. Listing
   them for nothing would change the steps, and so which patterns get finished.
-- **If the hash is djb2, should `likely` be withheld?** We assume not. But its near misses collide far
-  more often than the estimate says: for the lost `ui/icon_ar.png`, the pattern
-  `ui/icon_{a|b|c|d}{0..9}.png` offers `ui/icon_c0.png` as likely, at 9.3e-9.
 
 ## Rules that must always hold
 1. Every name that I'm offered hashes to exactly the value that I asked about.
@@ -30,6 +17,8 @@
    evidence.
 
 ## Other rules
+- A name is hashed as its UTF-8 bytes, with no folding of case or slashes.
+- The budget counts steps and not time, so that every machine gives the same answer.
 - A pattern's breadth is the number of ways to fill its slots, so a name that can be spelled in two
   ways, or by two patterns, counts twice in the estimate. It's listed once, under the narrowest.
 - Patterns of equal breadth rank in the order that they were learned or given. Names from one pattern
