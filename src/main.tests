@@ -152,6 +152,41 @@ test "copies of a known name don't use up the budget" with scenarios {
   })
 }
 
+const icons = "ui/icon_1.png\nui/icon_2.png\nui/icon_4.png\n"
+
+test "the known hashes in a package's index leave the budget to the lost one" with scenarios {
+  expected = """
+    63700400: 1 candidate, with 7.0e-10 expected by accident
+      1. ui/icon_1.png
+         fits ui/icon_1.png  (known name)
+         likely: 7.0e-10 accidental matches expected up to this pattern
+
+    b4a2a739: 1 candidate, with 7.0e-10 expected by accident
+      1. ui/icon_2.png
+         fits ui/icon_2.png  (known name)
+         likely: 7.0e-10 accidental matches expected up to this pattern
+
+    a2053ebf: 1 candidate, with 7.0e-10 expected by accident
+      1. ui/icon_4.png
+         fits ui/icon_4.png  (known name)
+         likely: 7.0e-10 accidental matches expected up to this pattern
+
+    b76cfa26: 1 candidate, with 9.3e-9 expected by accident
+      1. ui/icon_3.png
+         fits ui/icon_\{0..9}.png  (10 names)
+         likely: 3.0e-9 accidental matches expected up to this pattern
+
+    patterns: 2 finished, 1 unfinished, in 3,000 steps
+      \{@words}/icon_\{0..9}.png  (UNFINISHED: tried 7 of 20 names)
+
+    """
+  with_tool(() => {
+    write_file("icons", icons)
+    write_file("index", "63700400\nb4a2a739\na2053ebf\nb76cfa26\n")
+    expect run_command("find -n icons -r index --budget 3000") == CommandResult { stdout: expected }
+  })
+}
+
 // The estimates count each line that was tried.
 fn without_estimates(output: Str) -> List<Text> {
   output.lines().filter(line => not line.contains("accident")).map(line => copy line)
