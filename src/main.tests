@@ -187,6 +187,67 @@ test "the known hashes in a package's index leave the budget to the lost one" wi
   })
 }
 
+type Few = Int where 1 <= it <= 4
+
+const lost_names: List<Text> = ["vo/cat/bye_03_en.wav", "vo/dog/bye_19_en.wav", "absent"]
+
+test "adding known hashes changes nothing in the other hashes' lists or in the summary" (
+  added: List<(u8, u8)>,
+  lost_count: u8,
+  top: Few,
+  steps: u16,
+) with scenarios {
+  known = known_names.lines().map(name => hash_of(name))
+  lost = lost_names[..1 + lost_count % 3].map(name => hash_of(name))
+  var mixed = copy lost
+  for (which, place) in added {
+    mixed.insert(Int(place) % (mixed.size + 1), known[Int(which) % known.size])
+  }
+
+  with_tool(() => {
+    command = "find -n known --verbose --top {top} --budget {steps}"
+    alone = run_command("{command} {lost.join(" ")}")
+    together = run_command("{command} {mixed.join(" ")}")
+    others = together.stdout.split_text("\n\n").filter(section => not known.has(section[..8]))
+    expect others.join("\n\n") == alone.stdout and together.exit_code == alone.exit_code
+  })
+}
+
+// Under djb2, the first four have one hash, and the next two have another.
+const colliding_names: List<Text> = ["azaz", "bYaz", "azc8", "c8bY", "x_az", "x_c8", "x_1"]
+
+// The names that are listed for a hash, and what each is said to fit.
+fn listed_for(hash: Str, output: Str) -> List<(Text, Text)> {
+  section = output.split_text("\n\n").first_where(text => text.starts_with(hash)) else ""
+  section.lines()[1..].chunks(3).map(lines => {
+    (copy lines[0].cut_text(". ").1 else "", copy lines[1].trim().trim_prefix("fits "))
+  })
+}
+
+test "a hash gets its known names first, in the file's order and once each, on any budget" (
+  picks: List<u8>,
+  top: Few,
+  steps: u16,
+  has_pattern: Bool,
+) with scenarios {
+  lines = picks.map(pick => colliding_names[Int(pick) % colliding_names.size])
+  hashes = colliding_names.map(name => Algorithm.djb2.hash(name).hex(8))
+  with_tool(() => {
+    write_file("colliding", lines.join("\n"))
+    given = if has_pattern { `-p '{az|bY}{az|c8}'` } else { "" }
+    options = "--hash djb2 -n colliding --top {top} --budget {steps} {given}"
+    output = run_command("find {options} {hashes.join(" ")}").stdout
+    for hash in hashes {
+      known = Set.of(lines).keys().filter(name => Algorithm.djb2.hash(name).hex(8) == hash)
+      expected = known.first_items(top).map(name => (name, "{name}  (known name)"))
+      listed = listed_for(hash, output)
+      expect listed.first_items(expected.size) == expected
+      expect has_pattern or known.is_empty() or listed == expected
+      expect listed.size <= top and Set.of(listed.map(((name, _)) => name)).size == listed.size
+    }
+  })
+}
+
 // The estimates count each line that was tried.
 fn without_estimates(output: Str) -> List<Text> {
   output.lines().filter(line => not line.contains("accident")).map(line => copy line)
