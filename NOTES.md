@@ -1,20 +1,20 @@
 # Notes
 
 ## Open questions
-- **Should a known name be free?** We assume not: it's a pattern like any other, which costs a step
-  for every hash that's being looked for. So a report with more than about 70,000 known hashes uses up
-  the default budget on those alone, and the rest get no candidate and are left unfinished. Listing
-  them for nothing would change the steps, and so which patterns get finished.
+None.
 
 ## Rules that must always hold
 1. Every name that I'm offered hashes to exactly the value that I asked about.
 2. Every name that I'm offered fits the pattern that's printed with it.
 3. A name from a narrower pattern is never listed below one from a broader pattern.
 4. If the budget cuts a pattern short, I'm told that it's unfinished. Otherwise, no name that
-   belongs on my list was missed.
+   belongs on my list was missed. The learned patterns aren't searched for a known name's hash.
 5. The table never outgrows the size that I allow, and the search never spends more than my budget.
 6. The estimate of accidental matches counts everything that was tried, so luck doesn't pass for
    evidence.
+7. A hash whose name is in my file always gets a known name first, whatever the budget.
+8. Without `--pattern`, adding known hashes to a search changes nothing in the other hashes' lists or
+   in the summary.
 
 ## Other rules
 - A name is hashed as its UTF-8 bytes, with no folding of case or slashes.
@@ -34,11 +34,11 @@
 - `--table-mib` is shared by the tables of all the cores. The lists of states that feed them, and the
   matches that are waiting to be ranked, come on top of it. It doesn't cover reading the known names,
   which takes a table of 16 bytes for each hash, or learning.
-- A hash whose list is full is left out of broader patterns. When every list is full the search ends,
+- A hash whose list is full is left out of broader patterns. When no hash is left the search ends,
   and the remaining patterns count as neither finished nor unfinished.
-- A known name that has a requested hash is searched as a pattern of one name, even with `--pattern`.
-  Every known name was a chance for an accident, so they all count in each estimate. One that's on
-  several lines is searched once, but counts for each line.
+- Every known name was a chance for an accident, so they all count in each estimate. One that's on
+  several lines is listed once, but counts for each line.
+- A known name's `fits` line writes it as a pattern, so an opening brace in it is doubled.
 - Learned patterns keep a known name's separators, extension and number of words. Their slots vary
   independently, so a word that repeats, as in `elf/elf_run.anim`, isn't tied to its other use.
 - A known name with more than 100 words isn't tried with other words in their place. If its file's

@@ -3,10 +3,19 @@ import big
 import ./catalog { Catalog }
 import ./shortlist { Shortlist }
 
+// Where a search's patterns came from.
+pub type Origin = learned | given
+
+// A known name is the end of the search, unless the user has given patterns to look for another.
+pub fn Origin.is_searched_for(self, shortlist: Shortlist) -> Bool {
+  self is :given or shortlist.known.is_empty()
+}
+
 // The finished patterns are the first, and the unfinished ones follow. Any others came after every
-// list was full.
+// list that they were to be searched for was full.
 pub data Findings {
-  catalog: Catalog,   // In order of rank.
+  catalog: Catalog,  // In order of rank.
+  origin: Origin,
   known_count: Size,  // The known names were each tried for every hash, before any pattern.
   shortlists: List<Shortlist>,
   running_totals: List<i128>,  // For each finished pattern, its names and all the earlier ones'.
@@ -31,6 +40,11 @@ pub data Attempt { text: Text, size: big.Integer, is_finished: Bool, names_tried
 
 pub fn Findings.finished_count(self) -> Size { @running_totals.size }
 pub fn Findings.attempt_count(self) -> Size { @finished_count() + @unfinished_count }
+
+// How many patterns count toward the estimate of a list that still has room.
+pub fn Findings.attempt_count_for(self, shortlist: Shortlist) -> Size {
+  if @origin.is_searched_for(shortlist) { @attempt_count() } else { 0 }
+}
 
 // With no hash, the names tried are the average for those whose lists had room.
 pub fn Findings.attempt(self, rank: Size, target: u32? = none) -> Attempt {

@@ -8,7 +8,7 @@ import ./catalog { Catalog, Piece }
 import ./groups { Groups, Layout, shelf_size }
 import ./numbers { Numbers }
 import ./order
-import ./pattern { Notation, escaped }
+import ./pattern { Notation }
 import ./shelf { Group, Shelf }
 import ./strings { Span, Strings }
 import ./summary { Summary }
@@ -63,15 +63,6 @@ fn with_unseen(take languages: Set<Text>) -> List<Text> {
 
   languages.extend(token.language_codes)
   languages.keys().sorted()
-}
-
-// Adds a pattern of one name for each known name that has a target hash. Nothing is narrower, so
-// those names rank first.
-pub fn add_known_matches(edit catalog: Catalog, names: [Text]) {
-  var notation = Notation.new()
-  for name in Set.of(names) {
-    catalog.add_pattern(notation.parse(escaped(name)) catch _ { panic("the name is escaped") })
-  }
 }
 
 // Returns all the patterns' pieces, and the spans from each shelf and then from each layout.

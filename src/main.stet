@@ -6,11 +6,12 @@ import system
 import ./budget { Steps }
 import ./catalog { Catalog }
 import ./census
+import ./findings { Origin }
 import ./hash { Algorithm }
 import ./input { Printable }
 import ./learn
 import ./output
-import ./search { Limits }
+import ./search { Known, Limits }
 import ./state_table { StateTable }
 import ./summary { Summary }
 import ./tally { Depth, Survey }
@@ -86,7 +87,7 @@ fn run(command: Command) -> u8 {
 
 // Returns 1 if a hash was left with no candidate.
 fn find(hashes: [Text], options: FindOptions) -> u8 {
-  claim before search.search(algorithm, _, asked, limits, _) {
+  claim before search.search(algorithm, _, asked, limits, _, _) {
     algorithm == options.algorithm
       and (last read_targets returned targets_read and asked == targets_read)
       and limits.candidates == options.top
@@ -102,12 +103,15 @@ fn find(hashes: [Text], options: FindOptions) -> u8 {
   }
 
   summaries = read_known_names(options.names, survey)
-  known_matches = summaries.flat_map(summary => summary.matches)
-  known_count = summaries.sum(summary => summary.name_count)
+  known = Known {
+    line_count: summaries.sum(summary => summary.name_count),
+    matches: summaries.flat_map(summary => summary.matches),
+  }
+
   var catalog = learn.catalog_from(summaries, survey.depth, read_names(options.words))
   _ = take survey  // Its table mustn't be there beside the search's.
-  if not options.patterns.is_empty() { use_given_patterns(edit catalog, options.patterns) }
-  learn.add_known_matches(edit catalog, known_matches)
+  origin: Origin = if options.patterns.is_empty() { :learned } else { :given }
+  if origin is :given { use_given_patterns(edit catalog, options.patterns) }
 
   limits = Limits {
     steps: options.budget,
@@ -116,9 +120,9 @@ fn find(hashes: [Text], options: FindOptions) -> u8 {
     core_count: cores.count(),
   }
 
-  findings = search.search(options.algorithm, catalog, targets, limits, known_count)
+  findings = search.search(options.algorithm, catalog, targets, limits, known, origin)
   io.with_stdout(add => add(output.findings_text(findings, options.verbose)))
-  if findings.shortlists.any(shortlist => shortlist.candidates.is_empty()) { 1 } else { 0 }
+  if findings.shortlists.any(shortlist => shortlist.size() == 0) { 1 } else { 0 }
 }
 
 fn list_patterns(options: PatternsOptions) {

@@ -123,7 +123,7 @@ fn pattern_that_finds(name: Str, options: Str = "") -> Text? {
 
 test "a lost name is found in the narrowest pattern that was learned" with scenarios {
   with_tool(() => {
-    expect pattern_that_finds("vo/cat/bye_02_fr.wav") == "vo/cat/bye_02_fr.wav  (1 name)"
+    expect pattern_that_finds("vo/cat/bye_02_fr.wav") == "vo/cat/bye_02_fr.wav  (known name)"
     expect pattern_that_finds("vo/cat/bye_03_en.wav")
       == `vo/cat/bye_{00..09}_{@languages}.wav  (20 names)`
     expect pattern_that_finds("vo/dog/bye_19_en.wav")
@@ -245,6 +245,71 @@ test "a hash gets its known names first, in the file's order and once each, on a
       expect has_pattern or known.is_empty() or listed == expected
       expect listed.size <= top and Set.of(listed.map(((name, _)) => name)).size == listed.size
     }
+  })
+}
+
+test "known names cost no steps, and aren't patterns" with scenarios {
+  expected = """
+    5e4daa9d: 2 candidates, with 9.3e-10 expected by accident
+      1. liquid
+         fits liquid  (known name)
+         likely: 9.3e-10 accidental matches expected up to this pattern
+      2. costarring
+         fits costarring  (known name)
+         likely: 9.3e-10 accidental matches expected up to this pattern
+
+    59882a9f: 1 candidate, with 9.3e-10 expected by accident
+      1. ui/ok.png
+         fits ui/ok.png  (known name)
+         likely: 9.3e-10 accidental matches expected up to this pattern
+
+    patterns: 0 finished, 0 unfinished, in 0 steps
+
+    """
+  budget = each("--budget 0", "")
+  with_tool(() => {
+    write_file("names", "liquid\nui/ok.png\n\nliquid\ncostarring\n")
+    expect run_command("find -n names {budget} -v 5e4daa9d 59882a9f")
+      == CommandResult { stdout: expected }
+  })
+}
+
+test "a pattern of the user's is searched for a known hash, while its list has room"
+    with scenarios {
+  with_room = """
+    5e4daa9d: 2 candidates, with 1.2e-9 expected by accident
+      1. costarring
+         fits costarring  (known name)
+         likely: 4.7e-10 accidental matches expected up to this pattern
+      2. liquid
+         fits \{costarring|liquid|solid}  (3 names)
+         likely: 1.2e-9 accidental matches expected up to this pattern
+
+    patterns: 1 finished, 0 unfinished, in 2,019 steps
+      \{costarring|liquid|solid}  (3 names)
+
+    """
+  full = """
+    5e4daa9d: 1 candidate, and a higher --top may list more
+      1. costarring
+         fits costarring  (known name)
+         likely: 4.7e-10 accidental matches expected up to this pattern
+
+    patterns: 0 finished, 0 unfinished, in 0 steps
+
+    """
+  command = `find -n names -p '{costarring|liquid|solid}' 5e4daa9d`
+  with_tool(() => {
+    write_file("names", "costarring\nui/ok.png\n")
+    expect run_command("{command} -v") == CommandResult { stdout: with_room }
+    expect run_command("{command} --top 1") == CommandResult { stdout: full }
+  })
+}
+
+test "a known name fits what's printed with it, even if it has braces" with scenarios {
+  with_tool(() => {
+    write_file("known", `{a|b}.png`)
+    expect pattern_that_finds(`{a|b}.png`) == `{{a|b}.png  (known name)`
   })
 }
 

@@ -3,6 +3,7 @@ import big
 import parallel
 import ./catalog { Catalog }
 import ./findings { Attempt, Findings }
+import ./pattern { escaped }
 import ./shortlist { Shortlist }
 
 // A small budget can leave thousands of patterns unfinished.
@@ -48,27 +49,37 @@ fn shortlist_text(shortlist: Shortlist, findings: Findings) -> Text {
     candidate.rank < findings.finished_count() or is_marked(result.bytes)
   }
 
-  var text = "{shortlist.target.hex(8)}: {counted(shortlist.candidates.size, "candidate")}"
+  var text = "{shortlist.target.hex(8)}: {counted(shortlist.size(), "candidate")}"
   if shortlist.is_full() {
     text.add(", and a higher --top may list more")
   } else if findings.attempt_count() > 0 or findings.known_count > 0 {
-    total = findings.names_tried(shortlist.target, findings.attempt_count())
+    total = findings.names_tried(shortlist.target, findings.attempt_count_for(shortlist))
     text.add(", with {rounded(accidents(big.Integer.from_i128(total)))} expected by accident")
   }
 
   text.add("\n")
+  for at, name in shortlist.known {
+    text.add(candidate_text(at + 1, name, "{escaped(name)}  (known name)", findings.known_count))
+  }
+
   for at, candidate in shortlist.candidates {
     // All the narrower patterns were chances for an accident too, so they count against it.
     attempt = findings.attempt(candidate.rank, shortlist.target)
     tried = findings.names_tried(shortlist.target, candidate.rank + 1)
-    expected = accidents(big.Integer.from_i128(tried))
-    text.add("  {at + 1}. {candidate.name}\n")
-    text.add("     fits {attempt_text(attempt)}\n")
-    text.add(
-      "     {verdict(expected)}: {rounded(expected)} accidental matches expected up to this pattern\n"
-    )
+    number = shortlist.known.size + at + 1
+    text.add(candidate_text(number, candidate.name, attempt_text(attempt), tried))
   }
 
+  text
+}
+
+fn candidate_text(number: Int, name: Str, fits: Str, names_tried: i128) -> Text {
+  expected = accidents(big.Integer.from_i128(names_tried))
+  var text = "  {number}. {name}\n"
+  text.add("     fits {fits}\n")
+  text.add(
+    "     {verdict(expected)}: {rounded(expected)} accidental matches expected up to this pattern\n"
+  )
   text
 }
 

@@ -2,7 +2,7 @@
 import parallel
 import ./budget { Budget, Steps, steps_per_match }
 import ./catalog { Catalog, Entry }
-import ./findings { Findings, are_totals }
+import ./findings { Findings, Origin, are_totals }
 import ./hash { Algorithm }
 import ./join
 import ./pattern { Pattern }
@@ -19,12 +19,19 @@ pub data Limits {
   core_count: CoreCount = 1,  // The table's entries are shared out among this many.
 }
 
+// The known names were each tried for every hash as they were read, so they cost no steps.
+pub data Known {
+  line_count: Size = 0,
+  matches: List<Text> = [],  // The lines that have a target hash, in order.
+}
+
 pub fn search(
   algorithm: Algorithm,
   take catalog: Catalog,
   targets: [u32],
   limits: Limits,
-  known_count: Size = 0,
+  known: Known = Known {},
+  origin: Origin = :learned,
 ) -> Findings {
   claim result.steps_spent <= limits.steps
 
@@ -45,35 +52,40 @@ pub fn search(
       <= result.catalog.breadth(result.catalog.entries[i])
   }
 
-  // A finished pattern counts in full, and any other is unfinished unless no list had room for it.
-  claim are_totals(result.running_totals, result.catalog) and result.known_count == known_count
-  claim result.attempt_count() == result.catalog.entries.size
-    or result.shortlists.all(shortlist => shortlist.candidates.size >= limits.candidates)
+  // A finished pattern counts in full, and any other is unfinished unless no list wanted it.
+  claim are_totals(result.running_totals, result.catalog)
+  claim result.known_count == known.line_count and result.origin == origin
+  claim result.attempt_count() == result.catalog.entries.size or result.shortlists.all(list => {
+    list.known.size + list.candidates.size >= limits.candidates
+      or (origin is :learned and list.known.size > 0)
+  })
+
   claim result.cut_short.is_empty() or result.unfinished_count > 0
 
   catalog.rank()
   distinct = Set.of(targets).keys()
-  spec asked = distinct
+  shortlists = shortlists_for(algorithm, distinct, limits.candidates, known.matches)
+  wanted =
+    List.filled_by(distinct.size, at => Size(at)).filter(at => wants_more(shortlists[at], origin))
   var progress = Progress {
     algorithm,
     limits,
     budget: Budget.new(limits.steps),
-    shortlists: distinct.map(target => Shortlist.new(algorithm, target, limits.candidates)),
-    wanted: List.filled_by(distinct.size, at => at),
-    targets: distinct,
+    shortlists,
+    targets: wanted.map(at => distinct[at]),
+    wanted,
   }
 
   while progress.can_go_on() and progress.running_totals.size < catalog.entries.size {
     invariant progress.limits == limits
     invariant progress.is_sound(catalog)
-      and are_for(progress.shortlists, algorithm, asked, limits.candidates)
+      and are_for(progress.shortlists, algorithm, distinct, limits.candidates)
 
     progress.search_wave(catalog)
   }
 
-  // The patterns that the budget never reached are unfinished too, unless no list had room for
-  // them.
-  unfinished_count = if progress.shortlists.all(shortlist => shortlist.is_full()) {
+  // The patterns that the budget never reached are unfinished too, unless no list wanted them.
+  unfinished_count = if progress.shortlists.all(shortlist => not wants_more(shortlist, origin)) {
     Int(not progress.cut_short.is_empty())
   } else {
     catalog.entries.size - progress.running_totals.size
@@ -81,13 +93,28 @@ pub fn search(
 
   Findings {
     catalog,
-    known_count,
+    origin,
+    known_count: known.line_count,
     shortlists: take progress.shortlists,
     running_totals: take progress.running_totals,
     unfinished_count,
     cut_short: take progress.cut_short,
     steps_spent: limits.steps - progress.budget.left,
   }
+}
+
+fn shortlists_for(
+  algorithm: Algorithm,
+  targets: [u32],
+  limit: Int,
+  known: [Text],
+) -> List<Shortlist> {
+  by_hash = known.group_by(name => algorithm.hash(name))
+  targets.map(target => Shortlist.new(algorithm, target, limit, by_hash.get(target) else []))
+}
+
+fn wants_more(shortlist: Shortlist, origin: Origin) -> Bool {
+  origin.is_searched_for(shortlist) and not shortlist.is_full()
 }
 
 spec fn are_for(shortlists: [Shortlist], algorithm: Algorithm, targets: [u32], limit: Int) -> Bool {
@@ -109,7 +136,7 @@ type Progress {
   limits: Limits,
   budget: Budget,
   shortlists: List<Shortlist>,
-  // The lists that have room, and their hashes. No later pattern can improve a full list.
+  // The lists that want more names, and their hashes. No later pattern can improve a full list.
   wanted: List<Size>,
   targets: List<u32>,
   running_totals: List<i128> = [],

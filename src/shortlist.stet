@@ -13,32 +13,53 @@ pub data Candidate {
 pub type Shortlist {
   pub readonly algorithm: Algorithm,
   pub readonly target: u32,
-  pub readonly candidates: List<Candidate>,
+  pub readonly known: List<Printable>,       // The known names, which are listed first.
+  pub readonly candidates: List<Candidate>,  // What the patterns add to those.
   names: Set<Text>,
   pub readonly limit: Int,
 }
+  claim every name in @known { advanced(@algorithm, @algorithm.seed, name.bytes) == @target }
   claim every candidate in @candidates {
     advanced(@algorithm, @algorithm.seed, candidate.name.bytes) == @target
   }
   claim every candidate in @candidates { fits(candidate.pattern.slots, candidate.name.bytes) }
-  claim every name in @names { @candidates.any(candidate => candidate.name == name) }
+  claim every name in @names { @has(name) }
   claim every later in 0..@candidates.size {
     every earlier in 0..later {
       @candidates[earlier].pattern.size.value() <= @candidates[later].pattern.size.value()
     }
   }
 
-pub fn Shortlist.new(algorithm: Algorithm, target: u32, limit: Int) -> Shortlist {
-  Shortlist { algorithm, target, candidates: [], names: Set(), limit }
+spec fn Shortlist.has(self, name: Str) -> Bool {
+  @known.has(name) or @candidates.any(candidate => candidate.name == name)
 }
 
-pub fn Shortlist.is_full(self) -> Bool { @candidates.size >= @limit }
+// The known names have the target hash, and may repeat.
+pub fn Shortlist.new(
+  algorithm: Algorithm,
+  target: u32,
+  limit: Int,
+  known: [Text] = [],
+) -> Shortlist {
+  var shortlist = Shortlist { algorithm, target, known: [], candidates: [], names: Set(), limit }
+  for name in known {
+    if algorithm.hash(name) != target { panic("a known name has another hash") }
+    if shortlist.is_full() or shortlist.names.has(name) { continue }
+    shortlist.known.push(name)
+    shortlist.names.add(name)
+  }
+
+  shortlist
+}
+
+pub fn Shortlist.size(self) -> Int { @known.size + @candidates.size }
+pub fn Shortlist.is_full(self) -> Bool { @size() >= @limit }
 
 // Adds a match, unless the list is full or already has its name.
 pub fn Shortlist.offer(edit self, pattern: Frozen<Pattern>, rank: Size, picks: [Int]) {
   claim @algorithm == old @algorithm and @target == old @target and @limit == old @limit
-  claim (old @candidates).is_prefix_of(@candidates)
-  claim (old self).is_full() or @candidates.any(found => found.name == pattern.spell(picks))
+  claim @known == old @known and (old @candidates).is_prefix_of(@candidates)
+  claim (old self).is_full() or @has(pattern.spell(picks))
 
   if @is_full() { return }
 

@@ -47,6 +47,11 @@ def copies_of_a_name(count):
     return ["0x1", sdbm("a/b_1.png"), "-n", saved("names", ["a/b_1.png"] * count)]
 
 
+def known_hashes(count):
+    names = [f"a/b_{n}.png" for n in range(count)]
+    return ["0x1", "-r", saved("report", map(sdbm, names)), "-n", saved("names", names), "--budget", "0"]
+
+
 def words_on_one_line(count):
     names = ["_".join(map(word, range(count))), "a_1"]
     return ["0x1", "-n", saved("names", names), "--budget", "0"]
@@ -61,6 +66,7 @@ INPUTS = [
     (hashes_on_one_line, 20_000),
     (names_in_their_own_folders, 10_000),
     (copies_of_a_name, 100_000),
+    (known_hashes, 10_000),
     (words_on_one_line, 2000),
     (extra_words, 20_000),
     (hashes_that_fill, 50_000),

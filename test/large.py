@@ -92,6 +92,14 @@ print(summary)
 for count in "1", "3":
     assert run(*find, env={**os.environ, "STET_CORES": count}) == printed, count
 
+# A package's whole index gets each known name, and leaves the hidden ones what they got alone.
+with open("index.txt", "w") as file:
+    file.writelines(f"{fnv1a(name)}\n" for name in known)
+indexed = run("find", "-r", "index.txt", *find[1:]).split("\n\n")
+by_hash = {section[:8]: section for section in indexed}
+assert all(f". {name}\n     fits {name}  (known name)\n" in by_hash[fnv1a(name)] for name in known)
+assert all(by_hash[section[:8]] == section for section in sections) and indexed[-1] == summary
+
 best = {}
 for section in sections:
     target, sizes = section[:8], []
