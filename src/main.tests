@@ -357,6 +357,19 @@ test "missing or damaged names are refused" with scenarios {
   })
 }
 
+fn too_long(file: Str, line_number: Int) -> CommandResult {
+  rule = "a name must be at most 1,024 bytes, and each name needs its own line"
+  refusal("{file}, line {line_number}: {rule}")
+}
+
+test "a manifest on one line is refused" with scenarios {
+  paths = List.filled_by(100, n => "\"textures/environment/rock_{n}_albedo.dds\"")
+  with_tool(() => {
+    write_file("manifest", "[{paths.join(", ")}]")
+    expect run_command("find 0x1 -n manifest --budget 0") == too_long("manifest", 1)
+  })
+}
+
 test "a lost name may have a new language, a word from elsewhere or one from --words"
     with scenarios {
   with_tool(() => {
