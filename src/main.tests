@@ -370,6 +370,57 @@ test "a manifest on one line is refused" with scenarios {
   })
 }
 
+// A line is one of these over and over, and the second has two bytes.
+table Filler | text: Str {
+  ascii      | "a"
+  accented   | "é"
+  blank      | " "
+  control    | "\u{7}"
+}
+
+table Length | bytes: Int {
+  short      | 2
+  just_under | 1023
+  longest    | 1024
+  just_over  | 1025
+  vast       | 5000
+}
+
+type FewLines = List<(Filler, Length)> where it.size <= 4
+
+fn line_of(filler: Filler, length: Length) -> Text {
+  " ".repeat(length.bytes % filler.text.size) + filler.text.repeat(length.bytes / filler.text.size)
+}
+
+test "a file of names or words is refused at its first line that's too long or can't be printed" (
+  lines: FewLines,
+  has_mark: Bool,
+  has_returns: Bool,
+  ends_last_line: Bool,
+) with scenarios {
+  ending = if has_returns { "\r\n" } else { "\n" }
+  text = lines.map(((filler, length)) => line_of(filler, length)).join(ending)
+  first_bad = lines.find_where(((filler, length)) => {
+    filler is :control or (filler is not :blank and length.bytes > 1024)
+  })
+
+  with_tool(() => {
+    mark = if has_mark { input.byte_order_mark } else { "" }
+    write_file("file", "{mark}{text}{if ends_last_line { ending } else { "" }}")
+    for command in ["find {hash_of("a")} -p a", "patterns"] {
+      for options in ["-n file", "-n known --words file"] {
+        result = run_command("{command} {options}")
+        match first_bad {
+          none => expect result.exit_code == 0 and result.stderr == ""
+          some(at) if lines[at].1.bytes > 1024 => expect result == too_long("file", at + 1)
+          some(at) =>
+            expect result == refusal("file, line {at + 1}: a name must be printable UTF-8")
+        }
+      }
+    }
+  })
+}
+
 test "a lost name may have a new language, a word from elsewhere or one from --words"
     with scenarios {
   with_tool(() => {
