@@ -56,3 +56,5 @@ None.
   an error. Without that mark, it seems to have no hashes.
 - Blank lines in a file of names or words are skipped. A line that isn't printable UTF-8 is an error,
   and so is such a pattern, or such a name given to `hash`.
+- A line that's both too long and unprintable is reported as too long. The limit of 1,024 bytes isn't
+  put on a pattern, on a name that's found, or on one given to `hash`.

@@ -51,7 +51,7 @@ fn checked(take summaries: List<Summary>) -> List<Summary> {
   var number = 0
   for summary in summaries {
     number += summary.line_count
-    if summary.has_bad_line { fail BadLine { number } }
+    if summary.problem is some(problem) { fail BadLine { number, problem } }
   }
 
   summaries
@@ -69,7 +69,7 @@ fn read_part<E>(
   end = start_of(Part { ..part, number: part.number + 1 }, read_at)
 
   var tally = Tally.new(), buffer = List<u8>(), held = 0
-  while at < end and not tally.has_bad_line {
+  while at < end and tally.problem is none {
     wanted = min(piece, end - at)
     buffer.grow_to(held + wanted + 1 + padding, 0)
     var filled = held + read_at(at, edit buffer[held..held + wanted])

@@ -17,6 +17,7 @@ table Flaw | bytes: List<u8> {
   delete   | [127]
   not_utf8 | [0xff]
   reversal | [0xe2, 0x80, 0xae]
+  padding  | List.filled(1000, u8('x'))
 }
 
 type PartCount = Int where 1 <= it <= 5
@@ -34,7 +35,7 @@ fn expect_same_as_plain(file: [u8], count: Int, piece: Int) {
       Survey { algorithm: :djb2, targets: none, depth: :groups },
       count,
       piece,
-    ) fails BadLine { number: bad.number }
+    ) fails BadLine { number: bad.number, problem: bad.problem }
     return
   }
 

@@ -37,14 +37,28 @@ pub type Printable = Text where is_printable(it), "must be printable UTF-8"
 
 fn is_printable(text: Str) -> Bool { not text.chars.any(c => c.is_unsafe_to_print()) }
 
-pub data BadLine { number: Int }
+// In bytes. A longer line is most likely many names, as in a manifest.
+pub const max_name_size = 1024
 
-pub type LineKind = name | blank | unprintable
+pub type Problem = too_long | unprintable
+
+pub fn Problem.message(self) -> Text {
+  match self {
+    :too_long =>
+      "a name must be at most {max_name_size.with_commas()} bytes, and each name needs its own line"
+    :unprintable => "a name must be printable UTF-8"
+  }
+}
+
+pub data BadLine { number: Int, problem: Problem }
+
+pub type LineKind = name | blank | bad(Problem)
 
 pub fn line_kind(line: [u8]) -> LineKind {
-  text = line.utf8() else return :unprintable
-  if text.is_blank() { return :blank }
-  if is_printable(text) { :name } else { :unprintable }
+  text = line.utf8()
+  if text?.is_blank() == true { return :blank }
+  if line.size > max_name_size { return :bad(:too_long) }
+  if text is some(name) and is_printable(name) { :name } else { :bad(:unprintable) }
 }
 
 // Returns the lines that aren't blank, exactly as they're written.
@@ -56,7 +70,7 @@ pub fn parse_names(file: [u8]) -> List<Text> {
     match line_kind(name) {
       :name => names.push(name.utf8_lossy())
       :blank => {}
-      :unprintable => fail BadLine { number }
+      :bad(problem) => fail BadLine { number, problem }
     }
   }
 

@@ -13,8 +13,8 @@ test "names come without line endings, blank lines or a byte-order mark" {
 }
 
 test "a name that can't be printed is refused" {
-  expect parse_names("a\n\nb\tc") fails BadLine { number: 3 }
-  expect parse_names([0xff]) fails BadLine { number: 1 }
+  expect parse_names("a\n\nb\tc") fails BadLine { number: 3, problem: :unprintable }
+  expect parse_names([0xff]) fails BadLine { number: 1, problem: :unprintable }
 }
 
 test "a report's hashes are its whole words of the right size" {

@@ -61,7 +61,7 @@ fn can_spell(slots: [pattern.Slot], name: Str) -> Bool {
 // Each name starts with a number, so that even one that's alone in its groups has a pattern.
 test "every known name fits a learned pattern" (sources: List<List<Fragment>>, odd: Text) {
   tails = sources.map(fragments => name_of(fragments)) + [printable(odd)]
-  names = tails.map(tail => "7/{tail}")
+  names = tails.map(tail => copy "7/{tail}".first_bytes(input.max_name_size))
   found = learned(names)
   for name in names { expect found.any(one => can_spell(one.slots, name)) }
 }
@@ -77,8 +77,8 @@ test "broader patterns open one word, all of a file's words, or the language" {
     ].join(" ")
 }
 
-test "a manifest on one line takes memory in proportion to its size" {
-  line = "[" + `"ui/ok.png", `.repeat(500) + "]"
+test "a manifest that's short enough for a name takes memory in proportion to its size" {
+  line = "[" + `"a/b",`.repeat(170) + "]"
   catalog = learned_catalog([line], [], 1)
   expect catalog.entries.sum(entry => catalog.pieces_of(entry).size) <= 100 * line.size
 }

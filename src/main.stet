@@ -150,7 +150,7 @@ fn read_names(file: cli.File?) -> List<Text> {
 }
 
 fn bad_line(file: cli.File, line: input.BadLine) -> BadInput {
-  BadInput { message: "{file}, line {line.number}: a name must be printable UTF-8" }
+  BadInput { message: "{file}, line {line.number}: {line.problem.message()}" }
 }
 
 fn read_targets(hashes: [Text], reports: [cli.FileOrDash]) -> List<u32> {

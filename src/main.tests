@@ -362,6 +362,25 @@ fn too_long(file: Str, line_number: Int) -> CommandResult {
   refusal("{file}, line {line_number}: {rule}")
 }
 
+test "a name may have 1,024 bytes, besides a byte-order mark and its line ending" with scenarios {
+  name = "é".repeat(510) + ".png"
+  expected = """
+    a02df808: 1 candidate, with 4.7e-10 expected by accident
+      1. {name}
+         fits {name}  (known name)
+         likely: 4.7e-10 accidental matches expected up to this pattern
+
+    patterns: 0 finished, 0 unfinished, in 0 steps
+
+    """
+  with_tool(() => {
+    write_file("names", "\u{feff}{name}\r\nui/ok.png\r\n")
+    expect run_command("find -n names a02df808") == CommandResult { stdout: expected }
+    write_file("names", "ui/icon_1.png\n\na{name}\nui/icon_2.png\n")
+    expect run_command("find -n names b76cfa26") == too_long("names", 3)
+  })
+}
+
 test "a manifest on one line is refused" with scenarios {
   paths = List.filled_by(100, n => "\"textures/environment/rock_{n}_albedo.dds\"")
   with_tool(() => {

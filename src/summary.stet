@@ -1,6 +1,7 @@
 // Finishes a tally by splitting its folders, which is done once for each form and not for each
 // name.
 import cpu/simd512
+import ./input { Problem }
 import ./interner { Interner }
 import ./numbers { Numbers }
 import ./strings { Padded, Strings, copy_padded }
@@ -10,7 +11,7 @@ import ./token { each_token, folders_size, marker }
 pub data Summary {
   line_count: Int,
   name_count: Size,
-  has_bad_line: Bool,
+  problem: Problem?,
   matches: List<Text>,
   words: Strings,
   languages: Strings,
@@ -73,7 +74,7 @@ pub simd fn summarize(take tally: Tally) -> Summary {
   Summary {
     line_count: tally.line_count,
     name_count: tally.name_count,
-    has_bad_line: tally.has_bad_line,
+    problem: tally.problem,
     matches: take tally.matches,
     words: (take tally.words).into_texts(),
     languages: (take tally.languages).into_texts(),

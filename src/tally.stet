@@ -6,7 +6,7 @@ import masks
 import cpu/simd512
 import ./hash { Algorithm }
 import ./hasher
-import ./input
+import ./input { Problem, max_name_size }
 import ./interner { Interner }
 import ./numbers { Numbers }
 import ./state_table { StateTable }
@@ -28,7 +28,7 @@ pub data Chain { last_row: u32 = 0, row_count: u32 = 0 }
 pub type Tally {
   pub line_count: Int = 0,
   pub name_count: Size = 0,
-  pub has_bad_line: Bool = false,  // It's the last line that was counted.
+  pub problem: Problem? = none,  // With the last line that was counted.
   pub matches: List<Text> = [],
   pub words: Interner<2>,  // This and the languages leave out what's only in folders.
   pub languages: Interner<2>,
@@ -55,7 +55,7 @@ pub fn Tally.new() -> Tally {
 // The lines are whole, so the last byte is a line feed.
 pub fn Tally.add_lines(edit self, lines: Padded, survey: Survey) {
   var batch = Batch { forms: Strings.new() }, start: Size = 0
-  while start < lines.size and not @has_bad_line {
+  while start < lines.size and @problem is none {
     start = @fill_batch(edit batch, lines, start, survey.depth)
     @name_count += batch.names.size
     if survey.targets is some(targets) {
@@ -92,12 +92,12 @@ simd fn Tally.fill_batch(
     name = lines.part(start, start + line.name_size)
     start += line.size
     @line_count += 1
-    if not line.is_plain {
+    if not line.is_plain or line.name_size > max_name_size {
       match input.line_kind(name.text()) {
         :name => {}
         :blank => continue
-        :unprintable => {
-          @has_bad_line = true
+        :bad(problem) => {
+          @problem = problem
           break
         }
       }

@@ -52,8 +52,8 @@ def known_hashes(count):
     return ["0x1", "-r", saved("report", map(sdbm, names)), "-n", saved("names", names), "--budget", "0"]
 
 
-def words_on_one_line(count):
-    names = ["_".join(map(word, range(count))), "a_1"]
+def words_on_long_lines(count):
+    names = ["_".join(map(word, range(first, first + 200))) for first in range(0, count, 200)] + ["a_1"]
     return ["0x1", "-n", saved("names", names), "--budget", "0"]
 
 
@@ -67,7 +67,7 @@ INPUTS = [
     (names_in_their_own_folders, 10_000),
     (copies_of_a_name, 100_000),
     (known_hashes, 10_000),
-    (words_on_one_line, 2000),
+    (words_on_long_lines, 2000),
     (extra_words, 20_000),
     (hashes_that_fill, 50_000),
 ]

@@ -17,7 +17,15 @@ grep -q '^patterns: 1 finished, 0 unfinished' out
 "$PROGRAM" find "$target" --pattern "$pattern" --table-mib 1 > out
 grep -q '^patterns: 0 finished, 1 unfinished' out
 
-# A manifest that's all on one line is one name of 60,000 words. It doesn't spoil the others.
-{ yes '"ui/ok.png",' | head -n 20000 | tr -d '\n'; printf '\nui/icon_1.png\n'; } > names
+# A manifest that's short enough for a name has 340 words. It doesn't spoil the others.
+{ yes '"a/b",' | head -n 170 | tr -d '\n'; printf '\nui/icon_1.png\n'; } > names
 "$PROGRAM" find "$("$PROGRAM" hash ui/icon_2.png | cut -c1-8)" --names names > out
 grep -qF '1. ui/icon_2.png' out
+
+# A longer one is refused, wherever the cores cut up the file. A later bad line isn't reported.
+{ seq 300000; yes '"ui/ok.png",' | head -n 300000 | tr -d '\n'; printf '\na\tb\n'; } > names
+status=0
+"$PROGRAM" find 0x1 --names names > out 2> errors || status=$?
+test "$status" = 2
+test ! -s out
+grep -qF 'names, line 300001: a name must be at most 1,024 bytes' errors
