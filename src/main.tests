@@ -475,6 +475,26 @@ test "a report in UTF-16 isn't taken for one that has no hashes" with scenarios 
   })
 }
 
+fn no_hash_in(report: Str) -> Text { "assetfind: {report}: no hash was found in this report\n" }
+
+test "a report in UTF-16 with no byte-order mark isn't passed over in silence" with scenarios {
+  expected = """
+    b76cfa26: 1 candidate, with 1.2e-8 expected by accident
+      1. ui/icon_3.png
+         fits ui/icon_\{0..9}.png  (10 names)
+         likely: 3.0e-9 accidental matches expected up to this pattern
+
+    patterns: 3 finished, 0 unfinished, in 3,098 steps
+
+    """
+  with_tool(() => {
+    write_file("icons", icons)
+    write_file("wide.log", "missing 0x792fb870\r\n".bytes.flat_map(byte => [byte, 0]))
+    expect run_command("find -n icons -r wide.log b76cfa26")
+      == CommandResult { stdout: expected, stderr: no_hash_in("wide.log") }
+  })
+}
+
 test "a report may have damaged lines" with scenarios {
   with_tool(() => {
     log = concat([[0xff, 0, '\n', 0xff, 0xfe], "00000002"])
