@@ -495,6 +495,35 @@ test "a report in UTF-16 with no byte-order mark isn't passed over in silence" w
   })
 }
 
+table ReportLine | text: Str             | hash: Str {
+  prose          | "all well, error 0x5" | ""
+  wide           | "0\u{0}x\u{0}2\u{0}"  | ""
+  blank          | ""                    | ""
+  same_hash      | "missing 00000001"    | "00000001"
+  other_hash     | "missing 0x00000002"  | "00000002"
+}
+
+type FewReports = List<List<ReportLine>> where it.size <= 4
+
+// The first report is standard input. One that only repeats hashes still has some.
+test "just the reports that have no hash are named, and nothing else changes" (reports: FewReports)
+    with scenarios {
+  texts = reports.map(lines => lines.map(line => line.text).join("\n"))
+  hashes = reports.flat_map(lines => lines.map(line => line.hash)).join(" ")
+  with_tool(() => {
+    var options = "", warnings = ""
+    for at, lines in reports {
+      name = if at == 0 { "-" } else { "log{at}" }
+      if at > 0 { write_file(name, texts[at]) }
+      options.add(" -r {name}")
+      if lines.all(line => line.hash.is_empty()) { warnings.add(no_hash_in(name)) }
+    }
+
+    expect run_command("find -p a 0x1{options}", input: texts.first() else "")
+      == CommandResult { ..run_command("find -p a 0x1 {hashes}"), stderr: warnings }
+  })
+}
+
 test "a report may have damaged lines" with scenarios {
   with_tool(() => {
     log = concat([[0xff, 0, '\n', 0xff, 0xfe], "00000002"])
