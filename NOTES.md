@@ -53,7 +53,7 @@ None.
 - A range in a pattern has at most six digits. Longer numbers are written as ranges side by side.
 - Hashes are hexadecimal. In a report, any word of 8 hex digits counts, even a date such as 20270108,
   and so does `0x` with 6 to 8. A report that starts with the byte-order mark of UTF-16 or UTF-32 is
-  an error. Without that mark, it seems to have no hashes.
+  an error. Without that mark, it's named as a report with no hash.
 - Blank lines in a file of names or words are skipped. A line that isn't printable UTF-8 is an error,
   and so is such a pattern, or such a name given to `hash`.
 - A line that's both too long and unprintable is reported as too long. The limit of 1,024 bytes isn't

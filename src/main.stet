@@ -166,15 +166,21 @@ fn read_targets(hashes: [Text], reports: [cli.FileOrDash]) -> List<u32> {
 }
 
 fn read_report(report: cli.FileOrDash, edit targets: Set<u32>) {
-  var is_first = true
+  var is_first = true, has_hash = false
   io.reader_or_stdin(report.path()).each_line(line => {
     if is_first and input.has_wide_mark(line) {
       fail BadInput { message: "{report}: a report must be UTF-8, and not UTF-16 or UTF-32" }
     }
 
     is_first = false
-    targets.extend(input.hashes_in(line))
+    hashes = input.hashes_in(line)
+    has_hash = has_hash or not hashes.is_empty()
+    targets.extend(hashes)
   })
+
+  if not has_hash {
+    Log.line("assetfind: {system.unquoted_line("{report}")}: no hash was found in this report")
+  }
 }
 
 fn use_given_patterns(edit catalog: Catalog, texts: [Text]) {

@@ -461,8 +461,10 @@ test "hashes come from arguments and reports, once each and in order" with scena
     result = run_command("find 0x1 -p a --report log --report -", input: "00000002, 00000003")
     headings = result.stdout.lines().filter(line => line.contains("0 candidates"))
     expect headings.map(line => line[..8]) == ["00000001", "00000003", "00000002"]
-    expect run_command("find -p a -r -", input: "all well")
-      == refusal("there's no hash to look for")
+    expect run_command("find -p a -r -", input: "all well") == CommandResult {
+      exit_code: 2,
+      stderr: no_hash_in("-") + "assetfind: there's no hash to look for\n",
+    }
   })
 }
 
