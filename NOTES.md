@@ -9,7 +9,8 @@ None.
 3. A name from a narrower pattern is never listed below one from a broader pattern.
 4. If the budget cuts a pattern short, I'm told that it's unfinished. Otherwise, no name that
    belongs on my list was missed. The learned patterns aren't searched for a known name's hash.
-5. The table never outgrows the size that I allow, and the search never spends more than my budget.
+5. The tables of all the cores together never outgrow the size that I allow, and the search never
+   spends more than my budget.
 6. The estimate of accidental matches counts everything that was tried, so luck doesn't pass for
    evidence.
 7. A hash whose name is in my file always gets a known name first, whatever the budget.

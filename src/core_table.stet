@@ -6,13 +6,13 @@ import ./chains { bucket_of, end_of_chain, home, is_link }
 import ./filter {
   Filter, Passed, bits_stay_set, has_bits_of, stretch_size, has_three_bits, three_bits,
 }
-import ./room { Room }
+import ./room { RoomSize }
 import ./state_table
 
 type Bucket { first: u32, bits: u32 }
 type Entry { state: u32, next: u32 }
 
-pub type CoreTable { entries: List<Entry>, buckets: List<Bucket>, filter: Filter }
+pub unique type CoreTable { entries: List<Entry>, buckets: List<Bucket>, filter: Filter }
   claim 1 <= @buckets.size <= end_of_chain and @entries.size <= end_of_chain
   claim holds_first(@entries.size, @states(), @entries, @buckets)
   claim every state in @states() { @filter.passes(state) }
@@ -33,9 +33,9 @@ spec fn holds_first(count: Int, states: [u32], entries: [Entry], buckets: [Bucke
     }
 }
 
-pub simd fn CoreTable.new(states: [u32], room: Room) -> CoreTable {
-  require states.size <= room.size
-  claim result.bytes() <= state_table.bytes_per_entry * room.size
+pub simd fn CoreTable.new(states: [u32], room: RoomSize) -> CoreTable {
+  require states.size <= room
+  claim result.bytes() <= state_table.bytes_per_entry * room
   claim result.states() == states
 
   var buckets = List.filled(max(states.size / 2, 1), Bucket { first: end_of_chain, bits: 0 })

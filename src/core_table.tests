@@ -1,6 +1,5 @@
 import random
 import ./hasher { block_size }
-import ./model { room_for }
 
 // Drawing from a small pool makes repeats and hits common.
 test "it finds what a search of the list finds" (
@@ -17,7 +16,7 @@ test "it finds what a search of the list finds" (
   probes = List.filled_by(Int(count) + block_size, _ => pool[rng.below(pool.size)] -% offset)
 
   var found = List<(Int, Int)>(), expected = List<(Int, Int)>(), passed = Passed.new()
-  table = CoreTable.new(states, room_for(max(states.size + spare, 2)))
+  table = CoreTable.new(states, max(states.size + spare, 2))
   table.each_match(
     probes,
     count,

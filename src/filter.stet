@@ -6,14 +6,14 @@ part proofs/filter
 
 import cpu/simd
 import ./hasher { block_size }
-import ./room { Room, RoomSize }
+import ./room { RoomSize }
 
 const top_bit: u32 = 1 << 31
 
 // A filter of this many words fits in the fastest cache.
 const quick_filter_size = 1 << 13
 
-pub type Filter { pub readonly words: List<u32> }
+pub unique type Filter { pub readonly words: List<u32> }
   where 1 <= words.size <= 0xffff_ffff, words.size.is_power_of_two()
 
 pub spec fn Filter.passes(self, state: u32) -> Bool { is_marked(@words, state) }
@@ -28,11 +28,11 @@ spec fn word_of(state: u32, word_count: Int) -> Int {
   Int((state >> 10) & u32.wrap((word_count - 1) % (1 << 32)))
 }
 
-pub simd fn Filter.new(states: [u32], room: Room) -> Filter {
-  claim result.words.size <= room.size
+pub simd fn Filter.new(states: [u32], room: RoomSize) -> Filter {
+  claim result.words.size <= room
   claim every state in states { result.passes(state) }
 
-  var words = List.filled(filter_size(states.size, room.size), u32(0))
+  var words = List.filled(filter_size(states.size, room), u32(0))
   var places = [u32(0); block_size], bits = [u32(0); block_size]
   mask = u32(words.size - 1)
   whole = states.size.round_down(block_size)

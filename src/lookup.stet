@@ -5,7 +5,6 @@
 // one lookup for each size that a choice can have (see wide.stet).
 import parallel
 import ./buckets { Buckets }
-import ./core_table { CoreTable }
 import ./filter { Passed }
 import ./hash { Algorithm }
 import ./hasher { Hasher, block_size }
@@ -20,7 +19,7 @@ pub fn run(
   algorithm: Algorithm,
   material: Material,
   targets: [u32],
-  room: Room,
+  edit room: Room,
 ) -> List<(Size, Int)> {
   halves = parallel.map(jobs, job => job.halves(algorithm, material, targets))
   var heads = List<Head>(), pair_count = 0.0
@@ -34,25 +33,26 @@ pub fn run(
   hasher = Hasher.new(algorithm, :forward)
   sizes = wide.sizes.map(size => (size, hasher.factor_for(size.text_size)))
   level = flood_level(pair_count, 0)
-  found = parallel.filled_by(wide.class_count, class => {
+  found = room.share_out(wide.class_count, (class, edit share) => {
     var matches = List<(Size, Int)>(), passed = Passed.new()
     if by_class.get(class).is_empty() { return matches }
 
     var states = List.filled(wide.picks.size + block_size, u32(0))
     wide.fill_all(hasher, u32(class), edit states)
-    table = CoreTable.new(states[..wide.picks.size], room)
-    for head in by_class.get(class) {
-      tails = halves[head.job].tails
-      for (size, factor) in sizes {
-        offset = (u32(class) -% head.state) *% factor
-        table.each_match(tails.padded, tails.size, offset, edit passed, (tail, place) => {
-          if not size.first <= place < size.first + size.count { return }
-          if matches.size > level { fail Flooded {} }
-          meeting = Meeting { head: head.at, pick: wide.picks[place], tail }
-          matches.push(jobs[head.job].match_of(material.catalog, halves[head.job], meeting))
-        })
+    share.with_table(states[..wide.picks.size], table => {
+      for head in by_class.get(class) {
+        tails = halves[head.job].tails
+        for (size, factor) in sizes {
+          offset = (u32(class) -% head.state) *% factor
+          table.each_match(tails.padded, tails.size, offset, edit passed, (tail, place) => {
+            if not size.first <= place < size.first + size.count { return }
+            if matches.size > level { fail Flooded {} }
+            meeting = Meeting { head: head.at, pick: wide.picks[place], tail }
+            matches.push(jobs[head.job].match_of(material.catalog, halves[head.job], meeting))
+          })
+        }
       }
-    }
+    })
 
     matches
   })

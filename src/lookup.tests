@@ -17,7 +17,8 @@ test "it finds what brute force finds" {
   })
 
   wide = Wide.new(catalog, jobs[0].slot(catalog))
-  found = run(jobs, wide, algorithm, Material.new(catalog), targets, room_for(1000)).sorted()
+  var room = room_for(1000)
+  found = run(jobs, wide, algorithm, Material.new(catalog), targets, edit room).sorted()
   expect found == [0, 1].flat_map(
     at => every_match(algorithm, parsed(texts[at]), targets).map(pair => (Size(at), pair))
   )

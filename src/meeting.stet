@@ -3,7 +3,7 @@ import parallel
 import ./buckets { Buckets }
 import ./catalog { Catalog, Entry, Piece }
 import ./core_table { CoreTable }
-import ./filter { Filter, Passed, stretch_size }
+import ./filter { Passed, stretch_size }
 import ./hash { Algorithm }
 import ./hasher { Direction, Hasher, block_size, class_moves_together }
 import ./room { Room }
@@ -80,7 +80,7 @@ pub fn Job.run(
   halves: Halves,
   algorithm: Algorithm,
   material: Material,
-  room: Room,
+  edit room: Room,
 ) -> List<(Size, Int)> {
   is_forward = @direction is :forward
   starts = if is_forward { halves.heads } else { halves.tails }
@@ -98,9 +98,9 @@ pub fn Job.run(
 
   task_count = if @is_large() { (@cost / cost_of_task).clamp(1, min(starts.size, 64)) } else { 1 }
   hits = if is_worth_a_table(stored.size, probe_count) {
-    probing.look_up(CoreTable.new(stored.values(), room), task_count, level)
+    room.with_table(stored.values(), table => probing.look_up(table, task_count, level))
   } else {
-    probing.sift(stored, room, level)
+    probing.sift(stored, edit room, level)
   }
 
   hits.map(hit => {
@@ -137,28 +137,29 @@ fn Probing.look_up(self, table: CoreTable, task_count: Int, flood_level: Int) ->
 
 // Only the few probes that pass the stored states' filter go in a table, and the stored states are
 // looked up in that.
-fn Probing.sift(self, stored: States, room: Room, flood_level: Int) -> List<Hit> {
+fn Probing.sift(self, stored: States, edit room: Room, flood_level: Int) -> List<Hit> {
   var survivors = List<Hit>(), states = List<u32>(), passed = Passed.new()
-  filter = Filter.new(stored.values(), room)
-  @each_row(@order(), row => {
-    if survivors.size > 2 * stored.size { fail Flooded {} }
-    for first in 0..row.count by stretch_size {
-      size = min(stretch_size, row.count - first)
-      count = filter.sift_first(row.states[first..], size, row.offset, edit passed)
-      for lane in passed.indexes[..count] {
-        survivors.push(row.hit(first + lane, 0))
-        states.push(row.states[first + lane] +% row.offset)
+  room.with_filter(stored.values(), filter => {
+    @each_row(@order(), row => {
+      if survivors.size > 2 * stored.size { fail Flooded {} }
+      for first in 0..row.count by stretch_size {
+        size = min(stretch_size, row.count - first)
+        count = filter.sift_first(row.states[first..], size, row.offset, edit passed)
+        for lane in passed.indexes[..count] {
+          survivors.push(row.hit(first + lane, 0))
+          states.push(row.states[first + lane] +% row.offset)
+        }
       }
-    }
+    })
   })
 
-  _ = take filter  // It and the table don't both count against the room.
   var hits = List<Hit>()
   for first in 0..states.size by room.size {
-    table = CoreTable.new(states[first..].first_items(room.size), room)
-    table.each_match(stored.padded, stored.size, 0, edit passed, (position, at) => {
-      if hits.size > flood_level { fail Flooded {} }
-      hits.push(Hit { ..survivors[first + at], position: u32(position) })
+    room.with_table(states[first..].first_items(room.size), table => {
+      table.each_match(stored.padded, stored.size, 0, edit passed, (position, at) => {
+        if hits.size > flood_level { fail Flooded {} }
+        hits.push(Hit { ..survivors[first + at], position: u32(position) })
+      })
     })
   }
 

@@ -18,7 +18,8 @@ fn sifted_matches(algorithm: Algorithm, text: Text, targets: [u32]) -> List<Int>
   }
 
   halves = job.halves(algorithm, material, targets)
-  job.run(halves, algorithm, material, room_for(targets.size)).map(((_, pair)) => pair).sorted()
+  var room = room_for(targets.size)
+  job.run(halves, algorithm, material, edit room).map(((_, pair)) => pair).sorted()
 }
 
 // A name that starts with one "a" can be spelled in two ways.

@@ -16,7 +16,7 @@ pub fn catalog_of(patterns: [Pattern]) -> Catalog {
   catalog
 }
 
-pub fn room_for(size: RoomSize) -> Room { Room.share(size, 1) else panic("there's only one table") }
+pub fn room_for(size: RoomSize) -> Room { Room.new(size, 1) else panic("there's only one core") }
 
 // Spells out a whole pattern, with the last slot changing fastest.
 pub fn every_name(pattern: Pattern) -> List<Text> {

@@ -8,7 +8,6 @@
 import parallel
 import ./buckets { Buckets }
 import ./catalog { Entry, Piece }
-import ./core_table { CoreTable }
 import ./filter { Passed }
 import ./hash { Algorithm }
 import ./hasher { Direction, Hasher }
@@ -44,7 +43,7 @@ pub fn Quarters.run(
   material: Material,
   entry: Entry,
   targets: [u32],
-  room: Room,
+  edit room: Room,
 ) -> List<Int> {
   pieces = material.catalog.pieces_of(entry)
   (first, second) = (pieces[..@first_cut], pieces[@first_cut..@middle])
@@ -57,10 +56,10 @@ pub fn Quarters.run(
   stored = if @stored is :prefixes { prefixes } else { suffixes }
   probed = if @stored is :prefixes { suffixes } else { prefixes }
   class_size = stored.size().ceil_div(1 << @class_bits)
-  table_size = min(2 * class_size + 100, room.size)
+  table_size = min(2 * class_size + 100, room.share_size())
   level = 4 * flood_level(F64(entry.size) * F64(targets.size), probed.size()) / task_count + 256
 
-  by_task = parallel.filled_by(task_count, task => {
+  by_task = room.share_out(task_count, (task, edit share) => {
     var matches = List<Int>(), block = Batch.new(table_size), probes = Batch.new(probe_batch_size)
     var passed = Passed.new()
     for class in task..1 << @class_bits by task_count {
@@ -71,16 +70,17 @@ pub fn Quarters.run(
         block_count += 1
         if block_count > 8 * class_size.ceil_div(table_size) { fail Flooded {} }
 
-        table = CoreTable.new(block.keys[..block.size], room)
         probes.start_class(probed, material, u32(class))
         var positions = List<u32>(), partners = List<Place>()
-        while probes.refill(probed) {
-          table.each_match(probes.keys, probes.size, 0, edit passed, (index, position) => {
-            if matches.size + positions.size > level { fail Flooded {} }
-            positions.push(u32(position))
-            partners.push(probes.place_of(probed, index, probes.inner_at(index)))
-          })
-        }
+        share.with_table(block.keys[..block.size], table => {
+          while probes.refill(probed) {
+            table.each_match(probes.keys, probes.size, 0, edit passed, (index, position) => {
+              if matches.size + positions.size > level { fail Flooded {} }
+              positions.push(u32(position))
+              partners.push(probes.place_of(probed, index, probes.inner_at(index)))
+            })
+          }
+        })
 
         for at, inner in block.inners_at(positions) {
           own = block.place_of(stored, positions[at], inner)

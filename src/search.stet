@@ -8,9 +8,10 @@ import ./join
 import ./pattern { Pattern }
 import ./plan
 import ./replay
+import ./room { CoreCount }
 import ./shortlist { Shortlist }
 import ./state_table { Capacity }
-import ./sweep { CoreCount, Sweep }
+import ./sweep { Sweep }
 
 pub data Limits {
   steps: Steps,

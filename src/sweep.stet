@@ -13,14 +13,12 @@ import ./interner { Interner }
 import ./lookup
 import ./meeting { Flooded, Halves, Job, Member, Split }
 import ./quarters { Quarters }
-import ./room { Room }
+import ./room { CoreCount, Room }
 import ./state_table { Capacity }
 import ./states { States, name_number }
 import ./strategy { Bounds, Choice }
 import ./strings { Strings }
 import ./wide { Material, Wide, min_wide_count }
-
-pub type CoreCount = Int where it >= 1
 
 pub data Sweep {
   algorithm: Algorithm,
@@ -51,17 +49,25 @@ const max_matches_in_chunk = 64 * chunk_size
 
 // Returns the outcomes in order, apart from those of patterns that were swept and had no match.
 pub fn Sweep.run(self, entries: [Entry]) -> List<Outcome> {
-  room =
-    Room.share(@capacity, @core_count) else return List.filled_by(entries.size, at => left_out(at))
+  // Every table is made in one room of the size that was allowed.
+  claim Room.new.calls.size <= 1
+  claim before Room.new(capacity, core_count) {
+    capacity == @capacity and core_count == @core_count
+  }
+
+  var room =
+    Room.new(@capacity, @core_count) else return List.filled_by(entries.size, at => left_out(at))
   bounds = Bounds {
     target_count: @targets.size,
-    room: room.size,
+    room: room.share_size(),
     has_target_table: @targets.size <= @capacity,
   }
 
   material = @material_for(entries)
+  stored = if bounds.has_target_table { @targets } else { @targets[..0] }
+  agenda = room.with_table(stored, table => @take_narrow(entries, material, bounds, table))
   var Results { outcomes, unmatched_count } =
-    @take_broad(@take_narrow(entries, material, bounds), entries, material, bounds, room)
+    @take_broad(agenda, entries, material, bounds, edit room)
 
   // A pattern that was overlooked would pass for one that's finished and has no match.
   if outcomes.size + unmatched_count != entries.size { panic("each pattern is swept or left out") }
@@ -69,27 +75,30 @@ pub fn Sweep.run(self, entries: [Entry]) -> List<Outcome> {
   outcomes
 }
 
-// Takes the patterns that need tables of their own. Each core has at most one at a time.
+// Takes the patterns that need tables of their own.
 fn Sweep.take_broad(
   self,
   take agenda: Agenda,
   entries: [Entry],
   material: Material,
   bounds: Bounds,
-  room: Room,
+  edit room: Room,
 ) -> Results {
-  proved require room.size * @core_count <= @capacity
-  claim never uses Room.share
-
   var Agenda { results, lone_jobs, large } = take agenda
   var jobs = @merged(lone_jobs, bounds)
   for code, wide in material.wides {
-    results.add(@take_lookups(edit jobs, Piece { code }, wide, material, room))
+    results.add(@take_lookups(edit jobs, Piece { code }, wide, material, edit room))
   }
 
-  results.add(@take_jobs(jobs, material, room))
+  results.add(@take_jobs(jobs, material, edit room))
   for (at, quarters) in large {
-    matches = quarters.run(@algorithm, material, entries[at], @targets, room) catch Flooded(_) {
+    matches = quarters.run(
+      @algorithm,
+      material,
+      entries[at],
+      @targets,
+      edit room,
+    ) catch Flooded(_) {
       results.outcomes.push(left_out(at))
       continue
     }
@@ -102,27 +111,26 @@ fn Sweep.take_broad(
 
 fn left_out(at: Size) -> Outcome { Outcome { at, is_swept: false, matches: [] } }
 
-// A core takes a small job by itself, and all the cores share a large one. So there's never more
-// than one table for each core.
-fn Sweep.take_jobs(self, take jobs: List<Job>, material: Material, room: Room) -> Results {
+// A core takes a small job by itself, and all the cores share a large one.
+fn Sweep.take_jobs(self, take jobs: List<Job>, material: Material, edit room: Room) -> Results {
   jobs.sort_by_int(job => job.cost)
   small_count = jobs.partition_point(job => not job.is_large())
-  by_job = parallel.map(jobs[..small_count], job => {
-    @take_job(job, job.halves(@algorithm, material, @targets), material, room)
+  by_job = room.share_out(small_count, (at, edit share) => {
+    @take_job(jobs[at], jobs[at].halves(@algorithm, material, @targets), material, edit share)
   })
 
   var results = Results {}
   for found in take by_job { results.add(found) }
   for large in jobs[small_count..].chunks(16) {
     halves = parallel.map(large, job => job.halves(@algorithm, material, @targets))
-    for at, job in large { results.add(@take_job(job, halves[at], material, room)) }
+    for at, job in large { results.add(@take_job(job, halves[at], material, edit room)) }
   }
 
   results
 }
 
-fn Sweep.take_job(self, job: Job, halves: Halves, material: Material, room: Room) -> Results {
-  results_of(job.run(halves, @algorithm, material, room), job.members.size) catch Flooded(_) {
+fn Sweep.take_job(self, job: Job, halves: Halves, material: Material, edit room: Room) -> Results {
+  results_of(job.run(halves, @algorithm, material, edit room), job.members.size) catch Flooded(_) {
     Results { outcomes: job.members.map(member => left_out(member.position)) }
   }
 }
@@ -134,7 +142,7 @@ fn Sweep.take_lookups(
   slot: Piece,
   wide: Wide,
   material: Material,
-  room: Room,
+  edit room: Room,
 ) -> Results {
   var is_chosen = List.filled(jobs.size, false), saving = 0, state_count = 0
   for at, job in jobs {
@@ -146,14 +154,16 @@ fn Sweep.take_lookups(
     }
   }
 
-  if saving < strategy.lookup_tables_cost(wide) or wide.picks.size > room.size { return Results {} }
+  if saving < strategy.lookup_tables_cost(wide) or wide.picks.size > room.share_size() {
+    return Results {}
+  }
 
   var chosen = List<Job>()
   for at, job in take jobs.take() {
     if is_chosen[at] { chosen.push(job) } else { jobs.push(job) }
   }
 
-  matches = lookup.run(chosen, wide, @algorithm, material, @targets, room) catch Flooded(_) {
+  matches = lookup.run(chosen, wide, @algorithm, material, @targets, edit room) catch Flooded(_) {
     jobs.append(chosen)
     return Results {}
   }
@@ -198,13 +208,14 @@ type Agenda {
   large: List<(Size, Quarters)> = [],
 }
 
-// Chooses a method for each pattern, and takes those that need no table of their own.
-fn Sweep.take_narrow(self, entries: [Entry], material: Material, bounds: Bounds) -> Agenda {
-  claim CoreTable.new.calls.size <= 1
-  claim before CoreTable.new(_, allowed) { allowed.size <= @capacity }
-
-  whole_room = Room.share(@capacity, 1) else panic("each core has room, so one table has")
-  table = CoreTable.new(if bounds.has_target_table { @targets } else { @targets[..0] }, whole_room)
+// Chooses a method for each pattern, and takes those that only need the table of the targets.
+fn Sweep.take_narrow(
+  self,
+  entries: [Entry],
+  material: Material,
+  bounds: Bounds,
+  table: CoreTable,
+) -> Agenda {
   by_chunk = parallel.filled_by(entries.size.ceil_div(chunk_size), chunk => {
     var agenda = Agenda {}, states = States.new(), passed = Passed.new(), match_count = 0
     for at in chunk * chunk_size..min((chunk + 1) * chunk_size, entries.size) {

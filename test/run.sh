@@ -29,3 +29,42 @@ status=0
 test "$status" = 2
 test ! -s out
 grep -qF 'names, line 300001: a name must be at most 1,024 bytes' errors
+
+# Three hashes in that pattern of 10^15 names take many tables, one after another.
+"$PROGRAM" find 792fb870 54aa9b8d 838ff264 --pattern "$pattern" > out
+diff - out <<END
+792fb870: 3 candidates, and a higher --top may list more
+  1. id_163358000005519.bin
+     fits $pattern  (1.0e15 names)
+     doubtful: 2.3e5 accidental matches expected up to this pattern
+  2. id_574672000013326.bin
+     fits $pattern  (1.0e15 names)
+     doubtful: 2.3e5 accidental matches expected up to this pattern
+  3. id_208074000013874.bin
+     fits $pattern  (1.0e15 names)
+     doubtful: 2.3e5 accidental matches expected up to this pattern
+
+54aa9b8d: 3 candidates, and a higher --top may list more
+  1. id_924774000000033.bin
+     fits $pattern  (1.0e15 names)
+     doubtful: 2.3e5 accidental matches expected up to this pattern
+  2. id_587538000001419.bin
+     fits $pattern  (1.0e15 names)
+     doubtful: 2.3e5 accidental matches expected up to this pattern
+  3. id_524686000001960.bin
+     fits $pattern  (1.0e15 names)
+     doubtful: 2.3e5 accidental matches expected up to this pattern
+
+838ff264: 3 candidates, and a higher --top may list more
+  1. id_735050000001971.bin
+     fits $pattern  (1.0e15 names)
+     doubtful: 2.3e5 accidental matches expected up to this pattern
+  2. id_738794000004154.bin
+     fits $pattern  (1.0e15 names)
+     doubtful: 2.3e5 accidental matches expected up to this pattern
+  3. id_589434000006081.bin
+     fits $pattern  (1.0e15 names)
+     doubtful: 2.3e5 accidental matches expected up to this pattern
+
+patterns: 1 finished, 0 unfinished, in 3,714,399,000 steps
+END
