@@ -87,9 +87,10 @@ fn run(command: Command) -> u8 {
 
 // Returns 1 if a hash was left with no candidate.
 fn find(hashes: [Text], options: FindOptions) -> u8 {
-  claim before search.search(algorithm, _, asked, limits, _, _) {
+  claim before search.search(algorithm, _, asked, limits, _, origin) {
     algorithm == options.algorithm
       and (last read_targets returned targets_read and asked == targets_read)
+      and (origin is :learned) == options.patterns.is_empty()
       and limits.candidates == options.top
       and limits.steps == options.budget
       and limits.table_entries * state_table.bytes_per_entry == options.table_mib * 1024 * 1024

@@ -3,7 +3,7 @@ import parallel
 import ./budget { Budget, Steps, steps_per_match }
 import ./catalog { Catalog, Entry }
 import ./findings { Findings, Origin, are_totals }
-import ./hash { Algorithm }
+import ./hash { Algorithm, advanced }
 import ./join
 import ./pattern { Pattern }
 import ./plan
@@ -46,6 +46,9 @@ pub fn search(
   // Each hash that was asked about has its list, with the room that was asked for.
   claim are_for(result.shortlists, algorithm, Set.of(targets).keys(), limits.candidates)
 
+  // Whatever the budget, a list has every known name with its hash that it has room for.
+  claim every list in result.shortlists { has_known_names(list, known.matches) }
+
   // The patterns are all still there, and are searched from narrow to broad.
   claim is_permutation(result.catalog.entries, (old catalog).entries)
   claim every i in 1..result.catalog.entries.size {
@@ -63,11 +66,19 @@ pub fn search(
 
   claim result.cut_short.is_empty() or result.unfinished_count > 0
 
+  // The learned patterns aren't searched at all if every hash has a known name.
+  claim if origin is :learned and result.shortlists.all(list => list.known.size > 0) {
+    result.steps_spent == 0 and result.attempt_count() == 0
+  }
+
   catalog.rank()
   distinct = Set.of(targets).keys()
   shortlists = shortlists_for(algorithm, distinct, limits.candidates, known.matches)
   wanted =
     List.filled_by(distinct.size, at => Size(at)).filter(at => wants_more(shortlists[at], origin))
+  spec started = shortlists
+  spec are_all_known = origin is :learned and started.all(list => list.known.size > 0)
+  prove if are_all_known { wanted.is_empty() }
   var progress = Progress {
     algorithm,
     limits,
@@ -79,8 +90,8 @@ pub fn search(
 
   while progress.can_go_on() and progress.running_totals.size < catalog.entries.size {
     invariant progress.limits == limits
-    invariant progress.is_sound(catalog)
-      and are_for(progress.shortlists, algorithm, distinct, limits.candidates)
+    invariant progress.is_sound(catalog) and keeps_hashes(progress.shortlists, started)
+    invariant if are_all_known { progress.is_idle() }
 
     progress.search_wave(catalog)
   }
@@ -110,6 +121,9 @@ fn shortlists_for(
   limit: Int,
   known: [Text],
 ) -> List<Shortlist> {
+  claim are_for(result, algorithm, targets, limit)
+  claim every list in result { has_known_names(list, known) }
+
   by_hash = known.group_by(name => algorithm.hash(name))
   targets.map(target => Shortlist.new(algorithm, target, limit, by_hash.get(target) else []))
 }
@@ -124,11 +138,20 @@ spec fn are_for(shortlists: [Shortlist], algorithm: Algorithm, targets: [u32], l
   }
 }
 
+spec fn has_known_names(list: Shortlist, names: [Text]) -> Bool {
+  (every name in list.known { names.has(name) }) and every name in names {
+    advanced(list.algorithm, list.algorithm.seed, name.bytes) != list.target
+      or list.knows(name)
+      or list.known.size >= list.limit
+  }
+}
+
 spec fn keeps_hashes(now: [Shortlist], was: [Shortlist]) -> Bool {
   now.size == was.size and every at, list in now {
     list.algorithm == was[at].algorithm
       and list.target == was[at].target
       and list.limit == was[at].limit
+      and list.known == was[at].known
   }
 }
 
@@ -147,6 +170,13 @@ type Progress {
 spec fn Progress.is_sound(self, catalog: Catalog) -> Bool {
   are_totals(@running_totals, catalog)
     and (@cut_short.is_empty() or @running_totals.size < catalog.entries.size)
+}
+
+spec fn Progress.is_idle(self) -> Bool {
+  @wanted.is_empty()
+    and @budget.left == @limits.steps
+    and @running_totals.is_empty()
+    and @cut_short.is_empty()
 }
 
 fn Progress.can_go_on(self) -> Bool {

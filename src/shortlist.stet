@@ -30,8 +30,10 @@ pub type Shortlist {
     }
   }
 
+pub spec fn Shortlist.knows(self, name: Str) -> Bool { @known.any(known => known == name) }
+
 spec fn Shortlist.has(self, name: Str) -> Bool {
-  @known.has(name) or @candidates.any(candidate => candidate.name == name)
+  @knows(name) or @candidates.any(candidate => candidate.name == name)
 }
 
 // The known names have the target hash, and may repeat.
@@ -41,6 +43,11 @@ pub fn Shortlist.new(
   limit: Int,
   known: [Text] = [],
 ) -> Shortlist {
+  claim result.algorithm == algorithm and result.target == target and result.limit == limit
+  claim result.candidates.is_empty()
+  claim every name in result.known { known.has(name) }
+  claim every name in known { result.knows(name) or result.known.size >= limit }
+
   var shortlist = Shortlist { algorithm, target, known: [], candidates: [], names: Set(), limit }
   for name in known {
     if algorithm.hash(name) != target { panic("a known name has another hash") }
