@@ -227,6 +227,7 @@ pub simd fn hashes_of(algorithm: Algorithm, text: Padded, names: [Span]) -> List
     // A lane runs on past its name's end, and keeps the state that it had there.
     var states = [algorithm.seed; block_size], ends = [algorithm.seed; block_size]
     for at in 0..longest by 4 {
+      // Each name that has ended has its hash.
       invariant every k, name in block {
         name.size > at or has_hash(algorithm, text, name.start, name.size, ends[k])
       }

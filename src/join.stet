@@ -52,6 +52,8 @@ pub fn find_matches(
   while tried.whole < halves.stored().size and tried.partial == 0 {
     invariant tried.probe_count == halves.probes().size
       and tried.whole + tried.partial <= halves.stored().size
+
+    // A block is only partial if it missed some probes.
     invariant tried.partial == 0 or tried.probes_done < tried.probe_count
     invariant halves.has_met(0, tried.whole, tried.probe_count)
 
@@ -187,6 +189,7 @@ fn Halves.report(self, first: Count, positions: [Int], probe: Int, found: fn(Int
   claim every position in positions { @has_met_pair(first + position, probe) }
 
   for at, position in positions {
+    // The earlier positions' matches have been told.
     invariant every earlier in positions[..at] { @has_met_pair(first + earlier, probe) }
 
     (prefix, suffix) = if @side is :prefixes {

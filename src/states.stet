@@ -152,6 +152,7 @@ inline fn States.add_slot(edit self, hasher: Hasher, texts: Strings, ids: [u32])
     }
   } else {
     for pick, id in ids {
+      // Every state has been run through the earlier choices.
       invariant has_slot(out, pick * size, hasher, states[..size], texts, ids)
 
       text = texts.get(id)
