@@ -1,7 +1,9 @@
 # Notes
 
 ## Open questions
-None.
+- Should a learned tie have `@languages` where a language stands, as the untied patterns do? The
+  ticket says "what the group has at each place", and widens only numbers. So it has just the
+  group's own languages.
 
 ## Rules that must always hold
 1. Every name that I'm offered hashes to exactly the value that I asked about.
@@ -16,6 +18,8 @@ None.
 7. A hash whose name is in my file always gets a known name first, whatever the budget.
 8. Without `--pattern`, adding known hashes to a search changes nothing in the other hashes' lists or
    in the summary.
+9. In every name that I'm offered, each repeat is what was chosen at its label, in the stated case.
+10. A tied pattern is ranked and estimated by its true size, and a finished one has missed no name.
 
 ## Other rules
 - A name is hashed as its UTF-8 bytes, with no folding of case or slashes.
@@ -40,15 +44,31 @@ None.
 - Every known name was a chance for an accident, so they all count in each estimate. One that's on
   several lines is listed once, but counts for each line.
 - A known name's `fits` line writes it as a pattern, so an opening brace in it is doubled.
-- Learned patterns keep a known name's separators, extension and number of words. Their slots vary
-  independently, so a word that repeats, as in `elf/elf_run.anim`, isn't tied to its other use.
-- A known name with more than 100 words isn't tried with other words in their place. If its file's
-  name has no more than 100, those still are.
+- Matches aside, finishing a tied pattern costs no more than one plain pattern for each way to fill its
+  labeled slots. If the table has room for the hashes, it also costs no more than a step for each
+  name and 16 for each hash.
+- A repeat with no such label before it, a label given twice, a label other than 1 to 9, a case other
+  than `lower`, `upper` or `title`, and a repeat among other choices are bad input. So are a label
+  that isn't at the start of its slot, and a repeat as a labeled slot's only choice.
+- Learned patterns keep a known name's separators, extension and number of words.
+- Known names form a group for ties if they have the same separators, extension and kinds of part, and
+  repeat a word or a language at just the same places. One name is enough, and a name is in one group.
+- A word repeats in any case of its ASCII letters, and a language only exactly. A word isn't tied to a
+  language that's spelled the same. Numbers and extensions aren't tied.
+- A name's first nine ties are those whose first places come first. Each is tied at all its places, and
+  any other word or language that repeats varies freely.
+- A group gives a pattern with what it has at each place, unless that has just one name. For each tied
+  word it then gives one with `@given`, if there's such a list, and one with `@words`, in the first
+  place's case. Last, for each tied language, it gives one with `@all_languages`.
+- Learned ties rank after the untied patterns of equal size, in the order that their groups are first
+  seen. Their labels count from 1, and a repeat names its case only if it differs from the first's.
+- A known name with more than 100 words isn't tried with other words in their place, apart from its
+  tied words. If its file's name has no more than 100, those still are.
 - A learned number runs from 0 to about half as far again as the highest that was seen. It doesn't
   gain a group of three digits, so 998 leads to 999 and not to 1000. It's padded to the shortest
   that was seen, so 10 and 25 lead to 07 and not to 7.
 - A word is tried in small letters, in capitals and with one capital. So `McCoy` in `--words` isn't
-  tried as it's written.
+  tried as it's written. `@given`, `@Given` and `@GIVEN` exist only if `--words` has a word.
 - A language is a common code or English name at the end of a folder's name or a file's stem, with an
   optional region, as in `pt-BR`. Any other, including `hi`, `id` and `no`, is learned as a word.
 - A range in a pattern has at most six digits. Longer numbers are written as ranges side by side.
