@@ -13,7 +13,7 @@ import ./shelf { Group, Shelf }
 import ./strings { Span, Strings }
 import ./summary { Summary }
 import ./tally { Depth }
-import ./template { Column, Template, Templates, word_list }
+import ./template { Column, Template, Templates, given_list, word_list }
 import ./token { Case }
 
 // Returns a catalog with lists of the words and languages, and at full depth the patterns.
@@ -38,21 +38,28 @@ pub fn catalog_from(take summaries: List<Summary>, depth: Depth, extra_words: [T
 fn vocabulary(known_words: Strings, extra_words: [Text], languages: Set<Text>) -> Notation {
   lists = parallel.map(Case.all, case => {
     var words = List.filled_by(known_words.count(), id => case.apply(known_words.str(id)))
-    words.append(extra_words.map(word => case.apply(word)))
-    var sorted =
-      order.by_text(words.size, at => words[at].bytes).map(at => replace(edit words[at], ""))
-    sorted.dedup()
-    sorted
+    given = distinct(extra_words.map(word => case.apply(word)))
+    words.extend(given)
+    (distinct(words), given)
   })
 
   var notation = Notation.new()
-  for at, words in take lists {
+  for at, (words, given) in take lists {
     if not words.is_empty() { notation.define(word_list(Case.all[at]), words) }
+    if not given.is_empty() { notation.define(given_list(Case.all[at]), given) }
   }
 
   if not languages.is_empty() { notation.define("languages", languages.keys().sorted()) }
   notation.define("all_languages", with_unseen(copy languages))
   notation
+}
+
+// Sorts the words, and leaves out those that repeat.
+fn distinct(take words: List<Text>) -> List<Text> {
+  var sorted =
+    order.by_text(words.size, at => words[at].bytes).map(at => replace(edit words[at], ""))
+  sorted.dedup()
+  sorted
 }
 
 // A whole language may be missing from the known names, so this adds the common codes.

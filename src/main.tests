@@ -455,6 +455,30 @@ test "a lost name may have a new language, a word from elsewhere or one from --w
   })
 }
 
+test "the words from --words have lists of their own, in the three cases" with scenarios {
+  with_tool(() => {
+    write_file("script", "troll\nMcCoy\nTROLL\ncat\n")
+    lines = run_command("patterns -n known --words script").stdout.lines()
+    expect lines.has("@given = cat|mccoy|troll") and lines.has("@Given = Cat|Mccoy|Troll")
+    expect lines.has("@GIVEN = CAT|MCCOY|TROLL")
+    expect lines.has("@words = bark|bye|cat|dog|hello|mccoy|troll|vo")
+    expect pattern_that_finds("Mccoy.fbx", `--words script -p '{@Given}.fbx'`)
+      == `{@Given}.fbx  (3 names)`
+    expect run_command("find {hash_of("CAT")} --words script " + `-p '{@GIVEN}'`).exit_code == 0
+  })
+}
+
+test "with no words of the user's, there's no list of them" with scenarios {
+  with_tool(() => {
+    write_file("blank", "\n \n")
+    for option in ["", "--words blank"] {
+      expect not run_command("patterns -n known {option}").stdout.contains("@given")
+      expect run_command("find 0x1 -n known {option} " + `-p '{@given}'`)
+        == refusal(`in {@given}, there's no list called @given`)
+    }
+  })
+}
+
 test "hashes come from arguments and reports, once each and in order" with scenarios {
   with_tool(() => {
     write_file("log", "missing 0x00000003\nmissing 0x00000001 again\n")

@@ -22,6 +22,12 @@ table word_list(case: Case) -> Str {
   :upper       => "WORDS"
 }
 
+table given_list(case: Case) -> Str {
+  :lower       => "given"
+  :capitalized => "Given"
+  :upper       => "GIVEN"
+}
+
 // Returns a notation that has lists of all the known words and languages.
 pub fn vocabulary(names: [Text], extra_words: [Text] = []) -> Notation {
   var words = Set.of(extra_words), languages = Set<Text>()
@@ -33,15 +39,23 @@ pub fn vocabulary(names: [Text], extra_words: [Text] = []) -> Notation {
   }
 
   var notation = Notation.new()
-  if not words.is_empty() {
-    for case in Case.all {
-      notation.define(word_list(case), Set.of(words.map(word => case.apply(word))).keys().sorted())
+  for case in Case.all {
+    if not words.is_empty() {
+      notation.define(word_list(case), in_case(case, words.keys()))
+    }
+
+    if not extra_words.is_empty() {
+      notation.define(given_list(case), in_case(case, extra_words))
     }
   }
 
   if not languages.is_empty() { notation.define("languages", languages.keys().sorted()) }
   notation.define("all_languages", with_unseen(languages))
   notation
+}
+
+fn in_case(case: Case, words: [Text]) -> List<Text> {
+  Set.of(words.map(word => case.apply(word))).keys().sorted()
 }
 
 // A whole language may be missing from the known names, so this adds the common codes.

@@ -16,6 +16,13 @@ pub table word_list(case: Case) -> Str {
   :upper       => "WORDS"
 }
 
+// Just the user's own words.
+pub table given_list(case: Case) -> Str {
+  :lower       => "given"
+  :capitalized => "Given"
+  :upper       => "GIVEN"
+}
+
 // A piece that stands for one of a form's markers.
 pub data Column {
   at: u32,
