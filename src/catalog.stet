@@ -76,6 +76,10 @@ pub fn Catalog.new(take notation: Notation, take texts: Strings = Strings.new())
 
 pub inline fn Catalog.pieces_of(self, entry: Entry) -> [Piece] { @pieces[entry.start..entry.end] }
 
+pub fn Catalog.is_tied(self, entry: Entry) -> Bool {
+  @stated.get(entry.start) is some(pattern) and not pattern.ties().is_empty()
+}
+
 pub inline fn Catalog.choice_count(self, piece: Piece) -> Size {
   claim result == @count_of(piece)
 

@@ -135,7 +135,7 @@ fn Half.new(take walk: Walk) -> Half {
 
 // The size of a half that has one more slot. It stops at the largest Int, since no budget can pay
 // for the states beyond that.
-pub fn size_with(size: Int, slot: Slot) -> Int { size.saturating_mul(slot.value.size) }
+fn size_with(size: Int, slot: Slot) -> Int { size.saturating_mul(slot.value.size) }
 
 fn Walk.deeper(self, base: [u32], depth: Size) -> List<u32> {
   proved require @is_base(base, depth) and depth < @slots.size

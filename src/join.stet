@@ -6,10 +6,11 @@ part proofs/join
 
 import parallel
 import ./budget { Budget, steps_per_entry, steps_per_match }
+import ./filling { Filling, Fillings, with_fixed }
 import ./half { Half, has_every_name }
 import ./hash { Algorithm, advanced, halves_meet }
-import ./pattern { Pattern, Slot, are_picks, cut_anywhere, spelled, ways_multiply }
-import ./plan { Side }
+import ./pattern { Pattern, Slot, are_picks, cut_anywhere, spelled, ways, ways_multiply }
+import ./plan { Plan, Side }
 import ./state_table { Capacity, StateTable }
 import ./tried { Count, Tried }
 
@@ -41,11 +42,30 @@ pub fn find_matches(
     }
   }
 
-  chosen = plan.choose(pattern.slots, targets.size, capacity, budget.left)
+  chosen = plan.choose(pattern, targets.size, capacity, budget.left)
+  fillings = Fillings.new(pattern)
+  var tried = join_filling(algorithm, fillings.get(0), targets, chosen, edit budget, found)
+  for number in 1..fillings.count() {
+    if budget.left == 0 { break }
+    tried.add(join_filling(algorithm, fillings.get(number), targets, chosen, edit budget, found))
+  }
+
+  tried
+}
+
+fn join_filling(
+  algorithm: Algorithm,
+  filling: Filling,
+  targets: [u32],
+  chosen: Plan,
+  edit budget: Budget,
+  found: fn(Int, [Int]),
+) -> Tried {
   halves = Halves {
-    prefixes: Half.prefixes(algorithm, pattern.slots[..chosen.cut]),
-    suffixes: Half.suffixes(algorithm, pattern.slots[chosen.cut..], targets),
+    prefixes: Half.prefixes(algorithm, filling.slots[..chosen.cut]),
+    suffixes: Half.suffixes(algorithm, filling.slots[chosen.cut..], targets),
     side: chosen.stored,
+    fixed: filling.picks,
   }
 
   var tried = Tried { stored: chosen.stored, probe_count: halves.probes().size }
@@ -62,20 +82,20 @@ pub fn find_matches(
     tried.add_block(count, halves.join_block(tried.whole, count, edit budget, found))
   }
 
-  proof ways_multiply(pattern.slots, chosen.cut)
+  proof ways_multiply(filling.slots, chosen.cut)
   spec (stored_count, probe_count) = (halves.stored().exact_size(), halves.probes().exact_size())
-  prove stored_count * probe_count == pattern.size.value() * targets.size
+  prove stored_count * probe_count == ways(filling.slots) * targets.size
   proof needs_every_pair(tried, stored_count, probe_count)
   prove every at, target in targets {
     every picks: List<Int> {
       if tried.whole == stored_count
           and tried.probe_count == probe_count
-          and is_match(algorithm, pattern.slots, picks, target) {
+          and is_match(algorithm, filling.slots, picks, target) {
         has_told(at, picks)
       }
     }
   } by {
-    match_has_halves(halves, algorithm, pattern.slots, targets, at, picks)
+    match_has_halves(halves, algorithm, filling.slots, targets, at, picks)
   }
 
   tried
@@ -92,7 +112,12 @@ spec fn has_told(target: Int, picks: [Int]) -> Bool {
   any tell(told_target, told_picks, _) returned _ { told_target == target and told_picks == picks }
 }
 
-type Halves { prefixes: Half, suffixes: Half, side: Side }  // The side that's stored.
+type Halves {
+  prefixes: Half,
+  suffixes: Half,
+  side: Side,        // The one that's stored.
+  fixed: List<Int>,  // The filling's picks.
+}
 
 fn Halves.stored(self) -> read Half {
   if @side is :prefixes { @prefixes } else { @suffixes }
@@ -198,7 +223,8 @@ fn Halves.report(self, first: Count, positions: [Int], probe: Int, found: fn(Int
       (probe, first + position)
     }
 
-    tell(@suffixes.start_of(suffix), @prefixes.picks_of(prefix) + @suffixes.picks_of(suffix), found)
+    picks = @prefixes.picks_of(prefix) + @suffixes.picks_of(suffix)
+    tell(@suffixes.start_of(suffix), with_fixed(picks, @fixed), found)
   }
 }
 

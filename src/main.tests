@@ -616,3 +616,24 @@ test "any text is taken as a name or a pattern, and printed as it is, just if it
     }
   })
 }
+
+test "a repeat with no label before it is bad input" with scenarios {
+  with_tool(() => {
+    expect run_command(`find --pattern '{@1}/{@1=elf|orc}.png' 4b19a089`)
+      == refusal(`in {@1}/{@1=elf|orc}.png, the repeat @1 has no slot labeled @1 before it`)
+  })
+}
+
+test "a tied pattern that's never reached is unfinished, at its true size" with scenarios {
+  expected = """
+    862f1215: 0 candidates, with 0 expected by accident
+
+    patterns: 0 finished, 1 unfinished, in 0 steps
+      \{@1=0..999}/\{@1}_\{0..99999}_\{@1}.bin  (UNFINISHED: tried 0 of 100,000,000 names)
+
+    """
+  with_tool(() => {
+    expect run_command(`find --budget 0 --pattern '{@1=0..999}/{@1}_{0..99999}_{@1}.bin' 862f1215`)
+      == CommandResult { exit_code: 1, stdout: expected }
+  })
+}

@@ -2,8 +2,9 @@
 import sim
 import ./catalog { Catalog }
 import ./hash { Algorithm }
-import ./pattern { Notation, Pattern }
+import ./pattern { Notation, Pattern, case_name }
 import ./room { Room, RoomSize }
+import ./token { Case }
 
 pub fn parsed(text: Str) -> Pattern {
   var notation = Notation.new()
@@ -20,12 +21,37 @@ pub fn room_for(size: RoomSize) -> Room { Room.new(size, 1) else panic("there's 
 
 // Spells out a whole pattern, with the last slot changing fastest.
 pub fn every_name(pattern: Pattern) -> List<Text> {
-  var names: List<Text> = [""]
-  for slot in pattern.slots {
-    names = names.flat_map(name => slot.value.map(choice => name + choice))
+  // Each name has what was chosen in the slots that are repeated.
+  var names: List<(Text, Map<Int, Text>)> = [("", Map())]
+  for at, slot in pattern.slots {
+    is_leader = pattern.repeats.any(repeat => repeat?.leader == at)
+    names = names.flat_map(((name, chosen)) => slot.value.map(choice => {
+      if pattern.repeats[at] is some(repeat) {
+        return (
+          name + in_case(chosen.get(repeat.leader) else panic("it came first"), repeat.case),
+          chosen,
+        )
+      }
+
+      var more = copy chosen
+      if is_leader { more[at] = choice }
+      (name + choice, more)
+    }))
   }
 
-  names
+  names.map(((name, _)) => name)
+}
+
+fn in_case(text: Str, case: Case?) -> Text {
+  match case {
+    none => text
+    some(:lower) => text.lower_ascii()
+    some(:upper) => text.upper_ascii()
+    some(:capitalized) => concat([
+      text.bytes.first_items(1).upper_ascii(),
+      text.bytes[min(1, text.size)..].lower_ascii(),
+    ]).utf8_lossy()
+  }
 }
 
 // The numbers of a pattern's matches, as a sweep gives them.
@@ -59,9 +85,33 @@ pub table Piece | text: Str {
   accented      | `{é|ü}`
 }
 
-pub type Pieces = List<Piece> where it.size <= 5
+// A repeat is of one of the earlier pieces.
+pub type Part = piece(Piece) | repeat(u8, Case?)
 
-pub fn pattern_of(pieces: Pieces) -> Pattern { parsed(pieces.map(piece => piece.text).join("")) }
+// It has up to five pieces that aren't repeats.
+pub type Pieces = List<Part> where it.size <= 8 and it.count(part => part is :piece(_)) <= 5
+
+pub fn pattern_of(pieces: Pieces) -> Pattern { parsed(text_of(pieces)) }
+
+pub fn text_of(parts: [Part]) -> Text {
+  var texts = List<Text>(), pieces = List<(Int, Piece)>()
+  for part in parts {
+    match part {
+      :piece(piece) => {
+        pieces.push((texts.size, piece))
+        texts.push(piece.text)
+      }
+      :repeat(which, case) => if not pieces.is_empty() {
+        label = Int(which) % pieces.size + 1
+        (at, piece) = pieces[label - 1]
+        texts[at] = "\{@{label}={piece.text.trim_chars(ascii_set("\{}"))}}"
+        texts.push("\{@{label}{case.map(one => ":{case_name(one)}") else ""}}")
+      }
+    }
+  }
+
+  texts.join("")
+}
 
 // Parts of generated names. They meet in all the ways that decide where a token ends.
 pub table Fragment | text: Str {

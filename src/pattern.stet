@@ -3,16 +3,28 @@
 //     vo/{guard|thief}/{@words}_{00..19}.wav
 //
 // Braces hold choices, and a choice is a text, a range of numbers or a named list. `{{` is a plain
-// brace. A Pattern can only come from its text, so what's printed is what was searched.
+// brace. A slot can have a label, and a later one can repeat its choice, as it is or in some case:
+//
+//     Chars/{@1=Elf|Orc}/{@1:lower}.mesh
+//
+// A Pattern can only come from its text, so what's printed is what was searched.
 import big
+import ./token { Case }
 
 // The different texts that can stand at one place in a name. Many patterns share the long ones.
 pub type Slot = Frozen<Choices>
 type Choices = List<Text> where it.size > 0
 
+// The leader is the place of the labeled slot. With no case, its choice is repeated as it is.
+pub data Repeat { leader: Size, case: Case? }
+
+pub const max_label = 9
+
 pub type Pattern {
   pub readonly text: Text,
+  // A repeat has no choice to make, so its slot has just an empty text.
   pub readonly slots: List<Slot>,
+  pub readonly repeats: List<Repeat?>,  // For each slot.
   // How many ways there are to fill the slots. A pattern with fewer is narrower.
   pub readonly size: big.Integer,
 }
@@ -74,23 +86,88 @@ pub fn Pattern.spell(self, picks: [Int]) -> Text {
   claim fits(@slots, result.bytes) and result.bytes == spelled(@slots, picks)
 
   var name = ""
-  for at, slot in @slots { name.add(slot.value[picks[at]]) }
+  for at, slot in @slots {
+    name.add(slot.value[picks[at]])
+    if @repeats[at] is some(repeat) { name.add(@repeated(repeat, picks)) }
+  }
 
   name
+}
+
+pub fn Pattern.repeated(self, repeat: Repeat, picks: [Int]) -> Text {
+  choice = @slots[repeat.leader].value[picks[repeat.leader]]
+  if repeat.case is some(case) { case.apply(choice) } else { choice }
+}
+
+// A slot that's repeated: its place, its last repeat's and how many choices it has.
+pub data Tie { leader: Size, last: Size, count: Size }
+
+pub fn Pattern.ties(self) -> List<Tie> {
+  var ties = List<Tie>()
+  for at, repeat in reverse @repeats {
+    if repeat?.leader is some(leader) and not ties.any(tie => tie.leader == leader) {
+      ties.push(Tie { leader, last: at, count: @slots[leader].value.size })
+    }
+  }
+
+  ties
 }
 
 // A range is held as a list, so a longer number has to be written as ranges side by side. That also
 // lets the search meet in the middle of it.
 const max_range_digits = 6
 
-pub type PatternError = unclosed_brace | bad_range(Text) | unknown_list(Text)
+pub type PatternError =
+  | unclosed_brace
+  | bad_range(Text)
+  | unknown_list(Text)
+  | bad_label(Text)
+  | bad_case(Text)
+  | label_given_twice(Int)
+  | label_among_choices(Int)
+  | unknown_label(Int)
+  | repeat_among_choices(Int)
 
 pub fn PatternError.message(self) -> Text {
   match self {
     :unclosed_brace => "a brace isn't closed"
     :bad_range(range) => "the range {range} must rise, and have at most {max_range_digits} digits"
     :unknown_list(name) => "there's no list called @{name}"
+    :bad_label(label) => "a label must be from @1 to @{max_label}, and not @{label}"
+    :bad_case(case) => "a repeat's case must be :lower, :upper or :title, and not :{case}"
+    :label_given_twice(label) => "the label @{label} is given twice"
+    :label_among_choices(label) => "the label @{label} must be at the start of its slot"
+    :unknown_label(label) => "the repeat @{label} has no slot labeled @{label} before it"
+    :repeat_among_choices(label) => "the repeat @{label} must be alone in its braces"
   }
+}
+
+pub table case_name(case: Case) -> Str {
+  :lower       => "lower"
+  :capitalized => "title"
+  :upper       => "upper"
+}
+
+// What a choice can say about a tie: `@1=` gives a label, and `@1` or `@1:lower` repeats one.
+type Mark = label(Int) | repeat(Int, Case?)
+
+// Returns none for any other choice. A list's name starts with a letter, and has no `=` or `:`.
+fn mark_in(choice: Str) -> Mark? {
+  name = try choice.strip_prefix("@")
+  if name.cut('=') is (label, some(_)) { return :label(label_of(label)) }
+  if name.cut(':') is (label, some(written)) {
+    number = label_of(label)
+    case = Case.all.first_where(case => case_name(case) == written)
+      else fail PatternError.bad_case(written)
+    return :repeat(number, case)
+  }
+
+  if is_number(name) { :repeat(label_of(name), none) } else { none }
+}
+
+fn label_of(text: Str) -> Int {
+  if text.size == 1 and text.to_int() is some(label) and 1 <= label <= max_label { return label }
+  fail PatternError.bad_label(text)
 }
 
 // Reads patterns, and holds the named lists that they can refer to.
@@ -106,7 +183,8 @@ pub fn Notation.define(edit self, name: Str, take choices: List<Text>) {
 }
 
 pub fn Notation.parse(edit self, text: Str) -> Pattern {
-  var slots = List<Slot>(), literal = "", rest = text
+  var slots = List<Slot>(), repeats = List<Repeat?>(), leaders = Map<Int, Size>()
+  var literal = "", rest = text
   while rest.cut('{') is (before, some(after)) {
     literal.add(before)
     if after.strip_prefix("\{") is some(after_escape) {
@@ -118,25 +196,47 @@ pub fn Notation.parse(edit self, text: Str) -> Pattern {
     (source, some(after_slot)) = after.cut('}') else fail PatternError.unclosed_brace
     if source.has('{') { fail PatternError.unclosed_brace }
     if not literal.is_empty() { slots.push(only(replace(edit literal, ""))) }
-    slots.push(@parse_slot(source))
+    (first_choice, other_choices) = source.cut('|')
+    match mark_in(first_choice) {
+      some(:label(label)) => {
+        if leaders.has(label) { fail PatternError.label_given_twice(label) }
+        leaders[label] = slots.size
+        slots.push(@parse_slot(source["@1=".size..]))
+      }
+      some(:repeat(label, case)) if other_choices is none => {
+        leader = leaders.get(label) else fail PatternError.unknown_label(label)
+        repeats.grow_to(slots.size, none)
+        repeats.push(Repeat { leader, case })
+        slots.push(only(""))
+      }
+      else => slots.push(@parse_slot(source))
+    }
+
     rest = after_slot
   }
 
   literal.add(rest)
   if not literal.is_empty() { slots.push(only(literal)) }
-  Pattern { text, size: combinations(slots), slots }
+  repeats.grow_to(slots.size, none)
+  Pattern { text, size: combinations(slots), slots, repeats }
 }
 
 // Returns the pattern that only this text fits.
 pub fn escaped(text: Str) -> Text { text.replace("\{", "\{\{") }
 
-// Reads what's between a pair of braces.
+// Reads the choices between a pair of braces.
 pub fn Notation.parse_slot(edit self, source: Str) -> Slot {
   if source.strip_prefix("@") is some(name) and @lists.get(name) is some(slot) { return slot }
   if @slots_by_source.get(source) is some(slot) { return slot }
 
   var choices = Set<Text>()
   for choice in source.split('|') {
+    match mark_in(choice) {
+      some(:label(label)) => fail PatternError.label_among_choices(label)
+      some(:repeat(label, _)) => fail PatternError.repeat_among_choices(label)
+      none => {}
+    }
+
     if choice.strip_prefix("@") is some(name) {
       list = @lists.get(name) else fail PatternError.unknown_list(name)
       choices.extend(list.value)
@@ -165,7 +265,7 @@ fn range(low: Str, high: Str) -> List<Text>? {
   List.filled_by(last - first + 1, i => (first + i).zero_pad(low.size))
 }
 
-fn only(take text: Text) -> Slot { Frozen.of<Choices>([text]) }
+pub fn only(take text: Text) -> Slot { Frozen.of<Choices>([text]) }
 
 fn combinations(slots: [Slot]) -> big.Integer {
   claim result.value() == ways(slots)

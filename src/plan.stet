@@ -4,8 +4,7 @@
 // block. So a smaller table makes a search slower, but doesn't make it miss anything.
 import ./budget { Steps, steps_per_entry }
 import ./catalog { Catalog, Entry }
-import ./half { size_with }
-import ./pattern { Slot }
+import ./pattern { Pattern }
 import ./state_table { Capacity }
 
 pub type Side = prefixes | suffixes
@@ -18,16 +17,16 @@ pub data Plan {
 
 type PricedPlan { plan: Plan, steps: F64, pairs: F64 }
 
-pub fn choose(slots: [Slot], target_count: Size, capacity: Capacity, steps_left: Steps) -> Plan {
+pub fn choose(pattern: Pattern, target_count: Size, capacity: Capacity, steps_left: Steps) -> Plan {
   require target_count > 0
   claim result.block_size <= capacity
 
-  best = cheapest(slots, target_count, capacity)
+  best = cheapest(pattern, target_count, capacity)
   if best.steps <= F64(steps_left) { return best.plan }
 
   // The pattern can't be finished. Splitting the steps evenly between storing and looking up tries
   // the most names.
-  cheapest(slots, target_count, (steps_left / 2 / steps_per_entry).clamp(1, capacity)).plan
+  cheapest(pattern, target_count, (steps_left / 2 / steps_per_entry).clamp(1, capacity)).plan
 }
 
 // Above this many pairs, `choose` may round its way to a plan that isn't quite the cheapest.
@@ -59,45 +58,56 @@ inline fn price_of_cut(a: Int, b: Int, capacity: Capacity) -> Int {
   )
 }
 
-fn cheapest(slots: [Slot], target_count: Size, capacity: Capacity) -> PricedPlan {
+fn cheapest(pattern: Pattern, target_count: Size, capacity: Capacity) -> PricedPlan {
   claim result.plan.block_size <= capacity
 
-  prefix_counts = running_sizes(1, slots)
-  suffix_counts = running_sizes(target_count, slots.reversed()).reversed()
+  var counts = pattern.slots.map(slot => Int(slot.value.size)), fillings = 1.0
+  for tie in pattern.ties() {
+    counts[tie.leader] = 1
+    fillings *= F64(tie.count)
+  }
+
+  prefix_counts = running_sizes(1, counts)
+  suffix_counts = running_sizes(target_count, counts.reversed()).reversed()
+  splits = List.filled_by(counts.size + 1, cut => {
+    Split { cut, fillings, prefixes: prefix_counts[cut], suffixes: suffix_counts[cut] }
+  })
 
   // A tie goes to the earlier plan, which has fewer slots to hash for each lookup.
   var plans = List<PricedPlan>()
-  for cut in 0..=slots.size {
-    plans.push(priced(cut, :suffixes, suffix_counts[cut], prefix_counts[cut], capacity))
-    mirrored = slots.size - cut
-    plans.push(
-      priced(mirrored, :prefixes, prefix_counts[mirrored], suffix_counts[mirrored], capacity)
-    )
+  for cut, split in splits {
+    plans.push(priced(split, :suffixes, capacity))
+    plans.push(priced(splits[counts.size - cut], :prefixes, capacity))
   }
 
   // A half's size stops at the largest Int, so the plans may not cover the same number of pairs.
   plans.min_by(plan => plan.steps / plan.pairs) else panic("there's always a place to cut")
 }
 
-fn priced(
-  cut: Size,
-  stored: Side,
-  stored_count: Int,
-  probe_count: Int,
-  capacity: Capacity,
-) -> PricedPlan {
+// The halves' sizes are for each way to fill the ties.
+type Split { cut: Size, fillings: F64, prefixes: Int, suffixes: Int }
+
+fn priced(split: Split, stored: Side, capacity: Capacity) -> PricedPlan {
+  (stored_count, probe_count) = stored_first(stored, split.prefixes, split.suffixes)
   block_size = min(stored_count, capacity)
+  steps = F64(steps_per_entry) * F64(stored_count)
+    + F64(stored_count.ceil_div(block_size)) * F64(probe_count)
   PricedPlan {
-    plan: Plan { cut, stored, block_size },
-    steps: F64(steps_per_entry) * F64(stored_count)
-      + F64(stored_count.ceil_div(block_size)) * F64(probe_count),
-    pairs: F64(stored_count) * F64(probe_count),
+    plan: Plan { cut: split.cut, stored, block_size },
+    steps: split.fillings * steps,
+    pairs: split.fillings * F64(stored_count) * F64(probe_count),
   }
 }
 
-// Item n is the size of a half that has the first n slots.
-fn running_sizes(start_count: Int, slots: [Slot]) -> List<Int> {
+// This also turns a stored number and a probe back into a prefix and a suffix.
+pub fn stored_first(stored: Side, prefix: Int, suffix: Int) -> (Int, Int) {
+  if stored is :prefixes { (prefix, suffix) } else { (suffix, prefix) }
+}
+
+// Item n is the size of a half that has the first n slots. Like a Half's, it stops at the largest
+// Int.
+fn running_sizes(start_count: Int, counts: [Int]) -> List<Int> {
   var sizes: List<Int> = [start_count]
-  for at, slot in slots { sizes.push(size_with(sizes[at], slot)) }
+  for at, count in counts { sizes.push(sizes[at].saturating_mul(count)) }
   sizes
 }

@@ -3,7 +3,7 @@ import ./model { catalog_of, parsed }
 const plenty = 1_000_000_000
 
 fn plan_for(digits: Size, target_count: Size, capacity: Capacity, steps: Steps) -> Plan {
-  choose(parsed(`{0..9}`.repeat(digits)).slots, target_count, capacity, steps)
+  choose(parsed(`{0..9}`.repeat(digits)), target_count, capacity, steps)
 }
 
 test "the halves meet near the middle, and the smaller one is stored" {
@@ -32,5 +32,5 @@ test "a price is the steps of the plan that's chosen" (ends: List<u8>, targets: 
   catalog = catalog_of([pattern])
   (target_count, capacity) = (1 + Int(targets), 1 + Int(entries))
   steps = price(catalog, catalog.entries[0], target_count, capacity) else panic("it's small")
-  expect F64(steps) == cheapest(pattern.slots, target_count, capacity).steps
+  expect F64(steps) == cheapest(pattern, target_count, capacity).steps
 }

@@ -5,7 +5,7 @@
 import sorted/numbers as vector_sort
 import ./budget { Budget, steps_per_entry, steps_per_match }
 import ./pattern { Pattern }
-import ./plan { Plan }
+import ./plan { Plan, stored_first }
 import ./state_table { Capacity }
 import ./tried { Tried }
 
@@ -19,11 +19,8 @@ pub fn charge(
   edit budget: Budget,
   found: fn(Int, [Int]) -> Bool,
 ) -> Tried {
-  order = Order.new(
-    pattern,
-    plan.choose(pattern.slots, target_count, capacity, budget.left),
-    target_count,
-  )
+  order =
+    Order.new(pattern, plan.choose(pattern, target_count, capacity, budget.left), target_count)
   matches.parallel_chunks(1 << 14, (_, edit chunk) => {
     for edit pair in chunk { pair = order.turn_of(pair) }
   })
@@ -54,13 +51,8 @@ fn Order.new(pattern: Pattern, plan: Plan, target_count: Int) -> Order {
   var prefixes = 1, suffix_names = 1
   for count in counts[..plan.cut] { prefixes *= count }
   for count in counts[plan.cut..] { suffix_names *= count }
-  (stored_count, probe_count) = stored_first(plan, prefixes, suffix_names * target_count)
+  (stored_count, probe_count) = stored_first(plan.stored, prefixes, suffix_names * target_count)
   Order { plan, counts, target_count, suffix_names, stored_count, probe_count }
-}
-
-// This also turns a stored number and a probe back into a prefix and a suffix.
-fn stored_first(plan: Plan, prefix: Int, suffix: Int) -> (Int, Int) {
-  if plan.stored is :prefixes { (prefix, suffix) } else { (suffix, prefix) }
 }
 
 fn Order.turn_of(self, pair: Int) -> Int {
@@ -72,7 +64,7 @@ fn Order.turn_of(self, pair: Int) -> Int {
     digits /= count
   }
 
-  (stored, probe) = stored_first(@plan, prefix, pair % suffix_count)
+  (stored, probe) = stored_first(@plan.stored, prefix, pair % suffix_count)
   size = @plan.block_size
   (stored / size * @probe_count + probe) * size + (size - 1 - stored % size)
 }
@@ -80,7 +72,7 @@ fn Order.turn_of(self, pair: Int) -> Int {
 fn Order.match_at(self, turn: Int) -> (Int, List<Int>) {
   size = @plan.block_size
   stored = turn / size / @probe_count * size + (size - 1 - turn % size)
-  var (prefix, suffix) = stored_first(@plan, stored, turn / size % @probe_count)
+  var (prefix, suffix) = stored_first(@plan.stored, stored, turn / size % @probe_count)
   target = suffix % @target_count
   suffix /= @target_count
 

@@ -11,7 +11,7 @@ test "it charges and reports just what the join does" (
   capacity: SmallCapacity,
   steps: u16,
 ) {
-  pattern = pattern_of(pieces)
+  pattern = pattern_of(pieces.filter(part => part is :piece(_)))
   hashes = every_name(pattern).map(name => algorithm.hash(name))
   targets = Set.of(chosen.first_items(4).map(n => hashes[Int(n) % hashes.size]) + [7]).keys()
   var matches = List<Int>()

@@ -266,7 +266,7 @@ fn Sweep.choice_for(self, entry: Entry, bounds: Bounds) -> Choice? {
   claim if result is some(choice) { choice.cost <= @steps }
 
   pairs = entry.size.saturating_mul(@targets.size)
-  if pairs >> 32 > max_accidents { return none }
+  if pairs >> 32 > max_accidents or @catalog.is_tied(entry) { return none }
 
   choice = try strategy.cheapest(@catalog, entry, bounds)
   if choice.cost <= @steps { choice } else { none }

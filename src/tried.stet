@@ -6,7 +6,8 @@
 import ./plan { Side }
 
 // The first `whole` stored states have met every probe, and the next `partial` ones have met only
-// the first `probes_done`.
+// the first `probes_done`. If ties are filled, the stored states of all the fillings are numbered
+// in turn, and each meets its own filling's probes.
 pub data Tried {
   stored: Side,
   probe_count: Count,
@@ -39,6 +40,14 @@ pub fn Tried.add_block(edit self, size: Count, probes_done: Count) {
   } else {
     self = Tried { ..self, partial: size, probes_done }
   }
+}
+
+// Records what was tried in the next filling.
+pub fn Tried.add(edit self, next: Tried) {
+  require @partial == 0, next.stored == @stored, next.probe_count == @probe_count
+  claim @pair_count() == (old self).pair_count() + next.pair_count()
+
+  self = Tried { ..next, whole: @whole + next.whole }
 }
 
 pub fn Tried.pair_count(self) -> i128 {
