@@ -3,12 +3,14 @@
 // The prefixes run forward from the hash's seed, and the suffixes run backward from each target.
 // The sequence isn't stored, and any stretch of it can be computed by itself. A state's number is
 // in mixed radix: its lowest digit picks the starting state, and the others pick a choice in each
-// slot, from the outer end of the name toward the cut.
+// slot, from the outer end of the name toward the cut. A repeat's digit is always 0, and its text
+// comes from its leader's digit. Only the prefixes have repeats (see filling.stet).
 part proofs/half
 
 import ./hash { Algorithm, advanced, rewound }
 import ./hasher { Direction }
-import ./pattern { Slot, are_picks, choice_in, cut_anywhere, spelled, ways, ways_multiply }
+import ./pattern { Repeat, Slot, are_picks, choice_in, cut_anywhere, spelled, ways, ways_multiply }
+import ./token { Case }
 
 // The states after the outermost slots are computed once, and are called the base. Neighbors in the
 // sequence then differ only in their base state, so a whole run of them is hashed over the same
@@ -16,12 +18,22 @@ import ./pattern { Slot, are_picks, choice_in, cut_anywhere, spelled, ways, ways
 const good_base_size = 1 << 10
 const max_base_size = 1 << 20
 
+// Fewer states than this are quicker to hash one at a time.
+const min_lanes = 8
+
 pub type Half { pub readonly walk: Walk, base: List<u32>, base_depth: Size, pub readonly size: Int }
   claim @size == min(@walk.starts.size * ways(@walk.slots), Int.max_value())
   claim @walk.is_base(@base, @base_depth)
 
 // What a half hashes. A depth is how many of the slots have been hashed.
-pub data Walk { algorithm: Algorithm, direction: Direction, starts: Starts, slots: List<Slot> }
+pub data Walk {
+  algorithm: Algorithm,
+  direction: Direction,
+  starts: Starts,
+  slots: List<Slot>,
+  repeats: List<Repeat?>,
+}
+
 type Starts = List<u32> where it.size > 0
 
 fn Walk.place(self, depth: Int) -> Int {
@@ -104,12 +116,12 @@ pub proof fn has_every_name(half: Half, start: Int, picks: [Int]) {
   span_is_ways(walk, picks.size)
 }
 
-pub fn Half.prefixes(algorithm: Algorithm, slots: [Slot]) -> Half {
-  Half.new(Walk { algorithm, direction: :forward, starts: [algorithm.seed], slots })
+pub fn Half.prefixes(algorithm: Algorithm, slots: [Slot], repeats: [Repeat?] = []) -> Half {
+  Half.new(Walk { algorithm, direction: :forward, starts: [algorithm.seed], slots, repeats })
 }
 
 pub fn Half.suffixes(algorithm: Algorithm, slots: [Slot], targets: [u32]) -> Half {
-  Half.new(Walk { algorithm, direction: :backward, starts: targets, slots })
+  Half.new(Walk { algorithm, direction: :backward, starts: targets, slots, repeats: [] })
 }
 
 fn Half.new(take walk: Walk) -> Half {
@@ -124,8 +136,12 @@ fn Half.new(take walk: Walk) -> Half {
 
   proof span_is_ways(walk, walk.slots.size)
   var base: List<u32> = walk.starts, base_depth: Size = 0
-  while base_depth < walk.slots.size and base.size < good_base_size {
-    if size_with(base.size, walk.slots[walk.place(base_depth)]) > max_base_size { break }
+  while base_depth < walk.slots.size {
+    larger_size = size_with(base.size, walk.slots[walk.place(base_depth)])
+    if larger_size > base.size and (base.size >= good_base_size or larger_size > max_base_size) {
+      break
+    }
+
     base = walk.deeper(base, base_depth)
     base_depth += 1
   }
@@ -142,6 +158,12 @@ fn Walk.deeper(self, base: [u32], depth: Size) -> List<u32> {
   claim @is_base(result, depth + 1)
 
   var larger = List<u32>()
+  if @repeat_at(depth) is some(repeat) {
+    larger.extend(base)
+    @run_repeat(edit larger, 0, repeat)
+    return larger
+  }
+
   for pick, choice in @slots[@place(depth)].value {
     invariant larger.size == pick * base.size
 
@@ -162,8 +184,43 @@ fn Walk.run(self, edit states: [u32], text: Str) {
   claim every i in 0..states.size { states[i] == @after((old states)[i], text.bytes) }
 
   match @direction {
+    :forward if states.size < min_lanes => advance_in_case(@algorithm, edit states, text, none)
     :forward => @algorithm.advance_all(edit states, text)
     :backward => @algorithm.rewind_all(edit states, text)
+  }
+}
+
+fn Walk.repeat_at(self, depth: Int) -> Repeat? {
+  if 0 <= depth < @repeats.size { @repeats[depth] } else { none }
+}
+
+// Runs the states from number `first` on over a repeat. They come in stretches that have the same
+// pick in its leader.
+fn Walk.run_repeat(self, edit states: [u32], first: Int, repeat: Repeat) {
+  var stride = Int(@starts.size)
+  for slot in @slots[..repeat.leader] { stride = size_with(stride, slot) }
+
+  choices = @slots[repeat.leader].value
+  var done = 0, pick = first / stride % choices.size, left = stride - first % stride
+  while done < states.size {
+    count = min(left, states.size - done)
+    edit stretch = states[done..done + count]
+    if count < min_lanes {
+      advance_in_case(@algorithm, edit stretch, choices[pick], repeat.case)
+    } else {
+      @run(edit stretch, repeat.of(choices[pick]))
+    }
+
+    done += count
+    (pick, left) = (if pick + 1 < choices.size { pick + 1 } else { 0 }, stride)
+  }
+}
+
+inline fn advance_in_case(algorithm: Algorithm, edit states: [u32], text: [u8], case: Case?) {
+  for edit state in states {
+    for at, byte in text {
+      state = algorithm.step(state, if case is some(one) { one.byte_at(at, byte) } else { byte })
+    }
   }
 }
 
@@ -208,7 +265,12 @@ fn Half.fill_run(self, first: Int, edit run: [u32]) {
       next_digit(@walk, depth, first + i)
     }
 
-    @walk.run(edit run, slot.value[digits % slot.value.size])
+    if @walk.repeat_at(depth) is some(repeat) {
+      @walk.run_repeat(edit run, first, repeat)
+    } else {
+      @walk.run(edit run, slot.value[digits % slot.value.size])
+    }
+
     digits /= slot.value.size
   }
 }

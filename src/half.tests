@@ -46,3 +46,16 @@ test "a half that's too large to count can still be read" {
   half.fill(1_002_003, edit states)
   expect states[0] == Algorithm.fnv1a.hash("003002001" + "0".repeat(21))
 }
+
+// With 1,100 states in the base, the first tie's repeat comes after it, and the second's leader
+// too.
+test "any stretch of prefixes with repeats has its names' hashes" (first: u16, size: u8) {
+  pattern = parsed(`{a|B}{@1=1..550}{@1}{@2=é|Xy|}_{@1}{0..2}{@2:title}{@2:upper}`)
+  half = Half.prefixes(:fnv1, pattern.slots, pattern.repeats)
+  start = Int(first) % (half.size - 255)
+  var states = List.filled(size, u32(0))
+  half.fill(start, edit states)
+  for at, state in states {
+    expect state == Algorithm.fnv1.hash(pattern.spell(half.picks_of(start + at)))
+  }
+}

@@ -43,7 +43,18 @@ pub fn find_matches(
   }
 
   chosen = plan.choose(pattern, targets.size, capacity, budget.left)
-  fillings = Fillings.new(pattern)
+  join_fillings(algorithm, pattern, targets, chosen, edit budget, found)
+}
+
+fn join_fillings(
+  algorithm: Algorithm,
+  pattern: Pattern,
+  targets: [u32],
+  chosen: Plan,
+  edit budget: Budget,
+  found: fn(Int, [Int]),
+) -> Tried {
+  fillings = Fillings.new(pattern, chosen.cut)
   var tried = join_filling(algorithm, fillings.get(0), targets, chosen, edit budget, found)
   for number in 1..fillings.count() {
     if budget.left == 0 { break }
@@ -62,7 +73,7 @@ fn join_filling(
   found: fn(Int, [Int]),
 ) -> Tried {
   halves = Halves {
-    prefixes: Half.prefixes(algorithm, filling.slots[..chosen.cut]),
+    prefixes: Half.prefixes(algorithm, filling.slots[..chosen.cut], filling.repeats),
     suffixes: Half.suffixes(algorithm, filling.slots[chosen.cut..], targets),
     side: chosen.stored,
     fixed: filling.picks,

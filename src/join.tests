@@ -102,3 +102,50 @@ test "wherever the budget ends, each target is told how many names were tried fo
   tried = find_matches(:djb2, pattern, targets, capacity, edit budget, (_, _) => match_count += 1)
   expect tried.names_for(at, targets.size) == match_count
 }
+
+// The pattern with one choice written in each labeled slot and its repeats, for each way to do so.
+fn plain_patterns(pattern: Pattern) -> List<Pattern> {
+  fillings = Fillings.new(pattern, 0)
+  List.filled_by(fillings.count(), number => {
+    parsed(fillings.get(number).slots.map(slot => "\{{slot.value.join("|")}}").join(""))
+  })
+}
+
+test "a tied pattern costs no more than trying each name, or a plain pattern for each filling" (
+  pieces: Pieces,
+  target_count: u8,
+  capacity: u8,
+) {
+  pattern = pattern_of(pieces)
+  targets = List.filled_by(1 + Int(target_count) % 20, n => u32(n))
+  entries = 1 + Int(capacity) % 40
+  steps = joined(:fnv1a, pattern, targets, entries, plenty).steps_spent
+  expect entries < targets.size or steps <= every_name(pattern).size + 16 * targets.size
+  expect steps <= plain_patterns(pattern)
+    .sum(plain => joined(:fnv1a, plain, targets, entries, plenty).steps_spent)
+}
+
+test "halves meet inside a tie and after one" {
+  (text, name, steps) = each(
+    (`{@1=a|B|c}/{0..999}_{000..999}/{@1:lower}`, "B/12_345/b", 3 * 17 * 1000),
+    (`{@1=0..999}/{@1}_{000..999}`, "12/12_345", 17 * 1000),
+    (`{@1=0..199}/{@2=a|b}{@1}_{00..99}{@2:upper}`, "199/b199_99B", 2 * (16 * 100 + 200)),
+  )
+
+  target = Algorithm.fnv1a.hash(name)
+  result = joined(:fnv1a, parsed(text), [target], 1 << 20, plenty)
+  expect result.matches == [(target, name)] and result.steps_spent == steps + steps_per_match
+}
+
+test "each target is told how many names were tried for it, in whichever filling the budget ends" (
+  other_count: u8,
+  capacity: SmallCapacity,
+  steps: u16,
+) {
+  targets = List.filled_by(other_count % 3, n => u32(n)) + [Algorithm.djb2.hash("az".repeat(7))]
+  var budget = Budget.new(Int(steps) * 4), match_count = 0
+  pattern = parsed(`{@1=az|bY|c8}` + `{az|bY|c8}`.repeat(5) + `{@1}`)
+  chosen = Plan { cut: 3, stored: each(plan.Side.all), block_size: capacity }
+  tried = join_fillings(:djb2, pattern, targets, chosen, edit budget, (_, _) => match_count += 1)
+  expect tried.names_for(targets.size - 1, targets.size) == match_count
+}

@@ -18,7 +18,11 @@ type Choices = List<Text> where it.size > 0
 // The leader is the place of the labeled slot. With no case, its choice is repeated as it is.
 pub data Repeat { leader: Size, case: Case? }
 
-pub const max_label = 9
+pub fn Repeat.of(self, choice: Str) -> Text {
+  if @case is some(case) { case.apply(choice) } else { choice }
+}
+
+const max_label = 9
 
 pub type Pattern {
   pub readonly text: Text,
@@ -95,8 +99,7 @@ pub fn Pattern.spell(self, picks: [Int]) -> Text {
 }
 
 pub fn Pattern.repeated(self, repeat: Repeat, picks: [Int]) -> Text {
-  choice = @slots[repeat.leader].value[picks[repeat.leader]]
-  if repeat.case is some(case) { case.apply(choice) } else { choice }
+  repeat.of(@slots[repeat.leader].value[picks[repeat.leader]])
 }
 
 // A slot that's repeated: its place, its last repeat's and how many choices it has.

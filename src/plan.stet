@@ -61,31 +61,42 @@ inline fn price_of_cut(a: Int, b: Int, capacity: Capacity) -> Int {
 fn cheapest(pattern: Pattern, target_count: Size, capacity: Capacity) -> PricedPlan {
   claim result.plan.block_size <= capacity
 
-  var counts = pattern.slots.map(slot => Int(slot.value.size)), fillings = 1.0
-  for tie in pattern.ties() {
-    counts[tie.leader] = 1
-    fillings *= F64(tie.count)
-  }
-
-  prefix_counts = running_sizes(1, counts)
-  suffix_counts = running_sizes(target_count, counts.reversed()).reversed()
-  splits = List.filled_by(counts.size + 1, cut => {
-    Split { cut, fillings, prefixes: prefix_counts[cut], suffixes: suffix_counts[cut] }
-  })
+  splits = splits_of(pattern, target_count)
 
   // A tie goes to the earlier plan, which has fewer slots to hash for each lookup.
   var plans = List<PricedPlan>()
   for cut, split in splits {
     plans.push(priced(split, :suffixes, capacity))
-    plans.push(priced(splits[counts.size - cut], :prefixes, capacity))
+    plans.push(priced(splits[pattern.slots.size - cut], :prefixes, capacity))
   }
 
   // A half's size stops at the largest Int, so the plans may not cover the same number of pairs.
   plans.min_by(plan => plan.steps / plan.pairs) else panic("there's always a place to cut")
 }
 
-// The halves' sizes are for each way to fill the ties.
+// The halves' sizes are for each way to fill the ties that reach past the cut (see filling.stet).
 type Split { cut: Size, fillings: F64, prefixes: Int, suffixes: Int }
+
+fn splits_of(pattern: Pattern, target_count: Size) -> List<Split> {
+  ties = pattern.ties()
+  var counts = pattern.slots.map(slot => Int(slot.value.size))
+  for tie in ties { counts[tie.leader] = 1 }
+
+  prefix_counts = running_sizes(1, counts)
+  suffix_counts = running_sizes(target_count, counts.reversed()).reversed()
+  List.filled_by(counts.size + 1, cut => {
+    var fillings = 1.0, prefixes = prefix_counts[cut]
+    for tie in ties {
+      if tie.last < cut {
+        prefixes = prefixes.saturating_mul(tie.count)
+      } else {
+        fillings *= F64(tie.count)
+      }
+    }
+
+    Split { cut, fillings, prefixes, suffixes: suffix_counts[cut] }
+  })
+}
 
 fn priced(split: Split, stored: Side, capacity: Capacity) -> PricedPlan {
   (stored_count, probe_count) = stored_first(stored, split.prefixes, split.suffixes)

@@ -66,6 +66,15 @@ pub fn Case.apply(self, word: Str) -> Text {
   }
 }
 
+// What `apply` makes of the byte at this place in a word.
+pub inline fn Case.byte_at(self, at: Int, byte: u8) -> u8 {
+  if self is :upper or (self is :capitalized and at == 0) {
+    byte.upper_ascii()
+  } else {
+    byte.lower_ascii()
+  }
+}
+
 pub inline fn is_slash(byte: u8) -> Bool { (byte == '/') | (byte == '\\') }
 
 // Visits the place of each byte that passes the test, a block at a time.
