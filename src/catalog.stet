@@ -6,8 +6,9 @@
 import big
 import parallel
 import ./order
-import ./pattern { Notation, Pattern, Slot, escaped }
+import ./pattern { Notation, Pattern, Repeat, Slot, Tie, case_name, escaped, ties_among }
 import ./strings { Padded, Span, Strings }
+import ./token { Case }
 
 // A literal text or a slot, in the catalog that made it.
 pub data Piece { code: u32 }
@@ -20,6 +21,8 @@ type StoredSlot {
   count: Size,
   source: u32?,    // The text between its braces, unless that just lists the choices.
   is_whole: Bool,  // Or else the next piece is the rest of the same slot.
+  // A repeat counts as one choice, but from `first` on it has a text for each of its leader's.
+  repeat: Repeat? = none,
 }
 
 pub data Entry {
@@ -37,7 +40,8 @@ pub type Catalog {
   pieces: List<Piece> = [],
   numbered_lists: List<Piece> = [],
   stated: Map<u32, Frozen<Pattern>> = Map(),  // Those that came as Patterns, by their start.
-  stated_slots: List<(Slot, List<Piece>)> = [],
+  stated_slots: List<(Slot, Bool, List<Piece>)> = [],  // With whether each is repeated.
+  repeated_texts: Map<(Piece, Case?), Size> = Map(),  // Where they start in `choices`.
 }
   claim every entry in @entries { is_counted(@slots, @pieces, entry) }
 
@@ -76,8 +80,18 @@ pub fn Catalog.new(take notation: Notation, take texts: Strings = Strings.new())
 
 pub inline fn Catalog.pieces_of(self, entry: Entry) -> [Piece] { @pieces[entry.start..entry.end] }
 
-pub fn Catalog.is_tied(self, entry: Entry) -> Bool {
-  @stated.get(entry.start) is some(pattern) and not pattern.ties().is_empty()
+// A repeat's leader is a place among its pattern's pieces.
+pub inline fn Catalog.repeat_of(self, piece: Piece) -> Repeat? {
+  if piece.code < slot_flag { none } else { @slots[piece.code - slot_flag].repeat }
+}
+
+pub inline fn Catalog.is_tied(self, entry: Entry) -> Bool {
+  @pieces_of(entry).any(piece => @repeat_of(piece) is not none)
+}
+
+pub inline fn Catalog.ties_of(self, entry: Entry) -> List<Tie> {
+  pieces = @pieces_of(entry)
+  ties_among(pieces.size, at => @repeat_of(pieces[at]), at => @choice_count(pieces[at]))
 }
 
 pub inline fn Catalog.choice_count(self, piece: Piece) -> Size {
@@ -175,11 +189,30 @@ pub fn Catalog.written_slot(edit self, source: Str) -> Piece {
 }
 
 fn Catalog.add_slot(edit self, ids: [u32], source: u32?, is_whole: Bool = true) -> Piece {
-  slot = StoredSlot { first: @choices.size, count: ids.size, source, is_whole }
+  piece = @store(StoredSlot { first: @choices.size, count: ids.size, source, is_whole })
+  @choices.extend(ids)
+  piece
+}
+
+// The piece that repeats one of its pattern's earlier ones.
+pub fn Catalog.add_repeat(edit self, earlier: [Piece], repeat: Repeat) -> Piece {
+  leader = earlier[repeat.leader]
+  first = @repeated_texts.get((leader, repeat.case)) else @choices.size
+  if first == @choices.size {
+    @repeated_texts[(leader, repeat.case)] = first
+    for pick in 0..@choice_count(leader) {
+      id = @choice_id(leader, pick)
+      @choices.push(if repeat.case is none { id } else { @texts.add(repeat.of(@texts.str(id))) })
+    }
+  }
+
+  @store(StoredSlot { first, count: 1, source: none, is_whole: true, repeat })
+}
+
+fn Catalog.store(edit self, slot: StoredSlot) -> Piece {
   prove every entry in @entries { is_counted(@slots + [slot], @pieces, entry) }
 
   @slots.push(slot)
-  @choices.extend(ids)
   Piece { code: slot_flag + u32(@slots.size - 1) }
 }
 
@@ -194,7 +227,17 @@ pub fn Catalog.replace_patterns(edit self, take pieces: List<Piece>, spans: [Spa
 }
 
 pub fn Catalog.add_pattern(edit self, take pattern: Pattern) {
-  var pieces = pattern.slots.flat_map(slot => @pieces_for(slot))
+  ties = pattern.ties()
+  var pieces = List<Piece>(), places = List<Size>()
+  for at, slot in pattern.slots {
+    places.push(pieces.size)
+    if pattern.repeats[at] is some(repeat) {
+      pieces.push(@add_repeat(pieces, Repeat { ..repeat, leader: places[repeat.leader] }))
+    } else {
+      pieces.extend(@pieces_for(slot, ties.any(tie => tie.leader == at)))
+    }
+  }
+
   if pieces.is_empty() { pieces.push(@literal("")) }  // No two patterns may have the same start.
   start = u32(@pieces.size)
   @pieces.extend(pieces)
@@ -204,15 +247,16 @@ pub fn Catalog.add_pattern(edit self, take pattern: Pattern) {
 }
 
 // A range such as 000..999 becomes a piece for each digit, so that a sweep can meet inside it. The
-// names keep their numbers.
-fn Catalog.pieces_for(edit self, slot: Slot) -> List<Piece> {
+// names keep their numbers. A slot that's repeated stays whole.
+fn Catalog.pieces_for(edit self, slot: Slot, is_repeated: Bool) -> List<Piece> {
   if slot.value is [only] { return [@literal(only)] }
-  if @stated_slots.last_items(16).first_where(((known, _)) => known == slot) is some((_, pieces)) {
-    return pieces
+  if @stated_slots.last_items(16).first_where(known => known.1 == is_repeated and known.0 == slot)
+      is some(known) {
+    return known.2
   }
 
   var heads = slot.value.map(choice => choice.bytes), parts = List<List<[u8]>>()
-  while last_digit_count(heads) is some(count) {
+  while not is_repeated and last_digit_count(heads) is some(count) {
     parts.push(heads[..count].map(choice => choice.last_items(1)))
     heads = List.filled_by(heads.size / count, at => but_last(heads[at * count]))
   }
@@ -223,7 +267,7 @@ fn Catalog.pieces_for(edit self, slot: Slot) -> List<Piece> {
     pieces.push(@add_slot(part.map(choice => @texts.add(choice)), none, is_whole: at == 0))
   }
 
-  @stated_slots.push((slot, pieces))
+  @stated_slots.push((slot, is_repeated, pieces))
   pieces
 }
 
@@ -307,18 +351,31 @@ pub fn Catalog.size_of(self, entry: Entry) -> big.Integer {
 pub fn Catalog.text_of(self, entry: Entry) -> Text {
   if @stated.get(entry.start) is some(pattern) { return pattern.text }
 
+  leaders = @ties_of(entry).map(tie => tie.leader).sorted()
   var text = ""
-  for piece in @pieces_of(entry) {
-    if piece.code < slot_flag {
+  for at, piece in @pieces_of(entry) {
+    if @repeat_of(piece) is some(repeat) {
+      label = leaders.count(leader => leader <= repeat.leader)
+      text.add("\{@{label}{repeat.case.map(case => ":{case_name(case)}") else ""}}")
+    } else if leaders.find(at) is some(earlier_count) {
+      text.add("\{@{earlier_count + 1}={@source_of(piece)}}")
+    } else if piece.code < slot_flag {
       text.add(escaped(@texts.str(piece.code)))
-    } else if @slots[piece.code - slot_flag].source is some(source) {
-      text.add("\{{@texts.str(source)}}")
     } else {
-      text.add("\{{@choices_of(piece).join("|")}}")
+      text.add("\{{@source_of(piece)}}")
     }
   }
 
   text
+}
+
+// How a piece's choices are written between braces.
+fn Catalog.source_of(self, piece: Piece) -> Text {
+  if piece.code >= slot_flag and @slots[piece.code - slot_flag].source is some(source) {
+    return @texts.str(source)
+  }
+
+  @choices_of(piece).join("|")
 }
 
 // Reads a pattern back from its text, so that a name is checked against what's printed. The

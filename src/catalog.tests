@@ -61,3 +61,22 @@ test "a range is split into digits, and keeps its names in order" {
 
   expect names == every_name(parsed(text)) and pieces.size == piece_count
 }
+
+test "repeats are labeled from left to right, and read back with the same leaders" {
+  var catalog = Catalog.new(Notation.new())
+  words = ["Ant", "Bee"].map(word => catalog.literal(word).code)
+  var pieces: List<Piece> = [
+    catalog.inline_slot(words),
+    catalog.literal(`{`),
+    catalog.literal("cow"),
+  ]
+  pieces.push(catalog.add_repeat(pieces, Repeat { leader: 2, case: none }))
+  pieces.push(catalog.add_repeat(pieces, Repeat { leader: 0, case: :upper }))
+  expect [0, 1].map(pick => catalog.texts.str(catalog.choice_id(pieces[4], pick))) == ["ANT", "BEE"]
+
+  catalog.replace_patterns(pieces, [Span { start: 0, size: 5 }])
+  var notation = copy catalog.notation
+  pattern = catalog.pattern_of(catalog.entries[0], edit notation)
+  expect pattern.text == `{@1=Ant|Bee}{{{@2=cow}{@2}{@1:upper}` and catalog.entries[0].size == 2
+  expect every_name(pattern.value) == [`Ant{cowcowANT`, `Bee{cowcowBEE`]
+}

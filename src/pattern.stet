@@ -106,10 +106,18 @@ pub fn Pattern.repeated(self, repeat: Repeat, picks: [Int]) -> Text {
 pub data Tie { leader: Size, last: Size, count: Size }
 
 pub fn Pattern.ties(self) -> List<Tie> {
+  ties_among(@slots.size, at => @repeats[at], at => @slots[at].value.size)
+}
+
+pub inline fn ties_among(
+  place_count: Size,
+  repeat_at: fn(Int) -> Repeat?,
+  count_at: fn(Int) -> Size,
+) -> List<Tie> {
   var ties = List<Tie>()
-  for at, repeat in reverse @repeats {
-    if repeat?.leader is some(leader) and not ties.any(tie => tie.leader == leader) {
-      ties.push(Tie { leader, last: at, count: @slots[leader].value.size })
+  for at in reverse 0..place_count {
+    if repeat_at(at)?.leader is some(leader) and not ties.any(tie => tie.leader == leader) {
+      ties.push(Tie { leader, last: at, count: count_at(leader) })
     }
   }
 

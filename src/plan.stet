@@ -39,15 +39,34 @@ pub fn price(catalog: Catalog, entry: Entry, target_count: Size, capacity: Capac
   pairs = entry.size.saturating_mul(target_count)
   if pairs > max_exactly_priced { return none }
 
-  var prefixes = 1, least = price_of_cut(1, pairs, capacity)
-  for piece in catalog.pieces_of(entry) {
-    prefixes *= catalog.choice_count(piece)
-    if catalog.ends_slot(piece) {
-      least = min(least, price_of_cut(prefixes, pairs / prefixes, capacity))
+  pieces = catalog.pieces_of(entry)
+  var least = Int.max_value()
+  each_cut(catalog, entry, (cut, fillings, prefixes) => {
+    if cut == 0 or catalog.ends_slot(pieces[cut - 1]) {
+      least = min(least, fillings * price_of_cut(prefixes, pairs / (fillings * prefixes), capacity))
     }
-  }
+  })
 
   least
+}
+
+// Visits each cut between a pattern's pieces, with the number of ways to fill the ties that reach
+// past it, and the prefixes that each of those has. The pattern's size has to be exact.
+pub inline fn each_cut(catalog: Catalog, entry: Entry, visit: fn(Size, Int, Int)) {
+  ties = catalog.ties_of(entry)
+  var fillings = 1, prefixes = 1
+  for tie in ties { fillings *= tie.count }
+
+  visit(0, fillings, prefixes)
+  for at, piece in catalog.pieces_of(entry) {
+    if ties.first_where(tie => tie.last == at) is some(tie) {
+      (fillings, prefixes) = (fillings / tie.count, prefixes * tie.count)
+    } else if not ties.any(tie => tie.leader == at) {
+      prefixes *= catalog.choice_count(piece)
+    }
+
+    visit(at + 1, fillings, prefixes)
+  }
 }
 
 inline fn price_of_cut(a: Int, b: Int, capacity: Capacity) -> Int {

@@ -1,4 +1,4 @@
-import ./model { catalog_of, parsed }
+import ./model { Pieces, catalog_of, parsed, pattern_of }
 
 const plenty = 1_000_000_000
 
@@ -33,4 +33,28 @@ test "a price is the steps of the plan that's chosen" (ends: List<u8>, targets: 
   (target_count, capacity) = (1 + Int(targets), 1 + Int(entries))
   steps = price(catalog, catalog.entries[0], target_count, capacity) else panic("it's small")
   expect F64(steps) == cheapest(pattern, target_count, capacity).steps
+}
+
+test "a tied pattern's price is the steps of its plan too" (
+  pieces: Pieces,
+  targets: u8,
+  entries: u8,
+) {
+  pattern = pattern_of(pieces)
+  catalog = catalog_of([pattern])
+  (target_count, capacity) = (1 + Int(targets) % 20, 1 + Int(entries))
+  steps = price(catalog, catalog.entries[0], target_count, capacity) else panic("it's small")
+  expect F64(steps) == cheapest(pattern, target_count, capacity).steps
+}
+
+test "a tie is filled if that's cheaper than trying each name, and is priced so" {
+  (text, cut, steps) = each(
+    (`{@1=a|b|c}{0..999}{000..999}{@1}`, 2, 3 * 17 * 1000),
+    (`{000..999}{0..999}{@1=a|b|c}{@1}`, 1, 3 * 17 * 1000),
+    (`{@1=000..999}{0..9}{@1}`, 3, 16 + 10_000),
+  )
+
+  catalog = catalog_of([parsed(text)])
+  expect choose(parsed(text), 1, plenty, plenty).cut == cut
+  expect price(catalog, catalog.entries[0], 1, plenty) == steps
 }
