@@ -4,6 +4,7 @@
 // join.find_matches. So what's printed doesn't depend on how the matches were found.
 import sorted/numbers as vector_sort
 import ./budget { Budget, steps_per_entry, steps_per_match }
+import ./filling { Fillings, with_fixed }
 import ./pattern { Pattern }
 import ./plan { Plan, stored_first }
 import ./state_table { Capacity }
@@ -36,9 +37,12 @@ pub fn charge(
 }
 
 // The join comes to its matches by block, then by probe, and then from the end of the block. A turn
-// is a number with those three digits.
+// is a number with those three digits. Each filling's blocks follow the last one's.
 type Order {
   plan: Plan,
+  fillings: Fillings,
+  filling_count: Int,
+  block_count: Int,   // This and the rest are for one filling.
   counts: List<Int>,  // Of each slot's choices.
   target_count: Int,
   suffix_names: Int,
@@ -47,15 +51,47 @@ type Order {
 }
 
 fn Order.new(pattern: Pattern, plan: Plan, target_count: Int) -> Order {
-  counts = pattern.slots.map(slot => slot.value.size)
+  fillings = Fillings.new(pattern, plan.cut)
+  counts =
+    List.filled_by(pattern.slots.size, at => pattern.slots[at].value.size / fillings.counts[at])
   var prefixes = 1, suffix_names = 1
   for count in counts[..plan.cut] { prefixes *= count }
   for count in counts[plan.cut..] { suffix_names *= count }
   (stored_count, probe_count) = stored_first(plan.stored, prefixes, suffix_names * target_count)
-  Order { plan, counts, target_count, suffix_names, stored_count, probe_count }
+  Order {
+    plan,
+    filling_count: fillings.count(),
+    fillings,
+    block_count: stored_count.ceil_div(plan.block_size),
+    counts,
+    target_count,
+    suffix_names,
+    stored_count,
+    probe_count,
+  }
 }
 
-fn Order.turn_of(self, pair: Int) -> Int {
+// Returns a match's filling, and its number within that.
+fn Order.within_filling(self, pair: Int) -> (Int, Int) {
+  if @filling_count == 1 { return (0, pair) }
+
+  var filling = 0
+  var within = pair % @target_count
+  var digits = pair / @target_count
+  var unit = @target_count
+  for at, fixed_count in reverse @fillings.counts {
+    filling = filling * fixed_count + digits % fixed_count
+    digits /= fixed_count
+    within += digits % @counts[at] * unit
+    digits /= @counts[at]
+    unit *= @counts[at]
+  }
+
+  (filling, within)
+}
+
+fn Order.turn_of(self, number: Int) -> Int {
+  (filling, pair) = @within_filling(number)
   suffix_count = @suffix_names * @target_count
   var prefix = 0, digits = pair / suffix_count
   for count in reverse @counts[..@plan.cut] {
@@ -66,12 +102,14 @@ fn Order.turn_of(self, pair: Int) -> Int {
 
   (stored, probe) = stored_first(@plan.stored, prefix, pair % suffix_count)
   size = @plan.block_size
-  (stored / size * @probe_count + probe) * size + (size - 1 - stored % size)
+  block = filling * @block_count + stored / size
+  (block * @probe_count + probe) * size + (size - 1 - stored % size)
 }
 
 fn Order.match_at(self, turn: Int) -> (Int, List<Int>) {
   size = @plan.block_size
-  stored = turn / size / @probe_count * size + (size - 1 - turn % size)
+  block = turn / size / @probe_count
+  stored = block % @block_count * size + (size - 1 - turn % size)
   var (prefix, suffix) = stored_first(@plan.stored, stored, turn / size % @probe_count)
   target = suffix % @target_count
   suffix /= @target_count
@@ -85,25 +123,29 @@ fn Order.match_at(self, turn: Int) -> (Int, List<Int>) {
     (suffix, picks[at]) = (suffix / @counts[at], suffix % @counts[at])
   }
 
+  if @filling_count > 1 {
+    picks = with_fixed(picks, @fillings.picks_of(block / @block_count))
+  }
+
   (target, picks)
 }
 
 // Returns how many of the turns the budget pays for, and the pairs that it tries.
 fn Order.pay(self, turns: [Int], edit budget: Budget) -> (Size, Tried) {
   size = @plan.block_size
-  block_count = @stored_count.ceil_div(size)
-  whole = i128(@stored_count) * steps_per_entry
+  (stored_count, block_count) = (@filling_count * @stored_count, @filling_count * @block_count)
+  whole = i128(stored_count) * steps_per_entry
     + i128(block_count) * @probe_count
     + i128(turns.size) * steps_per_match
   var tried = Tried { stored: @plan.stored, probe_count: @probe_count }
   if whole <= budget.left and budget.spend(Int(whole)) {
-    tried.add_block(@stored_count, @probe_count)
+    tried.add_block(stored_count, @probe_count)
     return (turns.size, tried)
   }
 
   var paid: Size = 0
   for block in 0..block_count {
-    count = min(size, @stored_count - block * size)
+    count = min(size, @stored_count - block % @block_count * size)
     if not budget.spend(count * steps_per_entry) { break }
 
     var done = 0

@@ -1,6 +1,6 @@
 import ./hash { Algorithm }
 import ./join
-import ./model { Pieces, every_name, pattern_of }
+import ./model { Pieces, every_name, parsed, pattern_of }
 
 type SmallCapacity = Int where 1 <= it <= 40
 
@@ -11,7 +11,32 @@ test "it charges and reports just what the join does" (
   capacity: SmallCapacity,
   steps: u16,
 ) {
-  pattern = pattern_of(pieces.filter(part => part is :piece(_)))
+  pattern = pattern_of(pieces)
+  expect_same_as_join(algorithm, pattern, chosen, capacity, steps)
+}
+
+// Here it's cheapest to fill the ties, and each filling may take several blocks.
+test "it does so in each filling of a pattern's ties" (
+  chosen: List<u16>,
+  capacity: SmallCapacity,
+  steps: u16,
+) {
+  (first, second) = (`{@1=az|bY|c8}`, `{@2=|A}`)
+  for text in [
+    first + `{1..37}_{1..41}{@1}`,
+    `{1..19}` + second + `{@2:lower}{1..23}` + first + `{@1}`,
+  ] {
+    expect_same_as_join(:djb2, parsed(text), chosen.first_items(1), capacity, steps)
+  }
+}
+
+fn expect_same_as_join(
+  algorithm: Algorithm,
+  pattern: Pattern,
+  chosen: [u16],
+  capacity: Capacity,
+  steps: u16,
+) {
   hashes = every_name(pattern).map(name => algorithm.hash(name))
   targets = Set.of(chosen.first_items(4).map(n => hashes[Int(n) % hashes.size]) + [7]).keys()
   var matches = List<Int>()
