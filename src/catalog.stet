@@ -130,6 +130,12 @@ pub inline fn Catalog.choice_ids(self, piece: Piece) -> [u32] {
   @choices[slot.first..slot.first + slot.count]
 }
 
+// Where the texts of one of a pattern's pieces are in `texts.whole()`.
+pub fn Catalog.text_spans(self, pieces: [Piece], at: Size) -> List<Span> {
+  count = @choice_count(pieces[@repeat_of(pieces[at])?.leader else at])
+  List.filled_by(count, pick => @texts.span(@choice_id(pieces[at], pick)))
+}
+
 // This stops at the largest Int.
 pub inline fn Catalog.combinations(self, pieces: [Piece]) -> Int {
   claim are_known(@slots, pieces) and result == min(ways(@slots, pieces), Int.max_value())

@@ -201,10 +201,28 @@ pub inline fn Hasher.run_columns<n>(self, start: u32, columns: [[u8; n]]) -> [u3
 }
 
 // Hashes some names that are in a text, with one in each lane.
-pub simd fn hashes_of(algorithm: Algorithm, text: Padded, names: [Span]) -> List<u32> {
+pub fn hashes_of(algorithm: Algorithm, text: Padded, names: [Span]) -> List<u32> {
+  claim result.size == names.size
+  claim every i, name in names {
+    leads_to(algorithm, algorithm.seed, text, name.start, name.size, result[i])
+  }
+
+  advance_each(algorithm, List.filled(names.size, algorithm.seed), text, names)
+}
+
+// The same, but each name has its own state to start from.
+pub simd fn advance_each(
+  algorithm: Algorithm,
+  origins: [u32],
+  text: Padded,
+  names: [Span],
+) -> List<u32> {
+  require origins.size == names.size
   require text.bytes.size < 1 << 32, names.all(name => Int(name.start) + name.size <= text.size)
   claim result.size == names.size
-  claim every i, name in names { has_hash(algorithm, text, name.start, name.size, result[i]) }
+  claim every i, name in names {
+    leads_to(algorithm, origins[i], text, name.start, name.size, result[i])
+  }
 
   simd.enable_gathers()
 
@@ -225,11 +243,14 @@ pub simd fn hashes_of(algorithm: Algorithm, text: Padded, names: [Span]) -> List
     }
 
     // A lane runs on past its name's end, and keeps the state that it had there.
-    var states = [algorithm.seed; block_size], ends = [algorithm.seed; block_size]
+    var states = [u32(0); block_size]
+    states[..block.size].copy_from(origins[first..first + block.size])
+    var ends = copy states
     for at in 0..longest by 4 {
       // Each name that has ended has its hash.
       invariant every k, name in block {
-        name.size > at or has_hash(algorithm, text, name.start, name.size, ends[k])
+        name.size > at
+          or leads_to(algorithm, origins[first + k], text, name.start, name.size, ends[k])
       }
 
       var words = [u32(0); block_size]
@@ -239,11 +260,13 @@ pub simd fn hashes_of(algorithm: Algorithm, text: Padded, names: [Span]) -> List
 
       for byte in 0..4 {
         invariant every k, name in block {
-          name.size < at + byte or has_hash(algorithm, text, name.start, at + byte, states[k])
+          name.size < at + byte
+            or leads_to(algorithm, origins[first + k], text, name.start, at + byte, states[k])
         }
 
         invariant every k, name in block {
-          name.size > at + byte or has_hash(algorithm, text, name.start, name.size, ends[k])
+          name.size > at + byte
+            or leads_to(algorithm, origins[first + k], text, name.start, name.size, ends[k])
         }
 
         prove every k, name in block {
@@ -267,7 +290,14 @@ pub simd fn hashes_of(algorithm: Algorithm, text: Padded, names: [Span]) -> List
   hashes
 }
 
-spec fn has_hash(algorithm: Algorithm, text: Padded, start: Int, size: Int, hash: u32) -> Bool {
+spec fn leads_to(
+  algorithm: Algorithm,
+  origin: u32,
+  text: Padded,
+  start: Int,
+  size: Int,
+  state: u32,
+) -> Bool {
   0 <= start <= start + size <= text.size
-    and hash == advanced(algorithm, algorithm.seed, text.bytes[start..start + size])
+    and state == advanced(algorithm, origin, text.bytes[start..start + size])
 }

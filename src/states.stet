@@ -6,8 +6,9 @@ part proofs/states
 
 import cpu/simd
 import ./catalog { Catalog, Piece }
-import ./hasher { Hasher, block_size }
-import ./strings { Strings }
+import ./hash { Algorithm }
+import ./hasher { Hasher, advance_each, block_size }
+import ./strings { Padded, Span, Strings }
 import ./wide { Material, Wide, fills_each_choice }
 
 pub type States {
@@ -31,6 +32,67 @@ pub fn States.extend(edit self, more: [u32]) {
   @size += more.size
 }
 
+pub fn States.restart(edit self, starts: [u32]) {
+  @size = 0
+  @extend(starts)
+}
+
+// Replaces the states with those that they lead to through some of a piece's choices.
+pub simd fn States.add_span(
+  edit self,
+  hasher: Hasher,
+  catalog: Catalog,
+  piece: Piece,
+  picks: Span,
+) {
+  require @size <= @padded.size
+
+  hasher.specialized(special => {
+    if picks.size == 1 {
+      @add_literal(special, catalog.choice(piece, picks.start))
+    } else {
+      @add_slot(special, catalog.texts, catalog.choice_ids(piece)[picks.start..][..picks.size])
+    }
+  })
+}
+
+// Runs each state forward over one text. The texts take turns, with `stride` states in a turn.
+pub fn States.run_in_turn(
+  edit self,
+  algorithm: Algorithm,
+  whole: Padded,
+  texts: [Span],
+  stride: Size,
+) {
+  round = if stride == 1 {
+    copy texts
+  } else {
+    List.filled_by(texts.size * stride, at => texts[at / stride])
+  }
+
+  @restart(advance_each(algorithm, @values(), whole, cycled(round, @size)))
+}
+
+// Replaces the states with those that they lead to through each of the texts, with a text in each
+// lane. That's quicker than `add_span` if the states are few.
+pub fn States.add_in_lanes(edit self, algorithm: Algorithm, whole: Padded, texts: [Span]) {
+  stride = @size
+  @restart(cycled(@values(), stride * texts.size))
+  @run_in_turn(algorithm, whole, texts, stride)
+}
+
+// Repeats the items until there are that many.
+fn cycled<T: Plain>(take items: List<T>, size: Size) -> List<T> {
+  var done = items.size
+  items.grow_to(size, items[0])
+  while done < size {
+    items.copy_items(0, done, min(done, size - done))
+    done *= 2
+  }
+
+  items
+}
+
 // Replaces the states with those that the starts lead to.
 pub simd fn States.expand(
   edit self,
@@ -43,8 +105,7 @@ pub simd fn States.expand(
   claim @padded[..@size] == expanded(hasher, starts, material.catalog, pieces, pieces.size)
 
   catalog = material.catalog
-  @size = 0
-  @extend(starts)
+  @restart(starts)
   spec var done = 0
   hasher.specialized(special => special.each_place(pieces.size, at => {
     invariant 0 <= done <= pieces.size and at == hasher.place(done, pieces.size)

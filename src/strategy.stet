@@ -13,6 +13,10 @@ const cost_of_sifting = 4
 const cost_of_storing = 8
 const cost_of_job = 2000
 const cost_of_run = 10
+const cost_of_filling = 200
+
+// About how many times as long the plain join takes for the same cut.
+const join_slowness = 8
 
 const max_narrow_size = 1 << 14
 const min_cost_for_classes = 1 << 22
@@ -27,12 +31,18 @@ pub data Bounds {
   has_target_table: Bool,
 }
 
-pub type Method = every_name | through_slot(at: Size, direction: Direction) | by_class(Quarters)
+pub type Method =
+  | every_name
+  | through_slot(at: Size, direction: Direction)
+  | by_class(Quarters)
+  | by_filling(cut: Size)  // This is the only one for a pattern that has ties.
 
 pub data Choice { method: Method, cost: Int }
 
 // Returns none if the pattern is too large for every method.
 pub fn cheapest(catalog: Catalog, entry: Entry, bounds: Bounds) -> Choice? {
+  if catalog.is_tied(entry) { return by_filling(catalog, entry, bounds) }
+
   var best: Choice? = none
   if bounds.has_target_table and entry.size <= max_narrow_size {
     cost = entry.size * (1 + cost_of_hashing)
@@ -53,6 +63,23 @@ pub fn cheapest(catalog: Catalog, entry: Entry, bounds: Bounds) -> Choice? {
       if choice.cost < (best?.cost else Int.max_value()) { best = choice }
     })
   }
+
+  best
+}
+
+// Returns none if the join would be quicker, since it can take tails that don't fit in a table.
+fn by_filling(catalog: Catalog, entry: Entry, bounds: Bounds) -> Choice? {
+  pairs = entry.size * bounds.target_count
+  var best: Choice? = none, least = Int.max_value()
+  plan.each_cut(catalog, entry, (cut, fillings, heads) => {
+    tails = pairs / (fillings * heads)
+    fits = tails <= bounds.room
+    each = cost_of_filling + tails * (cost_of_hashing + cost_of_storing) + heads * cost_of_hashing
+    cost = fillings.saturating_mul(if fits { each } else { each * join_slowness })
+    if cost < least {
+      (best, least) = (if fits { Choice { method: :by_filling(cut), cost } } else { none }, cost)
+    }
+  })
 
   best
 }

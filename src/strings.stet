@@ -61,6 +61,13 @@ pub inline fn Strings.padded(self, id: Int) -> Padded {
   Padded { bytes: @bytes[@starts[id]..], size: @starts[id + 1] - @starts[id] }
 }
 
+// All the texts together, and where one of them is in that.
+pub fn Strings.whole(self) -> Padded { Padded { bytes: @bytes, size: @used } }
+
+pub inline fn Strings.span(self, id: Int) -> Span {
+  Span { start: u32(@starts[id]), size: u32(@starts[id + 1] - @starts[id]) }
+}
+
 pub fn Strings.add(edit self, text: [u8]) -> u32 {
   @make_room(text.size)
   @bytes[@used..@used + text.size].copy_from(text)

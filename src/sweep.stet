@@ -18,6 +18,7 @@ import ./state_table { Capacity }
 import ./states { States, name_number }
 import ./strategy { Bounds, Choice }
 import ./strings { Strings }
+import ./tied { TiedJob }
 import ./wide { Material, Wide, min_wide_count }
 
 pub data Sweep {
@@ -84,13 +85,14 @@ fn Sweep.take_broad(
   bounds: Bounds,
   edit room: Room,
 ) -> Results {
-  var Agenda { results, lone_jobs, large } = take agenda
+  var Agenda { results, lone_jobs, large, tied } = take agenda
   var jobs = @merged(lone_jobs, bounds)
   for code, wide in material.wides {
     results.add(@take_lookups(edit jobs, Piece { code }, wide, material, edit room))
   }
 
   results.add(@take_jobs(jobs, material, edit room))
+  results.add(@take_tied(tied, entries, edit room))
   for (at, quarters) in large {
     matches = quarters.run(
       @algorithm,
@@ -133,6 +135,38 @@ fn Sweep.take_job(self, job: Job, halves: Halves, material: Material, edit room:
   results_of(job.run(halves, @algorithm, material, edit room), job.members.size) catch Flooded(_) {
     Results { outcomes: job.members.map(member => left_out(member.position)) }
   }
+}
+
+// The cores share out the tasks of all the tied patterns together.
+fn Sweep.take_tied(self, cuts: [TiedCut], entries: [Entry], edit room: Room) -> Results {
+  jobs = cuts.map(one => TiedJob.new(@catalog, entries[one.at], one.cut, one.cost))
+  var tasks = List<(Size, Int)>()
+  for at, job in jobs {
+    for task in 0..job.task_count { tasks.push((at, task)) }
+  }
+
+  by_task = room.share_out(tasks.size, (number, edit share) => {
+    (at, task) = tasks[number]
+    matches = jobs[at].run(task, @algorithm, @targets, edit share) catch Flooded(_) {
+      return left_out(cuts[at].at)
+    }
+
+    Outcome { at: cuts[at].at, is_swept: true, matches }
+  })
+
+  var results = Results {}
+  for parts in by_task.chunks_by(part => part.at) {
+    if parts.any(part => not part.is_swept) {
+      results.outcomes.push(left_out(parts[0].at))
+    } else if parts.all(part => part.matches.is_empty()) {
+      results.unmatched_count += 1
+    } else {
+      matches = parts.flat_map(part => part.matches)
+      results.outcomes.push(Outcome { at: parts[0].at, is_swept: true, matches })
+    }
+  }
+
+  results
 }
 
 // Takes the jobs that are cheaper as lookups among a wide slot's choices, if that saves enough.
@@ -183,7 +217,7 @@ fn results_of(take matches: List<(Size, Int)>, pattern_count: Size) -> Results {
 fn Sweep.material_for(self, entries: [Entry]) -> Material {
   var pieces = Set<Piece>()
   for entry in entries {
-    if entry.size < min_wide_count { continue }
+    if entry.size < min_wide_count or @catalog.is_tied(entry) { continue }
     for piece in @catalog.pieces_of(entry) {
       if @catalog.choice_count(piece) >= min_wide_count { pieces.add(piece) }
     }
@@ -202,10 +236,13 @@ type LoneJob {
   shared_split: Split,
 }
 
+type TiedCut { at: Size, cut: Size, cost: Int }
+
 type Agenda {
   results: Results = Results {},
   lone_jobs: List<LoneJob> = [],
   large: List<(Size, Quarters)> = [],
+  tied: List<TiedCut> = [],
 }
 
 // Chooses a method for each pattern, and takes those that only need the table of the targets.
@@ -245,6 +282,8 @@ fn Sweep.take_narrow(
           })
         }
         some(Choice { method: :by_class(quarters), .. }) => agenda.large.push((at, quarters))
+        some(Choice { method: :by_filling(cut), cost }) =>
+          agenda.tied.push(TiedCut { at, cut, cost })
         else => agenda.results.outcomes.push(left_out(at))
       }
     }
@@ -257,6 +296,7 @@ fn Sweep.take_narrow(
     whole.results.add(agenda.results)
     whole.lone_jobs.append(agenda.lone_jobs)
     whole.large.append(agenda.large)
+    whole.tied.append(agenda.tied)
   }
 
   whole
@@ -266,7 +306,7 @@ fn Sweep.choice_for(self, entry: Entry, bounds: Bounds) -> Choice? {
   claim if result is some(choice) { choice.cost <= @steps }
 
   pairs = entry.size.saturating_mul(@targets.size)
-  if pairs >> 32 > max_accidents or @catalog.is_tied(entry) { return none }
+  if pairs >> 32 > max_accidents { return none }
 
   choice = try strategy.cheapest(@catalog, entry, bounds)
   if choice.cost <= @steps { choice } else { none }

@@ -143,3 +143,36 @@ test "a pattern whose names all collide is left to the join" {
   targets = [Algorithm.djb2.hash("az".repeat(12))]
   expect expect_brute_force(:djb2, [`{az|bY|c8}`.repeat(12)], targets, 1 << 20) == 0
 }
+
+test "tied patterns are swept among plain ones, and get the matches that brute force finds" (
+  algorithm: Algorithm,
+  seed: u8,
+) {
+  texts = List.filled_by(1 + Sim.below(4), _ => {
+    tie = sim.one_of([(`{@1=a|Bb|é}`, `{@1:upper}`), (`{@1=1..40}`, `{@1}`), (`{x|y}`, "")])
+    any_text(narrow_slots, 1)
+      + tie.0
+      + any_text(narrow_slots, 1)
+      + tie.1
+      + any_text(narrow_slots[1..], 1)
+  })
+
+  targets = some_hashes(algorithm, texts, 1 + Int(seed) % 12)
+  expect expect_brute_force(algorithm, texts, targets, 1 << 20) == texts.size
+}
+
+test "a tied pattern is left to the join if any of its tasks is flooded" {
+  text = `{@1=0..99}` + `{az|bY|c8}`.repeat(8) + `{@1}{1..3}`
+  catalog = catalog_of([parsed(text), parsed(text + "_")])
+  targets = [Algorithm.djb2.hash("99" + "az".repeat(8) + "993")]
+  sweep = Sweep {
+    algorithm: :djb2,
+    catalog,
+    targets,
+    capacity: 1 << 20,
+    core_count: 2,
+    steps: 1 << 40,
+  }
+
+  expect sweep.run(catalog.entries) == [left_out(0)]
+}
