@@ -22,7 +22,7 @@ pub fn Repeat.of(self, choice: Str) -> Text {
   if @case is some(case) { case.apply(choice) } else { choice }
 }
 
-const max_label = 9
+pub const max_label = 9
 
 pub type Pattern {
   pub readonly text: Text,

@@ -18,6 +18,7 @@ pub data Summary {
   rows: List<u32>,
   sources: List<Source>,
   folder_numbers: List<Numbers>,
+  folder_languages: List<u32>,
 
   // These forms have markers for their folders' numbers and languages too.
   folder_forms: Strings,
@@ -28,8 +29,9 @@ pub data Summary {
   layout_forms: Strings,
 }
 
-// Some rows of a folder's form, and where the numbers that they share start in `folder_numbers`.
-pub data Source { folder: u32, chain: Chain, first_number: u32 }
+// Some rows of a folder's form, and where what they share starts in `folder_numbers` and
+// `folder_languages`.
+pub data Source { folder: u32, chain: Chain, first_number: u32, first_language: u32 }
 
 pub data Folder { layout: u32, first_word: u32 }
 
@@ -38,16 +40,16 @@ pub simd fn summarize(take tally: Tally) -> Summary {
 
   forms = (take tally.forms).into_texts()
   var folder_forms = Interner<6>.new(), layout_forms = Interner<4>.new()
-  var sources = List<Source>(), folder_numbers = List<Numbers>()
+  var sources = List<Source>(), folder_numbers = List<Numbers>(), folder_languages = List<u32>()
   var folders = List<Folder>(), folder_words = List<u32>()
   var keys = Strings.new(), layouts = Strings.new(), words = List<[u64; 2]>()
   for first in 0..forms.count() by batch_size {
     for id in first..min(first + batch_size, forms.count()) {
-      first_number = u32(folder_numbers.size)
-      sources.push(Source { folder: 0, chain: tally.chains[id], first_number })
+      (first_number, first_language) = (u32(folder_numbers.size), u32(folder_languages.size))
+      sources.push(Source { folder: 0, chain: tally.chains[id], first_number, first_language })
       add_marked(edit keys, forms.padded(id), (kind, text) => {
         if kind is :number { folder_numbers.push(Numbers.of(text)) }
-        if kind is :language { _ = tally.languages.id_of(text) }
+        if kind is :language { folder_languages.push(tally.languages.id_of(text)) }
         kind is not :word(_)
       })
     }
@@ -81,6 +83,7 @@ pub simd fn summarize(take tally: Tally) -> Summary {
     rows: take tally.rows,
     sources,
     folder_numbers,
+    folder_languages,
     folder_forms: folder_forms.into_texts(),
     folders,
     folder_words,

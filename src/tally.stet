@@ -22,7 +22,8 @@ pub data Survey {
 
 pub type Depth = hashes | words | groups
 
-// A row has the place of its form's previous row, then its words' ids and then its numbers.
+// A row has the place of its form's previous row, then its words' ids, its numbers and its
+// languages' ids.
 pub data Chain { last_row: u32 = 0, row_count: u32 = 0 }
 
 pub type Tally {
@@ -43,7 +44,8 @@ type Batch {
   forms: Strings,
   words: List<[u64; 2]> = [],
   numbers: List<Numbers> = [],
-  ends: List<(u32, u32)> = [],  // Of each name's words and numbers.
+  languages: List<u32> = [],
+  ends: List<(u32, u32, u32)> = [],  // Of each name's words, numbers and languages.
 }
 
 const batch_size = 256
@@ -71,6 +73,7 @@ pub fn Tally.add_lines(edit self, lines: Padded, survey: Survey) {
     batch.forms.clear()
     batch.words.clear()
     batch.numbers.clear()
+    batch.languages.clear()
     batch.ends.clear()
   }
 }
@@ -124,7 +127,7 @@ inline fn Tally.split(edit self, edit batch: Batch, name: Padded, line: Line) {
       match kind {
         :word(_) => batch.words.push(@words.key_of(text))
         :number => batch.numbers.push(Numbers.of(text))
-        :language => _ = @languages.id_of(text)
+        :language => batch.languages.push(@languages.id_of(text))
         :fixed | :digit_group => {}
       }
     })
@@ -134,7 +137,7 @@ inline fn Tally.split(edit self, edit batch: Batch, name: Padded, line: Line) {
   })
 
   batch.forms.end_text()
-  batch.ends.push((u32(batch.words.size), u32(batch.numbers.size)))
+  batch.ends.push((u32(batch.words.size), u32(batch.numbers.size), u32(batch.languages.size)))
 }
 
 fn Tally.find_matches(
@@ -151,9 +154,9 @@ fn Tally.find_matches(
 }
 
 fn Tally.add_rows(edit self, batch: Batch, forms: [u32], words: [u32]) {
-  var end = @rows.size, word = 0, number = 0
-  @rows.grow_by(forms.size + words.size + batch.numbers.size, 0)
-  for at, (words_end, numbers_end) in batch.ends {
+  var end = @rows.size, word = 0, number = 0, language = 0
+  @rows.grow_by(forms.size + words.size + batch.numbers.size + batch.languages.size, 0)
+  for at, (words_end, numbers_end, languages_end) in batch.ends {
     edit chain = @chains[forms[at]]
     @rows[end] = chain.last_row
     chain = Chain { last_row: u32(end), row_count: chain.row_count + 1 }
@@ -161,6 +164,10 @@ fn Tally.add_rows(edit self, batch: Batch, forms: [u32], words: [u32]) {
     while word < words_end { (@rows[end], end, word) = (words[word], end + 1, word + 1) }
     while number < numbers_end {
       (@rows[end], end, number) = (batch.numbers[number].bits, end + 1, number + 1)
+    }
+
+    while language < languages_end {
+      (@rows[end], end, language) = (batch.languages[language], end + 1, language + 1)
     }
   }
 }
