@@ -2,10 +2,10 @@
 //
 // Each group gives a pattern that has a slot for each column, with what was seen there and a little
 // more. Broader patterns then open some of those slots to words and languages that were never seen
-// there.
+// there. The names that repeat a word or a language also give patterns in which that's tied.
 import parallel
 import ./catalog { Catalog, Piece }
-import ./groups { Groups, Layout, shelf_size }
+import ./groups { Groups, Layout, Words, shelf_size }
 import ./numbers { Numbers }
 import ./order
 import ./pattern { Notation }
@@ -13,7 +13,8 @@ import ./shelf { Group, Shelf }
 import ./strings { Span, Strings }
 import ./summary { Summary }
 import ./tally { Depth }
-import ./template { Column, Template, Templates, given_list, word_list }
+import ./template { Column, Template, Templates, TiedTemplate, given_list, word_list }
+import ./tie_groups { TieGroup, tie_groups_of }
 import ./token { Case }
 
 // Returns a catalog with lists of the words and languages, and at full depth the patterns.
@@ -23,16 +24,64 @@ pub fn catalog_from(take summaries: List<Summary>, depth: Depth, extra_words: [T
     return Catalog.new(vocabulary(groups.words_of(summaries).texts, extra_words, languages))
   }
 
-  (words, forms) =
+  var (words, forms) =
     parallel.both_complete(() => groups.words_of(summaries), () => groups.forms_of(summaries))
   notation = vocabulary(words.texts, extra_words, languages)
   grouped = groups.groups_of(summaries, words, forms)
+  tie_groups = tie_groups_of(summaries, with_languages(edit words, summaries, languages))
   _ = take summaries  // Their rows are the largest thing in memory.
 
   var catalog = Catalog.new(notation, take words.texts)
-  (pieces, learned) = write_patterns(grouped, edit catalog)
-  catalog.replace_patterns(pieces, in_order(learned))
+  var templates = Templates.of(grouped, edit catalog)
+  var (pieces, learned) = write_patterns(grouped, templates, catalog)
+  var spans = in_order(learned)
+  for group in take tie_groups {
+    for pattern in tied_patterns(templates.tied(group, edit catalog), edit catalog) {
+      spans.push(Span { start: u32(pieces.size), size: u32(pattern.size) })
+      pieces.extend(pattern)
+    }
+  }
+
+  _ = take templates
+  catalog.replace_patterns(pieces, spans)
   catalog
+}
+
+// Adds the languages to the words' texts, in order. Returns the ids of each summary's words, and
+// then of its languages.
+fn with_languages(
+  edit words: Words,
+  summaries: [Summary],
+  languages: Set<Text>,
+) -> List<List<u32>> {
+  first = words.texts.count()
+  sorted = languages.keys().sorted()
+  for language in sorted { _ = words.texts.add(language) }
+
+  List.filled_by(summaries.size, at => {
+    words.ids[at] + summaries[at].languages.list().map(language => {
+      u32(first + sorted.partition_point(other => other < language))
+    })
+  })
+}
+
+// A group's own pattern of one name would only spell a known one, so that's left out.
+fn tied_patterns(template: TiedTemplate, edit catalog: Catalog) -> List<List<Piece>> {
+  var patterns = List<List<Piece>>()
+  if catalog.combinations(template.pieces) > 1 { patterns.push(template.pieces) }
+  for (leader, opened) in template.openings {
+    var pieces = copy template.pieces
+    pieces[leader] = opened
+    for at, piece in template.pieces {
+      if catalog.repeat_of(piece) is some(repeat) and repeat.leader == leader {
+        pieces[at] = catalog.add_repeat(pieces, repeat)
+      }
+    }
+
+    patterns.push(pieces)
+  }
+
+  patterns
 }
 
 fn vocabulary(known_words: Strings, extra_words: [Text], languages: Set<Text>) -> Notation {
@@ -73,8 +122,11 @@ fn with_unseen(take languages: Set<Text>) -> List<Text> {
 }
 
 // Returns all the patterns' pieces, and the spans from each shelf and then from each layout.
-fn write_patterns(take groups: Groups, edit catalog: Catalog) -> (List<Piece>, List<Learned>) {
-  templates = Templates.of(groups, edit catalog)
+fn write_patterns(
+  take groups: Groups,
+  templates: Templates,
+  catalog: Catalog,
+) -> (List<Piece>, List<Learned>) {
   folder_count = groups.folder_forms.count()
 
   // Each shelf writes its patterns' pieces in a part of one list.

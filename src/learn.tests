@@ -130,6 +130,73 @@ test "it learns what the plain version does, in the same order" (
   expect_same_as_plain(names.filter(name => not name.is_empty()), extra_words, 1 + parts % 4)
 }
 
+// Few words in many cases, so that most names have repeats, and some have more than nine.
+fn repetitive_name(size: Int, word_count: Int) -> Text {
+  parts = List.filled_by(size, _ => {
+    word = sim.one_of([
+      "o{Char(u8(97 + Sim.below(word_count)))}",
+      "o{Char(u8(97 + Sim.below(word_count)))}",
+      "oé",
+    ])
+    sim.one_of([
+      word,
+      word,
+      word,
+      sim.one_of(Case.all).apply(word),
+      sim.one_of(["en", "EN", "pt-BR"]),
+      "{Sim.below(2000)}",
+    ])
+  })
+
+  parts.join(sim.one_of(["/", "/", "_", `{`]))
+}
+
+test "it learns the ties that the plain version does, in the same order" (
+  is_long: Bool,
+  has_words: Bool,
+  parts: u8,
+) {
+  names = List.filled_by(if is_long { 3 } else { 60 }, _ => {
+    if is_long {
+      repetitive_name(60, 14)
+    } else {
+      "{repetitive_name(1 + Sim.below(2), 9)}/{repetitive_name(1 + Sim.below(2), 9)}.x"
+    }
+  })
+
+  expect_same_as_plain(names, if has_words { ["McCoy", "oa"] } else { [] }, 1 + parts % 4)
+}
+
+fn tied_texts(names: [Text], extra_words: [Text] = []) -> List<Text> {
+  catalog = learned_catalog(names, extra_words, 1)
+  catalog.entries.filter(entry => catalog.is_tied(entry)).map(entry => catalog.text_of(entry))
+}
+
+test "a group of ties has its own pattern, and then opens each tied word and each tied language" {
+  names: List<Text> = [
+    "en/Elf/hi/ELF_hi_1_en.wav", "en/Imp/hi/BAT_go_9_de.wav", "fr/Orc/hi/ORC_hi_2_fr.wav",
+  ]
+  expect tied_texts(names, ["troll"]) == [
+    `{@1=en|fr}/{@2=Elf|Orc}/{@3=hi}/{@2:upper}_{@3}_{0..9}_{@1}.wav`,
+    `{@1=en|fr}/{@2=@Given}/{@3=hi}/{@2:upper}_{@3}_{0..9}_{@1}.wav`,
+    `{@1=en|fr}/{@2=@Words}/{@3=hi}/{@2:upper}_{@3}_{0..9}_{@1}.wav`,
+    `{@1=en|fr}/{@2=Elf|Orc}/{@3=@given}/{@2:upper}_{@3}_{0..9}_{@1}.wav`,
+    `{@1=en|fr}/{@2=Elf|Orc}/{@3=@words}/{@2:upper}_{@3}_{0..9}_{@1}.wav`,
+    `{@1=@all_languages}/{@2=Elf|Orc}/{@3=hi}/{@2:upper}_{@3}_{0..9}_{@1}.wav`,
+  ]
+}
+
+test "one name is enough for a tie, and only a pattern that just spells it is left out" {
+  expect tied_texts(["elf/Elf.mesh"], ["elf"])
+    == [`{@1=@given}/{@1:title}.mesh`, `{@1=@words}/{@1:title}.mesh`]
+}
+
+test "a group of ties has its new lists numbered after the others" {
+  names = "a b c d e f g".words().list().map(word => "{word}/{word}.dds") + ["h/i.dds"]
+  expect learned_texts(names).has(`{@list1}/{@list2}.dds`)
+  expect tied_texts(names)[0] == `{@1=@list3}/{@1}.dds`
+}
+
 test "it learns what the plain version does from the demo" {
   expect_same_as_plain(input.parse_names(demo), [], each(1, 3))
 }

@@ -696,3 +696,54 @@ test "a tied pattern that's never reached is unfinished, at its true size" with 
       == CommandResult { exit_code: 1, stdout: expected }
   })
 }
+
+test "a new character's file is found with its word from --words" with scenarios {
+  expected = """
+    2a7143a1: 1 candidate, and a higher --top may list more
+      1. Chars/Troll/troll.mesh
+         fits Chars/\{@1=@Given}/\{@1:lower}.mesh  (1 name)
+         likely: 7.0e-10 accidental matches expected up to this pattern
+
+    patterns: 1 finished, 0 unfinished, in 1,017 steps
+
+    """
+  with_tool(() => {
+    write_file("names.txt", "Chars/Elf/elf.mesh\nChars/Orc/orc.mesh\n")
+    write_file("words.txt", "troll\n")
+    expect run_command("find --names names.txt --words words.txt --top 1 2a7143a1")
+      == CommandResult { stdout: expected }
+  })
+}
+
+test "a name without the repeat doesn't spoil a learned tie" with scenarios {
+  expected = """
+    8069cdf5: 1 candidate, and a higher --top may list more
+      1. Chars/Elf/elf_walk.anim
+         fits Chars/\{@1=Elf|Orc}/\{@1:lower}_\{run|walk}.anim  (4 names)
+         likely: 1.6e-9 accidental matches expected up to this pattern
+
+    patterns: 1 finished, 0 unfinished, in 1,020 steps
+
+    """
+  with_tool(() => {
+    write_file(
+      "names.txt",
+      "Chars/Elf/elf_run.anim\nChars/Imp/bat_fly.anim\nChars/Orc/orc_walk.anim\n",
+    )
+    expect run_command("find --names names.txt --top 1 8069cdf5")
+      == CommandResult { stdout: expected }
+  })
+}
+
+test "a learned tie means the same when it's given back" with scenarios {
+  names = "A B C D E F G".words().list().map(word => "en/\{{word}x/{word}X_1_en.wav\n")
+  with_tool(() => {
+    write_file("known", names.join("") + "en/\{Hx/IX_1_fr.wav\n")
+    write_file("script", "mc|Coy\n")
+    for name in [`en/{Cx/CX_2_en.wav`, `en/{Mc|coy/MC|COY_2_en.wav`, `pl/{Gx/GX_0_pl.wav`] {
+      found = pattern_that_finds(name, "--words script") else panic("{name} wasn't found")
+      text = found.cut_text("  (").0
+      expect pattern_that_finds(name, "--words script -p '{text}'") == found
+    }
+  })
+}

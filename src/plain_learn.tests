@@ -1,6 +1,6 @@
 // The plain way to learn patterns, which the tests compare the fast one with.
 import ./pattern { Notation, Pattern, escaped }
-import ./plain_token { tokenize }
+import ./plain_token { Token, tokenize }
 import ./token { Case, Kind }
 
 // A slot with more choices than this refers to a named list, to keep its pattern readable.
@@ -89,8 +89,92 @@ pub fn patterns(names: [Text], edit notation: Notation) -> List<Pattern> {
   // A pattern of one name would only repeat a known one.
   var learned = texts.map(text => parse_own(text, edit notation))
   learned.retain(found => found.size.to_int() != 1)
+  for _, group in borrowed.group_by(name => (group_key(name, :layout), labels_of(tokenize(name)))) {
+    learned.append(tied_patterns(group, edit notation, edit numbered))
+  }
+
   learned
 }
+
+fn is_same(a: Token, b: Token) -> Bool {
+  match (a.kind, b.kind) {
+    (:word(_), :word(_)) => a.text.lower_ascii() == b.text.lower_ascii()
+    (:language, :language) => a.text == b.text
+    else => false
+  }
+}
+
+// For each token, the label of its tie, or 0 if it has none.
+fn labels_of(tokens: [Token]) -> List<Int> {
+  var labels = List.filled(tokens.size, 0), count = 0
+  for at, token in tokens {
+    if labels[at] != 0 or count == 9 or not tokens[at + 1..].any(later => is_same(token, later)) {
+      continue
+    }
+
+    count += 1
+    for place, other in tokens {
+      if is_same(token, other) { labels[place] = count }
+    }
+  }
+
+  labels
+}
+
+table case_suffix(kind: Kind) -> Str {
+  :word(:lower)       => ":lower"
+  :word(:capitalized) => ":title"
+  else                => ":upper"
+}
+
+fn tied_patterns(
+  group: [Str],
+  edit notation: Notation,
+  edit numbered: Map<List<Text>, Text>,
+) -> List<Pattern> {
+  labels = labels_of(tokenize(group[0]))
+  if labels.all(label => label == 0) { return [] }
+
+  columns = columns_of(group)
+  var slots = List<Text>(), firsts = List<Int>()
+  for at, column in columns {
+    label = labels[at]
+    if firsts.get(label - 1) is some(first) {
+      suffix = if column.kind == columns[first].kind { "" } else { case_suffix(column.kind) }
+      slots.push(braced("@{label}{suffix}"))
+      continue
+    }
+
+    // A language has just what was seen, as a word does.
+    kind = if column.kind is :language { Kind.word(:lower) } else { column.kind }
+    slot = slot_text(Column { ..column, kind }, edit notation, edit numbered)
+    slots.push(if label == 0 { slot } else { labeled(label, slot) })
+    if label != 0 { firsts.push(at) }
+  }
+
+  var opened = List<(Int, Text)>()
+  for at in firsts {
+    :word(case) = columns[at].kind else continue
+    if notation.lists.has("given") { opened.push((at, "@{given_list(case)}")) }
+    opened.push((at, "@{word_list(case)}"))
+  }
+
+  for at in firsts.filter(at => columns[at].kind is :language) {
+    opened.push((at, "@all_languages"))
+  }
+
+  own = parse_own(slots.join(""), edit notation)
+  var learned: List<Pattern> = if own.size.to_int() == 1 { [] } else { [own] }
+  for (at, list) in opened {
+    var broader = copy slots
+    broader[at] = labeled(labels[at], list)
+    learned.push(parse_own(broader.join(""), edit notation))
+  }
+
+  learned
+}
+
+fn labeled(label: Int, slot: Str) -> Text { braced("@{label}={slot.trim_chars(ascii_set("\{}"))}") }
 
 fn parse_own(text: Str, edit notation: Notation) -> Pattern {
   notation.parse(text) catch _ { panic("a learned pattern is well formed") }

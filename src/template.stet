@@ -3,9 +3,11 @@
 import ./catalog { Catalog, Piece }
 import ./groups { Groups, shelf_size }
 import ./numbers { Numbers, range_id_count }
+import ./pattern { Repeat }
 import ./shelf { Group, Shelf }
 import ./strings { Padded }
-import ./token { Case, Kind, each_marker, folders_size }
+import ./tie_groups { TieGroup, tied_places }
+import ./token { Case, Kind, each_marker, folders_size, kind_of_marker }
 
 // A slot with more choices than this refers to a named list, to keep its pattern readable.
 const max_inline_choices = 6
@@ -45,22 +47,31 @@ pub type Templates {
   // Each slot is made once.
   word_slots: Map<List<u32>, Piece> = Map(),
   range_slots: List<Piece?> = List.filled(range_id_count, none),
-  common_slots: [Piece?; 6] = [none; 6],
+  common_slots: [Piece?; 9] = [none; 9],
 }
 
-table CommonSlot | source: Str {
-  lower          | "@words"
-  capitalized    | "@Words"
-  upper          | "@WORDS"
-  languages      | "@languages"
-  all_languages  | "@all_languages"
-  digit_group    | "000..999"
+table CommonSlot    | source: Str {
+  lower             | "@words"
+  capitalized       | "@Words"
+  upper             | "@WORDS"
+  given_lower       | "@given"
+  given_capitalized | "@Given"
+  given_upper       | "@GIVEN"
+  languages         | "@languages"
+  all_languages     | "@all_languages"
+  digit_group       | "000..999"
 }
 
 table open_slot(case: Case) -> CommonSlot {
   :lower       => :lower
   :capitalized => :capitalized
   :upper       => :upper
+}
+
+table given_slot(case: Case) -> CommonSlot {
+  :lower       => :given_lower
+  :capitalized => :given_capitalized
+  :upper       => :given_upper
 }
 
 pub fn Templates.of(groups: Groups, edit catalog: Catalog) -> Templates {
@@ -141,6 +152,68 @@ simd fn Templates.add(edit self, form: Padded, shelf: Shelf, group: Group, edit 
       _ = @make_range_slot(Numbers { bits }, edit catalog)
     }
   }
+}
+
+// A group of ties has its own pattern, and each tie has slots that may stand in its place.
+pub data TiedTemplate { pieces: List<Piece>, openings: List<(Size, Piece)> }
+
+pub fn Templates.tied(edit self, group: TieGroup, edit catalog: Catalog) -> TiedTemplate {
+  var pieces = List<Piece>(), places = List<(Size, Kind)>(), start = 0, number = 0
+  for at, byte in group.form {
+    kind = kind_of_marker(byte) else continue
+    if start < at { pieces.push(catalog.literal(group.form[start..at])) }
+    start = at + 1
+
+    pieces.push(match kind {
+      :word(_) | :language => {
+        place = places.size
+        places.push((pieces.size, kind))
+        if group.leaders[place] == place {
+          @words_slot(group.texts[place], edit catalog)
+        } else {
+          (leader, first_kind) = places[group.leaders[place]]
+          case = if kind != first_kind and kind is :word(own) { own } else { none }
+          catalog.add_repeat(pieces, Repeat { leader, case })
+        }
+      }
+      :number => @make_range_slot(group.numbers[number], edit catalog)
+      :digit_group => @common_slot(:digit_group, edit catalog)
+      :fixed => panic("a fixed token has no marker")
+    })
+
+    number += Int(kind is :number)
+  }
+
+  if start < group.form.size { pieces.push(catalog.literal(group.form[start..])) }
+  TiedTemplate {
+    pieces,
+    openings: @openings(tied_places(group.leaders).map(place => places[place]), edit catalog),
+  }
+}
+
+// The tied words come first, and then the tied languages.
+fn Templates.openings(
+  edit self,
+  ties: [(Size, Kind)],
+  edit catalog: Catalog,
+) -> List<(Size, Piece)> {
+  var openings = List<(Size, Piece)>()
+  for (at, kind) in ties {
+    :word(case) = kind else continue
+    if catalog.notation.lists.has(given_list(case)) {
+      openings.push((at, @common_slot(given_slot(case), edit catalog)))
+    }
+
+    openings.push((at, @common_slot(open_slot(case), edit catalog)))
+  }
+
+  for (at, kind) in ties {
+    if kind is :language {
+      openings.push((at, @common_slot(:all_languages, edit catalog)))
+    }
+  }
+
+  openings
 }
 
 fn Templates.words_slot(edit self, words: [u32], edit catalog: Catalog) -> Piece {

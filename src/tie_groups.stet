@@ -229,14 +229,19 @@ inline fn RepeatFinder.find_leaders(edit self, texts: [u32], edit leaders: List<
 }
 
 fn untie_after_last_label(edit leaders: [u32]) {
+  last = tied_places(leaders).get(max_label - 1) else return
+  for at, edit leader in leaders {
+    if leader > last { leader = u32(at) }
+  }
+}
+
+// The places that are repeated, from the left.
+pub fn tied_places(leaders: [u32]) -> List<u32> {
   var tied = List<u32>()
   for at, leader in leaders {
     if leader != at { tied.push(leader) }
   }
 
   make_distinct(edit tied)
-  last = tied.get(max_label - 1) else return
-  for at, edit leader in leaders {
-    if leader > last { leader = u32(at) }
-  }
+  tied
 }
