@@ -61,6 +61,16 @@ def extra_words(count):
     return ["0x1", "--words", saved("words", map(word, range(count))), "-p", "{@words}.png"]
 
 
+def names_in_one_group_of_ties(count):
+    names = (f"{word(n)}/{word(n).upper()}_1.png" for n in range(count))
+    return ["0x1", "-n", saved("names", names), "--budget", "0"]
+
+
+def names_in_their_own_groups_of_ties(count):
+    names = (f"{word(n)}/{word(n).upper()}.{word(n)}" for n in range(count))
+    return ["0x1", "-n", saved("names", names), "--budget", "0"]
+
+
 # Each makes the arguments for an input of some size, and has the smaller size to try.
 INPUTS = [
     (hashes_on_one_line, 20_000),
@@ -69,6 +79,8 @@ INPUTS = [
     (known_hashes, 10_000),
     (words_on_long_lines, 2000),
     (extra_words, 20_000),
+    (names_in_one_group_of_ties, 10_000),
+    (names_in_their_own_groups_of_ties, 5000),
     (hashes_that_fill, 50_000),
 ]
 

@@ -29,6 +29,11 @@ SEARCHES = {
     "lookups in a wide slot, beside another job": (
         ["{1..3}/{1..9001}.wav", *(f"{{1..3}}/{{1..20001}}_{n}" for n in range(600))], 4
     ),
+    "a tie within the heads": (["{@1=1..2101}/{@1}_{1..901}_{1..31}.bin"], 901),
+    "a tie around a wide slot": (["{@1=1..1201}/{1..2101}/{@1}.bin"], 2101),
+    "ties that cross each other": (["{@1=1..1501}_{@2=1..1201}/{@1}_{@2}"], 1501),
+    "a tie that's filled": (["{@1=1..7}/{1..301}_{1..301}/{1..301}_{1..31}_{@1}"], 301),
+    "many tied patterns": ([f"{n}/{{@1=1..2001}}/{{@1}}_{{1..9}}.wav" for n in range(600)], 1200),
 }
 
 
@@ -50,8 +55,11 @@ def planted_names(patterns, count, rng):
 
     names = set()
     for turn in range(count):
-        parts = re.split(r"\{1\.\.(\d+)\}", patterns[-turn % len(patterns)])
-        names.add("".join(number(at, int(part)) if at % 2 else part for at, part in enumerate(parts)))
+        parts, chosen = re.split(r"[{}]", patterns[-turn % len(patterns)]), {}
+        for at in range(1, len(parts), 2):
+            label, last = re.fullmatch(r"(@\d)?=?(?:1\.\.(\d+))?", parts[at]).groups()
+            parts[at] = chosen[label] = number(at, int(last)) if last else chosen[label]
+        names.add("".join(parts))
     return names
 
 
