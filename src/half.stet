@@ -9,7 +9,10 @@ part proofs/half
 
 import ./hash { Algorithm, advanced, rewound }
 import ./hasher { Direction }
-import ./pattern { Repeat, Slot, are_picks, choice_in, cut_anywhere, spelled, ways, ways_multiply }
+import ./pattern {
+  Repeat, Slot, are_picks, are_repeats, choice_in, cut_anywhere, in_case, joined, spelled, texts,
+  ways, ways_multiply,
+}
 import ./token { Case }
 
 // The states after the outermost slots are computed once, and are called the base. Neighbors in the
@@ -32,7 +35,7 @@ pub data Walk {
   starts: Starts,
   slots: List<Slot>,
   repeats: List<Repeat?>,
-}
+} where are_repeats(repeats, slots), direction is :forward or repeats.is_empty()
 
 type Starts = List<u32> where it.size > 0
 
@@ -63,7 +66,19 @@ spec fn Walk.pick(self, depth: Int, number: Int) -> Int {
 
 spec fn Walk.state(self, depth: Int, number: Int) -> u32 {
   if not 0 < depth <= @slots.size { return @starts[max(number, 0) % @starts.size] }
-  @after(@state(depth - 1, number), choice_in(@slot(depth - 1), @pick(depth - 1, number)))
+  @after(@state(depth - 1, number), @text(depth - 1, number))
+}
+
+spec fn Walk.text(self, depth: Int, number: Int) -> [u8] {
+  if @repeat_at(depth) is some(repeat) {
+    in_case(repeat.case, @choice(repeat.leader, number))
+  } else {
+    @choice(depth, number)
+  }
+}
+
+spec fn Walk.choice(self, depth: Int, number: Int) -> [u8] {
+  if 0 <= depth < @slots.size { choice_in(@slot(depth), @pick(depth, number)) } else { [] }
 }
 
 pub spec fn Walk.after(self, state: u32, text: [u8]) -> u32 {
@@ -109,7 +124,8 @@ pub proof fn has_every_name(half: Half, start: Int, picks: [Int]) {
 
   claim 0 <= number < half.exact_size()
   claim number % walk.starts.size == start and half.picks_at(number) == picks
-  claim half.state_at(number) == walk.after(walk.starts[start], spelled(walk.slots, picks))
+  claim half.state_at(number)
+    == walk.after(walk.starts[start], spelled(walk.slots, walk.repeats, picks))
 
   number_has_picks(walk, start, picks, picks.size)
   state_follows_picks(walk, number, picks, picks.size)
@@ -127,13 +143,7 @@ pub fn Half.suffixes(algorithm: Algorithm, slots: [Slot], targets: [u32]) -> Hal
 fn Half.new(take walk: Walk) -> Half {
   claim result.walk == old walk
 
-  var size = Int(walk.starts.size)
-  for depth in 0..walk.slots.size {
-    invariant size == min(walk.span(depth), Int.max_value())
-
-    size = size_with(size, walk.slots[walk.place(depth)])
-  }
-
+  size = walk.size_at(walk.slots.size)
   proof span_is_ways(walk, walk.slots.size)
   var base: List<u32> = walk.starts, base_depth: Size = 0
   while base_depth < walk.slots.size {
@@ -147,6 +157,20 @@ fn Half.new(take walk: Walk) -> Half {
   }
 
   Half { walk, base, base_depth, size }
+}
+
+fn Walk.size_at(self, end: Size) -> Int {
+  require end <= @slots.size
+  claim result == min(@span(end), Int.max_value())
+
+  var size = Int(@starts.size)
+  for depth in 0..end {
+    invariant size == min(@span(depth), Int.max_value())
+
+    size = size_with(size, @slots[@place(depth)])
+  }
+
+  size
 }
 
 // The size of a half that has one more slot. It stops at the largest Int, since no budget can pay
@@ -197,13 +221,29 @@ fn Walk.repeat_at(self, depth: Int) -> Repeat? {
 // Runs the states from number `first` on over a repeat. They come in stretches that have the same
 // pick in its leader.
 fn Walk.run_repeat(self, edit states: [u32], first: Int, repeat: Repeat) {
-  var stride = Int(@starts.size)
-  for slot in @slots[..repeat.leader] { stride = size_with(stride, slot) }
+  require @direction is :forward, 0 <= first <= Int.max_value() - states.size
+  claim every i in 0..states.size {
+    states[i] == @after((old states)[i], in_case(repeat.case, @choice(repeat.leader, first + i)))
+  }
 
+  stride = @size_at(repeat.leader)
   choices = @slots[repeat.leader].value
+  spec var turn = first / stride
   var done = 0, pick = first / stride % choices.size, left = stride - first % stride
   while done < states.size {
+    invariant 0 <= done <= states.size and turn >= 0 and pick == turn % choices.size
+    invariant done == states.size
+      or (0 < left <= stride and first + done + left == (turn + 1) * stride)
+    invariant every i in done..states.size { states[i] == (old states)[i] }
+    invariant every i in 0..done {
+      states[i] == @after((old states)[i], in_case(repeat.case, @choice(repeat.leader, first + i)))
+    }
+
     count = min(left, states.size - done)
+    prove every i in done..done + count { @pick(repeat.leader, first + i) == pick } by {
+      pick_in_turn(self, repeat.leader, first + i, stride, turn)
+    }
+
     edit stretch = states[done..done + count]
     if count < min_lanes {
       advance_in_case(@algorithm, edit stretch, choices[pick], repeat.case)
@@ -212,16 +252,31 @@ fn Walk.run_repeat(self, edit states: [u32], first: Int, repeat: Repeat) {
     }
 
     done += count
+    proof next_turn(turn, choices.size)
+    spec turn += 1
     (pick, left) = (if pick + 1 < choices.size { pick + 1 } else { 0 }, stride)
   }
 }
 
 inline fn advance_in_case(algorithm: Algorithm, edit states: [u32], text: [u8], case: Case?) {
-  for edit state in states {
-    for at, byte in text {
-      state = algorithm.step(state, if case is some(one) { one.byte_at(at, byte) } else { byte })
-    }
+  claim every i in 0..states.size {
+    states[i] == advanced(algorithm, (old states)[i], in_case(case, text))
   }
+
+  for edit state in states { state = advanced_in_case(algorithm, state, text, case) }
+}
+
+inline fn advanced_in_case(algorithm: Algorithm, start: u32, text: [u8], case: Case?) -> u32 {
+  claim result == advanced(algorithm, start, in_case(case, text))
+
+  var state = start
+  for at, byte in text {
+    invariant state == advanced(algorithm, start, in_case(case, text)[..at])
+
+    state = algorithm.step(state, if case is some(one) { one.byte_at(at, byte) } else { byte })
+  }
+
+  state
 }
 
 // Computes the states from number `first` on.

@@ -6,10 +6,12 @@ part proofs/join
 
 import parallel
 import ./budget { Budget, steps_per_entry, steps_per_match }
-import ./filling { Filling, Fillings, with_fixed }
+import ./filling {
+  Filling, Fillings, added, has_a_filling, keeps_name, product, shares_names, with_fixed,
+}
 import ./half { Half, has_every_name }
 import ./hash { Algorithm, advanced, halves_meet }
-import ./pattern { Pattern, Slot, are_picks, cut_anywhere, spelled, ways, ways_multiply }
+import ./pattern { Pattern, are_picks, cut_anywhere, spelled, texts, ways, ways_multiply }
 import ./plan { Plan, Side }
 import ./state_table { Capacity, StateTable }
 import ./tried { Count, Tried }
@@ -37,7 +39,7 @@ pub fn find_matches(
   claim if result.pair_count() >= pattern.size.value() * targets.size {
     every at, target in targets {
       every picks: List<Int> {
-        not is_match(algorithm, pattern.slots, picks, target) or has_told(at, picks)
+        not is_match(algorithm, pattern, picks, target) or has_told(at, picks)
       }
     }
   }
@@ -54,29 +56,82 @@ fn join_fillings(
   edit budget: Budget,
   found: fn(Int, [Int]),
 ) -> Tried {
+  require targets.size > 0
+  claim if result.pair_count() >= pattern.size.value() * targets.size {
+    every at, target in targets {
+      every picks: List<Int> {
+        not is_match(algorithm, pattern, picks, target) or has_told(at, picks)
+      }
+    }
+  }
+
   fillings = Fillings.new(pattern, chosen.cut)
-  var tried = join_filling(algorithm, fillings.get(0), targets, chosen, edit budget, found)
-  for number in 1..fillings.count() {
-    if budget.left == 0 { break }
-    tried.add(join_filling(algorithm, fillings.get(number), targets, chosen, edit budget, found))
+  count = fillings.count()
+  spec (pairs, exact_count) = (pattern.size.value() * targets.size, product(fillings.counts))
+  var tried = join_filling(algorithm, fillings, 0, targets, chosen, edit budget, found), done = 1
+  while done < count and budget.left > 0 {
+    // If the fillings so far have had their whole share of the pairs, none has missed a name.
+    invariant 1 <= done <= count and tried.pair_count() * exact_count <= done * pairs
+    invariant if tried.pair_count() * exact_count >= done * pairs {
+      has_joined(algorithm, fillings, targets, 0, done)
+    }
+
+    tried.add(join_filling(algorithm, fillings, done, targets, chosen, edit budget, found))
+    done += 1
+  }
+
+  proof needs_every_filling(tried.pair_count(), pairs, done, exact_count)
+  prove every picks: List<Int> {
+    if are_picks(picks, pattern.slots) { 0 <= fillings.number_of(picks) < exact_count }
+  } by {
+    has_a_filling(fillings, picks)
   }
 
   tried
 }
 
+// Whether every match in these fillings has been told.
+spec fn has_joined(
+  algorithm: Algorithm,
+  fillings: Fillings,
+  targets: [u32],
+  first: Int,
+  end: Int,
+) -> Bool {
+  every at, target in targets {
+    every picks: List<Int> {
+      if is_match(algorithm, fillings.pattern, picks, target)
+          and first <= fillings.number_of(picks) < end {
+        has_told(at, picks)
+      }
+    }
+  }
+}
+
 fn join_filling(
   algorithm: Algorithm,
-  filling: Filling,
+  fillings: Fillings,
+  number: Int,
   targets: [u32],
   chosen: Plan,
   edit budget: Budget,
   found: fn(Int, [Int]),
 ) -> Tried {
+  spec pairs = fillings.pattern.size.value() * targets.size
+
+  require fillings.cut == chosen.cut
+
+  claim result.pair_count() * product(fillings.counts) <= pairs
+  claim if result.pair_count() * product(fillings.counts) >= pairs {
+    has_joined(algorithm, fillings, targets, number, number + 1)
+  }
+
+  filling = fillings.get(number)
   halves = Halves {
     prefixes: Half.prefixes(algorithm, filling.slots[..chosen.cut], filling.repeats),
     suffixes: Half.suffixes(algorithm, filling.slots[chosen.cut..], targets),
     side: chosen.stored,
-    fixed: filling.picks,
+    fixed: copy filling.picks,
   }
 
   var tried = Tried { stored: chosen.stored, probe_count: halves.probes().size }
@@ -97,23 +152,30 @@ fn join_filling(
   spec (stored_count, probe_count) = (halves.stored().exact_size(), halves.probes().exact_size())
   prove stored_count * probe_count == ways(filling.slots) * targets.size
   proof needs_every_pair(tried, stored_count, probe_count)
+  proof shares_names(fillings, filling)
+  prove stored_count * probe_count * product(fillings.counts) == pairs
   prove every at, target in targets {
     every picks: List<Int> {
       if tried.whole == stored_count
           and tried.probe_count == probe_count
-          and is_match(algorithm, filling.slots, picks, target) {
+          and is_match(algorithm, fillings.pattern, picks, target)
+          and fillings.number_of(picks) == number {
         has_told(at, picks)
       }
     }
   } by {
-    match_has_halves(halves, algorithm, filling.slots, targets, at, picks)
+    has_a_filling(fillings, picks)
+    keeps_name(fillings, filling, picks)
+    match_has_halves(halves, algorithm, filling, targets, at, fillings.free_part(picks))
   }
 
   tried
 }
 
-spec fn is_match(algorithm: Algorithm, slots: [Slot], picks: [Int], target: u32) -> Bool {
-  are_picks(picks, slots) and advanced(algorithm, algorithm.seed, spelled(slots, picks)) == target
+spec fn is_match(algorithm: Algorithm, pattern: Pattern, picks: [Int], target: u32) -> Bool {
+  are_picks(picks, pattern.slots)
+    and advanced(algorithm, algorithm.seed, spelled(pattern.slots, pattern.repeats, picks))
+      == target
 }
 
 // The matches all go through here, so that a claim can name them.
@@ -145,7 +207,7 @@ spec fn Halves.is_name_of(self, stored: Int, probe: Int, target: Int, picks: [In
   (prefix, suffix) = if @side is :prefixes { (stored, probe) } else { (probe, stored) }
   @prefixes.state_at(prefix) == @suffixes.state_at(suffix)
     and target == suffix % @suffixes.walk.starts.size
-    and picks == @prefixes.picks_at(prefix) + @suffixes.picks_at(suffix)
+    and picks == added(@prefixes.picks_at(prefix) + @suffixes.picks_at(suffix), @fixed)
 }
 
 spec fn Halves.has_met_pair(self, stored: Int, probe: Int) -> Bool {

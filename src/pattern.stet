@@ -18,7 +18,13 @@ type Choices = List<Text> where it.size > 0
 // The leader is the place of the labeled slot. With no case, its choice is repeated as it is.
 pub data Repeat { leader: Size, case: Case? }
 
+pub spec fn in_case(case: Case?, choice: [u8]) -> [u8] {
+  if case is some(one) { one.applied(choice) } else { choice }
+}
+
 pub fn Repeat.of(self, choice: Str) -> Text {
+  claim result.bytes == in_case(@case, choice.bytes)
+
   if @case is some(case) { case.apply(choice) } else { choice }
 }
 
@@ -31,8 +37,19 @@ pub type Pattern {
   pub readonly repeats: List<Repeat?>,  // For each slot.
   // How many ways there are to fill the slots. A pattern with fewer is narrower.
   pub readonly size: big.Integer,
-}
+} where repeats.size == slots.size, are_repeats(repeats, slots)
   claim @size.value() == ways(@slots)
+
+// Each repeat follows its leader, which isn't a repeat itself, and adds nothing to the size.
+pub fn are_repeats(repeats: [Repeat?], slots: [Slot]) -> Bool {
+  repeats.size <= slots.size and every at, place in repeats {
+    if place is some(repeat) {
+      repeat.leader < at and repeats[repeat.leader] is none and slots[at].value.size == 1
+    } else {
+      true
+    }
+  }
+}
 
 pub spec fn ways(slots: [Slot]) -> Int {
   claim result >= 1
@@ -43,13 +60,11 @@ pub spec fn ways(slots: [Slot]) -> Int {
 
 pub fn Pattern.is_narrower_than(self, other: Pattern) -> Bool { @size.compare(other.size) < 0 }
 
-// Whether the name is one choice from each slot, in order.
-pub spec fn fits(slots: [Slot], name: [u8]) -> Bool {
-  last = slots.last() else return name.size == 0
-  any choice in last.value {
-    choice.size <= name.size
-      and name[name.size - choice.size..] == choice.bytes
-      and fits(slots[..slots.size - 1], name[..name.size - choice.size])
+// Whether the name is one choice from each slot, in order, and each repeat is what was chosen at
+// its label, in its own case.
+pub spec fn Pattern.fits(self, name: [u8]) -> Bool {
+  any picks: List<Int> {
+    are_picks(picks, @slots) and name == spelled(@slots, @repeats, picks)
   }
 }
 
@@ -57,24 +72,41 @@ pub spec fn are_picks(picks: [Int], slots: [Slot]) -> Bool {
   picks.size == slots.size and every at, pick in picks { 0 <= pick < slots[at].value.size }
 }
 
-pub spec fn spelled(slots: [Slot], picks: [Int]) -> [u8] {
-  if slots.size == 0 or picks.size != slots.size { return [] }
-  last = slots.size - 1
-  spelled(slots[..last], picks[..last]) + choice_in(slots[last], picks[last])
+// The slots beyond the end of `repeats` aren't repeats.
+pub spec fn spelled(slots: [Slot], repeats: [Repeat?], picks: [Int]) -> [u8] {
+  joined(texts(slots, repeats, picks))
+}
+
+pub spec fn texts(slots: [Slot], repeats: [Repeat?], picks: [Int]) -> [[u8]] {
+  range_list(0, slots.size).map(at => text_at(slots, repeats, picks, at))
+}
+
+pub spec fn text_at(slots: [Slot], repeats: [Repeat?], picks: [Int], at: Int) -> [u8] {
+  if 0 <= at < repeats.size and repeats[at] is some(repeat) {
+    in_case(repeat.case, chosen_at(slots, picks, repeat.leader))
+  } else {
+    chosen_at(slots, picks, at)
+  }
+}
+
+pub spec fn chosen_at(slots: [Slot], picks: [Int], at: Int) -> [u8] {
+  if 0 <= at < min(slots.size, picks.size) { choice_in(slots[at], picks[at]) } else { [] }
+}
+
+pub spec fn joined(parts: [[u8]]) -> [u8] {
+  last = parts.last() else return []
+  joined(parts[..parts.size - 1]) + last
 }
 
 pub spec fn choice_in(slot: Slot, pick: Int) -> [u8] {
   if 0 <= pick < slot.value.size { slot.value[pick].bytes } else { [] }
 }
 
-pub proof fn cut_anywhere(slots: [Slot], picks: [Int], cut: Int) {
-  require picks.size == slots.size, 0 <= cut <= slots.size
-  claim spelled(slots, picks)
-    == spelled(slots[..cut], picks[..cut]) + spelled(slots[cut..], picks[cut..])
+pub proof fn cut_anywhere(parts: [[u8]], cut: Int) {
+  require 0 <= cut <= parts.size
+  claim joined(parts) == joined(parts[..cut]) + joined(parts[cut..])
 
-  if cut < slots.size {
-    cut_anywhere(slots[..slots.size - 1], picks[..slots.size - 1], cut)
-  }
+  if cut < parts.size { cut_anywhere(parts[..parts.size - 1], cut) }
 }
 
 pub proof fn ways_multiply(slots: [Slot], cut: Int) {
@@ -87,18 +119,23 @@ pub proof fn ways_multiply(slots: [Slot], cut: Int) {
 // Returns the name that has choice number picks[i] in slot i.
 pub fn Pattern.spell(self, picks: [Int]) -> Text {
   require picks.size == @slots.size
-  claim fits(@slots, result.bytes) and result.bytes == spelled(@slots, picks)
+  claim @fits(result.bytes) and result.bytes == spelled(@slots, @repeats, picks)
 
   var name = ""
   for at, slot in @slots {
-    name.add(slot.value[picks[at]])
-    if @repeats[at] is some(repeat) { name.add(@repeated(repeat, picks)) }
+    invariant are_picks(picks[..at], @slots[..at])
+    invariant name.bytes == joined(texts(@slots, @repeats, picks)[..at])
+
+    choice = slot.value[picks[at]]
+    if @repeats[at] is some(repeat) { name.add(@repeated(repeat, picks)) } else { name.add(choice) }
   }
 
   name
 }
 
 pub fn Pattern.repeated(self, repeat: Repeat, picks: [Int]) -> Text {
+  claim result.bytes == in_case(repeat.case, chosen_at(@slots, picks, repeat.leader))
+
   repeat.of(@slots[repeat.leader].value[picks[repeat.leader]])
 }
 

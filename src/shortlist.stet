@@ -2,7 +2,7 @@
 // below hold whatever the fast search does.
 import ./hash { Algorithm, advanced }
 import ./input { Printable }
-import ./pattern { Pattern, fits }
+import ./pattern { Pattern }
 
 pub data Candidate {
   name: Printable,
@@ -22,7 +22,7 @@ pub type Shortlist {
   claim every candidate in @candidates {
     advanced(@algorithm, @algorithm.seed, candidate.name.bytes) == @target
   }
-  claim every candidate in @candidates { fits(candidate.pattern.slots, candidate.name.bytes) }
+  claim every candidate in @candidates { candidate.pattern.fits(candidate.name.bytes) }
   claim every name in @names { @has(name) }
   claim every later in 0..@candidates.size {
     every earlier in 0..later {

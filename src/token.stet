@@ -55,7 +55,17 @@ const language_initials: List<u32> = List.filled_by(16, size => {
   initials
 })
 
+// A word in this case. Only the ASCII letters change.
+pub spec fn Case.applied(self, word: [u8]) -> [u8] {
+  range_list(0, word.size).map(at => {
+    is_capital = self is :upper or (self is :capitalized and at == 0)
+    if is_capital { word[at].upper_ascii() } else { word[at].lower_ascii() }
+  })
+}
+
 pub fn Case.apply(self, word: Str) -> Text {
+  claim result.bytes == @applied(word.bytes)
+
   match self {
     :lower => word.lower_ascii()
     :upper => word.upper_ascii()

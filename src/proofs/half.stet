@@ -7,6 +7,21 @@ proof fn next_digit(walk: Walk, depth: Int, number: Int) {
   claim number / walk.span(depth + 1) == number / walk.span(depth) / walk.slot(depth).value.size
 }
 
+// A stride that stopped at the largest Int is still beyond every number.
+proof fn pick_in_turn(walk: Walk, depth: Int, number: Int, stride: Int, turn: Int) {
+  require 0 <= depth < walk.slots.size, stride == min(walk.span(depth), Int.max_value())
+  require turn >= 0, turn * stride <= number < min((turn + 1) * stride, Int.max_value())
+  claim walk.pick(depth, number) == turn % walk.slot(depth).value.size
+
+  next_digit(walk, depth, number)
+  prove number / walk.span(depth) == turn
+}
+
+proof fn next_turn(turn: Int, count: Int) {
+  require turn >= 0, count >= 1
+  claim (turn + 1) % count == if turn % count + 1 < count { turn % count + 1 } else { 0 }
+}
+
 proof fn shifts_quotient(number: Int, higher: Int, span: Int) {
   require number >= 0, higher >= 0, span >= 1
   claim (number + higher * span) / span == number / span + higher
@@ -41,8 +56,9 @@ proof fn adds_digit(walk: Walk, depth: Int, number: Int, pick: Int) {
   require 0 <= pick < walk.slot(depth).value.size
 
   claim walk.pick(depth, larger) == pick and 0 <= larger < walk.span(depth + 1)
-  claim walk.state(depth + 1, larger)
-    == walk.after(walk.state(depth, number), choice_in(walk.slot(depth), pick))
+  claim walk.repeat_at(depth) is not none
+    or walk.state(depth + 1, larger)
+      == walk.after(walk.state(depth, number), choice_in(walk.slot(depth), pick))
 
   ignores_higher_digits(walk, depth, number, pick)
 }
@@ -71,9 +87,9 @@ proof fn number_has_picks(walk: Walk, start: Int, picks: [Int], depth: Int) {
 }
 
 spec fn hashed_text(walk: Walk, picks: [Int], depth: Int) -> [u8] {
-  if not 0 <= depth <= picks.size == walk.slots.size { return [] }
-  if walk.direction is :forward { return spelled(walk.slots[..depth], picks[..depth]) }
-  spelled(walk.slots[picks.size - depth..], picks[picks.size - depth..])
+  all = texts(walk.slots, walk.repeats, picks)
+  if not 0 <= depth <= all.size { return [] }
+  joined(if walk.direction is :forward { all[..depth] } else { all[all.size - depth..] })
 }
 
 proof fn state_follows_picks(walk: Walk, number: Int, picks: [Int], depth: Int) {
@@ -86,10 +102,12 @@ proof fn state_follows_picks(walk: Walk, number: Int, picks: [Int], depth: Int) 
 
   if depth > 0 {
     spec earlier = hashed_text(walk, picks, depth - 1)
-    spec choice = choice_in(walk.slot(depth - 1), walk.pick(depth - 1, number))
+    spec all = texts(walk.slots, walk.repeats, picks)
+    spec text = walk.text(depth - 1, number)
+    prove text == all[if walk.direction is :forward { depth - 1 } else { all.size - depth }]
     state_follows_picks(walk, number, picks, depth - 1)
-    cut_anywhere(walk.slots[picks.size - depth..], picks[picks.size - depth..], 1)
-    after_both(walk, walk.starts[number % walk.starts.size], earlier, choice)
+    cut_anywhere(all[all.size - depth..], 1)
+    after_both(walk, walk.starts[number % walk.starts.size], earlier, text)
   }
 }
 

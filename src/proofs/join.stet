@@ -6,9 +6,15 @@ proof fn needs_every_pair(tried: Tried, stored_count: Int, probe_count: Int) {
     1 <= tried.probe_count <= probe_count,
     stored_count >= 1
   require tried.partial == 0 or tried.probes_done < tried.probe_count
+  claim tried.pair_count() <= stored_count * probe_count
   claim if tried.pair_count() >= stored_count * probe_count {
     tried.whole == stored_count and tried.probe_count == probe_count
   }
+}
+
+proof fn needs_every_filling(tried: Int, pairs: Int, done: Int, count: Int) {
+  require pairs >= 1, 1 <= done <= count, tried * count <= done * pairs
+  claim if tried >= pairs { done == count and tried * count >= done * pairs }
 }
 
 // The numbers of a name's stored state and its probe.
@@ -22,13 +28,13 @@ spec fn Halves.numbers_of(self, target: Int, picks: [Int]) -> (Int, Int) {
 proof fn match_has_halves(
   halves: Halves,
   algorithm: Algorithm,
-  slots: [Slot],
+  filling: Filling,
   targets: [u32],
   at: Int,
   picks: [Int],
 ) {
   spec (front, back) = (halves.prefixes.walk, halves.suffixes.walk)
-  spec cut = front.slots.size
+  spec (slots, cut) = (filling.slots, front.slots.size)
   spec (stored, probe) = (halves.numbers_of(at, picks).0, halves.numbers_of(at, picks).1)
 
   require cut <= slots.size, front.slots == slots[..cut], back.slots == slots[cut..]
@@ -36,18 +42,23 @@ proof fn match_has_halves(
     front.direction is :forward,
     front.starts == [algorithm.seed]
   require back.algorithm == algorithm, back.direction is :backward, back.starts == targets
-  require 0 <= at < targets.size, is_match(algorithm, slots, picks, targets[at])
+  require front.repeats == filling.repeats, halves.fixed == filling.picks
+  require 0 <= at < targets.size, are_picks(picks, slots)
+  require advanced(algorithm, algorithm.seed, spelled(slots, filling.repeats, picks)) == targets[at]
 
   claim 0 <= stored < halves.stored().exact_size() and 0 <= probe < halves.probes().exact_size()
-  claim halves.is_name_of(stored, probe, at, picks)
+  claim halves.is_name_of(stored, probe, at, added(picks, filling.picks))
 
   has_every_name(halves.prefixes, 0, picks[..cut])
   has_every_name(halves.suffixes, at, picks[cut..])
-  cut_anywhere(slots, picks, cut)
+  spec all = texts(slots, filling.repeats, picks)
+  prove all[..cut] == texts(front.slots, front.repeats, picks[..cut])
+  prove all[cut..] == texts(back.slots, back.repeats, picks[cut..])
+  cut_anywhere(all, cut)
   halves_meet(
     algorithm,
-    spelled(front.slots, picks[..cut]),
-    spelled(back.slots, picks[cut..]),
+    spelled(front.slots, front.repeats, picks[..cut]),
+    spelled(back.slots, back.repeats, picks[cut..]),
     targets[at],
   )
 }
