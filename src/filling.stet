@@ -43,8 +43,6 @@ pub fn Fillings.new(pattern: Pattern, cut: Size) -> Fillings {
 
   var counts = List.filled(pattern.slots.size, 1)
   for at in cut..counts.size {
-    invariant are_counts(counts, pattern) and fixes_leaders(counts, pattern, cut, at)
-
     if pattern.repeats[at] is some(repeat) {
       counts[repeat.leader] = pattern.slots[repeat.leader].value.size
     }
@@ -65,11 +63,7 @@ pub fn Fillings.count(self) -> Int {
   claim result == min(product(@counts), Int.max_value())
 
   var total = 1
-  for at, count in @counts {
-    invariant total == min(product(@counts[..at]), Int.max_value())
-
-    total = total.saturating_mul(count)
-  }
+  for count in @counts { total = total.saturating_mul(count) }
 
   total
 }

@@ -164,11 +164,7 @@ fn Walk.size_at(self, end: Size) -> Int {
   claim result == min(@span(end), Int.max_value())
 
   var size = Int(@starts.size)
-  for depth in 0..end {
-    invariant size == min(@span(depth), Int.max_value())
-
-    size = size_with(size, @slots[@place(depth)])
-  }
+  for depth in 0..end { size = size_with(size, @slots[@place(depth)]) }
 
   size
 }
@@ -252,7 +248,6 @@ fn Walk.run_repeat(self, edit states: [u32], first: Int, repeat: Repeat) {
     }
 
     done += count
-    proof next_turn(turn, choices.size)
     spec turn += 1
     (pick, left) = (if pick + 1 < choices.size { pick + 1 } else { 0 }, stride)
   }

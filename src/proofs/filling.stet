@@ -24,7 +24,6 @@ proof fn ignores_higher_digits(counts: [Int], at: Int, number: Int, higher: Int)
   spec last = counts.size - 1
   if at == last {
     shifts_quotient(number, higher * count, span)
-    shifts_quotient(number / span, higher, count)
   } else {
     ignores_higher_digits(counts[..last], at, number, higher * max(counts[last], 1))
   }
@@ -44,7 +43,6 @@ proof fn has_digits(digits: [Int], counts: [Int]) {
     shifts_quotient(lower, digits[last], product(counts[..last]))
     prove every at in 0..last { digits_of(number, counts)[at] == digits[at] } by {
       ignores_higher_digits(counts[..last], at, lower, digits[last])
-      prove digits_of(lower, counts[..last])[at] == digits[at]
     }
   }
 }

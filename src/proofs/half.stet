@@ -13,13 +13,7 @@ proof fn pick_in_turn(walk: Walk, depth: Int, number: Int, stride: Int, turn: In
   require turn >= 0, turn * stride <= number < min((turn + 1) * stride, Int.max_value())
   claim walk.pick(depth, number) == turn % walk.slot(depth).value.size
 
-  next_digit(walk, depth, number)
   prove number / walk.span(depth) == turn
-}
-
-proof fn next_turn(turn: Int, count: Int) {
-  require turn >= 0, count >= 1
-  claim (turn + 1) % count == if turn % count + 1 < count { turn % count + 1 } else { 0 }
 }
 
 proof fn shifts_quotient(number: Int, higher: Int, span: Int) {
