@@ -12,6 +12,7 @@ import ./pattern { Tie }
 import ./room { Room }
 import ./states { States }
 import ./strings { Span }
+import ./token { Case }
 
 // A chunk's states stay in the core's cache.
 const chunk_size = 1 << 13
@@ -78,7 +79,7 @@ pub fn TiedJob.run(
   level =
     flood_level(F64(@entry.size) * F64(targets.size), @cost) * min(@task_count, 4) / @task_count
   var matches = List<Int>(), heads = States.new(), tails = States.new(), passed = Passed.new()
-  texts = List.filled_by(@cut, at => @catalog.text_spans(@pieces(), at))
+  texts = @head_texts()
   var next = @first_chunk(task)
   end = @first_chunk(task + 1)
   while next < end {
@@ -122,10 +123,23 @@ fn TiedJob.spans_of(self, chunk: Int) -> List<Span> {
   spans
 }
 
+// Where each of the heads' pieces has its texts. A pattern may have any number of repeats, so those
+// that are alike share a list.
+fn TiedJob.head_texts(self) -> List<Frozen<List<Span>>> {
+  var lists = Map<(Size, Case?), Frozen<List<Span>>>()
+  List.filled_by(@cut, at => {
+    repeat = @catalog.repeat_of(@pieces()[at])
+    lists.get_or_insert_by(
+      (repeat?.leader else at, repeat?.case),
+      () => Frozen.of(@catalog.text_spans(@pieces(), at)),
+    )
+  })
+}
+
 fn TiedJob.hash_heads(
   self,
   algorithm: Algorithm,
-  texts: [List<Span>],
+  texts: [Frozen<List<Span>>],
   spans: [Span],
   edit states: States,
 ) {
@@ -133,7 +147,7 @@ fn TiedJob.hash_heads(
   var strides = List<Size>()
   for at, piece in @pieces()[..@cut] {
     span = spans[at]
-    chosen = texts[at][span.start..][..span.size]
+    chosen = texts[at].value[span.start..][..span.size]
     strides.push(states.size)
     if span.size > 1 and @catalog.repeat_of(piece) is some(repeat) {
       states.run_in_turn(algorithm, @catalog.texts.whole(), chosen, strides[repeat.leader])

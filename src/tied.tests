@@ -35,3 +35,15 @@ test "each lane can take its own choice of a labeled slot, and of its repeats" {
   expect every_match(algorithm, parsed(text), targets).size == 4
   expect_brute_force(algorithm, text, targets, each(50, 500, chunk_size))
 }
+
+test "a repeat's texts are its own leader's, in its own case" {
+  catalog = catalog_of([parsed(`{@1=a|B}{@2=c|D}` + `{@1}{@1:upper}{@2:upper}`.repeat(50))])
+  job = TiedJob.new(catalog, catalog.entries[0], 152, vast)
+  texts = job.head_texts().map(spans => {
+    spans.value
+      .map(span => catalog.texts.whole().bytes[span.start..][..span.size].utf8_lossy())
+      .join("")
+  })
+
+  expect texts.join(" ") == "aB cD" + " aB AB CD".repeat(50)
+}
