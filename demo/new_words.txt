@@ -1,0 +1,2 @@
+goblin
+troll
