@@ -1,9 +1,8 @@
 # Notes
 
 ## Open questions
-- Should a learned tie have `@languages` where a language stands, as the untied patterns do? The
-  ticket says "what the group has at each place", and widens only numbers. So it has just the
-  group's own languages.
+- Is standard error the right place for `--brief` to tell of unfinished patterns? Its lines have no
+  room for the mark, and rule 4 still holds. So the summary goes there if a pattern is unfinished.
 
 ## Rules that must always hold
 1. Every name that I'm offered hashes to exactly the value that I asked about.
@@ -20,6 +19,8 @@
    in the summary.
 9. In every name that I'm offered, each repeat is what was chosen at its label, in the stated case.
 10. A tied pattern is ranked and estimated by its true size, and a finished one has missed no name.
+11. With `--brief`, every hash that I ask about gets exactly one line, of four fields.
+12. The name on that line is the one that the same command lists first without `--brief`.
 
 ## Other rules
 - A name is hashed as its UTF-8 bytes, with no folding of case or slashes.
@@ -43,7 +44,10 @@
   and the remaining patterns count as neither finished nor unfinished.
 - Every known name was a chance for an accident, so they all count in each estimate. One that's on
   several lines is listed once, but counts for each line.
-- A known name's `fits` line writes it as a pattern, so an opening brace in it is doubled.
+- A known name's `fits` line writes it as a pattern, so an opening brace in it is doubled. So does
+  the last field of its `--brief` line.
+- A pattern can spell the empty name, so an empty field in a `--brief` line doesn't mean that there's
+  no candidate. Only the verdict `none` does.
 - Matches aside, finishing a tied pattern costs no more than one plain pattern for each way to fill its
   labeled slots. If the table has room for the hashes, it also costs no more than a step for each
   name and 16 for each hash.
@@ -60,6 +64,7 @@
 - A group gives a pattern with what it has at each place, unless that has just one name. For each tied
   word it then gives one with `@given`, if there's such a list, and one with `@words`, in the first
   place's case. Last, for each tied language, it gives one with `@all_languages`.
+- A learned tie has just its group's own languages, where an untied pattern has `@languages`.
 - Learned ties rank after the untied patterns of equal size, in the order that their groups are first
   seen. Their labels count from 1, and a repeat names its case only if it differs from the first's.
 - A known name with more than 100 words isn't tried with other words in their place, apart from its
