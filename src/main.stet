@@ -6,7 +6,7 @@ import system
 import ./budget { Steps }
 import ./catalog { Catalog }
 import ./census
-import ./findings { Origin }
+import ./findings { Findings, Origin }
 import ./hash { Algorithm }
 import ./input { Printable }
 import ./learn
@@ -32,7 +32,10 @@ data FindOptions {
   budget: Steps = 5_000_000_000,  // the most work to do, in steps of no fixed time
   table_mib: TableMib = 16,       // the most memory for the tables where the halves meet
   verbose: Bool,                  // list every pattern that the search came to
-} where names is not none or patterns.size > 0, "give --names or --pattern"
+  brief: Bool,                    // print one line for each hash: hash, verdict, name and pattern
+}
+  where names is not none or patterns.size > 0, "give --names or --pattern",
+    not (brief and verbose), "give --brief or --verbose, but not both"
 
 data PatternsOptions {
   names: cli.File,   // the known names, one on each line
@@ -122,8 +125,23 @@ fn find(hashes: [Text], options: FindOptions) -> u8 {
   }
 
   findings = search.search(options.algorithm, catalog, targets, limits, known, origin)
-  io.with_stdout(add => add(output.findings_text(findings, options.verbose)))
+  if options.brief {
+    print_brief(findings)
+  } else {
+    io.with_stdout(add => add(output.findings_text(findings, options.verbose)))
+  }
+
   if findings.shortlists.any(shortlist => shortlist.size() == 0) { 1 } else { 0 }
+}
+
+// The lines have no room to mark a pattern as unfinished, so the summary says that on standard
+// error. It comes first, since the program ends if its reader stops early.
+fn print_brief(findings: Findings) {
+  if findings.unfinished_count > 0 {
+    io.print_error("assetfind: {output.summary_text(findings, is_verbose: false).trim_end()}")
+  }
+
+  io.with_stdout(add => add(output.brief_text(findings)))
 }
 
 fn list_patterns(options: PatternsOptions) {

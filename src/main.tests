@@ -747,3 +747,108 @@ test "a learned tie means the same when it's given back" with scenarios {
     }
   })
 }
+
+fn brief(rows: [[Str; 4]]) -> Text { rows.map(fields => fields.join("\t") + "\n").join("") }
+
+test "--brief prints a line for a found name, for no name and for a known one" with scenarios {
+  expected = brief([
+    ["b76cfa26", "likely", "ui/icon_3.png", `ui/icon_{0..9}.png`],
+    ["00c0ffee", "none", "", ""],
+    ["b4a2a739", "known", "ui/icon_2.png", "ui/icon_2.png"],
+  ])
+  with_tool(() => {
+    write_file("names.txt", icons)
+    expect run_command("find --brief --names names.txt b76cfa26 00c0ffee b4a2a739")
+      == CommandResult { exit_code: 1, stdout: expected }
+  })
+}
+
+test "--brief has a report's hashes once each, after those that were named" with scenarios {
+  report = "missing asset 0x5D605F24\nmissing asset 5ce1b39d\nmissing asset 5d605f24\n"
+  expected = brief([
+    ["5ce1b39d", "likely", "ui/icon_0.png", `ui/icon_{0..9}.png`],
+    ["5d605f24", "likely", "ui/icon_7.png", `ui/icon_{0..9}.png`],
+  ])
+  with_tool(() => {
+    write_file("names.txt", icons)
+    command = "find --brief --hash djb2 --names names.txt --report - 5ce1b39d"
+    expect run_command(command, input: report) == CommandResult { stdout: expected }
+  })
+}
+
+test "--brief writes a learned tie as the full list does" with scenarios {
+  expected =
+    brief([["2a7143a1", "likely", "Chars/Troll/troll.mesh", `Chars/{@1=@Given}/{@1:lower}.mesh`]])
+  with_tool(() => {
+    write_file("names.txt", "Chars/Elf/elf.mesh\nChars/Orc/orc.mesh\n")
+    write_file("words.txt", "troll\n")
+    expect run_command("find --brief --names names.txt --words words.txt 2a7143a1")
+      == CommandResult { stdout: expected }
+  })
+}
+
+test "--brief gives just the narrowest pattern's name, whatever --top is" with scenarios {
+  command = `find --brief --top 5 --pattern '{costarring|a|b}' --pattern '{liquid|solid}' 5e4daa9d`
+  with_tool(() => {
+    expect run_command(command)
+      == CommandResult { stdout: brief([["5e4daa9d", "likely", "liquid", `{liquid|solid}`]]) }
+  })
+}
+
+test "--brief gives the first known name, and quotes nothing" with scenarios {
+  odd = `fx/{old} "café", big  (2 names).png`
+  expected = brief([
+    ["5e4daa9d", "known", "liquid", "liquid"],
+    ["5f303b35", "known", odd, `fx/{{old} "café", big  (2 names).png`],
+  ])
+  with_tool(() => {
+    write_file("names.txt", "liquid\n{odd}\ncostarring\n")
+    expect run_command("find --brief --names names.txt 5e4daa9d 5f303b35")
+      == CommandResult { stdout: expected }
+  })
+}
+
+test "--brief doesn't call a match from a broad pattern likely" with scenarios {
+  (cells, tiles) = (`cell/{0..49999}_{0..49999}.bin`, `tile/{0..9999}_{0..9999}.bin`)
+  expected = brief([
+    ["f28fce82", "doubtful", "cell/31337_12345.bin", cells],
+    ["bd12944e", "possible", "tile/4821_977.bin", tiles],
+  ])
+  with_tool(() => {
+    expect run_command("find --brief --pattern '{cells}' --pattern '{tiles}' f28fce82 bd12944e")
+      == CommandResult { stdout: expected }
+  })
+}
+
+test "--brief still names a report that has no hash" with scenarios {
+  expected = brief([["b76cfa26", "likely", "ui/icon_3.png", `ui/icon_{0..9}.png`]])
+  with_tool(() => {
+    write_file("names.txt", icons)
+    write_file("empty.log", "all is well\n")
+    expect run_command("find --brief --names names.txt --report empty.log b76cfa26")
+      == CommandResult { stdout: expected, stderr: no_hash_in("empty.log") }
+  })
+}
+
+test "--brief is in the help, and is refused with --verbose" with scenarios {
+  verbose = each("--verbose", "-v")
+  with_tool(() => {
+    expect run_command("find --help").stdout.contains("\n  --brief ")
+    expect run_command("find --brief {verbose} " + `--pattern '{liquid|solid}' 5e4daa9d`)
+      == refusal("give --brief or --verbose, but not both (see --help)")
+  })
+}
+
+test "with --brief, unfinished patterns are marked on standard error" with scenarios {
+  lines = brief([["e40c292c", "likely", "a", `{a|1..999}`]])
+  summary = """
+    assetfind: patterns: 0 finished, 2 unfinished, in 1,500 steps
+      \{a|1..999}  (UNFINISHED: tried 484 of 1,000 names)
+      \{0..9999}  (UNFINISHED: tried 0 of 10,000 names)
+
+    """
+  with_tool(() => {
+    expect run_command(`find --brief e40c292c -p '{a|1..999}' -p '{0..9999}' --budget 1500`)
+      == CommandResult { stdout: lines, stderr: summary }
+  })
+}

@@ -25,11 +25,15 @@ pub fn findings_text(findings: Findings, is_verbose: Bool) -> Text {
 
   sections =
     parallel.map(findings.shortlists, shortlist => "{shortlist_text(shortlist, findings)}\n")
-  var text = sections.join("")
+  sections.join("") + summary_text(findings, is_verbose)
+}
+
+pub fn summary_text(findings: Findings, is_verbose: Bool) -> Text {
+  claim findings.unfinished_count == 0 or is_marked(result.bytes)
+
   (finished_count, unfinished_count) = (findings.finished_count(), findings.unfinished_count)
-  text.add(
+  var text =
     "patterns: {finished_count.with_commas()} finished, {unfinished_count.with_commas()} unfinished"
-  )
   text.add(", in {counted(findings.steps_spent, "step")}\n")
 
   left_out = if is_verbose { 0 } else { max(unfinished_count - unfinished_shown, 0) }
@@ -91,6 +95,27 @@ fn attempt_text(attempt: Attempt) -> Text {
   size = names_text(attempt.size)
   if attempt.is_finished { return "{attempt.text}  ({size})" }
   "{attempt.text}  (UNFINISHED: tried {count_text(attempt.names_tried)} of {size})"
+}
+
+// One line for each hash, about the name that `shortlist_text` lists first.
+pub fn brief_text(findings: Findings) -> Text {
+  parallel.map(findings.shortlists, shortlist => brief_line(shortlist, findings)).join("")
+}
+
+fn brief_line(shortlist: Shortlist, findings: Findings) -> Text {
+  hash = shortlist.target.hex(8)
+  if shortlist.known.first() is some(name) { return line_of(hash, "known", name, escaped(name)) }
+
+  best = shortlist.candidates.first() else return line_of(hash, "none", "", "")
+  tried = findings.names_tried(shortlist.target, best.rank + 1)
+  line_of(hash, verdict(accidents(big.Integer.from_i128(tried))), best.name, best.pattern.text)
+}
+
+// Names and patterns are printable, so nothing has to be quoted.
+type Field = Text where not it.has('\t') and not it.has('\n')
+
+fn line_of(hash: Field, verdict_word: Field, name: Field, fits: Field) -> Text {
+  "{hash}\t{verdict_word}\t{name}\t{fits}\n"
 }
 
 pub fn patterns_text(catalog: Catalog) -> Text {
