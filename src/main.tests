@@ -852,3 +852,73 @@ test "with --brief, unfinished patterns are marked on standard error" with scena
       == CommandResult { stdout: lines, stderr: summary }
   })
 }
+
+// What a script would pick out of a hash's full list.
+fn first_of_list(section: Str) -> Text {
+  lines = section.lines()
+  [_, name, fits, estimate, ..] = lines else return brief([[section[..8], "none", "", ""]])
+  verdict = if fits.ends_with("  (known name)") { "known" } else { estimate.trim().cut(':').0 }
+  before_note = fits.cut_last('(').0.trim_suffix("  ").trim_prefix("     fits ")
+  brief([[section[..8], verdict, name.trim_prefix("  1. "), before_note]])
+}
+
+// The broadest has enough names to be only possible, and the empty one spells the empty name.
+table Searched | options: Str {
+  learned      | ""
+  colliding    | `-p '{az|bY}{az|c8}' -p 'x_{az|c8|1|2}'`
+  tied         | `-p '{@1=az|bY|c8}{@1}' -p ''`
+  broad        | `-p '{x_2|0..9999}{|0000..9999}'`
+}
+
+test "--brief says what the full list puts first, once for each hash and under any options" (
+  picks: List<u8>,
+  asked: List<u8>,
+  searched: Searched,
+  top: Few,
+  steps: u16,
+) with scenarios {
+  names = colliding_names + [" a  (1 name) "]
+  lines = picks.map(pick => names[Int(pick) % names.size])
+  sought = names + ["x_2", "", "12345678", "absent"]
+  hashes = (asked + [0]).map(pick => Algorithm.djb2.hash(sought[Int(pick) % sought.size]).hex(8))
+  options = "--hash djb2 -n colliding --top {top} --budget {steps} {searched.options}"
+  with_tool(() => {
+    write_file("colliding", lines.join("\n"))
+    full = run_command("find {options} {hashes.join(" ")}")
+    short = run_command("find --brief {options} {hashes.join(" ")}")
+    rows = short.stdout.lines().map(line => line.split('\t').list())
+    expect rows.all(fields => fields.size == 4)
+    expect rows.map(fields => fields[0]).join(" ") == Set.of(hashes).keys().join(" ")
+
+    var sections = full.stdout.split_text("\n\n")
+    summary = sections.pop() else panic("there's always a summary")
+    expect short == CommandResult {
+      exit_code: full.exit_code,
+      stdout: sections.map(section => first_of_list(section)).join(""),
+      stderr: if summary.contains(" 0 unfinished") { "" } else { "assetfind: {summary}" },
+    }
+  })
+}
+
+// Alone, each of these patterns is narrow enough for a likely name.
+test "a --brief verdict counts the narrower patterns too" with scenarios {
+  (first, second) = (`a{0..2999}_{0..9999}`, `b{0..2999}_{0..9999}`)
+  hash = hash_of("b1_2")
+  with_tool(() => {
+    expect run_command("find --brief -p '{second}' {hash}").stdout
+      == brief([[hash, "likely", "b1_2", second]])
+    expect run_command("find --brief -p '{first}' -p '{second}' {hash}").stdout
+      == brief([[hash, "possible", "b1_2", second]])
+  })
+}
+
+test "a tab or a line ending can't get into a field" with scenarios {
+  name = each("a\tb", "a\rb", "a\u{2028}b")
+  with_tool(() => {
+    write_file("odd", name)
+    for options in ["-n odd", "-p @given --words odd", "-p '{name}'", "-p 'a\nb'"] {
+      result = run_command("find --brief {options} {hash_of(name)}")
+      expect (result.exit_code, result.stdout) == (2, "")
+    }
+  })
+}

@@ -37,13 +37,14 @@ def made_up_game(rng, count):
     return sorted(names)
 
 
-def run(*arguments, **options):
+def run(*arguments, warning="", **options):
     start = time.monotonic()
     command = [os.environ["PROGRAM"], *arguments]
     done = subprocess.run(command, capture_output=True, text=True, **options)
     print(f"{arguments[0]} took {time.monotonic() - start:.2f} s")
-    assert done.stderr == "", done.stderr
-    assert done.returncode == int(": 0 candidates" in done.stdout), done.returncode
+    assert done.stderr == warning, done.stderr
+    has_no_candidate = ("\tnone\t" if "--brief" in arguments else ": 0 candidates") in done.stdout
+    assert done.returncode == int(has_no_candidate), done.returncode
     return done.stdout
 
 
@@ -70,6 +71,12 @@ def fits(name, slots):
     if not slots:
         return name == ""
     return any(name[:n] in slots[0] and fits(name[n:], slots[1:]) for n in range(len(name) + 1))
+
+
+def brief_line(section):
+    first = re.search(r"  1\. (.*)\n +fits (.*)  \((.*)\)\n +(\w+):", section)
+    name, pattern, note, verdict = first.groups() if first else ("", "", "", "none")
+    return f"{section[:8]}\t{'known' if note == 'known name' else verdict}\t{name}\t{pattern}\n"
 
 
 name_count, hidden_count = map(int, sys.argv[1:3] or (100_000, 500))
@@ -99,6 +106,11 @@ indexed = run("find", "-r", "index.txt", *find[1:]).split("\n\n")
 by_hash = {section[:8]: section for section in indexed}
 assert all(f". {name}\n     fits {name}  (known name)\n" in by_hash[fnv1a(name)] for name in known)
 assert all(by_hash[section[:8]] == section for section in sections) and indexed[-1] == summary
+
+# With --brief, each of those hashes has one line, which says what its list puts first.
+warning = f"assetfind: {summary}" if "UNFINISHED" in summary else ""
+lines = run("find", "--brief", "-r", "index.txt", *find[1:], warning=warning)
+assert lines == "".join(map(brief_line, indexed[:-1]))
 
 best = {}
 for section in sections:
