@@ -137,8 +137,13 @@ fn find(hashes: [Text], options: FindOptions) -> u8 {
 // The lines have no room to mark a pattern as unfinished, so the summary says that on standard
 // error. It comes first, since the program ends if its reader stops early.
 fn print_brief(findings: Findings) {
+  claim before output.brief_text(_) {
+    findings.unfinished_count == 0
+      or any io.print_error(text) returned _ { output.is_marked(text.bytes) }
+  }
+
   if findings.unfinished_count > 0 {
-    io.print_error("assetfind: {output.summary_text(findings, is_verbose: false).trim_end()}")
+    io.print_error("assetfind: {output.summary_text(findings, is_verbose: false)}")
   }
 
   io.with_stdout(add => add(output.brief_text(findings)))

@@ -25,24 +25,25 @@ pub fn findings_text(findings: Findings, is_verbose: Bool) -> Text {
 
   sections =
     parallel.map(findings.shortlists, shortlist => "{shortlist_text(shortlist, findings)}\n")
-  sections.join("") + summary_text(findings, is_verbose)
+  "{sections.join("")}{summary_text(findings, is_verbose)}\n"
 }
 
+// Its last line has no ending.
 pub fn summary_text(findings: Findings, is_verbose: Bool) -> Text {
   claim findings.unfinished_count == 0 or is_marked(result.bytes)
 
   (finished_count, unfinished_count) = (findings.finished_count(), findings.unfinished_count)
   var text =
     "patterns: {finished_count.with_commas()} finished, {unfinished_count.with_commas()} unfinished"
-  text.add(", in {counted(findings.steps_spent, "step")}\n")
+  text.add(", in {counted(findings.steps_spent, "step")}")
 
   left_out = if is_verbose { 0 } else { max(unfinished_count - unfinished_shown, 0) }
   for rank in (if is_verbose { 0 } else { finished_count })..findings.attempt_count() - left_out {
-    text.add("  {attempt_text(findings.attempt(rank))}\n")
+    text.add("\n  {attempt_text(findings.attempt(rank))}")
   }
 
   if left_out > 0 {
-    text.add("  and {left_out.with_commas()} more, which --verbose lists\n")
+    text.add("\n  and {left_out.with_commas()} more, which --verbose lists")
   }
 
   text
@@ -87,7 +88,7 @@ fn candidate_text(number: Int, name: Str, fits: Str, names_tried: i128) -> Text 
   text
 }
 
-spec fn is_marked(text: [u8]) -> Bool { text.contains("(UNFINISHED: ") }
+pub spec fn is_marked(text: [u8]) -> Bool { text.contains("(UNFINISHED: ") }
 
 fn attempt_text(attempt: Attempt) -> Text {
   claim attempt.is_finished or is_marked(result.bytes)
@@ -99,10 +100,38 @@ fn attempt_text(attempt: Attempt) -> Text {
 
 // One line for each hash, about the name that `shortlist_text` lists first.
 pub fn brief_text(findings: Findings) -> Text {
+  claim any lines: List<Text> {
+    result == lines.join("")
+      and lines.size == findings.shortlists.size
+      and every at, line in lines { is_line_for(line.bytes, findings.shortlists[at]) }
+  }
+
   parallel.map(findings.shortlists, shortlist => brief_line(shortlist, findings)).join("")
 }
 
+spec fn is_line_for(line: [u8], shortlist: Shortlist) -> Bool {
+  hash = shortlist.target.hex(8)
+  if shortlist.size() == 0 { return has_fields(line, hash, "none", "", "") }
+  if shortlist.known.size > 0 {
+    return has_fields(line, hash, "known", shortlist.known[0], escaped(shortlist.known[0]))
+  }
+
+  (name, fits) = (shortlist.candidates[0].name, shortlist.candidates[0].pattern.text)
+  has_fields(line, hash, "likely", name, fits)
+    or has_fields(line, hash, "possible", name, fits)
+    or has_fields(line, hash, "doubtful", name, fits)
+}
+
+spec fn has_fields(line: [u8], first: [u8], second: [u8], third: [u8], fourth: [u8]) -> Bool {
+  line == first + ['\t'] + second + ['\t'] + third + ['\t'] + fourth + ['\n']
+    and every field in [first, second, third, fourth] {
+      not field.has('\t') and not field.has('\n')
+    }
+}
+
 fn brief_line(shortlist: Shortlist, findings: Findings) -> Text {
+  claim is_line_for(result.bytes, shortlist)
+
   hash = shortlist.target.hex(8)
   if shortlist.known.first() is some(name) { return line_of(hash, "known", name, escaped(name)) }
 
@@ -115,6 +144,8 @@ fn brief_line(shortlist: Shortlist, findings: Findings) -> Text {
 type Field = Text where not it.has('\t') and not it.has('\n')
 
 fn line_of(hash: Field, verdict_word: Field, name: Field, fits: Field) -> Text {
+  claim has_fields(result.bytes, hash.bytes, verdict_word.bytes, name.bytes, fits.bytes)
+
   "{hash}\t{verdict_word}\t{name}\t{fits}\n"
 }
 
