@@ -922,3 +922,48 @@ test "a tab or a line ending can't get into a field" with scenarios {
     }
   })
 }
+
+test "a second file of names adds to the first" with scenarios {
+  expected = """
+    a2053ebf: 1 candidate, with 1.2e-9 expected by accident
+      1. ui/icon_4.png
+         fits ui/icon_4.png  (known name)
+         likely: 1.2e-9 accidental matches expected up to this pattern
+
+    bac24af4: 1 candidate, with 1.2e-9 expected by accident
+      1. dlc/map_1.bin
+         fits dlc/map_1.bin  (known name)
+         likely: 1.2e-9 accidental matches expected up to this pattern
+
+    b76cfa26: 1 candidate, with 4.3e-8 expected by accident
+      1. ui/icon_3.png
+         fits ui/icon_\{0..9}.png  (10 names)
+         likely: 3.5e-9 accidental matches expected up to this pattern
+
+    patterns: 6 finished, 0 unfinished, in 3,276 steps
+
+    """
+  with_tool(() => {
+    write_file("base.txt", icons.trim_end())
+    write_file("addon.txt", "\u{feff}dlc/map_1.bin\ndlc/map_2.bin\n")
+    expect run_command("find --names base.txt --names addon.txt a2053ebf bac24af4 b76cfa26")
+      == CommandResult { stdout: expected }
+  })
+}
+
+test "a second file of words adds to the first" with scenarios {
+  tie = `Chars/{@1=@Given}/{@1:lower}.mesh`
+  expected = brief([
+    ["2a7143a1", "likely", "Chars/Troll/troll.mesh", tie],
+    ["d2854625", "likely", "Chars/Imp/imp.mesh", tie],
+    ["2227daf5", "likely", "Chars/Goblin/goblin.mesh", tie],
+  ])
+  with_tool(() => {
+    write_file("names.txt", "Chars/Elf/elf.mesh\nChars/Orc/orc.mesh\n")
+    write_file("a.txt", "\u{feff}troll\nimp\n")
+    write_file("b.txt", "goblin\n")
+    options = "--brief --names names.txt --words a.txt --words b.txt"
+    expect run_command("find {options} 2a7143a1 d2854625 2227daf5")
+      == CommandResult { stdout: expected }
+  })
+}
