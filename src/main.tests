@@ -967,3 +967,81 @@ test "a second file of words adds to the first" with scenarios {
       == CommandResult { stdout: expected }
   })
 }
+
+// The first two have one hash, so their order shows.
+const listed_names: List<Text> = [
+  "liquid",
+  "costarring",
+  "",
+  "ui/icon_1.png",
+  "ui/icon_25.png",
+  "dlc/map_1_en.bin",
+  "Chars/Elf/elf.mesh",
+  "Chars/Orc/orc.mesh",
+]
+
+// Each file's lines, and whether the last has an ending.
+type FewFiles = List<(List<u8>, Bool)> where 1 <= it.size <= 4
+
+// Writes the files as OPTION0, OPTION1 and so on, and all their lines as OPTION. Returns the
+// arguments that name the files.
+fn write_files(option: Str, files: FewFiles) -> Text {
+  var arguments = "", whole = ""
+  for at, (picks, is_ended) in files {
+    text = picks.map(pick => listed_names[Int(pick) % listed_names.size]).join("\n")
+    write_file("{option}{at}", if is_ended { "{text}\n" } else { text })
+    arguments.add(" --{option} {option}{at}")
+    whole.add("{text}\n")
+  }
+
+  write_file(option, whole)
+  arguments
+}
+
+test "several files of names and words count as one list of each, in order" (
+  names: FewFiles,
+  words: FewFiles,
+) with scenarios {
+  hashes = (listed_names + ["ui/icon_2.png"]).map(name => hash_of(name)).join(" ")
+  with_tool(() => {
+    apart = write_files("names", names) + write_files("words", words)
+    for command in ["find --verbose {hashes}", "patterns"] {
+      expect run_command("{command}{apart}") == run_command("{command} --names names --words words")
+    }
+  })
+}
+
+test "a bad line or a missing file is reported by its own name, wherever it is" (
+  files: FewFiles,
+  which: u8,
+  is_missing: Bool,
+) with scenarios {
+  (command, option) = (each("find 0x1", "patterns"), each("names", "words"))
+  bad = "{option}{Int(which) % files.size}"
+  with_tool(() => {
+    arguments = write_files(option, files)
+    if is_missing {
+      expect run_command("{command} -n known{arguments.replace(bad, "absent")}")
+        == refusal(`"absent": no such file or folder`)
+    } else {
+      write_file(bad, "a\n\nb\tc\n")
+      expect run_command("{command} -n known{arguments}")
+        == refusal("{bad}, line 3: a name must be printable UTF-8")
+    }
+  })
+}
+
+test "the help says that every option that names a file can be repeated" with scenarios {
+  (command, count) = each(("find", 3), ("patterns", 2))
+  with_tool(() => {
+    lines = run_command("{command} --help").stdout.lines()
+    with_file = lines.filter(line => line.contains(" PATH ") or line.contains(" FILE "))
+    expect with_file.size == count and with_file.all(line => line.contains("can be repeated"))
+  })
+}
+
+test "patterns needs a file of names" with scenarios {
+  with_tool(() => {
+    expect run_command("patterns") == refusal("--names is needed (see --help)")
+  })
+}
