@@ -21,6 +21,7 @@
 10. A tied pattern is ranked and estimated by its true size, and a finished one has missed no name.
 11. With `--brief`, every hash that I ask about gets exactly one line, of four fields.
 12. The name on that line is the one that the same command lists first without `--brief`.
+13. Every name and word in every file that I give is used, or I'm told which line is bad.
 
 ## Other rules
 - A name is hashed as its UTF-8 bytes, with no folding of case or slashes.

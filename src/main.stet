@@ -23,8 +23,8 @@ type Command =
   | hash(names: Names, HashOptions)        // print the hash of each name
 
 data FindOptions {
-  names: cli.File?,               // the known names, one on each line
-  words: cli.File?,               // more words to try, one on each line
+  names: List<cli.File>,          // the known names, one on each line
+  words: List<cli.File>,          // more words to try, one on each line
   reports: List<cli.FileOrDash>,  // look for the hashes in this error report
   patterns: List<Printable>,      // search this pattern, and not the learned ones
   algorithm: Algorithm = :fnv1a,  // the studio's hash
@@ -34,18 +34,19 @@ data FindOptions {
   verbose: Bool,                  // list every pattern that the search came to
   brief: Bool,                    // print one line for each hash: hash, verdict, name and pattern
 }
-  where names is not none or patterns.size > 0, "give --names or --pattern",
+  where names.size > 0 or patterns.size > 0, "give --names or --pattern",
     not (brief and verbose), "give --brief or --verbose, but not both"
 
 data PatternsOptions {
-  names: cli.File,   // the known names, one on each line
-  words: cli.File?,  // more words to try, one on each line
+  names: Files,           // the known names, one on each line
+  words: List<cli.File>,  // more words to try, one on each line
 }
 
 data HashOptions {
   algorithm: Algorithm = :fnv1a,  // the studio's hash
 }
 
+type Files = List<cli.File> where it.size > 0
 type Names = List<Printable> where it.size > 0
 type Top = Int where it >= 1
 type TableMib = Int where 1 <= it <= 65_535  // A position in the table is a u32.
@@ -163,14 +164,17 @@ fn depth_for(patterns: [Text]) -> Depth {
   if patterns.any(text => text.contains("@")) { :words } else { :hashes }
 }
 
-fn read_known_names(file: cli.File?, survey: Survey) -> List<Summary> {
-  named = file else return []
-  census.of_file(named.path(), survey) catch input.BadLine(line) { fail bad_line(named, line) }
+// Each file's parts follow the last one's, as if they were all parts of one file.
+fn read_known_names(files: [cli.File], survey: Survey) -> List<Summary> {
+  files.flat_map(file => {
+    census.of_file(file.path(), survey) catch input.BadLine(line) { fail bad_line(file, line) }
+  })
 }
 
-fn read_names(file: cli.File?) -> List<Text> {
-  named = file else return []
-  input.parse_names(io.read(named.path())) catch input.BadLine(line) { fail bad_line(named, line) }
+fn read_names(files: [cli.File]) -> List<Text> {
+  files.flat_map(file => {
+    input.parse_names(io.read(file.path())) catch input.BadLine(line) { fail bad_line(file, line) }
+  })
 }
 
 fn bad_line(file: cli.File, line: input.BadLine) -> BadInput {
