@@ -1045,3 +1045,29 @@ test "patterns needs a file of names" with scenarios {
     expect run_command("patterns") == refusal("--names is needed (see --help)")
   })
 }
+
+test "a report's hashes count after color codes and JSON's escapes" with scenarios {
+  report = [
+    "error: no asset \u{1b}[1m0xB76CFA26\u{1b}[0m",
+    "error: no asset \u{1b}[01;31m\u{1b}[K794a1bf3\u{1b}[m\u{1b}[K",
+    "error: no asset 0xb4a2a739",
+    `{"log":"missing:\n0x890873ac\t5987a4d8\r5ce1cc05 \u001b[31m0x5ffbd0d2\u001b[0m"}`,
+    "not hashes: item56bd51eb 0x56bd51ebu 0x0000000056bd51eb\n",
+  ].join("\n")
+
+  fits = `ui/icon_{0..9}.png`
+  expected = brief([
+    ["b76cfa26", "likely", "ui/icon_3.png", fits],
+    ["794a1bf3", "likely", "ui/icon_0.png", fits],
+    ["b4a2a739", "known", "ui/icon_2.png", "ui/icon_2.png"],
+    ["890873ac", "likely", "ui/icon_5.png", fits],
+    ["5987a4d8", "likely", "ui/icon_9.png", fits],
+    ["5ce1cc05", "likely", "ui/icon_6.png", fits],
+    ["5ffbd0d2", "likely", "ui/icon_7.png", fits],
+  ])
+  with_tool(() => {
+    write_file("names.txt", icons)
+    expect run_command("find --brief --names names.txt --report -", input: report)
+      == CommandResult { stdout: expected }
+  })
+}
