@@ -22,6 +22,8 @@
 11. With `--brief`, every hash that I ask about gets exactly one line, of four fields.
 12. The name on that line is the one that the same command lists first without `--brief`.
 13. Every name and word in every file that I give is used, or I'm told which line is bad.
+14. A report with color codes or `\n`, `\r` or `\t` before its hashes gives every hash that it would
+    with spaces there.
 
 ## Other rules
 - A name is hashed as its UTF-8 bytes, with no folding of case or slashes.
@@ -79,7 +81,7 @@
   optional region, as in `pt-BR`. Any other, including `hi`, `id` and `no`, is learned as a word.
 - A range in a pattern has at most six digits. Longer numbers are written as ranges side by side.
 - Hashes are hexadecimal. In a report, any word of 8 hex digits counts, even a date such as 20270108,
-  and so does `0x` with 6 to 8. A report that starts with the byte-order mark of UTF-16 or UTF-32 is
+  and even inside a color code. A report that starts with the byte-order mark of UTF-16 or UTF-32 is
   an error. Without that mark, it's named as a report with no hash.
 - Blank lines in a file of names or words are skipped. A line that isn't printable UTF-8 is an error,
   and so is such a pattern, or such a name given to `hash`.

@@ -2,6 +2,8 @@
 
 pub const byte_order_mark = "\u{feff}"
 const letters_and_digits = ascii_set_where(c => c is '0'..='9' | 'a'..='z' | 'A'..='Z')
+const decimal_digits = ascii_set("0123456789")
+const color_parameters = ascii_set("0123456789;")
 
 // A hash is 8 hex digits, or 0x and up to 8. Fewer digits without the 0x are more likely a decimal
 // number or a word.
@@ -18,11 +20,26 @@ pub fn hashes_in(report: [u8]) -> List<u32> {
   var hashes = List<u32>(), at = 0
   while at < report.size {
     end = report.skip(at, letters_and_digits)
-    if end - at >= 8 and parse_hash(report[at..end]) is some(hash) { hashes.push(hash) }
+    if end - at >= 8 {
+      word = report[end_of_code(report, at)..end]
+      if word.size >= 8 and parse_hash(word) is some(hash) { hashes.push(hash) }
+    }
+
     at = end + 1
   }
 
   hashes
+}
+
+// An escape such as \n and a color code such as [1;31m end in a letter, so they run into the word
+// that follows. Returns where the word that seems to start at `at` really does.
+fn end_of_code(report: [u8], at: Size) -> Size {
+  if report.get(at - 1) == '\\' and report[at] is 'n' | 'r' | 't' { return at + 1 }
+
+  letter = report.skip(at, decimal_digits)
+  if report.get(letter) is not some('m' | 'K') { return at }
+  opening = report[..at].find_last_where(byte => not color_parameters.has(byte)) else return at
+  if report[opening] == '[' { letter + 1 } else { at }
 }
 
 // Whether a text starts with the byte-order mark of UTF-16 or UTF-32. `hashes_in` would see none of
