@@ -960,7 +960,7 @@ test "a second file of words adds to the first" with scenarios {
   ])
   with_tool(() => {
     write_file("names.txt", "Chars/Elf/elf.mesh\nChars/Orc/orc.mesh\n")
-    write_file("a.txt", "\u{feff}troll\nimp\n")
+    write_file("a.txt", "\u{feff}troll\n\u{feff}imp\n")
     write_file("b.txt", "goblin\n")
     options = "--brief --names names.txt --words a.txt --words b.txt"
     expect run_command("find {options} 2a7143a1 d2854625 2227daf5")
@@ -1069,5 +1069,31 @@ test "a report's hashes count after color codes and JSON's escapes" with scenari
     write_file("names.txt", icons)
     expect run_command("find --brief --names names.txt --report -", input: report)
       == CommandResult { stdout: expected }
+  })
+}
+
+test "two lists that were joined with their byte-order marks lose no name" with scenarios {
+  expected = brief([
+    ["bafcd90b", "known", "music/theme_1.ogg", "music/theme_1.ogg"],
+    ["4402fb06", "likely", "music/theme_2.ogg", `music/theme_{0..9}.ogg`],
+  ])
+  with_tool(() => {
+    write_file("names.txt", "\u{feff}ui/a.png\r\n\u{feff}\u{feff}music/theme_1.ogg\r\n\u{feff}")
+    expect run_command("find --brief --names names.txt bafcd90b 4402fb06")
+      == CommandResult { stdout: expected }
+  })
+}
+
+fn run_together(file: Str, line_number: Int) -> CommandResult {
+  rule = "a byte-order mark inside a line means that two names have run together"
+  refusal("{file}, line {line_number}: {rule}")
+}
+
+test "two names that have run together at a byte-order mark are refused" with scenarios {
+  with_tool(() => {
+    write_file("base.txt", icons)
+    write_file("joined.txt", "\u{feff}ui/a.png\nui/b.png\u{feff}music/theme_1.ogg\n")
+    expect run_command("find --names base.txt --names joined.txt bafcd90b")
+      == run_together("joined.txt", 2)
   })
 }
