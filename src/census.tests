@@ -7,6 +7,7 @@ table Ending | text: Str {
   both       | "\r\n"
   blank_line | "\n \u{3000}\t\n"
   space      | "\n "
+  marks      | "\n\u{feff}\u{feff}"
   nothing    | ""
 }
 
@@ -17,6 +18,7 @@ table Flaw | bytes: List<u8> {
   delete   | [127]
   not_utf8 | [0xff]
   reversal | [0xe2, 0x80, 0xae]
+  mark     | [0xef, 0xbb, 0xbf]
   padding  | List.filled(1000, u8('x'))
 }
 
@@ -24,7 +26,7 @@ type PartCount = Int where 1 <= it <= 5
 
 fn file_of(lines: [(List<Fragment>, Ending)], has_mark: Bool) -> List<u8> {
   text = lines.map(((fragments, ending)) => name_of(fragments) + ending.text).join("")
-  concat([if has_mark { byte_order_mark } else { "" }, text])
+  concat([if has_mark { input.byte_order_mark } else { "" }, text])
 }
 
 // Every name is a target, so the matches are all the names that were read.

@@ -1097,3 +1097,38 @@ test "two names that have run together at a byte-order mark are refused" with sc
       == run_together("joined.txt", 2)
   })
 }
+
+// A line has up to three byte-order marks before its name, and may have one inside or after it.
+type MarkedLine { mark_count: u8, pick: u8, stray: u8? }
+type FewMarkedLines = List<MarkedLine> where it.size <= 5
+
+test "byte-order marks change nothing at the start of a line, and are refused anywhere else" (
+  lines: FewMarkedLines,
+  has_returns: Bool,
+) with scenarios {
+  choices = listed_names + [" ", " a", "a".repeat(1024)]
+  names = lines.map(line => choices[Int(line.pick) % choices.size])
+  var marked = List<Text>(), first_bad: Int? = none
+  for at, line in lines {
+    var text = copy names[at]
+    if line.stray is some(place) and 1 <= text.size < 1000 {
+      text.insert(1 + Int(place) % text.size, input.byte_order_mark)
+      first_bad = first_bad else at
+    }
+
+    marked.push(input.byte_order_mark.repeat(line.mark_count % 4) + text)
+  }
+
+  ending = if has_returns { "\r\n" } else { "\n" }
+  hashes = choices.map(name => hash_of(name)).join(" ")
+  with_tool(() => {
+    write_file("marked", marked.join(ending))
+    write_file("plain", names.join(ending))
+    for command in ["find {hashes} --names", "patterns --names", "patterns -n known --words"] {
+      expect run_command("{command} marked") == match first_bad {
+        some(at) => run_together("marked", at + 1)
+        none => run_command("{command} plain")
+      }
+    }
+  })
+}
