@@ -85,5 +85,6 @@
   an error. Without that mark, it's named as a report with no hash.
 - Blank lines in a file of names or words are skipped. A line that isn't printable UTF-8 is an error,
   and so is such a pattern, or such a name given to `hash`.
-- A line that's both too long and unprintable is reported as too long. The limit of 1,024 bytes isn't
-  put on a pattern, on a name that's found, or on one given to `hash`.
+- A line with several faults is reported as too long, or else as unprintable, before a byte-order mark
+  inside it is. The limit of 1,024 bytes and the rules for marks aren't put on a pattern, on a name
+  that's found, or on one given to `hash`.

@@ -2,7 +2,7 @@
 import cores
 import io
 import parallel
-import ./input { BadLine, byte_order_mark }
+import ./input { BadLine }
 import ./strings { Padded, padding }
 import ./summary { Summary, summarize }
 import ./tally { Survey, Tally }
@@ -94,12 +94,9 @@ fn read_part<E>(
 
 // A part starts after the first line feed in its share of the file.
 fn start_of<E>(part: Part, read_at: fn(Int, edit [u8]) -> Int fails E) -> Int {
-  var window = [u8(0); 256]
-  if part.number == 0 {
-    size = read_at(0, edit window)
-    return if window[..size].starts_with(byte_order_mark) { byte_order_mark.size } else { 0 }
-  }
+  if part.number == 0 { return 0 }
 
+  var window = [u8(0); 256]
   for at in part.file_size * part.number / part.count..part.file_size by window.size {
     size = read_at(at, edit window)
     if window[..size].find('\n') is some(found) { return min(at + found + 1, part.file_size) }

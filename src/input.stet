@@ -57,13 +57,14 @@ fn is_printable(text: Str) -> Bool { not text.chars.any(c => c.is_unsafe_to_prin
 // In bytes. A longer line is most likely many names, as in a manifest.
 pub const max_name_size = 1024
 
-pub type Problem = too_long | unprintable
+pub type Problem = too_long | unprintable | run_together
 
 pub fn Problem.message(self) -> Text {
   match self {
     :too_long =>
       "a name must be at most {max_name_size.with_commas()} bytes, and each name needs its own line"
     :unprintable => "a name must be printable UTF-8"
+    :run_together => "a byte-order mark inside a line means that two names have run together"
   }
 }
 
@@ -71,19 +72,32 @@ pub data BadLine { number: Int, problem: Problem }
 
 pub type LineKind = name | blank | bad(Problem)
 
+// The size of the byte-order marks that a line starts with. Any line may have some, if files have
+// been joined.
+pub inline fn marks_size(line: [u8]) -> Size {
+  var size: Size = 0
+  while line[size..].starts_with(byte_order_mark) { size += byte_order_mark.size }
+  size
+}
+
+// The line comes without those marks and its ending.
 pub fn line_kind(line: [u8]) -> LineKind {
   text = line.utf8()
-  if text?.is_blank() == true { return :blank }
+  has_mark = line.contains(byte_order_mark)  // `is_blank` would take it for a space.
+  if text?.is_blank() == true and not has_mark { return :blank }
   if line.size > max_name_size { return :bad(:too_long) }
-  if text is some(name) and is_printable(name) { :name } else { :bad(:unprintable) }
+  name = text else return :bad(:unprintable)
+  if not is_printable(name) { return :bad(:unprintable) }
+  if has_mark { :bad(:run_together) } else { :name }
 }
 
 // Returns the lines that aren't blank, exactly as they're written.
 pub fn parse_names(file: [u8]) -> List<Text> {
   var names = List<Text>(), number = 0
-  for line in (file.strip_prefix(byte_order_mark) else file).split('\n') {
+  for line in file.split('\n') {
     number += 1
-    name = line.strip_suffix("\r") else line
+    unmarked = line[marks_size(line)..]
+    name = unmarked.strip_suffix("\r") else unmarked
     match line_kind(name) {
       :name => names.push(name.utf8_lossy())
       :blank => {}

@@ -17,6 +17,10 @@ test "a name that can't be printed is refused" {
   expect parse_names([0xff]) fails BadLine { number: 1, problem: :unprintable }
 }
 
+test "a byte-order mark after a space doesn't pass for a blank line" {
+  expect parse_names("a\n \u{feff}") fails BadLine { number: 2, problem: :run_together }
+}
+
 test "a report's hashes are its whole words of the right size" {
   report = "12:00:01 error 0x5: no asset_DEADBEEF (hash=0xc0ffee) at 0x00007ffd12345678\n0000002a"
   expect hashes_in(report) == [0xdead_beef, 0x00c0_ffee, 42]

@@ -90,6 +90,7 @@ simd fn Tally.fill_batch(
 
   var start = first
   while start < lines.size and batch.names.size < batch_size {
+    start += input.marks_size(lines.bytes[start..])
     line = line_at(lines.bytes[start..])
     span = Span { start: u32(start), size: u32(line.name_size) }
     name = lines.part(start, start + line.name_size)
