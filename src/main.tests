@@ -1132,3 +1132,18 @@ test "byte-order marks change nothing at the start of a line, and are refused an
     }
   })
 }
+
+test "a pattern too large for a float has an estimate like any other" with scenarios {
+  (first, size, range) = each(("510", "7.7e317", `{000..769}`), ("520", "7.9e317", `{000..789}`))
+  group = `{000..999}`
+  with_tool(() => {
+    write_file("names.txt", "{first}{"0".repeat(315)}.png\n520{"0".repeat(600)}.dds\n")
+    result = run_command("patterns --names names.txt")
+    expect result.exit_code == 0
+      and result.stdout.lines()[1..3].join("\n")
+        == [
+          "        {size}      1.8e308  {range}{group.repeat(105)}.png",
+          "        7.9e602      1.8e593  \{000..789}{group.repeat(200)}.dds",
+        ].join("\n")
+  })
+}
