@@ -8,6 +8,23 @@ test "estimates have two digits" {
     == "0 2.3e-10 1.0e-5 0.0012 0.10 1.0 42 1.0e2 3.1e20"
 }
 
+// The larger estimates are written with an exponent, and floats end at about 1.8e308.
+test "an estimate is right to two digits, however large its pattern is" (lead: u16, zeros: u16) {
+  (first, ten) = (100 + Int(lead) % 900, big.Integer.from_int(10))
+  for count in [11 + Int(zeros) % 1000, 305 + Int(zeros) % 15] {
+    catalog = catalog_of([parsed("\{1..{first}}" + `{0..9}`.repeat(count))])
+    estimate = patterns_text(catalog).lines()[1].words().list()[1]
+    expect estimate.bytes is ['1'..='9', '.', '0'..='9', 'e', _, ..]
+
+    // In names, the error is at most half of the second digit's unit.
+    digits = "{estimate[..1]}{estimate[2..3]}".to_int() else panic("they're digits")
+    exponent = estimate[4..].to_int() else panic("the exponent is a number")
+    unit = ten.pow(exponent - 1).mul_int(1 << 32)
+    error = unit.mul_int(digits).sub(ten.pow(count).mul_int(first)).abs()
+    expect error.mul_int(2).compare(unit) <= 0
+  }
+}
+
 test "counts are exact below a trillion" {
   counts = [1, 999_999_999_999, 1_290_000_000_000].map(n => names_text(big.Integer.from_int(n)))
   expect counts.join("; ") == "1 name; 999,999,999,999 names; 1.2e12 names"
