@@ -9,15 +9,21 @@ import ./shortlist { Shortlist }
 // A small budget can leave thousands of patterns unfinished.
 const unfinished_shown = 5
 
+// The amount times ten to a power. That's 0 unless the amount is near the largest float.
+type Estimate { amount: F64, tens: Size = 0 }
+
 // A name that has nothing to do with a hash still matches it once in 2^32 tries. This is how many
 // such matches to expect among so many names.
-fn accidents(names: big.Integer) -> F64 {
-  names.divide_to_float(big.Integer.from_int(1 << 32)) else F64.infinity()
+fn accidents(names: big.Integer) -> Estimate {
+  // A float holds 1,000 bits with room to spare, and each bit past those is 0.30103 of a digit.
+  tens = max(names.magnitude.bit_length() - 1000, 0) * 30_103 / 100_000
+  divisor = big.Integer.from_int(10).pow(tens).shl(32)
+  Estimate { amount: names.divide_to_float(divisor) else panic("the amount fits a float"), tens }
 }
 
-fn verdict(expected_accidents: F64) -> Str {
-  if expected_accidents < 0.01 { return "likely" }
-  if expected_accidents < 0.25 { "possible" } else { "doubtful" }
+fn verdict(expected: Estimate) -> Str {
+  if expected.amount < 0.01 { return "likely" }
+  if expected.amount < 0.25 { "possible" } else { "doubtful" }
 }
 
 pub fn findings_text(findings: Findings, is_verbose: Bool) -> Text {
@@ -183,11 +189,12 @@ fn count_text(count: big.Integer) -> Text {
 }
 
 // Writes an estimate with two significant digits.
-fn rounded(x: F64) -> Text {
-  if x == 0.0 or not x.is_finite() { return "{x}" }
+fn rounded(estimate: Estimate) -> Text {
+  x = estimate.amount
+  if x == 0.0 { return "0" }
 
   // From 9.95 up, the digits round to 10, which belongs with the next exponent.
   exponent = (x / 0.995).log10().floor().to_int() else panic("an estimate is never negative")
   if -3 <= exponent <= 1 { return x.to_fixed(1 - exponent) }
-  "{(x / F64(10).powi(exponent)).to_fixed(1)}e{exponent}"
+  "{(x / F64(10).powi(exponent)).to_fixed(1)}e{exponent + estimate.tens}"
 }

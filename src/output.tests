@@ -4,7 +4,7 @@ import ./search { Limits }
 
 test "estimates have two digits" {
   estimates = [0.0, 2.33e-10, 9.99e-6, 0.00123, 0.0999, 1.0, 42.4, 99.9, 3.1e20]
-  expect estimates.map(x => rounded(x)).join(" ")
+  expect estimates.map(amount => rounded(Estimate { amount })).join(" ")
     == "0 2.3e-10 1.0e-5 0.0012 0.10 1.0 42 1.0e2 3.1e20"
 }
 
@@ -46,7 +46,7 @@ test "random hashes get as many matches as the estimate says, even from an unfin
 
   // The count should be within three standard deviations of a Poisson distribution's mean.
   expected =
-    accidents(big.Integer.from_i128(targets.sum(target => findings.names_tried(target, 2))))
+    accidents(big.Integer.from_i128(targets.sum(target => findings.names_tried(target, 2)))).amount
   found = findings.shortlists.sum(shortlist => shortlist.candidates.size)
   expect F64(found).is_near(expected, 3.0 * expected.sqrt())
 }
