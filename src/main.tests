@@ -1147,3 +1147,30 @@ test "a pattern too large for a float has an estimate like any other" with scena
         ].join("\n")
   })
 }
+
+const vast_budget = "--budget 200000000000"
+
+test "full lists end the search of a learned pattern that's far too broad" with scenarios {
+  budget = each("--budget 1000000", "", vast_budget)
+  expected = brief([
+    ["b76cfa26", "likely", "ui/icon_3.png", `ui/icon_{0..9}.png`],
+    ["5ffbd0d2", "likely", "ui/icon_7.png", `ui/icon_{0..9}.png`],
+    ["63700400", "known", "ui/icon_1.png", "ui/icon_1.png"],
+  ])
+  with_tool(() => {
+    write_file("names.txt", icons + "replays/match_76561198012345678_1767890123.rec\n")
+    expect run_command("find --brief --names names.txt {budget} b76cfa26 5ffbd0d2 63700400")
+      == CommandResult { stdout: expected }
+  })
+}
+
+// So few names are tried that this one would be likely, if only those counted.
+test "a name from a pattern that was left is judged by the pattern's full size" with scenarios {
+  budget = each("--budget 2000", vast_budget)
+  broad = "id_" + `{000..999}`.repeat(8) + ".bin"
+  expected = brief([["5fe61002", "doubtful", "id_000000000000000000000000.bin", broad]])
+  with_tool(() => {
+    expect run_command("find --brief --top 1 {budget} --pattern '{broad}' 5fe61002")
+      == CommandResult { stdout: expected }
+  })
+}
