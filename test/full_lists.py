@@ -1,0 +1,71 @@
+#!/usr/bin/env python3
+"""Checks that the built program leaves any kind of broad pattern once its lists are full.
+
+The names have to be those of a search that goes on, which is one with a --top that's never reached.
+"""
+import os
+import re
+import subprocess
+import time
+
+# It takes about a second at most, and the rest is for a slow machine.
+SECONDS = 8
+GROUP = "{000..999}"
+CROSSING = "{@1=0..199999}_{@2=0..199999}/{@1}_{@2}"
+
+# The hash, the pattern, its size, --top, and the names whose hashes are asked about.
+SEARCHES = {
+    "too broad to sweep": ("fnv1a", GROUP * 8, 10**24, 3, ["a", "b", "c"]),
+    "quick to sweep": ("fnv1", GROUP * 5 + "{0..9}", 10**16, 3, ["a"]),
+    "too large for a float": ("fnv1a", GROUP * 110, 10**330, 2, ["a"]),
+    "a tie that's slow to sweep": (
+        "fnv1a", "{@1=0..999999}_{0..9999}_{0..9999}/{@1}", 10**14, 3, ["a"]
+    ),
+    "ties that cross": ("sdbm", CROSSING, 4 * 10**10, 1, ["0_0/0_0", "7_3/7_3"]),
+    "broad only for its matches": ("djb2", "{az|bY}_" * 40, 2**40, 3, ["az_" * 40]),
+}
+
+
+def run(*arguments, **options):
+    start = time.monotonic()
+    command = [os.environ["PROGRAM"], *arguments]
+    done = subprocess.run(command, capture_output=True, text=True, check=True, **options)
+    assert done.stderr == "", done.stderr
+    return done.stdout, time.monotonic() - start
+
+
+def hashes_of(algorithm, names):
+    return [line[:8] for line in run("hash", "--hash", algorithm, *names)[0].splitlines()]
+
+
+def names_in(printed):
+    return [re.findall(r"^  \d+\. (.*)", section, re.M) for section in printed.split("\n\n")[:-1]]
+
+
+def is_estimate_for(text, size):
+    digits, _, exponent = text.partition("e")
+    return abs(float(digits) / (size / (10 ** int(exponent or 0) << 32)) - 1) < 0.05
+
+
+for title, (algorithm, pattern, size, top, names) in SEARCHES.items():
+    find = ["find", "-v", "--hash", algorithm, "-p", pattern, *hashes_of(algorithm, names)]
+    printed, seconds = run(*find, "--top", str(top), "--budget", str(10**15), timeout=SECONDS)
+    print(f"{title}: {seconds:.2f} s")
+
+    summary = printed.split("\n\n")[-1]
+    assert summary.startswith("patterns: 0 finished, 0 unfinished"), summary
+    assert "left" in summary and "UNFINISHED" not in printed, printed
+    estimates = re.findall(r"doubtful: (\S+) accidental", printed)
+    assert len(estimates) == top * len(names), printed
+    assert all(is_estimate_for(text, size) for text in estimates), printed
+
+    # Neither the budget nor the number of cores shows.
+    assert run(*find, "--top", str(top), env={**os.environ, "STET_CORES": "3"})[0] == printed
+
+    going_on, _ = run(*find, "--top", str(10**9), "--budget", str(10**8))
+    assert names_in(printed) == [found[:top] for found in names_in(going_on)], printed
+
+# Nor is any time spent on a broad pattern if the lists fill before it.
+find = ["find", "-p", "a", "-p", CROSSING, "--top", "1", *hashes_of("fnv1a", ["a"])]
+printed, _ = run(*find, "--budget", str(10**15), timeout=SECONDS)
+assert printed.endswith("patterns: 1 finished, 0 unfinished, in 1,017 steps\n"), printed
