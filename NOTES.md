@@ -3,6 +3,13 @@
 ## Open questions
 - Is standard error the right place for `--brief` to tell of unfinished patterns? Its lines have no
   room for the mark, and rule 4 still holds. So the summary goes there if a pattern is unfinished.
+- Do the narrower patterns' steps count toward "too broad for the default budget to finish"? They do
+  here, since the default budget would have spent them first. So with full lists, a search on the
+  default budget or more never says `UNFINISHED`, but past 5,000,000,000 steps even a narrow pattern
+  is left.
+- May a pattern that's only just too broad be left on a guess? If it's its matches that take it past
+  the default budget, that's only certain once enough have been counted. Printing the same as ever
+  for a search that does finish was put first, so leaving such a pattern can take several seconds.
 
 ## Rules that must always hold
 1. Every name that I'm offered hashes to exactly the value that I asked about.
@@ -24,6 +31,8 @@
 13. Every name and word in every file that I give is used, or I'm told which line is bad.
 14. A report with color codes or `\n`, `\r` or `\t` before its hashes gives every hash that it would
     with spaces there.
+15. A search that stops because my lists are full gives the same names, and no better verdicts, than
+    one that goes on.
 
 ## Other rules
 - A name is hashed as its UTF-8 bytes, with no folding of case or slashes.
@@ -45,6 +54,9 @@
   which takes a table of 16 bytes for each hash, or learning.
 - A hash whose list is full is left out of broader patterns. When no hash is left the search ends,
   and the remaining patterns count as neither finished nor unfinished.
+- A pattern is left at the first match at which every list is full and it's certain that the default
+  budget wouldn't finish it, and its steps are charged up to there. If a smaller budget runs out
+  before then, the pattern is unfinished, even though the lists are full.
 - Every known name was a chance for an accident, so they all count in each estimate. One that's on
   several lines is listed once, but counts for each line.
 - A known name's `fits` line writes it as a pattern, so an opening brace in it is doubled. So does

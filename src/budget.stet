@@ -8,9 +8,39 @@ pub const steps_per_match = 1000  // Spelling out a name, checking it and rankin
 
 pub type Steps = Int where it >= 0
 
-pub type Budget { pub readonly left: Steps }
+pub const default_steps = 5_000_000_000
 
-pub fn Budget.new(steps: Steps) -> Budget { Budget { left: steps } }
+// Once every list is full, more steps can only earn a pattern the word "finished". A search goes on
+// for that while it may end within its patience, and otherwise leaves the pattern.
+pub type Budget {
+  steps: Steps,
+  pub readonly left: Steps,
+  patience: Steps,
+  // The fewest steps that the search can take to the end of this pattern, given its matches so far.
+  needed: Steps = 0,
+  pub readonly are_lists_full: Bool = false,
+}
+
+pub fn Budget.new(steps: Steps, patience: Steps = default_steps) -> Budget {
+  Budget { steps, left: steps, patience }
+}
+
+// Whether the search would still be within its patience after so many more steps.
+pub fn Budget.has_patience_for(self, steps: i128) -> Bool { steps <= @patience - (@steps - @left) }
+
+// The price is what it takes to finish the pattern if it has no match.
+pub fn Budget.start_pattern(edit self, price: Steps) {
+  @needed = price.saturating_add(@steps - @left)
+}
+
+pub fn Budget.note_full_lists(edit self) { @are_lists_full = true }
+pub fn Budget.must_leave(self) -> Bool { @are_lists_full and @needed > @patience }
+
+// Pays for a lookup that has matches, as `spend` does.
+pub fn Budget.spend_on_hit(edit self, match_count: Size) -> Bool {
+  @needed = @needed.saturating_add(match_count * steps_per_match)
+  @spend(1 + match_count * steps_per_match)
+}
 
 // Returns false if the steps can't be paid for. That ends the whole search, so that the remainder
 // doesn't go to a broader pattern than the one that was cut short.

@@ -12,7 +12,7 @@ pub fn Origin.is_searched_for(self, shortlist: Shortlist) -> Bool {
 }
 
 // The finished patterns are the first, and the unfinished ones follow. Any others came after every
-// list that they were to be searched for was full.
+// list that they were to be searched for was full, apart from one that may have been left then.
 pub data Findings {
   catalog: Catalog,  // In order of rank.
   origin: Origin,
@@ -20,6 +20,7 @@ pub data Findings {
   shortlists: List<Shortlist>,
   running_totals: List<i128>,  // For each finished pattern, its names and all the earlier ones'.
   unfinished_count: Size,
+  has_left: Bool,  // The pattern after the finished ones filled the lists, and was left.
   // The names that were tried in the first unfinished pattern, for each hash whose list had room.
   cut_short: Map<u32, i128>,
   steps_spent: Int,
@@ -36,10 +37,17 @@ spec fn names_in_first(catalog: Catalog, pattern_count: Int) -> Int {
 }
 
 // How far the search of one pattern got.
-pub data Attempt { text: Text, size: big.Integer, is_finished: Bool, names_tried: big.Integer }
+pub data Attempt {
+  text: Text,
+  size: big.Integer,
+  is_finished: Bool,
+  is_left: Bool = false,
+  names_tried: big.Integer,
+}
 
 pub fn Findings.finished_count(self) -> Size { @running_totals.size }
 pub fn Findings.attempt_count(self) -> Size { @finished_count() + @unfinished_count }
+pub fn Findings.is_left(self, rank: Size) -> Bool { @has_left and rank == @finished_count() }
 
 // How many patterns count toward the estimate of a list that still has room.
 pub fn Findings.attempt_count_for(self, shortlist: Shortlist) -> Size {
@@ -64,7 +72,13 @@ pub fn Findings.attempt(self, rank: Size, target: u32? = none) -> Attempt {
     @cut_short.values().sum() / @cut_short.size
   }
 
-  Attempt { text, size, is_finished: false, names_tried: big.Integer.from_i128(names) }
+  Attempt {
+    text,
+    size,
+    is_finished: false,
+    is_left: @is_left(rank),
+    names_tried: big.Integer.from_i128(names),
+  }
 }
 
 // How many names were tried up to the end of the first patterns, for a hash whose list had room in
@@ -80,4 +94,11 @@ pub fn Findings.names_tried(self, target: u32, pattern_count: Size) -> i128 {
   finished = @known_count + (@running_totals.get(min(pattern_count, @finished_count()) - 1) else 0)
   if pattern_count <= @finished_count() { return finished }
   finished + (@cut_short.get(target) else 0)
+}
+
+// The names that count against a candidate: all the narrower patterns were chances for an accident
+// too. A pattern that was left counts in full, so that stopping early never improves a verdict.
+pub fn Findings.names_against(self, target: u32, rank: Size) -> big.Integer {
+  tried = big.Integer.from_i128(@names_tried(target, rank + 1))
+  if @is_left(rank) { tried.add(@catalog.size_of(@catalog.entries[rank])) } else { tried }
 }

@@ -5,7 +5,7 @@
 part proofs/join
 
 import parallel
-import ./budget { Budget, steps_per_entry, steps_per_match }
+import ./budget { Budget, steps_per_entry }
 import ./filling {
   Filling, Fillings, added, has_a_filling, keeps_name, product, shares_names, with_fixed,
 }
@@ -23,20 +23,22 @@ const job_size = 1 << 15
 const round_size = 1 << 22
 
 // Calls `found` with the target's position and the picks of each match, until the budget runs out.
-// Returns the pairs that were tried. Every match among those has been reported.
+// That returns false once every list is full, and any later matches are only charged for, until the
+// budget says to leave. Returns the pairs that were tried.
 pub fn find_matches(
   algorithm: Algorithm,
   pattern: Pattern,
   targets: [u32],
   capacity: Capacity,
   edit budget: Budget,
-  found: fn(Int, [Int]),
+  found: fn(Int, [Int]) -> Bool,
 ) -> Tried {
   require targets.size > 0
   claim before StateTable.new(states) { states.size <= capacity }
 
-  // If it says that it tried every pair, it has missed no name.
-  claim if result.pair_count() >= pattern.size.value() * targets.size {
+  // If it says that it tried every pair, it has missed no name that a list had room for.
+  claim if result.pair_count() >= pattern.size.value() * targets.size
+      and not budget.are_lists_full {
     every at, target in targets {
       every picks: List<Int> {
         not is_match(algorithm, pattern, picks, target) or has_told(at, picks)
@@ -54,10 +56,11 @@ fn join_fillings(
   targets: [u32],
   chosen: Plan,
   edit budget: Budget,
-  found: fn(Int, [Int]),
+  found: fn(Int, [Int]) -> Bool,
 ) -> Tried {
   require targets.size > 0
-  claim if result.pair_count() >= pattern.size.value() * targets.size {
+  claim if result.pair_count() >= pattern.size.value() * targets.size
+      and not budget.are_lists_full {
     every at, target in targets {
       every picks: List<Int> {
         not is_match(algorithm, pattern, picks, target) or has_told(at, picks)
@@ -65,11 +68,12 @@ fn join_fillings(
     }
   }
 
+  budget.start_pattern(chosen.least_steps)
   fillings = Fillings.new(pattern, chosen.cut)
   count = fillings.count()
   spec (pairs, exact_count) = (pattern.size.value() * targets.size, product(fillings.counts))
   var tried = join_filling(algorithm, fillings, 0, targets, chosen, edit budget, found), done = 1
-  while done < count and budget.left > 0 {
+  while done < count and budget.left > 0 and not budget.must_leave() {
     // If the fillings so far have had their whole share of the pairs, none has missed a name.
     invariant 1 <= done <= count and tried.pair_count() * exact_count <= done * pairs
     invariant if tried.pair_count() * exact_count >= done * pairs {
@@ -115,7 +119,7 @@ fn join_filling(
   targets: [u32],
   chosen: Plan,
   edit budget: Budget,
-  found: fn(Int, [Int]),
+  found: fn(Int, [Int]) -> Bool,
 ) -> Tried {
   spec pairs = fillings.pattern.size.value() * targets.size
 
@@ -135,7 +139,7 @@ fn join_filling(
   }
 
   var tried = Tried { stored: chosen.stored, probe_count: halves.probes().size }
-  while tried.whole < halves.stored().size and tried.partial == 0 {
+  while tried.whole < halves.stored().size and tried.partial == 0 and not budget.must_leave() {
     invariant tried.probe_count == halves.probes().size
       and tried.whole + tried.partial <= halves.stored().size
 
@@ -179,7 +183,9 @@ spec fn is_match(algorithm: Algorithm, pattern: Pattern, picks: [Int], target: u
 }
 
 // The matches all go through here, so that a claim can name them.
-inline fn tell(target: Int, picks: [Int], found: fn(Int, [Int])) { found(target, picks) }
+inline fn tell(target: Int, picks: [Int], found: fn(Int, [Int]) -> Bool) -> Bool {
+  found(target, picks)
+}
 
 spec fn has_told(target: Int, picks: [Int]) -> Bool {
   any tell(told_target, told_picks, _) returned _ { told_target == target and told_picks == picks }
@@ -234,7 +240,7 @@ fn Halves.join_block(
   first: Count,
   count: Size,
   edit budget: Budget,
-  found: fn(Int, [Int]),
+  found: fn(Int, [Int]) -> Bool,
 ) -> Count {
   claim result <= @probes().size
   claim result < @probes().size or @has_met(first, first + count, result)
@@ -262,13 +268,17 @@ fn Halves.join_block(
 
       positions = table.positions_of(hit.state)
       done += budget.spend_up_to(hit.number - done)
-      if not budget.spend(1 + positions.size * steps_per_match) { return done }
-      @report(first, positions, hit.number, found)
+      if not budget.spend_on_hit(positions.size) { return done }
+      if not budget.are_lists_full and not @report(first, positions, hit.number, found) {
+        budget.note_full_lists()
+      }
+
       prove every stored in first..first + count { @has_met_pair(stored, hit.number) } by {
         prove table.states[stored - first] != hit.state or positions.has(stored - first)
       }
 
       done += 1
+      if budget.must_leave() { return done }
     }
 
     prove every probe in start..end {
@@ -283,7 +293,14 @@ fn Halves.join_block(
   done
 }
 
-fn Halves.report(self, first: Count, positions: [Int], probe: Int, found: fn(Int, [Int])) {
+// Returns false as soon as `found` does.
+fn Halves.report(
+  self,
+  first: Count,
+  positions: [Int],
+  probe: Int,
+  found: fn(Int, [Int]) -> Bool,
+) -> Bool {
   claim every position in positions { @has_met_pair(first + position, probe) }
 
   for at, position in positions {
@@ -297,8 +314,10 @@ fn Halves.report(self, first: Count, positions: [Int], probe: Int, found: fn(Int
     }
 
     picks = @prefixes.picks_of(prefix) + @suffixes.picks_of(suffix)
-    tell(@suffixes.start_of(suffix), with_fixed(picks, @fixed), found)
+    if not tell(@suffixes.start_of(suffix), with_fixed(picks, @fixed), found) { return false }
   }
+
+  true
 }
 
 // A probe whose state is in the table.

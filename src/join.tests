@@ -1,4 +1,4 @@
-import ./budget { Steps }
+import ./budget { Steps, steps_per_match }
 import ./model { Pieces, every_name, parsed, pattern_of }
 
 const plenty = 1_000_000_000
@@ -16,6 +16,7 @@ fn joined(
   var budget = Budget.new(steps), matches = List<(u32, Text)>()
   tried = find_matches(algorithm, pattern, targets, capacity, edit budget, (target, picks) => {
     matches.push((targets[target], pattern.spell(picks)))
+    true
   })
 
   Joined {
@@ -99,7 +100,11 @@ test "wherever the budget ends, each target is told how many names were tried fo
 
   var budget = Budget.new(steps), match_count = 0
   pattern = parsed(`{az|bY|c8}`.repeat(4))
-  tried = find_matches(:djb2, pattern, targets, capacity, edit budget, (_, _) => match_count += 1)
+  tried = find_matches(:djb2, pattern, targets, capacity, edit budget, (_, _) => {
+    match_count += 1
+    true
+  })
+
   expect tried.names_for(at, targets.size) == match_count
 }
 
@@ -146,6 +151,10 @@ test "each target is told how many names were tried for it, in whichever filling
   var budget = Budget.new(Int(steps) * 4), match_count = 0
   pattern = parsed(`{@1=az|bY|c8}` + `{az|bY|c8}`.repeat(5) + `{@1}`)
   chosen = Plan { cut: 3, stored: each(plan.Side.all), block_size: capacity }
-  tried = join_fillings(:djb2, pattern, targets, chosen, edit budget, (_, _) => match_count += 1)
+  tried = join_fillings(:djb2, pattern, targets, chosen, edit budget, (_, _) => {
+    match_count += 1
+    true
+  })
+
   expect tried.names_for(targets.size - 1, targets.size) == match_count
 }

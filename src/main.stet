@@ -3,7 +3,7 @@ import cli
 import cores
 import io
 import system
-import ./budget { Steps }
+import ./budget { Steps, default_steps }
 import ./catalog { Catalog }
 import ./census
 import ./findings { Findings, Origin }
@@ -29,7 +29,7 @@ data FindOptions {
   patterns: List<Printable>,      // search this pattern, and not the learned ones
   algorithm: Algorithm = :fnv1a,  // the studio's hash
   top: Top = 3,                   // how many candidates to list for each hash
-  budget: Steps = 5_000_000_000,  // the most work to do, in steps of no fixed time
+  budget: Steps = default_steps,  // the most work to do, in steps of no fixed time
   table_mib: TableMib = 16,       // the most memory for the tables where the halves meet
   verbose: Bool,                  // list every pattern that the search came to
   brief: Bool,                    // print one line for each hash: hash, verdict, name and pattern
@@ -97,6 +97,7 @@ fn find(hashes: [Text], options: FindOptions) -> u8 {
       and (origin is :learned) == options.patterns.is_empty()
       and limits.candidates == options.top
       and limits.steps == options.budget
+      and limits.patience == default_steps
       and limits.table_entries * state_table.bytes_per_entry == options.table_mib * 1024 * 1024
   }
 

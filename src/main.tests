@@ -1174,3 +1174,32 @@ test "a name from a pattern that was left is judged by the pattern's full size" 
       == CommandResult { stdout: expected }
   })
 }
+
+test "a pattern that was left isn't counted or marked, and only --verbose lists it" with scenarios {
+  broad = `{0..9}`.repeat(320)
+  zeros = "0".repeat(320)
+  expected = """
+    {hash_of(zeros)}: 1 candidate, and a higher --top may list more
+      1. {zeros}
+         fits {broad}  (1.0e320 names)
+         doubtful: 2.3e310 accidental matches expected up to this pattern
+
+    patterns: 1 finished, 0 unfinished, in 5,994 steps
+
+    """
+  listed = "  a  (1 name)\n  {broad}  (1.0e320 names), left once every list was full\n"
+  command = "find --top 1 --budget 10000 -p '{broad}' -p a -p '{broad}x' {hash_of(zeros)}"
+  with_tool(() => {
+    expect run_command(command) == CommandResult { stdout: expected }
+    expect run_command("{command} --verbose") == CommandResult { stdout: expected + listed }
+  })
+}
+
+test "a narrow pattern that the budget cuts short is unfinished, even if the lists are full"
+    with scenarios {
+  with_tool(() => {
+    expect run_command(`find e40c292c --top 1 -p '{a|1..999}' --budget 1500`).stdout.ends_with(
+      " 1 unfinished, in 1,500 steps\n  \{a|1..999}  (UNFINISHED: tried 484 of 1,000 names)\n"
+    )
+  })
+}

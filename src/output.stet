@@ -48,6 +48,10 @@ pub fn summary_text(findings: Findings, is_verbose: Bool) -> Text {
     text.add("\n  {attempt_text(findings.attempt(rank))}")
   }
 
+  if is_verbose and findings.has_left {
+    text.add("\n  {attempt_text(findings.attempt(finished_count))}, left once every list was full")
+  }
+
   if left_out > 0 {
     text.add("\n  and {left_out.with_commas()} more, which --verbose lists")
   }
@@ -57,7 +61,9 @@ pub fn summary_text(findings: Findings, is_verbose: Bool) -> Text {
 
 fn shortlist_text(shortlist: Shortlist, findings: Findings) -> Text {
   claim every candidate in shortlist.candidates {
-    candidate.rank < findings.finished_count() or is_marked(result.bytes)
+    candidate.rank < findings.finished_count()
+      or findings.is_left(candidate.rank)
+      or is_marked(result.bytes)
   }
 
   var text = "{shortlist.target.hex(8)}: {counted(shortlist.size(), "candidate")}"
@@ -70,22 +76,21 @@ fn shortlist_text(shortlist: Shortlist, findings: Findings) -> Text {
 
   text.add("\n")
   for at, name in shortlist.known {
-    text.add(candidate_text(at + 1, name, "{escaped(name)}  (known name)", findings.known_count))
+    expected = accidents(big.Integer.from_int(findings.known_count))
+    text.add(candidate_text(at + 1, name, "{escaped(name)}  (known name)", expected))
   }
 
   for at, candidate in shortlist.candidates {
-    // All the narrower patterns were chances for an accident too, so they count against it.
     attempt = findings.attempt(candidate.rank, shortlist.target)
-    tried = findings.names_tried(shortlist.target, candidate.rank + 1)
+    against = findings.names_against(shortlist.target, candidate.rank)
     number = shortlist.known.size + at + 1
-    text.add(candidate_text(number, candidate.name, attempt_text(attempt), tried))
+    text.add(candidate_text(number, candidate.name, attempt_text(attempt), accidents(against)))
   }
 
   text
 }
 
-fn candidate_text(number: Int, name: Str, fits: Str, names_tried: i128) -> Text {
-  expected = accidents(big.Integer.from_i128(names_tried))
+fn candidate_text(number: Int, name: Str, fits: Str, expected: Estimate) -> Text {
   var text = "  {number}. {name}\n"
   text.add("     fits {fits}\n")
   text.add(
@@ -97,10 +102,10 @@ fn candidate_text(number: Int, name: Str, fits: Str, names_tried: i128) -> Text 
 pub spec fn is_marked(text: [u8]) -> Bool { text.contains("(UNFINISHED: ") }
 
 fn attempt_text(attempt: Attempt) -> Text {
-  claim attempt.is_finished or is_marked(result.bytes)
+  claim attempt.is_finished or attempt.is_left or is_marked(result.bytes)
 
   size = names_text(attempt.size)
-  if attempt.is_finished { return "{attempt.text}  ({size})" }
+  if attempt.is_finished or attempt.is_left { return "{attempt.text}  ({size})" }
   "{attempt.text}  (UNFINISHED: tried {count_text(attempt.names_tried)} of {size})"
 }
 
@@ -142,8 +147,8 @@ fn brief_line(shortlist: Shortlist, findings: Findings) -> Text {
   if shortlist.known.first() is some(name) { return line_of(hash, "known", name, escaped(name)) }
 
   best = shortlist.candidates.first() else return line_of(hash, "none", "", "")
-  tried = findings.names_tried(shortlist.target, best.rank + 1)
-  line_of(hash, verdict(accidents(big.Integer.from_i128(tried))), best.name, best.pattern.text)
+  against = findings.names_against(shortlist.target, best.rank)
+  line_of(hash, verdict(accidents(against)), best.name, best.pattern.text)
 }
 
 // Names and patterns are printable, so nothing has to be quoted.

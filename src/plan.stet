@@ -13,6 +13,8 @@ pub data Plan {
   cut: Size,  // How many slots the prefixes have.
   stored: Side,
   block_size: Capacity,
+  // What the cheapest plan takes if there's no match. It stops at the largest Int.
+  least_steps: Steps = 0,
 }
 
 type PricedPlan { plan: Plan, steps: F64, pairs: F64 }
@@ -22,11 +24,13 @@ pub fn choose(pattern: Pattern, target_count: Size, capacity: Capacity, steps_le
   claim result.block_size <= capacity
 
   best = cheapest(pattern, target_count, capacity)
-  if best.steps <= F64(steps_left) { return best.plan }
+  least_steps = best.steps.to_int_clamped(0, Int.max_value())
+  if best.steps <= F64(steps_left) { return Plan { ..best.plan, least_steps } }
 
   // The pattern can't be finished. Splitting the steps evenly between storing and looking up tries
   // the most names.
-  cheapest(pattern, target_count, (steps_left / 2 / steps_per_entry).clamp(1, capacity)).plan
+  block_size = (steps_left / 2 / steps_per_entry).clamp(1, capacity)
+  Plan { ..cheapest(pattern, target_count, block_size).plan, least_steps }
 }
 
 // Above this many pairs, `choose` may round its way to a plan that isn't quite the cheapest.

@@ -7,12 +7,13 @@ fn plan_for(digits: Size, target_count: Size, capacity: Capacity, steps: Steps) 
 }
 
 test "the halves meet near the middle, and the smaller one is stored" {
-  expect plan_for(9, 1, plenty, plenty) == Plan { cut: 5, stored: :suffixes, block_size: 10_000 }
+  expect plan_for(9, 1, plenty, plenty)
+    == Plan { cut: 5, stored: :suffixes, block_size: 10_000, least_steps: 260_000 }
 }
 
 test "more targets move the cut toward the end" {
   expect plan_for(3, 100_000, plenty, plenty)
-    == Plan { cut: 3, stored: :prefixes, block_size: 1000 }
+    == Plan { cut: 3, stored: :prefixes, block_size: 1000, least_steps: 116_000 }
 }
 
 test "a small table is filled, and used several times" {

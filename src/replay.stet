@@ -1,6 +1,6 @@
 // Charges for a pattern whose matches a sweep has already found.
 //
-// The steps, the order of the matches and the place where the budget runs out are all those of
+// The steps, the order of the matches and the place where the search stops are all those of
 // join.find_matches. So what's printed doesn't depend on how the matches were found.
 import sorted/numbers as vector_sort
 import ./budget { Budget, steps_per_entry, steps_per_match }
@@ -27,13 +27,7 @@ pub fn charge(
   })
 
   vector_sort.sort_ints(edit matches)
-  (paid_count, tried) = order.pay(matches, edit budget)
-  for turn in matches[..paid_count] {
-    (target, picks) = order.match_at(turn)
-    if not found(target, picks) { break }
-  }
-
-  tried
+  order.pay(matches, edit budget, found)
 }
 
 // The join comes to its matches by block, then by probe, and then from the end of the block. A turn
@@ -130,36 +124,48 @@ fn Order.match_at(self, turn: Int) -> (Int, List<Int>) {
   (target, picks)
 }
 
-// Returns how many of the turns the budget pays for, and the pairs that it tries.
-fn Order.pay(self, turns: [Int], edit budget: Budget) -> (Size, Tried) {
+fn Order.report(self, turns: [Int], edit budget: Budget, found: fn(Int, [Int]) -> Bool) {
+  for turn in turns {
+    if budget.are_lists_full { return }
+    (target, picks) = @match_at(turn)
+    if not found(target, picks) { budget.note_full_lists() }
+  }
+}
+
+// Reports the turns that the budget pays for, and returns the pairs that it tries.
+fn Order.pay(self, turns: [Int], edit budget: Budget, found: fn(Int, [Int]) -> Bool) -> Tried {
+  budget.start_pattern(@plan.least_steps)
   size = @plan.block_size
   (stored_count, block_count) = (@filling_count * @stored_count, @filling_count * @block_count)
   whole = i128(stored_count) * steps_per_entry
     + i128(block_count) * @probe_count
     + i128(turns.size) * steps_per_match
   var tried = Tried { stored: @plan.stored, probe_count: @probe_count }
-  if whole <= budget.left and budget.spend(Int(whole)) {
+  if whole <= budget.left and budget.has_patience_for(whole) and budget.spend(Int(whole)) {
+    @report(turns, edit budget, found)
     tried.add_block(stored_count, @probe_count)
-    return (turns.size, tried)
+    return tried
   }
 
   var paid: Size = 0
   for block in 0..block_count {
     count = min(size, @stored_count - block % @block_count * size)
-    if not budget.spend(count * steps_per_entry) { break }
+    if budget.must_leave() or not budget.spend(count * steps_per_entry) { break }
 
     var done = 0
     while turns.get(paid) is some(turn) and turn / size / @probe_count == block {
       var end = paid + 1
       while end < turns.size and turns[end] / size == turn / size { end += 1 }
       done += budget.spend_up_to(turn / size % @probe_count - done)
-      if not budget.spend(1 + (end - paid) * steps_per_match) { break }
+      if not budget.spend_on_hit(end - paid) { break }
+      @report(turns[paid..end], edit budget, found)
       (paid, done) = (end, done + 1)
+      if budget.must_leave() { break }
     }
 
-    done += budget.spend_up_to(@probe_count - done)
+    if not budget.must_leave() { done += budget.spend_up_to(@probe_count - done) }
     tried.add_block(count, done)
   }
 
-  (paid, tried)
+  tried
 }

@@ -44,23 +44,30 @@ fn expect_same_as_join(
     if targets.find(hash) is some(target) { matches.push(name * targets.size + target) }
   }
 
+  // The lists are full after `room` matches, and the patience may end before or after that.
   for allowed in [Int(steps) % 300, Int(steps) % 5000, Int(steps), 1_000_000_000] {
-    var budget = Budget.new(allowed), found = List<(u32, List<Int>)>()
-    tried = charge(pattern, matches, targets.size, capacity, edit budget, (target, picks) => {
-      found.push((targets[target], picks))
-      true
-    })
+    for (room, patience) in [(Int.max_value(), 0), (1, 0), (1 + Int(steps) % 5, Int(steps) / 3)] {
+      var budget = Budget.new(allowed, patience), found = List<(u32, List<Int>)>()
+      tried = charge(pattern, matches, targets.size, capacity, edit budget, (target, picks) => {
+        found.push((targets[target], picks))
+        found.size < room
+      })
 
-    var join_budget = Budget.new(allowed), joined = List<(u32, List<Int>)>()
-    join_tried = join.find_matches(
-      algorithm,
-      pattern,
-      targets,
-      capacity,
-      edit join_budget,
-      (target, picks) => { joined.push((targets[target], picks)) },
-    )
+      var join_budget = Budget.new(allowed, patience), joined = List<(u32, List<Int>)>()
+      join_tried = join.find_matches(
+        algorithm,
+        pattern,
+        targets,
+        capacity,
+        edit join_budget,
+        (target, picks) => {
+          joined.push((targets[target], picks))
+          joined.size < room
+        },
+      )
 
-    expect (found, tried, budget.left) == (joined, join_tried, join_budget.left)
+      expect (found, tried, budget.left, budget.must_leave())
+        == (joined, join_tried, join_budget.left, join_budget.must_leave())
+    }
   }
 }

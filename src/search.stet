@@ -1,6 +1,6 @@
 // Searches the patterns from narrow to broad, for all of the hashes at once.
 import parallel
-import ./budget { Budget, Steps, steps_per_match }
+import ./budget { Budget, Steps, default_steps, steps_per_match }
 import ./catalog { Catalog, Entry }
 import ./findings { Findings, Origin, are_totals }
 import ./hash { Algorithm, advanced }
@@ -16,8 +16,9 @@ import ./sweep { Sweep }
 pub data Limits {
   steps: Steps,
   table_entries: Capacity,
-  candidates: Int,            // For each hash.
-  core_count: CoreCount = 1,  // The table's entries are shared out among this many.
+  candidates: Int,                  // For each hash.
+  core_count: CoreCount = 1,        // The table's entries are shared out among this many.
+  patience: Steps = default_steps,  // Once every list is full, the search doesn't go past these.
 }
 
 // The known names were each tried for every hash as they were read, so they cost no steps.
@@ -82,7 +83,7 @@ pub fn search(
   var progress = Progress {
     algorithm,
     limits,
-    budget: Budget.new(limits.steps),
+    budget: Budget.new(limits.steps, limits.patience),
     shortlists,
     targets: wanted.map(at => distinct[at]),
     wanted,
@@ -97,7 +98,8 @@ pub fn search(
   }
 
   // The patterns that the budget never reached are unfinished too, unless no list wanted them.
-  unfinished_count = if progress.shortlists.all(shortlist => not wants_more(shortlist, origin)) {
+  are_satisfied = progress.shortlists.all(shortlist => not wants_more(shortlist, origin))
+  unfinished_count = if are_satisfied {
     Int(not progress.cut_short.is_empty())
   } else {
     catalog.entries.size - progress.running_totals.size
@@ -110,6 +112,7 @@ pub fn search(
     shortlists: take progress.shortlists,
     running_totals: take progress.running_totals,
     unfinished_count,
+    has_left: progress.budget.must_leave(),
     cut_short: take progress.cut_short,
     steps_spent: limits.steps - progress.budget.left,
   }
@@ -180,7 +183,7 @@ spec fn Progress.is_idle(self) -> Bool {
 }
 
 fn Progress.can_go_on(self) -> Bool {
-  @budget.left > 0 and not @wanted.is_empty() and @cut_short.is_empty()
+  @budget.left > 0 and not @wanted.is_empty() and @cut_short.is_empty() and not @budget.must_leave()
 }
 
 fn Progress.total(self) -> i128 { @running_totals.last() else 0 }
@@ -370,9 +373,12 @@ fn Progress.attempt(
         invariant keeps_hashes(@shortlists, old @shortlists)
 
         if fills(edit @shortlists[@wanted[at]], pattern, rank, picks) { filled.push(at) }
+        filled.size < @wanted.size
       },
     )
   }
+
+  if @budget.must_leave() { return }
 
   // A pattern isn't finished while even one pair is untried.
   if catalog.size_of(catalog.entries[rank]).to_i128() is some(size)

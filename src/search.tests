@@ -143,7 +143,10 @@ fn plain_search(
       hashes,
       limits.table_entries,
       edit budget,
-      (at, picks) => { lists[wanted[at]].offer(Frozen.of(pattern), rank, picks) },
+      (at, picks) => {
+        lists[wanted[at]].offer(Frozen.of(pattern), rank, picks)
+        true
+      },
     )
 
     for at, list in wanted {
@@ -172,6 +175,52 @@ test "it finds and charges what the plain version does" (
     limits = Limits { steps: allowed, table_entries: 1 + Int(entries), candidates }
     expect_same_as_plain(:djb2, patterns, middle_hashes(patterns), limits)
   }
+}
+
+// The plain version always goes on. With the patience as its budget, it shows whether that's
+// enough.
+test "a pattern is left just if the lists are full and the patience wouldn't finish it" (
+  sources: FewPatterns,
+  candidates: FewCandidates,
+  steps: u16,
+  patience: u16,
+  entries: u8,
+) {
+  patterns = sources.map(pieces => pattern_of(pieces)) + [parsed(`{az|bY|c8}`.repeat(4) + `{0..9}`)]
+  targets = middle_hashes(patterns.last_items(1 + Int(entries) % 2))
+  limits = Limits { steps, table_entries: 1 + Int(entries), candidates, patience }
+  patient = plain_search(:djb2, patterns, targets, Limits { ..limits, steps: patience })
+  is_enough = patient.are_finished.all(is_finished => is_finished)
+  for allowed in [Int(steps), Int(patience), roomy.steps] {
+    findings = search(:djb2, catalog_of(patterns), targets, Limits { ..limits, steps: allowed })
+    going_on = plain_search(:djb2, patterns, targets, Limits { ..limits, steps: allowed })
+    may_leave = not is_enough and going_on.lists.all(list => list.size == candidates)
+    if not findings.has_left {
+      // A smaller budget may run out before it's clear that the patience would.
+      expect findings.report() == going_on and (allowed < patience or not may_leave)
+      continue
+    }
+
+    expect may_leave and names_on(findings.shortlists) == going_on.lists
+    expect findings.unfinished_count == 0 and findings.steps_spent <= going_on.steps_spent
+    expect findings.finished_count() == going_on.are_finished.size - 1
+    sizes = patterns.map(pattern => every_name(pattern).size).sorted()
+    for at, list in findings.shortlists {
+      for found in list.candidates {
+        against = findings.names_against(list.target, found.rank).to_int() else panic("it's small")
+        expect against == sizes[..=found.rank].sum() and against >= going_on.totals[at][found.rank]
+      }
+    }
+  }
+}
+
+test "a pattern that takes just the patience is finished, and with a step less it's left" {
+  catalog = catalog_of([parsed(`a{0..9}`), parsed(`{az|bY}{az|bY}{0..9}`)])
+  targets = [Algorithm.djb2.hash("azaz0")]
+  limits = Limits { ..roomy, candidates: 1 }
+  steps = search(:djb2, catalog, targets, limits).steps_spent
+  expect not search(:djb2, catalog, targets, Limits { ..limits, patience: steps }).has_left
+  expect search(:djb2, catalog, targets, Limits { ..limits, patience: steps - 1 }).has_left
 }
 
 // With a small table, these are taken a class at a time. The smaller budget cuts one short.
