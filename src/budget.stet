@@ -36,10 +36,11 @@ pub fn Budget.start_pattern(edit self, price: Steps) {
 pub fn Budget.note_full_lists(edit self) { @are_lists_full = true }
 pub fn Budget.must_leave(self) -> Bool { @are_lists_full and @needed > @patience }
 
-// Pays for a lookup that has matches, as `spend` does.
+// Pays for a lookup that has matches, as `spend` does. If they show that the pattern must be left,
+// it returns false and pays nothing.
 pub fn Budget.spend_on_hit(edit self, match_count: Size) -> Bool {
   @needed = @needed.saturating_add(match_count * steps_per_match)
-  @spend(1 + match_count * steps_per_match)
+  not @must_leave() and @spend(1 + match_count * steps_per_match)
 }
 
 // Returns false if the steps can't be paid for. That ends the whole search, so that the remainder

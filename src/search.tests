@@ -223,6 +223,19 @@ test "a pattern that takes just the patience is finished, and with a step less i
   expect search(:djb2, catalog, targets, Limits { ..limits, patience: steps - 1 }).has_left
 }
 
+test "the match that shows a pattern to be too broad isn't charged, whatever the budget" {
+  catalog = catalog_of([parsed(`{az|bY}`.repeat(4))])
+  limits = Limits {
+    steps: each(5000, roomy.steps),
+    table_entries: 1,
+    candidates: 1,
+    patience: 5000,
+  }
+
+  findings = search(:djb2, catalog, [Algorithm.djb2.hash("az".repeat(4))], limits)
+  expect findings.has_left and findings.steps_spent == 16 + 4 * 1001
+}
+
 // With a small table, these are taken a class at a time. The smaller budget cuts one short.
 test "broad patterns are found and charged as in the plain version" {
   set_time_limit(120s)
