@@ -5,7 +5,7 @@
 part proofs/join
 
 import parallel
-import ./budget { Budget, steps_per_entry }
+import ./budget { Budget, Steps, steps_per_entry }
 import ./filling {
   Filling, Fillings, added, has_a_filling, keeps_name, product, shares_names, with_fixed,
 }
@@ -48,6 +48,28 @@ pub fn find_matches(
 
   chosen = plan.choose(pattern, targets.size, capacity, budget.left)
   join_fillings(algorithm, pattern, targets, chosen, edit budget, found)
+}
+
+// Whether the first steps of a join come to as many matches as each target still lacks.
+pub fn fills_within(
+  algorithm: Algorithm,
+  pattern: Pattern,
+  targets: [u32],
+  chosen: Plan,
+  steps: Steps,
+  take lacking: List<Int>,
+) -> Bool {
+  require targets.size > 0
+  claim before StateTable.new(states) { states.size <= chosen.block_size }
+
+  var budget = Budget.new(steps, patience: 0), open_count = targets.size
+  _ = join_fillings(algorithm, pattern, targets, chosen, edit budget, (at, _) => {
+    lacking[at] -= 1
+    if lacking[at] == 0 { open_count -= 1 }
+    open_count > 0
+  })
+
+  open_count == 0
 }
 
 fn join_fillings(

@@ -43,6 +43,9 @@ pub fn search(
   }
 
   claim before join.find_matches(_, _, _, capacity, _, _) { capacity == limits.table_entries }
+  claim before join.fills_within(_, _, _, chosen, _, _) {
+    chosen.block_size <= limits.table_entries
+  }
 
   // Each hash that was asked about has its list, with the room that was asked for.
   claim are_for(result.shortlists, algorithm, Set.of(targets).keys(), limits.candidates)
@@ -212,6 +215,11 @@ fn Progress.search_wave(edit self, catalog: Catalog) {
     steps: @budget.left,
   }
 
+  if @is_left_early(sweep, entries[0]) {
+    @attempt(catalog, patterns_of(catalog, entries[..1])[0], none)
+    return
+  }
+
   var swept = sweep.run(entries)
   patterns = patterns_of(catalog, swept.map(outcome => entries[outcome.at]))
 
@@ -243,12 +251,33 @@ fn Progress.search_wave(edit self, catalog: Catalog) {
   }
 }
 
+// A step of the join takes up to about ten times as long as one of a sweep.
+const sweep_cost_per_trial_step = 128
+
+// A sweep can't stop when the lists are full. So if they'd make the search leave this pattern, a
+// short trial shows whether the join gets there first.
+fn Progress.is_left_early(self, sweep: Sweep, entry: Entry) -> Bool {
+  cost = sweep.cost_of(entry) else return false
+  var notation = copy sweep.catalog.notation
+  pattern = sweep.catalog.pattern_of(entry, edit notation)
+  chosen = plan.choose(pattern.value, @targets.size, @limits.table_entries, @budget.left)
+  if @budget.has_patience_for(chosen.least_steps) { return false }
+
+  lacking = @wanted.map(at => @shortlists[at].limit - @shortlists[at].size())
+  steps = cost / sweep_cost_per_trial_step
+  join.fills_within(@algorithm, pattern.value, @targets, chosen, steps, lacking)
+}
+
 fn Progress.price_of(self, catalog: Catalog, entry: Entry) -> Steps? {
   plan.price(catalog, entry, @wanted.size, @limits.table_entries)
 }
 
 // The real names are mostly in the narrow patterns, and may fill every list.
 const names_in_first_wave = 1 << 26
+
+// A sweep may take a second or more over a pattern with this price. So that starts a wave, and
+// isn't swept unless the earlier patterns leave a list with room.
+const slow_price = 1 << 29
 
 // A larger wave shares more work, but wastes what's past the end of the search. So it has about as
 // many names as would fill a list by accident, or a little more than the budget pays for now, since
@@ -275,6 +304,8 @@ fn Progress.prices_of_wave(self, catalog: Catalog) -> List<Steps?> {
   for at, price in prices {
     invariant at == 0 or price_of_first(prices, at) <= steps < reach
     invariant steps >= 0
+
+    if at > 0 and (price else slow_price) >= slow_price { return prices[..at] }
 
     accidents = rest[at].size.saturating_mul(@wanted.size) >> 32
     steps =

@@ -58,12 +58,7 @@ pub fn Sweep.run(self, entries: [Entry]) -> List<Outcome> {
 
   var room =
     Room.new(@capacity, @core_count) else return List.filled_by(entries.size, at => left_out(at))
-  bounds = Bounds {
-    target_count: @targets.size,
-    room: room.share_size(),
-    has_target_table: @targets.size <= @capacity,
-  }
-
+  bounds = @bounds_in(room)
   material = @material_for(entries)
   stored = if bounds.has_target_table { @targets } else { @targets[..0] }
   agenda = room.with_table(stored, table => @take_narrow(entries, material, bounds, table))
@@ -74,6 +69,20 @@ pub fn Sweep.run(self, entries: [Entry]) -> List<Outcome> {
   if outcomes.size + unmatched_count != entries.size { panic("each pattern is swept or left out") }
   outcomes.sort_by_int(outcome => outcome.at)
   outcomes
+}
+
+// About how long it would take to sweep the pattern alone, or none if it wouldn't be swept.
+pub fn Sweep.cost_of(self, entry: Entry) -> Int? {
+  room = try Room.new(@capacity, @core_count)
+  @choice_for(entry, @bounds_in(room))?.cost
+}
+
+fn Sweep.bounds_in(self, room: Room) -> Bounds {
+  Bounds {
+    target_count: @targets.size,
+    room: room.share_size(),
+    has_target_table: @targets.size <= @capacity,
+  }
 }
 
 // Takes the patterns that need tables of their own.

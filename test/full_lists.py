@@ -62,7 +62,8 @@ for title, (algorithm, pattern, size, top, names) in SEARCHES.items():
     # Neither the budget nor the number of cores shows.
     assert run(*find, "--top", str(top), env={**os.environ, "STET_CORES": "3"})[0] == printed
 
-    going_on, _ = run(*find, "--top", str(10**9), "--budget", str(10**8))
+    # This pays for the flooded pattern's first lookup, which has 2^18 matches.
+    going_on, _ = run(*find, "--top", str(10**9), "--budget", str(3 * 10**8))
     assert names_in(printed) == [found[:top] for found in names_in(going_on)], printed
 
 # Nor is any time spent on a broad pattern if the lists fill before it.
