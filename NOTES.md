@@ -5,8 +5,8 @@
   room for the mark, and rule 4 still holds. So the summary goes there if a pattern is unfinished.
 - Do the narrower patterns' steps count toward "too broad for the default budget to finish"? They do
   here, since the default budget would have spent them first. So with full lists, a search on the
-  default budget or more never says `UNFINISHED`, but past 5,000,000,000 steps even a narrow pattern
-  is left.
+  default budget or more never says `UNFINISHED`. But a pattern that takes at most a tenth of the
+  default budget is finished, if my own budget covers it.
 - May a pattern that's only just too broad be left on a guess? If it's its matches that take it past
   the default budget, that's only certain once enough have been counted. Printing the same as ever
   for a search that does finish was put first, so leaving such a pattern can take several seconds.

@@ -16,8 +16,9 @@ pub type Budget {
   steps: Steps,
   pub readonly left: Steps,
   patience: Steps,
-  // The fewest steps that the search can take to the end of this pattern, given its matches so far.
-  needed: Steps = 0,
+  // What this pattern's allowance has to spare for more matches. It's negative if that's too
+  // little.
+  spare: Int = 0,
   pub readonly are_lists_full: Bool = false,
 }
 
@@ -25,21 +26,22 @@ pub fn Budget.new(steps: Steps, patience: Steps = default_steps) -> Budget {
   Budget { steps, left: steps, patience }
 }
 
-// Whether the search would still be within its patience after so many more steps.
-pub fn Budget.has_patience_for(self, steps: i128) -> Bool { steps <= @patience - (@steps - @left) }
-
-// The price is what it takes to finish the pattern if it has no match.
-pub fn Budget.start_pattern(edit self, price: Steps) {
-  @needed = price.saturating_add(@steps - @left)
+// The most steps that the next pattern may take, and still be finished for full lists. Even past
+// the patience, there's no call to leave one that's quick and can be paid for.
+pub fn Budget.allowance(self) -> Steps {
+  max(@patience - (@steps - @left), min(@left, @patience / 10))
 }
 
+// The price is what it takes to finish the pattern if it has no match.
+pub fn Budget.start_pattern(edit self, price: Steps) { @spare = @allowance() - price }
+
 pub fn Budget.note_full_lists(edit self) { @are_lists_full = true }
-pub fn Budget.must_leave(self) -> Bool { @are_lists_full and @needed > @patience }
+pub fn Budget.must_leave(self) -> Bool { @are_lists_full and @spare < 0 }
 
 // Pays for a lookup that has matches, as `spend` does. If they show that the pattern must be left,
 // it returns false and pays nothing.
 pub fn Budget.spend_on_hit(edit self, match_count: Size) -> Bool {
-  @needed = @needed.saturating_add(match_count * steps_per_match)
+  if @spare >= 0 { @spare -= match_count * steps_per_match }
   not @must_leave() and @spend(1 + match_count * steps_per_match)
 }
 

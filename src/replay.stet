@@ -141,7 +141,7 @@ fn Order.pay(self, turns: [Int], edit budget: Budget, found: fn(Int, [Int]) -> B
     + i128(block_count) * @probe_count
     + i128(turns.size) * steps_per_match
   var tried = Tried { stored: @plan.stored, probe_count: @probe_count }
-  if whole <= budget.left and budget.has_patience_for(whole) and budget.spend(Int(whole)) {
+  if whole <= min(budget.left, budget.allowance()) and budget.spend(Int(whole)) {
     @report(turns, edit budget, found)
     tried.add_block(stored_count, @probe_count)
     return tried

@@ -18,7 +18,7 @@ pub data Limits {
   table_entries: Capacity,
   candidates: Int,                  // For each hash.
   core_count: CoreCount = 1,        // The table's entries are shared out among this many.
-  patience: Steps = default_steps,  // Once every list is full, the search doesn't go past these.
+  patience: Steps = default_steps,  // For finishing a pattern when the lists are full.
 }
 
 // The known names were each tried for every hash as they were read, so they cost no steps.
@@ -261,7 +261,7 @@ fn Progress.is_left_early(self, sweep: Sweep, entry: Entry) -> Bool {
   var notation = copy sweep.catalog.notation
   pattern = sweep.catalog.pattern_of(entry, edit notation)
   chosen = plan.choose(pattern.value, @targets.size, @limits.table_entries, @budget.left)
-  if @budget.has_patience_for(chosen.least_steps) { return false }
+  if chosen.least_steps <= @budget.allowance() { return false }
 
   lacking = @wanted.map(at => @shortlists[at].limit - @shortlists[at].size())
   steps = cost / sweep_cost_per_trial_step
@@ -277,7 +277,7 @@ const names_in_first_wave = 1 << 26
 
 // A sweep may take a second or more over a pattern with this price. So that starts a wave, and
 // isn't swept unless the earlier patterns leave a list with room.
-const slow_price = 1 << 29
+const slow_price = default_steps / 10
 
 // A larger wave shares more work, but wastes what's past the end of the search. So it has about as
 // many names as would fill a list by accident, or a little more than the budget pays for now, since

@@ -179,7 +179,7 @@ test "it finds and charges what the plain version does" (
 
 // The plain version always goes on. With the patience as its budget, it shows whether that's
 // enough.
-test "a pattern is left just if the lists are full and the patience wouldn't finish it" (
+test "a pattern is left just if the lists are full, and it's neither quick nor within the patience" (
   sources: FewPatterns,
   candidates: FewCandidates,
   steps: u16,
@@ -190,11 +190,18 @@ test "a pattern is left just if the lists are full and the patience wouldn't fin
   targets = middle_hashes(patterns.last_items(1 + Int(entries) % 2))
   limits = Limits { steps, table_entries: 1 + Int(entries), candidates, patience }
   patient = plain_search(:djb2, patterns, targets, Limits { ..limits, steps: patience })
+  ranked = patterns.sorted_by(pattern => every_name(pattern).size)
   is_enough = patient.are_finished.all(is_finished => is_finished)
   for allowed in [Int(steps), Int(patience), roomy.steps] {
     findings = search(:djb2, catalog_of(patterns), targets, Limits { ..limits, steps: allowed })
     going_on = plain_search(:djb2, patterns, targets, Limits { ..limits, steps: allowed })
-    may_leave = not is_enough and going_on.lists.all(list => list.size == candidates)
+    earlier = ranked[..going_on.are_finished.size - 1]
+    steps_before =
+      plain_search(:djb2, earlier, targets, Limits { ..limits, steps: allowed }).steps_spent
+    is_quick =
+      going_on.are_finished.last() == true and going_on.steps_spent - steps_before <= patience / 10
+    may_leave =
+      not is_enough and not is_quick and going_on.lists.all(list => list.size == candidates)
     if not findings.has_left {
       // A smaller budget may run out before it's clear that the patience would.
       expect findings.report() == going_on and (allowed < patience or not may_leave)
@@ -204,7 +211,7 @@ test "a pattern is left just if the lists are full and the patience wouldn't fin
     expect may_leave and names_on(findings.shortlists) == going_on.lists
     expect findings.unfinished_count == 0 and findings.steps_spent <= going_on.steps_spent
     expect findings.finished_count() == going_on.are_finished.size - 1
-    sizes = patterns.map(pattern => every_name(pattern).size).sorted()
+    sizes = ranked.map(pattern => every_name(pattern).size)
     for at, list in findings.shortlists {
       for found in list.candidates {
         against = findings.names_against(list.target, found.rank).to_int() else panic("it's small")
@@ -221,6 +228,15 @@ test "a pattern that takes just the patience is finished, and with a step less i
   steps = search(:djb2, catalog, targets, limits).steps_spent
   expect not search(:djb2, catalog, targets, Limits { ..limits, patience: steps }).has_left
   expect search(:djb2, catalog, targets, Limits { ..limits, patience: steps - 1 }).has_left
+}
+
+// The first pattern uses up the patience on its 16 matches, and the second takes 1,036 steps.
+test "past the patience, a pattern that takes a tenth of it is still finished" {
+  catalog = catalog_of([parsed(`{az|bY}`.repeat(4)), parsed(`a{0..19}`)])
+  targets = ["azazazaz", "a7"].map(name => Algorithm.djb2.hash(name))
+  (patience, has_left) = each((10_360, false), (10_359, true))
+  expect search(:djb2, catalog, targets, Limits { ..roomy, candidates: 1, patience }).has_left
+    == has_left
 }
 
 test "the match that shows a pattern to be too broad isn't charged, whatever the budget" {
