@@ -24,7 +24,7 @@ pub data Findings {
   // The names that were tried in the first unfinished pattern, for each hash whose list had room.
   cut_short: Map<u32, i128>,
   steps_spent: Int,
-}
+} where not has_left or unfinished_count == 0
 
 pub spec fn are_totals(totals: [i128], catalog: Catalog) -> Bool {
   totals.size <= catalog.entries.size
@@ -56,7 +56,7 @@ pub fn Findings.attempt_count_for(self, shortlist: Shortlist) -> Size {
 
 // With no hash, the names tried are the average for those whose lists had room.
 pub fn Findings.attempt(self, rank: Size, target: u32? = none) -> Attempt {
-  claim result.is_finished == (rank < @finished_count())
+  claim result.is_finished == (rank < @finished_count()) and result.is_left == @is_left(rank)
 
   entry = @catalog.entries[rank]
   (text, size) = (@catalog.text_of(entry), @catalog.size_of(entry))
@@ -99,6 +99,13 @@ pub fn Findings.names_tried(self, target: u32, pattern_count: Size) -> i128 {
 // The names that count against a candidate: all the narrower patterns were chances for an accident
 // too. A pattern that was left counts in full, so that stopping early never improves a verdict.
 pub fn Findings.names_against(self, target: u32, rank: Size) -> big.Integer {
+  claim if are_totals(@running_totals, @catalog)
+      and (rank < @finished_count() or (@is_left(rank) and @cut_short.is_empty())) {
+    result.value() == @known_count + names_in_first(@catalog, rank + 1)
+  }
+
+  claim result.value() >= @names_tried(target, rank + 1)
+
   tried = big.Integer.from_i128(@names_tried(target, rank + 1))
   if @is_left(rank) { tried.add(@catalog.size_of(@catalog.entries[rank])) } else { tried }
 }

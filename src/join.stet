@@ -46,6 +46,9 @@ pub fn find_matches(
     }
   }
 
+  // And it only takes the lists to be full if it's told so.
+  claim are_full_as_told(old budget, budget)
+
   chosen = plan.choose(pattern, targets.size, capacity, budget.left)
   join_fillings(algorithm, pattern, targets, chosen, edit budget, found)
 }
@@ -90,6 +93,8 @@ fn join_fillings(
     }
   }
 
+  claim are_full_as_told(old budget, budget)
+
   budget.start_pattern(chosen.least_steps)
   fillings = Fillings.new(pattern, chosen.cut)
   count = fillings.count()
@@ -98,7 +103,8 @@ fn join_fillings(
   while done < count and budget.left > 0 and not budget.must_leave() {
     // If the fillings so far have had their whole share of the pairs, none has missed a name.
     invariant 1 <= done <= count and tried.pair_count() * exact_count <= done * pairs
-    invariant if tried.pair_count() * exact_count >= done * pairs {
+    invariant are_full_as_told(old budget, budget)
+    invariant if tried.pair_count() * exact_count >= done * pairs and not budget.are_lists_full {
       has_joined(algorithm, fillings, targets, 0, done)
     }
 
@@ -148,7 +154,8 @@ fn join_filling(
   require fillings.cut == chosen.cut
 
   claim result.pair_count() * product(fillings.counts) <= pairs
-  claim if result.pair_count() * product(fillings.counts) >= pairs {
+  claim are_full_as_told(old budget, budget)
+  claim if result.pair_count() * product(fillings.counts) >= pairs and not budget.are_lists_full {
     has_joined(algorithm, fillings, targets, number, number + 1)
   }
 
@@ -167,7 +174,8 @@ fn join_filling(
 
     // A block is only partial if it missed some probes.
     invariant tried.partial == 0 or tried.probes_done < tried.probe_count
-    invariant halves.has_met(0, tried.whole, tried.probe_count)
+    invariant are_full_as_told(old budget, budget)
+    invariant budget.are_lists_full or halves.has_met(0, tried.whole, tried.probe_count)
 
     count = min(chosen.block_size, halves.stored().size - tried.whole)
     if not budget.spend(count * steps_per_entry) { break }
@@ -184,6 +192,7 @@ fn join_filling(
     every picks: List<Int> {
       if tried.whole == stored_count
           and tried.probe_count == probe_count
+          and not budget.are_lists_full
           and is_match(algorithm, fillings.pattern, picks, target)
           and fillings.number_of(picks) == number {
         has_told(at, picks)
@@ -211,6 +220,10 @@ inline fn tell(target: Int, picks: [Int], found: fn(Int, [Int]) -> Bool) -> Bool
 
 spec fn has_told(target: Int, picks: [Int]) -> Bool {
   any tell(told_target, told_picks, _) returned _ { told_target == target and told_picks == picks }
+}
+
+spec fn are_full_as_told(before: Budget, now: Budget) -> Bool {
+  now.are_lists_full == (before.are_lists_full or tell(_, _, _) returned false)
 }
 
 type Halves {
@@ -265,7 +278,8 @@ fn Halves.join_block(
   found: fn(Int, [Int]) -> Bool,
 ) -> Count {
   claim result <= @probes().size
-  claim result < @probes().size or @has_met(first, first + count, result)
+  claim result < @probes().size or budget.are_lists_full or @has_met(first, first + count, result)
+  claim are_full_as_told(old budget, budget)
 
   var block = List.filled(count, u32(0))
   @stored().fill(first, edit block)
@@ -278,13 +292,16 @@ fn Halves.join_block(
   var done = 0
   while done < probes.size and budget.left > 0 {
     // The probes that have been paid for have met the whole block.
-    invariant 0 <= done <= probes.size and @has_met(first, first + count, done)
+    invariant budget.are_lists_full or @has_met(first, first + count, done)
+    invariant 0 <= done <= probes.size and are_full_as_told(old budget, budget)
 
     spec start = done
     end = done + min(min(round_size, probes.size - done), budget.left)
     hits = hits_on_all_cores(table, probes, done, end)
     for at, hit in hits {
-      invariant every earlier in hits[..at] {
+      invariant are_full_as_told(old budget, budget)
+      invariant budget.are_lists_full or @has_met(first, first + count, start)
+      invariant budget.are_lists_full or every earlier in hits[..at] {
         every stored in first..first + count { @has_met_pair(stored, earlier.number) }
       }
 
@@ -295,7 +312,9 @@ fn Halves.join_block(
         budget.note_full_lists()
       }
 
-      prove every stored in first..first + count { @has_met_pair(stored, hit.number) } by {
+      prove every stored in first..first + count {
+        budget.are_lists_full or @has_met_pair(stored, hit.number)
+      } by {
         prove table.states[stored - first] != hit.state or positions.has(stored - first)
       }
 
@@ -304,7 +323,7 @@ fn Halves.join_block(
     }
 
     prove every probe in start..end {
-      every stored in first..first + count { @has_met_pair(stored, probe) }
+      every stored in first..first + count { budget.are_lists_full or @has_met_pair(stored, probe) }
     } by {
       prove table.states.has(@stored().state_at(stored))
     }
@@ -323,7 +342,11 @@ fn Halves.report(
   probe: Int,
   found: fn(Int, [Int]) -> Bool,
 ) -> Bool {
-  claim every position in positions { @has_met_pair(first + position, probe) }
+  claim if result {
+    every position in positions { @has_met_pair(first + position, probe) }
+  }
+
+  claim result == not tell(_, _, _) returned false
 
   for at, position in positions {
     // The earlier positions' matches have been told.

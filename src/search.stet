@@ -70,6 +70,16 @@ pub fn search(
 
   claim result.cut_short.is_empty() or result.unfinished_count > 0
 
+  // A pattern is only left when no list wants more, and then none is unfinished.
+  claim if result.has_left {
+    result.unfinished_count == 0
+      and result.finished_count() < result.catalog.entries.size
+      and result.shortlists.all(list => {
+        list.known.size + list.candidates.size >= limits.candidates
+          or (origin is :learned and list.known.size > 0)
+      })
+  }
+
   // The learned patterns aren't searched at all if every hash has a known name.
   claim if origin is :learned and result.shortlists.all(list => list.known.size > 0) {
     result.steps_spent == 0 and result.attempt_count() == 0
@@ -115,7 +125,7 @@ pub fn search(
     shortlists: take progress.shortlists,
     running_totals: take progress.running_totals,
     unfinished_count,
-    has_left: progress.budget.must_leave(),
+    has_left: are_satisfied and progress.budget.must_leave(),
     cut_short: take progress.cut_short,
     steps_spent: limits.steps - progress.budget.left,
   }
@@ -176,6 +186,9 @@ type Progress {
 spec fn Progress.is_sound(self, catalog: Catalog) -> Bool {
   are_totals(@running_totals, catalog)
     and (@cut_short.is_empty() or @running_totals.size < catalog.entries.size)
+    and if @budget.must_leave() {
+      @cut_short.is_empty() and @running_totals.size < catalog.entries.size
+    }
 }
 
 spec fn Progress.is_idle(self) -> Bool {
@@ -193,7 +206,7 @@ fn Progress.total(self) -> i128 { @running_totals.last() else 0 }
 
 // Sweeps the next patterns together, and then goes through them in order of rank.
 fn Progress.search_wave(edit self, catalog: Catalog) {
-  proved require @is_sound(catalog)
+  proved require @is_sound(catalog) and @can_go_on()
   claim @is_sound(catalog) and keeps_hashes(@shortlists, old @shortlists)
   claim before Sweep.run(sweep, entries) {
     sweep.steps == old @budget.left
@@ -366,7 +379,7 @@ fn Progress.attempt(
   pattern: Frozen<Pattern>,
   take matches: List<Int>?,
 ) {
-  proved require @is_sound(catalog) and @can_go_on()
+  proved require @is_sound(catalog) and @can_go_on() and @running_totals.size < catalog.entries.size
   claim @is_sound(catalog) and keeps_hashes(@shortlists, old @shortlists)
   claim @running_totals.size == old @running_totals.size + 1 or not @can_go_on()
 
