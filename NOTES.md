@@ -1,8 +1,6 @@
 # Notes
 
 ## Open questions
-- Is standard error the right place for `--brief` to tell of unfinished patterns? Its lines have no
-  room for the mark, and rule 4 still holds. So the summary goes there if a pattern is unfinished.
 - Do the narrower patterns' steps count toward "too broad for the default budget to finish"? They do
   here, since the default budget would have spent them first. So with full lists, a search on the
   default budget or more never says `UNFINISHED`. But a pattern that takes at most a tenth of the
