@@ -60,7 +60,8 @@ fn can_spell(slots: [pattern.Slot], name: Str) -> Bool {
 
 // Each name starts with a number, so that even one that's alone in its groups has a pattern.
 test "every known name fits a learned pattern" (sources: List<List<Fragment>>, odd: Text) {
-  tails = sources.map(fragments => name_of(fragments)) + [printable(odd)]
+  unmarked = printable(odd).replace(input.byte_order_mark, "")  // A mark inside a name is refused.
+  tails = sources.map(fragments => name_of(fragments)) + [unmarked]
   names = tails.map(tail => copy "7/{tail}".first_bytes(input.max_name_size))
   found = learned(names)
   for name in names { expect found.any(one => can_spell(one.slots, name)) }

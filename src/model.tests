@@ -135,7 +135,7 @@ pub table Fragment | text: Str {
 
 pub fn name_of(fragments: [Fragment]) -> Text { fragments.map(fragment => fragment.text).join("") }
 
-// Leaves out the characters that a file of names can't have.
+// Leaves out the characters that can't be printed.
 pub fn printable(text: Str) -> Text {
   text.chars.filter(c => not c.is_unsafe_to_print()).map(c => "{c}").join("")
 }
