@@ -52,9 +52,9 @@
   which takes a table of 16 bytes for each hash, or learning.
 - A hash whose list is full is left out of broader patterns. When no hash is left the search ends,
   and the remaining patterns count as neither finished nor unfinished.
-- A pattern is left at the first match at which every list is full and it's certain that the default
-  budget wouldn't finish it, and its steps are charged up to there. If a smaller budget runs out
-  before then, the pattern is unfinished, even though the lists are full.
+- A pattern is left at the first match at which every list is full and the pattern is sure to be too
+  broad, and its steps are charged up to there. If a budget below the default runs out before then,
+  the pattern is unfinished, even though the lists are full.
 - Every known name was a chance for an accident, so they all count in each estimate. One that's on
   several lines is listed once, but counts for each line.
 - A known name's `fits` line writes it as a pattern, so an opening brace in it is doubled. So does

@@ -16,8 +16,7 @@ pub type Budget {
   steps: Steps,
   pub readonly left: Steps,
   patience: Steps,
-  // What this pattern's allowance has to spare for more matches. It's negative if that's too
-  // little.
+  // What this pattern's allowance has to spare for more matches. It's negative once it falls short.
   spare: Int = 0,
   pub readonly are_lists_full: Bool = false,
 }

@@ -264,7 +264,8 @@ fn Progress.search_wave(edit self, catalog: Catalog) {
   }
 }
 
-// A step of the join takes up to about ten times as long as one of a sweep.
+// A step of the join takes ten or twenty times as long as a unit of a sweep's cost, so a trial that
+// fails adds about a tenth to the time.
 const sweep_cost_per_trial_step = 128
 
 // A sweep can't stop when the lists are full. So if they'd make the search leave this pattern, a
