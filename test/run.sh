@@ -13,9 +13,11 @@ target=$("$PROGRAM" hash id_314159265358979.bin | cut -c1-8)
 grep -qF '. id_314159265358979.bin' out
 grep -q '^patterns: 1 finished, 0 unfinished' out
 
-# The same budget isn't enough with a sixteenth of the table.
-"$PROGRAM" find "$target" --pattern "$pattern" --table-mib 1 > out
+# The same budget isn't enough with a sixteenth of the table. So if the list fills, it's left.
+"$PROGRAM" find "$target" --pattern "$pattern" --table-mib 1 --top 1000000 > out
 grep -q '^patterns: 0 finished, 1 unfinished' out
+"$PROGRAM" find "$target" --pattern "$pattern" --table-mib 1 > out
+grep -q '^patterns: 0 finished, 0 unfinished' out
 
 # A manifest that's short enough for a name has 340 words. It doesn't spoil the others.
 { yes '"a/b",' | head -n 170 | tr -d '\n'; printf '\nui/icon_1.png\n'; } > names
