@@ -1,35 +1,27 @@
 # Notes
 
-## Open questions
-- Do the narrower patterns' steps count toward "too broad for the default budget to finish"? They do
-  here, since the default budget would have spent them first. So with full lists, a search on the
-  default budget or more never says `UNFINISHED`. But a pattern that takes at most a tenth of the
-  default budget is finished, if my own budget covers it.
-- May a pattern that's only just too broad be left on a guess? If it's its matches that take it past
-  the default budget, that's only certain once enough have been counted. Printing the same as ever
-  for a search that does finish was put first, so leaving such a pattern can take several seconds.
-
 ## Rules that must always hold
 1. Every name that I'm offered hashes to exactly the value that I asked about.
-2. Every name that I'm offered fits the pattern that's printed with it.
-3. A name from a narrower pattern is never listed below one from a broader pattern.
-4. If the budget cuts a pattern short, I'm told that it's unfinished. Otherwise, no name that
-   belongs on my list was missed. The learned patterns aren't searched for a known name's hash.
+2. Every name that I'm offered fits the pattern that's printed with it. Each repeat in it is what was
+   chosen at its label, in the stated case.
+3. A name from a narrower pattern is never listed below one from a broader pattern. A tied pattern
+   is ranked by its true size.
+4. If the budget cuts a pattern short, I'm told that it's unfinished. Otherwise, tied or not, it has
+   missed no name that belongs on my list. The learned patterns aren't searched for a known name's
+   hash.
 5. The tables of all the cores together never outgrow the size that I allow, and the search never
    spends more than my budget.
-6. The estimate of accidental matches counts everything that was tried, so luck doesn't pass for
-   evidence.
+6. The estimate of accidental matches counts everything that was tried, with a tied pattern at its
+   true size, so luck doesn't pass for evidence.
 7. A hash whose name is in my file always gets a known name first, whatever the budget.
 8. Without `--pattern`, adding known hashes to a search changes nothing in the other hashes' lists or
    in the summary.
-9. In every name that I'm offered, each repeat is what was chosen at its label, in the stated case.
-10. A tied pattern is ranked and estimated by its true size, and a finished one has missed no name.
-11. With `--brief`, every hash that I ask about gets exactly one line, of four fields.
-12. The name on that line is the one that the same command lists first without `--brief`.
-13. Every name and word in every file that I give is used, or I'm told which line is bad.
-14. A report with color codes or `\n`, `\r` or `\t` before its hashes gives every hash that it would
+9. With `--brief`, every hash that I ask about gets exactly one line, of four fields. Its name is the
+   one that the same command lists first without `--brief`.
+10. Every name and word in every file that I give is used, or I'm told which line is bad.
+11. A report with color codes or `\n`, `\r` or `\t` before its hashes gives every hash that it would
     with spaces there.
-15. A search that stops because my lists are full gives the same names, and no better verdicts, than
+12. A search that stops because my lists are full gives the same names, and no better verdicts, than
     one that goes on.
 
 ## Other rules
@@ -52,9 +44,14 @@
   which takes a table of 16 bytes for each hash, or learning.
 - A hash whose list is full is left out of broader patterns. When no hash is left the search ends,
   and the remaining patterns count as neither finished nor unfinished.
-- A pattern is left at the first match at which every list is full and the pattern is sure to be too
-  broad, and its steps are charged up to there. If a budget below the default runs out before then,
-  the pattern is unfinished, even though the lists are full.
+- A pattern is too broad to finish for full lists if its steps and the narrower patterns' come to more
+  than the default budget. But one that takes at most a tenth of the default is quick, and is still
+  finished if my own budget covers it. So with full lists, a search on the default budget or more
+  never says `UNFINISHED`.
+- A pattern is never left on a guess, even if counting its matches takes several seconds. It's left
+  at the first match at which every list is full and it's sure to be too broad, and its steps are
+  charged up to there. If a budget below the default runs out before then, the pattern is unfinished,
+  even though the lists are full.
 - Every known name was a chance for an accident, so they all count in each estimate. One that's on
   several lines is listed once, but counts for each line.
 - A known name's `fits` line writes it as a pattern, so an opening brace in it is doubled. So does
@@ -96,5 +93,4 @@
 - Blank lines in a file of names or words are skipped. A line that isn't printable UTF-8 is an error,
   and so is such a pattern, or such a name given to `hash`.
 - A line with several faults is reported as too long, or else as unprintable, before a byte-order mark
-  inside it is. The limit of 1,024 bytes and the rules for marks aren't put on a pattern, on a name
-  that's found, or on one given to `hash`.
+  inside it is.
