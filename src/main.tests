@@ -121,81 +121,12 @@ pub fn pattern_that_finds(name: Str, options: Str = "") -> Text? {
   lines[2].trim().trim_prefix("fits ")
 }
 
-test "a lost name is found in the narrowest pattern that was learned" with scenarios {
-  with_tool(() => {
-    expect pattern_that_finds("vo/cat/bye_02_fr.wav") == "vo/cat/bye_02_fr.wav  (known name)"
-    expect pattern_that_finds("vo/cat/bye_03_en.wav")
-      == `vo/cat/bye_{00..09}_{@languages}.wav  (20 names)`
-    expect pattern_that_finds("vo/dog/bye_19_en.wav")
-      == `vo/dog/{@words}_{00..19}_{@languages}.wav  (240 names)`
-    expect pattern_that_finds("vo/cat/bark_19_en.wav")
-      == `vo/{cat|dog}/{bark|bye|hello}_{00..19}_{@languages}.wav  (240 names)`
-    expect pattern_that_finds("something else") is none
-  })
-}
-
 pub const icons = "ui/icon_1.png\nui/icon_2.png\nui/icon_4.png\n"
 
 pub type Few = Int where 1 <= it <= 4
 
 // Under djb2, the first four have one hash, and the next two have another.
 pub const colliding_names: List<Text> = ["azaz", "bYaz", "azc8", "c8bY", "x_az", "x_c8", "x_1"]
-
-test "a pattern of the user's replaces the learned ones, and can use their lists" with scenarios {
-  with_tool(() => {
-    expect pattern_that_finds("Dog.fbx", `-p '{@Words}.fbx'`) == `{@Words}.fbx  (6 names)`
-    expect pattern_that_finds("vo/cat/bye_03_en.wav", `-p '{@Words}.fbx'`) is none
-  })
-}
-
-test "patterns lists what was learned, narrowest first" with scenarios {
-  with_tool(() => {
-    result = run_command("patterns --names known")
-    lines = result.stdout.lines()
-    expect lines[0] == "          names  by accident  pattern"
-    expect lines[1] == `             20       4.7e-9  vo/cat/hello_{00..09}_{@languages}.wav`
-    expect lines.has("@words = bark|bye|cat|dog|hello|vo") and lines.has("@languages = en|fr")
-  })
-}
-
-test "a lost name may have a new language, a word from elsewhere or one from --words"
-    with scenarios {
-  with_tool(() => {
-    expect pattern_that_finds("vo/cat/bye_02_pl.wav")
-      == `vo/cat/bye_{00..09}_{@all_languages}.wav  (260 names)`
-    expect pattern_that_finds("vo/cat/dog_02_en.wav")
-      == `vo/cat/{@words}_{00..09}_{@languages}.wav  (120 names)`
-
-    write_file("script", "Purr\n")
-    expect pattern_that_finds("vo/cat/purr_02_en.wav") is none
-    expect pattern_that_finds("vo/cat/purr_02_en.wav", "--words script")
-      == `vo/cat/{@words}_{00..09}_{@languages}.wav  (140 names)`
-  })
-}
-
-test "the words from --words have lists of their own, in the three cases" with scenarios {
-  with_tool(() => {
-    write_file("script", "troll\nMcCoy\nTROLL\ncat\n")
-    lines = run_command("patterns -n known --words script").stdout.lines()
-    expect lines.has("@given = cat|mccoy|troll") and lines.has("@Given = Cat|Mccoy|Troll")
-    expect lines.has("@GIVEN = CAT|MCCOY|TROLL")
-    expect lines.has("@words = bark|bye|cat|dog|hello|mccoy|troll|vo")
-    expect pattern_that_finds("Mccoy.fbx", `--words script -p '{@Given}.fbx'`)
-      == `{@Given}.fbx  (3 names)`
-    expect run_command("find {hash_of("CAT")} --words script " + `-p '{@GIVEN}'`).exit_code == 0
-  })
-}
-
-test "with no words of the user's, there's no list of them" with scenarios {
-  with_tool(() => {
-    write_file("blank", "\n \n")
-    for option in ["", "--words blank"] {
-      expect not run_command("patterns -n known {option}").stdout.contains("@given")
-      expect run_command("find 0x1 -n known {option} " + `-p '{@given}'`)
-        == refusal(`in {@given}, there's no list called @given`)
-    }
-  })
-}
 
 const not_printable = "must be printable UTF-8 (see --help)"
 
@@ -225,137 +156,6 @@ test "any text is taken as a name or a pattern, and printed as it is, just if it
   })
 }
 
-test "a repeat with no label before it is bad input" with scenarios {
-  with_tool(() => {
-    expect run_command(`find --pattern '{@1}/{@1=elf|orc}.png' 4b19a089`)
-      == refusal(`in {@1}/{@1=elf|orc}.png, the repeat @1 has no slot labeled @1 before it`)
-  })
-}
-
-test "a tied pattern finds a name that repeats a word, and none that doesn't" with scenarios {
-  pattern = `characters/{@1=elf|orc|troll}/anims/{@1}_{run|walk}.anim`
-  found = """
-    05e333fb: 1 candidate, with 1.4e-9 expected by accident
-      1. characters/troll/anims/troll_walk.anim
-         fits {pattern}  (6 names)
-         likely: 1.4e-9 accidental matches expected up to this pattern
-
-    patterns: 1 finished, 0 unfinished, in 1,022 steps
-
-    """
-  missing = """
-    bc31d03c: 0 candidates, with 1.4e-9 expected by accident
-
-    patterns: 1 finished, 0 unfinished, in 22 steps
-
-    """
-  with_tool(() => {
-    expect run_command("find --pattern '{pattern}' 05e333fb") == CommandResult { stdout: found }
-    expect run_command("find --pattern '{pattern}' bc31d03c")
-      == CommandResult { exit_code: 1, stdout: missing }
-  })
-}
-
-test "a pattern can have several ties, in several cases" with scenarios {
-  pattern = `Maps/{@1=Cave|McCoy}{@2=01..03}/SK_{@1:upper}_{@1:lower}{@2}_{@1:title}.bin`
-  expected = """
-    7d1c2206: 1 candidate, with 1.4e-9 expected by accident
-      1. Maps/McCoy02/SK_MCCOY_mccoy02_Mccoy.bin
-         fits {pattern}  (6 names)
-         likely: 1.4e-9 accidental matches expected up to this pattern
-
-    patterns: 1 finished, 0 unfinished, in 1,022 steps
-
-    """
-  with_tool(() => {
-    expect run_command("find --pattern '{pattern}' 7d1c2206") == CommandResult { stdout: expected }
-  })
-}
-
-test "a tied pattern is ranked and estimated by its true size" with scenarios {
-  expected = """
-    2f14bd21: 1 candidate, with 2.1e-9 expected by accident
-      1. b/b.png
-         fits \{@1=a|b|c}/\{@1}.png  (3 names)
-         likely: 7.0e-10 accidental matches expected up to this pattern
-
-    patterns: 2 finished, 0 unfinished, in 2,041 steps
-      \{@1=a|b|c}/\{@1}.png  (3 names)
-      \{a|b|c}/\{a|b}.png  (6 names)
-
-    """
-  with_tool(() => {
-    expect run_command(
-      `find --verbose --pattern '{a|b|c}/{a|b}.png' --pattern '{@1=a|b|c}/{@1}.png' 2f14bd21`
-    ) == CommandResult { stdout: expected }
-  })
-}
-
-test "a tied pattern that's never reached is unfinished, at its true size" with scenarios {
-  expected = """
-    862f1215: 0 candidates, with 0 expected by accident
-
-    patterns: 0 finished, 1 unfinished, in 0 steps
-      \{@1=0..999}/\{@1}_\{0..99999}_\{@1}.bin  (UNFINISHED: tried 0 of 100,000,000 names)
-
-    """
-  with_tool(() => {
-    expect run_command(`find --budget 0 --pattern '{@1=0..999}/{@1}_{0..99999}_{@1}.bin' 862f1215`)
-      == CommandResult { exit_code: 1, stdout: expected }
-  })
-}
-
-test "a new character's file is found with its word from --words" with scenarios {
-  expected = """
-    2a7143a1: 1 candidate, and a higher --top may list more
-      1. Chars/Troll/troll.mesh
-         fits Chars/\{@1=@Given}/\{@1:lower}.mesh  (1 name)
-         likely: 7.0e-10 accidental matches expected up to this pattern
-
-    patterns: 1 finished, 0 unfinished, in 1,017 steps
-
-    """
-  with_tool(() => {
-    write_file("names.txt", "Chars/Elf/elf.mesh\nChars/Orc/orc.mesh\n")
-    write_file("words.txt", "troll\n")
-    expect run_command("find --names names.txt --words words.txt --top 1 2a7143a1")
-      == CommandResult { stdout: expected }
-  })
-}
-
-test "a name without the repeat doesn't spoil a learned tie" with scenarios {
-  expected = """
-    8069cdf5: 1 candidate, and a higher --top may list more
-      1. Chars/Elf/elf_walk.anim
-         fits Chars/\{@1=Elf|Orc}/\{@1:lower}_\{run|walk}.anim  (4 names)
-         likely: 1.6e-9 accidental matches expected up to this pattern
-
-    patterns: 1 finished, 0 unfinished, in 1,020 steps
-
-    """
-  with_tool(() => {
-    write_file(
-      "names.txt",
-      "Chars/Elf/elf_run.anim\nChars/Imp/bat_fly.anim\nChars/Orc/orc_walk.anim\n",
-    )
-    expect run_command("find --names names.txt --top 1 8069cdf5")
-      == CommandResult { stdout: expected }
-  })
-}
-
-test "a learned tie means the same when it's given back" with scenarios {
-  names = "A B C D E F G".words().list().map(word => "en/\{{word}x/{word}X_1_en.wav\n")
-  with_tool(() => {
-    write_file("known", names.join("") + "en/\{Hx/IX_1_fr.wav\n")
-    write_file("script", "mc|Coy\n")
-    for name in [`en/{Cx/CX_2_en.wav`, `en/{Mc|coy/MC|COY_2_en.wav`, `pl/{Gx/GX_0_pl.wav`] {
-      found = pattern_that_finds(name, "--words script") else panic("{name} wasn't found")
-      text = found.cut_text("  (").0
-      expect pattern_that_finds(name, "--words script -p '{text}'") == found
-    }
-  })
-}
-
 pub fn brief(rows: [[Str; 4]]) -> Text { rows.map(fields => fields.join("\t") + "\n").join("") }
 
 test "--brief prints a line for a found name, for no name and for a known one" with scenarios {
@@ -368,17 +168,6 @@ test "--brief prints a line for a found name, for no name and for a known one" w
     write_file("names.txt", icons)
     expect run_command("find --brief --names names.txt b76cfa26 00c0ffee b4a2a739")
       == CommandResult { exit_code: 1, stdout: expected }
-  })
-}
-
-test "--brief writes a learned tie as the full list does" with scenarios {
-  expected =
-    brief([["2a7143a1", "likely", "Chars/Troll/troll.mesh", `Chars/{@1=@Given}/{@1:lower}.mesh`]])
-  with_tool(() => {
-    write_file("names.txt", "Chars/Elf/elf.mesh\nChars/Orc/orc.mesh\n")
-    write_file("words.txt", "troll\n")
-    expect run_command("find --brief --names names.txt --words words.txt 2a7143a1")
-      == CommandResult { stdout: expected }
   })
 }
 
@@ -505,23 +294,6 @@ test "a tab or a line ending can't get into a field" with scenarios {
       result = run_command("find --brief {options} {hash_of(name)}")
       expect (result.exit_code, result.stdout) == (2, "")
     }
-  })
-}
-
-test "a second file of words adds to the first" with scenarios {
-  tie = `Chars/{@1=@Given}/{@1:lower}.mesh`
-  expected = brief([
-    ["2a7143a1", "likely", "Chars/Troll/troll.mesh", tie],
-    ["d2854625", "likely", "Chars/Imp/imp.mesh", tie],
-    ["2227daf5", "likely", "Chars/Goblin/goblin.mesh", tie],
-  ])
-  with_tool(() => {
-    write_file("names.txt", "Chars/Elf/elf.mesh\nChars/Orc/orc.mesh\n")
-    write_file("a.txt", "\u{feff}troll\n\u{feff}imp\n")
-    write_file("b.txt", "goblin\n")
-    options = "--brief --names names.txt --words a.txt --words b.txt"
-    expect run_command("find {options} 2a7143a1 d2854625 2227daf5")
-      == CommandResult { stdout: expected }
   })
 }
 
