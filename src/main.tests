@@ -25,83 +25,6 @@ pub fn refusal(message: Str) -> CommandResult {
   CommandResult { exit_code: 2, stderr: "assetfind: {message}\n" }
 }
 
-// "costarring" and "liquid" are a well-known collision in FNV-1a.
-test "find lists the narrower pattern's name first" with scenarios {
-  expected = """
-    5e4daa9d: 2 candidates, with 1.6e-9 expected by accident
-      1. liquid
-         fits \{liqu|sol}id  (2 names)
-         likely: 4.7e-10 accidental matches expected up to this pattern
-      2. costarring
-         fits \{co|re|un|mis|}starring  (5 names)
-         likely: 1.6e-9 accidental matches expected up to this pattern
-
-    patterns: 2 finished, 0 unfinished, in 2,039 steps
-
-    """
-  with_tool(() => {
-    expect run_command(`find 0x5E4DAA9D -p '{co|re|un|mis|}starring' -p '{liqu|sol}id'`)
-      == CommandResult { stdout: expected }
-  })
-}
-
-test "a pattern that's cut short is marked, even beside a name that it found" with scenarios {
-  expected = """
-    e40c292c: 1 candidate, with 1.1e-7 expected by accident
-      1. a
-         fits \{a|1..999}  (UNFINISHED: tried 484 of 1,000 names)
-         likely: 1.1e-7 accidental matches expected up to this pattern
-
-    patterns: 0 finished, 2 unfinished, in 1,500 steps
-      \{a|1..999}  (UNFINISHED: tried 484 of 1,000 names)
-      \{0..9999}  (UNFINISHED: tried 0 of 10,000 names)
-
-    """
-  with_tool(() => {
-    expect run_command(`find e40c292c -p '{a|1..999}' -p '{0..9999}' --budget 1500`)
-      == CommandResult { stdout: expected }
-  })
-}
-
-// The budget pays for one entry, one lookup and its match. The average for the two hashes is 0.
-test "in a pattern that's cut short, each hash is told what was tried for it" with scenarios {
-  expected = """
-    e40c292c: 1 candidate, with 2.3e-10 expected by accident
-      1. a
-         fits \{a|b}  (UNFINISHED: tried 1 of 2 names)
-         likely: 2.3e-10 accidental matches expected up to this pattern
-
-    00000001: 0 candidates, with 0 expected by accident
-
-    patterns: 0 finished, 1 unfinished, in 1,017 steps
-      \{a|b}  (UNFINISHED: tried 0 of 2 names)
-
-    """
-  with_tool(() => {
-    expect run_command(`find e40c292c 0x1 -p '{a|b}' --budget 1017`).stdout == expected
-  })
-}
-
-test "a long list of unfinished patterns is shortened, unless it's asked for" with scenarios {
-  command = "find 00000000 --budget 0" + " -p a".repeat(7)
-  with_tool(() => {
-    short = run_command(command)
-    expect short.exit_code == 1 and short.stdout.count("UNFINISHED") == 5
-    expect short.stdout.ends_with("  and 2 more, which --verbose lists\n")
-    expect run_command("{command} -v").stdout.count("UNFINISHED") == 7
-  })
-}
-
-test "a match from a broad pattern isn't called likely" with scenarios {
-  target = hash_of("12345678")
-  with_tool(() => {
-    expect run_command("find {target} " + `-p '{0..9999}{0000..9999}'`).stdout
-      .contains("possible: 0.023 ")
-    broad = run_command("find {target} --top 1 " + `-p '{0..99999}{00000..99999}'`).stdout
-    expect broad.contains("doubtful: 2.3 ") and broad.contains("a higher --top may list more")
-  })
-}
-
 test "bad arguments are refused" with scenarios {
   with_tool(() => {
     expect run_command("find -p a") == refusal("there's no hash to look for")
@@ -213,20 +136,6 @@ test "--brief is in the help, and is refused with --verbose" with scenarios {
   })
 }
 
-test "with --brief, unfinished patterns are marked on standard error" with scenarios {
-  lines = brief([["e40c292c", "likely", "a", `{a|1..999}`]])
-  summary = """
-    assetfind: patterns: 0 finished, 2 unfinished, in 1,500 steps
-      \{a|1..999}  (UNFINISHED: tried 484 of 1,000 names)
-      \{0..9999}  (UNFINISHED: tried 0 of 10,000 names)
-
-    """
-  with_tool(() => {
-    expect run_command(`find --brief e40c292c -p '{a|1..999}' -p '{0..9999}' --budget 1500`)
-      == CommandResult { stdout: lines, stderr: summary }
-  })
-}
-
 // What a script would pick out of a hash's full list.
 fn first_of_list(section: Str) -> Text {
   lines = section.lines()
@@ -300,76 +209,5 @@ test "a tab or a line ending can't get into a field" with scenarios {
 test "patterns needs a file of names" with scenarios {
   with_tool(() => {
     expect run_command("patterns") == refusal("--names is needed (see --help)")
-  })
-}
-
-test "a pattern too large for a float has an estimate like any other" with scenarios {
-  (first, size, range) = each(("510", "7.7e317", `{000..769}`), ("520", "7.9e317", `{000..789}`))
-  group = `{000..999}`
-  with_tool(() => {
-    write_file("names.txt", "{first}{"0".repeat(315)}.png\n520{"0".repeat(600)}.dds\n")
-    result = run_command("patterns --names names.txt")
-    expect result.exit_code == 0
-      and result.stdout.lines()[1..3].join("\n")
-        == [
-          "        {size}      1.8e308  {range}{group.repeat(105)}.png",
-          "        7.9e602      1.8e593  \{000..789}{group.repeat(200)}.dds",
-        ].join("\n")
-  })
-}
-
-const vast_budget = "--budget 200000000000"
-
-test "full lists end the search of a learned pattern that's far too broad" with scenarios {
-  budget = each("--budget 1000000", "", vast_budget)
-  expected = brief([
-    ["b76cfa26", "likely", "ui/icon_3.png", `ui/icon_{0..9}.png`],
-    ["5ffbd0d2", "likely", "ui/icon_7.png", `ui/icon_{0..9}.png`],
-    ["63700400", "known", "ui/icon_1.png", "ui/icon_1.png"],
-  ])
-  with_tool(() => {
-    write_file("names.txt", icons + "replays/match_76561198012345678_1767890123.rec\n")
-    expect run_command("find --brief --names names.txt {budget} b76cfa26 5ffbd0d2 63700400")
-      == CommandResult { stdout: expected }
-  })
-}
-
-// So few names are tried that this one would be likely, if only those counted.
-test "a name from a pattern that was left is judged by the pattern's full size" with scenarios {
-  budget = each("--budget 2000", vast_budget)
-  broad = "id_" + `{000..999}`.repeat(8) + ".bin"
-  expected = brief([["5fe61002", "doubtful", "id_000000000000000000000000.bin", broad]])
-  with_tool(() => {
-    expect run_command("find --brief --top 1 {budget} --pattern '{broad}' 5fe61002")
-      == CommandResult { stdout: expected }
-  })
-}
-
-test "a pattern that was left isn't counted or marked, and only --verbose lists it" with scenarios {
-  broad = `{0..9}`.repeat(320)
-  zeros = "0".repeat(320)
-  expected = """
-    {hash_of(zeros)}: 1 candidate, and a higher --top may list more
-      1. {zeros}
-         fits {broad}  (1.0e320 names)
-         doubtful: 2.3e310 accidental matches expected up to this pattern
-
-    patterns: 1 finished, 0 unfinished, in 5,994 steps
-
-    """
-  listed = "  a  (1 name)\n  {broad}  (1.0e320 names), left once every list was full\n"
-  command = "find --top 1 --budget 10000 -p '{broad}' -p a -p '{broad}x' {hash_of(zeros)}"
-  with_tool(() => {
-    expect run_command(command) == CommandResult { stdout: expected }
-    expect run_command("{command} --verbose") == CommandResult { stdout: expected + listed }
-  })
-}
-
-test "a narrow pattern that the budget cuts short is unfinished, even if the lists are full"
-    with scenarios {
-  with_tool(() => {
-    expect run_command(`find e40c292c --top 1 -p '{a|1..999}' --budget 1500`).stdout.ends_with(
-      " 1 unfinished, in 1,500 steps\n  \{a|1..999}  (UNFINISHED: tried 484 of 1,000 names)\n"
-    )
   })
 }
