@@ -1,9 +1,8 @@
 import ./budget { Steps, steps_per_match }
-import ./model { Pieces, every_name, parsed, pattern_of }
+import ./model { Pieces, SmallCapacity, every_name, parsed, pattern_of }
 
 const plenty = 1_000_000_000
 
-type SmallCapacity = Int where 1 <= it <= 40
 type Joined { matches: List<(u32, Text)>, pairs_tried: Int, steps_spent: Int }
 
 fn joined(

@@ -9,6 +9,8 @@ pub const known_names = "vo/cat/hello_01_en.wav\nvo/cat/bye_02_fr.wav\nvo/dog/ba
 
 pub const icons = "ui/icon_1.png\nui/icon_2.png\nui/icon_4.png\n"
 
+pub const elf_and_orc = "Chars/Elf/elf.mesh\nChars/Orc/orc.mesh\n"
+
 // Under djb2, the first four have one hash, and the next two have another.
 pub const colliding_names: List<Text> = ["azaz", "bYaz", "azc8", "c8bY", "x_az", "x_c8", "x_1"]
 

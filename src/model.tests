@@ -17,6 +17,9 @@ pub fn catalog_of(patterns: [Pattern]) -> Catalog {
   catalog
 }
 
+// A table that most halves overflow.
+pub type SmallCapacity = Int where 1 <= it <= 40
+
 pub fn room_for(size: RoomSize) -> Room { Room.new(size, 1) else panic("there's only one core") }
 
 // Spells out a whole pattern, with the last slot changing fastest.

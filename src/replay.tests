@@ -1,8 +1,6 @@
 import ./hash { Algorithm }
 import ./join
-import ./model { Pieces, every_name, parsed, pattern_of }
-
-type SmallCapacity = Int where 1 <= it <= 40
+import ./model { Pieces, SmallCapacity, every_name, parsed, pattern_of }
 
 test "it charges and reports just what the join does" (
   algorithm: Algorithm,

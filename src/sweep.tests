@@ -6,8 +6,22 @@ import ./pattern
 const wide_slots = [`{1..600}`, `{é|ü||00..519}`]
 const narrow_slots = [`{0..9}`, `{|a|aa}`, `{az|bY|c8}`, "sfx/", ".é"]
 
+// Under djb2, these choices all have one hash.
+const colliding = `{az|bY|c8}`
+
 fn any_text(slots: [Str], most: Int) -> Text {
   List.filled_by(Sim.below(most + 1), _ => sim.one_of(slots)).join("")
+}
+
+// Sweeps all of the catalog's patterns, on two cores.
+fn outcomes_of(
+  algorithm: Algorithm,
+  catalog: Catalog,
+  targets: [u32],
+  capacity: Capacity = 1 << 20,
+  steps: Steps = 1 << 40,
+) -> List<Outcome> {
+  Sweep { algorithm, catalog, targets, capacity, core_count: 2, steps }.run(catalog.entries)
 }
 
 // Returns how many of the patterns were swept.
@@ -18,9 +32,7 @@ fn expect_brute_force(
   capacity: Capacity,
 ) -> Int {
   catalog = catalog_of(texts.map(text => parsed(text)))
-  outcomes = Sweep { algorithm, catalog, targets, capacity, core_count: 2, steps: 1 << 40 }.run(
-    catalog.entries
-  )
+  outcomes = outcomes_of(algorithm, catalog, targets, capacity)
   expect outcomes.is_sorted_by(outcome => outcome.at)
   for at, text in texts {
     outcome = outcomes.first_where(outcome => outcome.at == at)
@@ -65,16 +77,7 @@ test "a wide slot is hashed in a head, a tail and a narrow pattern, and many sta
 test "a pattern that would take more than the steps that are left isn't swept" {
   catalog = catalog_of([`{0..9}`, `{0..999}`, `{0..99}_{0..9999}`].map(text => parsed(text)))
   (steps, left_out) = each((19, 3), (1999, 2), (2000, 1), (1_000_000, 0))
-  sweep = Sweep {
-    algorithm: :fnv1a,
-    catalog,
-    targets: [1],
-    capacity: 1 << 20,
-    core_count: 2,
-    steps,
-  }
-
-  expect sweep.run(catalog.entries)
+  expect outcomes_of(:fnv1a, catalog, [1], steps: steps)
       .filter(outcome => not outcome.is_swept)
       .map(outcome => outcome.at)
     == [Size(0), 1, 2].last_items(left_out)
@@ -83,7 +86,6 @@ test "a pattern that would take more than the steps that are left isn't swept" {
 // Each method gives up when it has far too many matches. It mustn't then report the ones that it
 // had.
 test "a flooded pattern is left to the join, however it was being swept" {
-  colliding = `{az|bY|c8}`
   (text, name, capacity) = each(
     (colliding.repeat(14), "az".repeat(14), 1 << 20),
     (`{1..1100}` + colliding.repeat(8) + `{1..1100}`, "1" + "az".repeat(8) + "1", 1 << 20),
@@ -93,8 +95,7 @@ test "a flooded pattern is left to the join, however it was being swept" {
 
   catalog = catalog_of([parsed(text)])
   targets = [Algorithm.djb2.hash(name)]
-  sweep = Sweep { algorithm: :djb2, catalog, targets, capacity, core_count: 2, steps: 1 << 40 }
-  expect sweep.run(catalog.entries) == [left_out(0)]
+  expect outcomes_of(:djb2, catalog, targets, capacity) == [left_out(0)]
 }
 
 test "jobs that flood a wide slot's lookups are still swept" {
@@ -102,46 +103,36 @@ test "jobs that flood a wide slot's lookups are still swept" {
 
   // The first pattern's heads all collide, and so do its tails.
   var notation = pattern.Notation.new()
-  colliding = `{az|bY|c8}`.repeat(3)
+  end = colliding.repeat(3)
   catalog = catalog_of(List.filled_by(900, n => {
-    notation.parse(
-      if n == 0 { colliding + `{1..3001}` + colliding } else { `{a|b|c}/{1..3001}_` + "{n}" }
-    )
+    notation.parse(if n == 0 { end + `{1..3001}` + end } else { `{a|b|c}/{1..3001}_` + "{n}" })
   }))
 
   targets = ["azazaz7azazaz", "c/3001_899"].map(name => Algorithm.djb2.hash(name))
-  sweep = Sweep {
-    algorithm: :djb2,
-    catalog,
-    targets,
-    capacity: 1 << 20,
-    core_count: 2,
-    steps: 1 << 40,
-  }
-
   first_matches = List.filled_by(27 * 27, n => ((n / 27 * 3001 + 6) * 27 + n % 27) * 2)
-  expect sweep.run(catalog.entries).map(outcome => (Int(outcome.at), outcome.matches.sorted()))
+  expect outcomes_of(:djb2, catalog, targets)
+      .map(outcome => (Int(outcome.at), outcome.matches.sorted()))
     == [(0, first_matches), (899, [(3 * 3001 - 1) * 2 + 1])]
 }
 
 test "all the patterns that share a flooded job are left to the join" {
   set_time_limit(120s)
 
-  colliding = `{az|bY|c8}`.repeat(3)
-  text = colliding + `{1..601}` + colliding
+  end = colliding.repeat(3)
+  text = end + `{1..601}` + end
   targets = [Algorithm.djb2.hash("azazaz7azazaz")]
   expect expect_brute_force(:djb2, [text, text], targets, 1 << 20) == 0
 }
 
 test "narrow patterns are left to the join once too many matches are waiting" {
-  texts = List.filled(25, `{az|bY|c8}`.repeat(6))
+  texts = List.filled(25, colliding.repeat(6))
   targets = [Algorithm.djb2.hash("az".repeat(6))]
   expect expect_brute_force(:djb2, texts, targets, 1 << 20) == max_matches_in_chunk / 729 + 1
 }
 
 test "a pattern whose names all collide is left to the join" {
   targets = [Algorithm.djb2.hash("az".repeat(12))]
-  expect expect_brute_force(:djb2, [`{az|bY|c8}`.repeat(12)], targets, 1 << 20) == 0
+  expect expect_brute_force(:djb2, [colliding.repeat(12)], targets, 1 << 20) == 0
 }
 
 test "tied patterns are swept among plain ones, and get the matches that brute force finds" (
@@ -162,17 +153,8 @@ test "tied patterns are swept among plain ones, and get the matches that brute f
 }
 
 test "a tied pattern is left to the join if any of its tasks is flooded" {
-  text = `{@1=0..99}` + `{az|bY|c8}`.repeat(8) + `{@1}{1..3}`
+  text = `{@1=0..99}` + colliding.repeat(8) + `{@1}{1..3}`
   catalog = catalog_of([parsed(text), parsed(text + "_")])
   targets = [Algorithm.djb2.hash("99" + "az".repeat(8) + "993")]
-  sweep = Sweep {
-    algorithm: :djb2,
-    catalog,
-    targets,
-    capacity: 1 << 20,
-    core_count: 2,
-    steps: 1 << 40,
-  }
-
-  expect sweep.run(catalog.entries) == [left_out(0)]
+  expect outcomes_of(:djb2, catalog, targets) == [left_out(0)]
 }

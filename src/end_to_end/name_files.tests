@@ -1,7 +1,7 @@
 // How files of names and words are read: bad lines, byte-order marks and several files.
 import server/scenarios { CommandResult, run_command, write_file }
 import ../input
-import ../main { brief, hash_of, icons, refusal, with_tool }
+import ../main { brief, elf_and_orc, hash_of, icons, refusal, with_tool }
 
 test "missing or damaged names are refused" with scenarios {
   with_tool(() => {
@@ -85,9 +85,7 @@ const listed_names: List<Text> = [
   "ui/icon_1.png",
   "ui/icon_25.png",
   "dlc/map_1_en.bin",
-  "Chars/Elf/elf.mesh",
-  "Chars/Orc/orc.mesh",
-]
+] + elf_and_orc.lines().map(name => copy name)
 
 test "a name may have 1,024 bytes, besides a byte-order mark and its line ending" with scenarios {
   name = "é".repeat(510) + ".png"

@@ -1,6 +1,6 @@
 // The words from --words, and where they are tried.
 import server/scenarios { CommandResult, run_command, write_file }
-import ../main { brief, hash_of, pattern_that_finds, refusal, with_tool }
+import ../main { brief, elf_and_orc, hash_of, pattern_that_finds, refusal, with_tool }
 
 test "a lost name may have a new language, a word from elsewhere or one from --words"
     with scenarios {
@@ -41,18 +41,21 @@ test "with no words of the user's, there's no list of them" with scenarios {
   })
 }
 
+// What the Elf's and the Orc's names teach, if there are words to try.
+const given_tie = `Chars/{@1=@Given}/{@1:lower}.mesh`
+
 test "a new character's file is found with its word from --words" with scenarios {
   expected = """
     2a7143a1: 1 candidate, and a higher --top may list more
       1. Chars/Troll/troll.mesh
-         fits Chars/\{@1=@Given}/\{@1:lower}.mesh  (1 name)
+         fits {given_tie}  (1 name)
          likely: 7.0e-10 accidental matches expected up to this pattern
 
     patterns: 1 finished, 0 unfinished, in 1,017 steps
 
     """
   with_tool(() => {
-    write_file("names.txt", "Chars/Elf/elf.mesh\nChars/Orc/orc.mesh\n")
+    write_file("names.txt", elf_and_orc)
     write_file("words.txt", "troll\n")
     expect run_command("find --names names.txt --words words.txt --top 1 2a7143a1")
       == CommandResult { stdout: expected }
@@ -60,10 +63,9 @@ test "a new character's file is found with its word from --words" with scenarios
 }
 
 test "--brief writes a learned tie as the full list does" with scenarios {
-  expected =
-    brief([["2a7143a1", "likely", "Chars/Troll/troll.mesh", `Chars/{@1=@Given}/{@1:lower}.mesh`]])
+  expected = brief([["2a7143a1", "likely", "Chars/Troll/troll.mesh", given_tie]])
   with_tool(() => {
-    write_file("names.txt", "Chars/Elf/elf.mesh\nChars/Orc/orc.mesh\n")
+    write_file("names.txt", elf_and_orc)
     write_file("words.txt", "troll\n")
     expect run_command("find --brief --names names.txt --words words.txt 2a7143a1")
       == CommandResult { stdout: expected }
@@ -71,14 +73,13 @@ test "--brief writes a learned tie as the full list does" with scenarios {
 }
 
 test "a second file of words adds to the first" with scenarios {
-  tie = `Chars/{@1=@Given}/{@1:lower}.mesh`
   expected = brief([
-    ["2a7143a1", "likely", "Chars/Troll/troll.mesh", tie],
-    ["d2854625", "likely", "Chars/Imp/imp.mesh", tie],
-    ["2227daf5", "likely", "Chars/Goblin/goblin.mesh", tie],
+    ["2a7143a1", "likely", "Chars/Troll/troll.mesh", given_tie],
+    ["d2854625", "likely", "Chars/Imp/imp.mesh", given_tie],
+    ["2227daf5", "likely", "Chars/Goblin/goblin.mesh", given_tie],
   ])
   with_tool(() => {
-    write_file("names.txt", "Chars/Elf/elf.mesh\nChars/Orc/orc.mesh\n")
+    write_file("names.txt", elf_and_orc)
     write_file("a.txt", "\u{feff}troll\n\u{feff}imp\n")
     write_file("b.txt", "goblin\n")
     options = "--brief --names names.txt --words a.txt --words b.txt"
