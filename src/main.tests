@@ -45,6 +45,19 @@ test "hash prints each name's hash" with scenarios {
   })
 }
 
+test "a name is hashed as its UTF-8 bytes, with no folding of case or slashes" with scenarios {
+  expected = """
+    00a7c572  ui/OK.png
+    23ddc21f  UI\\ok.png
+    29b4ddf6  vo/café.wav
+
+    """
+  with_tool(() => {
+    expect run_command(`hash --hash sdbm ui/OK.png 'UI\ok.png' 'vo/café.wav'`)
+      == CommandResult { stdout: expected }
+  })
+}
+
 test "bad arguments are refused" with scenarios {
   with_tool(() => {
     expect run_command("find -p a") == refusal("there's no hash to look for")

@@ -49,11 +49,50 @@ test "a pattern that was left isn't counted or marked, and only --verbose lists 
   })
 }
 
+test "a pattern that's left on the default budget is charged up to the match that fills the list"
+    with scenarios {
+  broad = "id_" + `{000..999}`.repeat(8) + ".bin"
+  expected = """
+    5fe61002: 1 candidate, and a higher --top may list more
+      1. id_000000000000000000000000.bin
+         fits {broad}  (1.0e24 names)
+         doubtful: 2.3e14 accidental matches expected up to this pattern
+
+    patterns: 1 finished, 0 unfinished, in 16,778,243 steps
+      id_\{0..9}.bin  (10 names)
+      {broad}  (1.0e24 names), left once every list was full
+
+    """
+  with_tool(() => {
+    expect run_command(
+      "find --verbose --top 1 --pattern '{broad}' --pattern 'id_\{0..9}.bin' 5fe61002"
+    ) == CommandResult { stdout: expected }
+  })
+}
+
 test "a narrow pattern that the budget cuts short is unfinished, even if the lists are full"
     with scenarios {
   with_tool(() => {
     expect run_command(`find e40c292c --top 1 -p '{a|1..999}' --budget 1500`).stdout.ends_with(
       " 1 unfinished, in 1,500 steps\n  \{a|1..999}  (UNFINISHED: tried 484 of 1,000 names)\n"
     )
+  })
+}
+
+test "a full list's name from an unfinished pattern is judged by the names that were tried"
+    with scenarios {
+  expected = """
+    28938429: 1 candidate, and a higher --top may list more
+      1. map_0.bin
+         fits map_\{0..999}.bin  (UNFINISHED: tried 484 of 1,000 names)
+         likely: 1.1e-7 accidental matches expected up to this pattern
+
+    patterns: 0 finished, 1 unfinished, in 1,500 steps
+      map_\{0..999}.bin  (UNFINISHED: tried 484 of 1,000 names)
+
+    """
+  with_tool(() => {
+    expect run_command(`find --top 1 --budget 1500 --pattern 'map_{0..999}.bin' 28938429`)
+      == CommandResult { stdout: expected }
   })
 }

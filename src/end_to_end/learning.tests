@@ -25,10 +25,53 @@ test "patterns lists what was learned, narrowest first" with scenarios {
   })
 }
 
+test "a number keeps its padding, and a language keeps its region" with scenarios {
+  expected = """
+              names  by accident  pattern
+                 40       9.3e-9  vo/cat_\{00..19}_\{@languages}.wav
+                 40       9.3e-9  vo/dog_\{0..19}_\{@languages}.wav
+                120       2.8e-8  vo/\{cat|dog}_\{0..19|00..19}_\{@languages}.wav
+                180       4.2e-8  vo/\{@words}_\{0..19|00..19}_\{@languages}.wav
+                360       8.4e-8  \{@words}/\{cat|dog}_\{0..19|00..19}_\{@languages}.wav
+                540       1.3e-7  vo/cat_\{00..19}_\{@all_languages}.wav
+                540       1.3e-7  vo/dog_\{0..19}_\{@all_languages}.wav
+              1,620       3.8e-7  vo/\{cat|dog}_\{0..19|00..19}_\{@all_languages}.wav
+
+    @words = cat|dog|vo
+    @Words = Cat|Dog|Vo
+    @WORDS = CAT|DOG|VO
+    @languages = en|pt-BR
+    @all_languages = ar|cs|da|de|el|en|es|fi|fr|he|hu|it|ja|ko|nb|nl|pl|pt|pt-BR|ro|ru|sv|th|tr|uk|vi|zh
+
+    """
+  with_tool(() => {
+    write_file("names.txt", "vo/cat_09_en.wav\nvo/dog_7_pt-BR.wav\n")
+    expect run_command(`patterns --names names.txt`) == CommandResult { stdout: expected }
+  })
+}
+
 test "a pattern of the user's replaces the learned ones, and can use their lists" with scenarios {
   with_tool(() => {
     expect pattern_that_finds("Dog.fbx", `-p '{@Words}.fbx'`) == `{@Words}.fbx  (6 names)`
     expect pattern_that_finds("vo/cat/bye_03_en.wav", `-p '{@Words}.fbx'`) is none
+  })
+}
+
+test "a pattern of the user's can use a numbered list" with scenarios {
+  pets = ["ant", "bee", "cat", "dog", "eel", "fox", "gnu"]
+  expected = """
+    07ed2452: 1 candidate, with 3.3e-9 expected by accident
+      1. icons/fox.png
+         fits icons/\{@list1}.png  (7 names)
+         likely: 3.3e-9 accidental matches expected up to this pattern
+
+    patterns: 1 finished, 0 unfinished, in 1,023 steps
+
+    """
+  with_tool(() => {
+    write_file("names.txt", pets.map(pet => "pets/{pet}.dds\n").join(""))
+    expect run_command(`find --names names.txt --pattern 'icons/{@list1}.png' 07ed2452`)
+      == CommandResult { stdout: expected }
   })
 }
 

@@ -1,6 +1,6 @@
-// Ties in a pattern of the user's.
+// Ties and ranges in a pattern of the user's.
 import server/scenarios { CommandResult, run_command }
-import ../main { refusal, with_tool }
+import ../main { brief, refusal, with_tool }
 
 test "a tied pattern finds a name that repeats a word, and none that doesn't" with scenarios {
   pattern = `characters/{@1=elf|orc|troll}/anims/{@1}_{run|walk}.anim`
@@ -39,6 +39,21 @@ test "a pattern can have several ties, in several cases" with scenarios {
     """
   with_tool(() => {
     expect run_command("find --pattern '{pattern}' 7d1c2206") == CommandResult { stdout: expected }
+  })
+}
+
+test "a range of letters is plain text, and a repeat only changes the case of ASCII letters"
+    with scenarios {
+  patterns = `--pattern 'ui/icon_{a..z}.png' --pattern '{@1=élan}/{@1:upper}'`
+  expected = brief([
+    ["38600849", "none", "", ""],
+    ["329a9240", "likely", "ui/icon_a..z.png", `ui/icon_{a..z}.png`],
+    ["c256cfe8", "none", "", ""],
+    ["b027c9c8", "likely", "élan/éLAN", `{@1=élan}/{@1:upper}`],
+  ])
+  with_tool(() => {
+    expect run_command("find --brief {patterns} 38600849 329a9240 c256cfe8 b027c9c8")
+      == CommandResult { exit_code: 1, stdout: expected }
   })
 }
 

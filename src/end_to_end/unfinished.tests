@@ -49,6 +49,26 @@ test "a long list of unfinished patterns is shortened, unless it's asked for" wi
   })
 }
 
+test "the five unfinished patterns that are shown are the narrowest" with scenarios {
+  patterns = List.filled_by(7, n => "--pattern 'map_\{1..{8 - n}}.bin'").join(" ")
+  expected = """
+    d80ad366: 0 candidates, with 0 expected by accident
+
+    patterns: 0 finished, 7 unfinished, in 0 steps
+      map_\{1..2}.bin  (UNFINISHED: tried 0 of 2 names)
+      map_\{1..3}.bin  (UNFINISHED: tried 0 of 3 names)
+      map_\{1..4}.bin  (UNFINISHED: tried 0 of 4 names)
+      map_\{1..5}.bin  (UNFINISHED: tried 0 of 5 names)
+      map_\{1..6}.bin  (UNFINISHED: tried 0 of 6 names)
+      and 2 more, which --verbose lists
+
+    """
+  with_tool(() => {
+    expect run_command("find --budget 0 {patterns} d80ad366")
+      == CommandResult { exit_code: 1, stdout: expected }
+  })
+}
+
 test "with --brief, unfinished patterns are marked on standard error" with scenarios {
   lines = brief([["e40c292c", "likely", "a", `{a|1..999}`]])
   summary = """

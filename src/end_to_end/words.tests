@@ -72,6 +72,24 @@ test "--brief writes a learned tie as the full list does" with scenarios {
   })
 }
 
+test "a learned tie opens to another language, and to a word from --words" with scenarios {
+  expected = brief([
+    [
+      "ec11008a",
+      "likely",
+      "pl/Elf/ELF_pl.wav",
+      `{@1=@all_languages}/{@2=Elf|Orc}/{@2:upper}_{@1}.wav`,
+    ],
+    ["1c64ec6a", "likely", "fr/Troll/TROLL_fr.wav", `{@1=en|fr}/{@2=@Given}/{@2:upper}_{@1}.wav`],
+  ])
+  with_tool(() => {
+    write_file("names.txt", "en/Elf/ELF_en.wav\nfr/Orc/ORC_fr.wav\n")
+    write_file("words.txt", "troll\n")
+    expect run_command(`find --brief --names names.txt --words words.txt ec11008a 1c64ec6a`)
+      == CommandResult { stdout: expected }
+  })
+}
+
 test "a second file of words adds to the first" with scenarios {
   expected = brief([
     ["2a7143a1", "likely", "Chars/Troll/troll.mesh", given_tie],
