@@ -12,14 +12,10 @@ import subprocess
 import sys
 import time
 
+sys.path.append(os.path.join(os.path.dirname(__file__), "..", "test"))
+from helpers import fnv1a, saved
+
 LANGUAGES = ["en", "fr", "de", "es", "it", "ja"]
-
-
-def fnv1a(name):
-    state = 0x811C9DC5
-    for byte in name.encode():
-        state = (state ^ byte) * 16777619 % 2**32
-    return f"{state:08x}"
 
 
 def made_up_words(rng, count):
@@ -74,13 +70,10 @@ def write_game(folder):
     names = made_up_game(rng)
     lost = rng.sample(names, 2000)
     known = sorted(set(names) - set(lost))
-    with open(f"{folder}/sorted.txt", "w") as file:
-        file.writelines(f"{name}\n" for name in known)
+    saved(f"{folder}/sorted.txt", known)
     rng.shuffle(known)
-    with open(f"{folder}/shuffled.txt", "w") as file:
-        file.writelines(f"{name}\n" for name in known)
-    with open(f"{folder}/report.log", "w") as file:
-        file.writelines(f"error: no asset 0x{fnv1a(name)}\n" for name in lost)
+    saved(f"{folder}/shuffled.txt", known)
+    saved(f"{folder}/report.log", (f"error: no asset 0x{fnv1a(name)}" for name in lost))
 
 
 def searches(folder, order):

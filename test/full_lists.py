@@ -3,10 +3,9 @@
 
 The names have to be those of a search that goes on, which is one with a --top that's never reached.
 """
-import os
 import re
-import subprocess
-import time
+
+from helpers import fnv1a, hash_of, names_in, run, sections_of
 
 # It takes about a second at most, and the rest is for a slow machine.
 SECONDS = 8
@@ -26,20 +25,12 @@ SEARCHES = {
 }
 
 
-def run(*arguments, **options):
-    start = time.monotonic()
-    command = [os.environ["PROGRAM"], *arguments]
-    done = subprocess.run(command, capture_output=True, text=True, check=True, **options)
-    assert done.stderr == "", done.stderr
-    return done.stdout, time.monotonic() - start
+def find(*arguments, **options):
+    return run("find", *arguments, exit_code=0, **options)
 
 
-def hashes_of(algorithm, names):
-    return [line[:8] for line in run("hash", "--hash", algorithm, *names)[0].splitlines()]
-
-
-def names_in(printed):
-    return [re.findall(r"^  \d+\. (.*)", section, re.M) for section in printed.split("\n\n")[:-1]]
+def lists_in(printed):
+    return [names_in(section) for section in sections_of(printed)]
 
 
 def is_estimate_for(text, size):
@@ -48,9 +39,9 @@ def is_estimate_for(text, size):
 
 
 for title, (algorithm, pattern, size, top, names) in SEARCHES.items():
-    find = ["find", "-v", "--hash", algorithm, "-p", pattern, *hashes_of(algorithm, names)]
-    printed, seconds = run(*find, "--top", str(top), "--budget", str(10**15), timeout=SECONDS)
-    print(f"{title}: {seconds:.2f} s")
+    print(title)
+    search = ["-v", "--hash", algorithm, "-p", pattern, *(hash_of(algorithm, name) for name in names)]
+    printed = find(*search, "--top", str(top), "--budget", str(10**15), timeout=SECONDS)
 
     summary = printed.split("\n\n")[-1]
     assert summary.startswith("patterns: 0 finished, 0 unfinished"), summary
@@ -60,13 +51,13 @@ for title, (algorithm, pattern, size, top, names) in SEARCHES.items():
     assert all(is_estimate_for(text, size) for text in estimates), printed
 
     # Neither the budget nor the number of cores shows.
-    assert run(*find, "--top", str(top), env={**os.environ, "STET_CORES": "3"})[0] == printed
+    assert find(*search, "--top", str(top), cores=3) == printed
 
     # This pays for the flooded pattern's first lookup, which has 2^18 matches.
-    going_on, _ = run(*find, "--top", str(10**9), "--budget", str(3 * 10**8))
-    assert names_in(printed) == [found[:top] for found in names_in(going_on)], printed
+    going_on = find(*search, "--top", str(10**9), "--budget", str(3 * 10**8))
+    assert lists_in(printed) == [found[:top] for found in lists_in(going_on)], printed
 
 # Nor is any time spent on a broad pattern if the lists fill before it.
-find = ["find", "-p", "a", "-p", CROSSING, "--top", "1", *hashes_of("fnv1a", ["a"])]
-printed, _ = run(*find, "--budget", str(10**15), timeout=SECONDS)
+search = ["-p", "a", "-p", CROSSING, "--top", "1", fnv1a("a")]
+printed = find(*search, "--budget", str(10**15), timeout=SECONDS)
 assert printed.endswith("patterns: 1 finished, 0 unfinished, in 1,017 steps\n"), printed

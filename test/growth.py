@@ -7,21 +7,10 @@ It counts the processor's time on one core, and takes the best of three runs.
 import os
 import subprocess
 
+from helpers import saved, sdbm
+
 MOST_GROWTH = 24
 SHORTEST_TIME = 0.005  # A time below this is mostly noise.
-
-
-def sdbm(name):
-    state = 0
-    for byte in name.encode():
-        state = (state * 65599 + byte) % 2**32
-    return f"{state:08x}"
-
-
-def saved(path, lines):
-    with open(path, "w") as file:
-        file.writelines(f"{line}\n" for line in lines)
-    return path
 
 
 def word(n):

@@ -4,18 +4,10 @@
 Each search is made with several sizes of table and numbers of cores. That changes how the patterns
 are swept, so the names that match by accident have to be the same each time too.
 """
-import os
 import random
 import re
-import subprocess
 
-MASK = 2**32 - 1
-HASHES = {
-    "fnv1a": (0x811C9DC5, lambda state, byte: (state ^ byte) * 16777619 & MASK),
-    "fnv1": (0x811C9DC5, lambda state, byte: (state * 16777619 & MASK) ^ byte),
-    "djb2": (5381, lambda state, byte: (state * 33 + byte) & MASK),
-    "sdbm": (0, lambda state, byte: (state * 65599 + byte) & MASK),
-}
+from helpers import HASHES, hash_of, names_in, run, sections_of
 
 # The patterns, and how many names to plant.
 SEARCHES = {
@@ -35,13 +27,6 @@ SEARCHES = {
     "a tie that's filled": (["{@1=1..7}/{1..301}_{1..301}/{1..301}_{1..31}_{@1}"], 301),
     "many tied patterns": ([f"{n}/{{@1=1..2001}}/{{@1}}_{{1..9}}.wav" for n in range(600)], 1200),
 }
-
-
-def hash_of(algorithm, name):
-    state, step = HASHES[algorithm]
-    for byte in name.encode():
-        state = step(state, byte)
-    return f"{state:08x}"
 
 
 def planted_names(patterns, count, rng):
@@ -64,17 +49,14 @@ def planted_names(patterns, count, rng):
 
 
 def found_names(algorithm, patterns, targets, table_mib, cores):
-    command = [os.environ["PROGRAM"], "find", "--hash", algorithm, "--top", "1000000", "-r", "-"]
-    command += ["--table-mib", table_mib, *(f"--pattern={pattern}" for pattern in patterns)]
-    printed = subprocess.run(
-        command, input=" ".join(targets), env={**os.environ, "STET_CORES": cores},
-        capture_output=True, text=True, check=True,
-    ).stdout
+    find = ["find", "--hash", algorithm, "--top", "1000000", "-r", "-", "--table-mib", table_mib]
+    find += [f"--pattern={pattern}" for pattern in patterns]
+    printed = run(*find, input=" ".join(targets), cores=cores, exit_code=0)
     assert f"\npatterns: {len(patterns)} finished, 0 unfinished" in printed, printed[-300:]
 
     found = set()
-    for section in printed.split("\n\n")[:-1]:
-        for name in re.findall(r"^  \d+\. (.*)", section, re.M):
+    for section in sections_of(printed):
+        for name in names_in(section):
             assert hash_of(algorithm, name) == section[:8], name
             found.add(name)
     return found
@@ -87,7 +69,7 @@ for title, (patterns, count) in SEARCHES.items():
         targets = [hash_of(algorithm, name) for name in sorted(planted)]
         first, *others = (
             found_names(algorithm, patterns, targets, table_mib, cores)
-            for table_mib, cores in [("16", "4"), ("256", "1"), ("1", "3")]
+            for table_mib, cores in [("16", 4), ("256", 1), ("1", 3)]
         )
         print(f"{title}, {algorithm}: {len(planted)} planted, {len(first)} found")
         assert planted <= first, sorted(planted - first)[:5]
