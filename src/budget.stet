@@ -14,7 +14,7 @@ pub const default_steps = 5_000_000_000
 // for that while it may end within its patience, and otherwise leaves the pattern.
 pub type Budget {
   steps: Steps,
-  pub readonly left: Steps,
+  pub readonly remaining: Steps,
   patience: Steps,
   // What this pattern's allowance has to spare for more matches. It's negative once it falls short.
   spare: Int = 0,
@@ -22,13 +22,13 @@ pub type Budget {
 }
 
 pub fn Budget.new(steps: Steps, patience: Steps = default_steps) -> Budget {
-  Budget { steps, left: steps, patience }
+  Budget { steps, remaining: steps, patience }
 }
 
 // The most steps that the next pattern may take, and still be finished for full lists. Even past
 // the patience, there's no call to leave one that's quick and can be paid for.
 pub fn Budget.allowance(self) -> Steps {
-  max(@patience - (@steps - @left), min(@left, @patience / 10))
+  max(@patience - (@steps - @remaining), min(@remaining, @patience / 10))
 }
 
 // The price is what it takes to finish the pattern if it has no match.
@@ -47,19 +47,19 @@ pub fn Budget.spend_on_hit(edit self, match_count: Size) -> Bool {
 // Returns false if the steps can't be paid for. That ends the whole search, so that the remainder
 // doesn't go to a broader pattern than the one that was cut short.
 pub fn Budget.spend(edit self, steps: Steps) -> Bool {
-  claim result == (steps <= old @left)
-  claim @left == if result { old @left - steps } else { 0 }
+  claim result == (steps <= old @remaining)
+  claim @remaining == if result { old @remaining - steps } else { 0 }
 
-  is_affordable = steps <= @left
-  @left = if is_affordable { @left - steps } else { 0 }
+  is_affordable = steps <= @remaining
+  @remaining = if is_affordable { @remaining - steps } else { 0 }
   is_affordable
 }
 
 // Pays for as many of the steps as it can, and returns how many that is.
 pub fn Budget.spend_up_to(edit self, steps: Steps) -> Steps {
-  claim result == min(steps, old @left) and @left == old @left - result
+  claim result == min(steps, old @remaining) and @remaining == old @remaining - result
 
-  paid = min(steps, @left)
-  @left -= paid
+  paid = min(steps, @remaining)
+  @remaining -= paid
   paid
 }

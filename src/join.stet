@@ -1,7 +1,7 @@
 // Finds the names in one pattern that have a target hash, by meeting in the middle.
 //
 // It goes in a fixed order and pays as it goes, so it can take any pattern on any budget. It's used
-// for those that a sweep leaves out.
+// for those that aren't swept.
 part proofs/join
 
 import parallel
@@ -49,7 +49,7 @@ pub fn find_matches(
   // And it only takes the lists to be full if it's told so.
   claim are_full_as_told(old budget, budget)
 
-  chosen = plan.choose(pattern, targets.size, capacity, budget.left)
+  chosen = plan.choose(pattern, targets.size, capacity, budget.remaining)
   join_fillings(algorithm, pattern, targets, chosen, edit budget, found)
 }
 
@@ -100,7 +100,7 @@ fn join_fillings(
   count = fillings.count()
   spec (pairs, exact_count) = (pattern.size.value() * targets.size, product(fillings.counts))
   var tried = join_filling(algorithm, fillings, 0, targets, chosen, edit budget, found), done = 1
-  while done < count and budget.left > 0 and not budget.must_leave() {
+  while done < count and budget.remaining > 0 and not budget.must_leave() {
     // If the fillings so far have had their whole share of the pairs, none has missed a name.
     invariant 1 <= done <= count and tried.pair_count() * exact_count <= done * pairs
     invariant are_full_as_told(old budget, budget)
@@ -290,13 +290,13 @@ fn Halves.join_block(
   }
 
   var done = 0
-  while done < probes.size and budget.left > 0 {
+  while done < probes.size and budget.remaining > 0 {
     // The probes that have been paid for have met the whole block.
     invariant budget.are_lists_full or @has_met(first, first + count, done)
     invariant 0 <= done <= probes.size and are_full_as_told(old budget, budget)
 
     spec start = done
-    end = done + min(min(round_size, probes.size - done), budget.left)
+    end = done + min(min(round_size, probes.size - done), budget.remaining)
     hits = hits_on_all_cores(table, probes, done, end)
     for at, hit in hits {
       invariant are_full_as_told(old budget, budget)

@@ -21,7 +21,7 @@ fn joined(
   Joined {
     matches: matches.sorted(),
     pairs_tried: Int(tried.pair_count()),
-    steps_spent: steps - budget.left,
+    steps_spent: steps - budget.remaining,
   }
 }
 

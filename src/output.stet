@@ -43,8 +43,9 @@ pub fn summary_text(findings: Findings, is_verbose: Bool) -> Text {
     "patterns: {finished_count.with_commas()} finished, {unfinished_count.with_commas()} unfinished"
   text.add(", in {counted(findings.steps_spent, "step")}")
 
-  left_out = if is_verbose { 0 } else { max(unfinished_count - unfinished_shown, 0) }
-  for rank in (if is_verbose { 0 } else { finished_count })..findings.attempt_count() - left_out {
+  hidden_count = if is_verbose { 0 } else { max(unfinished_count - unfinished_shown, 0) }
+  for rank in (if is_verbose { 0 } else { finished_count })
+      ..findings.attempt_count() - hidden_count {
     text.add("\n  {attempt_text(findings.attempt(rank))}")
   }
 
@@ -52,8 +53,8 @@ pub fn summary_text(findings: Findings, is_verbose: Bool) -> Text {
     text.add("\n  {attempt_text(findings.attempt(finished_count))}, left once every list was full")
   }
 
-  if left_out > 0 {
-    text.add("\n  and {left_out.with_commas()} more, which --verbose lists")
+  if hidden_count > 0 {
+    text.add("\n  and {hidden_count.with_commas()} more, which --verbose lists")
   }
 
   text

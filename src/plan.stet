@@ -19,17 +19,22 @@ pub data Plan {
 
 type PricedPlan { plan: Plan, steps: F64, pairs: F64 }
 
-pub fn choose(pattern: Pattern, target_count: Size, capacity: Capacity, steps_left: Steps) -> Plan {
+pub fn choose(
+  pattern: Pattern,
+  target_count: Size,
+  capacity: Capacity,
+  steps_remaining: Steps,
+) -> Plan {
   require target_count > 0
   claim result.block_size <= capacity
 
   best = cheapest(pattern, target_count, capacity)
   least_steps = best.steps.to_int_clamped(0, Int.max_value())
-  if best.steps <= F64(steps_left) { return Plan { ..best.plan, least_steps } }
+  if best.steps <= F64(steps_remaining) { return Plan { ..best.plan, least_steps } }
 
   // The pattern can't be finished. Splitting the steps evenly between storing and looking up tries
   // the most names.
-  block_size = (steps_left / 2 / steps_per_entry).clamp(1, capacity)
+  block_size = (steps_remaining / 2 / steps_per_entry).clamp(1, capacity)
   Plan { ..cheapest(pattern, target_count, block_size).plan, least_steps }
 }
 

@@ -21,7 +21,7 @@ pub fn charge(
   found: fn(Int, [Int]) -> Bool,
 ) -> Tried {
   order =
-    Order.new(pattern, plan.choose(pattern, target_count, capacity, budget.left), target_count)
+    Order.new(pattern, plan.choose(pattern, target_count, capacity, budget.remaining), target_count)
   matches.parallel_chunks(1 << 14, (_, edit chunk) => {
     for edit pair in chunk { pair = order.turn_of(pair) }
   })
@@ -141,7 +141,7 @@ fn Order.pay(self, turns: [Int], edit budget: Budget, found: fn(Int, [Int]) -> B
     + i128(block_count) * @probe_count
     + i128(turns.size) * steps_per_match
   var tried = Tried { stored: @plan.stored, probe_count: @probe_count }
-  if whole <= min(budget.left, budget.allowance()) and budget.spend(Int(whole)) {
+  if whole <= min(budget.remaining, budget.allowance()) and budget.spend(Int(whole)) {
     @report(turns, edit budget, found)
     tried.add_block(stored_count, @probe_count)
     return tried

@@ -64,8 +64,8 @@ fn expect_same_as_join(
         },
       )
 
-      expect (found, tried, budget.left, budget.must_leave())
-        == (joined, join_tried, join_budget.left, join_budget.must_leave())
+      expect (found, tried, budget.remaining, budget.must_leave())
+        == (joined, join_tried, join_budget.remaining, join_budget.must_leave())
     }
   }
 }

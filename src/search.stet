@@ -127,7 +127,7 @@ pub fn search(
     unfinished_count,
     has_left: are_satisfied and progress.budget.must_leave(),
     cut_short: take progress.cut_short,
-    steps_spent: limits.steps - progress.budget.left,
+    steps_spent: limits.steps - progress.budget.remaining,
   }
 }
 
@@ -193,13 +193,16 @@ spec fn Progress.is_sound(self, catalog: Catalog) -> Bool {
 
 spec fn Progress.is_idle(self) -> Bool {
   @wanted.is_empty()
-    and @budget.left == @limits.steps
+    and @budget.remaining == @limits.steps
     and @running_totals.is_empty()
     and @cut_short.is_empty()
 }
 
 fn Progress.can_go_on(self) -> Bool {
-  @budget.left > 0 and not @wanted.is_empty() and @cut_short.is_empty() and not @budget.must_leave()
+  @budget.remaining > 0
+    and not @wanted.is_empty()
+    and @cut_short.is_empty()
+    and not @budget.must_leave()
 }
 
 fn Progress.total(self) -> i128 { @running_totals.last() else 0 }
@@ -209,7 +212,7 @@ fn Progress.search_wave(edit self, catalog: Catalog) {
   proved require @is_sound(catalog) and @can_go_on()
   claim @is_sound(catalog) and keeps_hashes(@shortlists, old @shortlists)
   claim before Sweep.run(sweep, entries) {
-    sweep.steps == old @budget.left
+    sweep.steps == old @budget.remaining
       and last Progress.prices_of_wave returned prices
       and entries == catalog.entries[old @running_totals.size..][..prices.size]
       and is_within_reach(prices, sweep.steps)
@@ -225,7 +228,7 @@ fn Progress.search_wave(edit self, catalog: Catalog) {
     targets: @targets,
     capacity: @limits.table_entries,
     core_count: @limits.core_count,
-    steps: @budget.left,
+    steps: @budget.remaining,
   }
 
   if @is_left_early(sweep, entries[0]) {
@@ -256,7 +259,7 @@ fn Progress.search_wave(edit self, catalog: Catalog) {
     }
 
     price = if @wanted.size == swept_lists.size { prices[at] } else { @price_of(catalog, entry) }
-    if price is some(steps) and steps <= @budget.left and @budget.spend(steps) {
+    if price is some(steps) and steps <= @budget.remaining and @budget.spend(steps) {
       @running_totals.push(@total() + entry.size)
     } else {
       @attempt(catalog, catalog.pattern_of(entry, edit notation), List<Int>())
@@ -274,7 +277,7 @@ fn Progress.is_left_early(self, sweep: Sweep, entry: Entry) -> Bool {
   cost = sweep.cost_of(entry) else return false
   var notation = copy sweep.catalog.notation
   pattern = sweep.catalog.pattern_of(entry, edit notation)
-  chosen = plan.choose(pattern.value, @targets.size, @limits.table_entries, @budget.left)
+  chosen = plan.choose(pattern.value, @targets.size, @limits.table_entries, @budget.remaining)
   if chosen.least_steps <= @budget.allowance() { return false }
 
   lacking = @wanted.map(at => @shortlists[at].limit - @shortlists[at].size())
@@ -297,7 +300,7 @@ const slow_price = default_steps / 10
 // many names as would fill a list by accident, or a little more than the budget pays for now, since
 // the prices fall as lists fill.
 fn Progress.prices_of_wave(self, catalog: Catalog) -> List<Steps?> {
-  claim is_within_reach(result, @budget.left)
+  claim is_within_reach(result, @budget.remaining)
   claim result.size <= catalog.entries.size - @running_totals.size
   claim every at, price in result {
     price == @price_of(catalog, catalog.entries[@running_totals.size + at])
@@ -313,7 +316,7 @@ fn Progress.prices_of_wave(self, catalog: Catalog) -> List<Steps?> {
   count = count_to_reach(name_limit, rest.size, at => rest[at].size)
   prices = parallel.map(rest[..count], entry => @price_of(catalog, entry))
 
-  reach = @budget.left.saturating_add(@budget.left / 4)
+  reach = @budget.remaining.saturating_add(@budget.remaining / 4)
   var steps = 0
   for at, price in prices {
     invariant at == 0 or price_of_first(prices, at) <= steps < reach
@@ -331,9 +334,9 @@ fn Progress.prices_of_wave(self, catalog: Catalog) -> List<Steps?> {
 }
 
 // How far a sweep may look ahead: apart from its last pattern, a wave's price is at most a quarter
-// more than the steps that are left. Sweep.choice_for limits the last.
-spec fn is_within_reach(prices: [Steps?], steps_left: Int) -> Bool {
-  4 * price_of_first(prices, prices.size - 1) <= 5 * steps_left
+// more than the remaining steps. Sweep.choice_for limits the last.
+spec fn is_within_reach(prices: [Steps?], steps_remaining: Int) -> Bool {
+  4 * price_of_first(prices, prices.size - 1) <= 5 * steps_remaining
 }
 
 // A pattern that has no price is too large for any budget here.

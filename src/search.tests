@@ -156,7 +156,12 @@ fn plain_search(
     are_finished.push(pattern.size.to_i128() == tried.pair_count() / wanted.size)
   }
 
-  Report { lists: names_on(lists), are_finished, totals, steps_spent: limits.steps - budget.left }
+  Report {
+    lists: names_on(lists),
+    are_finished,
+    totals,
+    steps_spent: limits.steps - budget.remaining,
+  }
 }
 
 fn expect_same_as_plain(algorithm: Algorithm, patterns: [Pattern], targets: [u32], limits: Limits) {

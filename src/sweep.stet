@@ -41,7 +41,7 @@ fn Results.add(edit self, take other: Results) {
   @outcomes.append(other.outcomes)
 }
 
-// Matches are kept until they're charged for, so a pattern that would have more by chance is left
+// Matches are kept until they're charged for, so a pattern that would have more by chance is handed
 // to the join, which needs no room for them. This also keeps a match's number well within an Int.
 const max_accidents = 1 << 22
 
@@ -57,7 +57,7 @@ pub fn Sweep.run(self, entries: [Entry]) -> List<Outcome> {
   }
 
   var room =
-    Room.new(@capacity, @core_count) else return List.filled_by(entries.size, at => left_out(at))
+    Room.new(@capacity, @core_count) else return List.filled_by(entries.size, at => unswept(at))
   bounds = @bounds_in(room)
   material = @material_for(entries)
   stored = if bounds.has_target_table { @targets } else { @targets[..0] }
@@ -66,7 +66,7 @@ pub fn Sweep.run(self, entries: [Entry]) -> List<Outcome> {
     @take_broad(agenda, entries, material, bounds, edit room)
 
   // A pattern that was overlooked would pass for one that's finished and has no match.
-  if outcomes.size + unmatched_count != entries.size { panic("each pattern is swept or left out") }
+  if outcomes.size + unmatched_count != entries.size { panic("each pattern is accounted for") }
   outcomes.sort_by_int(outcome => outcome.at)
   outcomes
 }
@@ -110,7 +110,7 @@ fn Sweep.take_broad(
       @targets,
       edit room,
     ) catch Flooded(_) {
-      results.outcomes.push(left_out(at))
+      results.outcomes.push(unswept(at))
       continue
     }
 
@@ -120,7 +120,8 @@ fn Sweep.take_broad(
   results
 }
 
-fn left_out(at: Size) -> Outcome { Outcome { at, is_swept: false, matches: [] } }
+// The search hands such a pattern to the join.
+fn unswept(at: Size) -> Outcome { Outcome { at, is_swept: false, matches: [] } }
 
 // A core takes a small job by itself, and all the cores share a large one.
 fn Sweep.take_jobs(self, take jobs: List<Job>, material: Material, edit room: Room) -> Results {
@@ -142,7 +143,7 @@ fn Sweep.take_jobs(self, take jobs: List<Job>, material: Material, edit room: Ro
 
 fn Sweep.take_job(self, job: Job, halves: Halves, material: Material, edit room: Room) -> Results {
   results_of(job.run(halves, @algorithm, material, edit room), job.members.size) catch Flooded(_) {
-    Results { outcomes: job.members.map(member => left_out(member.position)) }
+    Results { outcomes: job.members.map(member => unswept(member.position)) }
   }
 }
 
@@ -157,7 +158,7 @@ fn Sweep.take_tied(self, cuts: [TiedCut], entries: [Entry], edit room: Room) -> 
   by_task = room.share_out(tasks.size, (number, edit share) => {
     (at, task) = tasks[number]
     matches = jobs[at].run(task, @algorithm, @targets, edit share) catch Flooded(_) {
-      return left_out(cuts[at].at)
+      return unswept(cuts[at].at)
     }
 
     Outcome { at: cuts[at].at, is_swept: true, matches }
@@ -166,7 +167,7 @@ fn Sweep.take_tied(self, cuts: [TiedCut], entries: [Entry], edit room: Room) -> 
   var results = Results {}
   for parts in by_task.chunks_by(part => part.at) {
     if parts.any(part => not part.is_swept) {
-      results.outcomes.push(left_out(parts[0].at))
+      results.outcomes.push(unswept(parts[0].at))
     } else if parts.all(part => part.matches.is_empty()) {
       results.unmatched_count += 1
     } else {
@@ -293,7 +294,7 @@ fn Sweep.take_narrow(
         some(Choice { method: :by_class(quarters), .. }) => agenda.large.push((at, quarters))
         some(Choice { method: :by_filling(cut), cost }) =>
           agenda.tied.push(TiedCut { at, cut, cost })
-        else => agenda.results.outcomes.push(left_out(at))
+        else => agenda.results.outcomes.push(unswept(at))
       }
     }
 

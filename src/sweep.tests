@@ -74,18 +74,18 @@ test "a wide slot is hashed in a head, a tail and a narrow pattern, and many sta
   expect expect_brute_force(algorithm, texts, targets + more, 1 << 20) == 3
 }
 
-test "a pattern that would take more than the steps that are left isn't swept" {
+test "a pattern that would take more than the remaining steps isn't swept" {
   catalog = catalog_of([`{0..9}`, `{0..999}`, `{0..99}_{0..9999}`].map(text => parsed(text)))
-  (steps, left_out) = each((19, 3), (1999, 2), (2000, 1), (1_000_000, 0))
+  (steps, unswept_count) = each((19, 3), (1999, 2), (2000, 1), (1_000_000, 0))
   expect outcomes_of(:fnv1a, catalog, [1], steps: steps)
       .filter(outcome => not outcome.is_swept)
       .map(outcome => outcome.at)
-    == [Size(0), 1, 2].last_items(left_out)
+    == [Size(0), 1, 2].last_items(unswept_count)
 }
 
 // Each method gives up when it has far too many matches. It mustn't then report the ones that it
 // had.
-test "a flooded pattern is left to the join, however it was being swept" {
+test "a flooded pattern is handed to the join, however it was being swept" {
   (text, name, capacity) = each(
     (colliding.repeat(14), "az".repeat(14), 1 << 20),
     (`{1..1100}` + colliding.repeat(8) + `{1..1100}`, "1" + "az".repeat(8) + "1", 1 << 20),
@@ -95,7 +95,7 @@ test "a flooded pattern is left to the join, however it was being swept" {
 
   catalog = catalog_of([parsed(text)])
   targets = [Algorithm.djb2.hash(name)]
-  expect outcomes_of(:djb2, catalog, targets, capacity) == [left_out(0)]
+  expect outcomes_of(:djb2, catalog, targets, capacity) == [unswept(0)]
 }
 
 test "jobs that flood a wide slot's lookups are still swept" {
@@ -115,7 +115,7 @@ test "jobs that flood a wide slot's lookups are still swept" {
     == [(0, first_matches), (899, [(3 * 3001 - 1) * 2 + 1])]
 }
 
-test "all the patterns that share a flooded job are left to the join" {
+test "all the patterns that share a flooded job are handed to the join" {
   set_time_limit(120s)
 
   end = colliding.repeat(3)
@@ -124,13 +124,13 @@ test "all the patterns that share a flooded job are left to the join" {
   expect expect_brute_force(:djb2, [text, text], targets, 1 << 20) == 0
 }
 
-test "narrow patterns are left to the join once too many matches are waiting" {
+test "narrow patterns are handed to the join once too many matches are waiting" {
   texts = List.filled(25, colliding.repeat(6))
   targets = [Algorithm.djb2.hash("az".repeat(6))]
   expect expect_brute_force(:djb2, texts, targets, 1 << 20) == max_matches_in_chunk / 729 + 1
 }
 
-test "a pattern whose names all collide is left to the join" {
+test "a pattern whose names all collide is handed to the join" {
   targets = [Algorithm.djb2.hash("az".repeat(12))]
   expect expect_brute_force(:djb2, [colliding.repeat(12)], targets, 1 << 20) == 0
 }
@@ -152,9 +152,9 @@ test "tied patterns are swept among plain ones, and get the matches that brute f
   expect expect_brute_force(algorithm, texts, targets, 1 << 20) == texts.size
 }
 
-test "a tied pattern is left to the join if any of its tasks is flooded" {
+test "a tied pattern is handed to the join if any of its tasks is flooded" {
   text = `{@1=0..99}` + colliding.repeat(8) + `{@1}{1..3}`
   catalog = catalog_of([parsed(text), parsed(text + "_")])
   targets = [Algorithm.djb2.hash("99" + "az".repeat(8) + "993")]
-  expect outcomes_of(:djb2, catalog, targets) == [left_out(0)]
+  expect outcomes_of(:djb2, catalog, targets) == [unswept(0)]
 }
