@@ -49,7 +49,7 @@ pub fn summary_text(findings: Findings, is_verbose: Bool) -> Text {
     text.add("\n  {attempt_text(findings.attempt(rank))}")
   }
 
-  if is_verbose and findings.has_left {
+  if is_verbose and findings.has_abandoned {
     text.add("\n  {attempt_text(findings.attempt(finished_count))}, left once every list was full")
   }
 
@@ -63,7 +63,7 @@ pub fn summary_text(findings: Findings, is_verbose: Bool) -> Text {
 fn shortlist_text(shortlist: Shortlist, findings: Findings) -> Text {
   claim every candidate in shortlist.candidates {
     candidate.rank < findings.finished_count()
-      or findings.is_left(candidate.rank)
+      or findings.is_abandoned(candidate.rank)
       or is_marked(result.bytes)
   }
 
@@ -103,11 +103,12 @@ fn candidate_text(number: Int, name: Str, fits: Str, expected: Estimate) -> Text
 pub spec fn is_marked(text: [u8]) -> Bool { text.contains("(UNFINISHED: ") }
 
 fn attempt_text(attempt: Attempt) -> Text {
-  claim attempt.is_finished or attempt.is_left or is_marked(result.bytes)
+  claim attempt.status is :finished | :abandoned or is_marked(result.bytes)
 
   size = names_text(attempt.size)
-  if attempt.is_finished or attempt.is_left { return "{attempt.text}  ({size})" }
-  "{attempt.text}  (UNFINISHED: tried {count_text(attempt.names_tried)} of {size})"
+  :unfinished(names_tried) = attempt.status else return "{attempt.text}  ({size})"
+  tried = count_text(big.Integer.from_i128(names_tried))
+  "{attempt.text}  (UNFINISHED: tried {tried} of {size})"
 }
 
 // One line for each hash, about the name that `shortlist_text` lists first.

@@ -70,8 +70,8 @@ pub fn search(
 
   claim result.cut_short.is_empty() or result.unfinished_count > 0
 
-  // A pattern is only left when no list wants more, and then none is unfinished.
-  claim if result.has_left {
+  // A pattern is only abandoned when no list wants more, and then none is unfinished.
+  claim if result.has_abandoned {
     result.unfinished_count == 0
       and result.finished_count() < result.catalog.entries.size
       and result.shortlists.all(list => {
@@ -125,7 +125,7 @@ pub fn search(
     shortlists: take progress.shortlists,
     running_totals: take progress.running_totals,
     unfinished_count,
-    has_left: are_satisfied and progress.budget.must_leave(),
+    has_abandoned: are_satisfied and progress.budget.must_leave(),
     cut_short: take progress.cut_short,
     steps_spent: limits.steps - progress.budget.remaining,
   }

@@ -39,7 +39,7 @@ test "each hash gets the names from the narrowest patterns, once each" (
   targets = middle_hashes(patterns)
   findings = search(:djb2, catalog_of(patterns), targets, Limits { ..roomy, candidates: limit })
   expect findings.shortlists.map(shortlist => shortlist.target) == Set.of(targets).keys()
-  expect findings.attempts().all(attempt => attempt.is_finished)
+  expect findings.attempts().all(attempt => attempt.status is :finished)
   for shortlist in findings.shortlists {
     sizes = brute_force(patterns, shortlist.target)
     listed = shortlist.candidates.map(found => (found.name, every_name(found.pattern.value).size))
@@ -58,8 +58,9 @@ test "whatever the budget, no name is missed from a pattern that's called finish
   expect findings.attempts().size == patterns.size
   expect findings.unfinished_count == 0 or findings.steps_spent == steps
 
-  finished =
-    findings.attempts().filter(attempt => attempt.is_finished).map(attempt => parsed(attempt.text))
+  finished = findings.attempts()
+    .filter(attempt => attempt.status is :finished)
+    .map(attempt => parsed(attempt.text))
   for shortlist in findings.shortlists {
     for name, _ in brute_force(finished, shortlist.target) {
       expect shortlist.candidates.any(found => found.name == name)
@@ -70,7 +71,7 @@ test "whatever the budget, no name is missed from a pattern that's called finish
 test "the budget goes to the narrow patterns, and only names that were tried are counted" {
   patterns = [parsed(`c{0..999}{0..999}`), parsed(`b{0..99}_{0..99}`), parsed(`a{0..9}`)]
   findings = search(:fnv1a, catalog_of(patterns), [1], Limits { ..roomy, steps: 26 + 96 })
-  expect findings.attempts().map(attempt => attempt.is_finished) == [true, false, false]
+  expect findings.attempts().map(attempt => attempt.status is :finished) == [true, false, false]
 
   // The first takes 26 steps. The rest pay for 3 entries and 48 lookups.
   expect [1, 2, 3].map(count => findings.names_tried(1, count)) == [10, 154, 154]
@@ -108,7 +109,7 @@ fn names_on(shortlists: [Shortlist]) -> List<List<(Text, Size)>> {
 fn Findings.report(self) -> Report {
   Report {
     lists: names_on(@shortlists),
-    are_finished: @attempts().map(attempt => attempt.is_finished),
+    are_finished: @attempts().map(attempt => attempt.status is :finished),
     totals: @shortlists.map(list => {
       count = if list.is_full() and list.candidates.last() is some(last) {
         last.rank + 1
@@ -184,7 +185,7 @@ test "it finds and charges what the plain version does" (
 
 // The plain version always goes on. With the patience as its budget, it shows whether that's
 // enough.
-test "a pattern is left just if the lists are full, and it's neither quick nor within the patience" (
+test "a pattern is abandoned just if the lists are full, and it's neither quick nor within the patience" (
   sources: FewPatterns,
   candidates: FewCandidates,
   steps: u16,
@@ -205,15 +206,15 @@ test "a pattern is left just if the lists are full, and it's neither quick nor w
       plain_search(:djb2, earlier, targets, Limits { ..limits, steps: allowed }).steps_spent
     is_quick =
       going_on.are_finished.last() == true and going_on.steps_spent - steps_before <= patience / 10
-    may_leave =
+    may_abandon =
       not is_enough and not is_quick and going_on.lists.all(list => list.size == candidates)
-    if not findings.has_left {
+    if not findings.has_abandoned {
       // A smaller budget may run out before it's clear that the patience would.
-      expect findings.report() == going_on and (allowed < patience or not may_leave)
+      expect findings.report() == going_on and (allowed < patience or not may_abandon)
       continue
     }
 
-    expect may_leave and names_on(findings.shortlists) == going_on.lists
+    expect may_abandon and names_on(findings.shortlists) == going_on.lists
     expect findings.unfinished_count == 0 and findings.steps_spent <= going_on.steps_spent
     expect findings.finished_count() == going_on.are_finished.size - 1
     sizes = ranked.map(pattern => every_name(pattern).size)
@@ -226,22 +227,22 @@ test "a pattern is left just if the lists are full, and it's neither quick nor w
   }
 }
 
-test "a pattern that takes just the patience is finished, and with a step less it's left" {
+test "a pattern that takes just the patience is finished, and with a step less it's abandoned" {
   catalog = catalog_of([parsed(`a{0..9}`), parsed(`{az|bY}{az|bY}{0..9}`)])
   targets = [Algorithm.djb2.hash("azaz0")]
   limits = Limits { ..roomy, candidates: 1 }
   steps = search(:djb2, catalog, targets, limits).steps_spent
-  expect not search(:djb2, catalog, targets, Limits { ..limits, patience: steps }).has_left
-  expect search(:djb2, catalog, targets, Limits { ..limits, patience: steps - 1 }).has_left
+  expect not search(:djb2, catalog, targets, Limits { ..limits, patience: steps }).has_abandoned
+  expect search(:djb2, catalog, targets, Limits { ..limits, patience: steps - 1 }).has_abandoned
 }
 
 // The first pattern uses up the patience on its 16 matches, and the second takes 1,036 steps.
 test "past the patience, a pattern that takes a tenth of it is still finished" {
   catalog = catalog_of([parsed(`{az|bY}`.repeat(4)), parsed(`a{0..19}`)])
   targets = ["azazazaz", "a7"].map(name => Algorithm.djb2.hash(name))
-  (patience, has_left) = each((10_360, false), (10_359, true))
-  expect search(:djb2, catalog, targets, Limits { ..roomy, candidates: 1, patience }).has_left
-    == has_left
+  (patience, has_abandoned) = each((10_360, false), (10_359, true))
+  expect search(:djb2, catalog, targets, Limits { ..roomy, candidates: 1, patience }).has_abandoned
+    == has_abandoned
 }
 
 test "the match that shows a pattern to be too broad isn't charged, whatever the budget" {
@@ -254,7 +255,7 @@ test "the match that shows a pattern to be too broad isn't charged, whatever the
   }
 
   findings = search(:djb2, catalog, [Algorithm.djb2.hash("az".repeat(4))], limits)
-  expect findings.has_left and findings.steps_spent == 16 + 4 * 1001
+  expect findings.has_abandoned and findings.steps_spent == 16 + 4 * 1001
 }
 
 // With a small table, these are taken a class at a time. The smaller budget cuts one short.

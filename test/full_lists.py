@@ -1,5 +1,5 @@
 #!/usr/bin/env python3
-"""Checks that the built program leaves any kind of broad pattern once its lists are full.
+"""Checks that the built program abandons any kind of broad pattern once its lists are full.
 
 The names have to be those of a search that goes on, which is one with a --top that's never reached.
 """

@@ -13,7 +13,7 @@ target=$("$PROGRAM" hash id_314159265358979.bin | cut -c1-8)
 grep -qF '. id_314159265358979.bin' out
 grep -q '^patterns: 1 finished, 0 unfinished' out
 
-# The same budget isn't enough with a sixteenth of the table. So if the list fills, it's left.
+# The same budget isn't enough with a sixteenth of the table. So if the list fills, it's abandoned.
 "$PROGRAM" find "$target" --pattern "$pattern" --table-mib 1 --top 1000000 > out
 grep -q '^patterns: 0 finished, 1 unfinished' out
 "$PROGRAM" find "$target" --pattern "$pattern" --table-mib 1 > out

@@ -19,7 +19,7 @@ test "full lists end the search of a learned pattern that's far too broad" with 
 }
 
 // So few names are tried that this one would be likely, if only those counted.
-test "a name from a pattern that was left is judged by the pattern's full size" with scenarios {
+test "a name from an abandoned pattern is judged by the pattern's full size" with scenarios {
   budget = each("--budget 2000", vast_budget)
   broad = "id_" + `{000..999}`.repeat(8) + ".bin"
   expected = brief([["5fe61002", "doubtful", "id_000000000000000000000000.bin", broad]])
@@ -29,7 +29,7 @@ test "a name from a pattern that was left is judged by the pattern's full size" 
   })
 }
 
-test "a pattern that was left isn't counted or marked, and only --verbose lists it" with scenarios {
+test "an abandoned pattern isn't counted or marked, and only --verbose lists it" with scenarios {
   broad = `{0..9}`.repeat(320)
   zeros = "0".repeat(320)
   expected = """
@@ -49,7 +49,7 @@ test "a pattern that was left isn't counted or marked, and only --verbose lists 
   })
 }
 
-test "a pattern that's left on the default budget is charged up to the match that fills the list"
+test "a pattern that's abandoned on the default budget is charged up to the match that fills the list"
     with scenarios {
   broad = "id_" + `{000..999}`.repeat(8) + ".bin"
   expected = """
