@@ -5,6 +5,7 @@
 part proofs/join
 
 import parallel
+import ./abandon { Allowance }
 import ./budget { Budget, Steps, steps_per_entry }
 import ./filling {
   Filling, Fillings, added, has_a_filling, keeps_name, product, shares_names, with_fixed,
@@ -24,13 +25,14 @@ const round_size = 1 << 22
 
 // Calls `found` with the target's position and the picks of each match, until the budget runs out.
 // That returns false once every list is full, and any later matches are only charged for, until the
-// budget says to leave. Returns the pairs that were tried.
+// pattern must be abandoned. Returns the pairs that were tried.
 pub fn find_matches(
   algorithm: Algorithm,
   pattern: Pattern,
   targets: [u32],
   capacity: Capacity,
   edit budget: Budget,
+  edit allowance: Allowance,
   found: fn(Int, [Int]) -> Bool,
 ) -> Tried {
   require targets.size > 0
@@ -38,7 +40,7 @@ pub fn find_matches(
 
   // If it says that it tried every pair, it has missed no name that a list had room for.
   claim if result.pair_count() >= pattern.size.value() * targets.size
-      and not budget.are_lists_full {
+      and not allowance.are_lists_full {
     every at, target in targets {
       every picks: List<Int> {
         not is_match(algorithm, pattern, picks, target) or has_told(at, picks)
@@ -47,10 +49,10 @@ pub fn find_matches(
   }
 
   // And it only takes the lists to be full if it's told so.
-  claim are_full_as_told(old budget, budget)
+  claim are_full_as_told(old allowance, allowance)
 
   chosen = plan.choose(pattern, targets.size, capacity, budget.remaining)
-  join_fillings(algorithm, pattern, targets, chosen, edit budget, found)
+  join_fillings(algorithm, pattern, targets, chosen, edit budget, edit allowance, found)
 }
 
 // Whether the first steps of a join come to as many matches as each target still lacks.
@@ -65,8 +67,9 @@ pub fn fills_within(
   require targets.size > 0
   claim before StateTable.new(states) { states.size <= chosen.block_size }
 
-  var budget = Budget.new(steps, patience: 0), open_count = targets.size
-  _ = join_fillings(algorithm, pattern, targets, chosen, edit budget, (at, _) => {
+  // With no allowance, the join stops as soon as the lists are full.
+  var budget = Budget.new(steps), allowance = Allowance.new(0), open_count = targets.size
+  _ = join_fillings(algorithm, pattern, targets, chosen, edit budget, edit allowance, (at, _) => {
     lacking[at] -= 1
     if lacking[at] == 0 { open_count -= 1 }
     open_count > 0
@@ -81,11 +84,12 @@ fn join_fillings(
   targets: [u32],
   chosen: Plan,
   edit budget: Budget,
+  edit allowance: Allowance,
   found: fn(Int, [Int]) -> Bool,
 ) -> Tried {
   require targets.size > 0
   claim if result.pair_count() >= pattern.size.value() * targets.size
-      and not budget.are_lists_full {
+      and not allowance.are_lists_full {
     every at, target in targets {
       every picks: List<Int> {
         not is_match(algorithm, pattern, picks, target) or has_told(at, picks)
@@ -93,22 +97,26 @@ fn join_fillings(
     }
   }
 
-  claim are_full_as_told(old budget, budget)
+  claim are_full_as_told(old allowance, allowance)
 
-  budget.start_pattern(chosen.least_steps)
+  allowance.note_cost(chosen.least_steps)
   fillings = Fillings.new(pattern, chosen.cut)
   count = fillings.count()
   spec (pairs, exact_count) = (pattern.size.value() * targets.size, product(fillings.counts))
-  var tried = join_filling(algorithm, fillings, 0, targets, chosen, edit budget, found), done = 1
-  while done < count and budget.remaining > 0 and not budget.must_leave() {
+  var tried =
+    join_filling(algorithm, fillings, 0, targets, chosen, edit budget, edit allowance, found)
+  var done = 1
+  while done < count and budget.remaining > 0 and not allowance.must_abandon() {
     // If the fillings so far have had their whole share of the pairs, none has missed a name.
     invariant 1 <= done <= count and tried.pair_count() * exact_count <= done * pairs
-    invariant are_full_as_told(old budget, budget)
-    invariant if tried.pair_count() * exact_count >= done * pairs and not budget.are_lists_full {
+    invariant are_full_as_told(old allowance, allowance)
+    invariant if tried.pair_count() * exact_count >= done * pairs and not allowance.are_lists_full {
       has_joined(algorithm, fillings, targets, 0, done)
     }
 
-    tried.add(join_filling(algorithm, fillings, done, targets, chosen, edit budget, found))
+    tried.add(
+      join_filling(algorithm, fillings, done, targets, chosen, edit budget, edit allowance, found)
+    )
     done += 1
   }
 
@@ -147,6 +155,7 @@ fn join_filling(
   targets: [u32],
   chosen: Plan,
   edit budget: Budget,
+  edit allowance: Allowance,
   found: fn(Int, [Int]) -> Bool,
 ) -> Tried {
   spec pairs = fillings.pattern.size.value() * targets.size
@@ -154,8 +163,9 @@ fn join_filling(
   require fillings.cut == chosen.cut
 
   claim result.pair_count() * product(fillings.counts) <= pairs
-  claim are_full_as_told(old budget, budget)
-  claim if result.pair_count() * product(fillings.counts) >= pairs and not budget.are_lists_full {
+  claim are_full_as_told(old allowance, allowance)
+  claim if result.pair_count() * product(fillings.counts) >= pairs
+      and not allowance.are_lists_full {
     has_joined(algorithm, fillings, targets, number, number + 1)
   }
 
@@ -168,18 +178,21 @@ fn join_filling(
   }
 
   var tried = Tried { stored: chosen.stored, probe_count: halves.probes().size }
-  while tried.whole < halves.stored().size and tried.partial == 0 and not budget.must_leave() {
+  while tried.whole < halves.stored().size and tried.partial == 0 and not allowance.must_abandon() {
     invariant tried.probe_count == halves.probes().size
       and tried.whole + tried.partial <= halves.stored().size
 
     // A block is only partial if it missed some probes.
     invariant tried.partial == 0 or tried.probes_done < tried.probe_count
-    invariant are_full_as_told(old budget, budget)
-    invariant budget.are_lists_full or halves.has_met(0, tried.whole, tried.probe_count)
+    invariant are_full_as_told(old allowance, allowance)
+    invariant allowance.are_lists_full or halves.has_met(0, tried.whole, tried.probe_count)
 
     count = min(chosen.block_size, halves.stored().size - tried.whole)
     if not budget.spend(count * steps_per_entry) { break }
-    tried.add_block(count, halves.join_block(tried.whole, count, edit budget, found))
+    tried.add_block(
+      count,
+      halves.join_block(tried.whole, count, edit budget, edit allowance, found),
+    )
   }
 
   proof ways_multiply(filling.slots, chosen.cut)
@@ -192,7 +205,7 @@ fn join_filling(
     every picks: List<Int> {
       if tried.whole == stored_count
           and tried.probe_count == probe_count
-          and not budget.are_lists_full
+          and not allowance.are_lists_full
           and is_match(algorithm, fillings.pattern, picks, target)
           and fillings.number_of(picks) == number {
         has_told(at, picks)
@@ -222,7 +235,7 @@ spec fn has_told(target: Int, picks: [Int]) -> Bool {
   any tell(told_target, told_picks, _) returned _ { told_target == target and told_picks == picks }
 }
 
-spec fn are_full_as_told(before: Budget, now: Budget) -> Bool {
+spec fn are_full_as_told(before: Allowance, now: Allowance) -> Bool {
   now.are_lists_full == (before.are_lists_full or tell(_, _, _) returned false)
 }
 
@@ -275,11 +288,14 @@ fn Halves.join_block(
   first: Count,
   count: Size,
   edit budget: Budget,
+  edit allowance: Allowance,
   found: fn(Int, [Int]) -> Bool,
 ) -> Count {
   claim result <= @probes().size
-  claim result < @probes().size or budget.are_lists_full or @has_met(first, first + count, result)
-  claim are_full_as_told(old budget, budget)
+  claim result < @probes().size
+    or allowance.are_lists_full
+    or @has_met(first, first + count, result)
+  claim are_full_as_told(old allowance, allowance)
 
   var block = List.filled(count, u32(0))
   @stored().fill(first, edit block)
@@ -292,38 +308,40 @@ fn Halves.join_block(
   var done = 0
   while done < probes.size and budget.remaining > 0 {
     // The probes that have been paid for have met the whole block.
-    invariant budget.are_lists_full or @has_met(first, first + count, done)
-    invariant 0 <= done <= probes.size and are_full_as_told(old budget, budget)
+    invariant allowance.are_lists_full or @has_met(first, first + count, done)
+    invariant 0 <= done <= probes.size and are_full_as_told(old allowance, allowance)
 
     spec start = done
     end = done + min(min(round_size, probes.size - done), budget.remaining)
     hits = hits_on_all_cores(table, probes, done, end)
     for at, hit in hits {
-      invariant are_full_as_told(old budget, budget)
-      invariant budget.are_lists_full or @has_met(first, first + count, start)
-      invariant budget.are_lists_full or every earlier in hits[..at] {
+      invariant are_full_as_told(old allowance, allowance)
+      invariant allowance.are_lists_full or @has_met(first, first + count, start)
+      invariant allowance.are_lists_full or every earlier in hits[..at] {
         every stored in first..first + count { @has_met_pair(stored, earlier.number) }
       }
 
       positions = table.positions_of(hit.state)
       done += budget.spend_up_to(hit.number - done)
-      if not budget.spend_on_hit(positions.size) { return done }
-      if not budget.are_lists_full and not @report(first, positions, hit.number, found) {
-        budget.note_full_lists()
+      if not allowance.pay_for_hit(positions.size, edit budget) { return done }
+      if not allowance.are_lists_full and not @report(first, positions, hit.number, found) {
+        allowance.note_full_lists()
       }
 
       prove every stored in first..first + count {
-        budget.are_lists_full or @has_met_pair(stored, hit.number)
+        allowance.are_lists_full or @has_met_pair(stored, hit.number)
       } by {
         prove table.states[stored - first] != hit.state or positions.has(stored - first)
       }
 
       done += 1
-      if budget.must_leave() { return done }
+      if allowance.must_abandon() { return done }
     }
 
     prove every probe in start..end {
-      every stored in first..first + count { budget.are_lists_full or @has_met_pair(stored, probe) }
+      every stored in first..first + count {
+        allowance.are_lists_full or @has_met_pair(stored, probe)
+      }
     } by {
       prove table.states.has(@stored().state_at(stored))
     }

@@ -12,11 +12,19 @@ fn joined(
   capacity: Capacity,
   steps: Steps,
 ) -> Joined {
-  var budget = Budget.new(steps), matches = List<(u32, Text)>()
-  tried = find_matches(algorithm, pattern, targets, capacity, edit budget, (target, picks) => {
-    matches.push((targets[target], pattern.spell(picks)))
-    true
-  })
+  var budget = Budget.new(steps), allowance = Allowance.new(0), matches = List<(u32, Text)>()
+  tried = find_matches(
+    algorithm,
+    pattern,
+    targets,
+    capacity,
+    edit budget,
+    edit allowance,
+    (target, picks) => {
+      matches.push((targets[target], pattern.spell(picks)))
+      true
+    },
+  )
 
   Joined {
     matches: matches.sorted(),
@@ -97,9 +105,9 @@ test "wherever the budget ends, each target is told how many names were tried fo
   at = Int(place) % (targets.size + 1)
   targets.insert(at, Algorithm.djb2.hash("azazazaz"))
 
-  var budget = Budget.new(steps), match_count = 0
+  var budget = Budget.new(steps), allowance = Allowance.new(0), match_count = 0
   pattern = parsed(`{az|bY|c8}`.repeat(4))
-  tried = find_matches(:djb2, pattern, targets, capacity, edit budget, (_, _) => {
+  tried = find_matches(:djb2, pattern, targets, capacity, edit budget, edit allowance, (_, _) => {
     match_count += 1
     true
   })
@@ -147,10 +155,10 @@ test "each target is told how many names were tried for it, in whichever filling
   steps: u16,
 ) {
   targets = List.filled_by(other_count % 3, n => u32(n)) + [Algorithm.djb2.hash("az".repeat(7))]
-  var budget = Budget.new(Int(steps) * 4), match_count = 0
+  var budget = Budget.new(Int(steps) * 4), allowance = Allowance.new(0), match_count = 0
   pattern = parsed(`{@1=az|bY|c8}` + `{az|bY|c8}`.repeat(5) + `{@1}`)
   chosen = Plan { cut: 3, stored: each(plan.Side.all), block_size: capacity }
-  tried = join_fillings(:djb2, pattern, targets, chosen, edit budget, (_, _) => {
+  tried = join_fillings(:djb2, pattern, targets, chosen, edit budget, edit allowance, (_, _) => {
     match_count += 1
     true
   })

@@ -3,6 +3,7 @@
 // The steps, the order of the matches and the place where the search stops are all those of
 // join.find_matches. So what's printed doesn't depend on how the matches were found.
 import sorted/numbers as vector_sort
+import ./abandon { Allowance }
 import ./budget { Budget, steps_per_entry, steps_per_match }
 import ./filling { Fillings, with_fixed }
 import ./pattern { Pattern }
@@ -18,6 +19,7 @@ pub fn charge(
   target_count: Size,
   capacity: Capacity,
   edit budget: Budget,
+  edit allowance: Allowance,
   found: fn(Int, [Int]) -> Bool,
 ) -> Tried {
   order =
@@ -27,7 +29,7 @@ pub fn charge(
   })
 
   vector_sort.sort_ints(edit matches)
-  order.pay(matches, edit budget, found)
+  order.pay(matches, edit budget, edit allowance, found)
 }
 
 // The join comes to its matches by block, then by probe, and then from the end of the block. A turn
@@ -124,25 +126,31 @@ fn Order.match_at(self, turn: Int) -> (Int, List<Int>) {
   (target, picks)
 }
 
-fn Order.report(self, turns: [Int], edit budget: Budget, found: fn(Int, [Int]) -> Bool) {
+fn Order.report(self, turns: [Int], edit allowance: Allowance, found: fn(Int, [Int]) -> Bool) {
   for turn in turns {
-    if budget.are_lists_full { return }
+    if allowance.are_lists_full { return }
     (target, picks) = @match_at(turn)
-    if not found(target, picks) { budget.note_full_lists() }
+    if not found(target, picks) { allowance.note_full_lists() }
   }
 }
 
 // Reports the turns that the budget pays for, and returns the pairs that it tries.
-fn Order.pay(self, turns: [Int], edit budget: Budget, found: fn(Int, [Int]) -> Bool) -> Tried {
-  budget.start_pattern(@plan.least_steps)
+fn Order.pay(
+  self,
+  turns: [Int],
+  edit budget: Budget,
+  edit allowance: Allowance,
+  found: fn(Int, [Int]) -> Bool,
+) -> Tried {
+  allowance.note_cost(@plan.least_steps)
   size = @plan.block_size
   (stored_count, block_count) = (@filling_count * @stored_count, @filling_count * @block_count)
   whole = i128(stored_count) * steps_per_entry
     + i128(block_count) * @probe_count
     + i128(turns.size) * steps_per_match
   var tried = Tried { stored: @plan.stored, probe_count: @probe_count }
-  if whole <= min(budget.remaining, budget.allowance()) and budget.spend(Int(whole)) {
-    @report(turns, edit budget, found)
+  if whole <= min(budget.remaining, allowance.steps) and budget.spend(Int(whole)) {
+    @report(turns, edit allowance, found)
     tried.add_block(stored_count, @probe_count)
     return tried
   }
@@ -150,20 +158,20 @@ fn Order.pay(self, turns: [Int], edit budget: Budget, found: fn(Int, [Int]) -> B
   var paid: Size = 0
   for block in 0..block_count {
     count = min(size, @stored_count - block % @block_count * size)
-    if budget.must_leave() or not budget.spend(count * steps_per_entry) { break }
+    if allowance.must_abandon() or not budget.spend(count * steps_per_entry) { break }
 
     var done = 0
     while turns.get(paid) is some(turn) and turn / size / @probe_count == block {
       var end = paid + 1
       while end < turns.size and turns[end] / size == turn / size { end += 1 }
       done += budget.spend_up_to(turn / size % @probe_count - done)
-      if not budget.spend_on_hit(end - paid) { break }
-      @report(turns[paid..end], edit budget, found)
+      if not allowance.pay_for_hit(end - paid, edit budget) { break }
+      @report(turns[paid..end], edit allowance, found)
       (paid, done) = (end, done + 1)
-      if budget.must_leave() { break }
+      if allowance.must_abandon() { break }
     }
 
-    if not budget.must_leave() { done += budget.spend_up_to(@probe_count - done) }
+    if not allowance.must_abandon() { done += budget.spend_up_to(@probe_count - done) }
     tried.add_block(count, done)
   }
 

@@ -45,27 +45,38 @@ fn expect_same_as_join(
   // The lists are full after `room` matches, and the patience may end before or after that.
   for allowed in [Int(steps) % 300, Int(steps) % 5000, Int(steps), 1_000_000_000] {
     for (room, patience) in [(Int.max_value(), 0), (1, 0), (1 + Int(steps) % 5, Int(steps) / 3)] {
-      var budget = Budget.new(allowed, patience), found = List<(u32, List<Int>)>()
-      tried = charge(pattern, matches, targets.size, capacity, edit budget, (target, picks) => {
-        found.push((targets[target], picks))
-        found.size < room
-      })
+      var budget = Budget.new(allowed), allowance = Allowance.after(0, allowed, patience)
+      var join_budget = copy budget, join_allowance = copy allowance
+      var found = List<(u32, List<Int>)>()
+      tried = charge(
+        pattern,
+        matches,
+        targets.size,
+        capacity,
+        edit budget,
+        edit allowance,
+        (target, picks) => {
+          found.push((targets[target], picks))
+          found.size < room
+        },
+      )
 
-      var join_budget = Budget.new(allowed, patience), joined = List<(u32, List<Int>)>()
+      var joined = List<(u32, List<Int>)>()
       join_tried = join.find_matches(
         algorithm,
         pattern,
         targets,
         capacity,
         edit join_budget,
+        edit join_allowance,
         (target, picks) => {
           joined.push((targets[target], picks))
           joined.size < room
         },
       )
 
-      expect (found, tried, budget.remaining, budget.must_leave())
-        == (joined, join_tried, join_budget.remaining, join_budget.must_leave())
+      expect (found, tried, budget.remaining, allowance.must_abandon())
+        == (joined, join_tried, join_budget.remaining, join_allowance.must_abandon())
     }
   }
 }

@@ -1,5 +1,6 @@
 // Searches the patterns from narrow to broad, for all of the hashes at once.
 import parallel
+import ./abandon { Allowance }
 import ./budget { Budget, Steps, default_steps, steps_per_match }
 import ./catalog { Catalog, Entry }
 import ./findings { Findings, Origin, are_totals }
@@ -18,7 +19,7 @@ pub data Limits {
   table_entries: Capacity,
   candidates: Int,                  // For each hash.
   core_count: CoreCount = 1,        // The table's entries are shared out among this many.
-  patience: Steps = default_steps,  // For finishing a pattern when the lists are full.
+  patience: Steps = default_steps,  // See abandon.stet.
 }
 
 // The known names were each tried for every hash as they were read, so they cost no steps.
@@ -42,7 +43,7 @@ pub fn search(
     sweep.capacity == limits.table_entries and sweep.core_count == limits.core_count
   }
 
-  claim before join.find_matches(_, _, _, capacity, _, _) { capacity == limits.table_entries }
+  claim before join.find_matches(_, _, _, capacity, _, _, _) { capacity == limits.table_entries }
   claim before join.fills_within(_, _, _, chosen, _, _) {
     chosen.block_size <= limits.table_entries
   }
@@ -96,7 +97,7 @@ pub fn search(
   var progress = Progress {
     algorithm,
     limits,
-    budget: Budget.new(limits.steps, limits.patience),
+    budget: Budget.new(limits.steps),
     shortlists,
     targets: wanted.map(at => distinct[at]),
     wanted,
@@ -125,9 +126,9 @@ pub fn search(
     shortlists: take progress.shortlists,
     running_totals: take progress.running_totals,
     unfinished_count,
-    has_abandoned: are_satisfied and progress.budget.must_leave(),
+    has_abandoned: are_satisfied and progress.has_abandoned,
     cut_short: take progress.cut_short,
-    steps_spent: limits.steps - progress.budget.remaining,
+    steps_spent: progress.steps_spent(),
   }
 }
 
@@ -181,12 +182,13 @@ type Progress {
   targets: List<u32>,
   running_totals: List<i128> = [],
   cut_short: Map<u32, i128> = Map(),
+  has_abandoned: Bool = false,
 }
 
 spec fn Progress.is_sound(self, catalog: Catalog) -> Bool {
   are_totals(@running_totals, catalog)
     and (@cut_short.is_empty() or @running_totals.size < catalog.entries.size)
-    and if @budget.must_leave() {
+    and if @has_abandoned {
       @cut_short.is_empty() and @running_totals.size < catalog.entries.size
     }
 }
@@ -199,13 +201,15 @@ spec fn Progress.is_idle(self) -> Bool {
 }
 
 fn Progress.can_go_on(self) -> Bool {
-  @budget.remaining > 0
-    and not @wanted.is_empty()
-    and @cut_short.is_empty()
-    and not @budget.must_leave()
+  @budget.remaining > 0 and not @wanted.is_empty() and @cut_short.is_empty() and not @has_abandoned
 }
 
 fn Progress.total(self) -> i128 { @running_totals.last() else 0 }
+fn Progress.steps_spent(self) -> Int { @limits.steps - @budget.remaining }
+
+fn Progress.next_allowance(self) -> Allowance {
+  Allowance.after(@steps_spent(), @budget.remaining, @limits.patience)
+}
 
 // Sweeps the next patterns together, and then goes through them in order of rank.
 fn Progress.search_wave(edit self, catalog: Catalog) {
@@ -278,7 +282,7 @@ fn Progress.is_left_early(self, sweep: Sweep, entry: Entry) -> Bool {
   var notation = copy sweep.catalog.notation
   pattern = sweep.catalog.pattern_of(entry, edit notation)
   chosen = plan.choose(pattern.value, @targets.size, @limits.table_entries, @budget.remaining)
-  if chosen.least_steps <= @budget.allowance() { return false }
+  if chosen.least_steps <= @next_allowance().steps { return false }
 
   lacking = @wanted.map(at => @shortlists[at].limit - @shortlists[at].size())
   steps = cost / sweep_cost_per_trial_step
@@ -396,7 +400,7 @@ fn Progress.attempt(
 
   rank = @running_totals.size
   capacity = @limits.table_entries
-  var filled = List<Int>()
+  var allowance = @next_allowance(), filled = List<Int>()
   tried = match take matches {
     some(pairs) => replay.charge(
       pattern.value,
@@ -404,6 +408,7 @@ fn Progress.attempt(
       @wanted.size,
       capacity,
       edit @budget,
+      edit allowance,
       (at, picks) => {
         invariant keeps_hashes(@shortlists, old @shortlists)
 
@@ -417,6 +422,7 @@ fn Progress.attempt(
       @targets,
       capacity,
       edit @budget,
+      edit allowance,
       (at, picks) => {
         invariant keeps_hashes(@shortlists, old @shortlists)
 
@@ -426,7 +432,10 @@ fn Progress.attempt(
     )
   }
 
-  if @budget.must_leave() { return }
+  if allowance.must_abandon() {
+    @has_abandoned = true
+    return
+  }
 
   // A pattern isn't finished while even one pair is untried.
   if catalog.size_of(catalog.entries[rank]).to_i128() is some(size)

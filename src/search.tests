@@ -138,12 +138,14 @@ fn plain_search(
     if wanted.is_empty() { break }
 
     hashes = wanted.map(at => lists[at].target)
+    var allowance = Allowance.new(0)  // The join is never told that the lists are full.
     tried = join.find_matches(
       algorithm,
       pattern,
       hashes,
       limits.table_entries,
       edit budget,
+      edit allowance,
       (at, picks) => {
         lists[wanted[at]].offer(Frozen.of(pattern), rank, picks)
         true
