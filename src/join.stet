@@ -55,15 +55,16 @@ pub fn find_matches(
   join_fillings(algorithm, pattern, targets, chosen, edit budget, edit allowance, found)
 }
 
-// Whether the first steps of a join come to as many matches as each target still lacks.
-pub fn fills_within(
+// Takes the first steps of a join, and only counts its matches. It's given how many names each
+// target's list lacks, and returns how many of the lists would still have room.
+pub fn run_trial(
   algorithm: Algorithm,
   pattern: Pattern,
   targets: [u32],
   chosen: Plan,
   steps: Steps,
   take lacking: List<Int>,
-) -> Bool {
+) -> Int {
   require targets.size > 0
   claim before StateTable.new(states) { states.size <= chosen.block_size }
 
@@ -75,7 +76,7 @@ pub fn fills_within(
     open_count > 0
   })
 
-  open_count == 0
+  open_count
 }
 
 fn join_fillings(

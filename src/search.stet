@@ -13,6 +13,7 @@ import ./room { CoreCount }
 import ./shortlist { Shortlist }
 import ./state_table { Capacity }
 import ./sweep { Sweep }
+import ./tried { Tried }
 
 pub data Limits {
   steps: Steps,
@@ -44,9 +45,7 @@ pub fn search(
   }
 
   claim before join.find_matches(_, _, _, capacity, _, _, _) { capacity == limits.table_entries }
-  claim before join.fills_within(_, _, _, chosen, _, _) {
-    chosen.block_size <= limits.table_entries
-  }
+  claim before join.run_trial(_, _, _, chosen, _, _) { chosen.block_size <= limits.table_entries }
 
   // Each hash that was asked about has its list, with the room that was asked for.
   claim are_for(result.shortlists, algorithm, Set.of(targets).keys(), limits.candidates)
@@ -235,7 +234,7 @@ fn Progress.search_wave(edit self, catalog: Catalog) {
     steps: @budget.remaining,
   }
 
-  if @is_left_early(sweep, entries[0]) {
+  if @choose_by_trial(sweep, entries[0]) is :join {
     @attempt(catalog, patterns_of(catalog, entries[..1])[0], none)
     return
   }
@@ -275,18 +274,22 @@ fn Progress.search_wave(edit self, catalog: Catalog) {
 // fails adds about a tenth to the time.
 const sweep_cost_per_trial_step = 128
 
-// A sweep can't stop when the lists are full. So if they'd make the search leave this pattern, a
-// short trial shows whether the join gets there first.
-fn Progress.is_left_early(self, sweep: Sweep, entry: Entry) -> Bool {
-  cost = sweep.cost_of(entry) else return false
+type Route = sweep | join
+
+// A sweep can't stop when the lists are full. So if they'd make the search abandon this pattern,
+// this runs the join on it briefly, and chooses the join if that gets there. The trial isn't
+// charged, and only decides how long the search takes.
+fn Progress.choose_by_trial(self, sweep: Sweep, entry: Entry) -> Route {
+  cost = sweep.cost_of(entry) else return :sweep
   var notation = copy sweep.catalog.notation
   pattern = sweep.catalog.pattern_of(entry, edit notation)
   chosen = plan.choose(pattern.value, @targets.size, @limits.table_entries, @budget.remaining)
-  if chosen.least_steps <= @next_allowance().steps { return false }
+  if chosen.least_steps <= @next_allowance().steps { return :sweep }
 
   lacking = @wanted.map(at => @shortlists[at].limit - @shortlists[at].size())
   steps = cost / sweep_cost_per_trial_step
-  join.fills_within(@algorithm, pattern.value, @targets, chosen, steps, lacking)
+  open_count = join.run_trial(@algorithm, pattern.value, @targets, chosen, steps, lacking)
+  if open_count == 0 { :join } else { :sweep }
 }
 
 fn Progress.price_of(self, catalog: Catalog, entry: Entry) -> Steps? {
@@ -399,38 +402,27 @@ fn Progress.attempt(
   }
 
   rank = @running_totals.size
-  capacity = @limits.table_entries
-  var allowance = @next_allowance(), filled = List<Int>()
-  tried = match take matches {
-    some(pairs) => replay.charge(
-      pattern.value,
-      pairs,
-      @wanted.size,
-      capacity,
-      edit @budget,
-      edit allowance,
-      (at, picks) => {
-        invariant keeps_hashes(@shortlists, old @shortlists)
+  var allowance = @next_allowance(), newly_full = List<Int>()
+  tried = replay_or_join(
+    @algorithm,
+    pattern.value,
+    matches,
+    @targets,
+    @limits.table_entries,
+    edit @budget,
+    edit allowance,
+    (at, picks) => {
+      invariant keeps_hashes(@shortlists, old @shortlists)
 
-        if fills(edit @shortlists[@wanted[at]], pattern, rank, picks) { filled.push(at) }
-        filled.size < @wanted.size
-      },
-    )
-    none => join.find_matches(
-      @algorithm,
-      pattern.value,
-      @targets,
-      capacity,
-      edit @budget,
-      edit allowance,
-      (at, picks) => {
-        invariant keeps_hashes(@shortlists, old @shortlists)
+      edit shortlist = @shortlists[@wanted[at]]
+      if not shortlist.is_full() {
+        shortlist.offer(pattern, rank, picks)
+        if shortlist.is_full() { newly_full.push(at) }
+      }
 
-        if fills(edit @shortlists[@wanted[at]], pattern, rank, picks) { filled.push(at) }
-        filled.size < @wanted.size
-      },
-    )
-  }
+      newly_full.size < @wanted.size
+    },
+  )
 
   if allowance.must_abandon() {
     @has_abandoned = true
@@ -449,9 +441,28 @@ fn Progress.attempt(
     }
   }
 
-  filled.sort()
-  remove_all(edit @wanted, filled)
-  remove_all(edit @targets, filled)
+  newly_full.sort()
+  remove_all(edit @wanted, newly_full)
+  remove_all(edit @targets, newly_full)
+}
+
+// Replays the matches that a sweep has found, or else joins the pattern. The outcome is the same.
+inline fn replay_or_join(
+  algorithm: Algorithm,
+  pattern: Pattern,
+  take swept_matches: List<Int>?,
+  targets: [u32],
+  capacity: Capacity,
+  edit budget: Budget,
+  edit allowance: Allowance,
+  found: fn(Int, [Int]) -> Bool,
+) -> Tried {
+  match take swept_matches {
+    some(matches) =>
+      replay.charge(pattern, matches, targets.size, capacity, edit budget, edit allowance, found)
+    none =>
+      join.find_matches(algorithm, pattern, targets, capacity, edit budget, edit allowance, found)
+  }
 }
 
 // The places are in order. No item is moved twice, however many they are.
@@ -462,11 +473,4 @@ fn remove_all<T: Plain>(edit items: List<T>, places: [Int]) {
   }
 
   items.truncate(items.size - places.size)
-}
-
-// Offers a match, and returns whether that filled the list.
-fn fills(edit shortlist: Shortlist, pattern: Frozen<Pattern>, rank: Size, picks: [Int]) -> Bool {
-  if shortlist.is_full() { return false }
-  shortlist.offer(pattern, rank, picks)
-  shortlist.is_full()
 }
