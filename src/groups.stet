@@ -6,12 +6,12 @@
 import parallel
 import ./buckets { Buckets }
 import ./interner { Interner }
+import ./markers { Markers }
 import ./numbers { Numbers }
 import ./order
 import ./shelf { Shelf }
-import ./strings { Padded, Strings }
+import ./strings { Strings }
 import ./summary { Summary }
-import ./token { each_marker, folders_size }
 
 // The words that the known names have. A word's id is its place in sorted order.
 pub data Words {
@@ -116,26 +116,26 @@ fn layout_of(
   ids: [Int],
   folders: [Shelf],
 ) -> Layout {
-  counts = marker_counts(forms.layout_forms.padded(layout))
+  markers = Markers.of(forms.layout_forms.padded(layout))
   var shelf = Shelf.new(), seen = List<u32>()
   shelf.start_group()
-  for column in 0..counts.words {
+  for column in 0..markers.all.words {
     seen.clear()
     for id in ids {
-      if column < counts.folder_words {
+      if column < markers.in_folders.words {
         Place { summary, at } = forms.first_places[id]
         first = summaries[summary].folders[at].first_word
         seen.push(words.ids[summary][summaries[summary].folder_words[Int(first) + column]])
       } else {
         from = folders[id / shelf_size]
-        seen.extend(from.words_of(from.groups[id % shelf_size], column - counts.folder_words))
+        seen.extend(from.words_of(from.groups[id % shelf_size], column - markers.in_folders.words))
       }
     }
 
     shelf.add_words(edit seen)
   }
 
-  for column in 0..counts.numbers {
+  for column in 0..markers.all.numbers {
     var all = Numbers { bits: 0 }
     for id in ids {
       from = folders[id / shelf_size]
@@ -168,27 +168,27 @@ simd fn SeriesTable.add_folder(
   id: Int,
   edit shelf: Shelf,
 ) {
-  counts = marker_counts(forms.folder_forms.padded(id))
-  width = counts.words + counts.numbers
+  markers = Markers.of(forms.folder_forms.padded(id))
+  width = markers.all.words + markers.all.numbers
   @find_rows(summaries, forms.sources.get(id))
-  @merge_rows(summaries, words, counts)
+  @merge_rows(summaries, words, markers)
 
   shelf.start_group()
   values = @values[..@first_seen.size * width]
-  for column in 0..counts.words {
+  for column in 0..markers.all.words {
     @column.clear()
     for at in column..values.size by width { @column.push(values[at]) }
     shelf.add_words(edit @column)
   }
 
-  for column in counts.words..width {
+  for column in markers.all.words..width {
     var all = Numbers { bits: 0 }
     for at in column..values.size by width { all = all.with_all(Numbers { bits: values[at] }) }
     shelf.add_numbers(all)
   }
 
   // A series in which nothing varies would only give a known name.
-  if counts.all > counts.words { shelf.add_series(values, @first_seen) }
+  if markers.all.total() > markers.all.words { shelf.add_series(values, @first_seen) }
 }
 
 // The chains are followed in turn, so that their waits for memory overlap.
@@ -213,13 +213,8 @@ inline fn SeriesTable.find_rows(edit self, summaries: [Summary], sources: [Place
   }
 }
 
-inline fn SeriesTable.merge_rows(
-  edit self,
-  summaries: [Summary],
-  words: Words,
-  counts: MarkerCounts,
-) {
-  (word_count, width) = (counts.words, counts.words + counts.numbers)
+inline fn SeriesTable.merge_rows(edit self, summaries: [Summary], words: Words, markers: Markers) {
+  (word_count, width) = (markers.all.words, markers.all.words + markers.all.numbers)
   @values.grow_to(@places.size * width, 0)
   @first_seen.clear()
   @slots.clear()
@@ -254,10 +249,10 @@ inline fn SeriesTable.merge_rows(
     series = Int(slots[slot]) - 1
     @first_seen[series] = min(@first_seen[series], seen)
     while at < width {
-      numbers = if at < word_count + counts.folder_numbers {
+      numbers = if at < word_count + markers.in_folders.numbers {
         summary.folder_numbers[Int(place.first_number) + at - word_count]
       } else {
-        Numbers { bits: row[at - counts.folder_numbers] }
+        Numbers { bits: row[at - markers.in_folders.numbers] }
       }
 
       edit bits = values[series * width + at]
@@ -271,27 +266,4 @@ inline fn are_same(values: [u32], a: Int, b: Int, count: Size) -> Bool {
   var at = 0
   while at < count and values[a + at] == values[b + at] { at += 1 }
   at == count
-}
-
-type MarkerCounts {
-  all: Size = 0,
-  words: Size = 0,
-  numbers: Size = 0,
-  folder_words: Size = 0,
-  folder_numbers: Size = 0,
-}
-
-inline fn marker_counts(form: Padded) -> MarkerCounts {
-  file_start = folders_size(form)
-  var counts = MarkerCounts {}
-  each_marker(form, (at, kind) => {
-    counts.all += 1
-    counts.words += Int(kind is :word(_))
-    counts.numbers += Int(kind is :number)
-    if at < file_start {
-      (counts.folder_words, counts.folder_numbers) = (counts.words, counts.numbers)
-    }
-  })
-
-  counts
 }

@@ -4,11 +4,12 @@
 // A place is one of the layout's words and languages, counted from the left.
 import parallel
 import sorted/numbers as vector_sort
+import ./markers { Markers }
 import ./numbers { Numbers }
 import ./pattern { max_label }
 import ./strings { Padded }
 import ./summary { Source, Summary }
-import ./token { each_marker, folders_size }
+import ./token { each_marker }
 
 pub data TieGroup {
   form: List<u8>,
@@ -48,27 +49,29 @@ fn make_distinct(edit ids: List<u32>) {
 }
 
 fn groups_in(summary: Summary, ids: [u32]) -> List<TieGroup> {
-  layouts =
-    List.filled_by(summary.layout_forms.count(), id => Layout.of(summary.layout_forms.padded(id)))
+  readers = List.filled_by(
+    summary.layout_forms.count(),
+    id => RowReader.of(summary.layout_forms.padded(id)),
+  )
   var finder = RepeatFinder.new(summary), groups = List<TieGroup>()
   var by_key = Map<List<u32>, Size>(), texts = List<u32>(), key = List<u32>()
   for source in summary.sources {
     layout_id = summary.folders[source.folder].layout
-    layout = layouts[layout_id]
+    reader = readers[layout_id]
     var row = source.chain.last_row
     for _ in 0..source.chain.row_count {
-      layout.read_texts(summary, source, row, edit texts)
+      reader.read_texts(summary, source, row, edit texts)
       if finder.find_leaders(texts, edit key) {
         key.push(layout_id)
         number = by_key.get_or_insert(key[..], groups.size)
         if number == groups.size {
-          groups.push(layout.new_group(summary.layout_forms.get(layout_id), key[..texts.size]))
+          groups.push(reader.new_group(summary.layout_forms.get(layout_id), key[..texts.size]))
         }
 
         edit group = groups[number]
         group.first_seen = min(group.first_seen, row)
         group.add_texts(texts, ids)
-        layout.add_numbers(summary, source, row, edit group.numbers)
+        reader.add_numbers(summary, source, row, edit group.numbers)
       }
 
       row = summary.rows[row]
@@ -89,45 +92,37 @@ inline fn TieGroup.add_texts(edit self, texts: [u32], ids: [u32]) {
   }
 }
 
-// Where a layout's texts and numbers are in a summary.
-type Layout {
-  are_languages: List<Bool> = [],  // For each place.
-  folder_places: Size = 0,
-  folder_numbers: Size = 0,
-  file_words: Size = 0,
-  file_numbers: Size = 0,
+// Reads the texts and numbers of one layout's names from a summary.
+type RowReader {
+  markers: Markers,
+  are_languages: List<Bool>,  // For each place.
 }
 
-fn Layout.of(form: Padded) -> Layout {
-  file_start = folders_size(form)
-  var layout = Layout {}
-  each_marker(form, (at, kind) => {
-    is_place = kind is :word(_) | :language
-    if is_place { layout.are_languages.push(kind is :language) }
-    if at < file_start {
-      layout.folder_places += Int(is_place)
-      layout.folder_numbers += Int(kind is :number)
-    } else {
-      layout.file_words += Int(kind is :word(_))
-      layout.file_numbers += Int(kind is :number)
-    }
+fn RowReader.of(form: Padded) -> RowReader {
+  var are_languages = List<Bool>()
+  each_marker(form, (_, kind) => {
+    if kind is :word(_) | :language { are_languages.push(kind is :language) }
   })
 
-  layout
+  RowReader { markers: Markers.of(form), are_languages }
 }
 
-fn Layout.new_group(self, form: [u8], leaders: [u32]) -> TieGroup {
+// A row has the words of the file's name, then its numbers and then its languages.
+inline fn RowReader.file_words(self) -> Int { @markers.all.words - @markers.in_folders.words }
+inline fn RowReader.file_numbers(self) -> Int { @markers.all.numbers - @markers.in_folders.numbers }
+
+fn RowReader.new_group(self, form: [u8], leaders: [u32]) -> TieGroup {
   TieGroup {
     form,
     leaders,
     texts: List.filled(leaders.size, List<u32>()),
-    numbers: List.filled(@folder_numbers + @file_numbers, Numbers { bits: 0 }),
+    numbers: List.filled(@markers.all.numbers, Numbers { bits: 0 }),
     first_seen: Int.max_value(),
   }
 }
 
 // Replaces the texts with those at each of a name's places.
-inline fn Layout.read_texts(
+inline fn RowReader.read_texts(
   self,
   summary: Summary,
   source: Source,
@@ -136,7 +131,7 @@ inline fn Layout.read_texts(
 ) {
   texts.clear()
   add_texts(
-    @are_languages[..@folder_places],
+    @are_languages[..@markers.in_folders.places()],
     summary.folder_words[summary.folders[source.folder].first_word..],
     summary.folder_languages[source.first_language..],
     summary,
@@ -145,9 +140,9 @@ inline fn Layout.read_texts(
 
   file = summary.rows[row + 1..]
   add_texts(
-    @are_languages[@folder_places..],
+    @are_languages[@markers.in_folders.places()..],
     file,
-    file[@file_words + @file_numbers..],
+    file[@file_words() + @file_numbers()..],
     summary,
     edit texts,
   )
@@ -174,7 +169,7 @@ inline fn add_texts(
   }
 }
 
-inline fn Layout.add_numbers(
+inline fn RowReader.add_numbers(
   self,
   summary: Summary,
   source: Source,
@@ -183,10 +178,10 @@ inline fn Layout.add_numbers(
 ) {
   for at, edit numbers in all {
     numbers = numbers.with_all(
-      if at < @folder_numbers {
+      if at < @markers.in_folders.numbers {
         summary.folder_numbers[source.first_number + at]
       } else {
-        Numbers { bits: summary.rows[row + 1 + @file_words + at - @folder_numbers] }
+        Numbers { bits: summary.rows[row + 1 + @file_words() + at - @markers.in_folders.numbers] }
       }
     )
   }
