@@ -8,25 +8,26 @@ import ./catalog { Catalog, Piece }
 import ./groups { Groups, Layout, Words, shelf_size }
 import ./numbers { Numbers }
 import ./order
-import ./pattern { Notation }
 import ./shelf { Group, Shelf }
-import ./strings { Span, Strings }
+import ./strings { Span }
 import ./summary { Summary }
 import ./tally { Depth }
-import ./template { Column, Template, Templates, TiedTemplate, given_list, word_list }
+import ./template { Column, Template, Templates, TiedTemplate }
 import ./tie_groups { TieGroup, tie_groups_of }
-import ./token { Case }
+import ./vocabulary
 
 // Returns a catalog with lists of the words and languages, and at full depth the patterns.
 pub fn catalog_from(take summaries: List<Summary>, depth: Depth, extra_words: [Text]) -> Catalog {
   languages = Set.of(summaries.flat_map(summary => summary.languages.list()))
   if depth is not :groups {
-    return Catalog.new(vocabulary(groups.words_of(summaries).texts, extra_words, languages))
+    return Catalog.new(
+      vocabulary.notation_for(groups.words_of(summaries).texts, extra_words, languages)
+    )
   }
 
   var (words, forms) =
     parallel.both_complete(() => groups.words_of(summaries), () => groups.forms_of(summaries))
-  notation = vocabulary(words.texts, extra_words, languages)
+  notation = vocabulary.notation_for(words.texts, extra_words, languages)
   grouped = groups.groups_of(summaries, words, forms)
   tie_groups = tie_groups_of(summaries, with_languages(edit words, summaries, languages))
   _ = take summaries  // Their rows are the largest thing in memory.
@@ -82,43 +83,6 @@ fn tied_patterns(template: TiedTemplate, edit catalog: Catalog) -> List<List<Pie
   }
 
   patterns
-}
-
-fn vocabulary(known_words: Strings, extra_words: [Text], languages: Set<Text>) -> Notation {
-  lists = parallel.map(Case.all, case => {
-    var words = List.filled_by(known_words.count(), id => case.apply(known_words.str(id)))
-    given = distinct(extra_words.map(word => case.apply(word)))
-    words.extend(given)
-    (distinct(words), given)
-  })
-
-  var notation = Notation.new()
-  for at, (words, given) in take lists {
-    if not words.is_empty() { notation.define(word_list(Case.all[at]), words) }
-    if not given.is_empty() { notation.define(given_list(Case.all[at]), given) }
-  }
-
-  if not languages.is_empty() { notation.define("languages", languages.keys().sorted()) }
-  notation.define("all_languages", with_unseen(copy languages))
-  notation
-}
-
-// Sorts the words, and leaves out those that repeat.
-fn distinct(take words: List<Text>) -> List<Text> {
-  var sorted =
-    order.by_text(words.size, at => words[at].bytes).map(at => replace(edit words[at], ""))
-  sorted.dedup()
-  sorted
-}
-
-// A whole language may be missing from the known names, so this adds the common codes.
-fn with_unseen(take languages: Set<Text>) -> List<Text> {
-  if languages.any(language => language == language.upper_ascii()) {
-    languages.extend(token.language_codes.map(code => code.upper_ascii()))
-  }
-
-  languages.extend(token.language_codes)
-  languages.keys().sorted()
 }
 
 // Returns all the patterns' pieces, and the spans from each shelf and then from each layout.

@@ -5,6 +5,7 @@ import ./model { Fragment, name_of, printable }
 import ./pattern { Pattern }
 import ./plain_learn
 import ./tally { Survey }
+import ./token { Case }
 
 const demo: [u8] = embed "../demo/names.txt"
 
@@ -82,12 +83,6 @@ test "a manifest that's short enough for a name takes memory in proportion to it
   line = "[" + `"a/b",`.repeat(170) + "]"
   catalog = learned_catalog([line], [], 1)
   expect catalog.entries.sum(entry => catalog.pieces_of(entry).size) <= 100 * line.size
-}
-
-test "unseen languages are tried in capitals only if a known one is written so" {
-  expect with_unseen(Set.of<Text>(["EN"])).has("PL")
-  small = with_unseen(Set.of<Text>(["pt-BR"]))
-  expect small.has("pt-BR") and small.has("pl") and not small.has("PL")
 }
 
 fn expect_same_as_plain(names: [Text], extra_words: [Text], part_count: Int) {

@@ -7,23 +7,11 @@ import ./pattern { Repeat }
 import ./shelf { Group, Shelf }
 import ./strings { Padded }
 import ./tie_groups { TieGroup, tied_places }
-import ./token { Case, Kind, each_marker, folders_size, kind_of_marker }
+import ./token { Kind, each_marker, folders_size, kind_of_marker }
+import ./vocabulary { NamedList, given_list, word_list }
 
 // A slot with more choices than this refers to a named list, to keep its pattern readable.
 const max_inline_choices = 6
-
-pub table word_list(case: Case) -> Str {
-  :lower       => "words"
-  :capitalized => "Words"
-  :upper       => "WORDS"
-}
-
-// Just the user's own words.
-pub table given_list(case: Case) -> Str {
-  :lower       => "given"
-  :capitalized => "Given"
-  :upper       => "GIVEN"
-}
 
 // A piece that stands for one of a form's markers.
 pub data Column {
@@ -47,31 +35,8 @@ pub type Templates {
   // Each slot is made once.
   word_slots: Map<List<u32>, Piece> = Map(),
   range_slots: List<Piece?> = List.filled(range_id_count, none),
-  common_slots: [Piece?; 9] = [none; 9],
-}
-
-table CommonSlot    | source: Str {
-  lower             | "@words"
-  capitalized       | "@Words"
-  upper             | "@WORDS"
-  given_lower       | "@given"
-  given_capitalized | "@Given"
-  given_upper       | "@GIVEN"
-  languages         | "@languages"
-  all_languages     | "@all_languages"
-  digit_group       | "000..999"
-}
-
-table open_slot(case: Case) -> CommonSlot {
-  :lower       => :lower
-  :capitalized => :capitalized
-  :upper       => :upper
-}
-
-table given_slot(case: Case) -> CommonSlot {
-  :lower       => :given_lower
-  :capitalized => :given_capitalized
-  :upper       => :given_upper
+  list_slots: List<Piece?> = List.filled(NamedList.all.size, none),
+  digit_group_slot: Piece? = none,
 }
 
 pub fn Templates.of(groups: Groups, edit catalog: Catalog) -> Templates {
@@ -118,14 +83,14 @@ simd fn Templates.add(edit self, form: Padded, shelf: Shelf, group: Group, edit 
     piece = match kind {
       :word(_) => @words_slot(shelf.words_of(group, word), edit catalog)
       :number => @make_range_slot(shelf.numbers_of(group)[number], edit catalog)
-      :language => @common_slot(:languages, edit catalog)
-      :digit_group => @common_slot(:digit_group, edit catalog)
+      :language => @list_slot(:languages, edit catalog)
+      :digit_group => @make_digit_group_slot(edit catalog)
       :fixed => panic("a fixed token has no marker")
     }
 
     opened = match kind {
-      :word(case) => @common_slot(open_slot(case), edit catalog)
-      :language => @common_slot(:all_languages, edit catalog)
+      :word(case) => @list_slot(word_list(case), edit catalog)
+      :language => @list_slot(:all_languages, edit catalog)
       else => piece
     }
 
@@ -177,7 +142,7 @@ pub fn Templates.tied(edit self, group: TieGroup, edit catalog: Catalog) -> Tied
         }
       }
       :number => @make_range_slot(group.numbers[number], edit catalog)
-      :digit_group => @common_slot(:digit_group, edit catalog)
+      :digit_group => @make_digit_group_slot(edit catalog)
       :fixed => panic("a fixed token has no marker")
     })
 
@@ -200,16 +165,16 @@ fn Templates.openings(
   var openings = List<(Size, Piece)>()
   for (at, kind) in ties {
     :word(case) = kind else continue
-    if catalog.notation.lists.has(given_list(case)) {
-      openings.push((at, @common_slot(given_slot(case), edit catalog)))
+    if catalog.notation.lists.has(given_list(case).spelling) {
+      openings.push((at, @list_slot(given_list(case), edit catalog)))
     }
 
-    openings.push((at, @common_slot(open_slot(case), edit catalog)))
+    openings.push((at, @list_slot(word_list(case), edit catalog)))
   }
 
   for (at, kind) in ties {
     if kind is :language {
-      openings.push((at, @common_slot(:all_languages, edit catalog)))
+      openings.push((at, @list_slot(:all_languages, edit catalog)))
     }
   }
 
@@ -235,8 +200,14 @@ inline fn Templates.make_range_slot(edit self, numbers: Numbers, edit catalog: C
   piece
 }
 
-inline fn Templates.common_slot(edit self, slot: CommonSlot, edit catalog: Catalog) -> Piece {
-  piece = @common_slots[Int(slot)] else catalog.written_slot(slot.source)
-  @common_slots[Int(slot)] = piece
+inline fn Templates.list_slot(edit self, list: NamedList, edit catalog: Catalog) -> Piece {
+  piece = @list_slots[Int(list)] else catalog.written_slot("@{list.spelling}")
+  @list_slots[Int(list)] = piece
+  piece
+}
+
+fn Templates.make_digit_group_slot(edit self, edit catalog: Catalog) -> Piece {
+  piece = @digit_group_slot else catalog.written_slot("000..999")
+  @digit_group_slot = piece
   piece
 }
