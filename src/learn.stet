@@ -5,7 +5,7 @@
 // there. The names that repeat a word or a language also give patterns in which that's tied.
 import parallel
 import ./catalog { Catalog, Piece }
-import ./groups { Groups, Layout, Words, shelf_size }
+import ./groups { Groups, Layout, shelf_size }
 import ./numbers { Numbers }
 import ./order
 import ./shelf { Group, Shelf }
@@ -29,10 +29,11 @@ pub fn catalog_from(take summaries: List<Summary>, depth: Depth, extra_words: [T
     parallel.both_complete(() => groups.words_of(summaries), () => groups.forms_of(summaries))
   notation = vocabulary.notation_for(words.texts, extra_words, languages)
   grouped = groups.groups_of(summaries, words, forms)
-  tie_groups = tie_groups_of(summaries, with_languages(edit words, summaries, languages))
+  var catalog = Catalog.new(notation, take words.texts)
+  language_ids = add_languages(edit catalog, languages)
+  tie_groups = tie_groups_of(summaries, text_ids(summaries, words.ids, language_ids))
   _ = take summaries  // Their rows are the largest thing in memory.
 
-  var catalog = Catalog.new(notation, take words.texts)
   var templates = Templates.of(grouped, edit catalog)
   var (pieces, learned) = write_patterns(grouped, templates, catalog)
   var spans = in_order(learned)
@@ -48,20 +49,23 @@ pub fn catalog_from(take summaries: List<Summary>, depth: Depth, extra_words: [T
   catalog
 }
 
-// Adds the languages to the words' texts, in order. Returns the ids of each summary's words, and
-// then of its languages.
-fn with_languages(
-  edit words: Words,
-  summaries: [Summary],
-  languages: Set<Text>,
-) -> List<List<u32>> {
-  first = words.texts.count()
-  sorted = languages.keys().sorted()
-  for language in sorted { _ = words.texts.add(language) }
+// Gives each language a text in the catalog, and returns their ids. Like the words' ids, they're in
+// sorted order, which is then the order of a slot's choices.
+fn add_languages(edit catalog: Catalog, languages: Set<Text>) -> Map<Text, u32> {
+  var ids = Map<Text, u32>()
+  for language in languages.keys().sorted() { ids[language] = catalog.literal(language).code }
+  ids
+}
 
+// For each summary, the catalog's ids for its words and then for its languages.
+fn text_ids(
+  summaries: [Summary],
+  word_ids: [List<u32>],
+  language_ids: Map<Text, u32>,
+) -> List<List<u32>> {
   List.filled_by(summaries.size, at => {
-    words.ids[at] + summaries[at].languages.list().map(language => {
-      u32(first + sorted.partition_point(other => other < language))
+    word_ids[at] + summaries[at].languages.list().map(language => {
+      language_ids.get(language) else panic("each summary's languages were added")
     })
   })
 }
