@@ -38,7 +38,7 @@ pub fn catalog_from(take summaries: List<Summary>, depth: Depth, extra_words: [T
   var (pieces, learned) = write_patterns(grouped, templates, catalog)
   var spans = in_order(learned)
   for group in take tie_groups {
-    for pattern in tied_patterns(templates.tied(group, edit catalog), edit catalog) {
+    for pattern in tied_patterns(templates.add_tied(group, edit catalog), edit catalog) {
       spans.push(Span { start: u32(pieces.size), size: u32(pattern.size) })
       pieces.extend(pattern)
     }

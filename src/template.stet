@@ -2,12 +2,13 @@
 // others. This goes through the groups in order on one core, since that's how lists are numbered.
 import ./catalog { Catalog, Piece }
 import ./groups { Groups, shelf_size }
+import ./markers { Counts }
 import ./numbers { Numbers, range_id_count }
 import ./pattern { Repeat }
 import ./shelf { Group, Shelf }
-import ./strings { Padded }
+import ./strings { Padded, padding }
 import ./tie_groups { TieGroup, tied_places }
-import ./token { Kind, each_marker, folders_size, kind_of_marker }
+import ./token { Kind, each_marker, folders_size }
 import ./vocabulary { NamedList, given_list, word_list }
 
 // A slot with more choices than this refers to a named list, to keep its pattern readable.
@@ -26,14 +27,14 @@ pub data Template { pieces: [Piece], columns: [Column] }
 
 pub fn Template.has_language(self) -> Bool { @columns.any(column => column.kind is :language) }
 
-// Those of the folders, and then those of the layouts.
+// Those of the folders, then those of the layouts and then those of the groups of ties.
 pub type Templates {
   pieces: List<Piece> = [],
   columns: List<Column> = [],
   starts: List<(Size, Size)> = [(0, 0)],
 
   // Each slot is made once.
-  word_slots: Map<List<u32>, Piece> = Map(),
+  text_slots: Map<List<u32>, Piece> = Map(),
   range_slots: List<Piece?> = List.filled(range_id_count, none),
   list_slots: List<Piece?> = List.filled(NamedList.all.size, none),
   digit_group_slot: Piece? = none,
@@ -43,7 +44,7 @@ pub fn Templates.of(groups: Groups, edit catalog: Catalog) -> Templates {
   var templates = Templates {}
   for number, shelf in groups.folders {
     for at, group in shelf.groups {
-      templates.add(
+      templates.add_untied(
         groups.folder_forms.padded(number * shelf_size + at),
         shelf,
         group,
@@ -53,7 +54,7 @@ pub fn Templates.of(groups: Groups, edit catalog: Catalog) -> Templates {
   }
 
   for at, layout in groups.layouts {
-    templates.add(
+    templates.add_untied(
       groups.layout_forms.padded(at),
       layout.shelf,
       layout.shelf.groups[0],
@@ -64,6 +65,8 @@ pub fn Templates.of(groups: Groups, edit catalog: Catalog) -> Templates {
   templates
 }
 
+fn Templates.count(self) -> Size { @starts.size - 1 }
+
 pub inline fn Templates.get(self, at: Int) -> Template {
   (start, end) = (@starts[at], @starts[at + 1])
   Template { pieces: @pieces[start.0..end.0], columns: @columns[start.1..end.1] }
@@ -73,17 +76,32 @@ pub inline fn Templates.range_slot(self, numbers: Numbers) -> Piece {
   @range_slots[numbers.ranges().id()] else panic("each group's and series' range has been made")
 }
 
-simd fn Templates.add(edit self, form: Padded, shelf: Shelf, group: Group, edit catalog: Catalog) {
+// What a template has where its form has a word or a language.
+type Content = texts([u32]) | known_languages | repeat(Repeat)
+
+// Adds the template for a form. Numbers are learned alike in every group, and `content_of` chooses
+// for the other columns. It's given a column's kind, where its piece goes and the markers before
+// it.
+inline fn Templates.add(
+  edit self,
+  form: Padded,
+  numbers: [Numbers],
+  edit catalog: Catalog,
+  content_of: fn(Kind, Size, Counts) -> Content,
+) {
   (first, file_start) = (@pieces.size, folders_size(form))
-  var start = 0, word = 0, number = 0
+  var start = 0, before = Counts {}
   each_marker(form, (at, kind) => {
     if start < at { @pieces.push(catalog.padded_literal(form.part(start, at))) }
     start = at + 1
 
     piece = match kind {
-      :word(_) => @words_slot(shelf.words_of(group, word), edit catalog)
-      :number => @make_range_slot(shelf.numbers_of(group)[number], edit catalog)
-      :language => @list_slot(:languages, edit catalog)
+      :word(_) | :language => match content_of(kind, @pieces.size - first, before) {
+        :texts(ids) => @texts_slot(ids, edit catalog)
+        :known_languages => @list_slot(:languages, edit catalog)
+        :repeat(repeat) => catalog.add_repeat(@pieces[first..], repeat)
+      }
+      :number => @make_range_slot(numbers[before.numbers], edit catalog)
       :digit_group => @make_digit_group_slot(edit catalog)
       :fixed => panic("a fixed token has no marker")
     }
@@ -96,15 +114,14 @@ simd fn Templates.add(edit self, form: Padded, shelf: Shelf, group: Group, edit 
 
     @columns.push(Column {
       at: u32(@pieces.size - first),
-      number: u32(if kind is :number { number } else { word }),
+      number: u32(if kind is :number { before.numbers } else { before.words }),
       opened,
       kind,
       is_in_folder: at < file_start,
     })
 
     @pieces.push(piece)
-    word += Int(kind is :word(_))
-    number += Int(kind is :number)
+    before.add(kind)
   })
 
   if start < form.size {
@@ -112,6 +129,19 @@ simd fn Templates.add(edit self, form: Padded, shelf: Shelf, group: Group, edit 
   }
 
   @starts.push((@pieces.size, @columns.size))
+}
+
+simd fn Templates.add_untied(
+  edit self,
+  form: Padded,
+  shelf: Shelf,
+  group: Group,
+  edit catalog: Catalog,
+) {
+  @add(form, shelf.numbers_of(group), edit catalog, (kind, _, before) => {
+    if kind is :language { :known_languages } else { :texts(shelf.words_of(group, before.words)) }
+  })
+
   for at in 0..group.series_count {
     for bits in shelf.series_of(group, at).numbers {
       _ = @make_range_slot(Numbers { bits }, edit catalog)
@@ -122,38 +152,22 @@ simd fn Templates.add(edit self, form: Padded, shelf: Shelf, group: Group, edit 
 // A group of ties has its own pattern, and each tie has slots that may stand in its place.
 pub data TiedTemplate { pieces: List<Piece>, openings: List<(Size, Piece)> }
 
-pub fn Templates.tied(edit self, group: TieGroup, edit catalog: Catalog) -> TiedTemplate {
-  var pieces = List<Piece>(), places = List<(Size, Kind)>(), start = 0, number = 0
-  for at, byte in group.form {
-    kind = kind_of_marker(byte) else continue
-    if start < at { pieces.push(catalog.literal(group.form[start..at])) }
-    start = at + 1
+pub fn Templates.add_tied(edit self, group: TieGroup, edit catalog: Catalog) -> TiedTemplate {
+  padded_form = group.form + [u8(0); padding]
+  form = Padded { bytes: padded_form, size: group.form.size }
+  var places = List<(Size, Kind)>()
+  @add(form, group.numbers, edit catalog, (kind, at, before) => {
+    place = before.places()
+    places.push((at, kind))
+    if group.leaders[place] == place { return :texts(group.texts[place]) }
 
-    pieces.push(match kind {
-      :word(_) | :language => {
-        place = places.size
-        places.push((pieces.size, kind))
-        if group.leaders[place] == place {
-          @words_slot(group.texts[place], edit catalog)
-        } else {
-          (leader, first_kind) = places[group.leaders[place]]
-          case = if kind != first_kind and kind is :word(own) { own } else { none }
-          catalog.add_repeat(pieces, Repeat { leader, case })
-        }
-      }
-      :number => @make_range_slot(group.numbers[number], edit catalog)
-      :digit_group => @make_digit_group_slot(edit catalog)
-      :fixed => panic("a fixed token has no marker")
-    })
+    (leader, first_kind) = places[group.leaders[place]]
+    case = if kind != first_kind and kind is :word(own) { own } else { none }
+    :repeat(Repeat { leader, case })
+  })
 
-    number += Int(kind is :number)
-  }
-
-  if start < group.form.size { pieces.push(catalog.literal(group.form[start..])) }
-  TiedTemplate {
-    pieces,
-    openings: @openings(tied_places(group.leaders).map(place => places[place]), edit catalog),
-  }
+  openings = @openings(tied_places(group.leaders).map(place => places[place]), edit catalog)
+  TiedTemplate { pieces: @get(@count() - 1).pieces, openings }
 }
 
 // The tied words come first, and then the tied languages.
@@ -181,14 +195,14 @@ fn Templates.openings(
   openings
 }
 
-fn Templates.words_slot(edit self, words: [u32], edit catalog: Catalog) -> Piece {
-  if words is [only] { return Piece.of_text(only) }
+fn Templates.texts_slot(edit self, ids: [u32], edit catalog: Catalog) -> Piece {
+  if ids is [only] { return Piece.of_text(only) }
 
-  @word_slots.get_or_insert_by(words, () => {
-    if words.size > max_inline_choices {
-      catalog.numbered_list(words)
+  @text_slots.get_or_insert_by(ids, () => {
+    if ids.size > max_inline_choices {
+      catalog.numbered_list(ids)
     } else {
-      catalog.inline_slot(words)
+      catalog.inline_slot(ids)
     }
   })
 }

@@ -19,7 +19,7 @@ pub table marker(kind: Kind) -> u8 {
   :digit_group        => 0xfe
 }
 
-pub table kind_of_marker(byte: u8) -> Kind? {
+table kind_of_marker(byte: u8) -> Kind? {
   0xf9 => :word(:lower)
   0xfa => :word(:capitalized)
   0xfb => :word(:upper)
