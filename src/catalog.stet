@@ -261,13 +261,13 @@ fn Catalog.pieces_for(edit self, slot: Slot, is_repeated: Bool) -> List<Piece> {
     return known.2
   }
 
-  var heads = slot.value.map(choice => choice.bytes), parts = List<List<[u8]>>()
-  while not is_repeated and last_digit_count(heads) is some(count) {
-    parts.push(heads[..count].map(choice => choice.last_items(1)))
-    heads = List.filled_by(heads.size / count, at => but_last(heads[at * count]))
+  var stems = slot.value.map(choice => choice.bytes), parts = List<List<[u8]>>()
+  while not is_repeated and last_digit_count(stems) is some(count) {
+    parts.push(stems[..count].map(choice => choice.last_items(1)))
+    stems = List.filled_by(stems.size / count, at => but_last(stems[at * count]))
   }
 
-  parts.push(heads)
+  parts.push(stems)
   var pieces = List<Piece>()
   for at, part in reverse parts {
     pieces.push(@add_slot(part.map(choice => @texts.add(choice)), none, is_whole: at == 0))

@@ -1,8 +1,9 @@
-// Takes the jobs that have few heads and few tails around a wide slot, as a single hash gives.
+// Takes the jobs that have few prefixes and few suffixes around a wide slot, as a single hash
+// gives.
 //
-// Each of those would hash all the slot's choices. Here they're hashed once for each class of heads
-// and put in a table, which then says which choice leads from a given head to a given tail. That's
-// one lookup for each size that a choice can have (see wide.stet).
+// Each of those would hash all the slot's choices. Here they're hashed once for each class of
+// prefixes and put in a table, which then says which choice leads from a given prefix to a given
+// suffix. That's one lookup for each size that a choice can have (see wide.stet).
 import parallel
 import ./buckets { Buckets }
 import ./filter { Passed }
@@ -22,14 +23,21 @@ pub fn run(
   edit room: Room,
 ) -> List<(Size, Int)> {
   halves = parallel.map(jobs, job => job.halves(algorithm, material, targets))
-  var heads = List<Head>(), pair_count = 0.0
+  var prefixes = List<Prefix>(), pair_count = 0.0
   for job, own in halves {
-    for at, state in own.heads.values() { heads.push(Head { state, job: u32(job), at: u32(at) }) }
-    pair_count += F64(own.heads.size) * F64(wide.picks.size) * F64(own.tails.size)
+    for at, state in own.prefixes.values() {
+      prefixes.push(Prefix { state, job: u32(job), at: u32(at) })
+    }
+
+    pair_count += F64(own.prefixes.size) * F64(wide.picks.size) * F64(own.suffixes.size)
   }
 
-  by_class =
-    Buckets.of(wide.class_count, heads.size, at => wide.class_of(heads[at].state), at => heads[at])
+  by_class = Buckets.of(
+    wide.class_count,
+    prefixes.size,
+    at => wide.class_of(prefixes[at].state),
+    at => prefixes[at],
+  )
   hasher = Hasher.new(algorithm, :forward)
   sizes = wide.sizes.map(size => (size, hasher.factor_for(size.text_size)))
   level = flood_level(pair_count, 0)
@@ -40,15 +48,15 @@ pub fn run(
     var states = List.filled(wide.picks.size + block_size, u32(0))
     wide.fill_all(hasher, u32(class), edit states)
     share.with_table(states[..wide.picks.size], table => {
-      for head in by_class.get(class) {
-        tails = halves[head.job].tails
+      for prefix in by_class.get(class) {
+        suffixes = halves[prefix.job].suffixes
         for (size, factor) in sizes {
-          offset = (u32(class) -% head.state) *% factor
-          table.each_match(tails.padded, tails.size, offset, edit passed, (tail, place) => {
+          offset = (u32(class) -% prefix.state) *% factor
+          table.each_match(suffixes.padded, suffixes.size, offset, edit passed, (suffix, place) => {
             if not size.first <= place < size.first + size.count { return }
             if matches.size > level { fail Flooded {} }
-            meeting = Meeting { head: head.at, pick: wide.picks[place], tail }
-            matches.push(jobs[head.job].match_of(material.catalog, halves[head.job], meeting))
+            meeting = Meeting { prefix: prefix.at, pick: wide.picks[place], suffix }
+            matches.push(jobs[prefix.job].match_of(material.catalog, halves[prefix.job], meeting))
           })
         }
       }
@@ -60,4 +68,4 @@ pub fn run(
   found.flatten()
 }
 
-type Head { state: u32, job: u32, at: u32 }
+type Prefix { state: u32, job: u32, at: u32 }

@@ -11,7 +11,7 @@ test "it finds what brute force finds" {
   // A lookup doesn't use a job's split, direction or cost.
   jobs = [(0, 2), (1, 1)].map(((position, slot_at)) => Job {
     members: [Member { entry: catalog.entries[position], position, slot_at }],
-    split: Split { heads: 0, count: 0, tails: 0 },
+    split: Split { prefixes: 0, count: 0, suffixes: 0 },
     direction: :forward,
     cost: 0,
   })

@@ -14,11 +14,11 @@ import ./wide { Material, max_row_size }
 // members have the same names.
 pub data Member { entry: Entry, position: Size, slot_at: Size }
 
-// The patterns are split into heads, one slot and tails. Going forward, the tails are stored and
-// the heads are hashed through the slot. Going backward, it's the other way around.
+// The patterns are split into prefixes, one slot and suffixes. Going forward, the suffixes are
+// stored and the prefixes are hashed through the slot. Going backward, it's the other way around.
 pub data Job { members: List<Member>, split: Split, direction: Direction, cost: Int }
 
-pub data Split { heads: Int, count: Int, tails: Int }
+pub data Split { prefixes: Int, count: Int, suffixes: Int }
 
 // A weak hash can match far more names than any budget would pay for, so a job gives up when it
 // has many more matches than chance would give it.
@@ -30,44 +30,49 @@ pub fn flood_level(pair_count: F64, cost: Int) -> Int {
 
 // A job's patterns on either side of their slot.
 pub data Halves {
-  heads: States,
-  head_ends: List<Size>,  // For each member.
-  tails: States,
+  prefixes: States,
+  prefix_ends: List<Size>,  // For each member.
+  suffixes: States,
 }
 
-// A head, a choice in the slot and a tail that make a name with a target's hash.
-pub data Meeting { head: Size, pick: Size, tail: Size }
+// A prefix, a choice in the slot and a suffix that make a name with a target's hash.
+pub data Meeting { prefix: Size, pick: Size, suffix: Size }
 
 pub fn Job.slot(self, catalog: Catalog) -> Piece {
   catalog.pieces_of(@members[0].entry)[@members[0].slot_at]
 }
 
 pub fn Job.halves(self, algorithm: Algorithm, material: Material, targets: [u32]) -> Halves {
-  var heads = States.new(), head_ends = List<Size>(), states = States.new()
+  var prefixes = States.new(), prefix_ends = List<Size>(), states = States.new()
   for member in @members {
     pieces = material.catalog.pieces_of(member.entry)[..member.slot_at]
     states.expand(Hasher.new(algorithm, :forward), [algorithm.seed], material, pieces)
-    if heads.size == 0 { swap(edit heads, edit states) } else { heads.extend(states.values()) }
-    head_ends.push(heads.size)
+    if prefixes.size == 0 {
+      swap(edit prefixes, edit states)
+    } else {
+      prefixes.extend(states.values())
+    }
+
+    prefix_ends.push(prefixes.size)
   }
 
   ending = material.catalog.pieces_of(@members[0].entry)[@members[0].slot_at + 1..]
   states.expand(Hasher.new(algorithm, :backward), targets, material, ending)
-  Halves { heads, head_ends, tails: states }
+  Halves { prefixes, prefix_ends, suffixes: states }
 }
 
 // Returns the match's position in the sweep, and its number.
 pub fn Job.match_of(self, catalog: Catalog, halves: Halves, meeting: Meeting) -> (Size, Int) {
-  at = halves.head_ends.partition_point(end => end <= meeting.head)
+  at = halves.prefix_ends.partition_point(end => end <= meeting.prefix)
   member = @members[at]
   pieces = catalog.pieces_of(member.entry)
-  head = name_number(
+  prefix = name_number(
     catalog,
     pieces[..member.slot_at],
-    meeting.head - (halves.head_ends.get(at - 1) else 0),
+    meeting.prefix - (halves.prefix_ends.get(at - 1) else 0),
   )
   count = catalog.choice_count(pieces[member.slot_at])
-  (member.position, (head * count + meeting.pick) * halves.tails.size + meeting.tail)
+  (member.position, (prefix * count + meeting.pick) * halves.suffixes.size + meeting.suffix)
 }
 
 // A task is a share of a large job's starts, which one core takes.
@@ -83,8 +88,8 @@ pub fn Job.run(
   edit room: Room,
 ) -> List<(Size, Int)> {
   is_forward = @direction is :forward
-  starts = if is_forward { halves.heads } else { halves.tails }
-  stored = if is_forward { halves.tails } else { halves.heads }
+  starts = if is_forward { halves.prefixes } else { halves.suffixes }
+  stored = if is_forward { halves.suffixes } else { halves.prefixes }
 
   slot = @slot(material.catalog)
   probe_count = starts.size * material.catalog.choice_count(slot)
@@ -104,8 +109,13 @@ pub fn Job.run(
   }
 
   hits.map(hit => {
-    (head, tail) = if is_forward { (hit.start, hit.position) } else { (hit.position, hit.start) }
-    @match_of(material.catalog, halves, Meeting { head, pick: hit.pick, tail })
+    (prefix, suffix) = if is_forward {
+      (hit.start, hit.position)
+    } else {
+      (hit.position, hit.start)
+    }
+
+    @match_of(material.catalog, halves, Meeting { prefix, pick: hit.pick, suffix })
   })
 }
 

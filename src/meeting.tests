@@ -12,7 +12,7 @@ fn sifted_matches(algorithm: Algorithm, text: Text, targets: [u32]) -> List<Int>
   // A job that costs this much isn't flooded by a few thousand matches.
   job = Job {
     members: [Member { entry, position: 0, slot_at }],
-    split: Split { heads: 0, count: 0, tails: 0 },
+    split: Split { prefixes: 0, count: 0, suffixes: 0 },
     direction: :forward,
     cost: 1 << 21,
   }

@@ -90,12 +90,12 @@ pub fn Quarters.run(
             (partners[at], own)
           }
 
-          head = name_number(material.catalog, first, prefixes.numbers[prefix.outer])
+          prefix_number = name_number(material.catalog, first, prefixes.numbers[prefix.outer])
               * prefixes.factors.size
             + prefix.inner
-          tail = name_number(material.catalog, third, suffix.inner) * suffixes.numbers.size
+          suffix_number = name_number(material.catalog, third, suffix.inner) * suffixes.numbers.size
             + suffixes.numbers[suffix.outer]
-          matches.push(head * suffixes.size() + tail)
+          matches.push(prefix_number * suffixes.size() + suffix_number)
         }
       }
     }

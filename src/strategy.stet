@@ -67,14 +67,15 @@ pub fn cheapest(catalog: Catalog, entry: Entry, bounds: Bounds) -> Choice? {
   best
 }
 
-// Returns none if the join would be quicker, since it can take tails that don't fit in a table.
+// Returns none if the join would be quicker, since it can take suffixes that don't fit in a table.
 fn by_filling(catalog: Catalog, entry: Entry, bounds: Bounds) -> Choice? {
   pairs = entry.size * bounds.target_count
   var best: Choice? = none, least = Int.max_value()
-  plan.each_cut(catalog, entry, (cut, fillings, heads) => {
-    tails = pairs / (fillings * heads)
-    fits = tails <= bounds.room
-    each = cost_of_filling + tails * (cost_of_hashing + cost_of_storing) + heads * cost_of_hashing
+  plan.each_cut(catalog, entry, (cut, fillings, prefixes) => {
+    suffixes = pairs / (fillings * prefixes)
+    fits = suffixes <= bounds.room
+    each =
+      cost_of_filling + suffixes * (cost_of_hashing + cost_of_storing) + prefixes * cost_of_hashing
     cost = fillings.saturating_mul(if fits { each } else { each * join_slowness })
     if cost < least {
       (best, least) = (if fits { Choice { method: :by_filling(cut), cost } } else { none }, cost)
@@ -118,28 +119,28 @@ fn each_quartering(catalog: Catalog, pieces: [Piece], bounds: Bounds, visit: fn(
 
 pub fn split_at(catalog: Catalog, pieces: [Piece], at: Size, target_count: Size) -> Split {
   Split {
-    heads: catalog.combinations(pieces[..at]),
+    prefixes: catalog.combinations(pieces[..at]),
     count: catalog.choice_count(pieces[at]),
-    tails: catalog.combinations(pieces[at + 1..]) * target_count,
+    suffixes: catalog.combinations(pieces[at + 1..]) * target_count,
   }
 }
 
 pub fn through_slot(at: Size, split: Split, bounds: Bounds) -> Choice? {
-  if split.heads > bounds.room or split.tails > max(bounds.room, bounds.target_count) {
+  if split.prefixes > bounds.room or split.suffixes > max(bounds.room, bounds.target_count) {
     return none
   }
 
   backward = Choice {
     method: :through_slot(at, :backward),
-    cost: job_cost(split.tails, split.count, split.heads),
+    cost: job_cost(split.suffixes, split.count, split.prefixes),
   }
 
   forward = Choice {
     method: :through_slot(at, :forward),
-    cost: job_cost(split.heads, split.count, split.tails),
+    cost: job_cost(split.prefixes, split.count, split.suffixes),
   }
 
-  if split.tails <= bounds.room and forward.cost <= backward.cost { forward } else { backward }
+  if split.suffixes <= bounds.room and forward.cost <= backward.cost { forward } else { backward }
 }
 
 fn job_cost(starts: Int, count: Int, stored: Int) -> Int {
@@ -154,14 +155,14 @@ fn job_cost(starts: Int, count: Int, stored: Int) -> Int {
 // What a job adds to the cost of looking up a wide slot's choices, and what that costs to start
 // with.
 pub fn lookup_cost(split: Split, wide: Wide) -> Int {
-  cost_of_job + split.heads * wide.sizes.size * (split.tails + 2 * block_size)
+  cost_of_job + split.prefixes * wide.sizes.size * (split.suffixes + 2 * block_size)
 }
 
 pub fn lookup_tables_cost(wide: Wide) -> Int {
   wide.class_count * wide.picks.size * (cost_of_hashing + cost_of_storing)
 }
 
-// Patterns that end alike from this slot on may be taken as one, with all their heads together.
+// Patterns that end alike from this slot on may be taken as one, with all their prefixes together.
 // It's the widest slot, or the last if none is wide.
 pub fn slot_to_share(catalog: Catalog, pieces: [Piece]) -> Size {
   var chosen = 0, widest = min_wide_count

@@ -194,7 +194,7 @@ fn Sweep.take_lookups(
     if cost < job.cost and job.slot(@catalog) == slot and state_count < @capacity {
       is_chosen[at] = true
       saving += job.cost - cost
-      state_count += job.split.heads + job.split.tails
+      state_count += job.split.prefixes + job.split.suffixes
     }
   }
 
@@ -357,8 +357,8 @@ fn Sweep.merged(self, lone_jobs: [LoneJob], bounds: Bounds) -> List<Job> {
     while not rest.is_empty() {
       var split = lone_jobs[rest[0]].shared_split, count = 1
       while count < rest.size
-          and split.heads + lone_jobs[rest[count]].shared_split.heads <= bounds.room {
-        split.heads += lone_jobs[rest[count]].shared_split.heads
+          and split.prefixes + lone_jobs[rest[count]].shared_split.prefixes <= bounds.room {
+        split.prefixes += lone_jobs[rest[count]].shared_split.prefixes
         count += 1
       }
 

@@ -66,7 +66,7 @@ test "any pattern that's swept gets the matches that brute force finds" (
   )
 }
 
-test "a wide slot is hashed in a head, a tail and a narrow pattern, and many starts are shared out" {
+test "a wide slot is hashed in a prefix, a suffix and a narrow pattern, and many starts are shared out" {
   algorithm = each(Algorithm.fnv1, Algorithm.sdbm)
   texts: List<Text> = [`{0..1100}_{a|b|c}{0..9}`, `{0..39}_{0..598}`, `x{é|0..700}`]
   targets = ["1100_c9", "7_a0", "39_598", "xé"].map(name => algorithm.hash(name))
@@ -101,7 +101,7 @@ test "a flooded pattern is handed to the join, however it was being swept" {
 test "jobs that flood a wide slot's lookups are still swept" {
   set_time_limit(120s)
 
-  // The first pattern's heads all collide, and so do its tails.
+  // The first pattern's prefixes all collide, and so do its suffixes.
   var notation = pattern.Notation.new()
   end = colliding.repeat(3)
   catalog = catalog_of(List.filled_by(900, n => {

@@ -1,8 +1,8 @@
 // Sweeps a pattern that has ties.
 //
-// It's cut in two as for a join (see filling.stet). For each filling the tails go in a table, and
-// the heads are looked up a chunk at a time. A chunk has a span of each piece's choices, and a
-// repeat has the same span as its leader.
+// It's cut in two as for a join (see filling.stet). For each filling the suffixes go in a table,
+// and the prefixes are looked up a chunk at a time. A chunk has a span of each piece's choices, and
+// a repeat has the same span as its leader.
 import ./catalog { Catalog, Entry, Piece }
 import ./filter { Passed }
 import ./hash { Algorithm }
@@ -28,7 +28,7 @@ pub type TiedJob {
   pub readonly task_count: Int,
   catalog: read Catalog,
   entry: Entry,
-  cut: Size,  // How many pieces the heads have.
+  cut: Size,  // How many pieces the prefixes have.
   cost: Int,
   digits: List<Digit>,  // Of a chunk's number, from the lowest. The filling's are the highest.
   chunks_per_filling: Int,
@@ -78,21 +78,22 @@ pub fn TiedJob.run(
 ) -> List<Int> {
   level =
     flood_level(F64(@entry.size) * F64(targets.size), @cost) * min(@task_count, 4) / @task_count
-  var matches = List<Int>(), heads = States.new(), tails = States.new(), passed = Passed.new()
-  texts = @head_texts()
+  var matches = List<Int>(), prefixes = States.new(), suffixes = States.new(), passed = Passed.new()
+  texts = @prefix_texts()
   var next = @first_chunk(task)
   end = @first_chunk(task + 1)
   while next < end {
     filling_end = min((next + 1).round_up(@chunks_per_filling), end)
-    @hash_tails(algorithm, targets, @spans_of(next), edit tails)
-    room.with_table(tails.values(), table => {
+    @hash_suffixes(algorithm, targets, @spans_of(next), edit suffixes)
+    room.with_table(suffixes.values(), table => {
       for chunk in next..filling_end {
         spans = @spans_of(chunk)
-        @hash_heads(algorithm, texts, spans, edit heads)
-        table.each_match(heads.padded, heads.size, 0, edit passed, (head, tail) => {
+        @hash_prefixes(algorithm, texts, spans, edit prefixes)
+        table.each_match(prefixes.padded, prefixes.size, 0, edit passed, (prefix, suffix) => {
           if matches.size > level { fail Flooded {} }
           matches.push(
-            @name_number(spans, head, tail / targets.size) * targets.size + tail % targets.size
+            @name_number(spans, prefix, suffix / targets.size) * targets.size
+              + suffix % targets.size
           )
         })
       }
@@ -123,9 +124,9 @@ fn TiedJob.spans_of(self, chunk: Int) -> List<Span> {
   spans
 }
 
-// Where each of the heads' pieces has its texts. A pattern may have any number of repeats, so those
-// that are alike share a list.
-fn TiedJob.head_texts(self) -> List<Frozen<List<Span>>> {
+// Where each of the prefixes' pieces has its texts. A pattern may have any number of repeats, so
+// those that are alike share a list.
+fn TiedJob.prefix_texts(self) -> List<Frozen<List<Span>>> {
   var lists = Map<(Size, Case?), Frozen<List<Span>>>()
   List.filled_by(@cut, at => {
     repeat = @catalog.repeat_of(@pieces()[at])
@@ -136,7 +137,7 @@ fn TiedJob.head_texts(self) -> List<Frozen<List<Span>>> {
   })
 }
 
-fn TiedJob.hash_heads(
+fn TiedJob.hash_prefixes(
   self,
   algorithm: Algorithm,
   texts: [Frozen<List<Span>>],
@@ -159,8 +160,8 @@ fn TiedJob.hash_heads(
   }
 }
 
-// A tie that has a place among the tails is filled, so a repeat there has just one text.
-fn TiedJob.hash_tails(
+// A tie that has a place among the suffixes is filled, so a repeat there has just one text.
+fn TiedJob.hash_suffixes(
   self,
   algorithm: Algorithm,
   targets: [u32],
@@ -173,11 +174,11 @@ fn TiedJob.hash_tails(
   }
 }
 
-// A head's lowest digit is its first piece, and a tail's or a name's is its last.
-fn TiedJob.name_number(self, spans: [Span], head: Int, tail: Int) -> Int {
+// A prefix's lowest digit is its first piece, and a suffix's or a name's is its last.
+fn TiedJob.name_number(self, spans: [Span], prefix: Int, suffix: Int) -> Int {
   var picks = spans.map(span => Int(span.start))
-  @add_picks(edit picks, spans, List.filled_by(@cut, at => at), head)
-  @add_picks(edit picks, spans, List.filled_by(spans.size - @cut, n => spans.size - 1 - n), tail)
+  @add_picks(edit picks, spans, List.filled_by(@cut, at => at), prefix)
+  @add_picks(edit picks, spans, List.filled_by(spans.size - @cut, n => spans.size - 1 - n), suffix)
 
   var number = 0
   for at, piece in @pieces() {

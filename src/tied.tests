@@ -39,7 +39,7 @@ test "each lane can take its own choice of a labeled slot, and of its repeats" {
 test "a repeat's texts are its own leader's, in its own case" {
   catalog = catalog_of([parsed(`{@1=a|B}{@2=c|D}` + `{@1}{@1:upper}{@2:upper}`.repeat(50))])
   job = TiedJob.new(catalog, catalog.entries[0], 152, vast)
-  texts = job.head_texts().map(spans => {
+  texts = job.prefix_texts().map(spans => {
     spans.value
       .map(span => catalog.texts.whole().bytes[span.start..][..span.size].utf8_lossy())
       .join("")

@@ -21,7 +21,7 @@ SEARCHES = {
     "lookups in a wide slot, beside another job": (
         ["{1..3}/{1..9001}.wav", *(f"{{1..3}}/{{1..20001}}_{n}" for n in range(600))], 4
     ),
-    "a tie within the heads": (["{@1=1..2101}/{@1}_{1..901}_{1..31}.bin"], 901),
+    "a tie within the prefixes": (["{@1=1..2101}/{@1}_{1..901}_{1..31}.bin"], 901),
     "a tie around a wide slot": (["{@1=1..1201}/{1..2101}/{@1}.bin"], 2101),
     "ties that cross each other": (["{@1=1..1501}_{@2=1..1201}/{@1}_{@2}"], 1501),
     "a tie that's filled": (["{@1=1..7}/{1..301}_{1..301}/{1..301}_{1..31}_{@1}"], 301),
