@@ -33,9 +33,9 @@ spec fn holds_first(count: Int, states: [u32], entries: [Entry], buckets: [Bucke
     }
 }
 
-pub simd fn CoreTable.new(states: [u32], room: RoomSize) -> CoreTable {
-  require states.size <= room
-  claim result.bytes() <= state_table.bytes_per_entry * room
+pub simd fn CoreTable.new(states: [u32], room_size: RoomSize) -> CoreTable {
+  require states.size <= room_size
+  claim result.bytes() <= state_table.bytes_per_entry * room_size
   claim result.states() == states
 
   var buckets = List.filled(max(states.size / 2, 1), Bucket { first: end_of_chain, bits: 0 })
@@ -50,7 +50,7 @@ pub simd fn CoreTable.new(states: [u32], room: RoomSize) -> CoreTable {
   }
 
   prove entries.map(entry => entry.state) == states
-  CoreTable { entries, buckets, filter: Filter.new(states, room) }
+  CoreTable { entries, buckets, filter: Filter.new(states, room_size) }
 }
 
 spec fn CoreTable.bytes(self) -> Int {

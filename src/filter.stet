@@ -28,11 +28,11 @@ spec fn word_of(state: u32, word_count: Int) -> Int {
   Int((state >> 10) & u32.wrap((word_count - 1) % (1 << 32)))
 }
 
-pub simd fn Filter.new(states: [u32], room: RoomSize) -> Filter {
-  claim result.words.size <= room
+pub simd fn Filter.new(states: [u32], room_size: RoomSize) -> Filter {
+  claim result.words.size <= room_size
   claim every state in states { result.passes(state) }
 
-  var words = List.filled(filter_size(states.size, room), u32(0))
+  var words = List.filled(filter_size(states.size, room_size), u32(0))
   var places = [u32(0); block_size], bits = [u32(0); block_size]
   mask = u32(words.size - 1)
   whole = states.size.round_down(block_size)
@@ -66,11 +66,11 @@ pub simd fn Filter.new(states: [u32], room: RoomSize) -> Filter {
 }
 
 // A crowded filter in the fastest cache beats a sparse one outside it, up to 3 states to a word.
-fn filter_size(count: Size, room: RoomSize) -> Size {
-  claim 1 <= result <= room
+fn filter_size(count: Size, room_size: RoomSize) -> Size {
+  claim 1 <= result <= room_size
 
   wanted = if count <= 3 * quick_filter_size { min(8 * count, quick_filter_size) } else { count }
-  1 << (wanted.clamp(1, room).bit_width() - 1)
+  1 << (wanted.clamp(1, room_size).bit_width() - 1)
 }
 
 // Room for the probes that pass. It's made once for many lookups.

@@ -22,9 +22,9 @@ pub fn run(
   targets: [u32],
   edit room: Room,
 ) -> List<(Size, Int)> {
-  halves = parallel.map(jobs, job => job.halves(algorithm, material, targets))
+  affixes = parallel.map(jobs, job => job.affixes(algorithm, material, targets))
   var prefixes = List<Prefix>(), pair_count = 0.0
-  for job, own in halves {
+  for job, own in affixes {
     for at, state in own.prefixes.values() {
       prefixes.push(Prefix { state, job: u32(job), at: u32(at) })
     }
@@ -49,14 +49,14 @@ pub fn run(
     wide.fill_all(hasher, u32(class), edit states)
     share.with_table(states[..wide.picks.size], table => {
       for prefix in by_class.get(class) {
-        suffixes = halves[prefix.job].suffixes
+        suffixes = affixes[prefix.job].suffixes
         for (size, factor) in sizes {
           offset = (u32(class) -% prefix.state) *% factor
           table.each_match(suffixes.padded, suffixes.size, offset, edit passed, (suffix, place) => {
             if not size.first <= place < size.first + size.count { return }
             if matches.size > level { fail Flooded {} }
             meeting = Meeting { prefix: prefix.at, pick: wide.picks[place], suffix }
-            matches.push(jobs[prefix.job].match_of(material.catalog, halves[prefix.job], meeting))
+            matches.push(jobs[prefix.job].match_of(material.catalog, affixes[prefix.job], meeting))
           })
         }
       }

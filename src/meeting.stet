@@ -28,8 +28,8 @@ pub fn flood_level(pair_count: F64, cost: Int) -> Int {
   256 + cost / 256 + (pair_count / F64(1 << 30)).to_int_clamped(0, 1 << 40)
 }
 
-// A job's patterns on either side of their slot.
-pub data Halves {
+// The states of a job's patterns on either side of their slot.
+pub data Affixes {
   prefixes: States,
   prefix_ends: List<Size>,  // For each member.
   suffixes: States,
@@ -42,7 +42,7 @@ pub fn Job.slot(self, catalog: Catalog) -> Piece {
   catalog.pieces_of(@members[0].entry)[@members[0].slot_at]
 }
 
-pub fn Job.halves(self, algorithm: Algorithm, material: Material, targets: [u32]) -> Halves {
+pub fn Job.affixes(self, algorithm: Algorithm, material: Material, targets: [u32]) -> Affixes {
   var prefixes = States.new(), prefix_ends = List<Size>(), states = States.new()
   for member in @members {
     pieces = material.catalog.pieces_of(member.entry)[..member.slot_at]
@@ -58,21 +58,21 @@ pub fn Job.halves(self, algorithm: Algorithm, material: Material, targets: [u32]
 
   ending = material.catalog.pieces_of(@members[0].entry)[@members[0].slot_at + 1..]
   states.expand(Hasher.new(algorithm, :backward), targets, material, ending)
-  Halves { prefixes, prefix_ends, suffixes: states }
+  Affixes { prefixes, prefix_ends, suffixes: states }
 }
 
 // Returns the match's position in the sweep, and its number.
-pub fn Job.match_of(self, catalog: Catalog, halves: Halves, meeting: Meeting) -> (Size, Int) {
-  at = halves.prefix_ends.partition_point(end => end <= meeting.prefix)
+pub fn Job.match_of(self, catalog: Catalog, affixes: Affixes, meeting: Meeting) -> (Size, Int) {
+  at = affixes.prefix_ends.partition_point(end => end <= meeting.prefix)
   member = @members[at]
   pieces = catalog.pieces_of(member.entry)
   prefix = name_number(
     catalog,
     pieces[..member.slot_at],
-    meeting.prefix - (halves.prefix_ends.get(at - 1) else 0),
+    meeting.prefix - (affixes.prefix_ends.get(at - 1) else 0),
   )
   count = catalog.choice_count(pieces[member.slot_at])
-  (member.position, (prefix * count + meeting.pick) * halves.suffixes.size + meeting.suffix)
+  (member.position, (prefix * count + meeting.pick) * affixes.suffixes.size + meeting.suffix)
 }
 
 // A task is a share of a large job's starts, which one core takes.
@@ -82,14 +82,14 @@ pub fn Job.is_large(self) -> Bool { @cost >= 16 * cost_of_task }
 
 pub fn Job.run(
   self,
-  halves: Halves,
+  affixes: Affixes,
   algorithm: Algorithm,
   material: Material,
   edit room: Room,
 ) -> List<(Size, Int)> {
   is_forward = @direction is :forward
-  starts = if is_forward { halves.prefixes } else { halves.suffixes }
-  stored = if is_forward { halves.suffixes } else { halves.prefixes }
+  starts = if is_forward { affixes.prefixes } else { affixes.suffixes }
+  stored = if is_forward { affixes.suffixes } else { affixes.prefixes }
 
   slot = @slot(material.catalog)
   probe_count = starts.size * material.catalog.choice_count(slot)
@@ -115,7 +115,7 @@ pub fn Job.run(
       (hit.position, hit.start)
     }
 
-    @match_of(material.catalog, halves, Meeting { prefix, pick: hit.pick, suffix })
+    @match_of(material.catalog, affixes, Meeting { prefix, pick: hit.pick, suffix })
   })
 }
 

@@ -17,9 +17,9 @@ fn sifted_matches(algorithm: Algorithm, text: Text, targets: [u32]) -> List<Int>
     cost: 1 << 21,
   }
 
-  halves = job.halves(algorithm, material, targets)
+  affixes = job.affixes(algorithm, material, targets)
   var room = room_for(targets.size)
-  job.run(halves, algorithm, material, edit room).map(((_, pair)) => pair).sorted()
+  job.run(affixes, algorithm, material, edit room).map(((_, pair)) => pair).sorted()
 }
 
 // A name that starts with one "a" can be spelled in two ways.

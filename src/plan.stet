@@ -89,13 +89,13 @@ inline fn price_of_cut(a: Int, b: Int, capacity: Capacity) -> Int {
 fn cheapest(pattern: Pattern, target_count: Size, capacity: Capacity) -> PricedPlan {
   claim result.plan.block_size <= capacity
 
-  splits = splits_of(pattern, target_count)
+  by_cut = sizes_by_cut(pattern, target_count)
 
   // A tie goes to the earlier plan, which has fewer slots to hash for each lookup.
   var plans = List<PricedPlan>()
-  for cut, split in splits {
-    plans.push(priced(split, :suffixes, capacity))
-    plans.push(priced(splits[pattern.slots.size - cut], :prefixes, capacity))
+  for cut, sizes in by_cut {
+    plans.push(priced(sizes, :suffixes, capacity))
+    plans.push(priced(by_cut[pattern.slots.size - cut], :prefixes, capacity))
   }
 
   // A half's size stops at the largest Int, so the plans may not cover the same number of pairs.
@@ -103,9 +103,9 @@ fn cheapest(pattern: Pattern, target_count: Size, capacity: Capacity) -> PricedP
 }
 
 // The halves' sizes are for each way to fill the ties that reach past the cut (see filling.stet).
-type Split { cut: Size, fillings: F64, prefixes: Int, suffixes: Int }
+type CutSizes { cut: Size, fillings: F64, prefixes: Int, suffixes: Int }
 
-fn splits_of(pattern: Pattern, target_count: Size) -> List<Split> {
+fn sizes_by_cut(pattern: Pattern, target_count: Size) -> List<CutSizes> {
   ties = pattern.ties()
   var counts = pattern.slots.map(slot => Int(slot.value.size))
   for tie in ties { counts[tie.leader] = 1 }
@@ -122,19 +122,19 @@ fn splits_of(pattern: Pattern, target_count: Size) -> List<Split> {
       }
     }
 
-    Split { cut, fillings, prefixes, suffixes: suffix_counts[cut] }
+    CutSizes { cut, fillings, prefixes, suffixes: suffix_counts[cut] }
   })
 }
 
-fn priced(split: Split, stored: Side, capacity: Capacity) -> PricedPlan {
-  (stored_count, probe_count) = stored_first(stored, split.prefixes, split.suffixes)
+fn priced(sizes: CutSizes, stored: Side, capacity: Capacity) -> PricedPlan {
+  (stored_count, probe_count) = stored_first(stored, sizes.prefixes, sizes.suffixes)
   block_size = min(stored_count, capacity)
   steps = F64(steps_per_entry) * F64(stored_count)
     + F64(stored_count.ceil_div(block_size)) * F64(probe_count)
   PricedPlan {
-    plan: Plan { cut: split.cut, stored, block_size },
-    steps: split.fillings * steps,
-    pairs: split.fillings * F64(stored_count) * F64(probe_count),
+    plan: Plan { cut: sizes.cut, stored, block_size },
+    steps: sizes.fillings * steps,
+    pairs: sizes.fillings * F64(stored_count) * F64(probe_count),
   }
 }
 

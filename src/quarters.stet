@@ -49,8 +49,16 @@ pub fn Quarters.run(
   (first, second) = (pieces[..@first_cut], pieces[@first_cut..@middle])
   (third, fourth) = (pieces[@middle..@last_cut], pieces[@last_cut..])
   (prefixes, suffixes) = parallel.both_complete(
-    () => Half.new(algorithm, :forward, [algorithm.seed], material, first, second, @class_bits),
-    () => Half.new(algorithm, :backward, targets, material, fourth, third, @class_bits),
+    () => QuarterPair.new(
+      algorithm,
+      :forward,
+      [algorithm.seed],
+      material,
+      first,
+      second,
+      @class_bits,
+    ),
+    () => QuarterPair.new(algorithm, :backward, targets, material, fourth, third, @class_bits),
   )
 
   stored = if @stored is :prefixes { prefixes } else { suffixes }
@@ -106,7 +114,8 @@ pub fn Quarters.run(
   by_task.flatten()
 }
 
-type Half {
+// The outer and the inner quarter that make up one half.
+type QuarterPair {
   class_bits: ClassBits,
 
   // The outer quarter's states and their numbers, in order of class.
@@ -119,7 +128,7 @@ type Half {
   factors: List<u32>,  // For each of the inner quarter's texts, as they're numbered going outward.
 }
 
-fn Half.new(
+fn QuarterPair.new(
   algorithm: Algorithm,
   direction: Direction,
   starts: [u32],
@@ -127,7 +136,7 @@ fn Half.new(
   outer: [Piece],
   inner: [Piece],
   class_bits: ClassBits,
-) -> Half {
+) -> QuarterPair {
   inward = Hasher.new(algorithm, direction)
   outward = Hasher.new(algorithm, direction.opposite())
   var states = States.new()
@@ -150,7 +159,7 @@ fn Half.new(
     factors = longer
   })
 
-  Half {
+  QuarterPair {
     class_bits,
     states: by_class.items.map(at => states.padded[at]) + [u32(0); max_lanes],
     numbers: by_class.items,
@@ -163,9 +172,9 @@ fn Half.new(
   }
 }
 
-fn Half.size(self) -> Int { @numbers.size * @factors.size }
+fn QuarterPair.size(self) -> Int { @numbers.size * @factors.size }
 
-inline fn Half.run_from(self, origin: u32) -> Span {
+inline fn QuarterPair.run_from(self, origin: u32) -> Span {
   @class_runs[Int(origin) & (@class_runs.size - 1)]
 }
 
@@ -189,14 +198,14 @@ fn Batch.new(limit: Size) -> Batch {
   Batch { keys: List.filled(limit + max_lanes, u32(0)), origins: States.new() }
 }
 
-fn Batch.start_class(edit self, half: Half, material: Material, class: u32) {
+fn Batch.start_class(edit self, half: QuarterPair, material: Material, class: u32) {
   @origins.expand(half.outward, [class], material, half.inner)
   @run_ends.grow_to(@origins.size, 0)
   (@class, @end) = (class, Cursor {})
 }
 
 // Takes the next states, and returns false if there were none.
-simd fn Batch.refill(edit self, half: Half) -> Bool {
+simd fn Batch.refill(edit self, half: QuarterPair) -> Bool {
   (@start, @size) = (@end, 0)
   if @start.taken == 0 {
     run_size = half.numbers.size >> half.class_bits
@@ -214,7 +223,7 @@ simd fn Batch.refill(edit self, half: Half) -> Bool {
 }
 
 // A run is computed n states at a time, and the next one overwrites what's spare.
-inline fn Batch.add_runs<n>(edit self, half: Half) {
+inline fn Batch.add_runs<n>(edit self, half: QuarterPair) {
   edit keys = @keys[..]
   edit run_ends = @run_ends[..@origins.size]
   (origins, factors) = (@origins.padded[..run_ends.size], half.factors[..run_ends.size])
@@ -246,7 +255,7 @@ inline fn Batch.add_runs<n>(edit self, half: Half) {
   (@size, @end) = (size, Cursor { inner })
 }
 
-inline fn Batch.add_part_of_run(edit self, half: Half) {
+inline fn Batch.add_part_of_run(edit self, half: QuarterPair) {
   @start = @end
   Cursor { inner, taken } = @start
   (origin, factor) = (@origins.padded[inner], half.factors[inner])
@@ -328,7 +337,7 @@ inline fn Batch.each_halving(self, visit: fn(Size)) {
   }
 }
 
-inline fn Batch.place_of(self, half: Half, index: Int, inner: Size) -> Place {
+inline fn Batch.place_of(self, half: QuarterPair, index: Int, inner: Size) -> Place {
   run_start: Int = if inner == @start.inner { -@start.taken } else { @run_ends[inner - 1] }
   Place { outer: half.run_from(@origins.padded[inner]).start + index - run_start, inner }
 }

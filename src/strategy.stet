@@ -27,7 +27,7 @@ const class_size = 1 << 15
 pub data Bounds {
   target_count: Size,
   // For each core's table. Its lists are no longer, unless they're just the targets.
-  room: RoomSize,
+  share_size: RoomSize,
   has_target_table: Bool,
 }
 
@@ -73,7 +73,7 @@ fn by_filling(catalog: Catalog, entry: Entry, bounds: Bounds) -> Choice? {
   var best: Choice? = none, least = Int.max_value()
   plan.each_cut(catalog, entry, (cut, fillings, prefixes) => {
     suffixes = pairs / (fillings * prefixes)
-    fits = suffixes <= bounds.room
+    fits = suffixes <= bounds.share_size
     each =
       cost_of_filling + suffixes * (cost_of_hashing + cost_of_storing) + prefixes * cost_of_hashing
     cost = fillings.saturating_mul(if fits { each } else { each * join_slowness })
@@ -93,20 +93,20 @@ fn each_quartering(catalog: Catalog, pieces: [Piece], bounds: Bounds, visit: fn(
     if catalog.choice_count(piece) > 1 { cuts.push((at + 1, size)) }
   }
 
-  max_outer = max(4 * bounds.room, bounds.target_count)
+  max_outer = max(4 * bounds.share_size, bounds.target_count)
   for i, (first_cut, first) in cuts {
     for j, (middle, prefixes) in cuts[i..] {
       for (last_cut, before_last) in cuts[i + j..] {
         (second, third) = (prefixes / first, before_last / prefixes)
         fourth = size / before_last * bounds.target_count
-        if max(first, fourth) > max_outer or max(second, third) > bounds.room { continue }
+        if max(first, fourth) > max_outer or max(second, third) > bounds.share_size { continue }
 
         suffixes = third * fourth
         stored: Side = if prefixes < suffixes { :prefixes } else { :suffixes }
         (stored_count, probe_count) = (min(prefixes, suffixes), max(prefixes, suffixes))
         class_bits: ClassBits =
-          ((stored_count - 1) / min(class_size, bounds.room)).bit_width().clamp(8, 16)
-        block_count = (stored_count >> class_bits) / bounds.room + 1
+          ((stored_count - 1) / min(class_size, bounds.share_size)).bit_width().clamp(8, 16)
+        block_count = (stored_count >> class_bits) / bounds.share_size + 1
         cost = F64(block_count) * F64(
           probe_count + (second + third) * cost_of_run * (1 << class_bits)
         ) + F64(stored_count + first + fourth) * F64(cost_of_storing)
@@ -126,7 +126,8 @@ pub fn split_at(catalog: Catalog, pieces: [Piece], at: Size, target_count: Size)
 }
 
 pub fn through_slot(at: Size, split: Split, bounds: Bounds) -> Choice? {
-  if split.prefixes > bounds.room or split.suffixes > max(bounds.room, bounds.target_count) {
+  if split.prefixes > bounds.share_size
+      or split.suffixes > max(bounds.share_size, bounds.target_count) {
     return none
   }
 
@@ -140,7 +141,11 @@ pub fn through_slot(at: Size, split: Split, bounds: Bounds) -> Choice? {
     cost: job_cost(split.prefixes, split.count, split.suffixes),
   }
 
-  if split.suffixes <= bounds.room and forward.cost <= backward.cost { forward } else { backward }
+  if split.suffixes <= bounds.share_size and forward.cost <= backward.cost {
+    forward
+  } else {
+    backward
+  }
 }
 
 fn job_cost(starts: Int, count: Int, stored: Int) -> Int {

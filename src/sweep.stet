@@ -11,7 +11,7 @@ import ./hash { Algorithm }
 import ./hasher { Direction, Hasher }
 import ./interner { Interner }
 import ./lookup
-import ./meeting { Flooded, Halves, Job, Member, Split }
+import ./meeting { Flooded, Affixes, Job, Member, Split }
 import ./quarters { Quarters }
 import ./room { CoreCount, Room }
 import ./state_table { Capacity }
@@ -80,7 +80,7 @@ pub fn Sweep.cost_of(self, entry: Entry) -> Int? {
 fn Sweep.bounds_in(self, room: Room) -> Bounds {
   Bounds {
     target_count: @targets.size,
-    room: room.share_size(),
+    share_size: room.share_size(),
     has_target_table: @targets.size <= @capacity,
   }
 }
@@ -128,21 +128,29 @@ fn Sweep.take_jobs(self, take jobs: List<Job>, material: Material, edit room: Ro
   jobs.sort_by_int(job => job.cost)
   small_count = jobs.partition_point(job => not job.is_large())
   by_job = room.share_out(small_count, (at, edit share) => {
-    @take_job(jobs[at], jobs[at].halves(@algorithm, material, @targets), material, edit share)
+    @take_job(jobs[at], jobs[at].affixes(@algorithm, material, @targets), material, edit share)
   })
 
   var results = Results {}
   for found in take by_job { results.add(found) }
   for large in jobs[small_count..].chunks(16) {
-    halves = parallel.map(large, job => job.halves(@algorithm, material, @targets))
-    for at, job in large { results.add(@take_job(job, halves[at], material, edit room)) }
+    affixes = parallel.map(large, job => job.affixes(@algorithm, material, @targets))
+    for at, job in large {
+      results.add(@take_job(job, affixes[at], material, edit room))
+    }
   }
 
   results
 }
 
-fn Sweep.take_job(self, job: Job, halves: Halves, material: Material, edit room: Room) -> Results {
-  results_of(job.run(halves, @algorithm, material, edit room), job.members.size) catch Flooded(_) {
+fn Sweep.take_job(
+  self,
+  job: Job,
+  affixes: Affixes,
+  material: Material,
+  edit room: Room,
+) -> Results {
+  results_of(job.run(affixes, @algorithm, material, edit room), job.members.size) catch Flooded(_) {
     Results { outcomes: job.members.map(member => unswept(member.position)) }
   }
 }
@@ -357,7 +365,7 @@ fn Sweep.merged(self, lone_jobs: [LoneJob], bounds: Bounds) -> List<Job> {
     while not rest.is_empty() {
       var split = lone_jobs[rest[0]].shared_split, count = 1
       while count < rest.size
-          and split.prefixes + lone_jobs[rest[count]].shared_split.prefixes <= bounds.room {
+          and split.prefixes + lone_jobs[rest[count]].shared_split.prefixes <= bounds.share_size {
         split.prefixes += lone_jobs[rest[count]].shared_split.prefixes
         count += 1
       }

@@ -48,13 +48,13 @@ pub fn TiedJob.new(
   filled = catalog.ties_of(entry).filter(tie => tie.last >= cut)
 
   // The last pieces are kept whole, so that what comes before them is hashed least often.
-  var digits = List<Digit>(), room = most_in_chunk, chunks_per_filling = 1
+  var digits = List<Digit>(), max_width = most_in_chunk, chunks_per_filling = 1
   for at, piece in reverse catalog.pieces_of(entry)[..cut] {
     if filled.any(tie => tie.leader == at) { continue }
-    width = min(catalog.choice_count(piece), room)
+    width = min(catalog.choice_count(piece), max_width)
     count = catalog.choice_count(piece).ceil_div(width)
     if count > 1 { digits.push(Digit { at, width, count }) }
-    room /= width
+    max_width /= width
     chunks_per_filling *= count
   }
 
