@@ -8,6 +8,7 @@ part proofs/filling
 import ./pattern {
   Pattern, Repeat, Slot, are_picks, are_repeats, choice_in, only, text_at, texts, ways,
 }
+import ./proofs/division { divides_in_turn, shifts_quotient }
 
 pub type Fillings {
   pub readonly pattern: read Pattern,

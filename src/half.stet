@@ -13,6 +13,7 @@ import ./pattern {
   Repeat, Slot, are_picks, are_repeats, choice_in, cut_anywhere, in_case, joined, spelled, texts,
   ways, ways_multiply,
 }
+import ./proofs/division { shifts_quotient }
 import ./token { Case }
 
 // The states after the outermost slots are computed once, and are called the base. Neighbors in the

@@ -1,17 +1,6 @@
 // Lemmas on the digits of a filling's number.
 part of filling
 
-proof fn divides_in_turn(number: Int, a: Int, b: Int) {
-  require number >= 0, a >= 1, b >= 1
-  claim number / a / b == number / (a * b)
-}
-
-proof fn shifts_quotient(number: Int, higher: Int, span: Int) {
-  require number >= 0, higher >= 0, span >= 1
-  claim (number + higher * span) / span == number / span + higher
-  claim (number + higher * span) % span == number % span
-}
-
 proof fn ignores_higher_digits(counts: [Int], at: Int, number: Int, higher: Int) {
   spec (span, count) = (product(counts[..at]), max(counts[at], 1))
 

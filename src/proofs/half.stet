@@ -16,12 +16,6 @@ proof fn pick_in_turn(walk: Walk, depth: Int, number: Int, stride: Int, turn: In
   prove number / walk.span(depth) == turn
 }
 
-proof fn shifts_quotient(number: Int, higher: Int, span: Int) {
-  require number >= 0, higher >= 0, span >= 1
-  claim (number + higher * span) / span == number / span + higher
-  claim (number + higher * span) % span == number % span
-}
-
 proof fn ignores_higher_digits(walk: Walk, depth: Int, number: Int, higher: Int) {
   spec larger = number + higher * walk.span(depth)
 
