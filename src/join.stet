@@ -371,12 +371,7 @@ fn Halves.report(
     // The earlier positions' matches have been told.
     invariant every earlier in positions[..at] { @has_met_pair(first + earlier, probe) }
 
-    (prefix, suffix) = if @side is :prefixes {
-      (first + position, probe)
-    } else {
-      (probe, first + position)
-    }
-
+    (prefix, suffix) = @side.prefix_and_suffix(first + position, probe)
     picks = @prefixes.picks_of(prefix) + @suffixes.picks_of(suffix)
     if not tell(@suffixes.start_of(suffix), with_fixed(picks, @fixed), found) { return false }
   }

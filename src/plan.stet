@@ -7,7 +7,16 @@ import ./catalog { Catalog, Entry }
 import ./pattern { Pattern }
 import ./state_table { Capacity }
 
+// The half that's stored. The other one's states are the probes.
 pub type Side = prefixes | suffixes
+
+pub inline fn Side.stored_and_probe<T>(self, prefix: T, suffix: T) -> (read T, read T) {
+  if self is :prefixes { (prefix, suffix) } else { (suffix, prefix) }
+}
+
+pub inline fn Side.prefix_and_suffix<T: Plain>(self, stored: T, probe: T) -> (T, T) {
+  if self is :prefixes { (stored, probe) } else { (probe, stored) }
+}
 
 pub data Plan {
   cut: Size,  // How many slots the prefixes have.
@@ -127,7 +136,7 @@ fn sizes_by_cut(pattern: Pattern, target_count: Size) -> List<CutSizes> {
 }
 
 fn priced(sizes: CutSizes, stored: Side, capacity: Capacity) -> PricedPlan {
-  (stored_count, probe_count) = stored_first(stored, sizes.prefixes, sizes.suffixes)
+  (stored_count, probe_count) = stored.stored_and_probe(sizes.prefixes, sizes.suffixes)
   block_size = min(stored_count, capacity)
   steps = F64(steps_per_entry) * F64(stored_count)
     + F64(stored_count.ceil_div(block_size)) * F64(probe_count)
@@ -136,11 +145,6 @@ fn priced(sizes: CutSizes, stored: Side, capacity: Capacity) -> PricedPlan {
     steps: sizes.fillings * steps,
     pairs: sizes.fillings * F64(stored_count) * F64(probe_count),
   }
-}
-
-// This also turns a stored number and a probe back into a prefix and a suffix.
-pub fn stored_first(stored: Side, prefix: Int, suffix: Int) -> (Int, Int) {
-  if stored is :prefixes { (prefix, suffix) } else { (suffix, prefix) }
 }
 
 // Item n is the size of a half that has the first n slots. Like a Half's, it stops at the largest

@@ -61,8 +61,7 @@ pub fn Quarters.run(
     () => QuarterPair.new(algorithm, :backward, targets, material, fourth, third, @class_bits),
   )
 
-  stored = if @stored is :prefixes { prefixes } else { suffixes }
-  probed = if @stored is :prefixes { suffixes } else { prefixes }
+  (stored, probed) = @stored.stored_and_probe(prefixes, suffixes)
   class_size = stored.size().ceil_div(1 << @class_bits)
   table_size = min(2 * class_size + 100, room.share_size())
   level = 4 * flood_level(F64(entry.size) * F64(targets.size), probed.size()) / task_count + 256
@@ -92,12 +91,7 @@ pub fn Quarters.run(
 
         for at, inner in block.inners_at(positions) {
           own = block.place_of(stored, positions[at], inner)
-          (prefix, suffix) = if @stored is :prefixes {
-            (own, partners[at])
-          } else {
-            (partners[at], own)
-          }
-
+          (prefix, suffix) = @stored.prefix_and_suffix(own, partners[at])
           prefix_number = name_number(material.catalog, first, prefixes.numbers[prefix.outer])
               * prefixes.factors.size
             + prefix.inner

@@ -7,7 +7,7 @@ import ./abandon { Allowance }
 import ./budget { Budget, steps_per_entry, steps_per_match }
 import ./filling { Fillings, with_fixed }
 import ./pattern { Pattern }
-import ./plan { Plan, stored_first }
+import ./plan { Plan }
 import ./state_table { Capacity }
 import ./tried { Tried }
 
@@ -53,7 +53,7 @@ fn Order.new(pattern: Pattern, plan: Plan, target_count: Int) -> Order {
   var prefixes = 1, suffix_names = 1
   for count in counts[..plan.cut] { prefixes *= count }
   for count in counts[plan.cut..] { suffix_names *= count }
-  (stored_count, probe_count) = stored_first(plan.stored, prefixes, suffix_names * target_count)
+  (stored_count, probe_count) = plan.stored.stored_and_probe(prefixes, suffix_names * target_count)
   Order {
     plan,
     filling_count: fillings.count(),
@@ -96,7 +96,7 @@ fn Order.turn_of(self, number: Int) -> Int {
     digits /= count
   }
 
-  (stored, probe) = stored_first(@plan.stored, prefix, pair % suffix_count)
+  (stored, probe) = @plan.stored.stored_and_probe(prefix, pair % suffix_count)
   size = @plan.block_size
   block = filling * @block_count + stored / size
   (block * @probe_count + probe) * size + (size - 1 - stored % size)
@@ -106,7 +106,7 @@ fn Order.match_at(self, turn: Int) -> (Int, List<Int>) {
   size = @plan.block_size
   block = turn / size / @probe_count
   stored = block % @block_count * size + (size - 1 - turn % size)
-  var (prefix, suffix) = stored_first(@plan.stored, stored, turn / size % @probe_count)
+  var (prefix, suffix) = @plan.stored.prefix_and_suffix(stored, turn / size % @probe_count)
   target = suffix % @target_count
   suffix /= @target_count
 
