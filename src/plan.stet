@@ -51,6 +51,10 @@ pub fn choose(
 const max_exactly_priced = 1 << 44
 
 // The steps that it takes to finish a pattern that has no match, if that's quick to work out.
+//
+// The search charges this in place of a join, so it has to equal the steps of the plan that
+// `choose` would make, as plan.tests checks. Both take the least `join_steps` of any cut, but this
+// goes by the catalog's pieces, to save making a Pattern.
 pub fn price(catalog: Catalog, entry: Entry, target_count: Size, capacity: Capacity) -> Steps? {
   claim if result is not none and target_count > 0 { entry.size < Int.max_value() }
 
@@ -58,14 +62,24 @@ pub fn price(catalog: Catalog, entry: Entry, target_count: Size, capacity: Capac
   if pairs > max_exactly_priced { return none }
 
   pieces = catalog.pieces_of(entry)
-  var least = Int.max_value()
+  var least = F64.infinity()
   each_cut(catalog, entry, (cut, fillings, prefixes) => {
     if cut == 0 or catalog.ends_slot(pieces[cut - 1]) {
-      least = min(least, fillings * price_of_cut(prefixes, pairs / (fillings * prefixes), capacity))
+      suffixes = pairs / (fillings * prefixes)
+      steps =
+        min(join_steps(prefixes, suffixes, capacity), join_steps(suffixes, prefixes, capacity))
+      least = min(least, F64(fillings) * steps)
     }
   })
 
-  least
+  least.to_int() else panic("a float is exact for so few pairs")
+}
+
+// What it takes to join one filling that has no match. Each stored state goes in the table once,
+// and each probe is looked up in every block.
+inline fn join_steps(stored_count: Int, probe_count: Int, capacity: Capacity) -> F64 {
+  block_count = if stored_count <= capacity { 1 } else { stored_count.ceil_div(capacity) }
+  F64(steps_per_entry) * F64(stored_count) + F64(block_count) * F64(probe_count)
 }
 
 // Visits each cut between a pattern's pieces, with the number of ways to fill the ties that reach
@@ -87,20 +101,12 @@ pub inline fn each_cut(catalog: Catalog, entry: Entry, visit: fn(Size, Int, Int)
   }
 }
 
-inline fn price_of_cut(a: Int, b: Int, capacity: Capacity) -> Int {
-  if max(a, b) <= capacity { return steps_per_entry * min(a, b) + max(a, b) }
-  min(
-    steps_per_entry * a + a.ceil_div(capacity) * b,
-    steps_per_entry * b + b.ceil_div(capacity) * a,
-  )
-}
-
 fn cheapest(pattern: Pattern, target_count: Size, capacity: Capacity) -> PricedPlan {
   claim result.plan.block_size <= capacity
 
   by_cut = sizes_by_cut(pattern, target_count)
 
-  // A tie goes to the earlier plan, which has fewer slots to hash for each lookup.
+  // Of equal plans the earlier one wins, which has fewer slots to hash for each lookup.
   var plans = List<PricedPlan>()
   for cut, sizes in by_cut {
     plans.push(priced(sizes, :suffixes, capacity))
@@ -137,12 +143,9 @@ fn sizes_by_cut(pattern: Pattern, target_count: Size) -> List<CutSizes> {
 
 fn priced(sizes: CutSizes, stored: Side, capacity: Capacity) -> PricedPlan {
   (stored_count, probe_count) = stored.stored_and_probe(sizes.prefixes, sizes.suffixes)
-  block_size = min(stored_count, capacity)
-  steps = F64(steps_per_entry) * F64(stored_count)
-    + F64(stored_count.ceil_div(block_size)) * F64(probe_count)
   PricedPlan {
-    plan: Plan { cut: sizes.cut, stored, block_size },
-    steps: sizes.fillings * steps,
+    plan: Plan { cut: sizes.cut, stored, block_size: min(stored_count, capacity) },
+    steps: sizes.fillings * join_steps(stored_count, probe_count, capacity),
     pairs: sizes.fillings * F64(stored_count) * F64(probe_count),
   }
 }
