@@ -7,9 +7,10 @@
 import parallel
 import ./buckets { Buckets }
 import ./filter { Passed }
+import ./flood { Flooded }
 import ./hash { Algorithm }
 import ./hasher { Hasher, block_size }
-import ./meeting { Flooded, Job, Meeting, flood_level }
+import ./meeting { Job, Meeting }
 import ./room { Room }
 import ./wide { Material, Wide }
 
@@ -40,7 +41,10 @@ pub fn run(
   )
   hasher = Hasher.new(algorithm, :forward)
   sizes = wide.sizes.map(size => (size, hasher.factor_for(size.text_size)))
-  level = flood_level(pair_count, 0)
+
+  // A few prefixes may have all the matches, so each class gets the whole level. No cost is allowed
+  // for, since jobs that flood here are still swept one by one.
+  level = flood.job_level(pair_count, cost: 0)
   found = room.share_out(wide.class_count, (class, edit share) => {
     var matches = List<(Size, Int)>(), passed = Passed.new()
     if by_class.get(class).is_empty() { return matches }

@@ -4,6 +4,7 @@ import ./buckets { Buckets }
 import ./catalog { Catalog, Entry, Piece }
 import ./core_table { CoreTable }
 import ./filter { Passed, stretch_size }
+import ./flood { Flooded }
 import ./hash { Algorithm }
 import ./hasher { Direction, Hasher, block_size, class_moves_together }
 import ./room { Room }
@@ -19,14 +20,6 @@ pub data Member { entry: Entry, position: Size, slot_at: Size }
 pub data Job { members: List<Member>, split: Split, direction: Direction, cost: Int }
 
 pub data Split { prefixes: Int, count: Int, suffixes: Int }
-
-// A weak hash can match far more names than any budget would pay for, so a job gives up when it
-// has many more matches than chance would give it.
-pub data Flooded {}
-
-pub fn flood_level(pair_count: F64, cost: Int) -> Int {
-  256 + cost / 256 + (pair_count / F64(1 << 30)).to_int_clamped(0, 1 << 40)
-}
 
 // The states of a job's patterns on either side of their slot.
 pub data Affixes {
@@ -93,7 +86,7 @@ pub fn Job.run(
 
   slot = @slot(material.catalog)
   probe_count = starts.size * material.catalog.choice_count(slot)
-  level = flood_level(F64(probe_count) * F64(stored.size), @cost)
+  level = flood.job_level(F64(probe_count) * F64(stored.size), @cost)
   probing = Probing {
     hasher: Hasher.new(algorithm, @direction),
     material,
@@ -129,7 +122,7 @@ type Hit { start: u32, pick: u32, position: u32 }
 
 fn Probing.look_up(self, table: CoreTable, task_count: Int, flood_level: Int) -> List<Hit> {
   order = @order()
-  most_hits = flood_level * min(task_count, 4) / task_count
+  most_hits = flood.task_level(flood_level, task_count)
   by_task = parallel.filled_by(task_count, task => {
     var hits = List<Hit>(), passed = Passed.new()
     @each_row(order[order.size * task / task_count..order.size * (task + 1) / task_count], row => {
@@ -151,7 +144,7 @@ fn Probing.sift(self, stored: States, edit room: Room, flood_level: Int) -> List
   var survivors = List<Hit>(), states = List<u32>(), passed = Passed.new()
   room.with_filter(stored.values(), filter => {
     @each_row(@order(), row => {
-      if survivors.size > 2 * stored.size { fail Flooded {} }
+      if survivors.size > flood.max_survivors(stored.size) { fail Flooded {} }
       for first in 0..row.count by stretch_size {
         size = min(stretch_size, row.count - first)
         count = filter.sift_first(row.states[first..], size, row.offset, edit passed)

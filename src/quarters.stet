@@ -9,9 +9,9 @@ import parallel
 import ./buckets { Buckets }
 import ./catalog { Entry, Piece }
 import ./filter { Passed }
+import ./flood { Flooded }
 import ./hash { Algorithm }
 import ./hasher { Direction, Hasher }
-import ./meeting { Flooded, flood_level }
 import ./plan { Side }
 import ./room { Room }
 import ./states { States, name_number }
@@ -35,6 +35,10 @@ const probe_batch_size = 1 << 10
 
 // The most states that are computed at once. It's more than a block, so it pads a batch too.
 const max_lanes = 96
+
+// A class that overflows the table has its probes made again for each block. So the table has room
+// for twice the average class, and a little more since small classes vary the most.
+fn table_size_for(average_class_size: Int) -> Int { 2 * average_class_size + 100 }
 
 // Returns the numbers of the pattern's matches.
 pub fn Quarters.run(
@@ -63,8 +67,10 @@ pub fn Quarters.run(
 
   (stored, probed) = @stored.stored_and_probe(prefixes, suffixes)
   class_size = stored.size().ceil_div(1 << @class_bits)
-  table_size = min(2 * class_size + 100, room.share_size())
-  level = 4 * flood_level(F64(entry.size) * F64(targets.size), probed.size()) / task_count + 256
+  table_size = min(table_size_for(class_size), room.share_size())
+  max_blocks = flood.max_blocks_in_class(class_size.ceil_div(table_size))
+  job_level = flood.job_level(F64(entry.size) * F64(targets.size), cost: probed.size())
+  level = flood.class_task_level(job_level, task_count)
 
   by_task = room.share_out(task_count, (task, edit share) => {
     var matches = List<Int>(), block = Batch.new(table_size), probes = Batch.new(probe_batch_size)
@@ -73,9 +79,8 @@ pub fn Quarters.run(
       block.start_class(stored, material, u32(class))
       var block_count = 0
       while block.refill(stored) {
-        // A weak hash may put nearly all the states in one class.
         block_count += 1
-        if block_count > 8 * class_size.ceil_div(table_size) { fail Flooded {} }
+        if block_count > max_blocks { fail Flooded {} }
 
         probes.start_class(probed, material, u32(class))
         var positions = List<u32>(), partners = List<Place>()
@@ -198,14 +203,19 @@ fn Batch.start_class(edit self, half: QuarterPair, material: Material, class: u3
   (@class, @end) = (class, Cursor {})
 }
 
+// A run costs all of its lanes however short it is, and one that's longer needs a slower second
+// loop. Runs vary in size, so a batch takes the fewest lanes that exceed the average by more than
+// this.
+const spare_lanes = 6
+
 // Takes the next states, and returns false if there were none.
 simd fn Batch.refill(edit self, half: QuarterPair) -> Bool {
   (@start, @size) = (@end, 0)
   if @start.taken == 0 {
-    run_size = half.numbers.size >> half.class_bits
-    if run_size < 10 {
+    average_run = half.numbers.size >> half.class_bits
+    if average_run < 16 - spare_lanes {
       @add_runs<16>(half)
-    } else if run_size < 42 {
+    } else if average_run < 48 - spare_lanes {
       @add_runs<48>(half)
     } else {
       @add_runs<max_lanes>(half)

@@ -7,11 +7,12 @@ import ./budget { Steps }
 import ./catalog { Catalog, Entry, Piece }
 import ./core_table { CoreTable }
 import ./filter { Passed }
+import ./flood { Flooded }
 import ./hash { Algorithm }
 import ./hasher { Direction, Hasher }
 import ./interner { Interner }
 import ./lookup
-import ./meeting { Flooded, Affixes, Job, Member, Split }
+import ./meeting { Affixes, Job, Member, Split }
 import ./quarters { Quarters }
 import ./room { CoreCount, Room }
 import ./state_table { Capacity }
@@ -45,6 +46,8 @@ fn Results.add(edit self, take other: Results) {
 // to the join, which needs no room for them. This also keeps a match's number well within an Int.
 const max_accidents = 1 << 22
 
+// A core takes the narrow patterns a chunk at a time. Once a flood has left this many matches
+// waiting in a chunk, the rest of its narrow patterns are handed to the join too.
 const chunk_size = 256
 const max_matches_in_chunk = 64 * chunk_size
 

@@ -5,9 +5,9 @@
 // a repeat has the same span as its leader.
 import ./catalog { Catalog, Entry, Piece }
 import ./filter { Passed }
+import ./flood { Flooded }
 import ./hash { Algorithm }
 import ./hasher { Hasher }
-import ./meeting { Flooded, flood_level }
 import ./pattern { Tie }
 import ./room { Room }
 import ./states { States }
@@ -76,8 +76,8 @@ pub fn TiedJob.run(
   targets: [u32],
   edit room: Room,
 ) -> List<Int> {
-  level =
-    flood_level(F64(@entry.size) * F64(targets.size), @cost) * min(@task_count, 4) / @task_count
+  job_level = flood.job_level(F64(@entry.size) * F64(targets.size), @cost)
+  level = flood.task_level(job_level, @task_count)
   var matches = List<Int>(), prefixes = States.new(), suffixes = States.new(), passed = Passed.new()
   texts = @prefix_texts()
   var next = @first_chunk(task)
