@@ -181,9 +181,11 @@ pub inline fn Catalog.padded_literal(edit self, text: Padded) -> Piece {
 // A slot whose choices are texts that the catalog has, and that's written as a list of them.
 pub fn Catalog.inline_slot(edit self, ids: [u32]) -> Piece { @add_slot(ids, none) }
 
-// The same, but it's written with a name such as "@list7".
+pub const numbered_list_prefix = "@list"
+
+// A slot like an inline one, but written with a name such as "@list7".
 pub fn Catalog.numbered_list(edit self, ids: [u32]) -> Piece {
-  piece = @add_slot(ids, @texts.add("@list{@numbered_lists.size + 1}"))
+  piece = @add_slot(ids, @texts.add("{numbered_list_prefix}{@numbered_lists.size + 1}"))
   @numbered_lists.push(piece)
   piece
 }
@@ -400,7 +402,7 @@ pub fn Catalog.pattern_of(self, entry: Entry, edit notation: Notation) -> Frozen
 
 // This first gives the notation the numbered lists that the text may refer to.
 pub fn Catalog.parse(self, text: Str, edit notation: Notation) -> Pattern {
-  for rest in text.split_text("@list") {
+  for rest in text.split_text(numbered_list_prefix) {
     number = rest[..rest.skip(0, digits)].to_int() else continue
     if not notation.lists.has("list{number}") and @numbered_lists.get(number - 1) is some(piece) {
       notation.define("list{number}", @choices_of(piece))

@@ -1,6 +1,7 @@
 import ./hash { Algorithm }
 import ./model { Fragment, name_of }
 import ./state_table { StateTable }
+import ./tally { Targets }
 
 table Ending | text: Str {
   line_feed  | "\n"
@@ -32,17 +33,17 @@ fn file_of(lines: [(List<Fragment>, Ending)], has_mark: Bool) -> List<u8> {
 // Every name is a target, so the matches are all the names that were read.
 fn expect_same_as_plain(file: [u8], count: Int, piece: Int) {
   names = input.parse_names(file) catch BadLine(bad) {
-    expect of_bytes(
-      file,
-      Survey { algorithm: :djb2, targets: none, depth: :groups },
-      count,
-      piece,
-    ) fails BadLine { number: bad.number, problem: bad.problem }
+    expect of_bytes(file, Survey { depth: :groups }, count, piece) fails BadLine {
+      number: bad.number,
+      problem: bad.problem,
+    }
+
     return
   }
 
-  targets = StateTable.new(names.map(name => Algorithm.djb2.hash(name)) + [0])
-  summaries = of_bytes(file, Survey { algorithm: :djb2, targets, depth: :groups }, count, piece)
+  hashes = StateTable.new(names.map(name => Algorithm.djb2.hash(name)) + [0])
+  targets = Targets { algorithm: :djb2, hashes }
+  summaries = of_bytes(file, Survey { depth: :groups, targets }, count, piece)
   expect summaries.flat_map(summary => summary.matches) == names
   expect summaries.sum(summary => summary.name_count) == names.size
 }

@@ -10,7 +10,7 @@ import ./token { Case }
 const demo: [u8] = embed "../demo/names.txt"
 
 fn learned_catalog(names: [Text], extra_words: [Text], part_count: Int) -> Catalog {
-  survey = Survey { algorithm: :fnv1a, targets: none, depth: :groups }
+  survey = Survey { depth: :groups }
   catalog_from(census.of_bytes(names.join("\n"), survey, part_count), :groups, extra_words)
 }
 

@@ -4,7 +4,7 @@ import cores
 import io
 import system
 import ./budget { Steps, default_steps }
-import ./catalog { Catalog }
+import ./catalog { Catalog, numbered_list_prefix }
 import ./census
 import ./findings { Findings, Origin }
 import ./hash { Algorithm }
@@ -14,7 +14,7 @@ import ./output
 import ./search { Known, Limits }
 import ./state_table { StateTable }
 import ./summary { Summary }
-import ./tally { Depth, Survey }
+import ./tally { Depth, Survey, Targets }
 
 // Turns the 32-bit hashes of asset names back into likely names.
 type Command =
@@ -102,10 +102,21 @@ fn find(hashes: [Text], options: FindOptions) -> u8 {
   }
 
   targets = read_targets(hashes, options.reports)
+  var (catalog, known) = read_and_learn(targets, options)
+  origin: Origin = if options.patterns.is_empty() { :learned } else { :given }
+  if origin is :given { use_given_patterns(edit catalog, options.patterns) }
+
+  findings = search.search(options.algorithm, catalog, targets, limits_for(options), known, origin)
+  if options.brief { print_brief(findings) } else { print_lists(findings, options.verbose) }
+  if findings.shortlists.any(shortlist => shortlist.size() == 0) { 1 } else { 0 }
+}
+
+// One pass over the known names serves both to learn from them and to find the targets among them.
+// Its table of the targets is gone before the search makes its own.
+fn read_and_learn(targets: [u32], options: FindOptions) -> (Catalog, Known) {
   survey = Survey {
-    algorithm: options.algorithm,
-    targets: StateTable.new(targets),
     depth: depth_for(options.patterns),
+    targets: Targets { algorithm: options.algorithm, hashes: StateTable.new(targets) },
   }
 
   summaries = read_known_names(options.names, survey)
@@ -114,26 +125,31 @@ fn find(hashes: [Text], options: FindOptions) -> u8 {
     matches: summaries.flat_map(summary => summary.matches),
   }
 
-  var catalog = learn.catalog_from(summaries, survey.depth, read_names(options.words))
-  _ = take survey  // Its table mustn't be there beside the search's.
-  origin: Origin = if options.patterns.is_empty() { :learned } else { :given }
-  if origin is :given { use_given_patterns(edit catalog, options.patterns) }
+  (learn.catalog_from(summaries, survey.depth, read_words(options.words)), known)
+}
 
-  limits = Limits {
+// A pattern of the user's replaces the learned ones, so the names are only studied as far as the
+// lists that it may refer to. Those such as @words need just the names' words. But the numbered
+// ones, such as @list7, are made along with the learned patterns.
+fn depth_for(patterns: [Text]) -> Depth {
+  if patterns.is_empty() or patterns.any(text => text.contains(numbered_list_prefix)) {
+    return :groups
+  }
+
+  if patterns.any(text => text.contains("@")) { :words } else { :hashes }
+}
+
+fn limits_for(options: FindOptions) -> Limits {
+  Limits {
     steps: options.budget,
     table_entries: (options.table_mib << 20) / state_table.bytes_per_entry,
     candidates: options.top,
     core_count: cores.count(),
   }
+}
 
-  findings = search.search(options.algorithm, catalog, targets, limits, known, origin)
-  if options.brief {
-    print_brief(findings)
-  } else {
-    io.with_stdout(add => add(output.findings_text(findings, options.verbose)))
-  }
-
-  if findings.shortlists.any(shortlist => shortlist.size() == 0) { 1 } else { 0 }
+fn print_lists(findings: Findings, is_verbose: Bool) {
+  io.with_stdout(add => add(output.findings_text(findings, is_verbose)))
 }
 
 // The lines have no room to mark a pattern as unfinished, so the summary says that on standard
@@ -152,17 +168,10 @@ fn print_brief(findings: Findings) {
 }
 
 fn list_patterns(options: PatternsOptions) {
-  summaries =
-    read_known_names(options.names, Survey { algorithm: :fnv1a, targets: none, depth: :groups })
-  var catalog = learn.catalog_from(summaries, :groups, read_names(options.words))
+  summaries = read_known_names(options.names, Survey { depth: :groups })
+  var catalog = learn.catalog_from(summaries, :groups, read_words(options.words))
   catalog.rank()
   io.with_stdout(add => add(output.patterns_text(catalog)))
-}
-
-// A pattern of the user's replaces the learned ones, but it may refer to their lists.
-fn depth_for(patterns: [Text]) -> Depth {
-  if patterns.is_empty() or patterns.any(text => text.contains("@list")) { return :groups }
-  if patterns.any(text => text.contains("@")) { :words } else { :hashes }
 }
 
 // Each file's parts follow the last one's, as if they were all parts of one file.
@@ -172,7 +181,7 @@ fn read_known_names(files: [cli.File], survey: Survey) -> List<Summary> {
   })
 }
 
-fn read_names(files: [cli.File]) -> List<Text> {
+fn read_words(files: [cli.File]) -> List<Text> {
   files.flat_map(file => {
     input.parse_names(io.read(file.path())) catch input.BadLine(line) { fail bad_line(file, line) }
   })

@@ -14,11 +14,10 @@ import ./strings { Padded, Span, Strings, copy_padded }
 import ./token { each_token, is_slash, marker, stem_size }
 
 // What's wanted from the names. Every line is checked in any case.
-pub data Survey {
-  algorithm: Algorithm,
-  targets: StateTable?,  // Find the names that have these hashes.
-  depth: Depth,
-}
+pub data Survey { depth: Depth, targets: Targets? = none }
+
+// The names that have these hashes are to be found.
+pub data Targets { algorithm: Algorithm, hashes: StateTable }
 
 pub type Depth = hashes | words | groups
 
@@ -60,9 +59,7 @@ pub fn Tally.add_lines(edit self, lines: Padded, survey: Survey) {
   while start < lines.size and @problem is none {
     start = @fill_batch(edit batch, lines, start, survey.depth)
     @name_count += batch.names.size
-    if survey.targets is some(targets) {
-      @find_matches(lines, batch.names, survey.algorithm, targets)
-    }
+    if survey.targets is some(targets) { @find_matches(lines, batch.names, targets) }
 
     forms = @forms.ids_of(batch.forms)
     words = @words.ids_of_keys(batch.words)
@@ -141,14 +138,8 @@ inline fn Tally.split(edit self, edit batch: Batch, name: Padded, line: Line) {
   batch.ends.push((u32(batch.words.size), u32(batch.numbers.size), u32(batch.languages.size)))
 }
 
-fn Tally.find_matches(
-  edit self,
-  lines: Padded,
-  names: [Span],
-  algorithm: Algorithm,
-  targets: StateTable,
-) {
-  for at in targets.present(hasher.hashes_of(algorithm, lines, names)) {
+fn Tally.find_matches(edit self, lines: Padded, names: [Span], targets: Targets) {
+  for at in targets.hashes.present(hasher.hashes_of(targets.algorithm, lines, names)) {
     name = lines.bytes[names[at].start..names[at].start + names[at].size]
     @matches.push(name.utf8() else panic("the line was checked"))
   }

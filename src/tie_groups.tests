@@ -2,7 +2,7 @@ import ./census
 import ./tally { Survey }
 
 fn groups_of(names: [Text], part_count: Int = 1) -> List<TieGroup> {
-  survey = Survey { algorithm: :fnv1a, targets: none, depth: :groups }
+  survey = Survey { depth: :groups }
   summaries = census.of_bytes(names.join("\n"), survey, part_count)
   var known = Map<Text, u32>()
   ids = summaries.map(summary => {
