@@ -160,12 +160,13 @@ fn print_brief(findings: Findings) {
       or any io.print_error(text) returned _ { output.is_marked(text.bytes) }
   }
 
-  if findings.unfinished_count > 0 {
-    io.print_error("assetfind: {output.summary_text(findings, is_verbose: false)}")
-  }
+  if findings.unfinished_count > 0 { warn(output.summary_text(findings, is_verbose: false)) }
 
   io.with_stdout(add => add(output.brief_text(findings)))
 }
+
+// A warning may have several lines, so a file's name in it has to be escaped first.
+fn warn(message: Str) { io.print_error("assetfind: {message}") }
 
 fn list_patterns(options: PatternsOptions) {
   summaries = read_known_names(options.names, Survey { depth: :groups })
@@ -217,7 +218,7 @@ fn read_report(report: cli.FileOrDash, edit targets: Set<u32>) {
   })
 
   if not has_hash {
-    Log.line("assetfind: {system.unquoted_line("{report}")}: no hash was found in this report")
+    warn("{system.unquoted_line("{report}")}: no hash was found in this report")
   }
 }
 

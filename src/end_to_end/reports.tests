@@ -92,6 +92,13 @@ test "--brief still names a report that has no hash" with scenarios {
   })
 }
 
+test "a report's name can't add a line or a color to its warning" with scenarios {
+  with_tool(() => {
+    write_file("a\n\u{1b}[1m b", "all is well\n")
+    expect run_command("find 0x1 -p a -r 'a\n\u{1b}[1m b'").stderr == no_hash_in(`a\x0a\x1b[1m b`)
+  })
+}
+
 table ReportLine | text: Str             | hash: Str {
   prose          | "all well, error 0x5" | ""
   wide           | "0\u{0}x\u{0}2\u{0}"  | ""
