@@ -188,7 +188,7 @@ simd fn SeriesTable.add_folder(
   }
 
   // A series in which nothing varies would only give a known name.
-  if markers.all.total() > markers.all.words { shelf.add_series(values, @first_seen) }
+  if markers.all.total > markers.all.words { shelf.add_series(values, @first_seen) }
 }
 
 // The chains are followed in turn, so that their waits for memory overlap.

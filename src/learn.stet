@@ -13,7 +13,7 @@ import ./strings { Span }
 import ./summary { Summary }
 import ./tally { Depth }
 import ./template { Column, Template, Templates, TiedTemplate }
-import ./tie_groups { TieGroup, tie_groups_of }
+import ./tie_groups { tie_groups_of }
 import ./vocabulary
 
 // Returns a catalog with lists of the words and languages, and at full depth the patterns.
@@ -31,14 +31,15 @@ pub fn catalog_from(take summaries: List<Summary>, depth: Depth, extra_words: [T
   grouped = groups.groups_of(summaries, words, forms)
   var catalog = Catalog.new(notation, take words.texts)
   language_ids = add_languages(edit catalog, languages)
-  tie_groups = tie_groups_of(summaries, text_ids(summaries, words.ids, language_ids))
+  var tie_groups = tie_groups_of(summaries, text_ids(summaries, words.ids, language_ids))
   _ = take summaries  // Their rows are the largest thing in memory.
 
   var templates = Templates.of(grouped, edit catalog)
   var (pieces, learned) = write_patterns(grouped, templates, catalog)
   var spans = in_order(learned)
-  for group in take tie_groups {
-    for pattern in tied_patterns(templates.add_tied(group, edit catalog), edit catalog) {
+  for at, group in take tie_groups.groups {
+    template = templates.tied(tie_groups.forms.padded(at), group, edit catalog)
+    for pattern in tied_patterns(template, edit catalog) {
       spans.push(Span { start: u32(pieces.size), size: u32(pattern.size) })
       pieces.extend(pattern)
     }

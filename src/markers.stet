@@ -2,19 +2,17 @@
 import ./strings { Padded }
 import ./token { Kind, each_marker, folders_size }
 
-pub data Counts { words: Size = 0, numbers: Size = 0, digit_groups: Size = 0, languages: Size = 0 }
+pub data Counts { total: Size = 0, words: Size = 0, numbers: Size = 0, languages: Size = 0 }
 
 pub inline fn Counts.add(edit self, kind: Kind) {
+  @total += 1
   @words += Int(kind is :word(_))
   @numbers += Int(kind is :number)
-  @digit_groups += Int(kind is :digit_group)
   @languages += Int(kind is :language)
 }
 
 // A place is a word or a language, which is what can be tied.
 pub inline fn Counts.places(self) -> Size { @words + @languages }
-
-pub inline fn Counts.total(self) -> Size { @places() + @numbers + @digit_groups }
 
 pub data Markers { all: Counts, in_folders: Counts }
 

@@ -53,8 +53,8 @@ const max_exactly_priced = 1 << 44
 // The steps that it takes to finish a pattern that has no match, if that's quick to work out.
 //
 // The search charges this in place of a join, so it has to equal the steps of the plan that
-// `choose` would make, as plan.tests checks. Both take the least `join_steps` of any cut, but this
-// goes by the catalog's pieces, to save making a Pattern.
+// `choose` would make, as plan.tests checks. It goes by the catalog's pieces, to save making a
+// Pattern.
 pub fn price(catalog: Catalog, entry: Entry, target_count: Size, capacity: Capacity) -> Steps? {
   claim if result is not none and target_count > 0 { entry.size < Int.max_value() }
 
@@ -62,24 +62,31 @@ pub fn price(catalog: Catalog, entry: Entry, target_count: Size, capacity: Capac
   if pairs > max_exactly_priced { return none }
 
   pieces = catalog.pieces_of(entry)
-  var least = F64.infinity()
+  var least = Int.max_value()
   each_cut(catalog, entry, (cut, fillings, prefixes) => {
     if cut == 0 or catalog.ends_slot(pieces[cut - 1]) {
-      suffixes = pairs / (fillings * prefixes)
-      steps =
-        min(join_steps(prefixes, suffixes, capacity), join_steps(suffixes, prefixes, capacity))
-      least = min(least, F64(fillings) * steps)
+      least = min(least, fillings * price_of_cut(prefixes, pairs / (fillings * prefixes), capacity))
     }
   })
 
-  least.to_int() else panic("a float is exact for so few pairs")
+  least
+}
+
+// The lesser of `join_steps(a, b)` and `join_steps(b, a)`, which this must agree with. It's in
+// integers because they're quicker, and every pattern is priced.
+inline fn price_of_cut(a: Int, b: Int, capacity: Capacity) -> Int {
+  if max(a, b) <= capacity { return steps_per_entry * min(a, b) + max(a, b) }
+  min(
+    steps_per_entry * a + a.ceil_div(capacity) * b,
+    steps_per_entry * b + b.ceil_div(capacity) * a,
+  )
 }
 
 // What it takes to join one filling that has no match. Each stored state goes in the table once,
-// and each probe is looked up in every block.
-inline fn join_steps(stored_count: Int, probe_count: Int, capacity: Capacity) -> F64 {
-  block_count = if stored_count <= capacity { 1 } else { stored_count.ceil_div(capacity) }
-  F64(steps_per_entry) * F64(stored_count) + F64(block_count) * F64(probe_count)
+// and each probe is looked up in every block. It's a float since it may be too large for an Int.
+// `price_of_cut` must agree with it.
+fn join_steps(stored_count: Int, probe_count: Int, capacity: Capacity) -> F64 {
+  F64(steps_per_entry) * F64(stored_count) + F64(stored_count.ceil_div(capacity)) * F64(probe_count)
 }
 
 // Visits each cut between a pattern's pieces, with the number of ways to fill the ties that reach

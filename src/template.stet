@@ -6,7 +6,7 @@ import ./markers { Counts }
 import ./numbers { Numbers, range_id_count }
 import ./pattern { Repeat }
 import ./shelf { Group, Shelf }
-import ./strings { Padded, padding }
+import ./strings { Padded }
 import ./tie_groups { TieGroup, tied_places }
 import ./token { Kind, each_marker, folders_size }
 import ./vocabulary { NamedList, given_list, word_list }
@@ -27,7 +27,7 @@ pub data Template { pieces: [Piece], columns: [Column] }
 
 pub fn Template.has_language(self) -> Bool { @columns.any(column => column.kind is :language) }
 
-// Those of the folders, then those of the layouts and then those of the groups of ties.
+// Those of the folders, and then those of the layouts.
 pub type Templates {
   pieces: List<Piece> = [],
   columns: List<Column> = [],
@@ -65,8 +65,6 @@ pub fn Templates.of(groups: Groups, edit catalog: Catalog) -> Templates {
   templates
 }
 
-fn Templates.count(self) -> Size { @starts.size - 1 }
-
 pub inline fn Templates.get(self, at: Int) -> Template {
   (start, end) = (@starts[at], @starts[at + 1])
   Template { pieces: @pieces[start.0..end.0], columns: @columns[start.1..end.1] }
@@ -79,9 +77,9 @@ pub inline fn Templates.range_slot(self, numbers: Numbers) -> Piece {
 // What a template has where its form has a word or a language.
 type Content = texts([u32]) | known_languages | repeat(Repeat)
 
-// Adds the template for a form. Numbers are learned alike in every group, and `content_of` chooses
-// for the other columns. It's given a column's kind, where its piece goes and the markers before
-// it.
+// Adds the pieces and columns of a form. Numbers are learned alike in every group, and `content_of`
+// chooses for the other columns. It's given a column's kind, where its piece goes and the markers
+// before it.
 inline fn Templates.add(
   edit self,
   form: Padded,
@@ -127,8 +125,6 @@ inline fn Templates.add(
   if start < form.size {
     @pieces.push(catalog.padded_literal(form.part(start, form.size)))
   }
-
-  @starts.push((@pieces.size, @columns.size))
 }
 
 simd fn Templates.add_untied(
@@ -142,6 +138,7 @@ simd fn Templates.add_untied(
     if kind is :language { :known_languages } else { :texts(shelf.words_of(group, before.words)) }
   })
 
+  @starts.push((@pieces.size, @columns.size))
   for at in 0..group.series_count {
     for bits in shelf.series_of(group, at).numbers {
       _ = @make_range_slot(Numbers { bits }, edit catalog)
@@ -152,9 +149,14 @@ simd fn Templates.add_untied(
 // A group of ties has its own pattern, and each tie has slots that may stand in its place.
 pub data TiedTemplate { pieces: List<Piece>, openings: List<(Size, Piece)> }
 
-pub fn Templates.add_tied(edit self, group: TieGroup, edit catalog: Catalog) -> TiedTemplate {
-  padded_form = group.form + [u8(0); padding]
-  form = Padded { bytes: padded_form, size: group.form.size }
+// This is used just once, so it isn't kept with the others.
+pub fn Templates.tied(
+  edit self,
+  form: Padded,
+  group: TieGroup,
+  edit catalog: Catalog,
+) -> TiedTemplate {
+  (first_piece, first_column) = (@pieces.size, @columns.size)
   var places = List<(Size, Kind)>()
   @add(form, group.numbers, edit catalog, (kind, at, before) => {
     place = before.places()
@@ -167,7 +169,8 @@ pub fn Templates.add_tied(edit self, group: TieGroup, edit catalog: Catalog) -> 
   })
 
   openings = @openings(tied_places(group.leaders).map(place => places[place]), edit catalog)
-  TiedTemplate { pieces: @get(@count() - 1).pieces, openings }
+  @columns.truncate(first_column)
+  TiedTemplate { pieces: @pieces.split_off(first_piece), openings }
 }
 
 // The tied words come first, and then the tied languages.

@@ -7,7 +7,7 @@ import sorted/numbers as vector_sort
 import ./markers { Markers }
 import ./numbers { Numbers }
 import ./pattern { max_label }
-import ./strings { Padded }
+import ./strings { Padded, Strings }
 import ./summary { Source, Summary }
 import ./token { each_marker }
 
@@ -19,9 +19,12 @@ pub data TieGroup {
   first_seen: Int,         // This grows with the line of its first name.
 }
 
+// The forms are the groups' own, padded so that they can be read as the untied groups' are.
+pub data TieGroups { forms: Strings, groups: List<TieGroup> }
+
 // Returns the groups in the order that they're first seen in. A summary's texts are its words and
 // then its languages, and `ids` has the number that each of those is to get.
-pub fn tie_groups_of(summaries: [Summary], ids: [List<u32>]) -> List<TieGroup> {
+pub fn tie_groups_of(summaries: [Summary], ids: [List<u32>]) -> TieGroups {
   parts = parallel.filled_by(summaries.size, at => groups_in(summaries[at], ids[at]))
   var merged = Map<(List<u8>, List<u32>), TieGroup>()
   for part in take parts {
@@ -31,7 +34,13 @@ pub fn tie_groups_of(summaries: [Summary], ids: [List<u32>]) -> List<TieGroup> {
     }
   }
 
-  merged.values()
+  var all = TieGroups { forms: Strings.new(), groups: [] }
+  for _, group in take merged {
+    _ = all.forms.add(group.form)
+    all.groups.push(group)
+  }
+
+  all
 }
 
 fn TieGroup.add(edit self, later: TieGroup) {
@@ -94,8 +103,11 @@ inline fn TieGroup.add_texts(edit self, texts: [u32], ids: [u32]) {
 
 // Reads the texts and numbers of one layout's names from a summary.
 type RowReader {
-  markers: Markers,
   are_languages: List<Bool>,  // For each place.
+  folder_places: Size,
+  folder_numbers: Size,
+  file_words: Size,
+  file_numbers: Size,
 }
 
 fn RowReader.of(form: Padded) -> RowReader {
@@ -104,19 +116,22 @@ fn RowReader.of(form: Padded) -> RowReader {
     if kind is :word(_) | :language { are_languages.push(kind is :language) }
   })
 
-  RowReader { markers: Markers.of(form), are_languages }
+  Markers { all, in_folders } = Markers.of(form)
+  RowReader {
+    are_languages,
+    folder_places: in_folders.places(),
+    folder_numbers: in_folders.numbers,
+    file_words: all.words - in_folders.words,
+    file_numbers: all.numbers - in_folders.numbers,
+  }
 }
-
-// A row has the words of the file's name, then its numbers and then its languages.
-inline fn RowReader.file_words(self) -> Int { @markers.all.words - @markers.in_folders.words }
-inline fn RowReader.file_numbers(self) -> Int { @markers.all.numbers - @markers.in_folders.numbers }
 
 fn RowReader.new_group(self, form: [u8], leaders: [u32]) -> TieGroup {
   TieGroup {
     form,
     leaders,
     texts: List.filled(leaders.size, List<u32>()),
-    numbers: List.filled(@markers.all.numbers, Numbers { bits: 0 }),
+    numbers: List.filled(@folder_numbers + @file_numbers, Numbers { bits: 0 }),
     first_seen: Int.max_value(),
   }
 }
@@ -131,7 +146,7 @@ inline fn RowReader.read_texts(
 ) {
   texts.clear()
   add_texts(
-    @are_languages[..@markers.in_folders.places()],
+    @are_languages[..@folder_places],
     summary.folder_words[summary.folders[source.folder].first_word..],
     summary.folder_languages[source.first_language..],
     summary,
@@ -140,9 +155,9 @@ inline fn RowReader.read_texts(
 
   file = summary.rows[row + 1..]
   add_texts(
-    @are_languages[@markers.in_folders.places()..],
+    @are_languages[@folder_places..],
     file,
-    file[@file_words() + @file_numbers()..],
+    file[@file_words + @file_numbers..],
     summary,
     edit texts,
   )
@@ -178,10 +193,10 @@ inline fn RowReader.add_numbers(
 ) {
   for at, edit numbers in all {
     numbers = numbers.with_all(
-      if at < @markers.in_folders.numbers {
+      if at < @folder_numbers {
         summary.folder_numbers[source.first_number + at]
       } else {
-        Numbers { bits: summary.rows[row + 1 + @file_words() + at - @markers.in_folders.numbers] }
+        Numbers { bits: summary.rows[row + 1 + @file_words + at - @folder_numbers] }
       }
     )
   }

@@ -11,7 +11,7 @@ fn groups_of(names: [Text], part_count: Int = 1) -> List<TieGroup> {
     )
   })
 
-  tie_groups_of(summaries, ids)
+  tie_groups_of(summaries, ids).groups
 }
 
 fn leaders_of(name: Text) -> List<u32>? { groups_of([name]).first()?.leaders }
